@@ -1,0 +1,34 @@
+# Notes
+
+## Open questions
+The brief is silent on each of these. What the app does today follows the question.
+- **Are quotes sealed from the broker too?** Yes, until closing, so that no price can be shopped around. Before then the broker sees only who has quoted on which layer.
+- **Is each insurer paid its own price, or one price for the layer?** Its own. A price is the premium for 100% of the layer, and an insurer earns its signed share of that.
+- **Who wins a tie on price?** The quote that was sent first. Changing a quote makes it a new one.
+- **May a broker turn down a quote that's too dear?** No. Any quote that fits is signed, whatever its price.
+- **Should a cheaper insurer be trimmed to make room for a dearer one's minimum?** No. The cheaper one keeps all that it offered, even if that leaves a gap.
+- **Who takes over a broker's placements when they leave?** Nobody. Open ones still close at their deadlines, and insurers still see their own results.
+
+## Rules that must always hold
+### Who may see and do what
+- A **broker** sets out placements, invites insurers to them, closes them and reads their results. Nobody else sees or changes a broker's placements, not even another broker or an admin.
+- An **insurer** sees a placement only once it has been opened and they're invited. They see its layers, their own quotes and what they were signed for.
+- An **admin** is a broker who also gives out roles. Whoever joins by themselves is an insurer.
+
+### Quotes
+- Insurers never see one another's quotes, or who else was invited, before or after closing.
+- Nobody but its insurer sees a quote's terms before closing.
+- Only an invited insurer can send, change or withdraw a quote, only their own, and only before the deadline.
+- A quote's smallest share is never more than the share that it offers.
+- Once a placement is open, what the insurers are quoting on doesn't change, and nobody's invitation is taken back.
+
+### Filling the tower
+- Layers never overlap, so no part of a loss is insured twice.
+- Each layer is filled from its cheapest quote upward.
+- No layer is filled beyond 100%.
+- Nobody is signed for more than they offered, or for less than their minimum. A share that would be trimmed below the minimum passes to the next quote.
+- A placement closes once, and its result never changes.
+
+### Losses
+- For any loss, the payments plus the uninsured part equal that loss exactly.
+- Each insurer pays its signed share of the part of the loss that falls in its layer, to within a cent.
