@@ -1,0 +1,12 @@
+// What a broker is placing, as both the server and the page know it.
+import ./money { Currency }
+
+// A form shows the message that follows each `where`.
+pub type PropertyName = Text
+  where not it.is_blank() and it.char_count() <= 120, "Enter a name of up to 120 characters."
+
+pub type Description = Text
+  where it.char_count() <= 4_000, "Keep the description to 4,000 characters."
+
+// What is being insured.
+pub data Risk { property: PropertyName, description: Description, currency: Currency }
