@@ -1,0 +1,13 @@
+// A layer between two numbers of millions.
+pub fn millions(from: Int, to: Int) -> Layer {
+  Layer { from: money.Money(from * 1_000_000), to: money.Money(to * 1_000_000) }
+}
+
+test "layers may touch or leave room, but not overlap or be out of order" {
+  expect are_stacked([]) and are_stacked([millions(0, 5), millions(5, 10), millions(20, 30)])
+  expect find_overlap([millions(0, 5), millions(5, 10), millions(9, 30)]) == 2
+  expect find_overlap([millions(5, 10), millions(0, 5)]) == 1
+  expect find_overlap([millions(0, 5), millions(0, 5)]) == 1
+}
+
+expect millions(10, 25).label(:usd) == "$15m xs $10m"
