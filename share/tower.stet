@@ -1,0 +1,25 @@
+// A tower once it has been filled.
+import ./layers { Layer }
+import ./money { Money }
+import ./quotes { Quote }
+import ./shares { Percent, Share, share_of }
+
+// A quote, and the share that it was signed for, which is 0 if it got none.
+pub data Line { quote: Quote, signed: Share }
+  where signed == 0 or quote.terms.minimum <= signed <= quote.terms.share
+
+// `lines` has every quote for the layer, cheapest first. Because of the `where`, a layer that's
+// filled beyond 100% can't be built, saved or sent.
+pub data FilledLayer { layer: Layer, lines: List<Line> } where 0 <= total_signed(lines) <= 100
+
+pub fn total_signed(lines: [Line]) -> Percent { lines.sum(line => line.signed) }
+
+pub fn FilledLayer.placed(self) -> Share { total_signed(@lines) }
+
+// The share that nobody was signed for.
+pub fn FilledLayer.gap(self) -> Share { 100 - @placed() }
+
+// What the insurer earns, which is its signed share of its own price.
+pub fn Line.premium(self) -> Money { share_of(@quote.terms.price, @signed) }
+
+pub fn FilledLayer.premium(self) -> Money { @lines.sum(line => line.premium()) }
