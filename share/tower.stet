@@ -1,5 +1,5 @@
 // A tower once it has been filled.
-import ./layers { Layer }
+import ./layers { Layer, are_stacked }
 import ./money { Money }
 import ./quotes { Quote }
 import ./shares { Percent, Share, share_of }
@@ -11,6 +11,11 @@ pub data Line { quote: Quote, signed: Share }
 // `lines` has every quote for the layer, cheapest first. Because of the `where`, a layer that's
 // filled beyond 100% can't be built, saved or sent.
 pub data FilledLayer { layer: Layer, lines: List<Line> } where 0 <= total_signed(lines) <= 100
+
+// The filled layers, from the bottom up.
+pub type Tower = List<FilledLayer> where are_stacked(layers_of(it))
+
+pub fn layers_of(filled: [FilledLayer]) -> List<Layer> { filled.map(it => it.layer) }
 
 pub fn total_signed(lines: [Line]) -> Percent { lines.sum(line => line.signed) }
 

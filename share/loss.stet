@@ -1,0 +1,124 @@
+// Who pays for a loss. The page works this out itself, so that it can follow a slider.
+import ./layers { Layer }
+import ./money { Amount, Money }
+import ./shares { Share }
+import ./tower { FilledLayer, Tower }
+
+pub data Payment { insurer_id: Text, amount: Money }
+
+// The part of a loss that falls in one layer. It has a payment for each of the layer's lines, and
+// `in_gap` is what falls on the share that nobody was signed for.
+pub data LayerLoss { amount: Amount, payments: List<Payment>, in_gap: Money }
+
+// Each uninsured part is worked out from the tower, and none of them is just what's left over.
+pub data Settlement {
+  layers: List<LayerLoss> = [],
+  by_insurer: Map<Text, Money> = Map(),  // what each pays over all of its layers, by its id
+  deductible: Money = 0,
+  in_gaps: Money = 0,
+  between_layers: Money = 0,
+  above_tower: Money = 0,
+}
+
+pub fn Settlement.paid(self) -> Money { @by_insurer.values().sum() }
+
+pub fn Settlement.uninsured(self) -> Money {
+  @deductible + @in_gaps + @between_layers + @above_tower
+}
+
+pub fn settle(filled: Tower, loss: Amount) -> Settlement {
+  claim result.paid() + result.uninsured() == loss
+
+  // The sum can't be made to balance by a part that's negative, or by charging the wrong insurer.
+  claim result.deductible >= 0 and result.between_layers >= 0 and result.above_tower >= 0
+  claim result.layers.size == filled.size
+  claim every i, part in result.layers { is_fair(part, filled[i], loss) }
+  claim every id: Text {
+    (result.by_insurer.get(id) else 0) == owed_in_all(result.layers, id)
+  }
+
+  deductible = min(loss, filled.first()?.layer.from else 0)
+  var layers = List<LayerLoss>(), by_insurer = Map<Text, Money>()
+  var in_gaps: Money = 0, between_layers: Money = 0, reached: Money = deductible
+  for at, one in filled {
+    invariant reached == if at == 0 { deductible } else { min(loss, filled[at - 1].layer.to) }
+    invariant reached == by_insurer.values().sum() + deductible + in_gaps + between_layers
+    invariant every id: Text { (by_insurer.get(id) else 0) == owed_in_all(layers, id) }
+
+    part = settle_layer(one, loss)
+    charge(edit by_insurer, part.payments)
+    in_gaps += part.in_gap
+    between_layers += min(loss, one.layer.from) - reached
+    reached = min(loss, one.layer.to)
+    layers.push(part)
+  }
+
+  Settlement {
+    layers,
+    by_insurer,
+    deductible,
+    in_gaps,
+    between_layers,
+    above_tower: loss - reached,
+  }
+}
+
+fn charge(edit totals: Map<Text, Money>, payments: [Payment]) {
+  claim totals.values().sum() == old totals.values().sum() + total_of(payments)
+  claim every id: Text {
+    (totals.get(id) else 0) == (old totals.get(id) else 0) + owed(payments, id)
+  }
+
+  for at, payment in payments {
+    invariant totals.values().sum() == old totals.values().sum() + total_of(payments[..at])
+    invariant every id: Text {
+      (totals.get(id) else 0) == (old totals.get(id) else 0) + owed(payments[..at], id)
+    }
+
+    totals.get_or_insert(payment.insurer_id, 0) += payment.amount
+  }
+}
+
+// Any odd cents go to the shares that lost the most by being rounded down.
+fn settle_layer(filled: FilledLayer, loss: Amount) -> LayerLoss {
+  claim total_of(result.payments) + result.in_gap == result.amount
+  claim is_fair(result, filled, loss)
+
+  amount = part_in(filled.layer, loss)
+  weights = filled.lines.map(line => line.signed.units) + [filled.gap().units]
+  split = Money(amount).split_by_weights(weights) else panic("the shares add up to 100%")
+  payments = List.filled_by(filled.lines.size, i => Payment {
+    insurer_id: filled.lines[i].quote.insurer_id,
+    amount: split[i],
+  })
+
+  LayerLoss { amount, payments, in_gap: split[filled.lines.size] }
+}
+
+fn part_in(layer: Layer, loss: Amount) -> Amount { min(loss, layer.to) - min(loss, layer.from) }
+
+// The layer takes just what's over its start, up to its limit, and everyone bears their own share.
+spec fn is_fair(part: LayerLoss, filled: FilledLayer, loss: Amount) -> Bool {
+  part.amount == max(0, min(loss - filled.layer.from, filled.layer.to - filled.layer.from))
+    and is_within_a_cent(part.in_gap, part.amount, filled.gap())
+    and part.payments.size == filled.lines.size
+    and every i, payment in part.payments {
+      payment.insurer_id == filled.lines[i].quote.insurer_id
+        and is_within_a_cent(payment.amount, part.amount, filled.lines[i].signed)
+    }
+}
+
+// The difference is under a cent, so a share of 0% pays exactly nothing.
+spec fn is_within_a_cent(paid: Money, whole: Amount, share: Share) -> Bool {
+  -10_000 < paid.units * 10_000 - whole.units * share.units < 10_000
+}
+
+spec fn total_of(payments: [Payment]) -> Money { payments.sum(payment => payment.amount) }
+
+spec fn owed(payments: [Payment], id: Str) -> Money {
+  payments.sum(payment => if payment.insurer_id == id { payment.amount } else { 0 })
+}
+
+spec fn owed_in_all(layers: [LayerLoss], id: Str) -> Money {
+  layers.sum(part => owed(part.payments, id))
+}

@@ -1,0 +1,52 @@
+import ./layers { millions }
+import ./quotes { OfferedShare, Quote, Terms }
+import ./tower { Line }
+
+fn line(insurer_id: Str, share: OfferedShare) -> Line {
+  terms = Terms { price: 1, share, minimum: 0 }
+  Line { quote: Quote { insurer_id, terms, sent_at: Moment.epoch() }, signed: share }
+}
+
+// It has a deductible of 1m, a gap of 25% in the second layer, and nothing from 20m to 30m.
+fn sample_tower() -> Tower {
+  [
+    FilledLayer { layer: millions(1, 10), lines: [line("ace", 60), line("bolt", 40)] },
+    FilledLayer { layer: millions(10, 20), lines: [line("ace", 75)] },
+    FilledLayer { layer: millions(30, 50), lines: [line("cove", 100)] },
+  ]
+}
+
+test "a loss that goes through the whole tower" {
+  settled = settle(sample_tower(), 53_000_000)
+  totals = settled.by_insurer
+  expect totals.keys() == ["ace", "bolt", "cove"]
+  expect totals.values() == [12_900_000, 3_600_000, 20_000_000]
+  expect settled.deductible == 1_000_000 and settled.in_gaps == 2_500_000
+  expect settled.between_layers == 10_000_000 and settled.above_tower == 3_000_000
+}
+
+test "a loss that stops between two layers" {
+  settled = settle(sample_tower(), 24_000_000)
+  expect settled.between_layers == 4_000_000 and settled.above_tower == 0
+  expect settled.by_insurer.get("cove") == 0
+}
+
+test "no insurer pays until the loss is over the deductible" {
+  settled = settle(sample_tower(), each(0, 0.01, 1_000_000))
+  expect settled.paid() == 0 and settled.uninsured() == settled.deductible
+  expect settle(sample_tower(), 1_000_000.01).by_insurer.values() == [0.01, 0, 0]
+}
+
+test "an odd cent is paid by someone, and isn't left uninsured in a full layer" {
+  thirds = [line("ace", 33.33), line("bolt", 33.34), line("cove", 33.33)]
+  settled = settle([FilledLayer { layer: millions(0, 1), lines: thirds }], 1)
+  expect settled.by_insurer.values() == [0.33, 0.34, 0.33] and settled.uninsured() == 0
+}
+
+test "the largest loss is shared exactly" {
+  whole = Layer { from: 0, to: 1_000_000_000_000 }
+  settled = settle([FilledLayer { layer: whole, lines: [line("ace", 99.99)] }], 999_999_999_999.99)
+  expect settled.paid() == 999_899_999_999.99 and settled.uninsured() == 100_000_000
+}
+
+expect settle([], 5).uninsured() == 5
