@@ -9,3 +9,7 @@
 .sign-in-again > .row { order: -1 }
 .sign-in-again::backdrop { background: var(--background) }
 fieldset[name=code] { display: contents }
+
+/* A placement's screens have a tower beside their figures. */
+main.roomy { max-width: 86rem }
+.description { max-width: 48rem; white-space: pre-line; overflow-wrap: anywhere }

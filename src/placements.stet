@@ -1,14 +1,34 @@
-// A broker's placements.
+// A broker's placements: listing them, starting one and describing it.
+import calls { Edit, Seen }
+import fields
 import server/backend { Tx, User }
+import ../share/money { Currency }
 import ../share/placement { Risk }
 import ./access
 import ./state { Placement, State }
 
-pub data Summary { key id: Text, risk: Risk }
+// A row in the broker's list.
+pub data Summary { key id: Text, property: Text, currency: Currency }
+
+pub Summary is fields.Fields
+
+// A placement as its broker sees it. A decision passes this back in place of an id, and is refused
+// if the screen was out of date.
+pub data Overview { key id: Text, risk: Risk }
 
 export query list(user: User, db: State) -> List<Summary> {
-  access.own_placements(db, user).map(((id, placement)) => Summary { id, risk: placement.risk })
+  access.own_placements(db, user).map(((id, placement)) => summary_of(id, placement))
 }
+
+fn summary_of(id: Str, placement: Placement) -> Summary {
+  Summary { id, property: placement.risk.property, currency: placement.risk.currency }
+}
+
+export query get(user: User, db: State, id: Text) -> Overview {
+  overview_of(id, access.own_placement(db, user, id))
+}
+
+fn overview_of(id: Str, placement: Placement) -> Overview { Overview { id, risk: placement.risk } }
 
 // Returns the new placement's id.
 export mutation add(user: User, edit db: State, edit tx: Tx, risk: Risk) -> Text {
@@ -16,4 +36,18 @@ export mutation add(user: User, edit db: State, edit tx: Tx, risk: Risk) -> Text
   id = tx.new_id()
   db.placements.insert(id, Placement { broker_id: user.id, risk })
   id
+}
+
+export mutation describe(user: User, edit db: State, id: Text, change: Edit<Risk>) -> Risk {
+  var placement = access.own_placement(db, user, id)
+  placement.risk = change.over(placement.risk)
+  db.placements.put(id, placement)
+  placement.risk
+}
+
+export mutation delete(user: User, edit db: State, seen: Seen<Overview>) {
+  id = seen.value.id
+  placement = access.own_placement(db, user, id)
+  seen.check_unchanged(overview_of(id, placement))
+  db.placements.remove(id)
 }

@@ -1,22 +1,40 @@
 // The first screen, which lists a person's placements.
+import icons { Icon }
 import ../../src/account
 import ../../src/placements
 import ./layout { Shell }
+import ./placement_list { PlacementList }
+import ./risk_forms { NewPlacementDialog }
 
 view HomeScreen() at "/" in Shell {
   live is_broker = await Server.account.is_broker()
 
   <title>"Placements"</title>
   <main class="flow">
-    <h1>"Placements"</h1>
-    if @is_broker { <PlacementList/> }
+    if @is_broker { <BrokerHome/> }
   </main>
 }
 
-view PlacementList() {
+view BrokerHome() {
   live listed = Server.placements.list()
+  var is_adding = false
 
-  <ul class="list">
-    for summary in @listed else [] { <li>{summary.risk.property}</li> }
-  </ul>
+  <header>
+    <hgroup>
+      <h1>"Placements"</h1>
+      <p>"Set out a tower, collect sealed quotes, and see what it covers."</p>
+    </hgroup>
+    <button class="primary" on.click={@is_adding = true}>
+      <Icon name={icons.plus}/>
+      "New placement"
+    </button>
+  </header>
+  if @listed is some(placements) {
+    if placements.is_empty() {
+      <p class="empty">"You have no placements yet. Start one for a property that needs cover."</p>
+    } else {
+      <PlacementList placements={placements}/>
+    }
+  }
+  if @is_adding { <NewPlacementDialog on.close={@is_adding = false}/> }
 }

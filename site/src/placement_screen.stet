@@ -1,0 +1,48 @@
+// One placement, as its broker sees it.
+import calls
+import icons { Icon }
+import router
+import widgets/dialog
+import ../../src/placements { Overview }
+import ./layout { Shell }
+import ./risk_forms { EditRiskDialog }
+
+view PlacementScreen(id: Text) at "/placements/{id}" in Shell {
+  live placement = await Server.placements.get(id)
+
+  <title>{@placement.risk.property}</title>
+  <main class="flow roomy">
+    <header>
+      <hgroup>
+        <h1>{@placement.risk.property}</h1>
+        <p class="description">{@placement.risk.description}</p>
+      </hgroup>
+      <Actions placement={@placement}/>
+    </header>
+  </main>
+}
+
+view Actions(placement: Overview) {
+  live decision = calls.deciding_on(placement)
+  var is_editing = false
+
+  action delete() {
+    skip if running
+
+    if await dialog.confirm("Delete this draft?", accept: "Delete", is_destructive: true) {
+      await Server.placements.delete(@decision.seen)
+      router.push("/")
+    }
+  }
+
+  <div class="row">
+    <button class="ghost" on.click={@is_editing = true}>
+      <Icon name={icons.pencil}/>
+      "Edit details"
+    </button>
+    <button class="ghost" on.click={delete()}><Icon name={icons.trash_2}/>"Delete draft"</button>
+  </div>
+  if @is_editing {
+    <EditRiskDialog placement={placement} on.close={@is_editing = false}/>
+  }
+}

@@ -1,0 +1,70 @@
+// The dialogs in which a broker says what's being insured.
+import editing { Draft }
+import router
+import widgets/dialog
+import ../../share/money { Currency }
+import ../../share/placement { Risk }
+import ../../src/placements { Overview }
+import ./layout { Field }
+
+pub view NewPlacementDialog(on.close) {
+  var draft = Draft<Risk>.blank().preset((edit new) => new.currency.set(:usd))
+
+  <dialog.Dialog aria-label="Start a placement" on.close={on.close()}>
+    <h2>"Start a placement"</h2>
+    <form
+      edits={edit @draft}
+      key={1}
+      on.submit={
+        id = await Server.placements.add(form)
+        router.push("/placements/{id}")
+      }
+    >
+      <RiskFields risk={edit @draft}/>
+      <footer>
+        <button type="button" on.click={on.close()}>"Cancel"</button>
+        <button class="primary">"Create draft"</button>
+      </footer>
+    </form>
+  </dialog.Dialog>
+}
+
+pub view EditRiskDialog(placement: Overview, on.close) {
+  var draft = Draft.of(placement.risk)
+
+  <dialog.Dialog aria-label="Placement details" on.close={on.close()}>
+    <h2>"Placement details"</h2>
+    <form
+      edits={edit @draft}
+      key={placement.id}
+      on.submit={
+        await Server.placements.describe(placement.id, form)
+        on.close()
+      }
+    >
+      <RiskFields risk={edit @draft}/>
+      <footer>
+        <button type="button" on.click={on.close()}>"Cancel"</button>
+        <button class="primary">"Save"</button>
+      </footer>
+    </form>
+  </dialog.Dialog>
+}
+
+view RiskFields(edit risk: Draft<Risk>) {
+  <Field label="Property" value={edit @risk.property} required autofocus autocomplete="off"/>
+  <label>
+    "Description"
+    <textarea
+      rows="4"
+      placeholder="Address, construction, use, value, period of cover, past losses…"
+      value={edit @risk.description}
+    ></textarea>
+  </label>
+  <label>
+    "Currency"
+    <select value={edit @risk.currency}>
+      for currency in Currency.all { <option value={currency.name}>{currency.code}</option> }
+    </select>
+  </label>
+}
