@@ -13,3 +13,18 @@ fieldset[name=code] { display: contents }
 /* A placement's screens have a tower beside their figures. */
 main.roomy { max-width: 86rem }
 .description { max-width: 48rem; white-space: pre-line; overflow-wrap: anywhere }
+.workspace { display: grid; gap: 1.5rem; align-items: start; grid-template-columns: minmax(0, 1fr) }
+
+@media screen and (width >= 64rem) {
+  .workspace { grid-template-columns: repeat(2, minmax(0, 1fr)) }
+  .workspace > .drawing { position: sticky; top: calc(var(--look-bars) + 1rem) }
+}
+
+.layer-fields { display: grid; grid-template-columns: 5.5rem 1fr 1fr auto; gap: 0.75rem; align-items: start }
+.layer-fields > b { margin-top: 2.1rem }
+.layer-fields > button { margin-top: 1.6rem }
+
+@media (width < 40rem) {
+  .layer-fields { grid-template-columns: 1fr 1fr auto; row-gap: 0.25rem }
+  .layer-fields > b { grid-column: 1 / -1; margin: 0 }
+}

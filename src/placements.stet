@@ -1,34 +1,43 @@
-// A broker's placements: listing them, starting one and describing it.
+// A broker's placements: listing them, starting one and setting it out.
 import calls { Edit, Seen }
 import fields
 import server/backend { Tx, User }
-import ../share/money { Currency }
+import ../share/layers { Layer, Layers, find_overlap, max_layers, top_of }
+import ../share/money { Currency, Money }
 import ../share/placement { Risk }
 import ./access
 import ./state { Placement, State }
 
 // A row in the broker's list.
-pub data Summary { key id: Text, property: Text, currency: Currency }
+pub data Summary { key id: Text, property: Text, currency: Currency, layer_count: Int, top: Money }
 
 pub Summary is fields.Fields
 
 // A placement as its broker sees it. A decision passes this back in place of an id, and is refused
 // if the screen was out of date.
-pub data Overview { key id: Text, risk: Risk }
+pub data Overview { key id: Text, risk: Risk, layers: Layers }
 
 export query list(user: User, db: State) -> List<Summary> {
   access.own_placements(db, user).map(((id, placement)) => summary_of(id, placement))
 }
 
 fn summary_of(id: Str, placement: Placement) -> Summary {
-  Summary { id, property: placement.risk.property, currency: placement.risk.currency }
+  Summary {
+    id,
+    property: placement.risk.property,
+    currency: placement.risk.currency,
+    layer_count: placement.layers.size,
+    top: top_of(placement.layers),
+  }
 }
 
 export query get(user: User, db: State, id: Text) -> Overview {
   overview_of(id, access.own_placement(db, user, id))
 }
 
-fn overview_of(id: Str, placement: Placement) -> Overview { Overview { id, risk: placement.risk } }
+fn overview_of(id: Str, placement: Placement) -> Overview {
+  Overview { id, risk: placement.risk, layers: placement.layers }
+}
 
 // Returns the new placement's id.
 export mutation add(user: User, edit db: State, edit tx: Tx, risk: Risk) -> Text {
@@ -43,6 +52,29 @@ export mutation describe(user: User, edit db: State, id: Text, change: Edit<Risk
   placement.risk = change.over(placement.risk)
   db.placements.put(id, placement)
   placement.risk
+}
+
+// The layers may come in any order, and are saved from the bottom up.
+export mutation set_layers(
+  user: User,
+  edit db: State,
+  id: Text,
+  change: Edit<List<Layer>>,
+) -> List<Layer> {
+  var placement = access.own_placement(db, user, id)
+  placement.layers = stack(change.over(placement.layers), placement.risk.currency)
+  db.placements.put(id, placement)
+  placement.layers
+}
+
+fn stack(layers: [Layer], currency: Currency) -> Layers {
+  sorted = layers.sorted_by(layer => layer.from)
+  if find_overlap(sorted) is some(at) {
+    (lower, upper) = (sorted[at - 1].label(currency), sorted[at].label(currency))
+    fail calls.invalid("{upper} overlaps {lower}. Start each layer where the last ends, or above.")
+  }
+
+  Layers.of(sorted) else fail calls.invalid("A tower can have up to {max_layers} layers.")
 }
 
 export mutation delete(user: User, edit db: State, seen: Seen<Overview>) {

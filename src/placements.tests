@@ -1,5 +1,6 @@
 import test_tabs { css }
 import server/scenarios { TestClient, kill, start }
+import ../share/layers { millions }
 import ./account { joined, signed_in }
 import ./main { play }
 import ./people { invited }
@@ -75,5 +76,62 @@ test "a placement is added once, even if it's sent again after the server is kil
     start([])
     expect same_call.send(Server.placements.add(risk_of("Mill"))) == id
     expect bea.send(Server.placements.list()).size == 1
+  })
+}
+
+// ## Layers
+
+pub fn save_layers(broker: TestClient, id: Str, layers: List<Layer>) {
+  saved = broker.send(Server.placements.get(id)).layers
+  _ = broker.send(Server.placements.set_layers(id, Edit<List<Layer>>.of(saved, layers)))
+}
+
+test "a broker types layers, and the drawing follows" with test_tabs {
+  play(() => {
+    bea = new_broker()
+    tab = bea.open_tab("/placements/{bea.send(Server.placements.add(risk_of("Mill")))}")
+    tab.click("Set out the layers")
+    tab.click("Add a layer")
+    tab.type("Primary from", "500k")
+    tab.type("Primary to", "10m")
+    tab.click("Add a layer")
+    expect tab.value("1st excess from") == "10,000,000"
+    tab.type("1st excess from", "15m")
+    tab.type("1st excess to", "50,000,000")
+    expect tab.texts(css(".level")) == ["$50m", "$15m", "$10m", "$500k", "$0"]
+
+    tab.click("Save layers")
+    expect tab.texts(css(".bar")) == ["$35m to place", "No layer", "$9.5m to place", "Deductible"]
+    expect tab.texts(css(".caption small")) == ["$35m xs $15m", "$9.5m xs $500k"]
+    heights = [1, 2, 3, 4].map(n => tab.attribute(css(".band:nth-child({n})"), "style") else "")
+    expect heights == ["flex-grow: 70;", "flex-grow: 10;", "flex-grow: 19;", "flex-grow: 1;"]
+  })
+}
+
+test "a mistake in the layers is explained, and nothing is saved" with test_tabs {
+  play(() => {
+    bea = new_broker()
+    id = bea.send(Server.placements.add(risk_of("Mill")))
+    save_layers(bea, id, [millions(10, 20), millions(0, 10)])
+    tab = bea.open_tab("/placements/{id}/layers")
+    (typed, message) = each(
+      ("12m", "$10m xs $10m overlaps $12m xs $0."),
+      ("0", "A layer has to end above its start."),
+      ("1,5m", "an amount such as 250,000 or 2.5m"),
+    )
+    tab.type("Primary to", typed)
+    tab.click("Save layers")
+    expect tab.has_text(css("form"), message)
+    expect seen(bea, id).value.layers == [millions(0, 10), millions(10, 20)]
+  })
+}
+
+test "a tower has up to twenty layers" {
+  play(() => {
+    bea = new_broker()
+    id = bea.send(Server.placements.add(risk_of("Mill")))
+    save_layers(bea, id, List.filled_by(20, i => millions(i, i + 1)))
+    expect save_layers(bea, id, List.filled_by(21, i => millions(i, i + 1))) fails e
+      and e.message == "A tower can have up to 20 layers."
   })
 }

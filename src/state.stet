@@ -3,6 +3,7 @@
 import server/members
 import server/saved_state
 import server/store
+import ../share/layers { Layers }
 import ../share/placement { Risk }
 import ./roles { Role }
 
@@ -10,7 +11,7 @@ pub type UserName = Text
   where not it.is_blank() and it.char_count() <= 100, "Enter a name of up to 100 characters."
 
 // One tower that a broker is trying to fill.
-pub data Placement { broker_id: Text, risk: Risk }
+pub data Placement { broker_id: Text, risk: Risk, layers: Layers = [] }
 
 pub data PlacementIndexes { broker: store.Index<Text> }
 

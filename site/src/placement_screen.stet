@@ -6,6 +6,7 @@ import widgets/dialog
 import ../../src/placements { Overview }
 import ./layout { Shell }
 import ./risk_forms { EditRiskDialog }
+import ./tower_drawing { TowerOutline }
 
 view PlacementScreen(id: Text) at "/placements/{id}" in Shell {
   live placement = await Server.placements.get(id)
@@ -19,6 +20,12 @@ view PlacementScreen(id: Text) at "/placements/{id}" in Shell {
       </hgroup>
       <Actions placement={@placement}/>
     </header>
+    <div class="workspace">
+      <div class="card drawing">
+        <TowerOutline layers={@placement.layers} currency={@placement.risk.currency}/>
+      </div>
+      <a class="button" href="/placements/{id}/layers">"Set out the layers"</a>
+    </div>
   </main>
 }
 

@@ -1,0 +1,85 @@
+// The screen on which a broker sets out a draft's layers, beside a drawing that follows their
+// typing.
+import editing { Draft }
+import icons { Icon }
+import router
+import ../../share/layers { Layer, are_stacked, layer_name, max_layers, top_of }
+import ../../src/placements { Overview }
+import ./layout { Shell }
+import ./tower_drawing { TowerOutline }
+
+view LayersScreen(id: Text) at "/placements/{id}/layers" in Shell {
+  live placement = await Server.placements.get(id)
+
+  <title>"Layers for {@placement.risk.property}"</title>
+  <main class="flow roomy">
+    <hgroup>
+      <h1>"Set out the layers"</h1>
+      <p>{@placement.risk.property}</p>
+    </hgroup>
+    <LayersEditor placement={@placement}/>
+  </main>
+}
+
+view LayersEditor(placement: Overview) {
+  var draft = Draft.of(List<Layer>() + placement.layers)
+  live currency = placement.risk.currency
+  live typed = @draft.filter_map(row => row.value()).sorted_by(layer => layer.from)
+
+  // A new layer usually sits on top of the others.
+  fn add_layer() {
+    top = top_of(@typed)
+    @draft.add().from.set(top)
+  }
+
+  <div class="workspace">
+    <div class="card drawing">
+      if are_stacked(@typed) {
+        <TowerOutline layers={@typed} currency={@currency}/>
+      } else {
+        <p class="alert warning">"Two layers overlap, so the tower can't be drawn."</p>
+      }
+    </div>
+    <form
+      class="card"
+      edits={edit @draft}
+      key={placement.id}
+      on.submit={
+        await Server.placements.set_layers(placement.id, form)
+        router.push("/placements/{placement.id}")
+      }
+    >
+      <p class="muted">
+        "Each layer covers the part of a loss between two amounts, in {@currency.code}. You can type 500k or 2.5m. Whatever is below the first layer is the deductible."
+      </p>
+      for i, _ in @draft key i {
+        <LayerFields position={i} layer={edit @draft[i]} on.remove={_ = @draft.remove(i)}/>
+      }
+      <div>
+        <button type="button" disabled={@draft.size >= max_layers} on.click={add_layer()}>
+          <Icon name={icons.plus}/>
+          "Add a layer"
+        </button>
+      </div>
+      <footer>
+        <button type="button" on.click={router.push("/placements/{placement.id}")}>"Cancel"</button>
+        <button class="primary">"Save layers"</button>
+      </footer>
+    </form>
+  </div>
+}
+
+view LayerFields(position: Int, edit layer: Draft<Layer>, on.remove) {
+  live name = layer_name(position)
+
+  <div class="layer-fields">
+    <b>{@name}</b>
+    <div>
+      <label>"From" <input aria-label="{@name} from" value={edit @layer.from} required/></label>
+    </div>
+    <div><label>"To" <input aria-label="{@name} to" value={edit @layer.to} required/></label></div>
+    <button type="button" class="ghost icon" aria-label="Remove {@name}" on.click={on.remove()}>
+      <Icon name={icons.x}/>
+    </button>
+  </div>
+}

@@ -1,0 +1,47 @@
+.tower {
+  display: flex;
+  flex-direction: column;
+  min-height: clamp(22rem, 100dvh - 21rem, 38rem);
+  margin: 0.5rem 0 0;
+  font-size: 0.8125rem;
+  font-variant-numeric: tabular-nums;
+  print-color-adjust: exact;
+}
+
+.band, .ground { display: grid; grid-template-columns: 4.25rem minmax(0, 1fr) 7.5rem; column-gap: 0.625rem }
+.band { flex-basis: 0; min-height: 2.75rem }
+
+/* A level names the line along the top of its band. */
+.level { align-self: start; justify-self: end; translate: 0 -50%; color: var(--muted-foreground); white-space: nowrap }
+
+.bar { position: relative; display: flex; border-top: 3px solid var(--card) }
+.caption { display: grid; align-content: center; line-height: 1.25 }
+.caption small { color: var(--muted-foreground) }
+.ruler { display: flex; justify-content: space-between; padding-top: 0.25rem; border-top: 2px solid var(--foreground); color: var(--muted-foreground); font-size: 0.75rem }
+
+.tower :global(.block) {
+  display: flex;
+  flex-direction: column;
+  align-items: center;
+  justify-content: center;
+  width: 100%;
+  overflow: hidden;
+  box-shadow: inset -1px 0 var(--card);
+  line-height: 1.25;
+}
+
+.block > b { max-width: 100%; padding-inline: 0.25rem; overflow: hidden; font-weight: 600; text-overflow: ellipsis; white-space: nowrap }
+
+
+.tower :global(.vacant) { border: 1px dashed var(--primary-text); background: color-mix(in oklab, var(--primary) 7%, var(--card)); box-shadow: none; color: var(--primary-text) }
+.retained { background: var(--muted); color: var(--muted-foreground) }
+
+.tower :global(.gap) {
+  background: repeating-linear-gradient(135deg, light-dark(#fdeceb, #3b1c1e) 0 6px, light-dark(#f8cfcc, #55252a) 6px 9px);
+  color: light-dark(#9f1d1d, #ffc2bd);
+}
+
+@media (width < 40rem) {
+  .band, .ground { grid-template-columns: 3.25rem minmax(0, 1fr) }
+  .caption { display: none }
+}

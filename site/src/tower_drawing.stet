@@ -1,0 +1,81 @@
+// Draws a tower. Each band's height follows its size, though a thin one is made tall enough to
+// read.
+import ../../share/layers { Layer, layer_name, top_of }
+import ../../share/money { Amount, Currency }
+import ../../share/shares { Share, percent }
+
+type BandKind = layer(position: Int) | deductible | hole
+
+data Band { from: Amount, to: Amount, kind: BandKind }
+
+// Every band from nothing to the top of the tower, highest first.
+fn bands_of(layers: [Layer]) -> List<Band> {
+  var bands = List<Band>()
+  for position, layer in layers {
+    below = top_of(layers[..position])
+    if below < layer.from {
+      kind: BandKind = if position == 0 { :deductible } else { :hole }
+      bands.push(Band { from: below, to: layer.from, kind })
+    }
+
+    bands.push(Band { from: layer.from, to: layer.to, kind: :layer(position) })
+  }
+
+  bands.reversed()
+}
+
+// `blocks` draws what's inside the layer at a position.
+pub view TowerDrawing(layers: List<Layer>, currency: Currency, blocks: view(Int)) {
+  live top = F64(top_of(layers))
+
+  <figure class="tower" aria-label="The tower">
+    for band in bands_of(layers) key band.from.units {
+      <div class="band" style.flex-grow={100.0 * F64(band.to - band.from) / @top}>
+        <span class="level">{currency.short(band.to)}</span>
+        <div class="bar">
+          match band.kind {
+            :layer(position) => blocks(position)
+            :deductible => <div class="block retained">"Deductible"</div>
+            :hole => <div class="block gap"><b>"No layer"</b></div>
+          }
+        </div>
+        <div class="caption">
+          if band.kind is :layer(position) {
+            <b>{layer_name(position)}</b>
+            <small>{layers[position].label(currency)}</small>
+          }
+        </div>
+      </div>
+    }
+    <div class="ground">
+      <span class="level">{currency.short(0)}</span>
+      <div class="ruler" aria-hidden="true">
+        <span>"0%"</span>
+        <span>"50%"</span>
+        <span>"100%"</span>
+      </div>
+    </div>
+  </figure>
+}
+
+// A share of a layer, drawn to scale. One that's too narrow for its words has them in a tooltip.
+pub view Block(label: Str, share: Share, ...div) {
+  <div class="block" style.width="{F64(share)}%" data-tip="{label}: {percent(share)}" ...>
+    <b class.sr-only={share < 12}>{label}</b>
+    " "
+    <span class.sr-only={share < 8}>{percent(share)}</span>
+  </div>
+}
+
+// A tower that has nothing in its layers yet.
+pub view TowerOutline(layers: List<Layer>, currency: Currency) {
+  if layers.is_empty() {
+    <p class="empty">"The tower will be drawn here once it has a layer."</p>
+  } else {
+    <TowerDrawing layers={layers} currency={currency}>
+      view blocks(position) {
+        <div class="block vacant">"{currency.short(layers[position].limit())} to place"</div>
+      }
+    </TowerDrawing>
+  }
+}
