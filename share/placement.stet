@@ -10,3 +10,15 @@ pub type Description = Text
 
 // What is being insured.
 pub data Risk { property: PropertyName, description: Description, currency: Currency }
+
+pub type Stage = draft | open(deadline: Moment)
+
+pub table Stage.label(self) -> Str {
+  :draft   => "Draft"
+  :open(_) => "Taking quotes"
+}
+
+// This goes by the clock, so a quote is refused at the deadline even if closing runs late.
+pub fn Stage.is_taking_quotes(self, now: Moment) -> Bool {
+  self is :open(deadline) and now < deadline
+}

@@ -28,3 +28,10 @@ main.roomy { max-width: 86rem }
   .layer-fields { grid-template-columns: 1fr 1fr auto; row-gap: 0.25rem }
   .layer-fields > b { grid-column: 1 / -1; margin: 0 }
 }
+
+.step { display: flex; gap: 0.625rem; align-items: center }
+.step > span { display: grid; place-items: center; width: 1.625rem; height: 1.625rem; border-radius: 50%; background: var(--muted); font-size: 0.875rem }
+.step > .done { background: var(--primary); color: var(--primary-foreground) }
+
+.invite { display: grid; grid-template-columns: minmax(0, 1fr) auto; gap: 0.5rem; align-items: start }
+.invite > :is(small, .form-error) { grid-column: 1 / -1 }

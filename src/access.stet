@@ -25,6 +25,15 @@ pub fn own_placement(db: State, user: User, id: Str) -> Placement {
   fail no_such_placement()
 }
 
+pub fn own_draft(db: State, user: User, id: Str) -> Placement {
+  placement = own_placement(db, user, id)
+  if placement.stage is not :draft {
+    fail calls.invalid("That can't be changed once a placement has been opened.")
+  }
+
+  placement
+}
+
 fn no_such_placement() -> calls.CallError { calls.not_found("You have no such placement.") }
 
 // The broker's own placements with their ids, newest first.

@@ -4,8 +4,9 @@ import fields
 import server/backend { Tx, User }
 import ../share/layers { Layer, Layers, find_overlap, max_layers, top_of }
 import ../share/money { Currency, Money }
-import ../share/placement { Risk }
+import ../share/placement { Risk, Stage }
 import ./access
+import ./account
 import ./state { Placement, State }
 
 // A row in the broker's list.
@@ -15,7 +16,9 @@ pub Summary is fields.Fields
 
 // A placement as its broker sees it. A decision passes this back in place of an id, and is refused
 // if the screen was out of date.
-pub data Overview { key id: Text, risk: Risk, layers: Layers }
+pub data Overview { key id: Text, risk: Risk, layers: Layers, panel: List<Invitee>, stage: Stage }
+
+pub data Invitee { key id: Text, name: Text }
 
 export query list(user: User, db: State) -> List<Summary> {
   access.own_placements(db, user).map(((id, placement)) => summary_of(id, placement))
@@ -32,11 +35,14 @@ fn summary_of(id: Str, placement: Placement) -> Summary {
 }
 
 export query get(user: User, db: State, id: Text) -> Overview {
-  overview_of(id, access.own_placement(db, user, id))
+  overview_of(db, id, access.own_placement(db, user, id))
 }
 
-fn overview_of(id: Str, placement: Placement) -> Overview {
-  Overview { id, risk: placement.risk, layers: placement.layers }
+pub fn overview_of(db: State, id: Str, placement: Placement) -> Overview {
+  Placement { risk, layers, panel, stage, .. } = placement
+  invitees =
+    panel.map(insurer_id => Invitee { id: insurer_id, name: account.name_of(db, insurer_id) })
+  Overview { id, risk, layers, panel: invitees, stage }
 }
 
 // Returns the new placement's id.
@@ -48,7 +54,7 @@ export mutation add(user: User, edit db: State, edit tx: Tx, risk: Risk) -> Text
 }
 
 export mutation describe(user: User, edit db: State, id: Text, change: Edit<Risk>) -> Risk {
-  var placement = access.own_placement(db, user, id)
+  var placement = access.own_draft(db, user, id)
   placement.risk = change.over(placement.risk)
   db.placements.put(id, placement)
   placement.risk
@@ -61,7 +67,7 @@ export mutation set_layers(
   id: Text,
   change: Edit<List<Layer>>,
 ) -> List<Layer> {
-  var placement = access.own_placement(db, user, id)
+  var placement = access.own_draft(db, user, id)
   placement.layers = stack(change.over(placement.layers), placement.risk.currency)
   db.placements.put(id, placement)
   placement.layers
@@ -79,7 +85,7 @@ fn stack(layers: [Layer], currency: Currency) -> Layers {
 
 export mutation delete(user: User, edit db: State, seen: Seen<Overview>) {
   id = seen.value.id
-  placement = access.own_placement(db, user, id)
-  seen.check_unchanged(overview_of(id, placement))
+  placement = access.own_draft(db, user, id)
+  seen.check_unchanged(overview_of(db, id, placement))
   db.placements.remove(id)
 }

@@ -1,17 +1,29 @@
 // What the server saves. Rows are held in memory, and each change is synced to a log on disk before
 // the reply is sent.
+import calls
 import server/members
 import server/saved_state
 import server/store
 import ../share/layers { Layers }
-import ../share/placement { Risk }
+import ../share/placement { Risk, Stage }
 import ./roles { Role }
 
 pub type UserName = Text
   where not it.is_blank() and it.char_count() <= 100, "Enter a name of up to 100 characters."
 
-// One tower that a broker is trying to fill.
-pub data Placement { broker_id: Text, risk: Risk, layers: Layers = [] }
+// One tower that a broker is trying to fill. Its `panel` has the ids of the invited insurers.
+pub data Placement {
+  broker_id: Text,
+  risk: Risk,
+  layers: Layers = [],
+  panel: List<Text> = [],
+  stage: Stage = :draft,
+}
+
+pub fn Placement.check_taking_quotes(self, now: Moment) {
+  if @stage is :draft { fail calls.invalid("This placement hasn't been opened yet.") }
+  if not @stage.is_taking_quotes(now) { fail calls.invalid("Quoting has closed.") }
+}
 
 pub data PlacementIndexes { broker: store.Index<Text> }
 
@@ -58,5 +70,24 @@ pub State is saved_state.Stored {
     kept_own_placements =
       tx.keeps_rule("only its broker can change a placement", only_own_placements)
     proved require kept_own_placements
+
+    offers_stand = placements.all_changes(before.placements, (_, was, now) => {
+      earlier = was else return true
+      earlier.stage is :draft or (now is some(later) and keeps_offer(earlier, later, tx.now))
+    })
+
+    kept_offers = tx.keeps_rule("what insurers are quoting on doesn't change", offers_stand)
+    proved require kept_offers
   }
+}
+
+// Whether a placement that has been opened may change in this way.
+fn keeps_offer(earlier: Placement, later: Placement, now: Moment) -> Bool {
+  later.risk == earlier.risk
+    and later.layers == earlier.layers
+    and earlier.panel.all(id => later.panel.has(id))
+    and match (earlier.stage, later.stage) {
+      (:open(deadline), :open(extended)) => now < deadline <= extended
+      else => false
+    }
 }

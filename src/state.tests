@@ -1,5 +1,6 @@
 // These tests break each rule in `State.rules` on purpose. The mutations never do, so nothing else
 // would notice if a rule were weakened or removed.
+import ../share/layers { millions }
 import ./placements { risk_of }
 
 fn mill() -> Placement { Placement { broker_id: "bea", risk: risk_of("Mill") } }
@@ -29,3 +30,32 @@ test "only its broker can change a placement" {
   aces = Placement { ..mill(), broker_id: "ace" }
   expect broken_rule(mill(), "ace", db => db.placements.put("pier", aces)) == rule
 }
+
+// It closes an hour after the time at which the rules are tried.
+fn open_mill() -> Placement {
+  Placement {
+    ..mill(),
+    layers: [millions(0, 10)],
+    panel: ["ace"],
+    stage: :open(Moment.epoch() + 1h),
+  }
+}
+
+test "what insurers are quoting on doesn't change" {
+  rule = "what insurers are quoting on doesn't change"
+  changed = each(
+    Placement { ..open_mill(), risk: risk_of("Pier") },
+    Placement { ..open_mill(), layers: [millions(0, 5)] },
+    Placement { ..open_mill(), panel: ["bolt"] },
+    Placement { ..open_mill(), stage: :draft },
+    Placement { ..open_mill(), stage: :open(Moment.epoch() + 1m) },
+  )
+  expect broken_rule(open_mill(), "bea", db => db.placements.put("mill", changed)) == rule
+  expect broken_rule(open_mill(), "bea", db => db.placements.remove("mill")) == rule
+
+  wider = Placement { ..open_mill(), panel: ["ace", "bolt"], stage: :open(Moment.epoch() + 2h) }
+  expect broken_rule(open_mill(), "bea", db => db.placements.put("mill", wider)) is none
+  expect broken_rule(overdue_mill(), "bea", db => db.placements.put("mill", wider)) == rule
+}
+
+fn overdue_mill() -> Placement { Placement { ..open_mill(), stage: :open(Moment.epoch()) } }

@@ -66,3 +66,7 @@ pub view Lobby(children: view()) in Layout { <main class="flow narrow">children(
 // An input and its label. If what's typed is refused, Stet puts the reason after the label, inside
 // the div.
 pub view Field(label: Str, ...input) {<div><label>{label} <input .../></label></div>}
+
+pub view Description(text: Str) {
+  if not text.is_blank() { <p class="description">{text}</p> }
+}

@@ -4,8 +4,11 @@ import icons { Icon }
 import router
 import widgets/dialog
 import ../../src/placements { Overview }
-import ./layout { Shell }
+import ./draft_steps { DraftSteps }
+import ./layout { Description, Shell }
+import ./open_market { OpenMarket }
 import ./risk_forms { EditRiskDialog }
+import ./stage_badge { StageLine }
 import ./tower_drawing { TowerOutline }
 
 view PlacementScreen(id: Text) at "/placements/{id}" in Shell {
@@ -16,15 +19,21 @@ view PlacementScreen(id: Text) at "/placements/{id}" in Shell {
     <header>
       <hgroup>
         <h1>{@placement.risk.property}</h1>
-        <p class="description">{@placement.risk.description}</p>
+        <StageLine stage={@placement.stage}/>
       </hgroup>
-      <Actions placement={@placement}/>
+      if @placement.stage is :draft { <Actions placement={@placement}/> }
     </header>
+    <Description text={@placement.risk.description}/>
     <div class="workspace">
       <div class="card drawing">
         <TowerOutline layers={@placement.layers} currency={@placement.risk.currency}/>
       </div>
-      <a class="button" href="/placements/{id}/layers">"Set out the layers"</a>
+      <div class="stack">
+        match @placement.stage {
+          :draft => <DraftSteps placement={@placement}/>
+          :open(deadline) => <OpenMarket placement={@placement} deadline={deadline}/>
+        }
+      </div>
     </div>
   </main>
 }

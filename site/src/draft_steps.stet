@@ -1,0 +1,64 @@
+// What a broker does to get a draft ready for quotes.
+import calls
+import locale
+import time
+import ../../share/layers { top_of }
+import ../../src/market
+import ../../src/placements { Overview }
+import ./panel { DraftPanel, InviteForm }
+
+pub view DraftSteps(placement: Overview) {
+  live layers = placement.layers
+  live currency = placement.risk.currency
+
+  <Step number={1} title="Layers" is_done={not @layers.is_empty()}>
+    if @layers.first() is some(lowest) {
+      <p>
+        "{@layers.size.with_noun("layer", "layers")}, from {@currency.short(lowest.from)} up to {@currency.short(top_of(@layers))}."
+      </p>
+    } else {
+      <p class="muted">"A layer is a band of loss between two amounts."</p>
+    }
+    <div><a class="button" href="/placements/{placement.id}/layers">"Set out the layers"</a></div>
+  </Step>
+  <Step number={2} title="Insurers" is_done={not placement.panel.is_empty()}>
+    if not placement.panel.is_empty() { <DraftPanel placement={placement}/> }
+    <InviteForm placement={placement}/>
+  </Step>
+  <Step number={3} title="Deadline" is_done={false}><OpenForm placement={placement}/></Step>
+}
+
+view Step(number: Int, title: Str, is_done: Bool, children: view()) {
+  <section class="card stack">
+    <h2 class="step"><span class.done={is_done}>"{number}"</span>{title}</h2>
+    children()
+  </section>
+}
+
+view OpenForm(placement: Overview) {
+  live decision = calls.deciding_on(placement)
+  var suggested = five_pm_next_week()
+
+  <form key={placement.id} on.submit={await Server.market.open(@decision.seen, form)}>
+    <DeadlineField label="Quotes close at" suggested={@suggested}/>
+    <p class="muted">
+      "Once it's open, the details and layers are fixed. Quotes stay sealed until closing, even from you."
+    </p>
+    <div><button class="primary">"Open for quotes"</button></div>
+  </form>
+}
+
+pub view DeadlineField(label: Str, suggested: Moment?) {
+  <div>
+    <label>
+      {label}
+      <input name="deadline" type="datetime-local" value={suggested} required/>
+      <small>"In your time zone. Each insurer sees it in their own."</small>
+    </label>
+  </div>
+}
+
+fn five_pm_next_week() -> Moment? {
+  day = try locale.local_date(Clock.now() + 24h * 7)
+  locale.moment_at(day, try time.TimeOfDay.read("17:00"))
+}

@@ -1,0 +1,60 @@
+// The insurers who are invited to quote on a placement.
+import avatar { Avatar }
+import icons { Icon }
+import text_search
+import widgets/combobox { MultiSelect, Option }
+import ../../src/market
+import ../../src/people
+import ../../src/placements { Overview }
+
+pub view DraftPanel(placement: Overview) {
+  <ul class="list panel">
+    for insurer in placement.panel {
+      <li>
+        <Avatar name={insurer.name}/>
+        <div>{insurer.name}</div>
+        <button
+          class="ghost icon"
+          aria-label="Remove {insurer.name}"
+          on.click={await Server.market.uninvite(placement.id, insurer.id)}
+        >
+          <Icon name={icons.x}/>
+        </button>
+      </li>
+    }
+  </ul>
+}
+
+// People choose their own names, so each is offered with the address that they've confirmed.
+pub view InviteForm(placement: Overview) {
+  live everyone = Server.people.list()
+  var chosen: List<Option> = []
+  var typed = ""
+  live offered = (@everyone else [])
+    .filter(person => person.role is :insurer and not person.is_disabled)
+    .filter(person => not placement.panel.any(invited => invited.id == person.id))
+    .map(person => Option { value: person.id, label: "{person.name} ({person.email})" })
+    .filter(option => text_search.contains(option.label, @typed))
+
+  <form
+    class="invite"
+    on.submit={
+      await Server.market.invite(placement.id, @chosen.map(option => option.value))
+      @chosen = []
+    }
+  >
+    <MultiSelect
+      aria-label="Insurers to invite"
+      placeholder="Find insurers"
+      chosen={@chosen}
+      options={@offered}
+      no_options="No other insurer matches."
+      on.search={@typed = value}
+      on.change={@chosen = value}
+    />
+    <button>"Invite"</button>
+    <small class="muted">
+      "Someone missing? Add them under " <a href="/people">"People"</a> "."
+    </small>
+  </form>
+}

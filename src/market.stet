@@ -1,0 +1,74 @@
+// Taking a placement to the market: inviting insurers, opening it and moving its deadline.
+import calls { Seen }
+import server/backend { Tx, User }
+import ./access
+import ./placements { Overview }
+import ./roles { Role }
+import ./state { State }
+
+// A deadline that's further off than this is a slip of the keyboard.
+const longest_wait = 24h * 366
+
+// Insurers can be added until the deadline. Those who are already invited are left as they are.
+export mutation invite(user: User, edit db: State, edit tx: Tx, id: Text, insurer_ids: List<Text>) {
+  var placement = access.own_placement(db, user, id)
+  if placement.stage is not :draft { placement.check_taking_quotes(tx.now) }
+  if insurer_ids.is_empty() { fail calls.invalid("Choose an insurer to invite.") }
+
+  for insurer_id in insurer_ids {
+    if not is_insurer(tx, insurer_id) { fail calls.invalid("Only an insurer can be invited.") }
+    if not placement.panel.has(insurer_id) { placement.panel.push(insurer_id) }
+  }
+
+  db.placements.put(id, placement)
+}
+
+fn is_insurer(tx: Tx, id: Str) -> Bool {
+  tx.members.get(id) is some(member) and member.role == Role.insurer.rank() and not member.disabled
+}
+
+export mutation uninvite(user: User, edit db: State, id: Text, insurer_id: Text) {
+  var placement = access.own_draft(db, user, id)
+  placement.panel.retain(invited => invited != insurer_id)
+  db.placements.put(id, placement)
+}
+
+export mutation open(
+  user: User,
+  edit db: State,
+  edit tx: Tx,
+  seen: Seen<Overview>,
+  deadline: Moment,
+) {
+  id = seen.value.id
+  var placement = access.own_draft(db, user, id)
+  seen.check_unchanged(placements.overview_of(db, id, placement))
+  if placement.layers.is_empty() { fail calls.invalid("Set out at least one layer first.") }
+  if placement.panel.is_empty() { fail calls.invalid("Invite at least one insurer first.") }
+
+  check_deadline(deadline, tx.now)
+  placement.stage = :open(deadline)
+  db.placements.put(id, placement)
+}
+
+export mutation extend(user: User, edit db: State, edit tx: Tx, id: Text, deadline: Moment) {
+  var placement = access.own_placement(db, user, id)
+  placement.check_taking_quotes(tx.now)
+  check_deadline(deadline, tx.now)
+  if placement.stage is :open(current) and deadline <= current {
+    fail calls.invalid("Choose a time after the current deadline.", field: "deadline")
+  }
+
+  placement.stage = :open(deadline)
+  db.placements.put(id, placement)
+}
+
+fn check_deadline(deadline: Moment, now: Moment) {
+  if deadline <= now {
+    fail calls.invalid("That time has already passed.", field: "deadline")
+  }
+
+  if deadline - now > longest_wait {
+    fail calls.invalid("Choose a time within the next year.", field: "deadline")
+  }
+}

@@ -1,0 +1,125 @@
+import test_tabs { css }
+import time
+import server/scenarios { TestClient, wait }
+import ../share/layers { millions }
+import ./main { play }
+import ./people { invited }
+import ./placements { new_broker, risk_of, save_layers, seen }
+
+with scenarios
+
+// Bea is the broker of the Mill, and has invited Ace, Bolt and Cove to it.
+pub data Scene { id: Text, bea: TestClient, ace: TestClient, bolt: TestClient, cove: TestClient }
+
+// The tower has a deductible of 1m, and nothing from 20m to 30m.
+pub fn drafted() -> Scene {
+  bea = new_broker()
+  ((ace, ace_id), (bolt, bolt_id), (cove, cove_id)) =
+    (invited("ace"), invited("bolt"), invited("cove"))
+  id = bea.send(Server.placements.add(risk_of("Mill")))
+  save_layers(bea, id, [millions(1, 10), millions(10, 20), millions(30, 50)])
+  bea.send(Server.market.invite(id, [ace_id, bolt_id, cove_id]))
+  Scene { id, bea, ace, bolt, cove }
+}
+
+// It closes at noon on the scene's first day.
+pub fn opened() -> Scene {
+  scene = drafted()
+  scene.bea.send(Server.market.open(seen(scene.bea, scene.id), today_at("12:00")))
+  scene
+}
+
+pub fn today_at(clock: Str) -> Moment {
+  time.parse("2027-03-01T{clock}:00Z") else panic("that's a time of day")
+}
+
+test "a broker chooses insurers, opens the placement and extends it" with test_tabs {
+  play(() => {
+    Scene { id, bea, .. } = drafted()
+    _ = invited("dune")
+    tab = bea.open_tab("/placements/{id}")
+    tab.click("Remove bolt")
+    tab.type("Insurers to invite", "example")
+    expect tab.texts(css("[role=option]")) == ["bolt (bolt@example.com)", "dune (dune@example.com)"]
+    tab.click("dune (dune@example.com)")
+    tab.click("Invite")
+    expect tab.texts(css(".panel li > div")) == ["ace", "cove", "dune"]
+
+    tab.click("Open for quotes")
+    expect tab.has_text(css(".stage"), "Closes Mar 8, 2027, 5:00 PM")
+    tab.click("Extend the deadline")
+    tab.click("Extend")
+    expect tab.has_text(css(".stage"), "Closes Mar 9, 2027, 5:00 PM")
+  })
+}
+
+test "a placement can't open without a layer, an insurer and a sensible deadline" {
+  play(() => {
+    (bea, (_, ace_id)) = (new_broker(), invited("ace"))
+    id = bea.send(Server.placements.add(risk_of("Mill")))
+    noon = today_at("12:00")
+    expect refusal_to_open(bea, id, noon) == "Set out at least one layer first."
+    save_layers(bea, id, [millions(0, 10)])
+    expect refusal_to_open(bea, id, noon) == "Invite at least one insurer first."
+    bea.send(Server.market.invite(id, [ace_id, ace_id]))
+    expect seen(bea, id).value.panel.size == 1
+    expect refusal_to_open(bea, id, today_at("08:00")) == "That time has already passed."
+    expect refusal_to_open(bea, id, noon + 24h * 400) == "Choose a time within the next year."
+    expect refusal_to_open(bea, id, noon) is none
+  })
+}
+
+fn refusal_to_open(broker: TestClient, id: Str, deadline: Moment) -> Text? {
+  broker.send(Server.market.open(seen(broker, id), deadline)) catch e { return e.message }
+  none
+}
+
+test "a placement isn't opened from a screen that shows other layers" {
+  play(() => {
+    Scene { id, bea, .. } = drafted()
+    as_it_was = seen(bea, id)
+    save_layers(bea, id, [millions(0, 500)])
+    expect bea.send(Server.market.open(as_it_was, today_at("12:00"))) fails e
+      and e.code == "changed_elsewhere"
+  })
+}
+
+test "only an insurer whose account works can be invited" {
+  play(() => {
+    Scene { id, bea, .. } = drafted()
+    ((_, bob_id), (_, dune_id)) = (invited("bob", :broker), invited("dune"))
+    bea.send(Server.people.set_disabled(dune_id, true))
+    for other_id in [bob_id, dune_id, "nobody"] {
+      expect bea.send(Server.market.invite(id, [other_id])) fails e
+        and e.message == "Only an insurer can be invited."
+    }
+  })
+}
+
+test "what insurers are quoting on is fixed once it's open" {
+  play(() => {
+    Scene { id, bea, .. } = opened()
+    shown = seen(bea, id)
+    renaming = Server.placements.describe(id, calls.Edit.of(risk_of("Mill"), risk_of("Pier")))
+    fixed = "That can't be changed once a placement has been opened."
+    expect bea.send(renaming) fails e and e.message == fixed
+    expect save_layers(bea, id, [millions(0, 5)]) fails e and e.message == fixed
+    expect bea.send(Server.market.uninvite(id, shown.value.panel[0].id)) fails e
+      and e.message == fixed
+    expect bea.send(Server.placements.delete(shown)) fails e and e.message == fixed
+    expect refusal_to_open(bea, id, today_at("13:00")) == fixed
+  })
+}
+
+test "a deadline only moves later, and not once it has passed" {
+  play(() => {
+    Scene { id, bea, .. } = opened()
+    expect bea.send(Server.market.extend(id, today_at("11:00"))) fails e
+      and e.message == "Choose a time after the current deadline."
+    wait(3h)
+    expect bea.send(Server.market.extend(id, today_at("18:00"))) fails e
+      and e.message == "Quoting has closed."
+    expect bea.send(Server.market.invite(id, [invited("dune").1])) fails e
+      and e.message == "Quoting has closed."
+  })
+}
