@@ -2,6 +2,10 @@
 // test the user themselves.
 import calls
 import server/backend { User }
+import server/private_rows
+import ../share/layers { Layers }
+import ../share/placement { Risk, Stage }
+import ../share/quotes { Quote }
 import ./roles { Role }
 import ./state { Placement, State }
 
@@ -40,4 +44,41 @@ fn no_such_placement() -> calls.CallError { calls.not_found("You have no such pl
 pub fn own_placements(db: State, user: User) -> List<(Text, Placement)> {
   check_broker(user)
   db.placements.all_with_key(it => it.broker, user.id).to_list().reversed()
+}
+
+// The positions of the layers that an insurer has quoted on. Until closing, this is all that the
+// broker learns of their quotes.
+pub fn layers_quoted(db: State, id: Str, insurer_id: Str, layer_count: Size) -> List<Int> {
+  List.filled_by(layer_count, i => i).filter(position => db.quotes.has((id, position, insurer_id)))
+}
+
+// ## Insurers
+
+// The part of a placement that its insurers may see, which leaves out who else was invited.
+pub data Offer { id: Text, broker_id: Text, risk: Risk, layers: Layers, stage: Stage }
+
+fn find_offer(db: State, user: User, id: Str) -> Offer? {
+  claim (result is not none)
+    == (db.placements.row(id) is some(row) and row.panel.has(user.id) and row.stage is not :draft)
+
+  Placement { broker_id, risk, layers, panel, stage } = try db.placements.get(id)
+  if stage is :draft or not panel.has(user.id) { return none }
+  Offer { id, broker_id, risk, layers, stage }
+}
+
+pub fn offer(db: State, user: User, id: Str) -> Offer {
+  find_offer(db, user, id) else fail no_such_placement()
+}
+
+// Newest first.
+pub fn offers(db: State, user: User) -> List<Offer> {
+  ids = db.placements.all_with_key(it => it.insurer, user.id).keys()
+  ids.reversed().filter_map(id => find_offer(db, user, id))
+}
+
+pub fn own_quote(db: State, user: User, id: Str, position: Int) -> Quote? {
+  claim if result is not none { db.quotes.row((id, position, user.id))?.owner == user.id }
+
+  stored = try db.quotes.get((id, position, user.id))
+  stored.read(private_rows.read_as(user.id))
 }

@@ -4,7 +4,7 @@ import server/backend { Tx, User }
 import ./access
 import ./placements { Overview }
 import ./roles { Role }
-import ./state { State }
+import ./state { State, check_taking_quotes }
 
 // A deadline that's further off than this is a slip of the keyboard.
 const longest_wait = 24h * 366
@@ -12,7 +12,7 @@ const longest_wait = 24h * 366
 // Insurers can be added until the deadline. Those who are already invited are left as they are.
 export mutation invite(user: User, edit db: State, edit tx: Tx, id: Text, insurer_ids: List<Text>) {
   var placement = access.own_placement(db, user, id)
-  if placement.stage is not :draft { placement.check_taking_quotes(tx.now) }
+  if placement.stage is not :draft { check_taking_quotes(placement.stage, tx.now) }
   if insurer_ids.is_empty() { fail calls.invalid("Choose an insurer to invite.") }
 
   for insurer_id in insurer_ids {
@@ -53,7 +53,7 @@ export mutation open(
 
 export mutation extend(user: User, edit db: State, edit tx: Tx, id: Text, deadline: Moment) {
   var placement = access.own_placement(db, user, id)
-  placement.check_taking_quotes(tx.now)
+  check_taking_quotes(placement.stage, tx.now)
   check_deadline(deadline, tx.now)
   if placement.stage is :open(current) and deadline <= current {
     fail calls.invalid("Choose a time after the current deadline.", field: "deadline")

@@ -18,7 +18,8 @@ pub Summary is fields.Fields
 // if the screen was out of date.
 pub data Overview { key id: Text, risk: Risk, layers: Layers, panel: List<Invitee>, stage: Stage }
 
-pub data Invitee { key id: Text, name: Text }
+// `quoted` has the positions of the layers that they've quoted on.
+pub data Invitee { key id: Text, name: Text, quoted: List<Int> }
 
 export query list(user: User, db: State) -> List<Summary> {
   access.own_placements(db, user).map(((id, placement)) => summary_of(id, placement))
@@ -40,8 +41,12 @@ export query get(user: User, db: State, id: Text) -> Overview {
 
 pub fn overview_of(db: State, id: Str, placement: Placement) -> Overview {
   Placement { risk, layers, panel, stage, .. } = placement
-  invitees =
-    panel.map(insurer_id => Invitee { id: insurer_id, name: account.name_of(db, insurer_id) })
+  invitees = panel.map(insurer_id => Invitee {
+    id: insurer_id,
+    name: account.name_of(db, insurer_id),
+    quoted: access.layers_quoted(db, id, insurer_id, layers.size),
+  })
+
   Overview { id, risk, layers, panel: invitees, stage }
 }
 

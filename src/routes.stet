@@ -6,6 +6,7 @@ import ./account_mail
 import ./market
 import ./people
 import ./placements
+import ./quoting
 import ./reset
 import ./state { database }
 
@@ -21,6 +22,7 @@ pub fn add(edit router: backend.Router) {
   market.add_routes(edit router)
   people.add_routes(edit router)
   placements.add_routes(edit router)
+  quoting.add_routes(edit router)
   reset.add_routes(edit router)
   backend.add_sign_out(edit router, database)
   router.background(() => account_mail.send_codes(database))

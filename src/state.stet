@@ -2,10 +2,12 @@
 // the reply is sent.
 import calls
 import server/members
+import server/private_rows { Private }
 import server/saved_state
 import server/store
 import ../share/layers { Layers }
 import ../share/placement { Risk, Stage }
+import ../share/quotes { Quote }
 import ./roles { Role }
 
 pub type UserName = Text
@@ -20,20 +22,26 @@ pub data Placement {
   stage: Stage = :draft,
 }
 
-pub fn Placement.check_taking_quotes(self, now: Moment) {
-  if @stage is :draft { fail calls.invalid("This placement hasn't been opened yet.") }
-  if not @stage.is_taking_quotes(now) { fail calls.invalid("Quoting has closed.") }
+pub fn check_taking_quotes(stage: Stage, now: Moment) {
+  if stage is :draft { fail calls.invalid("This placement hasn't been opened yet.") }
+  if not stage.is_taking_quotes(now) { fail calls.invalid("Quoting has closed.") }
 }
 
-pub data PlacementIndexes { broker: store.Index<Text> }
+pub data PlacementIndexes { broker: store.Index<Text>, insurer: store.Index<Text> }
 
 pub PlacementIndexes is store.Indexes<Text, Placement> {
-  fn add_keys(edit self, _id: Text, placement: Placement) { @broker.add(placement.broker_id) }
+  fn add_keys(edit self, _id: Text, placement: Placement) {
+    @broker.add(placement.broker_id)
+    for insurer_id in placement.panel { @insurer.add(insurer_id) }
+  }
 }
 
 pub type State {
   pub names: store.Table<Text, UserName> = store.Table(),  // by user id
   pub placements: store.Table<Text, Placement, store.InMemory, PlacementIndexes> = store.Table(),
+
+  // By the placement's id, the layer's position and the insurer's id. The insurer owns the row.
+  pub quotes: store.Table<(Text, Int, Text), Private<Quote>> = store.Table(),
 }
 
 pub State is store.Tables
@@ -57,7 +65,7 @@ pub State is saved_state.Stored {
   // This runs after every change, whichever mutation, job or sign-up made it. If a rule is broken,
   // nothing is saved. A rule with a `proved require` is also proved for every one of them.
   fn rules(before: State, after: State, edit tx: saved_state.Tx) {
-    State { names, placements } = after
+    State { names, placements, quotes } = after
     is_broker = tx.role >= Role.broker.rank()
 
     only_own_name = names.all_changes(before.names, (member_id, _, _) => member_id == tx.user_id)
@@ -78,6 +86,21 @@ pub State is saved_state.Stored {
 
     kept_offers = tx.keeps_rule("what insurers are quoting on doesn't change", offers_stand)
     proved require kept_offers
+
+    quoted_fairly = quotes.all_changes(before.quotes, (key, _, row) => {
+      (id, position, insurer_id) = key
+      placement = before.placements.get(id) else return false
+      insurer_id == tx.user_id
+        and (row is none or row?.owner == insurer_id)
+        and placement.panel.has(insurer_id)
+        and 0 <= position < placement.layers.size
+        and placement.stage is :open(deadline)
+        and tx.now < deadline
+    })
+
+    kept_quoting =
+      tx.keeps_rule("a quote is only changed by its invited insurer, in time", quoted_fairly)
+    proved require kept_quoting
   }
 }
 

@@ -1,6 +1,7 @@
 // These tests break each rule in `State.rules` on purpose. The mutations never do, so nothing else
 // would notice if a rule were weakened or removed.
 import ../share/layers { millions }
+import ./filling { quote }
 import ./placements { risk_of }
 
 fn mill() -> Placement { Placement { broker_id: "bea", risk: risk_of("Mill") } }
@@ -59,3 +60,19 @@ test "what insurers are quoting on doesn't change" {
 }
 
 fn overdue_mill() -> Placement { Placement { ..open_mill(), stage: :open(Moment.epoch()) } }
+
+fn put_quote(edit db: State, position: Int, insurer_id: Str, owner: Str) {
+  db.quotes.put(("mill", position, insurer_id), Private(owner, quote(insurer_id, 100, 50)))
+}
+
+test "a quote is only changed by its invited insurer, in time" {
+  rule = "a quote is only changed by its invited insurer, in time"
+  expect broken_rule(open_mill(), "ace", db => put_quote(edit db, 0, "ace", "ace")) is none
+  expect broken_rule(open_mill(), "bea", db => put_quote(edit db, 0, "ace", "ace")) == rule
+  expect broken_rule(open_mill(), "ace", db => put_quote(edit db, 0, "ace", "bolt")) == rule
+  expect broken_rule(open_mill(), "ace", db => put_quote(edit db, 1, "ace", "ace")) == rule
+  expect broken_rule(open_mill(), "bolt", db => put_quote(edit db, 0, "bolt", "bolt")) == rule
+  for placement in [overdue_mill(), Placement { ..open_mill(), stage: :draft }] {
+    expect broken_rule(placement, "ace", db => put_quote(edit db, 0, "ace", "ace")) == rule
+  }
+}

@@ -1,0 +1,80 @@
+// An insurer's side: the placements that they're invited to, and their own quotes.
+import calls { Edit, Seen }
+import server/backend { Tx, User }
+import server/private_rows { Private }
+import ../share/layers { Layer }
+import ../share/placement { Risk, Stage }
+import ../share/quotes { Quote, Terms }
+import ./access { Offer }
+import ./account
+import ./state { State, check_taking_quotes }
+
+// A placement as one insurer sees it.
+pub data Invitation { key id: Text, broker: Text, risk: Risk, stage: Stage, layers: List<OwnLayer> }
+
+// One layer, with the insurer's own quote for it if they've sent one.
+pub data OwnLayer { placement_id: Text, key position: Int, layer: Layer, terms: Terms? }
+
+export query list(user: User, db: State) -> List<Invitation> {
+  access.offers(db, user).map(offer => invitation_to(db, user, offer))
+}
+
+export query get(user: User, db: State, id: Text) -> Invitation {
+  invitation_to(db, user, access.offer(db, user, id))
+}
+
+fn invitation_to(db: State, user: User, offer: Offer) -> Invitation {
+  Invitation {
+    id: offer.id,
+    broker: account.name_of(db, offer.broker_id),
+    risk: offer.risk,
+    stage: offer.stage,
+    layers: List.filled_by(offer.layers.size, position => own_layer(db, user, offer, position)),
+  }
+}
+
+fn own_layer(db: State, user: User, offer: Offer, position: Int) -> OwnLayer {
+  layer = offer.layers.get(position) else fail calls.not_found("This tower has no such layer.")
+  terms = access.own_quote(db, user, offer.id, position)?.terms
+  OwnLayer { placement_id: offer.id, position, layer, terms }
+}
+
+// Sends a quote for one layer, or changes the one that was sent.
+export mutation send(
+  user: User,
+  edit db: State,
+  edit tx: Tx,
+  id: Text,
+  position: Int,
+  change: Edit<Terms?>,
+) -> Terms? {
+  offer = access.offer(db, user, id)
+  check_taking_quotes(offer.stage, tx.now)
+  current = own_layer(db, user, offer, position)
+  terms = change.over(current.terms) else fail calls.invalid("Enter a price and a share.")
+  check_price(terms, current.layer)
+
+  // Saving the form as it was mustn't cost the insurer their place in a tie.
+  if current.terms != terms {
+    quote = Quote { insurer_id: user.id, terms, sent_at: tx.now }
+    db.quotes.put((id, position, user.id), Private(user.id, quote))
+  }
+
+  terms
+}
+
+// Any quote that fits is signed, so a price that can only be a slip is stopped here.
+fn check_price(terms: Terms, layer: Layer) {
+  if terms.price == 0 { fail calls.invalid("Enter a price above zero.") }
+  if terms.price > layer.limit() {
+    fail calls.invalid("That price is more than the whole layer could ever pay out.")
+  }
+}
+
+export mutation withdraw(user: User, edit db: State, edit tx: Tx, seen: Seen<OwnLayer>) {
+  (id, position) = (seen.value.placement_id, seen.value.position)
+  offer = access.offer(db, user, id)
+  check_taking_quotes(offer.stage, tx.now)
+  seen.check_unchanged(own_layer(db, user, offer, position))
+  db.quotes.remove((id, position, user.id))
+}
