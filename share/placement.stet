@@ -13,9 +13,18 @@ pub data Risk { property: PropertyName, description: Description, currency: Curr
 
 pub type Stage = draft | open(deadline: Moment)
 
-pub table Stage.label(self) -> Str {
-  :draft   => "Draft"
-  :open(_) => "Taking quotes"
+// A stage without its time, to sort and filter by.
+pub type Status = draft | open
+
+pub table Stage.status(self) -> Status {
+  :draft   => :draft
+  :open(_) => :open
+}
+
+// When it closes or closed.
+pub table Stage.closing(self) -> Moment? {
+  :draft          => none
+  :open(deadline) => deadline
 }
 
 // This goes by the clock, so a quote is refused at the deadline even if closing runs late.

@@ -35,3 +35,12 @@ main.roomy { max-width: 86rem }
 
 .invite { display: grid; grid-template-columns: minmax(0, 1fr) auto; gap: 0.5rem; align-items: start }
 .invite > :is(small, .form-error) { grid-column: 1 / -1 }
+
+.pair { display: grid; grid-template-columns: 1fr 1fr; gap: 1rem }
+.figures { display: grid; grid-template-columns: repeat(3, auto); grid-auto-columns: 1fr; gap: 0.5rem 1rem; margin: 0 }
+.figures dt { color: var(--muted-foreground); font-size: 0.8125rem }
+.figures dd { margin: 0; font-size: 1.0625rem; font-weight: 600; font-variant-numeric: tabular-nums }
+
+/* Each insurer has one of these. None is red, which is kept for gaps. */
+.tint-0 { --hue: 255 }
+[class*="tint-"] { background: light-dark(oklch(0.84 0.09 var(--hue)), oklch(0.45 0.1 var(--hue))); color: light-dark(oklch(0.25 0.06 var(--hue)), white) }

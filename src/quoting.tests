@@ -1,3 +1,4 @@
+import test_tabs { BrowserTab, css }
 import server/scenarios { TestClient, kill, start, wait }
 import ../share/money { Amount }
 import ../share/quotes { OfferedShare }
@@ -83,5 +84,70 @@ test "after the deadline, no quote is sent or withdrawn" {
     expect ace.send(first_quote(id, 1, terms_of(1, 1))) fails e
       and e.message == "Quoting has closed."
     expect ace.send(withdrawal) fails e and e.message == "Quoting has closed."
+  })
+}
+
+// ## Through the page
+
+pub fn type_quote(tab: BrowserTab, price: Str, share: Str, minimum: Str) {
+  tab.type("Price", price)
+  tab.type("Share you'd take (%)", share)
+  tab.type("Smallest share (%)", minimum)
+}
+
+test "an insurer sends a quote, changes it and withdraws it" with test_tabs {
+  play(() => {
+    tab = opened().ace.open_tab("/")
+    tab.click("Mill")
+    tab.click("Quote on 1st excess")
+    type_quote(tab, "400k", "12.5", "5")
+    expect tab.is_visible("Signed for 12.5%, you'd earn $50,000 and could pay up to $1,250,000.")
+    tab.click("Send quote")
+    expect tab.texts(css(".figures dd")) == ["$400,000", "12.5%", "5%"]
+    expect tab.texts(css(".bar")) == ["", "No layer", "Your quote 12.5%", "", "Deductible"]
+
+    tab.click("Change 1st excess quote")
+    tab.type("Price", "380,000")
+    tab.click("Send quote")
+    expect tab.texts(css(".figures dd")) == ["$380,000", "12.5%", "5%"]
+    tab.visit("/")
+    expect tab.texts(css("tbody td"))
+      == ["Mill", "bea", "Taking quotes", "Mar 1, 2027, 12:00 PM", "Quoted on 1 of 3"]
+
+    tab.click("Mill")
+    tab.click("Withdraw from 1st excess")
+    tab.click("Withdraw quote")
+    expect tab.count(css(".figures")) == 0
+  })
+}
+
+test "a mistake in a quote is explained, and what was typed stays" with test_tabs {
+  play(() => {
+    Scene { id, ace, .. } = opened()
+    tab = ace.open_tab("/invitations/{id}")
+    tab.click("Quote on Primary")
+    (price, share, minimum, message) = each(
+      ("1m", "20", "30", "The smallest share can't be more than the share that you'd take."),
+      ("1m", "101", "0", "Enter a share from 0.01 to 100%."),
+      ("10m", "20", "10", "That price is more than the whole layer could ever pay out."),
+    )
+    type_quote(tab, price, share, minimum)
+    tab.click("Send quote")
+    expect tab.has_text(css("dialog"), message) and tab.value("Price") == price
+    expect layer_seen_by(ace, id, 0).terms is none
+  })
+}
+
+test "a quote is saved without complaint, whatever the network does" with test_tabs {
+  play(() => {
+    Scene { id, ace, .. } = opened()
+    tab = ace.open_tab("/invitations/{id}")
+    tab.click("Quote on Primary")
+    type_quote(tab, "1m", "20", "10")
+    tab.set_network(each(:lost_request(1), :lost_reply(1), :repeat(5s)))
+    tab.click("Send quote")
+    wait(45s)
+    expect tab.count(css("dialog")) == 0
+    expect layer_seen_by(ace, id, 0).terms == terms_of(1_000_000, 20, 10)
   })
 }

@@ -4,6 +4,7 @@ import site
 import ./layout { Layout }
 import ./account_screen
 import ./home_screen
+import ./invitation_screen
 import ./layers_screen
 import ./people_screen
 import ./placement_screen

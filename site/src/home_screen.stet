@@ -2,16 +2,22 @@
 import icons { Icon }
 import ../../src/account
 import ../../src/placements
+import ../../src/quoting { Invitation }
+import ./invitation_list { InvitationList }
 import ./layout { Shell }
 import ./placement_list { PlacementList }
 import ./risk_forms { NewPlacementDialog }
 
 view HomeScreen() at "/" in Shell {
   live is_broker = await Server.account.is_broker()
+  live invitations = await Server.quoting.list()
 
   <title>"Placements"</title>
   <main class="flow">
     if @is_broker { <BrokerHome/> }
+
+    // An insurer who has since been made a broker keeps their invitations.
+    if not @is_broker or not @invitations.is_empty() { <InsurerHome invitations={@invitations}/> }
   </main>
 }
 
@@ -37,4 +43,16 @@ view BrokerHome() {
     }
   }
   if @is_adding { <NewPlacementDialog on.close={@is_adding = false}/> }
+}
+
+view InsurerHome(invitations: List<Invitation>) {
+  <hgroup>
+    <h1>"Invitations to quote"</h1>
+    <p>"Your quotes are sealed. No other insurer ever sees them."</p>
+  </hgroup>
+  if invitations.is_empty() {
+    <p class="empty">"When a broker invites you to quote on a tower, it will be listed here."</p>
+  } else {
+    <InvitationList invitations={invitations}/>
+  }
 }

@@ -26,6 +26,7 @@ view Closing(placement: Overview, deadline: Moment) {
   if @is_extending {
     <dialog.Dialog aria-label="Give insurers more time" on.close={@is_extending = false}>
       <h2>"Give insurers more time"</h2>
+      // allow(unchecked-edit): the field only suggests a time, and the server refuses an earlier one
       <form
         on.submit={
           await Server.market.extend(placement.id, form)

@@ -8,7 +8,7 @@ import ./draft_steps { DraftSteps }
 import ./layout { Description, Shell }
 import ./open_market { OpenMarket }
 import ./risk_forms { EditRiskDialog }
-import ./stage_badge { StageLine }
+import ./stages { StageLine }
 import ./tower_drawing { TowerOutline }
 
 view PlacementScreen(id: Text) at "/placements/{id}" in Shell {

@@ -24,6 +24,7 @@
   flex-direction: column;
   align-items: center;
   justify-content: center;
+  flex: none;
   width: 100%;
   overflow: hidden;
   box-shadow: inset -1px 0 var(--card);
@@ -34,6 +35,7 @@
 
 
 .tower :global(.vacant) { border: 1px dashed var(--primary-text); background: color-mix(in oklab, var(--primary) 7%, var(--card)); box-shadow: none; color: var(--primary-text) }
+.tower :global(.sealed) { flex: 1; width: auto; background: color-mix(in oklab, var(--primary) 10%, var(--card)) }
 .retained { background: var(--muted); color: var(--muted-foreground) }
 
 .tower :global(.gap) {

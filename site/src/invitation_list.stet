@@ -1,0 +1,52 @@
+// An insurer's list of the placements that they've been invited to.
+import fields
+import extra/data_table
+import ../../share/placement { Status }
+import ../../src/quoting { Invitation }
+import ./stages { StatusBadge, status_column }
+
+data Row {
+  id: Text,
+  property: Text,
+  broker: Text,
+  status: Status,
+  closing: Moment?,
+  progress: Text,
+}
+
+Row is fields.Fields
+
+fn row_of(invitation: Invitation) -> Row {
+  Invitation { id, broker, risk, stage, layers } = invitation
+  quoted = layers.count(own => own.terms is not none)
+  Row {
+    id,
+    property: risk.property,
+    broker,
+    status: stage.status(),
+    closing: stage.closing(),
+    progress: "Quoted on {quoted} of {layers.size}",
+  }
+}
+
+pub view InvitationList(invitations: List<Invitation>) {
+  live rows = invitations.map(row_of)
+  live columns = [
+    data_table.column("property", "Property", cell_class: "wrap"),
+    data_table.column("broker", "Broker"),
+    status_column(Status.all.filter(status => status is not :draft)),
+    data_table.column("closing", "Closing"),
+    data_table.column("progress", "Your layers", sortable: false),
+  ]
+  live table = data_table.table(@rows, row => row.id, @columns)
+
+  <data_table.DataTable table={@table} label="Invitations">
+    view cell(row, field) {
+      match field {
+        "property" => <a class="row-link" href="/invitations/{row.id}">{row.property}</a>
+        "status" => <StatusBadge status={row.status}/>
+        else => "{@table.cell_text(row, field)}"
+      }
+    }
+  </data_table.DataTable>
+}

@@ -1,0 +1,36 @@
+// Says how far along a placement is.
+import locale
+import extra/data_table { Column, FilterOption }
+import widgets/relative_time { RelativeTime }
+import ../../share/placement { Stage, Status }
+
+table label_of(status: Status) -> Str {
+  :draft => "Draft"
+  :open  => "Taking quotes"
+}
+
+pub view StatusBadge(status: Status) {
+  <span class="badge" class.primary={status is :open}>{label_of(status)}</span>
+}
+
+// A column for rows that have a `status`, with a filter that offers these choices.
+pub fn status_column(choices: [Status]) -> Column {
+  options = choices.map(status => FilterOption { value: status.name, label: label_of(status) })
+  data_table.column("status", "Status", options: options)
+}
+
+// The time is in the reader's own zone.
+pub view StageLine(stage: Stage) {
+  <p class="row stage">
+    <StatusBadge status={stage.status()}/>
+    <span>
+      match stage {
+        :draft => "Only you can see this."
+        :open(deadline) => {
+          "Closes {locale.date_time(deadline)}, "
+          <RelativeTime at={deadline}/>
+        }
+      }
+    </span>
+  </p>
+}
