@@ -11,20 +11,22 @@ pub type Description = Text
 // What is being insured.
 pub data Risk { property: PropertyName, description: Description, currency: Currency }
 
-pub type Stage = draft | open(deadline: Moment)
+pub type Stage = draft | open(deadline: Moment) | closed(at: Moment)
 
 // A stage without its time, to sort and filter by.
-pub type Status = draft | open
+pub type Status = draft | open | closed
 
 pub table Stage.status(self) -> Status {
-  :draft   => :draft
-  :open(_) => :open
+  :draft     => :draft
+  :open(_)   => :open
+  :closed(_) => :closed
 }
 
 // When it closes or closed.
 pub table Stage.closing(self) -> Moment? {
   :draft          => none
   :open(deadline) => deadline
+  :closed(at)     => at
 }
 
 // This goes by the clock, so a quote is refused at the deadline even if closing runs late.

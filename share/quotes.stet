@@ -1,4 +1,5 @@
 // What an insurer offers for one layer.
+import json { Json }
 import ./money { Amount }
 import ./shares { Percent, Share }
 
@@ -10,3 +11,6 @@ pub data Terms { price: Amount, share: OfferedShare, minimum: Share }
   where minimum <= share, "The smallest share can't be more than the share that you'd take."
 
 pub data Quote { insurer_id: Text, terms: Terms, sent_at: Moment }
+
+// The broker is sent all of it, once it's in a filled tower.
+pub Quote is Json

@@ -1,4 +1,5 @@
 // A tower once it has been filled.
+import json { Json }
 import ./layers { Layer, are_stacked }
 import ./money { Money }
 import ./quotes { Quote }
@@ -11,6 +12,9 @@ pub data Line { quote: Quote, signed: Share }
 // `lines` has every quote for the layer, cheapest first. Because of the `where`, a layer that's
 // filled beyond 100% can't be built, saved or sent.
 pub data FilledLayer { layer: Layer, lines: List<Line> } where 0 <= total_signed(lines) <= 100
+
+// The broker is sent all of it.
+pub FilledLayer is Json
 
 // The filled layers, from the bottom up.
 pub type Tower = List<FilledLayer> where are_stacked(layers_of(it))
@@ -28,3 +32,14 @@ pub fn FilledLayer.gap(self) -> Share { 100 - @placed() }
 pub fn Line.premium(self) -> Money { share_of(@quote.terms.price, @signed) }
 
 pub fn FilledLayer.premium(self) -> Money { @lines.sum(line => line.premium()) }
+
+// Returns none if the insurer didn't quote.
+pub fn FilledLayer.signed_for(self, insurer_id: Str) -> Share? {
+  claim if result is some(share) {
+    any line in @lines { line.quote.insurer_id == insurer_id and line.signed == share }
+  } else {
+    every line in @lines { line.quote.insurer_id != insurer_id }
+  }
+
+  @lines.first_where(line => line.quote.insurer_id == insurer_id)?.signed
+}

@@ -6,6 +6,8 @@ import server/private_rows
 import ../share/layers { Layers }
 import ../share/placement { Risk, Stage }
 import ../share/quotes { Quote }
+import ../share/shares { Share }
+import ../share/tower { Tower }
 import ./roles { Role }
 import ./state { Placement, State }
 
@@ -52,6 +54,17 @@ pub fn layers_quoted(db: State, id: Str, insurer_id: Str, layer_count: Size) -> 
   List.filled_by(layer_count, i => i).filter(position => db.quotes.has((id, position, insurer_id)))
 }
 
+// Returns none until the placement has closed.
+pub fn own_tower(db: State, user: User, id: Str) -> Tower? {
+  claim if succeeds and result is not none {
+    db.towers.row(id)?.owner == user.id and user.role >= Role.broker.rank()
+  }
+
+  _ = own_placement(db, user, id)
+  stored = try db.towers.get(id)
+  stored.read(private_rows.read_as(user.id))
+}
+
 // ## Insurers
 
 // The part of a placement that its insurers may see, which leaves out who else was invited.
@@ -81,4 +94,11 @@ pub fn own_quote(db: State, user: User, id: Str, position: Int) -> Quote? {
 
   stored = try db.quotes.get((id, position, user.id))
   stored.read(private_rows.read_as(user.id))
+}
+
+// An insurer's own share is all that they get from the broker's tower. It's none until closing.
+pub fn own_signed_share(db: State, user: User, id: Str, position: Int) -> Share? {
+  stored = try db.towers.get(id)
+  filled = try stored.read(private_rows.read_as(stored.owner))
+  (try filled.get(position)).signed_for(user.id)
 }

@@ -13,12 +13,18 @@ import server/http
 import server/private_rows
 import server/saved_state
 import ./access
+import ./closing
 import ./people
 import ./routes
 import ./state { database }
 
-// Only these can look inside a saved quote.
-claim never uses private_rows.read_as except [access.own_quote]
+// Only these can look inside a saved quote or a filled tower.
+claim never uses private_rows.read_as except [
+  access.own_quote,
+  access.own_signed_share,
+  access.own_tower,
+  closing.close,
+]
 
 fn main() {
   system.private_file_modes()  // so that this machine's other users can't read what it saves

@@ -5,6 +5,7 @@ import server/backend { Tx, User }
 import ../share/layers { Layer, Layers, find_overlap, max_layers, top_of }
 import ../share/money { Currency, Money }
 import ../share/placement { Risk, Stage }
+import ../share/tower { Tower }
 import ./access
 import ./account
 import ./state { Placement, State }
@@ -48,6 +49,11 @@ pub fn overview_of(db: State, id: Str, placement: Placement) -> Overview {
   })
 
   Overview { id, risk, layers, panel: invitees, stage }
+}
+
+// Returns none until the placement has closed.
+export query filled_tower(user: User, db: State, id: Text) -> Tower? {
+  access.own_tower(db, user, id)
 }
 
 // Returns the new placement's id.

@@ -5,6 +5,7 @@ import server/private_rows { Private }
 import ../share/layers { Layer }
 import ../share/placement { Risk, Stage }
 import ../share/quotes { Quote, Terms }
+import ../share/shares { Share }
 import ./access { Offer }
 import ./account
 import ./state { State, check_taking_quotes }
@@ -12,8 +13,15 @@ import ./state { State, check_taking_quotes }
 // A placement as one insurer sees it.
 pub data Invitation { key id: Text, broker: Text, risk: Risk, stage: Stage, layers: List<OwnLayer> }
 
-// One layer, with the insurer's own quote for it if they've sent one.
-pub data OwnLayer { placement_id: Text, key position: Int, layer: Layer, terms: Terms? }
+// One layer, with the insurer's own quote for it if they've sent one, and after closing the share
+// that it was signed for.
+pub data OwnLayer {
+  placement_id: Text,
+  key position: Int,
+  layer: Layer,
+  terms: Terms?,
+  signed: Share?,
+}
 
 export query list(user: User, db: State) -> List<Invitation> {
   access.offers(db, user).map(offer => invitation_to(db, user, offer))
@@ -36,7 +44,8 @@ fn invitation_to(db: State, user: User, offer: Offer) -> Invitation {
 fn own_layer(db: State, user: User, offer: Offer, position: Int) -> OwnLayer {
   layer = offer.layers.get(position) else fail calls.not_found("This tower has no such layer.")
   terms = access.own_quote(db, user, offer.id, position)?.terms
-  OwnLayer { placement_id: offer.id, position, layer, terms }
+  signed = access.own_signed_share(db, user, offer.id, position)
+  OwnLayer { placement_id: offer.id, position, layer, terms, signed }
 }
 
 // Sends a quote for one layer, or changes the one that was sent.

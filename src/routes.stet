@@ -3,6 +3,7 @@ import server/backend
 import server/http
 import ./account
 import ./account_mail
+import ./closing
 import ./market
 import ./people
 import ./placements
@@ -19,12 +20,14 @@ pub fn config() -> http.Config {
 // A file's add_routes serves its queries and mutations.
 pub fn add(edit router: backend.Router) {
   account.add_routes(edit router)
+  closing.add_routes(edit router)
   market.add_routes(edit router)
   people.add_routes(edit router)
   placements.add_routes(edit router)
   quoting.add_routes(edit router)
   reset.add_routes(edit router)
   backend.add_sign_out(edit router, database)
+  router.background(() => closing.close_at_deadlines())
   router.background(() => account_mail.send_codes(database))
   router.background(() => account_mail.send_links(database))
 }

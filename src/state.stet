@@ -8,6 +8,7 @@ import server/store
 import ../share/layers { Layers }
 import ../share/placement { Risk, Stage }
 import ../share/quotes { Quote }
+import ../share/tower { Tower }
 import ./roles { Role }
 
 pub type UserName = Text
@@ -27,12 +28,17 @@ pub fn check_taking_quotes(stage: Stage, now: Moment) {
   if not stage.is_taking_quotes(now) { fail calls.invalid("Quoting has closed.") }
 }
 
-pub data PlacementIndexes { broker: store.Index<Text>, insurer: store.Index<Text> }
+pub data PlacementIndexes {
+  broker: store.Index<Text>,
+  insurer: store.Index<Text>,
+  deadline: store.Due,
+}
 
 pub PlacementIndexes is store.Indexes<Text, Placement> {
   fn add_keys(edit self, _id: Text, placement: Placement) {
     @broker.add(placement.broker_id)
     for insurer_id in placement.panel { @insurer.add(insurer_id) }
+    if placement.stage is :open(deadline) { @deadline.add(deadline) }
   }
 }
 
@@ -42,6 +48,9 @@ pub type State {
 
   // By the placement's id, the layer's position and the insurer's id. The insurer owns the row.
   pub quotes: store.Table<(Text, Int, Text), Private<Quote>> = store.Table(),
+
+  // What each closed placement came to, by its id. The broker owns the row.
+  pub towers: store.Table<Text, Private<Tower>> = store.Table(),
 }
 
 pub State is store.Tables
@@ -65,14 +74,15 @@ pub State is saved_state.Stored {
   // This runs after every change, whichever mutation, job or sign-up made it. If a rule is broken,
   // nothing is saved. A rule with a `proved require` is also proved for every one of them.
   fn rules(before: State, after: State, edit tx: saved_state.Tx) {
-    State { names, placements, quotes } = after
+    State { names, placements, quotes, towers } = after
     is_broker = tx.role >= Role.broker.rank()
 
     only_own_name = names.all_changes(before.names, (member_id, _, _) => member_id == tx.user_id)
     tx.guard_rule("only a broker can set someone else's name", only_own_name or is_broker)
 
     only_own_placements = placements.all_changes(before.placements, (_, was, now) => {
-      is_broker and [was, now].all(row => row is none or row?.broker_id == tx.user_id)
+      is_own = [was, now].all(row => row is none or row?.broker_id == tx.user_id)
+      (is_broker and is_own) or closes_on_time(was, now, tx.now)
     })
 
     kept_own_placements =
@@ -101,6 +111,24 @@ pub State is saved_state.Stored {
     kept_quoting =
       tx.keeps_rule("a quote is only changed by its invited insurer, in time", quoted_fairly)
     proved require kept_quoting
+
+    filled_at_closing = towers.all_changes(before.towers, (id, was, row) => {
+      placement = before.placements.get(id) else return false
+      was is none
+        and row?.owner == placement.broker_id
+        and placement.stage is :open(_)
+        and placements.get(id)?.stage is some(:closed(_))
+    })
+
+    closed_with_tower = placements.all_changes(before.placements, (id, _, now) => {
+      now?.stage is not some(:closed(_)) or towers.has(id)
+    })
+
+    kept_towers = tx.keeps_rule(
+      "a tower is filled once, at closing, and never changes",
+      filled_at_closing and closed_with_tower,
+    )
+    proved require kept_towers
   }
 }
 
@@ -111,6 +139,15 @@ fn keeps_offer(earlier: Placement, later: Placement, now: Moment) -> Bool {
     and earlier.panel.all(id => later.panel.has(id))
     and match (earlier.stage, later.stage) {
       (:open(deadline), :open(extended)) => now < deadline <= extended
+      (:open(_), :closed(_)) => true
       else => false
     }
+}
+
+// Whether this change is just a placement closing because its deadline has come.
+fn closes_on_time(was: Placement?, row: Placement?, now: Moment) -> Bool {
+  was is some(earlier)
+    and earlier.stage is :open(deadline)
+    and deadline <= now
+    and row == Placement { ..earlier, stage: :closed(deadline) }
 }

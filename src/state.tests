@@ -11,6 +11,7 @@ fn mill() -> Placement { Placement { broker_id: "bea", risk: risk_of("Mill") } }
 fn broken_rule(placement: Placement, user_id: Str, make_edit: fn(edit State)) -> Text? {
   var before = State {}
   before.placements.insert("mill", placement)
+  if placement.stage is :closed(_) { before.towers.insert("mill", Private<Tower>("bea", [])) }
   role: Role = if user_id is "bea" | "bob" { :broker } else { :insurer }
   var after = copy before, tx = saved_state.fake_tx(user_id, Moment.epoch(), role.rank())
   make_edit(edit after)
@@ -75,4 +76,31 @@ test "a quote is only changed by its invited insurer, in time" {
   for placement in [overdue_mill(), Placement { ..open_mill(), stage: :draft }] {
     expect broken_rule(placement, "ace", db => put_quote(edit db, 0, "ace", "ace")) == rule
   }
+}
+
+fn close_mill(edit db: State, owner: Str = "bea") {
+  _ = db.placements.update("mill", placement => { placement.stage = :closed(Moment.epoch()) })
+  db.towers.put("mill", Private<Tower>(owner, []))
+}
+
+test "a placement only closes without its broker once its deadline has come" {
+  expect broken_rule(open_mill(), "bea", db => close_mill(edit db)) is none
+  expect broken_rule(overdue_mill(), "", db => close_mill(edit db)) is none
+  expect broken_rule(open_mill(), each("", "bob"), db => close_mill(edit db))
+    == "only its broker can change a placement"
+}
+
+test "a tower is filled once, at closing, and never changes" {
+  rule = "a tower is filled once, at closing, and never changes"
+  empty = Private<Tower>("bea", [])
+  closed_mill = Placement { ..open_mill(), stage: :closed(Moment.epoch()) }
+  expect broken_rule(open_mill(), "bea", db => db.towers.put("mill", empty)) == rule
+  expect broken_rule(open_mill(), "bea", db => db.placements.put("mill", closed_mill)) == rule
+  expect broken_rule(open_mill(), "bea", db => close_mill(edit db, owner: "ace")) == rule
+  expect broken_rule(mill(), "bea", db => close_mill(edit db)) == rule
+
+  refilled = Private<Tower>("bea", [filling.fill(millions(0, 10), [])])
+  expect broken_rule(closed_mill, "bea", db => db.towers.put("mill", refilled)) == rule
+  expect broken_rule(closed_mill, "bea", db => db.towers.remove("mill")) == rule
+  expect broken_rule(closed_mill, "bea", db => db.placements.put("mill", open_mill())) is not none
 }

@@ -32,6 +32,7 @@ view PlacementScreen(id: Text) at "/placements/{id}" in Shell {
         match @placement.stage {
           :draft => <DraftSteps placement={@placement}/>
           :open(deadline) => <OpenMarket placement={@placement} deadline={deadline}/>
+          :closed(_) => {}
         }
       </div>
     </div>

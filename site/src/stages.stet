@@ -5,12 +5,15 @@ import widgets/relative_time { RelativeTime }
 import ../../share/placement { Stage, Status }
 
 table label_of(status: Status) -> Str {
-  :draft => "Draft"
-  :open  => "Taking quotes"
+  :draft  => "Draft"
+  :open   => "Taking quotes"
+  :closed => "Closed"
 }
 
 pub view StatusBadge(status: Status) {
-  <span class="badge" class.primary={status is :open}>{label_of(status)}</span>
+  <span class="badge" class.primary={status is :open} class.success={status is :closed}>
+    {label_of(status)}
+  </span>
 }
 
 // A column for rows that have a `status`, with a filter that offers these choices.
@@ -26,6 +29,7 @@ pub view StageLine(stage: Stage) {
     <span>
       match stage {
         :draft => "Only you can see this."
+        :closed(at) => "The quotes were opened on {locale.date_time(at)}."
         :open(deadline) => {
           "Closes {locale.date_time(deadline)}, "
           <RelativeTime at={deadline}/>

@@ -1,0 +1,161 @@
+import tasks
+import server/scenarios { TestClient, kill, start, wait }
+import ../share/shares { percent }
+import ./main { play }
+import ./market { Scene, opened, today_at }
+import ./placements { new_broker, seen }
+import ./quoting { first_quote, layer_seen_by, terms_of }
+
+with scenarios
+
+// At closing, Ace is trimmed on the primary layer, and Cove finds it full. On the first excess,
+// Bolt's minimum doesn't fit, and a gap of 15% is left. Nobody quotes on the second excess.
+pub fn quoted() -> Scene {
+  scene = opened()
+  Scene { id, ace, bolt, cove, .. } = scene
+  _ = ace.send(first_quote(id, 0, terms_of(900_000, 50, 20)))
+  _ = bolt.send(first_quote(id, 0, terms_of(800_000, 60, 30)))
+  _ = cove.send(first_quote(id, 0, terms_of(950_000, 25, 10)))
+  _ = ace.send(first_quote(id, 1, terms_of(300_000, 70, 70)))
+  _ = bolt.send(first_quote(id, 1, terms_of(320_000, 50, 40)))
+  _ = cove.send(first_quote(id, 1, terms_of(400_000, 15, 5)))
+  scene
+}
+
+pub fn closed() -> Scene {
+  scene = quoted()
+  close_early(scene)
+  scene
+}
+
+pub fn close_early(scene: Scene) {
+  scene.bea.send(Server.closing.close_now(seen(scene.bea, scene.id)))
+}
+
+// The signed shares of each layer, cheapest quote first.
+fn signed_lines(scene: Scene) -> List<Text> {
+  names = Map.of(seen(scene.bea, scene.id).value.panel, insurer => (insurer.id, insurer.name))
+  filled = scene.bea.send(Server.placements.filled_tower(scene.id)) else return []
+  filled.map(layer => {
+    layer.lines.map(line => "{names[line.quote.insurer_id]} {percent(line.signed)}").join(", ")
+  })
+}
+
+const expected_lines: List<Text> = ["bolt 60%, ace 40%, cove 0%", "ace 70%, bolt 0%, cove 15%", ""]
+
+test "closing fills each layer from its own quotes, and tells each insurer their share" {
+  play(() => {
+    scene = quoted()
+    expect signed_lines(scene) == [] and layer_seen_by(scene.ace, scene.id, 0).signed is none
+    close_early(scene)
+    expect signed_lines(scene) == expected_lines
+    own = scene.bolt.send(Server.quoting.get(scene.id)).layers
+    expect own.map(layer => layer.signed) == [60, 0, none]
+  })
+}
+
+test "a placement closes by itself at its deadline, even if the server was down then" {
+  play(() => {
+    scene = quoted()
+    is_down = each(false, true)
+    if is_down { kill() }
+    wait(4h)
+    if is_down { start([]) }
+    wait(5s)
+    expect signed_lines(scene) == expected_lines
+    expect seen(scene.bea, scene.id).value.stage == :closed(today_at("12:00"))
+  })
+}
+
+test "an extended placement waits for its new deadline" {
+  play(() => {
+    scene = quoted()
+    scene.bea.send(Server.market.extend(scene.id, today_at("15:00")))
+    wait(4h)
+    expect signed_lines(scene) == []
+    wait(2h)
+    expect signed_lines(scene) == expected_lines
+  })
+}
+
+test "only its broker closes a placement or reads its tower, and it closes once" {
+  play(() => {
+    scene = quoted()
+    closing = Server.closing.close_now(seen(scene.bea, scene.id))
+    bob = new_broker("bob")
+    expect scene.ace.send(closing) fails e and e.kind is :forbidden
+    expect bob.send(closing) fails e and e.kind is :not_found
+    close_early(scene)
+    expect close_early(scene) fails e and e.message == "This placement isn't open."
+    expect scene.ace.send(Server.placements.filled_tower(scene.id)) fails e and e.kind is :forbidden
+    expect bob.send(Server.placements.filled_tower(scene.id)) fails e and e.kind is :not_found
+    expect scene.ace.send(first_quote(scene.id, 2, terms_of(1, 1))) fails e
+      and e.message == "Quoting has closed."
+  })
+}
+
+test "a changed quote loses its place in a tie, but one that's saved unchanged doesn't" {
+  play(() => {
+    scene = opened()
+    Scene { id, ace, bolt, .. } = scene
+    (first, second) = (terms_of(100, 60), terms_of(100, 70))
+    for insurer in [bolt, ace] {
+      for position in 0..2 { _ = insurer.send(first_quote(id, position, first)) }
+      wait(1m)
+    }
+
+    _ = bolt.send(Server.quoting.send(id, 0, calls.Edit<quotes.Terms?>.of(first, first)))
+    _ = bolt.send(Server.quoting.send(id, 1, calls.Edit<quotes.Terms?>.of(first, second)))
+    close_early(scene)
+    expect signed_lines(scene) == ["bolt 60%, ace 40%", "ace 60%, bolt 40%", ""]
+  })
+}
+
+test "a quote that races the deadline is in the tower just if it was accepted" {
+  play(() => {
+    scene = opened()
+    insurers = [copy scene.ace, copy scene.bolt, copy scene.cove]
+    wait(today_at("12:00") - Clock.now() - 1s)
+    replies = tasks.map_index(3, i => {
+      wait([0ms, 999ms, 1500ms][i])
+      insurers[i].post_call(first_quote(scene.id, 0, terms_of(100, 30)))
+    })
+
+    wait(5s)
+    expect replies[0].status() == 200 and replies[2].status() == 400
+    for i, insurer in insurers {
+      expect (layer_seen_by(insurer, scene.id, 0).signed == 30) == (replies[i].status() == 200)
+    }
+  })
+}
+
+test "when the broker closes as insurers quote, no accepted quote is left out" {
+  play(() => {
+    simulate(only: [], () => {
+      scene = opened()
+      insurers = [copy scene.ace, copy scene.bolt, copy scene.cove]
+      closing = Server.closing.close_now(seen(scene.bea, scene.id))
+      replies = tasks.map_index(4, i => {
+        if i == 3 { return scene.bea.post_call(closing) }
+        insurers[i].post_call(first_quote(scene.id, 0, terms_of(100, 30)))
+      })
+
+      // If a quote got in first, the broker's screen was out of date, and they press again.
+      if replies[3].status() != 200 { close_early(scene) }
+      for i, insurer in insurers {
+        expect (layer_seen_by(insurer, scene.id, 0).signed == 30) == (replies[i].status() == 200)
+      }
+    })
+  })
+}
+
+test "a crash or a failing disk at closing leaves one whole result" {
+  play(() => {
+    scene = quoted()
+    closing = Server.closing.close_now(seen(scene.bea, scene.id))
+    same_call = scene.bea.with_header("idempotency-key", "closing")
+    _ = simulate(() => same_call.post_call(closing))
+    same_call.send(closing)
+    expect signed_lines(scene) == expected_lines
+  })
+}
