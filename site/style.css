@@ -37,7 +37,8 @@ main.roomy { max-width: 86rem }
 .invite > :is(small, .form-error) { grid-column: 1 / -1 }
 
 .pair { display: grid; grid-template-columns: 1fr 1fr; gap: 1rem }
-.figures { display: grid; grid-template-columns: repeat(3, auto); grid-auto-columns: 1fr; gap: 0.5rem 1rem; margin: 0 }
+.figures { display: grid; grid-template-columns: repeat(3, 1fr); gap: 0.5rem 1rem; margin: 0 }
+.figures.signed { padding-bottom: 0.75rem; border-bottom: 1px solid var(--border); color: var(--primary-text) }
 .figures dt { color: var(--muted-foreground); font-size: 0.8125rem }
 .figures dd { margin: 0; font-size: 1.0625rem; font-weight: 600; font-variant-numeric: tabular-nums }
 

@@ -1,10 +1,11 @@
 import tasks
-import server/scenarios { TestClient, kill, start, wait }
+import test_tabs { css }
+import server/scenarios { becomes_true, kill, start, wait }
 import ../share/shares { percent }
 import ./main { play }
 import ./market { Scene, opened, today_at }
 import ./placements { new_broker, seen }
-import ./quoting { first_quote, layer_seen_by, terms_of }
+import ./quoting { first_quote, layer_seen_by, terms_of, type_quote }
 
 with scenarios
 
@@ -157,5 +158,67 @@ test "a crash or a failing disk at closing leaves one whole result" {
     _ = simulate(() => same_call.post_call(closing))
     same_call.send(closing)
     expect signed_lines(scene) == expected_lines
+  })
+}
+
+// ## Through the page
+
+test "the broker watches sealed quotes come in, and closes early" with test_tabs {
+  play(() => {
+    scene = opened()
+    tab = scene.bea.open_tab("/placements/{scene.id}")
+    expect tab.is_visible("Quotes from 0 of 3 insurers")
+    for position in 0..2 {
+      _ = scene.ace.send(first_quote(scene.id, position, terms_of(777, 50)))
+    }
+
+    _ = scene.cove.send(first_quote(scene.id, 0, terms_of(777, 50)))
+    expect becomes_true(15s, () => tab.is_visible("2 sealed quotes"))
+    expect tab.texts(css(".bar"))
+      == ["No quotes yet", "No layer", "1 sealed quote", "2 sealed quotes", "Deductible"]
+    expect tab.texts(css(".panel .status")) == ["Quoted", "Waiting", "Quoted"]
+    expect tab.texts(css(".panel small")) == ["Primary and 1st excess", "Primary"]
+    expect tab.is_visible("Quotes from 2 of 3 insurers") and not tab.screen().contains("777")
+
+    // A quote that comes while they're being asked stops the closing, so that they can think again.
+    tab.click("Close now")
+    _ = scene.bolt.send(first_quote(scene.id, 0, terms_of(777, 50)))
+    expect becomes_true(15s, () => tab.has_text(css("main"), "3 sealed quotes"))
+    tab.click("Close and fill the tower")
+    expect tab.screen().contains("changed since") and not tab.is_visible("Closed")
+
+    tab.click("Close now")
+    tab.click("Close and fill the tower")
+    expect tab.is_visible("Closed")
+  })
+}
+
+test "an insurer sees their own lines after closing, and nobody else's" with test_tabs {
+  play(() => {
+    scene = closed()
+    tab = scene.ace.open_tab("/")
+    expect tab.is_visible("Signed on 2 of 3")
+    tab.click("Mill")
+    expect tab.texts(css(".bar"))
+      == ["", "No layer", "Your line 70%", "Your line 40%", "Deductible"]
+    expect tab.texts(css(".signed dd"))
+      == ["40%", "$360,000", "$3,600,000", "70%", "$210,000", "$7,000,000"]
+    expect tab.count(css("main button")) == 0 and not tab.screen().contains("bolt")
+
+    other = scene.bolt.open_tab("/invitations/{scene.id}", browser: "bolt")
+    expect other.texts(css(".layer .badge")) == ["Signed", "Not signed"]
+  })
+}
+
+test "an insurer who is still typing at the deadline is told that it has closed" with test_tabs {
+  play(() => {
+    scene = opened()
+    wait(today_at("11:59") - Clock.now())
+    tab = scene.ace.open_tab("/invitations/{scene.id}")
+    tab.click("Quote on Primary")
+    type_quote(tab, "1m", "20", "10")
+    wait(2m)
+    tab.click("Send quote")
+    expect tab.has_text(css("dialog"), "Quoting has closed.")
   })
 }

@@ -6,8 +6,18 @@ import ../../share/layers { top_of }
 import ../../src/market
 import ../../src/placements { Overview }
 import ./panel { DraftPanel, InviteForm }
+import ./tower_drawing { TowerOutline }
 
 pub view DraftSteps(placement: Overview) {
+  <div class="workspace">
+    <div class="card drawing">
+      <TowerOutline layers={placement.layers} currency={placement.risk.currency}/>
+    </div>
+    <div class="stack"><Steps placement={placement}/></div>
+  </div>
+}
+
+view Steps(placement: Overview) {
   live layers = placement.layers
   live currency = placement.risk.currency
 

@@ -19,13 +19,15 @@ Row is fields.Fields
 fn row_of(invitation: Invitation) -> Row {
   Invitation { id, broker, risk, stage, layers } = invitation
   quoted = layers.count(own => own.terms is not none)
+  signed = layers.count(own => (own.signed else 0) > 0)
+  progress = if stage is :closed(_) { "Signed on {signed}" } else { "Quoted on {quoted}" }
   Row {
     id,
     property: risk.property,
     broker,
     status: stage.status(),
     closing: stage.closing(),
-    progress: "Quoted on {quoted} of {layers.size}",
+    progress: "{progress} of {layers.size}",
   }
 }
 

@@ -1,7 +1,7 @@
 // One placement, as an insurer sees it.
 import calls
 import widgets/dialog
-import ../../share/layers { layer_name }
+import ../../share/layers { Layer, layer_name }
 import ../../share/money { Currency }
 import ../../share/quotes { Terms }
 import ../../share/shares { Share, percent, share_of }
@@ -43,7 +43,10 @@ view OwnTower(invitation: Invitation) {
     currency={invitation.risk.currency}
   >
     view blocks(position) {
-      if invitation.layers.get(position)?.terms is some(terms) {
+      own = invitation.layers.get(position) else return
+      if own.signed is some(signed) {
+        if signed > 0 { <Block label="Your line" share={signed} class="tint-0"/> }
+      } else if own.terms is some(terms) {
         <Block label="Your quote" share={terms.share} class="tint-0"/>
       }
       <div class="block sealed"></div>
@@ -84,8 +87,16 @@ view LayerCard(own: OwnLayer, currency: Currency, is_open: Bool) {
           <button aria-label="Change {@name} quote" on.click={@is_quoting = true}>"Change"</button>
         </div>
       }
+      if own.signed is some(signed) {
+        <span class="badge end" class.success={signed > 0}>
+          if signed > 0 { "Signed" } else { "Not signed" }
+        </span>
+      }
     </header>
     if own.terms is some(terms) {
+      if own.signed is some(signed) and signed > 0 {
+        <SignedLine layer={own.layer} terms={terms} signed={signed} currency={currency}/>
+      }
       <QuotedTerms terms={terms} currency={currency}/>
     } else {
       <p class="muted">
@@ -103,5 +114,13 @@ view QuotedTerms(terms: Terms, currency: Currency) {
     <div><dt>"Price for 100%"</dt><dd>{currency.full(terms.price)}</dd></div>
     <div><dt>"Share offered"</dt><dd>{percent(terms.share)}</dd></div>
     <div><dt>"Smallest share"</dt><dd>{percent(terms.minimum)}</dd></div>
+  </dl>
+}
+
+view SignedLine(layer: Layer, terms: Terms, signed: Share, currency: Currency) {
+  <dl class="figures signed">
+    <div><dt>"Your line"</dt><dd>{percent(signed)}</dd></div>
+    <div><dt>"Your premium"</dt><dd>{currency.full(share_of(terms.price, signed))}</dd></div>
+    <div><dt>"Most you'd pay"</dt><dd>{currency.full(share_of(layer.limit(), signed))}</dd></div>
   </dl>
 }

@@ -1,44 +1,116 @@
 // What a broker sees while quotes are coming in.
+import avatar { Avatar }
+import calls
+import icons { Icon }
+import locale
 import widgets/dialog
+import ../../share/layers { layer_name }
+import ../../src/closing
 import ../../src/market
-import ../../src/placements { Overview }
+import ../../src/placements { Invitee, Overview }
 import ./draft_steps { DeadlineField }
 import ./panel { InviteForm }
+import ./tower_drawing { TowerDrawing }
 
 pub view OpenMarket(placement: Overview, deadline: Moment) {
-  <section class="card stack">
-    <h2>"Insurers"</h2>
-    <ul class="list panel">
-      for insurer in placement.panel { <li>{insurer.name}</li> }
-    </ul>
-    <InviteForm placement={placement}/>
-  </section>
-  <Closing placement={placement} deadline={deadline}/>
+  <div class="workspace">
+    <div class="card drawing"><SealedTower placement={placement}/></div>
+    <div class="stack">
+      <section class="card stack">
+        <h2>{responses(placement)}</h2>
+        <ul class="list panel">
+          for insurer in placement.panel { <Response insurer={insurer}/> }
+        </ul>
+        <InviteForm placement={placement}/>
+      </section>
+      <Closing placement={placement} deadline={deadline}/>
+    </div>
+  </div>
+}
+
+fn responses(placement: Overview) -> Text {
+  quoted = placement.panel.count(insurer => not insurer.quoted.is_empty())
+  "Quotes from {quoted} of {placement.panel.size.with_noun("insurer", "insurers")}"
+}
+
+view SealedTower(placement: Overview) {
+  <TowerDrawing layers={placement.layers} currency={placement.risk.currency}>
+    view blocks(position) {
+      count = placement.panel.count(insurer => insurer.quoted.has(position))
+      if count == 0 {
+        <div class="block vacant">"No quotes yet"</div>
+      } else {
+        <div class="block sealed">
+          <Icon name={icons.lock}/>
+          {count.with_noun("sealed quote", "sealed quotes")}
+        </div>
+      }
+    }
+  </TowerDrawing>
+}
+
+view Response(insurer: Invitee) {
+  <li>
+    <Avatar name={insurer.name}/>
+    <div>
+      <span>{insurer.name}</span>
+      if not insurer.quoted.is_empty() {
+        <small>{locale.list(insurer.quoted.map(layer_name))}</small>
+      }
+    </div>
+    if insurer.quoted.is_empty() {
+      <span class="status warning">"Waiting"</span>
+    } else {
+      <span class="status success">"Quoted"</span>
+    }
+  </li>
 }
 
 view Closing(placement: Overview, deadline: Moment) {
   var is_extending = false
 
+  action close_now() {
+    skip if running
+
+    // Quotes keep coming as they watch, so the decision rests on what the question says.
+    seen = calls.Seen.of(placement)
+    detail =
+      "{responses(placement)} will be opened, and no more will be taken. This can't be undone."
+    if await dialog.confirm("Close early?", detail: detail, accept: "Close and fill the tower") {
+      await Server.closing.close_now(seen)
+    }
+  }
+
   <section class="card stack">
     <h2>"Closing"</h2>
-    <div class="row"><button on.click={@is_extending = true}>"Extend the deadline"</button></div>
+    <p class="muted">
+      "At the deadline, the quotes are opened and each layer is filled from the cheapest up. You don't have to be here."
+    </p>
+    <div class="row">
+      <button class="primary" on.click={close_now()}>"Close now"</button>
+      <button on.click={@is_extending = true}>"Extend the deadline"</button>
+    </div>
   </section>
   if @is_extending {
-    <dialog.Dialog aria-label="Give insurers more time" on.close={@is_extending = false}>
-      <h2>"Give insurers more time"</h2>
-      // allow(unchecked-edit): the field only suggests a time, and the server refuses an earlier one
-      <form
-        on.submit={
-          await Server.market.extend(placement.id, form)
-          @is_extending = false
-        }
-      >
-        <DeadlineField label="New deadline" suggested={deadline + 24h}/>
-        <footer>
-          <button type="button" on.click={@is_extending = false}>"Cancel"</button>
-          <button class="primary">"Extend"</button>
-        </footer>
-      </form>
-    </dialog.Dialog>
+    <ExtendDialog id={placement.id} deadline={deadline} on.close={@is_extending = false}/>
   }
+}
+
+view ExtendDialog(id: Text, deadline: Moment, on.close) {
+  <dialog.Dialog aria-label="Give insurers more time" on.close={on.close()}>
+    <h2>"Give insurers more time"</h2>
+    // allow(unchecked-edit): the field only suggests a time, and the server refuses an earlier one
+    <form
+      on.submit={
+        await Server.market.extend(id, form)
+        on.close()
+      }
+    >
+      <DeadlineField label="New deadline" suggested={deadline + 24h}/>
+      <footer>
+        <button type="button" on.click={on.close()}>"Cancel"</button>
+        <button class="primary">"Extend"</button>
+      </footer>
+    </form>
+  </dialog.Dialog>
 }

@@ -9,7 +9,6 @@ import ./layout { Description, Shell }
 import ./open_market { OpenMarket }
 import ./risk_forms { EditRiskDialog }
 import ./stages { StageLine }
-import ./tower_drawing { TowerOutline }
 
 view PlacementScreen(id: Text) at "/placements/{id}" in Shell {
   live placement = await Server.placements.get(id)
@@ -24,18 +23,11 @@ view PlacementScreen(id: Text) at "/placements/{id}" in Shell {
       if @placement.stage is :draft { <Actions placement={@placement}/> }
     </header>
     <Description text={@placement.risk.description}/>
-    <div class="workspace">
-      <div class="card drawing">
-        <TowerOutline layers={@placement.layers} currency={@placement.risk.currency}/>
-      </div>
-      <div class="stack">
-        match @placement.stage {
-          :draft => <DraftSteps placement={@placement}/>
-          :open(deadline) => <OpenMarket placement={@placement} deadline={deadline}/>
-          :closed(_) => {}
-        }
-      </div>
-    </div>
+    match @placement.stage {
+      :draft => <DraftSteps placement={@placement}/>
+      :open(deadline) => <OpenMarket placement={@placement} deadline={deadline}/>
+      :closed(_) => {}
+    }
   </main>
 }
 

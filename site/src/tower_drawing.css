@@ -35,7 +35,7 @@
 
 
 .tower :global(.vacant) { border: 1px dashed var(--primary-text); background: color-mix(in oklab, var(--primary) 7%, var(--card)); box-shadow: none; color: var(--primary-text) }
-.tower :global(.sealed) { flex: 1; width: auto; background: color-mix(in oklab, var(--primary) 10%, var(--card)) }
+.tower :global(.sealed) { flex: 1; flex-direction: row; gap: 0.375rem; width: auto; color: var(--primary-text); background: color-mix(in oklab, var(--primary) 10%, var(--card)) }
 .retained { background: var(--muted); color: var(--muted-foreground) }
 
 .tower :global(.gap) {
