@@ -1,5 +1,6 @@
 // The layers of a tower.
 import ./money { Amount, Currency }
+import ./shares { Percent }
 
 // More than this couldn't be drawn legibly.
 pub const max_layers = 20
@@ -16,6 +17,11 @@ pub fn Layer.limit(self) -> Amount { @to - @from }
 // The market's way of writing a layer, as in "$15m xs $10m" for the band from $10m to $25m.
 pub fn Layer.label(self, currency: Currency) -> Text {
   "{currency.short(@limit())} xs {currency.short(@from)}"
+}
+
+// A price as a percentage of the limit, by which the market compares layers of different sizes.
+pub fn Layer.rate_on_line(self, price: Amount) -> Percent {
+  Percent.from_ratio(price.units * 100, @limit().units, :half_up) else panic("a limit isn't 0")
 }
 
 pub fn are_stacked(layers: [Layer]) -> Bool {

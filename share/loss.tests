@@ -2,13 +2,13 @@ import ./layers { millions }
 import ./quotes { OfferedShare, Quote, Terms }
 import ./tower { Line }
 
-fn line(insurer_id: Str, share: OfferedShare) -> Line {
+pub fn line(insurer_id: Str, share: OfferedShare) -> Line {
   terms = Terms { price: 1, share, minimum: 0 }
   Line { quote: Quote { insurer_id, terms, sent_at: Moment.epoch() }, signed: share }
 }
 
 // It has a deductible of 1m, a gap of 25% in the second layer, and nothing from 20m to 30m.
-fn sample_tower() -> Tower {
+pub fn sample_tower() -> Tower {
   [
     FilledLayer { layer: millions(1, 10), lines: [line("ace", 60), line("bolt", 40)] },
     FilledLayer { layer: millions(10, 20), lines: [line("ace", 75)] },

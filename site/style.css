@@ -44,4 +44,15 @@ main.roomy { max-width: 86rem }
 
 /* Each insurer has one of these. None is red, which is kept for gaps. */
 .tint-0 { --hue: 255 }
+.tint-1 { --hue: 165 }
+.tint-2 { --hue: 90 }
+.tint-3 { --hue: 305 }
+.tint-4 { --hue: 205 }
+.tint-5 { --hue: 130 }
+.tint-6 { --hue: 60 }
+.tint-7 { --hue: 280 }
+.tint-8 { --hue: 185 }
+.tint-9 { --hue: 335 }
 [class*="tint-"] { background: light-dark(oklch(0.84 0.09 var(--hue)), oklch(0.45 0.1 var(--hue))); color: light-dark(oklch(0.25 0.06 var(--hue)), white) }
+.named { display: inline-flex; gap: 0.5rem; align-items: center }
+.swatch { flex: none; width: 0.75rem; height: 0.75rem; border-radius: 3px; print-color-adjust: exact }

@@ -222,3 +222,49 @@ test "an insurer who is still typing at the deadline is told that it has closed"
     expect tab.has_text(css("dialog"), "Quoting has closed.")
   })
 }
+
+test "the broker's result has the filled tower, its gaps and every quote" with test_tabs {
+  play(() => {
+    scene = closed()
+    tab = scene.bea.open_tab("/placements/{scene.id}")
+    expect tab.texts(css(".bar"))
+      == ["Gap 100%", "No layer", "ace 70% cove 15% Gap 15%", "bolt 60% ace 40%", "Deductible"]
+    widths = tab.bounding_boxes(css(".band:nth-child(3) .block")).map(box => box.width)
+    expect widths.map(width => (100.0 * width / widths.sum()).round()) == [70.0, 15.0, 15.0]
+
+    expect tab.texts(css(".stats > div")) == [
+      "Cover placed $17.5m 35.71% of the tower",
+      "Left uninsured $31.5m 3 gaps",
+      "Total premium $1,110,000 Each at its own price",
+      "Insurers signed 3 of 3 invited",
+    ]
+    expect tab.texts(css(".gaps li")) == [
+      "2nd excess 100% of any loss from $30m to $50m $20,000,000",
+      "Between layers 100% of any loss from $20m to $30m $10,000,000",
+      "1st excess 15% of any loss from $10m to $20m $1,500,000",
+    ]
+    expect tab.texts(css(".quotes header")) == [
+      "Primary $9m xs $1m 100% placed, for $840,000",
+      "1st excess $10m xs $10m 85% placed, for $270,000",
+      "2nd excess $20m xs $30m 0% placed, for $0",
+    ]
+    expect tab.texts(css(".quotes tbody tr")) == [
+      "bolt Signed in full $800,000 8.89% 60% 30% 60% $480,000.00",
+      "ace Trimmed to fit $900,000 10.00% 50% 20% 40% $360,000.00",
+      "cove Layer already full $950,000 10.56% 25% 10% 0% $0.00",
+      "ace Signed in full $300,000 3.00% 70% 70% 70% $210,000.00",
+      "bolt Passed over, only 30% left $320,000 3.20% 50% 40% 0% $0.00",
+      "cove Signed in full $400,000 4.00% 15% 5% 15% $60,000.00",
+    ]
+  })
+}
+
+test "a tower that nobody quoted on is all gaps" with test_tabs {
+  play(() => {
+    scene = opened()
+    close_early(scene)
+    tab = scene.bea.open_tab("/placements/{scene.id}")
+    expect tab.texts(css(".stats dd:first-of-type")) == ["$0", "$49m", "$0", "0"]
+    expect tab.count(css("p", text: "Nobody quoted on this layer.")) == 3
+  })
+}

@@ -4,14 +4,17 @@ import icons { Icon }
 import router
 import widgets/dialog
 import ../../src/placements { Overview }
+import ./closed_tower { ClosedTower }
 import ./draft_steps { DraftSteps }
 import ./layout { Description, Shell }
 import ./open_market { OpenMarket }
+import ./result { Result }
 import ./risk_forms { EditRiskDialog }
 import ./stages { StageLine }
 
 view PlacementScreen(id: Text) at "/placements/{id}" in Shell {
   live placement = await Server.placements.get(id)
+  live filled = await Server.placements.filled_tower(id)
 
   <title>{@placement.risk.property}</title>
   <main class="flow roomy">
@@ -26,7 +29,16 @@ view PlacementScreen(id: Text) at "/placements/{id}" in Shell {
     match @placement.stage {
       :draft => <DraftSteps placement={@placement}/>
       :open(deadline) => <OpenMarket placement={@placement} deadline={deadline}/>
-      :closed(_) => {}
+      :closed(_) => if @filled is some(filled) {
+        <ClosedTower
+          result={Result {
+            id,
+            currency: @placement.risk.currency,
+            panel: @placement.panel,
+            filled,
+          }}
+        />
+      }
     }
   </main>
 }

@@ -1,0 +1,22 @@
+// A closed placement with its filled tower, which is what the broker's result is drawn from.
+import ../../share/money { Currency }
+import ../../share/tower { Tower }
+import ../../src/placements { Invitee }
+
+pub data Result { id: Text, currency: Currency, panel: List<Invitee>, filled: Tower }
+
+pub fn Result.name_of(self, insurer_id: Str) -> Text {
+  @panel.first_where(insurer => insurer.id == insurer_id)?.name else ""
+}
+
+// The style sheet has this many tints.
+const tint_count = 10
+
+// An insurer has the same tint wherever they appear.
+pub fn Result.tint_of(self, insurer_id: Str) -> Int {
+  (@panel.find_where(insurer => insurer.id == insurer_id) else 0) % tint_count
+}
+
+pub view InsurerName(result: Result, id: Text) {
+  <span class="named"><i class="swatch tint-{result.tint_of(id)}"></i>{result.name_of(id)}</span>
+}
