@@ -56,3 +56,9 @@ main.roomy { max-width: 86rem }
 [class*="tint-"] { background: light-dark(oklch(0.84 0.09 var(--hue)), oklch(0.45 0.1 var(--hue))); color: light-dark(oklch(0.25 0.06 var(--hue)), white) }
 .named { display: inline-flex; gap: 0.5rem; align-items: center }
 .swatch { flex: none; width: 0.75rem; height: 0.75rem; border-radius: 3px; print-color-adjust: exact }
+.swatch.uninsured { background: repeating-linear-gradient(135deg, var(--destructive) 0 1.5px, transparent 1.5px 4px); box-shadow: inset 0 0 0 1px var(--destructive) }
+
+.loss-controls { display: grid; grid-template-columns: minmax(0, 11rem) minmax(0, 1fr); gap: 1rem; align-items: end }
+.loss-controls > input { width: 100%; margin-bottom: 0.5rem }
+.samples { --gap: 0.375rem }
+.payers small { display: block; padding-inline-start: 1.25rem }

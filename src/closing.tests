@@ -268,3 +268,41 @@ test "a tower that nobody quoted on is all gaps" with test_tabs {
     expect tab.count(css("p", text: "Nobody quoted on this layer.")) == 3
   })
 }
+
+test "the broker tries losses, and sees who pays for each" with test_tabs {
+  play(() => {
+    scene = closed()
+    tab = scene.bea.open_tab("/placements/{scene.id}")
+    tab.click("Try a loss")
+    tab.type("Size of loss", "14,000,000.10")
+    expect tab.texts(css(".balance dd")) == ["$12,400,000.09", "$1,600,000.01", "$14,000,000.10"]
+    expect tab.texts(css(".payers tbody tr")) == [
+      "ace Primary $3.6m, 1st excess $2,800,000.07 $6,400,000.07",
+      "bolt Primary $5.4m $5,400,000.00",
+      "cove 1st excess $600,000.02 $600,000.02",
+      "Deductible Below the first layer $1,000,000.00",
+      "Gaps in layers Shares that nobody signed for $600,000.01",
+    ]
+
+    // The loss reaches two fifths of the way up the first excess.
+    faded = tab.bounding_boxes(css(".unreached")).map(box => box.height)
+    whole = tab.bounding_boxes(css(".block:first-child")).map(box => box.height)
+    expect List.filled_by(5, i => (100.0 * faded[i] / whole[i]).round())
+      == [100.0, 100.0, 60.0, 0.0, 0.0]
+
+    tab.click("$60m")
+    expect tab.value("Size of loss") == "60,000,000" and tab.is_visible("Loss $60m")
+    expect tab.texts(css(".payers td:last-child")) == [
+      "$10,600,000.00", "$5,400,000.00", "$1,500,000.00",
+      "$1,000,000.00", "$21,500,000.00", "$10,000,000.00", "$10,000,000.00",
+    ]
+
+    tab.type("Slide to change the loss", "5")
+    expect tab.texts(css(".balance dd")) == ["$0", "$500,000", "$500,000"]
+    tab.type("Size of loss", "999,999,999,999.99")
+    expect tab.texts(css(".balance dd"))
+      == ["$17,500,000", "$999,982,499,999.99", "$999,999,999,999.99"]
+    tab.type("Size of loss", "lots")
+    expect tab.count(css(".balance")) == 0 and tab.has_text(css("main"), "Enter a loss")
+  })
+}

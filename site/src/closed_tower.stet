@@ -1,21 +1,48 @@
 // What a broker sees after closing: the filled tower, its gaps and what became of each quote.
 import icons { Icon }
+import widgets/tabs
 import ../../share/cover { Cover, Gap, cover_of }
 import ../../share/layers { layer_name }
-import ../../share/money { Currency }
+import ../../share/money { Amount, Currency }
 import ../../share/shares { percent }
 import ../../share/tower { layers_of }
+import ./loss_trial { LossTrial }
 import ./quote_table { LayerQuotes }
 import ./result { Result }
 import ./tower_drawing { Block, TowerDrawing }
 
+table Topic | title: Str {
+  gaps      | "Gaps"
+  loss      | "Try a loss"
+}
+
 pub view ClosedTower(result: Result) {
   live cover = cover_of(result.filled)
+  var topic = Topic.gaps
+  var loss: Amount? = result.filled.first()?.layer.to
 
   <Totals result={result} cover={@cover}/>
   <div class="workspace">
-    <div class="card drawing"><FilledTower result={result}/></div>
-    <div class="card stack"><GapList gaps={@cover.gaps} currency={result.currency}/></div>
+    <div class="card drawing">
+      <FilledTower result={result} loss={if @topic is :loss { @loss } else { none }}/>
+    </div>
+    <div class="card stack">
+      <tabs.Tabs
+        id="topics"
+        aria-label="Topics"
+        items={Topic.all}
+        selected={@topic}
+        on.select={@topic = value}
+      >
+        view label(item) { {item.title} }
+      </tabs.Tabs>
+      <tabs.Panel id="topics" class="stack">
+        match @topic {
+          :gaps => <GapList gaps={@cover.gaps} currency={result.currency}/>
+          :loss => <LossTrial result={result} loss={edit @loss}/>
+        }
+      </tabs.Panel>
+    </div>
   </div>
   <section>
     <h2>"How each layer was filled"</h2>
@@ -57,8 +84,8 @@ fn is_signed(result: Result, insurer_id: Str) -> Bool {
   result.filled.any(filled => (filled.signed_for(insurer_id) else 0) > 0)
 }
 
-view FilledTower(result: Result) {
-  <TowerDrawing layers={layers_of(result.filled)} currency={result.currency}>
+view FilledTower(result: Result, loss: Amount?) {
+  <TowerDrawing layers={layers_of(result.filled)} currency={result.currency} loss={loss}>
     view blocks(position) {
       filled = result.filled.get(position) else return
       for line in filled.lines.filter(it => it.signed > 0) key line.quote.insurer_id {

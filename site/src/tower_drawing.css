@@ -8,7 +8,7 @@
   print-color-adjust: exact;
 }
 
-.band, .ground { display: grid; grid-template-columns: 4.25rem minmax(0, 1fr) 7.5rem; column-gap: 0.625rem }
+.band, .ground, .overflow { display: grid; grid-template-columns: 4.25rem minmax(0, 1fr) 7.5rem; column-gap: 0.625rem }
 .band { flex-basis: 0; min-height: 2.75rem }
 
 /* A level names the line along the top of its band. */
@@ -43,7 +43,16 @@
   color: light-dark(#9f1d1d, #ffc2bd);
 }
 
+.unreached { position: absolute; inset: 0 0 auto; background: color-mix(in oklab, var(--card) 68%, transparent); pointer-events: none }
+.loss-line { position: absolute; z-index: 1; inset: auto 0 0; border-bottom: 2px solid var(--foreground) }
+.loss-line > b { position: absolute; inset: auto 0 0 auto; padding: 0 0.375rem; border-radius: 4px 4px 0 0; background: var(--foreground); color: var(--background); font-size: 0.75rem; white-space: nowrap }
+
+/* The part of a loss that's above the tower isn't drawn to scale. */
+.overflow { height: 2.5rem; padding-top: 1rem }
+.overflow > .bar { grid-column: 2; background: var(--muted) }
+.overflow .loss-line { inset: 0 0 auto }
+
 @media (width < 40rem) {
-  .band, .ground { grid-template-columns: 3.25rem minmax(0, 1fr) }
+  .band, .ground, .overflow { grid-template-columns: 3.25rem minmax(0, 1fr) }
   .caption { display: none }
 }

@@ -24,11 +24,22 @@ fn bands_of(layers: [Layer]) -> List<Band> {
   bands.reversed()
 }
 
-// `blocks` draws what's inside the layer at a position.
-pub view TowerDrawing(layers: List<Layer>, currency: Currency, blocks: view(Int)) {
+// `blocks` draws what's inside the layer at a position. If there's a `loss`, a line marks its
+// level, and all that it doesn't reach is faded.
+pub view TowerDrawing(
+  layers: List<Layer>,
+  currency: Currency,
+  loss: Amount? = none,
+  blocks: view(Int),
+) {
   live top = F64(top_of(layers))
 
   <figure class="tower" aria-label="The tower">
+    if loss is some(amount) and amount > top_of(layers) {
+      <div class="overflow">
+        <div class="bar"><span class="loss-line"><b>"Loss {currency.short(amount)}"</b></span></div>
+      </div>
+    }
     for band in bands_of(layers) key band.from.units {
       <div class="band" style.flex-grow={100.0 * F64(band.to - band.from) / @top}>
         <span class="level">{currency.short(band.to)}</span>
@@ -37,6 +48,9 @@ pub view TowerDrawing(layers: List<Layer>, currency: Currency, blocks: view(Int)
             :layer(position) => blocks(position)
             :deductible => <div class="block retained">"Deductible"</div>
             :hole => <div class="block gap"><b>"No layer"</b></div>
+          }
+          if loss is some(amount) {
+            <Unreached band={band} loss={amount} currency={currency}/>
           }
         </div>
         <div class="caption">
@@ -56,6 +70,16 @@ pub view TowerDrawing(layers: List<Layer>, currency: Currency, blocks: view(Int)
       </div>
     </div>
   </figure>
+}
+
+view Unreached(band: Band, loss: Amount, currency: Currency) {
+  live fraction = F64(band.to - loss.clamp(band.from, band.to)) / F64(band.to - band.from)
+
+  <div class="unreached" style.height="{100.0 * @fraction}%">
+    if band.from < loss <= band.to {
+      <span class="loss-line"><b>"Loss {currency.short(loss)}"</b></span>
+    }
+  </div>
 }
 
 // A share of a layer, drawn to scale. One that's too narrow for its words has them in a tooltip.
