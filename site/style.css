@@ -2,6 +2,7 @@
 
 @palette { color: #1e4e8c; gray: cool }
 
+/* Signing in */
 .sign-in { width: 100%; max-width: 24rem; margin-inline: auto }
 .signed-out { visibility: hidden }
 .sign-in-again { width: 26rem; border: 0; background: none; box-shadow: none }
@@ -10,18 +11,37 @@
 .sign-in-again::backdrop { background: var(--background) }
 fieldset[name=code] { display: contents }
 
-/* A placement's screens have a tower beside their figures. */
-main.roomy { max-width: 86rem }
-.description { max-width: 48rem; white-space: pre-line; overflow-wrap: anywhere }
-.workspace { display: grid; gap: 1.5rem; align-items: start; grid-template-columns: minmax(0, 1fr) }
+/* The picture over the sign-in form is a small tower. */
+.mark { display: grid; grid: 2rem 1.5rem 1rem / repeat(10, 1fr); gap: 3px }
+.mark > i { grid-column: span 4; border-radius: 2px }
+.mark > :is(:nth-child(2), :nth-child(3)) { grid-column: span 6 }
+.mark > :nth-child(5) { grid-column: span 3 }
+.mark > :nth-child(6) { grid-column: span 7 }
+
+/* A placement's screens have a tower beside their figures, so they're wider than the look's. */
+.workspace { display: grid; grid-template-columns: minmax(0, 1fr); gap: 1.5rem; align-items: start }
+main.flow > :is(.workspace, .stats) { margin-top: 1.5rem }
+.workspace form { max-width: none }
+.workspace .list { margin-block: 0 }
+hgroup > .description { max-width: 52rem; margin-top: 0.625rem; white-space: pre-line; overflow-wrap: anywhere }
+h1, .panel li > div, .named { overflow-wrap: anywhere }
+:is(h2, h3) > small { font-weight: 400 }
 
 @media screen and (width >= 64rem) {
-  .workspace { grid-template-columns: repeat(2, minmax(0, 1fr)) }
+  main.flow:not(.narrow) { max-width: 86rem }
+  .shell > header { padding-inline: max(2.5rem, (100% - 81rem) / 2) }
+  .workspace { grid-template-columns: minmax(0, 11fr) minmax(0, 9fr) }
   .workspace > .drawing { position: sticky; top: calc(var(--look-bars) + 1rem) }
 }
 
+/* Setting out a draft */
+.step { display: flex; gap: 0.625rem; align-items: center }
+.step > span { display: grid; place-items: center; width: 1.625rem; height: 1.625rem; border-radius: 50%; background: var(--muted); font-size: 0.875rem }
+.step > .done { background: var(--primary); color: var(--primary-foreground) }
+.invite { display: grid; grid-template-columns: minmax(0, 1fr) auto; gap: 0.5rem; align-items: start }
+.invite > :is(small, .form-error) { grid-column: 1 / -1 }
 .layer-fields { display: grid; grid-template-columns: 5.5rem 1fr 1fr auto; gap: 0.75rem; align-items: start }
-.layer-fields > b { margin-top: 2.1rem }
+.layer-fields > b { margin-top: 2rem }
 .layer-fields > button { margin-top: 1.6rem }
 
 @media (width < 40rem) {
@@ -29,36 +49,46 @@ main.roomy { max-width: 86rem }
   .layer-fields > b { grid-column: 1 / -1; margin: 0 }
 }
 
-.step { display: flex; gap: 0.625rem; align-items: center }
-.step > span { display: grid; place-items: center; width: 1.625rem; height: 1.625rem; border-radius: 50%; background: var(--muted); font-size: 0.875rem }
-.step > .done { background: var(--primary); color: var(--primary-foreground) }
-
-.invite { display: grid; grid-template-columns: minmax(0, 1fr) auto; gap: 0.5rem; align-items: start }
-.invite > :is(small, .form-error) { grid-column: 1 / -1 }
-
+/* Quotes and their figures */
 .pair { display: grid; grid-template-columns: 1fr 1fr; gap: 1rem }
-.figures { display: grid; grid-template-columns: repeat(3, 1fr); gap: 0.5rem 1rem; margin: 0 }
-.figures.signed { padding-bottom: 0.75rem; border-bottom: 1px solid var(--border); color: var(--primary-text) }
+.layer { --gap: 0.625rem }
+.figures { display: grid; grid-template-columns: repeat(auto-fit, minmax(6rem, 1fr)); gap: 0.5rem 1rem; margin: 0 }
 .figures dt { color: var(--muted-foreground); font-size: 0.8125rem }
-.figures dd { margin: 0; font-size: 1.0625rem; font-weight: 600; font-variant-numeric: tabular-nums }
+.figures dd { margin: 0; font-size: 1.0625rem; font-weight: 600; font-variant-numeric: tabular-nums; overflow-wrap: anywhere }
+.figures.signed { padding-bottom: 0.625rem; border-bottom: 1px solid var(--border); color: var(--primary-text) }
+.stats dd:first-of-type { font-size: clamp(1.125rem, 2.2vw, 1.75rem) }
+section > .quotes { --gap: 0.25rem; margin-top: 1.75rem }
 
-/* Each insurer has one of these. None is red, which is kept for gaps. */
+/* Each insurer has one of these tints. None is red, which is kept for gaps. */
 .tint-0 { --hue: 255 }
-.tint-1 { --hue: 165 }
-.tint-2 { --hue: 90 }
+.tint-1 { --hue: 160 }
+.tint-2 { --hue: 85 }
 .tint-3 { --hue: 305 }
 .tint-4 { --hue: 205 }
-.tint-5 { --hue: 130 }
-.tint-6 { --hue: 60 }
-.tint-7 { --hue: 280 }
-.tint-8 { --hue: 185 }
-.tint-9 { --hue: 335 }
-[class*="tint-"] { background: light-dark(oklch(0.84 0.09 var(--hue)), oklch(0.45 0.1 var(--hue))); color: light-dark(oklch(0.25 0.06 var(--hue)), white) }
+.tint-5 { --hue: 125; --shade: 0.11 }
+.tint-6 { --hue: 60; --shade: 0.09 }
+.tint-7 { --hue: 275; --shade: 0.12 }
+.tint-8 { --hue: 190; --shade: 0.14 }
+.tint-9 { --hue: 330; --shade: 0.11 }
+
+[class*="tint-"] {
+  background: light-dark(oklch(calc(0.86 - var(--shade, 0)) 0.09 var(--hue)), oklch(calc(0.43 + var(--shade, 0) * 0.7) 0.09 var(--hue)));
+  color: light-dark(oklch(0.22 0.05 var(--hue)), white);
+}
+
 .named { display: inline-flex; gap: 0.5rem; align-items: center }
 .swatch { flex: none; width: 0.75rem; height: 0.75rem; border-radius: 3px; print-color-adjust: exact }
 .swatch.uninsured { background: repeating-linear-gradient(135deg, var(--destructive) 0 1.5px, transparent 1.5px 4px); box-shadow: inset 0 0 0 1px var(--destructive) }
 
+/* Trying a loss */
 .loss-controls { display: grid; grid-template-columns: minmax(0, 11rem) minmax(0, 1fr); gap: 1rem; align-items: end }
-.loss-controls > input { width: 100%; margin-bottom: 0.5rem }
+.loss-controls > input { width: 100%; margin-bottom: 0.375rem }
 .samples { --gap: 0.375rem }
+.samples > [aria-pressed=true] { background: var(--primary); color: var(--primary-foreground) }
+.balance { padding: 0.75rem 1rem; border-radius: var(--radius); background: var(--muted) }
 .payers small { display: block; padding-inline-start: 1.25rem }
+
+@media (width < 40rem) {
+  .balance { grid-template-columns: 1fr }
+  .balance > div { display: flex; justify-content: space-between; align-items: baseline }
+}

@@ -233,16 +233,18 @@ test "the broker's result has the filled tower, its gaps and every quote" with t
     expect widths.map(width => (100.0 * width / widths.sum()).round()) == [70.0, 15.0, 15.0]
 
     expect tab.texts(css(".stats > div")) == [
-      "Cover placed $17.5m 35.71% of the tower",
-      "Left uninsured $31.5m 3 gaps",
+      "Cover placed $17,500,000 35.71% of the tower",
+      "Left in gaps $31,500,000 3 gaps",
       "Total premium $1,110,000 Each at its own price",
       "Insurers signed 3 of 3 invited",
     ]
     expect tab.texts(css(".gaps li")) == [
-      "2nd excess 100% of any loss from $30m to $50m $20,000,000",
-      "Between layers 100% of any loss from $20m to $30m $10,000,000",
-      "1st excess 15% of any loss from $10m to $20m $1,500,000",
+      "2nd excess 100% of the band from $30m to $50m $20,000,000",
+      "Between layers 100% of the band from $20m to $30m $10,000,000",
+      "1st excess 15% of the band from $10m to $20m $1,500,000",
     ]
+    expect tab.texts(css(".insurers tbody tr"))
+      == ["ace $10,600,000 $570,000", "bolt $5,400,000 $480,000", "cove $1,500,000 $60,000"]
     expect tab.texts(css(".quotes header")) == [
       "Primary $9m xs $1m 100% placed, for $840,000",
       "1st excess $10m xs $10m 85% placed, for $270,000",
@@ -264,7 +266,7 @@ test "a tower that nobody quoted on is all gaps" with test_tabs {
     scene = opened()
     close_early(scene)
     tab = scene.bea.open_tab("/placements/{scene.id}")
-    expect tab.texts(css(".stats dd:first-of-type")) == ["$0", "$49m", "$0", "0"]
+    expect tab.texts(css(".stats dd:first-of-type")) == ["$0", "$49,000,000", "$0", "0"]
     expect tab.count(css("p", text: "Nobody quoted on this layer.")) == 3
   })
 }

@@ -1,5 +1,6 @@
 // One placement, as an insurer sees it.
 import calls
+import icons { Icon }
 import widgets/dialog
 import ../../share/layers { Layer, layer_name }
 import ../../share/money { Currency }
@@ -16,16 +17,17 @@ view InvitationScreen(id: Text) at "/invitations/{id}" in Shell {
   live currency = @invitation.risk.currency
 
   <title>{@invitation.risk.property}</title>
-  <main class="flow roomy">
+  <main class="flow">
     <hgroup>
       <h1>{@invitation.risk.property}</h1>
       <StageLine stage={@invitation.stage}/>
+      <Description text={@invitation.risk.description}/>
     </hgroup>
-    <Description text={@invitation.risk.description}/>
     <div class="workspace">
       <div class="card drawing"><OwnTower invitation={@invitation}/></div>
       <div class="stack">
-        <p class="muted">
+        <p class="alert">
+          <Icon name={icons.lock}/>
           "{@invitation.broker} is the broker. No other insurer will see your quotes, and the broker only sees their terms at closing."
         </p>
         for own in @invitation.layers {

@@ -12,7 +12,7 @@ view LayersScreen(id: Text) at "/placements/{id}/layers" in Shell {
   live placement = await Server.placements.get(id)
 
   <title>"Layers for {@placement.risk.property}"</title>
-  <main class="flow roomy">
+  <main class="flow">
     <hgroup>
       <h1>"Set out the layers"</h1>
       <p>{@placement.risk.property}</p>
@@ -30,6 +30,7 @@ view LayersEditor(placement: Overview) {
   fn add_layer() {
     top = top_of(@typed)
     @draft.add().from.set(top)
+    Window.focus("to-{@draft.size - 1}")
   }
 
   <div class="workspace">
@@ -77,7 +78,11 @@ view LayerFields(position: Int, edit layer: Draft<Layer>, on.remove) {
     <div>
       <label>"From" <input aria-label="{@name} from" value={edit @layer.from} required/></label>
     </div>
-    <div><label>"To" <input aria-label="{@name} to" value={edit @layer.to} required/></label></div>
+    <div>
+      <label>
+        "To" <input id="to-{position}" aria-label="{@name} to" value={edit @layer.to} required/>
+      </label>
+    </div>
     <button type="button" class="ghost icon" aria-label="Remove {@name}" on.click={on.remove()}>
       <Icon name={icons.x}/>
     </button>

@@ -101,7 +101,7 @@ view WhoPays(result: Result, settled: Settlement) {
   live payers = payers_of(result, settled)
   live columns = [
     data_table.column("name", "Who pays", sortable: false, cell_class: "wrap"),
-    data_table.column("amount", "Amount", sortable: false),
+    data_table.column("amount", "Amount", sortable: false, width: 176),
   ]
   live table =
     data_table.table(@payers, payer => payer.insurer_id else payer.name, @columns, is_paged: false)

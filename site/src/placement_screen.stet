@@ -17,15 +17,15 @@ view PlacementScreen(id: Text) at "/placements/{id}" in Shell {
   live filled = await Server.placements.filled_tower(id)
 
   <title>{@placement.risk.property}</title>
-  <main class="flow roomy">
+  <main class="flow">
     <header>
       <hgroup>
         <h1>{@placement.risk.property}</h1>
         <StageLine stage={@placement.stage}/>
+        <Description text={@placement.risk.description}/>
       </hgroup>
       if @placement.stage is :draft { <Actions placement={@placement}/> }
     </header>
-    <Description text={@placement.risk.description}/>
     match @placement.stage {
       :draft => <DraftSteps placement={@placement}/>
       :open(deadline) => <OpenMarket placement={@placement} deadline={deadline}/>

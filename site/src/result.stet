@@ -1,5 +1,5 @@
 // A closed placement with its filled tower, which is what the broker's result is drawn from.
-import ../../share/money { Currency }
+import ../../share/money { Currency, Money }
 import ../../share/tower { Tower }
 import ../../src/placements { Invitee }
 
@@ -7,6 +7,15 @@ pub data Result { id: Text, currency: Currency, panel: List<Invitee>, filled: To
 
 pub fn Result.name_of(self, insurer_id: Str) -> Text {
   @panel.first_where(insurer => insurer.id == insurer_id)?.name else ""
+}
+
+pub fn Result.signed_insurers(self) -> List<Invitee> {
+  @panel.filter(insurer => @filled.any(layer => (layer.signed_for(insurer.id) else 0) > 0))
+}
+
+pub fn Result.premium_of(self, insurer_id: Str) -> Money {
+  lines = @filled.flat_map(layer => layer.lines)
+  lines.filter(line => line.quote.insurer_id == insurer_id).sum(line => line.premium())
 }
 
 // The style sheet has this many tints.

@@ -1,14 +1,14 @@
 .tower {
   display: flex;
   flex-direction: column;
-  min-height: clamp(22rem, 100dvh - 21rem, 38rem);
+  min-height: clamp(24rem, 100dvh - 22rem, 38rem);
   margin: 0.5rem 0 0;
   font-size: 0.8125rem;
   font-variant-numeric: tabular-nums;
   print-color-adjust: exact;
 }
 
-.band, .ground, .overflow { display: grid; grid-template-columns: 4.25rem minmax(0, 1fr) 7.5rem; column-gap: 0.625rem }
+.band, .ground, .overflow { display: grid; grid-template-columns: var(--levels) minmax(0, 1fr) 7rem; column-gap: 0.625rem }
 .band { flex-basis: 0; min-height: 2.75rem }
 
 /* A level names the line along the top of its band. */
@@ -17,6 +17,7 @@
 .bar { position: relative; display: flex; border-top: 3px solid var(--card) }
 .caption { display: grid; align-content: center; line-height: 1.25 }
 .caption small { color: var(--muted-foreground) }
+figcaption { margin-top: 0.75rem; color: var(--muted-foreground); font-size: 0.75rem; text-align: center }
 .ruler { display: flex; justify-content: space-between; padding-top: 0.25rem; border-top: 2px solid var(--foreground); color: var(--muted-foreground); font-size: 0.75rem }
 
 .tower :global(.block) {
@@ -33,6 +34,9 @@
 
 .block > b { max-width: 100%; padding-inline: 0.25rem; overflow: hidden; font-weight: 600; text-overflow: ellipsis; white-space: nowrap }
 
+/* A clipped 7.5% would read as .5%. */
+.block > span { max-width: 100%; overflow: hidden; text-overflow: ellipsis }
+.tall .block > b { text-align: center; white-space: normal }
 
 .tower :global(.vacant) { border: 1px dashed var(--primary-text); background: color-mix(in oklab, var(--primary) 7%, var(--card)); box-shadow: none; color: var(--primary-text) }
 .tower :global(.sealed) { flex: 1; flex-direction: row; gap: 0.375rem; width: auto; color: var(--primary-text); background: color-mix(in oklab, var(--primary) 10%, var(--card)) }
@@ -53,6 +57,6 @@
 .overflow .loss-line { inset: 0 0 auto }
 
 @media (width < 40rem) {
-  .band, .ground, .overflow { grid-template-columns: 3.25rem minmax(0, 1fr) }
+  .band, .ground, .overflow { grid-template-columns: var(--levels) minmax(0, 1fr) }
   .caption { display: none }
 }

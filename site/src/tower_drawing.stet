@@ -33,15 +33,18 @@ pub view TowerDrawing(
   blocks: view(Int),
 ) {
   live top = F64(top_of(layers))
+  live bands = bands_of(layers)
+  live widest_level = @bands.map(band => currency.short(band.to).char_count()).max() else 0
 
-  <figure class="tower" aria-label="The tower">
+  <figure class="tower" aria-label="The tower" style.--levels="{@widest_level + 1}ch">
     if loss is some(amount) and amount > top_of(layers) {
       <div class="overflow">
         <div class="bar"><span class="loss-line"><b>"Loss {currency.short(amount)}"</b></span></div>
       </div>
     }
-    for band in bands_of(layers) key band.from.units {
-      <div class="band" style.flex-grow={100.0 * F64(band.to - band.from) / @top}>
+    for band in @bands key band.from.units {
+      height = 100.0 * F64(band.to - band.from) / @top
+      <div class="band" class.tall={height >= 20.0} style.flex-grow={height}>
         <span class="level">{currency.short(band.to)}</span>
         <div class="bar">
           match band.kind {
@@ -69,6 +72,9 @@ pub view TowerDrawing(
         <span>"100%"</span>
       </div>
     </div>
+    <figcaption>
+      "“xs” means “in excess of”. Thin bands are drawn taller, so that they can be read."
+    </figcaption>
   </figure>
 }
 
@@ -85,9 +91,9 @@ view Unreached(band: Band, loss: Amount, currency: Currency) {
 // A share of a layer, drawn to scale. One that's too narrow for its words has them in a tooltip.
 pub view Block(label: Str, share: Share, ...div) {
   <div class="block" style.width="{F64(share)}%" data-tip="{label}: {percent(share)}" ...>
-    <b class.sr-only={share < 12}>{label}</b>
+    <b class.sr-only={share < 10}>{label}</b>
     " "
-    <span class.sr-only={share < 8}>{percent(share)}</span>
+    <span class.sr-only={share < 7}>{percent(share)}</span>
   </div>
 }
 
