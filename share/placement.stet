@@ -11,15 +11,16 @@ pub type Description = Text
 // What is being insured.
 pub data Risk { property: PropertyName, description: Description, currency: Currency }
 
-pub type Stage = draft | open(deadline: Moment) | closed(at: Moment)
+pub type Stage = draft | open(deadline: Moment) | closed(at: Moment) | canceled(at: Moment)
 
 // A stage without its time, to sort and filter by.
-pub type Status = draft | open | closed
+pub type Status = draft | open | closed | canceled
 
 pub table Stage.status(self) -> Status {
-  :draft     => :draft
-  :open(_)   => :open
-  :closed(_) => :closed
+  :draft       => :draft
+  :open(_)     => :open
+  :closed(_)   => :closed
+  :canceled(_) => :canceled
 }
 
 // When it closes or closed.
@@ -27,6 +28,7 @@ pub table Stage.closing(self) -> Moment? {
   :draft          => none
   :open(deadline) => deadline
   :closed(at)     => at
+  :canceled(_)    => none
 }
 
 // This goes by the clock, so a quote is refused at the deadline even if closing runs late.

@@ -92,3 +92,8 @@ section > .quotes { --gap: 0.25rem; margin-top: 1.75rem }
   .balance { grid-template-columns: 1fr }
   .balance > div { display: flex; justify-content: space-between; align-items: baseline }
 }
+
+/* The share of a tower that's placed, in the broker's list. */
+.placed { display: flex; width: 5rem; height: 0.5rem; overflow: hidden; border-radius: 2px; background: color-mix(in oklab, var(--destructive) 30%, var(--card)) }
+.placed > i { background: var(--primary) }
+.actions { --gap: 0.25rem }

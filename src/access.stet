@@ -1,7 +1,7 @@
 // Who may see and do what. Queries and mutations get their rows from these functions, and don't
 // test the user themselves.
 import calls
-import server/backend { User }
+import server/backend { Tx, User }
 import server/private_rows
 import ../share/layers { Layers }
 import ../share/placement { Risk, Stage }
@@ -46,6 +46,10 @@ fn no_such_placement() -> calls.CallError { calls.not_found("You have no such pl
 pub fn own_placements(db: State, user: User) -> List<(Text, Placement)> {
   check_broker(user)
   db.placements.all_with_key(it => it.broker, user.id).to_list().reversed()
+}
+
+pub fn may_be_invited(tx: Tx, id: Str) -> Bool {
+  tx.members.get(id) is some(member) and member.role == Role.insurer.rank() and not member.disabled
 }
 
 // The positions of the layers that an insurer has quoted on. Until closing, this is all that the

@@ -6,6 +6,7 @@ import ./main { play }
 import ./market { Scene, opened, today_at }
 import ./placements { new_broker, seen }
 import ./quoting { first_quote, layer_seen_by, terms_of, type_quote }
+import ./people
 
 with scenarios
 
@@ -306,5 +307,53 @@ test "the broker tries losses, and sees who pays for each" with test_tabs {
       == ["$17,500,000", "$999,982,499,999.99", "$999,999,999,999.99"]
     tab.type("Size of loss", "lots")
     expect tab.count(css(".balance")) == 0 and tab.has_text(css("main"), "Enter a loss")
+  })
+}
+
+test "the broker's list says how far along each placement is" with test_tabs {
+  play(() => {
+    Scene { id, bea, ace, .. } = closed()
+    open_id = bea.send(Server.placements.copy_to_draft(id))
+    bea.send(Server.market.open(seen(bea, open_id), today_at("15:00")))
+    for position in 0..2 { _ = ace.send(first_quote(open_id, position, terms_of(1, 1))) }
+    _ = bea.send(Server.placements.copy_to_draft(id))
+    expect bea.open_tab("/").texts(css("tbody tr")) == [
+      "Mill Draft 3 insurers chosen 3 $50m",
+      "Mill Taking quotes Mar 1, 2027, 3:00 PM 1 of 3 have quoted 3 $50m",
+      "Mill Closed Mar 1, 2027, 9:00 AM 35.71% placed 3 $50m",
+    ]
+  })
+}
+
+test "a canceled placement's quotes are never opened, and its copy has none" with test_tabs {
+  play(() => {
+    scene = quoted()
+    Scene { id, bea, ace, .. } = scene
+    tab = bea.open_tab("/placements/{id}")
+    tab.click("Cancel placement")
+    tab.click("Cancel it")
+    expect tab.is_visible("Canceled")
+    expect ace.send(first_quote(id, 2, terms_of(1, 1))) fails e
+      and e.message == "This placement has been canceled."
+    expect close_early(scene) fails e and e.message == "This placement isn't open."
+
+    bea.send(Server.people.set_disabled(seen(bea, id).value.panel[1].id, true))
+    tab.click("Copy to a new draft")
+    expect tab.is_visible("Draft") and tab.is_visible("3 layers, from $1m up to $50m.")
+    expect tab.texts(css(".panel li > div")) == ["ace", "cove"]
+    tab.click("Open for quotes")
+    expect tab.is_visible("Quotes from 0 of 2 insurers")
+
+    tab.close()
+    wait(4h)
+    expect signed_lines(scene) == []
+  })
+}
+
+test "a broker who has seen the quotes can't cancel" {
+  play(() => {
+    scene = closed()
+    expect scene.bea.send(Server.market.cancel(scene.id)) fails e
+      and e.message == "Quoting has closed."
   })
 }

@@ -1,9 +1,8 @@
-// Taking a placement to the market: inviting insurers, opening it and moving its deadline.
+// Taking a placement to the market: inviting insurers, opening it, and extending or canceling it.
 import calls { Seen }
 import server/backend { Tx, User }
 import ./access
 import ./placements { Overview }
-import ./roles { Role }
 import ./state { State, check_taking_quotes }
 
 // A deadline that's further off than this is a slip of the keyboard.
@@ -16,15 +15,14 @@ export mutation invite(user: User, edit db: State, edit tx: Tx, id: Text, insure
   if insurer_ids.is_empty() { fail calls.invalid("Choose an insurer to invite.") }
 
   for insurer_id in insurer_ids {
-    if not is_insurer(tx, insurer_id) { fail calls.invalid("Only an insurer can be invited.") }
+    if not access.may_be_invited(tx, insurer_id) {
+      fail calls.invalid("Only an insurer can be invited.")
+    }
+
     if not placement.panel.has(insurer_id) { placement.panel.push(insurer_id) }
   }
 
   db.placements.put(id, placement)
-}
-
-fn is_insurer(tx: Tx, id: Str) -> Bool {
-  tx.members.get(id) is some(member) and member.role == Role.insurer.rank() and not member.disabled
 }
 
 export mutation uninvite(user: User, edit db: State, id: Text, insurer_id: Text) {
@@ -60,6 +58,14 @@ export mutation extend(user: User, edit db: State, edit tx: Tx, id: Text, deadli
   }
 
   placement.stage = :open(deadline)
+  db.placements.put(id, placement)
+}
+
+// The quotes stay sealed for good.
+export mutation cancel(user: User, edit db: State, edit tx: Tx, id: Text) {
+  var placement = access.own_placement(db, user, id)
+  check_taking_quotes(placement.stage, tx.now)
+  placement.stage = :canceled(tx.now)
   db.placements.put(id, placement)
 }
 

@@ -2,16 +2,29 @@
 import calls { Edit, Seen }
 import fields
 import server/backend { Tx, User }
+import ../share/cover { cover_of }
 import ../share/layers { Layer, Layers, find_overlap, max_layers, top_of }
 import ../share/money { Currency, Money }
-import ../share/placement { Risk, Stage }
+import ../share/placement { Risk, Stage, Status }
+import ../share/shares { Percent }
 import ../share/tower { Tower }
 import ./access
 import ./account
 import ./state { Placement, State }
 
 // A row in the broker's list.
-pub data Summary { key id: Text, property: Text, currency: Currency, layer_count: Int, top: Money }
+pub data Summary {
+  key id: Text,
+  property: Text,
+  currency: Currency,
+  layer_count: Int,
+  top: Money,
+  status: Status,
+  closing: Moment?,
+  invited: Int,
+  quoted: Int,
+  placed: Percent?,  // none until it has closed
+}
 
 pub Summary is fields.Fields
 
@@ -23,16 +36,24 @@ pub data Overview { key id: Text, risk: Risk, layers: Layers, panel: List<Invite
 pub data Invitee { key id: Text, name: Text, quoted: List<Int> }
 
 export query list(user: User, db: State) -> List<Summary> {
-  access.own_placements(db, user).map(((id, placement)) => summary_of(id, placement))
+  access.own_placements(db, user).map(((id, placement)) => {
+    summary_of(overview_of(db, id, placement), access.own_tower(db, user, id))
+  })
 }
 
-fn summary_of(id: Str, placement: Placement) -> Summary {
+fn summary_of(overview: Overview, filled: Tower?) -> Summary {
+  Overview { id, risk, layers, panel, stage } = overview
   Summary {
     id,
-    property: placement.risk.property,
-    currency: placement.risk.currency,
-    layer_count: placement.layers.size,
-    top: top_of(placement.layers),
+    property: risk.property,
+    currency: risk.currency,
+    layer_count: layers.size,
+    top: top_of(layers),
+    status: stage.status(),
+    closing: stage.closing(),
+    invited: panel.size,
+    quoted: panel.count(insurer => not insurer.quoted.is_empty()),
+    placed: filled.map(it => cover_of(it).share_placed()),
   }
 }
 
@@ -62,6 +83,15 @@ export mutation add(user: User, edit db: State, edit tx: Tx, risk: Risk) -> Text
   id = tx.new_id()
   db.placements.insert(id, Placement { broker_id: user.id, risk })
   id
+}
+
+// For a renewal, or to correct one that was canceled. Returns the new draft's id.
+export mutation copy_to_draft(user: User, edit db: State, edit tx: Tx, id: Text) -> Text {
+  original = access.own_placement(db, user, id)
+  panel = original.panel.filter(insurer_id => access.may_be_invited(tx, insurer_id))
+  copy_id = tx.new_id()
+  db.placements.insert(copy_id, Placement { ..original, panel, stage: :draft })
+  copy_id
 }
 
 export mutation describe(user: User, edit db: State, id: Text, change: Edit<Risk>) -> Risk {

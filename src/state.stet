@@ -25,6 +25,7 @@ pub data Placement {
 
 pub fn check_taking_quotes(stage: Stage, now: Moment) {
   if stage is :draft { fail calls.invalid("This placement hasn't been opened yet.") }
+  if stage is :canceled(_) { fail calls.invalid("This placement has been canceled.") }
   if not stage.is_taking_quotes(now) { fail calls.invalid("Quoting has closed.") }
 }
 
@@ -140,6 +141,7 @@ fn keeps_offer(earlier: Placement, later: Placement, now: Moment) -> Bool {
     and match (earlier.stage, later.stage) {
       (:open(deadline), :open(extended)) => now < deadline <= extended
       (:open(_), :closed(_)) => true
+      (:open(deadline), :canceled(_)) => now < deadline
       else => false
     }
 }

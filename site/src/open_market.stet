@@ -33,7 +33,7 @@ fn responses(placement: Overview) -> Text {
   "Quotes from {quoted} of {placement.panel.size.with_noun("insurer", "insurers")}"
 }
 
-view SealedTower(placement: Overview) {
+pub view SealedTower(placement: Overview) {
   <TowerDrawing layers={placement.layers} currency={placement.risk.currency}>
     view blocks(position) {
       count = placement.panel.count(insurer => insurer.quoted.has(position))

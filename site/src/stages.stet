@@ -5,9 +5,10 @@ import widgets/relative_time { RelativeTime }
 import ../../share/placement { Stage, Status }
 
 table label_of(status: Status) -> Str {
-  :draft  => "Draft"
-  :open   => "Taking quotes"
-  :closed => "Closed"
+  :draft    => "Draft"
+  :open     => "Taking quotes"
+  :closed   => "Closed"
+  :canceled => "Canceled"
 }
 
 pub view StatusBadge(status: Status) {
@@ -29,6 +30,9 @@ pub view StageLine(stage: Stage) {
     <span>
       match stage {
         :draft => "Only you can see this."
+        :canceled(
+          at
+        ) => "The broker canceled this on {locale.date_time(at)}. Its quotes were never opened."
         :closed(at) => "The quotes were opened on {locale.date_time(at)}."
         :open(deadline) => {
           "Closes {locale.date_time(deadline)}, "
