@@ -7,6 +7,7 @@ import ../share/quotes { Quote }
 import ../share/tower { Tower }
 import ./access
 import ./filling { fill }
+import ./notices
 import ./placements { Overview }
 import ./state { database, Placement, State }
 
@@ -16,6 +17,7 @@ export mutation close_now(user: User, edit db: State, edit tx: Tx, seen: Seen<Ov
   if placement.stage is not :open(_) { fail calls.invalid("This placement isn't open.") }
   seen.check_unchanged(placements.overview_of(db, id, placement))
   close(edit db, id, placement, tx.now)
+  notices.tell(edit tx, placement.panel, id, :closed)
 }
 
 // Runs until the server stops. A deadline that passed while it was down is caught up with.
@@ -27,6 +29,7 @@ fn close_if_due(edit db: State, edit tx: Tx, id: Str) {
   placement = db.placements.get(id) else return
   if placement.stage is :open(deadline) and deadline <= tx.now {
     close(edit db, id, placement, deadline)
+    notices.tell(edit tx, placement.panel + [placement.broker_id], id, :closed)
   }
 }
 

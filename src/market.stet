@@ -2,6 +2,7 @@
 import calls { Seen }
 import server/backend { Tx, User }
 import ./access
+import ./notices
 import ./placements { Overview }
 import ./state { State, check_taking_quotes }
 
@@ -19,7 +20,9 @@ export mutation invite(user: User, edit db: State, edit tx: Tx, id: Text, insure
       fail calls.invalid("Only an insurer can be invited.")
     }
 
-    if not placement.panel.has(insurer_id) { placement.panel.push(insurer_id) }
+    if placement.panel.has(insurer_id) { continue }
+    placement.panel.push(insurer_id)
+    if placement.stage is not :draft { notices.tell(edit tx, [insurer_id], id, :invited) }
   }
 
   db.placements.put(id, placement)
@@ -47,6 +50,7 @@ export mutation open(
   check_deadline(deadline, tx.now)
   placement.stage = :open(deadline)
   db.placements.put(id, placement)
+  notices.tell(edit tx, placement.panel, id, :invited)
 }
 
 export mutation extend(user: User, edit db: State, edit tx: Tx, id: Text, deadline: Moment) {
@@ -59,6 +63,7 @@ export mutation extend(user: User, edit db: State, edit tx: Tx, id: Text, deadli
 
   placement.stage = :open(deadline)
   db.placements.put(id, placement)
+  notices.tell(edit tx, placement.panel, id, :extended)
 }
 
 // The quotes stay sealed for good.
@@ -67,6 +72,7 @@ export mutation cancel(user: User, edit db: State, edit tx: Tx, id: Text) {
   check_taking_quotes(placement.stage, tx.now)
   placement.stage = :canceled(tx.now)
   db.placements.put(id, placement)
+  notices.tell(edit tx, placement.panel, id, :canceled)
 }
 
 fn check_deadline(deadline: Moment, now: Moment) {

@@ -5,6 +5,7 @@ import ./account
 import ./account_mail
 import ./closing
 import ./market
+import ./notices
 import ./people
 import ./placements
 import ./quoting
@@ -28,6 +29,7 @@ pub fn add(edit router: backend.Router) {
   reset.add_routes(edit router)
   backend.add_sign_out(edit router, database)
   router.background(() => closing.close_at_deadlines())
+  router.background(() => notices.send_all())
   router.background(() => account_mail.send_codes(database))
   router.background(() => account_mail.send_links(database))
 }

@@ -1,0 +1,86 @@
+// The mail that tells people when a placement opens or changes. It only links to the app, so that
+// no quote or result sits in a mailbox.
+import error
+import json { Json }
+import smtp
+import time
+import server/backend { Tx }
+import server/jobs
+import server/mail
+import ./account
+import ./mail_settings
+import ./state { database, Placement }
+
+pub type News = invited | extended | canceled | closed
+
+data Notice { placement_id: Text, recipient_id: Text, news: News }
+
+Notice is Json { is_saved = true }
+
+data Notices {}
+
+Notices is jobs.Queue {
+  name = "notices"
+  Value = Notice
+}
+
+// Call this in the change that the news is about, so that a crash can't lose it.
+pub fn tell(edit tx: Tx, recipient_ids: [Text], placement_id: Str, news: News) {
+  for recipient_id in recipient_ids {
+    Notices {}.add(edit tx, placement_id, Notice { placement_id, recipient_id, news })
+  }
+}
+
+// Runs until the server stops. A mail that can't be sent is tried again.
+pub fn send_all() {
+  Notices {}.run_calls(database, :one_peer, job => send(job.value))
+}
+
+fn send(notice: Notice) {
+  db = database.state()
+  placement = db.placements.get(notice.placement_id) else return
+  member = database.members().get(notice.recipient_id) else return
+  if member.disabled { return }
+
+  address = smtp.Address.parse_international(member.name)
+    else fail jobs.give_up(error.other("the member's address can't be mailed"))
+  (mailer, site_url) = (mail_settings.mailer(), mail_settings.site_url())
+  link: Href = if member.id == placement.broker_id {
+    "{site_url}/placements/{notice.placement_id}"
+  } else {
+    "{site_url}/invitations/{notice.placement_id}"
+  }
+
+  broker = account.name_of(db, placement.broker_id)
+  message = smtp.Mail {
+    sender: smtp.Mailbox { name: "Towerline", address: mailer.sender },
+    to: [smtp.Mailbox { name: "", address }],
+    subject: "{headline(notice.news)}: {placement.risk.property.words().list().join(" ")}",
+    text: "{explanation(notice.news, broker)}{deadline_of(placement)}\n\n{link}\n",
+  }
+
+  with mail.Transport = mailer.relay { jobs.require_sent(mail.try_send("", message)) }
+}
+
+table headline(news: News) -> Str {
+  :invited  => "You're invited to quote"
+  :extended => "More time to quote"
+  :canceled => "Canceled"
+  :closed   => "Quoting has closed"
+}
+
+fn explanation(news: News, broker: Str) -> Text {
+  match news {
+    :invited => "{broker} has invited you to send sealed quotes."
+    :extended => "{broker} has extended the deadline."
+    :canceled => "{broker} has canceled this placement. No quote will be opened."
+    :closed => "The layers have been filled. Sign in to see the result."
+  }
+}
+
+// The server doesn't know the reader's time zone.
+fn deadline_of(placement: Placement) -> Text {
+  :open(deadline) = placement.stage else return ""
+  clock = time.time_of_day(deadline)
+  " Quotes close on {time.date(deadline)} at {clock.hour.zero_pad(2)}:{clock.minute.zero_pad(2)} UTC."
+}

@@ -1,0 +1,73 @@
+import server/scenarios { Checkpoint, checkpoint, kill, last_as_reply, start, wait }
+import ./main { play }
+import ./market { Scene, drafted, opened, today_at }
+import ./people { invited }
+import ./placements { seen }
+
+with scenarios
+
+// The text of each mail that they've been sent since then.
+fn mail_to(name: Str, since: Checkpoint) -> List<Text> {
+  wait(10s)
+  sent = since.outgoing_calls("MAIL {name}@example.com")
+  List.filled_by(sent.size, i => Text(last_as_reply(sent[..i + 1]).body))
+}
+
+test "insurers hear nothing of a draft, and are each mailed once when it opens" {
+  play(() => {
+    Scene { id, bea, .. } = drafted()
+    ((_, dune_id), since) = (invited("dune"), checkpoint())
+    bea.send(Server.market.invite(id, [dune_id]))
+    expect mail_to("dune", since).is_empty()
+
+    bea.send(Server.market.open(seen(bea, id), today_at("12:00")))
+    for name in ["ace", "dune"] {
+      expect mail_to(name, since).map(text => text.lines()) == [
+        [
+          "bea has invited you to send sealed quotes. Quotes close on 2027-03-01 at 12:00 UTC.",
+          "",
+          "https://app.example/invitations/{id}",
+        ],
+      ]
+    }
+  })
+}
+
+test "a late invitation is mailed only to the newcomer" {
+  play(() => {
+    Scene { id, bea, .. } = opened()
+    (_, dune_id) = invited("dune")
+    wait(1m)
+    since = checkpoint()
+    bea.send(Server.market.invite(id, [seen(bea, id).value.panel[0].id, dune_id]))
+    expect mail_to("dune", since).size == 1 and mail_to("ace", since).is_empty()
+  })
+}
+
+test "insurers are told of a new deadline and of a cancellation" {
+  play(() => {
+    Scene { id, bea, .. } = opened()
+    wait(1m)
+    since = checkpoint()
+    bea.send(Server.market.extend(id, today_at("15:30")))
+    expect mail_to("ace", since)[0]
+      .contains("extended the deadline. Quotes close on 2027-03-01 at 15:30")
+    bea.send(Server.market.cancel(id))
+    expect mail_to("ace", since)[1].contains("No quote will be opened.")
+  })
+}
+
+test "at the deadline, the broker and each insurer who can still sign in are sent their link" {
+  play(() => {
+    Scene { id, bea, .. } = opened()
+    bea.send(Server.people.set_disabled(seen(bea, id).value.panel[1].id, true))
+    wait(1m)
+    since = checkpoint()
+    kill()
+    wait(3h)
+    start([])
+    expect mail_to("bea", since)[0].contains("/placements/{id}")
+    expect mail_to("ace", since)[0].contains("/invitations/{id}")
+    expect mail_to("bolt", since).is_empty()
+  })
+}
