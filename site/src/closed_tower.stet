@@ -8,6 +8,7 @@ import ./cover_lists { GapList, SignedInsurers }
 import ./loss_trial { LossTrial }
 import ./quote_table { LayerQuotes }
 import ./result { Result }
+import ./schedule { DownloadButton }
 import ./tower_drawing { Block, TowerDrawing }
 
 table Topic | title: Str {
@@ -47,7 +48,7 @@ pub view ClosedTower(result: Result) {
     </div>
   </div>
   <section>
-    <h2>"How each layer was filled"</h2>
+    <header><h2>"How each layer was filled"</h2><DownloadButton result={result}/></header>
     for position, filled in result.filled key position {
       <LayerQuotes result={result} position={position} filled={filled}/>
     }
