@@ -50,3 +50,6 @@ pub table layer_name(position: Int) -> Text {
   3    => "3rd excess"
   else => "{position}th excess"
 }
+
+// The position of each layer, from 0 at the bottom.
+pub fn positions_of(layers: [Layer]) -> List<Int> { List.filled_by(layers.size, i => i) }

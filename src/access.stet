@@ -3,7 +3,7 @@
 import calls
 import server/backend { Tx, User }
 import server/private_rows
-import ../share/layers { Layers }
+import ../share/layers { Layers, positions_of }
 import ../share/placement { Risk, Stage }
 import ../share/quotes { Quote }
 import ../share/shares { Share }
@@ -54,8 +54,9 @@ pub fn may_be_invited(tx: Tx, id: Str) -> Bool {
 
 // The positions of the layers that an insurer has quoted on. Until closing, this is all that the
 // broker learns of their quotes.
-pub fn layers_quoted(db: State, id: Str, insurer_id: Str, layer_count: Size) -> List<Int> {
-  List.filled_by(layer_count, i => i).filter(position => db.quotes.has((id, position, insurer_id)))
+pub fn layers_quoted(db: State, id: Str, insurer_id: Str, layers: Layers) -> List<Int> {
+  has_quote = positions_of(layers).map(position => db.quotes.has((id, position, insurer_id)))
+  positions_of(layers).filter(position => has_quote[position])
 }
 
 // Returns none until the placement has closed.

@@ -16,6 +16,7 @@ import ./access
 import ./closing
 import ./people
 import ./routes
+import ./secrecy
 import ./state { database }
 
 // Only these can look inside a saved quote or a filled tower.

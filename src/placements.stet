@@ -66,7 +66,7 @@ pub fn overview_of(db: State, id: Str, placement: Placement) -> Overview {
   invitees = panel.map(insurer_id => Invitee {
     id: insurer_id,
     name: account.name_of(db, insurer_id),
-    quoted: access.layers_quoted(db, id, insurer_id, layers.size),
+    quoted: access.layers_quoted(db, id, insurer_id, layers),
   })
 
   Overview { id, risk, layers, panel: invitees, stage }

@@ -2,7 +2,7 @@
 import calls { Edit, Seen }
 import server/backend { Tx, User }
 import server/private_rows { Private }
-import ../share/layers { Layer }
+import ../share/layers { Layer, positions_of }
 import ../share/placement { Risk, Stage }
 import ../share/quotes { Quote, Terms }
 import ../share/shares { Share }
@@ -37,15 +37,25 @@ fn invitation_to(db: State, user: User, offer: Offer) -> Invitation {
     broker: account.name_of(db, offer.broker_id),
     risk: offer.risk,
     stage: offer.stage,
-    layers: List.filled_by(offer.layers.size, position => own_layer(db, user, offer, position)),
+    layers: positions_of(offer.layers).map(position => own_layer(db, user, offer, position)),
   }
 }
 
 fn own_layer(db: State, user: User, offer: Offer, position: Int) -> OwnLayer {
-  layer = offer.layers.get(position) else fail calls.not_found("This tower has no such layer.")
+  layer = offer.layers[position]
   terms = access.own_quote(db, user, offer.id, position)?.terms
   signed = access.own_signed_share(db, user, offer.id, position)
   OwnLayer { placement_id: offer.id, position, layer, terms, signed }
+}
+
+fn layer_to_quote(db: State, user: User, id: Str, position: Int, now: Moment) -> OwnLayer {
+  offer = access.offer(db, user, id)
+  check_taking_quotes(offer.stage, now)
+  if not (0 <= position < offer.layers.size) {
+    fail calls.not_found("This tower has no such layer.")
+  }
+
+  own_layer(db, user, offer, position)
 }
 
 // Sends a quote for one layer, or changes the one that was sent.
@@ -57,9 +67,7 @@ export mutation send(
   position: Int,
   change: Edit<Terms?>,
 ) -> Terms? {
-  offer = access.offer(db, user, id)
-  check_taking_quotes(offer.stage, tx.now)
-  current = own_layer(db, user, offer, position)
+  current = layer_to_quote(db, user, id, position, tx.now)
   terms = change.over(current.terms) else fail calls.invalid("Enter a price and a share.")
   check_price(terms, current.layer)
 
@@ -82,8 +90,6 @@ fn check_price(terms: Terms, layer: Layer) {
 
 export mutation withdraw(user: User, edit db: State, edit tx: Tx, seen: Seen<OwnLayer>) {
   (id, position) = (seen.value.placement_id, seen.value.position)
-  offer = access.offer(db, user, id)
-  check_taking_quotes(offer.stage, tx.now)
-  seen.check_unchanged(own_layer(db, user, offer, position))
+  seen.check_unchanged(layer_to_quote(db, user, id, position, tx.now))
   db.quotes.remove((id, position, user.id))
 }

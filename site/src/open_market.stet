@@ -72,7 +72,7 @@ view Closing(placement: Overview, deadline: Moment) {
   action close_now() {
     skip if running
 
-    // Quotes keep coming as they watch, so the decision rests on what the question says.
+    // allow(unchecked-edit): quotes keep coming as they watch, and the question restates the count
     seen = calls.Seen.of(placement)
     detail =
       "{responses(placement)} will be opened, and no more will be taken. This can't be undone."

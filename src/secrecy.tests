@@ -1,0 +1,79 @@
+// Each of these plays a scene twice, changing only a secret, and fails if any route then sends an
+// outsider something different. They cover what the proofs don't: writes, and a closed placement.
+import calls { Seen }
+import server/scenarios { TestClient, anonymous }
+import server/two_worlds
+import ./account { signed_in }
+import ./closing { close_early }
+import ./main { play }
+import ./market { Scene, opened }
+import ./people { invited }
+import ./quoting { first_quote, layer_seen_by, terms_of }
+
+with scenarios
+
+// The test can't make up these writes by itself.
+fn quote_and_withdraw(insurer: TestClient, id: Str) {
+  _ = insurer.send(first_quote(id, 0, terms_of(500, 50)))
+  insurer.send(Server.quoting.withdraw(Seen.of(layer_seen_by(insurer, id, 0))))
+}
+
+test "an insurer can't tell whether another has quoted" {
+  set_time_limit(5m)
+  two_worlds.run(play, worlds => {
+    Scene { id, ace, bolt, .. } = opened()
+    _ = worlds.secretly(
+      owner: ace,
+      outsiders: [bolt, anonymous()],
+      () => ace.post_call(first_quote(id, 0, terms_of(400, 100))),
+    )
+    quote_and_withdraw(bolt, id)
+  })
+}
+
+test "an admin can't tell what's in a quote, and nor can the broker until closing" {
+  set_time_limit(5m)
+  two_worlds.run(play, worlds => {
+    Scene { id, bea, ace, .. } = opened()
+    _ = worlds.secretly_either(
+      owner: ace,
+      outsiders: [bea, signed_in("admin")],
+      () => ace.post_call(first_quote(id, 0, terms_of(400, 100, 50))),
+      () => ace.post_call(first_quote(id, 0, terms_of(600, 20, 10))),
+    )
+  })
+}
+
+// Ace is cheaper than Bolt in one world and dearer in the other, and leaves a different gap. Bolt
+// is signed for 30% in both.
+test "after closing, an insurer learns their own share and nothing of another's quote" {
+  set_time_limit(5m)
+  two_worlds.run(play, worlds => {
+    scene = opened()
+    Scene { id, ace, bolt, cove, .. } = scene
+    _ = worlds.secretly_either(
+      owner: ace,
+      outsiders: [bolt, cove, signed_in("admin")],
+      () => ace.post_call(first_quote(id, 0, terms_of(400, 70, 50))),
+      () => ace.post_call(first_quote(id, 0, terms_of(600, 20, 10))),
+    )
+    quote_and_withdraw(bolt, id)
+    _ = bolt.send(first_quote(id, 0, terms_of(500, 30)))
+    close_early(scene)
+    expect layer_seen_by(bolt, id, 0).signed == 30
+  })
+}
+
+test "an insurer can't tell who else has been invited" {
+  set_time_limit(5m)
+  two_worlds.run(play, worlds => {
+    Scene { id, bea, bolt, .. } = opened()
+    (_, dune_id) = invited("dune")
+    _ = worlds.secretly(
+      owner: bea,
+      outsiders: [bolt],
+      () => bea.post_call(Server.market.invite(id, [dune_id])),
+    )
+    quote_and_withdraw(bolt, id)
+  })
+}
