@@ -1,25 +1,39 @@
 import server/access_test { Customer }
-import server/scenarios { anonymous }
+import server/scenarios { TestClient, anonymous }
 import server/two_worlds
+import ../share/layers { Layer, millions }
 import ./account { joined, signed_in }
 import ./main { play }
 import ./people { invited }
+import ./placements { new_broker, risk_of, save_layers, seen }
+import ./quoting { first_quote, layer_seen_by, terms_of }
+import ./market { Scene, drafted, opened, today_at }
+import ./closing { closed }
 
-// This fails if a user can see or change what's another's, or use what's only for staff. It finds
-// each export by itself, so keep it when you replace the example. If the app is meant to share
-// something, list that here.
-test "each route keeps users apart" with scenarios {
+// This fails if an insurer can see or change what's another's, or use what's only for brokers. It
+// finds each export by itself.
+test "each route keeps insurers apart" with scenarios {
   set_time_limit(5m)
-  access_test.run(play, set_up_users, [
+  access_test.run(play, set_up_insurer, [
     :shared("/_calls/account/join"),
     :shared("/_calls/reset/*"),
   ])
 }
 
-// The test above lets a `:shared` route send anything. This one plays a scene twice, changing only
-// a secret, and fails if any route then sends an outsider something different. Copy it for each
-// thing that your app hides, such as a private title or a bid.
-test "only staff can tell what a member's email address is" with scenarios {
+// The same for two brokers, who share only the list of people.
+test "each route keeps brokers apart" with scenarios {
+  set_time_limit(5m)
+  access_test.run(play, set_up_broker, [
+    :shared("/_calls/account/join"),
+    :shared("/_calls/reset/*"),
+    :shared("/_calls/people/*"),
+    :shared_input("POST /_calls/market/invite", "insurer_ids"),
+  ])
+}
+
+// This plays a scene twice, changing only a secret, and fails if any route then sends an outsider
+// something different. secrecy.tests does the same for quotes.
+test "only a broker can tell what an insurer's email address is" with scenarios {
   set_time_limit(5m)
   two_worlds.run(play, worlds => {
     (admin, (bo, _)) = (signed_in("admin"), invited("bo"))
@@ -40,11 +54,12 @@ const only_for_admins = """
 
 // This is called for each of two users, on one server. If the test can't make an export work, it
 // prints a line to add here, and a release waits for that.
-fn set_up_users(name: Str) -> Customer {
+fn set_up_insurer(name: Str) -> Customer {
   (user, signed_out, admin) = (joined(name), joined("old-{name}"), signed_in("admin"))
   expect signed_out.post("/_calls/sign_out", "").status() == 204
   ((clerk, _), (leaver, leaver_id)) =
     (invited("clerk-{name}", :broker), invited("left-{name}", :broker))
+  take_part(clerk, user, name)
   Customer {
     people: [user],
     staff: [copy admin, copy clerk],  // They may see every user's data.
@@ -54,4 +69,71 @@ fn set_up_users(name: Str) -> Customer {
     refused: [(signed_out, "/_calls/account/my_name"), (clerk, only_for_admins)],
     leavers: [(leaver, admin.new_call(Server.people.set_disabled(leaver_id, true)))],
   }
+}
+
+fn set_up_broker(name: Str) -> Customer {
+  (broker, insurer) = (invited("broker-{name}", :broker).0, joined(name))
+  take_part(broker, insurer, name)
+  Customer { people: [broker, insurer] }
+}
+
+// Leaves a placement at each stage, having sent each route a request that works.
+fn take_part(broker: TestClient, insurer: TestClient, name: Str) {
+  everyone = broker.send(Server.people.list())
+  insurer_id = (everyone.first_where(person => person.name == name) else panic("they've joined")).id
+  draft = broker.send(Server.placements.add(risk_of("Mill of {name}")))
+  save_layers(broker, draft, [millions(0, 10), millions(10, 20)])
+  broker.send(Server.market.invite(draft, [insurer_id]))
+
+  deadline = Clock.now() + 24h * 30
+  for is_closed in [true, false] {
+    id = broker.send(Server.placements.copy_to_draft(draft))
+    broker.send(Server.market.open(seen(broker, id), deadline))
+    broker.send(Server.market.extend(id, deadline + 1h))
+    for position in 0..2 {
+      _ = insurer.send(first_quote(id, position, terms_of(100, 50)))
+    }
+
+    insurer.send(Server.quoting.withdraw(calls.Seen.of(layer_seen_by(insurer, id, 1))))
+    if is_closed { broker.send(Server.closing.close_now(seen(broker, id))) }
+  }
+}
+
+test "every call about a placement is refused to its insurers and to other brokers" with scenarios {
+  play(() => {
+    Scene { id, bea, ace, .. } = if each(false, true) { opened() } else { drafted() }
+    (shown, deadline) = (seen(bea, id), today_at("18:00"))
+    insurer_id = shown.value.panel[0].id
+    no_layers = calls.Edit<List<Layer>>.of(shown.value.layers, [])
+    for (caller, status) in [(ace, 403), (new_broker("bob"), 404), (signed_in("admin"), 404)] {
+      replies = [
+        caller.post_call(Server.placements.get(id)),
+        caller.post_call(Server.placements.filled_tower(id)),
+        caller.post_call(Server.placements.set_layers(id, no_layers)),
+        caller.post_call(Server.placements.copy_to_draft(id)),
+        caller.post_call(Server.placements.delete(shown)),
+        caller.post_call(Server.market.invite(id, [insurer_id])),
+        caller.post_call(Server.market.uninvite(id, insurer_id)),
+        caller.post_call(Server.market.open(shown, deadline)),
+        caller.post_call(Server.market.extend(id, deadline)),
+        caller.post_call(Server.market.cancel(id)),
+        caller.post_call(Server.closing.close_now(shown)),
+      ]
+      expect replies.all(reply => reply.status() == status)
+    }
+
+    expect seen(bea, id).value == shown.value
+  })
+}
+
+test "a broker who is made an insurer no longer sees the quotes that they opened" with scenarios {
+  play(() => {
+    Scene { id, bea, .. } = closed()
+    admin = signed_in("admin")
+    for person in admin.send(Server.people.list()).filter(it => it.name == "bea") {
+      admin.send(Server.people.set_role(person.id, :insurer))
+    }
+
+    expect bea.send(Server.placements.filled_tower(id)) fails e and e.kind is :forbidden
+  })
 }
