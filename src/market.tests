@@ -123,3 +123,15 @@ test "a deadline only moves later, and not once it has passed" {
       and e.message == "Quoting has closed."
   })
 }
+
+test "someone who hasn't accepted their account can't be deleted while a placement lists them" {
+  play(() => {
+    Scene { id, bea, .. } = drafted()
+    bea.send(Server.people.invite("Dune", "dune@example.com", :insurer))
+    dune_id = copy bea.send(Server.people.list()).filter(person => person.is_invited)[0].id
+    bea.send(Server.market.invite(id, [dune_id]))
+    expect bea.send(Server.people.withdraw(dune_id)) fails e and e.message.contains("disable them")
+    bea.send(Server.market.uninvite(id, dune_id))
+    bea.send(Server.people.withdraw(dune_id))
+  })
+}
