@@ -21,6 +21,12 @@ pub Amount is Shown, FromText {
   fn read(text: Str) -> Amount? { read_amount(text) }
 }
 
+// It's saved as a number, so that how it's typed and shown can change.
+pub Amount is StandIn {
+  fn stand_in(self) -> Money { self }
+  fn from_stand_in(take sum: Money) -> Amount? { Amount.of(sum) }
+}
+
 // Towers run to many zeros, so brokers abbreviate.
 table Scale | suffix: Str | exponent: Int {
   thousand  | "k"         | 3
