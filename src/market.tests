@@ -42,7 +42,7 @@ test "a broker chooses insurers, opens the placement and extends it" with test_t
     tab.type("Insurers to invite", "example")
     expect tab.texts(css("[role=option]")) == ["bolt (bolt@example.com)", "dune (dune@example.com)"]
     tab.click("dune (dune@example.com)")
-    tab.click("Invite")
+    tab.click("Add")
     expect tab.texts(css(".panel li > div")) == ["ace", "cove", "dune"]
 
     tab.click("Open for quotes")

@@ -28,7 +28,7 @@ view InvitationScreen(id: Text) at "/invitations/{id}" in Shell {
       <div class="stack">
         <p class="alert">
           <Icon name={icons.lock}/>
-          "{@invitation.broker} is the broker. No other insurer will see your quotes, and the broker only sees their terms at closing."
+          "{@invitation.broker} is the broker. No other insurer will see your quotes, and the broker only sees their terms at closing, which they may bring forward."
         </p>
         for own in @invitation.layers {
           <LayerCard own={own} currency={@currency} is_open={@invitation.stage is :open(_)}/>

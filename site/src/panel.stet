@@ -52,7 +52,9 @@ pub view InviteForm(placement: Overview) {
       on.search={@typed = value}
       on.change={@chosen = value}
     />
-    <button>"Invite"</button>
+    <button>
+      if placement.stage is :draft { "Add" } else { "Invite" }
+    </button>
     <small class="muted">
       "Someone missing? Add them under " <a href="/people">"People"</a> "."
     </small>
