@@ -81,18 +81,18 @@ pub State is saved_state.Stored {
     only_own_name = names.all_changes(before.names, (member_id, _, _) => member_id == tx.user_id)
     tx.guard_rule("only a broker can set someone else's name", only_own_name or is_broker)
 
-    only_own_placements = placements.all_changes(before.placements, (_, was, now) => {
-      is_own = [was, now].all(row => row is none or row?.broker_id == tx.user_id)
-      (is_broker and is_own) or closes_on_time(was, now, tx.now)
+    only_own_placements = placements.all_changes(before.placements, (_, was, row) => {
+      is_own = [was, row].all(version => version is none or version?.broker_id == tx.user_id)
+      (is_broker and is_own) or closes_on_time(was, row, tx.now)
     })
 
     kept_own_placements =
       tx.keeps_rule("only its broker can change a placement", only_own_placements)
     proved require kept_own_placements
 
-    offers_stand = placements.all_changes(before.placements, (_, was, now) => {
+    offers_stand = placements.all_changes(before.placements, (_, was, row) => {
       earlier = was else return true
-      earlier.stage is :draft or (now is some(later) and keeps_offer(earlier, later, tx.now))
+      earlier.stage is :draft or (row is some(later) and keeps_offer(earlier, later, tx.now))
     })
 
     kept_offers = tx.keeps_rule("what insurers are quoting on doesn't change", offers_stand)
@@ -121,8 +121,8 @@ pub State is saved_state.Stored {
         and placements.get(id)?.stage is some(:closed(_))
     })
 
-    closed_with_tower = placements.all_changes(before.placements, (id, _, now) => {
-      now?.stage is not some(:closed(_)) or towers.has(id)
+    closed_with_tower = placements.all_changes(before.placements, (id, _, row) => {
+      row?.stage is not some(:closed(_)) or towers.has(id)
     })
 
     kept_towers = tx.keeps_rule(
