@@ -2,11 +2,12 @@
 // quotes in closing.tests.
 import test_tabs { css }
 import server/scenarios { becomes_true, wait }
+import ../share/layers { millions }
 import ./closing { close_early, closed, quoted, signed_lines }
 import ./main { play }
-import ./market { Scene, opened, today_at }
+import ./market { Scene, drafted, opened, today_at }
 import ./people
-import ./placements { seen }
+import ./placements { save_layers, seen }
 import ./quoting { first_quote, terms_of, type_quote }
 
 with scenarios
@@ -106,6 +107,25 @@ test "the broker's result has the filled tower, its gaps and every quote" with t
       "bolt Passed over, only 30% left $320,000 3.20% 50% 40% 0% $0.00",
       "cove Signed in full $400,000 4.00% 15% 5% 15% $60,000.00",
     ]
+  })
+}
+
+test "a full tower has no gaps, and an insurer who lost isn't counted as signed" with test_tabs {
+  play(() => {
+    scene = drafted()
+    Scene { id, bea, ace, bolt, .. } = scene
+    save_layers(bea, id, [millions(0, 10)])
+    bea.send(Server.market.open(seen(bea, id), today_at("12:00")))
+    _ = ace.send(first_quote(id, 0, terms_of(200, 100)))
+    _ = bolt.send(first_quote(id, 0, terms_of(100, 100)))
+    close_early(scene)
+
+    tab = bea.open_tab("/placements/{id}")
+    expect tab.is_visible("There are no gaps. Every layer is filled to 100%.")
+    expect tab.texts(css(".stats dd:first-of-type")) == ["$10,000,000", "$0", "$100", "1"]
+    expect tab.texts(css(".bar")) == ["bolt 100%"]
+    expect tab.texts(css(".insurers tbody tr")) == ["bolt $10,000,000 $100"]
+    expect ace.open_tab("/", browser: "ace").is_visible("Signed on 0 of 1")
   })
 }
 
