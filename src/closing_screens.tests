@@ -80,6 +80,8 @@ test "the broker's result has the filled tower, its gaps and every quote" with t
       == ["Gap 100%", "No layer", "ace 70% cove 15% Gap 15%", "bolt 60% ace 40%", "Deductible"]
     widths = tab.bounding_boxes(css(".band:nth-child(3) .block")).map(box => box.width)
     expect widths.map(width => (100.0 * width / widths.sum()).round()) == [70.0, 15.0, 15.0]
+    expect tab.texts(css(".block.tint-0")) == ["ace 70%", "ace 40%"]
+    expect tab.texts(css(".insurers .named:has(.tint-0)")) == ["ace"]
 
     expect tab.texts(css(".stats > div")) == [
       "Cover placed $17,500,000 35.71% of the tower",
@@ -159,6 +161,7 @@ test "the broker tries losses, and sees who pays for each" with test_tabs {
     whole = tab.bounding_boxes(css(".block:first-child")).map(box => box.height)
     expect List.filled_by(5, i => (100.0 * faded[i] / whole[i]).round())
       == [100.0, 100.0, 60.0, 0.0, 0.0]
+    expect tab.texts(css(".loss-line")) == ["Loss $14,000,000.10"]
 
     tab.click("$60m")
     expect tab.value("Size of loss") == "60,000,000" and tab.is_visible("Loss $60m")
