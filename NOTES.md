@@ -7,6 +7,7 @@ The brief is silent on each of these. What the app does today follows the questi
 - **Who wins a tie on price?** The quote that was sent first. Changing a quote makes it a new one.
 - **May a broker turn down a quote that's too dear?** No. Any quote that fits is signed, whatever its price.
 - **Should a cheaper insurer be trimmed to make room for a dearer one's minimum?** No. The cheaper one keeps all that it offered, even if that leaves a gap.
+- **Do the quotes of an insurer whose account is disabled still stand?** Yes, since only an insurer may withdraw their quote.
 - **Who takes over a broker's placements when they leave?** Nobody. Open ones still close at their deadlines, and insurers still see their own results.
 
 ## Rules that must always hold
@@ -16,7 +17,7 @@ The brief is silent on each of these. What the app does today follows the questi
 - An **admin** is a broker who also gives out roles. Whoever joins by themselves is an insurer.
 
 ### Quotes
-- Insurers never see one another's quotes, or who else was invited, before or after closing.
+- Insurers never see one another's quotes, or who else was invited, before or after closing. A share that was trimmed does tell its insurer how much went to others.
 - Nobody but its insurer sees a quote's terms before closing.
 - Only an invited insurer can send, change or withdraw a quote, only their own, and only before the deadline.
 - A quote's smallest share is never more than the share that it offers.
@@ -32,3 +33,20 @@ The brief is silent on each of these. What the app does today follows the questi
 ### Losses
 - For any loss, the payments plus the uninsured part equal that loss exactly.
 - Each insurer pays its signed share of the part of the loss that falls in its layer, to within a cent.
+
+## Other rules that a user would notice
+- A tower has up to 20 layers. What's below the first is the deductible, and room between two layers counts as a gap.
+- Amounts are in one currency for each placement, to the cent, up to 1,000bn. They can be typed as 750k, 2.5m or 1bn, and a comma may only separate thousands. Shares go to 0.01%.
+- An insurer has one quote for each layer. Its price has to be above zero, and no more than the layer's limit.
+- Two quotes at the same price, sent in the same millisecond, go in the order that their insurers were invited.
+- A deadline is at most a year away. Until it passes, the broker can move it later, invite more insurers, close early or cancel.
+- A placement closes by itself at its deadline, or as soon after as the server is running.
+- A canceled placement's quotes are never opened. Only a draft can be deleted.
+- A copy of a placement is a draft with its details, its layers and those of its insurers who can still be invited.
+- After closing, an insurer isn't told why they were trimmed or passed over, or whether a layer has a gap.
+- A premium is rounded to the nearest cent. In a loss, odd cents go to the shares that lost the most by rounding down, and the gap counts as a share.
+- The share of a tower that's placed leaves out the deductible, and is rounded down.
+- Insurers are mailed when a placement opens to them, is extended, is canceled or closes. The broker is mailed if it closes by itself. No mail has a quote or a result in it.
+- The spreadsheet has the signed lines and the gaps, and no losing quote or minimum.
+- A broker who is made an insurer loses sight of their placements. An insurer who is made a broker keeps their invitations.
+- Any broker can see everyone's name and address, and can add or disable an insurer. An account that a placement lists can't be deleted.
