@@ -28,6 +28,7 @@ pub fn Settlement.uninsured(self) -> Money {
 
 pub fn settle(filled: Tower, loss: Amount) -> Settlement {
   claim result.paid() + result.uninsured() == loss
+  claim never panics
 
   // The sum can't be made to balance by a part that's negative, or by charging the wrong insurer.
   claim result.deductible >= 0 and result.between_layers >= 0 and result.above_tower >= 0
@@ -43,6 +44,8 @@ pub fn settle(filled: Tower, loss: Amount) -> Settlement {
   for at, one in filled {
     invariant reached == if at == 0 { deductible } else { min(loss, filled[at - 1].layer.to) }
     invariant reached == by_insurer.values().sum() + deductible + in_gaps + between_layers
+    invariant by_insurer.values().sum() >= 0 and in_gaps >= 0 and between_layers >= 0
+    invariant every _, total in by_insurer { total >= 0 }
     invariant every id: Text { (by_insurer.get(id) else 0) == owed_in_all(layers, id) }
 
     part = settle_layer(one, loss)
@@ -64,12 +67,17 @@ pub fn settle(filled: Tower, loss: Amount) -> Settlement {
 }
 
 fn charge(edit totals: Map<Text, Money>, payments: [Payment]) {
+  proved require every payment in payments { payment.amount >= 0 }
+  proved require every _, total in totals { total >= 0 }
+  proved require totals.values().sum() + total_of(payments) <= 1_000_000_000_000
+  claim every _, total in totals { total >= 0 }
   claim totals.values().sum() == old totals.values().sum() + total_of(payments)
   claim every id: Text {
     (totals.get(id) else 0) == (old totals.get(id) else 0) + owed(payments, id)
   }
 
   for at, payment in payments {
+    invariant every _, total in totals { total >= 0 }
     invariant totals.values().sum() == old totals.values().sum() + total_of(payments[..at])
     invariant every id: Text {
       (totals.get(id) else 0) == (old totals.get(id) else 0) + owed(payments[..at], id)
