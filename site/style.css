@@ -23,6 +23,7 @@ fieldset[name=code] { display: contents }
 main.flow > :is(.workspace, .stats) { margin-top: 1.5rem }
 .workspace form { max-width: none }
 .workspace .list { margin-block: 0 }
+.people > li { column-gap: 0.75rem; align-items: center }
 hgroup > .description { max-width: 52rem; margin-top: 0.625rem; white-space: pre-line; overflow-wrap: anywhere }
 h1, .panel li > div, .named { overflow-wrap: anywhere }
 :is(h2, h3) > small { font-weight: 400 }
@@ -58,6 +59,7 @@ h1, .panel li > div, .named { overflow-wrap: anywhere }
 .figures.signed { padding-bottom: 0.625rem; border-bottom: 1px solid var(--border); color: var(--primary-text) }
 .stats dd:first-of-type { font-size: clamp(1.125rem, 2.2vw, 1.75rem) }
 section > .quotes { --gap: 0.25rem; margin-top: 1.75rem }
+.quotes .status { white-space: normal }
 
 /* Each insurer has one of these tints. None is red, which is kept for gaps. */
 .tint-0 { --hue: 255 }

@@ -47,8 +47,8 @@ pub view SignedInsurers(result: Result, cover: Cover) {
 
   live columns = [
     data_table.column("name", "Insurer", cell_class: "wrap"),
-    data_table.column("most", "Could pay up to", width: 160),
-    data_table.column("premium", "Premium", width: 130),
+    data_table.column("most", "Could pay up to", width: 144),
+    data_table.column("premium", "Premium", width: 120),
   ]
   live table =
     data_table.table(@rows, row => row.id, @columns, default_sort: "-most", is_paged: false)

@@ -60,14 +60,14 @@ pub view LayerQuotes(result: Result, position: Int, filled: FilledLayer) {
 view QuoteTable(result: Result, filled: FilledLayer, label: Str) {
   live rows = List.filled_by(filled.lines.size, rank => row_at(result, filled, rank))
   live columns = [
-    data_table.column("insurer", "Insurer", sortable: false, width: 280),
-    data_table.column("outcome", "Outcome", sortable: false, width: 260),
-    data_table.column("price", "Price for 100%", sortable: false, width: 150),
+    data_table.column("insurer", "Insurer", sortable: false, cell_class: "wrap"),
+    data_table.column("outcome", "Outcome", sortable: false, cell_class: "wrap"),
+    data_table.column("price", "Price for 100%", sortable: false, width: 130),
     data_table.column("rate", "Rate on line", sortable: false, width: 110, cell_class: "wide-only"),
-    data_table.column("offered", "Offered", sortable: false, width: 100),
-    data_table.column("minimum", "Minimum", sortable: false, width: 100),
-    data_table.column("signed", "Signed", sortable: false, width: 100),
-    data_table.column("premium", "Premium", sortable: false, width: 150),
+    data_table.column("offered", "Offered", sortable: false, width: 88),
+    data_table.column("minimum", "Minimum", sortable: false, width: 88),
+    data_table.column("signed", "Signed", sortable: false, width: 88),
+    data_table.column("premium", "Premium", sortable: false, width: 140),
   ]
   live table = data_table.table(@rows, row => row.insurer_id, @columns, is_paged: false)
 

@@ -9,13 +9,13 @@
 }
 
 .band, .ground, .overflow { display: grid; grid-template-columns: var(--levels) minmax(0, 1fr) 7rem; column-gap: 0.625rem }
-.band { flex-basis: 0; min-height: 2.75rem }
+.band { flex-basis: 0 }
 
 /* A level names the line along the top of its band. */
 .level { align-self: start; justify-self: end; translate: 0 -50%; color: var(--muted-foreground); white-space: nowrap }
 
-.bar { position: relative; display: flex; border-top: 3px solid var(--card) }
-.caption { display: grid; align-content: center; line-height: 1.25 }
+.bar { position: relative; display: flex; min-height: 2.75rem; border-top: 3px solid var(--card) }
+.caption { display: grid; align-content: center; padding-top: 3px; line-height: 1.25 }
 .caption small { color: var(--muted-foreground) }
 figcaption { margin-top: 0.75rem; color: var(--muted-foreground); font-size: 0.75rem; text-align: center }
 .ruler { display: flex; justify-content: space-between; padding-top: 0.25rem; border-top: 2px solid var(--foreground); color: var(--muted-foreground); font-size: 0.75rem }
@@ -53,7 +53,7 @@ figcaption { margin-top: 0.75rem; color: var(--muted-foreground); font-size: 0.7
 
 /* The part of a loss that's above the tower isn't drawn to scale. */
 .overflow { height: 2.5rem; padding-top: 1rem }
-.overflow > .bar { grid-column: 2; background: var(--muted) }
+.overflow > .bar { grid-column: 2; min-height: 0; background: var(--muted) }
 .overflow .loss-line { inset: 0 0 auto }
 
 @media (width < 40rem) {
