@@ -38,6 +38,12 @@ pub fn settle(filled: Tower, loss: Amount) -> Settlement {
     (result.by_insurer.get(id) else 0) == owed_in_all(result.layers, id)
   }
 
+  // Each uninsured part is under the right heading. With no layers, all of a loss is above them.
+  claim result.deductible == if filled.size > 0 { min(loss, filled[0].layer.from) } else { 0 }
+  claim result.in_gaps == result.layers.sum(part => part.in_gap)
+  claim result.between_layers == range_list(1, filled.size).sum(i => part_under(filled, i, loss))
+  claim result.above_tower == max(0, loss - (filled.last()?.layer.to else 0))
+
   deductible = min(loss, filled.first()?.layer.from else 0)
   var layers = List<LayerLoss>(), by_insurer = Map<Text, Money>()
   var in_gaps: Money = 0, between_layers: Money = 0, reached: Money = deductible
@@ -47,6 +53,8 @@ pub fn settle(filled: Tower, loss: Amount) -> Settlement {
     invariant by_insurer.values().sum() >= 0 and in_gaps >= 0 and between_layers >= 0
     invariant every _, total in by_insurer { total >= 0 }
     invariant every id: Text { (by_insurer.get(id) else 0) == owed_in_all(layers, id) }
+    invariant in_gaps == layers.sum(part => part.in_gap)
+    invariant between_layers == range_list(1, at).sum(i => part_under(filled, i, loss))
 
     part = settle_layer(one, loss)
     charge(edit by_insurer, part.payments)
@@ -114,6 +122,11 @@ spec fn is_fair(part: LayerLoss, filled: FilledLayer, loss: Amount) -> Bool {
       payment.insurer_id == filled.lines[i].quote.insurer_id
         and is_within_a_cent(payment.amount, part.amount, filled.lines[i].signed)
     }
+}
+
+// The part of a loss that falls between the layer at this position and the one under it.
+spec fn part_under(filled: [FilledLayer], position: Int, loss: Amount) -> Money {
+  max(0, min(loss, filled[position].layer.from) - filled[position - 1].layer.to)
 }
 
 // The difference is under a cent, so a share of 0% pays exactly nothing.
