@@ -45,6 +45,7 @@ The brief is silent on each of these. What the app does today follows the questi
 - A copy of a placement is a draft with its details, its layers and those of its insurers who can still be invited.
 - After closing, an insurer isn't told why they were trimmed or passed over, or whether a layer has a gap.
 - A premium is rounded to the nearest cent. In a loss, odd cents go to the shares that lost the most by rounding down, and the gap counts as a share.
+- What an insurer "could pay up to" is its part of a loss that uses up the tower. If a layer's limit isn't in whole hundreds, a slightly smaller loss can round to a cent more in that layer.
 - The share of a tower that's placed leaves out the deductible, and is rounded down.
 - Insurers are mailed when a placement opens to them, is extended, is canceled or closes. The broker is mailed if it closes by itself. No mail has a quote or a result in it.
 - The spreadsheet has the signed lines and the gaps, and no losing quote or minimum.

@@ -32,6 +32,8 @@ pub fn settle(filled: Tower, loss: Amount) -> Settlement {
 
   // The sum can't be made to balance by a part that's negative, or by charging the wrong insurer.
   claim result.deductible >= 0 and result.between_layers >= 0 and result.above_tower >= 0
+  claim result.in_gaps >= 0 and 0 <= result.by_insurer.values().sum() <= loss
+  claim every _, total in result.by_insurer { total >= 0 }
   claim result.layers.size == filled.size
   claim every i, part in result.layers { is_fair(part, filled[i], loss) }
   claim every id: Text {
@@ -125,12 +127,12 @@ spec fn is_fair(part: LayerLoss, filled: FilledLayer, loss: Amount) -> Bool {
 }
 
 // The part of a loss that falls between the layer at this position and the one under it.
-spec fn part_under(filled: [FilledLayer], position: Int, loss: Amount) -> Money {
+pub spec fn part_under(filled: [FilledLayer], position: Int, loss: Amount) -> Money {
   max(0, min(loss, filled[position].layer.from) - filled[position - 1].layer.to)
 }
 
 // The difference is under a cent, so a share of 0% pays exactly nothing.
-spec fn is_within_a_cent(paid: Money, whole: Amount, share: Share) -> Bool {
+pub spec fn is_within_a_cent(paid: Money, whole: Money, share: Share) -> Bool {
   -10_000 < paid.units * 10_000 - whole.units * share.units < 10_000
 }
 
