@@ -19,12 +19,13 @@ import ./routes
 import ./secrecy
 import ./state { database }
 
-// Only these can look inside a saved quote or a filled tower.
+// Only these can look inside a saved quote or a filled tower. The invariants give out nothing.
 claim never uses private_rows.read_as except [
   access.own_quote,
   access.own_signed_share,
   access.own_tower,
   closing.close,
+  state.State.invariants,
 ]
 
 fn main() {

@@ -15,7 +15,10 @@ export mutation invite(user: User, edit db: State, edit tx: Tx, id: Text, insure
   if placement.stage is not :draft { check_taking_quotes(placement.stage, tx.now) }
   if insurer_ids.is_empty() { fail calls.invalid("Choose an insurer to invite.") }
 
+  spec was_distinct = placement.panel.all_distinct(it => it)
   for insurer_id in insurer_ids {
+    invariant if was_distinct { placement.panel.all_distinct(it => it) }
+
     if not access.may_be_invited(tx, insurer_id) {
       fail calls.invalid("Only an insurer can be invited.")
     }

@@ -10,6 +10,7 @@ import ../share/placement { Risk, Stage }
 import ../share/quotes { Quote }
 import ../share/tower { Tower }
 import ./roles { Role }
+import ./validity { is_valid }
 
 pub type UserName = Text
   where not it.is_blank() and it.char_count() <= 100, "Enter a name of up to 100 characters."
@@ -130,6 +131,25 @@ pub State is saved_state.Stored {
       filled_at_closing and closed_with_tower,
     )
     proved require kept_towers
+  }
+
+  // `before` is empty when a build starts on rows that another saved, so that's when they're all
+  // tested. After that, the proof shows that no change can break them.
+  fn invariants(before: State, after: State, edit checks: saved_state.Checks) {
+    is_tested = before.placements.size() > 0
+
+    placements_fit = is_tested or validity.placements_fit(after)
+    checks.guard_rule("nobody is invited twice, and a closed placement has a tower", placements_fit)
+
+    quotes_fit = is_tested or validity.quotes_fit(after)
+    checks.guard_rule("a quote is its invited insurer's, for a layer that's on offer", quotes_fit)
+
+    towers_fit = is_tested or validity.towers_fit(after)
+    checks.guard_rule("a tower belongs to a closed placement", towers_fit)
+
+    // The prover can't tell from `have_passed` alone that a guard which walks a table held.
+    all_fit = placements_fit and quotes_fit and towers_fit
+    proved require if is_valid(before) and all_fit and checks.have_passed() { is_valid(after) }
   }
 }
 

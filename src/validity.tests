@@ -1,0 +1,94 @@
+// These spoil saved rows on purpose. The proofs show that no route can, so nothing else would
+// notice if `is_valid` came to allow too much.
+import server/saved_state
+import ../share/layers { millions }
+import ../share/placement { Stage }
+import ../share/tower { Tower }
+import ./closing
+import ./filling { fill, quote }
+import ./placements { risk_of }
+import ./roles
+
+fn mill(stage: Stage) -> Placement {
+  layers: layers.Layers = [millions(0, 10), millions(10, 20)]
+  Placement { broker_id: "bea", risk: risk_of("Mill"), layers, panel: ["ace", "bolt"], stage }
+}
+
+// Ace and Bolt have both quoted on the primary layer.
+fn quoted_mill(stage: Stage) -> State {
+  var db = State {}
+  db.placements.insert("mill", mill(stage))
+  db.quotes.insert(("mill", 0, "ace"), Private("ace", quote("ace", 200, 60)))
+  db.quotes.insert(("mill", 0, "bolt"), Private("bolt", quote("bolt", 100, 60)))
+  db
+}
+
+fn closed_mill() -> State {
+  var db = quoted_mill(:open(Moment.epoch()))
+  closing.close(edit db, "mill", mill(:open(Moment.epoch())), Moment.epoch())
+  db
+}
+
+test "the rows of an open, a canceled and a closed placement fit" {
+  for db in [
+    quoted_mill(:open(Moment.epoch())), quoted_mill(:canceled(Moment.epoch())), closed_mill(),
+  ] {
+    expect placements_fit(db) and quotes_fit(db) and towers_fit(db)
+  }
+}
+
+test "nobody is invited twice, and a closed placement has a tower" {
+  var db = State {}
+  db.placements.put(
+    "mill",
+    each(
+      Placement { ..mill(:draft), panel: ["ace", "bolt", "ace"] },
+      mill(:closed(Moment.epoch())),
+    ),
+  )
+  expect not placements_fit(db)
+}
+
+test "a quote is its invited insurer's, for a layer that's on offer" {
+  var db = quoted_mill(:open(Moment.epoch()))
+  (id, position, in_key, owner, inside) = each(
+    ("mill", 1, "ace", "ace", "bolt"),
+    ("mill", 1, "ace", "bolt", "ace"),
+    ("mill", 1, "cove", "cove", "cove"),
+    ("mill", 2, "ace", "ace", "ace"),
+    ("mill", -1, "ace", "ace", "ace"),
+    ("pier", 1, "ace", "ace", "ace"),
+  )
+  db.quotes.put((id, position, in_key), Private(owner, quote(inside, 100, 50)))
+  expect not quotes_fit(db) and not quotes_fit(quoted_mill(:draft))
+}
+
+test "only a closed placement has a tower, and its broker owns it" {
+  var db = closed_mill()
+  now = Moment.epoch()
+  db.placements.put("mill", each(mill(:open(now)), mill(:canceled(now)), Placement {
+    ..mill(:closed(now)),
+    broker_id: "bob",
+  }))
+
+  expect not towers_fit(db)
+}
+
+// With no placement in `before`, the invariants test every row, as they do at a start.
+fn refusal_of(before: State, after: State) -> Text? {
+  var tx = saved_state.fake_tx("bea", Moment.epoch(), roles.Role.broker.rank())
+  saved_state.run_rules(before, after, edit tx)
+  tx.broken_rule.map(rule => "{rule.text()}")
+}
+
+test "rows that don't fit are refused" {
+  var twice = State {}, lone_quote = State {}, lone_tower = State {}
+  twice.placements.put("mill", Placement { ..mill(:draft), panel: ["ace", "ace"] })
+  lone_quote.quotes.put(("mill", 0, "ace"), Private("ace", quote("ace", 100, 50)))
+  lone_tower.towers.put("mill", Private<Tower>("bea", []))
+  expect refusal_of(State {}, twice)
+    == "nobody is invited twice, and a closed placement has a tower"
+  expect refusal_of(lone_quote, lone_quote)
+    == "a quote is its invited insurer's, for a layer that's on offer"
+  expect refusal_of(lone_tower, lone_tower) == "a tower belongs to a closed placement"
+}
