@@ -4,12 +4,13 @@ import server/backend { Tx, User }
 import server/jobs
 import server/private_rows { Private }
 import ../share/quotes { Quote }
-import ../share/tower { Tower }
+import ../share/tower { FilledLayer, Tower }
 import ./access
-import ./filling { fill }
+import ./filling { fill, is_filled_by_rule }
 import ./notices
 import ./placements { Overview }
 import ./state { database, Placement, State }
+import ./validity { has_just_its_quotes, is_valid, quote_at }
 
 export mutation close_now(user: User, edit db: State, edit tx: Tx, seen: Seen<Overview>) {
   id = seen.value.id
@@ -36,12 +37,60 @@ fn close_if_due(edit db: State, edit tx: Tx, id: Str) {
 // This is the only place where quotes are read for anyone but their insurers. It returns nothing,
 // and they go straight into a row that the broker owns.
 pub fn close(edit db: State, id: Str, placement: Placement, at: Moment) {
-  filled = List.filled_by(placement.layers.size, position => {
-    sealed = placement.panel.filter_map(insurer_id => db.quotes.get((id, position, insurer_id)))
-    quotes: List<Quote> = sealed.filter_map(row => row.read(private_rows.read_as(row.owner)))
-    fill(placement.layers[position], quotes)
-  })
-
+  filled =
+    List.filled_by(placement.layers.size, position => fill_layer(db, id, placement, position))
   db.towers.insert(id, Private<Tower>(placement.broker_id, filled))
   db.placements.put(id, Placement { ..placement, stage: :closed(at) })
+}
+
+fn fill_layer(db: State, id: Str, placement: Placement, position: Int) -> FilledLayer {
+  claim result.layer == placement.layers[position] and is_filled_by_rule(result.lines)
+  claim if is_valid(db) and db.placements.row(id) == placement {
+    has_just_its_quotes(db, id, position, result.lines)
+  }
+
+  quotes = standing_quotes(db, id, position, placement.panel)
+  filled = fill(placement.layers[position], quotes)
+  spec in_lines = filled.lines.map(line => line.quote)
+  proof permutation_distinct(in_lines, quotes, quote => quote.insurer_id)
+  prove every line in filled.lines { quotes.has(line.quote) }
+  prove every quote in quotes {
+    any line in filled.lines { line.quote == quote }
+  }
+
+  filled
+}
+
+// They're in the order that their insurers were invited, which settles an exact tie.
+fn standing_quotes(db: State, id: Str, position: Int, panel: [Text]) -> List<Quote> {
+  spec rows_agree = is_valid(db) and panel.all_distinct(it => it)
+  claim if rows_agree { are_quotes_of(db, id, position, panel, result) }
+
+  var quotes = List<Quote>()
+  for at, insurer_id in panel {
+    invariant if rows_agree { are_quotes_of(db, id, position, panel[..at], quotes) }
+
+    row = db.quotes.get((id, position, insurer_id)) else continue
+    if row.read(private_rows.read_as(row.owner)) is some(quote) { quotes.push(quote) }
+  }
+
+  quotes
+}
+
+// Whether `quotes` has the quote of each of these insurers who has one on the layer, and no other.
+spec fn are_quotes_of(
+  db: State,
+  id: Str,
+  position: Int,
+  insurer_ids: [Text],
+  quotes: [Quote],
+) -> Bool {
+  quotes.all_distinct(quote => quote.insurer_id)
+    and (every quote in quotes { insurer_ids.has(quote.insurer_id) })
+    and (every quote in quotes { quote_at(db, id, position, quote.insurer_id) == quote })
+    and every insurer_id in insurer_ids {
+      if db.quotes.row((id, position, insurer_id)) is not none {
+        any quote in quotes { quote.insurer_id == insurer_id }
+      }
+    }
 }

@@ -1,9 +1,11 @@
 import tasks
 import server/scenarios { kill, start, wait }
+import ../share/layers { millions }
 import ../share/shares { percent }
+import ./filling { quote }
 import ./main { play }
 import ./market { Scene, opened, today_at }
-import ./placements { new_broker, seen }
+import ./placements { new_broker, risk_of, seen }
 import ./quoting { first_quote, layer_seen_by, terms_of }
 
 with scenarios
@@ -109,6 +111,18 @@ test "a changed quote loses its place in a tie, but one that's saved unchanged d
     close_early(scene)
     expect signed_lines(scene) == ["bolt 60%, ace 40%", "ace 60%, bolt 40%", ""]
   })
+}
+
+test "two quotes that tie to the millisecond go in the order that their insurers were invited" {
+  panel = each<List<Text>>(["ace", "bolt"], ["bolt", "ace"])
+  var db = State {}
+  for insurer_id in panel {
+    db.quotes.put(("mill", 0, insurer_id), Private(insurer_id, quote(insurer_id, 100, 60)))
+  }
+
+  mill = Placement { broker_id: "bea", risk: risk_of("Mill"), layers: [millions(0, 10)], panel }
+  lines = fill_layer(db, "mill", mill, 0).lines
+  expect lines.map(line => line.quote.insurer_id) == panel and lines[0].signed == 60
 }
 
 test "a quote that races the deadline is in the tower just if it was accepted" {

@@ -43,6 +43,11 @@ fn share_for(terms: Terms, room: Share) -> Share {
   if room < terms.minimum { 0 } else { min(terms.share, room) }
 }
 
+// What has to be true of each layer that's saved, whatever code filled it.
+pub spec fn is_filled_by_rule(lines: [Line]) -> Bool {
+  follows_rule(lines) and every i in 1..lines.size { not goes_before(lines[i].quote, lines[i - 1].quote) }
+}
+
 spec fn goes_before(a: Quote, b: Quote) -> Bool {
   a.terms.price < b.terms.price or (a.terms.price == b.terms.price and a.sent_at < b.sent_at)
 }

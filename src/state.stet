@@ -9,8 +9,9 @@ import ../share/layers { Layers }
 import ../share/placement { Risk, Stage }
 import ../share/quotes { Quote }
 import ../share/tower { Tower }
+import ./filling { is_filled_by_rule }
 import ./roles { Role }
-import ./validity { is_valid }
+import ./validity { contents, is_valid }
 
 pub type UserName = Text
   where not it.is_blank() and it.char_count() <= 100, "Enter a name of up to 100 characters."
@@ -131,6 +132,15 @@ pub State is saved_state.Stored {
       filled_at_closing and closed_with_tower,
     )
     proved require kept_towers
+
+    // This isn't an invariant, since a tower stands even if the rule for filling changes later.
+    if not tx.skips_proof {
+      proved require every id: Text {
+        if before.towers.row(id) is none and towers.row(id) is some(row) {
+          contents(row) is some(filled) and every one in filled { is_filled_by_rule(one.lines) }
+        }
+      }
+    }
   }
 
   // `before` is empty when a build starts on rows that another saved, so that's when they're all
@@ -145,7 +155,7 @@ pub State is saved_state.Stored {
     checks.guard_rule("a quote is its invited insurer's, for a layer that's on offer", quotes_fit)
 
     towers_fit = is_tested or validity.towers_fit(after)
-    checks.guard_rule("a tower belongs to a closed placement", towers_fit)
+    checks.guard_rule("a tower has its closed placement's layers and quotes", towers_fit)
 
     // The prover can't tell from `have_passed` alone that a guard which walks a table held.
     all_fit = placements_fit and quotes_fit and towers_fit

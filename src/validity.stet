@@ -1,5 +1,8 @@
 // How the saved rows agree with one another.
 import server/private_rows { Private }
+import ../share/layers { positions_of }
+import ../share/quotes { Quote }
+import ../share/tower { Line }
 import ./state { Placement, State }
 
 // It's proved that every change keeps this true, and a build doesn't start on rows that break it.
@@ -41,8 +44,32 @@ spec fn towers_are_valid(db: State) -> Bool {
       db.placements.row(id) is some(placement)
         and placement.stage is :closed(_)
         and row.owner == placement.broker_id
+        and contents(row) is some(filled)
+        and filled.size == placement.layers.size
+        and every position in 0..filled.size {
+          filled[position].layer == placement.layers[position]
+            and has_just_its_quotes(db, id, position, filled[position].lines)
+        }
     }
   }
+}
+
+// Whoever had a quote standing on this layer has one line, with that quote, and nobody else has
+// any.
+pub spec fn has_just_its_quotes(db: State, id: Str, position: Int, lines: [Line]) -> Bool {
+  lines.all_distinct(line => line.quote.insurer_id)
+    and (every line in lines {
+      quote_at(db, id, position, line.quote.insurer_id) == line.quote
+    })
+    and every insurer_id: Text {
+      if db.quotes.row((id, position, insurer_id)) is not none {
+        any line in lines { line.quote.insurer_id == insurer_id }
+      }
+    }
+}
+
+pub spec fn quote_at(db: State, id: Str, position: Int, insurer_id: Str) -> Quote? {
+  contents(try db.quotes.row((id, position, insurer_id)))
 }
 
 pub spec fn contents<T: Copy>(row: Private<T>) -> T? { row.read(private_rows.read_as(row.owner)) }
@@ -70,12 +97,36 @@ pub fn quotes_fit(db: State) -> Bool {
 }
 
 pub fn towers_fit(db: State) -> Bool {
-  claim result == towers_are_valid(db)
+  claim if quotes_are_valid(db) { result == towers_are_valid(db) }
 
   db.towers.all().to_list().all(((id, row)) => {
     placement = db.placements.get(id) else return false
-    placement.stage is :closed(_) and row.owner == placement.broker_id
+    filled = row.read(private_rows.read_as(placement.broker_id)) else return false
+    placement.stage is :closed(_)
+      and filled.size == placement.layers.size
+      and positions_of(placement.layers).all(position => {
+        filled[position].layer == placement.layers[position]
+          and lines_fit(db, id, position, placement.panel, filled[position].lines)
+      })
   })
+}
+
+fn lines_fit(db: State, id: Str, position: Int, panel: [Text], lines: [Line]) -> Bool {
+  claim if (every insurer_id: Text {
+    if db.quotes.row((id, position, insurer_id)) is not none { panel.has(insurer_id) }
+  }) {
+    result == has_just_its_quotes(db, id, position, lines)
+  }
+
+  insurer_ids = lines.map(line => line.quote.insurer_id)
+  are_distinct(insurer_ids)
+    and lines.all(line => {
+      row = db.quotes.get((id, position, line.quote.insurer_id)) else return false
+      row.read(private_rows.read_as(row.owner)) == line.quote
+    })
+    and panel.all(
+      insurer_id => insurer_ids.has(insurer_id) or not db.quotes.has((id, position, insurer_id))
+    )
 }
 
 fn are_distinct(ids: [Text]) -> Bool {

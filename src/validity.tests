@@ -74,6 +74,25 @@ test "only a closed placement has a tower, and its broker owns it" {
   expect not towers_fit(db)
 }
 
+test "a tower has its placement's layers, each with just the quotes that stood on it" {
+  (primary, excess) = (millions(0, 10), millions(10, 20))
+  (ace, bolt) = (quote("ace", 200, 60), quote("bolt", 100, 60))
+  var db = closed_mill()
+  expect db.towers.get("mill")
+    == Private<Tower>("bea", [fill(primary, [ace, bolt]), fill(excess, [])])
+
+  wrong = each<Tower>(
+    [fill(primary, [ace, bolt])],
+    [fill(primary, [ace, bolt]), fill(millions(10, 30), [])],
+    [fill(primary, [ace]), fill(excess, [])],
+    [fill(primary, [ace, bolt, bolt]), fill(excess, [])],
+    [fill(primary, [ace, quote("bolt", 101, 60)]), fill(excess, [])],
+    [fill(primary, [ace, bolt]), fill(excess, [ace])],
+  )
+  db.towers.put("mill", Private<Tower>("bea", wrong))
+  expect not towers_fit(db)
+}
+
 // With no placement in `before`, the invariants test every row, as they do at a start.
 fn refusal_of(before: State, after: State) -> Text? {
   var tx = saved_state.fake_tx("bea", Moment.epoch(), roles.Role.broker.rank())
@@ -90,5 +109,6 @@ test "rows that don't fit are refused" {
     == "nobody is invited twice, and a closed placement has a tower"
   expect refusal_of(lone_quote, lone_quote)
     == "a quote is its invited insurer's, for a layer that's on offer"
-  expect refusal_of(lone_tower, lone_tower) == "a tower belongs to a closed placement"
+  expect refusal_of(lone_tower, lone_tower)
+    == "a tower has its closed placement's layers and quotes"
 }
