@@ -10,6 +10,7 @@ import ../share/shares { Share }
 import ../share/tower { Tower }
 import ./roles { Role }
 import ./state { Placement, State }
+import ./validity { contents }
 
 // ## Brokers
 
@@ -44,6 +45,23 @@ fn no_such_placement() -> calls.CallError { calls.not_found("You have no such pl
 
 // The broker's own placements with their ids, newest first.
 pub fn own_placements(db: State, user: User) -> List<(Text, Placement)> {
+  claim succeeds == (user.role >= Role.broker.rank())
+  claim if succeeds {
+    every (id, row) in result { db.placements.row(id) == row and row.broker_id == user.id }
+  }
+
+  claim if succeeds {
+    every id: Text {
+      if db.placements.row(id) is some(row) and row.broker_id == user.id { result.has((id, row)) }
+    }
+  }
+
+  claim if succeeds {
+    every j in 0..result.size {
+      every i in 0..j { result[i].0 > result[j].0 }
+    }
+  }
+
   check_broker(user)
   db.placements.all_with_key(it => it.broker, user.id).to_list().reversed()
 }
@@ -90,6 +108,15 @@ pub fn offer(db: State, user: User, id: Str) -> Offer {
 
 // Newest first.
 pub fn offers(db: State, user: User) -> List<Offer> {
+  claim every one in result { find_offer(db, user, one.id) == one }
+  claim every id: Text {
+    if find_offer(db, user, id) is some(one) { result.has(one) }
+  }
+
+  claim every j in 0..result.size {
+    every i in 0..j { result[i].id > result[j].id }
+  }
+
   ids = db.placements.all_with_key(it => it.insurer, user.id).keys()
   ids.reversed().filter_map(id => find_offer(db, user, id))
 }
@@ -103,7 +130,15 @@ pub fn own_quote(db: State, user: User, id: Str, position: Int) -> Quote? {
 
 // An insurer's own share is all that they get from the broker's tower. It's none until closing.
 pub fn own_signed_share(db: State, user: User, id: Str, position: Int) -> Share? {
+  claim result == signed_share(db, id, position, user.id)
+
   stored = try db.towers.get(id)
   filled = try stored.read(private_rows.read_as(stored.owner))
   (try filled.get(position)).signed_for(user.id)
+}
+
+// What the saved tower signed this insurer for, if it has a line for them on that layer.
+pub spec fn signed_share(db: State, id: Str, position: Int, insurer_id: Str) -> Share? {
+  filled = try contents(try db.towers.row(id))
+  (try filled.get(position)).lines.first_where(line => line.quote.insurer_id == insurer_id)?.signed
 }

@@ -45,7 +45,8 @@ fn share_for(terms: Terms, room: Share) -> Share {
 
 // What has to be true of each layer that's saved, whatever code filled it.
 pub spec fn is_filled_by_rule(lines: [Line]) -> Bool {
-  follows_rule(lines) and every i in 1..lines.size { not goes_before(lines[i].quote, lines[i - 1].quote) }
+  follows_rule(lines)
+    and every i in 1..lines.size { not goes_before(lines[i].quote, lines[i - 1].quote) }
 }
 
 spec fn goes_before(a: Quote, b: Quote) -> Bool {

@@ -39,6 +39,14 @@ pub data PlacementIndexes {
 
 pub PlacementIndexes is store.Indexes<Text, Placement> {
   fn add_keys(edit self, _id: Text, placement: Placement) {
+    claim every id: Text {
+      @broker.has(id) == (old @broker.has(id) or id == placement.broker_id)
+    }
+
+    claim every id: Text {
+      @insurer.has(id) == (old @insurer.has(id) or placement.panel.has(id))
+    }
+
     @broker.add(placement.broker_id)
     for insurer_id in placement.panel { @insurer.add(insurer_id) }
     if placement.stage is :open(deadline) { @deadline.add(deadline) }
