@@ -28,6 +28,9 @@ claim never uses private_rows.read_as except [
   state.State.invariants,
 ]
 
+// So no other export can close a copy of the data, and read the tower that comes of it.
+claim never uses closing.close except [closing.close_now, closing.close_at_deadlines]
+
 fn main() {
   system.private_file_modes()  // so that this machine's other users can't read what it saves
   host = settings.host("HOST") else "127.0.0.1"

@@ -7,6 +7,7 @@ import time
 import server/backend { Tx }
 import server/jobs
 import server/mail
+import server/private_rows
 import ./account
 import ./mail_settings
 import ./state { database, Placement }
@@ -37,6 +38,9 @@ pub fn send_all() {
 }
 
 fn send(notice: Notice) {
+  // It can't look inside a quote or a tower, even through src/access.stet.
+  claim never uses private_rows.read_as
+
   db = database.state()
   placement = db.placements.get(notice.placement_id) else return
   member = database.members().get(notice.recipient_id) else return

@@ -2,12 +2,13 @@
 // functions. Each asks a query of two states, which may differ in anything else.
 import calls { Edit, Seen }
 import server/backend { Tx, User }
-import server/private_rows { Private }
 import ../share/quotes { Quote, Terms }
-import ./access { signed_share }
-import ./placements
+import ./access { own_placements, signed_share }
+import ./placements { overview_of }
 import ./quoting { OwnLayer }
+import ./roles { Role }
 import ./state { Placement, State }
+import ./validity { is_valid }
 
 type Outcome<T, E> = replied(T) | refused(E)
 
@@ -99,19 +100,80 @@ pub fn withdrawing_keeps_secrets(
   )
 }
 
-// Whatever a sealed quote's terms are, the broker's view of a placement reads the same.
-pub fn overview_keeps_secrets(
-  edit db: State,
-  user: User,
-  asked_id: Text,
-  key: (Text, Int, Text),
-  other: Private<Quote>,
-) -> ProofOnly<Bool> fails nothing {
+// ## Brokers
+
+// All that a broker may know of a placement. That's nothing unless it's theirs, and then it has who
+// has quoted on which layer, but no terms. Only once it has closed do they get its tower, which
+// `is_valid` says has no other placement's quotes.
+spec fn same_for_broker(a: State, b: State, broker_id: Str, id: Str) -> Bool {
+  identical(owned(a, broker_id, id), owned(b, broker_id, id))
+    and if owned(a, broker_id, id) is some(placement) {
+      (every insurer_id in placement.panel { same_invitee(a, b, id, insurer_id) })
+        and if placement.stage is :closed(_) { identical(a.towers.row(id), b.towers.row(id)) }
+    }
+}
+
+spec fn owned(db: State, broker_id: Str, id: Str) -> Placement? {
+  placement = try db.placements.row(id)
+  if placement.broker_id == broker_id { placement } else { none }
+}
+
+spec fn same_invitee(a: State, b: State, id: Str, insurer_id: Str) -> Bool {
+  a.names.row(insurer_id) == b.names.row(insurer_id) and every position: Int {
+    (a.quotes.row((id, position, insurer_id)) is none)
+      == (b.quotes.row((id, position, insurer_id)) is none)
+  }
+}
+
+pub fn overview_keeps_secrets(a: State, b: State, user: User, id: Text) -> ProofOnly<Bool>
+    fails nothing {
   claim result
 
-  if not db.quotes.has(key) { return proof_only(true) }
-  before = outcome(() => placements.get(user, db, asked_id))
-  db.quotes.put(key, other)
-  after = outcome(() => placements.get(user, db, asked_id))
-  proof_only(identical(before, after))
+  in_a = outcome(() => placements.get(user, a, id))
+  in_b = outcome(() => placements.get(user, b, id))
+  proof_only(if same_for_broker(a, b, user.id, id) { identical(in_a, in_b) })
+}
+
+pub fn tower_keeps_secrets(a: State, b: State, user: User, id: Text) -> ProofOnly<Bool>
+    fails nothing {
+  claim result
+
+  spec is_same = is_valid(a) and is_valid(b) and same_for_broker(a, b, user.id, id)
+  in_a = outcome(() => placements.filled_tower(user, a, id))
+  in_b = outcome(() => placements.filled_tower(user, b, id))
+  proof_only(if is_same { identical(in_a, in_b) })
+}
+
+pub fn summaries_keep_secrets(a: State, b: State, user: User) -> ProofOnly<Bool> fails nothing {
+  claim result
+
+  spec is_same = is_valid(a)
+    and is_valid(b)
+    and every id: Text { same_for_broker(a, b, user.id, id) }
+  (in_a, in_b) = (outcome(() => placements.list(user, a)), outcome(() => placements.list(user, b)))
+  if user.role >= Role.broker.rank() {
+    spec own = own_placements(a, user)
+    prove if is_same { identical(own, own_placements(b, user)) } by {
+      same_members_sorted(own, own_placements(b, user), (x, y) => x.0 > y.0)
+    }
+
+    prove every (id, row) in own {
+      if is_same { identical(overview_of(a, id, row), overview_of(b, id, row)) }
+    } by {
+      overviews_agree(a, b, id, row)
+    }
+
+    prove if is_same {
+      every (id, _) in own {
+        identical(access.own_tower(a, user, id), access.own_tower(b, user, id))
+      }
+    }
+  }
+
+  proof_only(if is_same { identical(in_a, in_b) })
+}
+
+proof fn overviews_agree(a: State, b: State, id: Str, placement: Placement) {
+  require every insurer_id in placement.panel { same_invitee(a, b, id, insurer_id) }
+  claim identical(overview_of(a, id, placement), overview_of(b, id, placement))
 }

@@ -1,13 +1,14 @@
 // Each of these plays a scene twice, changing only a secret, and fails if any route then sends an
-// outsider something different. They cover what the proofs don't: writes, and a closed placement.
+// outsider something different. They cover what the proofs don't: every other route, and sign-in.
 import calls { Seen }
-import server/scenarios { TestClient, anonymous }
+import server/scenarios { TestClient, anonymous, wait }
 import server/two_worlds
 import ./account { signed_in }
 import ./closing { close_early }
 import ./main { play }
-import ./market { Scene, opened }
+import ./market { Scene, opened, today_at }
 import ./people { invited }
+import ./placements { seen }
 import ./quoting { first_quote, layer_seen_by, terms_of }
 
 with scenarios
@@ -41,6 +42,25 @@ test "an admin can't tell what's in a quote, and nor can the broker until closin
       () => ace.post_call(first_quote(id, 0, terms_of(400, 100, 50))),
       () => ace.post_call(first_quote(id, 0, terms_of(600, 20, 10))),
     )
+  })
+}
+
+test "the broker never learns what was in a canceled placement's quotes, even by closing its copy" {
+  set_time_limit(5m)
+  two_worlds.run(play, worlds => {
+    Scene { id, bea, ace, .. } = opened()
+    _ = worlds.secretly_either(
+      owner: ace,
+      outsiders: [bea],
+      () => ace.post_call(first_quote(id, 0, terms_of(400, 100, 50))),
+      () => ace.post_call(first_quote(id, 0, terms_of(600, 20, 10))),
+    )
+    bea.send(Server.market.extend(id, today_at("12:30")))
+    bea.send(Server.market.cancel(id))
+    copy_id = bea.send(Server.placements.copy_to_draft(id))
+    bea.send(Server.market.open(seen(bea, copy_id), today_at("12:00")))
+    bea.send(Server.closing.close_now(seen(bea, copy_id)))
+    wait(4h)
   })
 }
 
