@@ -13,6 +13,10 @@ import ./state { database, Placement, State }
 import ./validity { has_just_its_quotes, is_valid, quote_at }
 
 export mutation close_now(user: User, edit db: State, edit tx: Tx, seen: Seen<Overview>) {
+  claim if succeeds {
+    db.placements.row(seen.value.id)?.stage == :closed(old tx.now)
+  }
+
   id = seen.value.id
   placement = access.own_placement(db, user, id)
   if placement.stage is not :open(_) { fail calls.invalid("This placement isn't open.") }
@@ -27,6 +31,12 @@ pub fn close_at_deadlines() {
 }
 
 fn close_if_due(edit db: State, edit tx: Tx, id: Str) {
+  claim if succeeds
+      and old db.placements.row(id)?.stage is some(:open(deadline))
+      and deadline <= old tx.now {
+    db.placements.row(id)?.stage == :closed(deadline)
+  }
+
   placement = db.placements.get(id) else return
   if placement.stage is :open(deadline) and deadline <= tx.now {
     close(edit db, id, placement, deadline)

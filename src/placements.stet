@@ -10,7 +10,9 @@ import ../share/shares { Percent }
 import ../share/tower { Tower }
 import ./access
 import ./account
+import ./roles { Role }
 import ./state { Placement, State }
+import ./validity { contents, is_valid }
 
 // A row in the broker's list.
 pub data Summary {
@@ -74,6 +76,13 @@ pub fn overview_of(db: State, id: Str, placement: Placement) -> Overview {
 
 // Returns none until the placement has closed.
 export query filled_tower(user: User, db: State, id: Text) -> Tower? {
+  claim succeeds
+    == (user.role >= Role.broker.rank() and db.placements.row(id)?.broker_id == user.id)
+  claim if succeeds and is_valid(db) {
+    (result is not none) == (db.placements.row(id)?.stage is some(:closed(_)))
+      and if db.towers.row(id) is some(row) { result == contents(row) }
+  }
+
   access.own_tower(db, user, id)
 }
 
@@ -115,6 +124,16 @@ export mutation set_layers(
 }
 
 fn stack(layers: [Layer], currency: Currency) -> Layers {
+  // They're refused just if there are too many, or some part of a loss would be insured twice.
+  claim succeeds
+    == (layers.size <= 20 and every j in 0..layers.size {
+      every i in 0..j {
+        layers[i].to <= layers[j].from or layers[j].to <= layers[i].from
+      }
+    })
+
+  claim if succeeds { is_permutation(result, layers) }
+
   sorted = layers.sorted_by(layer => layer.from)
   if find_overlap(sorted) is some(at) {
     (lower, upper) = (sorted[at - 1].label(currency), sorted[at].label(currency))

@@ -6,9 +6,10 @@ import ../share/layers { Layer, positions_of }
 import ../share/placement { Risk, Stage }
 import ../share/quotes { Quote, Terms }
 import ../share/shares { Share }
-import ./access { Offer }
+import ./access { Offer, signed_share }
 import ./account
 import ./state { State, check_taking_quotes }
+import ./validity { is_valid, quote_at }
 
 // A placement as one insurer sees it.
 pub data Invitation { key id: Text, broker: Text, risk: Risk, stage: Stage, layers: List<OwnLayer> }
@@ -28,6 +29,18 @@ export query list(user: User, db: State) -> List<Invitation> {
 }
 
 export query get(user: User, db: State, id: Text) -> Invitation {
+  // Whoever is invited is shown each layer, with the quote and the share that are saved for them.
+  claim succeeds
+    == (db.placements.row(id) is some(row) and row.panel.has(user.id) and row.stage is not :draft)
+  claim if succeeds and is_valid(db) {
+    db.placements.row(id)?.layers == result.layers.map(own => own.layer)
+      and every position, own in result.layers {
+        own.position == position
+          and own.terms == quote_at(db, id, position, user.id)?.terms
+          and own.signed == signed_share(db, id, position, user.id)
+      }
+  }
+
   invitation_to(db, user, access.offer(db, user, id))
 }
 
@@ -67,6 +80,27 @@ export mutation send(
   position: Int,
   change: Edit<Terms?>,
 ) -> Terms? {
+  spec key = (id, position, user.id)
+  spec earlier = quote_at(old db, id, position, user.id)
+
+  // A quote that's in order is never turned away, and is saved as it was typed.
+  claim if is_valid(old db) {
+    succeeds
+      == (open_layer(old db, user.id, id, position, tx.now) is some(layer)
+        and change.over(earlier?.terms) returns some(terms)
+        and 0 < terms.price <= layer.to - layer.from)
+  }
+
+  claim if succeeds and is_valid(old db) {
+    quote_at(db, id, position, user.id) is some(saved)
+      and change.over(earlier?.terms) == saved.terms
+      and result == saved.terms
+      and saved.sent_at
+        == if earlier is some(was) and was.terms == saved.terms { was.sent_at } else { tx.now }
+  }
+
+  claim db.quotes.differs_only_at(old db.quotes, key)
+
   current = layer_to_quote(db, user, id, position, tx.now)
   terms = change.over(current.terms) else fail calls.invalid("Enter a price and a share.")
   check_price(terms, current.layer)
@@ -89,7 +123,18 @@ fn check_price(terms: Terms, layer: Layer) {
 }
 
 export mutation withdraw(user: User, edit db: State, edit tx: Tx, seen: Seen<OwnLayer>) {
+  spec key = (seen.value.placement_id, seen.value.position, user.id)
+  claim if succeeds { db.quotes.row(key) is none }
+  claim db.quotes.differs_only_at(old db.quotes, key)
+
   (id, position) = (seen.value.placement_id, seen.value.position)
   seen.check_unchanged(layer_to_quote(db, user, id, position, tx.now))
   db.quotes.remove((id, position, user.id))
+}
+
+// The layer at this position, if the insurer is invited to it and its deadline hasn't come.
+spec fn open_layer(db: State, insurer_id: Str, id: Str, position: Int, now: Moment) -> Layer? {
+  placement = try db.placements.row(id)
+  is_open = placement.stage is :open(deadline) and now < deadline
+  if is_open and placement.panel.has(insurer_id) { placement.layers.get(position) } else { none }
 }
