@@ -1,12 +1,14 @@
 import tasks
-import server/scenarios { kill, start, wait }
+import server/scenarios { kill, start, start_build, wait }
 import ../share/layers { millions }
 import ../share/shares { percent }
+import ./account { signed_in }
 import ./filling { quote }
 import ./main { play }
 import ./market { Scene, opened, today_at }
 import ./placements { new_broker, risk_of, seen }
 import ./quoting { first_quote, layer_seen_by, terms_of }
+import ./people
 
 with scenarios
 
@@ -69,6 +71,26 @@ test "a placement closes by itself at its deadline, even if the server was down 
   })
 }
 
+test "a new build starts on the rows of every stage, which it tests first" {
+  play(() => {
+    scene = closed()
+    Scene { id, bea, ace, .. } = scene
+    for is_canceled in [true, false] {
+      copy_id = bea.send(Server.placements.copy_to_draft(id))
+      bea.send(Server.market.open(seen(bea, copy_id), today_at("12:00")))
+      _ = ace.send(first_quote(copy_id, 0, terms_of(100, 50)))
+      if is_canceled { bea.send(Server.market.cancel(copy_id)) }
+    }
+
+    _ = bea.send(Server.placements.copy_to_draft(id))
+    kill()
+    start_build(1, [])
+    expect signed_lines(scene) == expected_lines
+    expect bea.send(Server.placements.list()).map(it => it.status)
+      == [:draft, :open, :canceled, :closed]
+  })
+}
+
 test "an extended placement waits for its new deadline" {
   play(() => {
     scene = quoted()
@@ -93,6 +115,20 @@ test "only its broker closes a placement or reads its tower, and it closes once"
     expect bob.send(Server.placements.filled_tower(scene.id)) fails e and e.kind is :not_found
     expect scene.ace.send(first_quote(scene.id, 2, terms_of(1, 1))) fails e
       and e.message == "Quoting has closed."
+  })
+}
+
+test "the quotes of an insurer who is disabled or made a broker still stand" {
+  play(() => {
+    scene = quoted()
+    (admin, panel) = (signed_in("admin"), seen(scene.bea, scene.id).value.panel)
+    admin.send(Server.people.set_disabled(panel[0].id, true))
+    admin.send(Server.people.set_role(panel[1].id, :broker))
+    close_early(scene)
+    expect signed_lines(scene) == expected_lines
+    expect layer_seen_by(scene.bolt, scene.id, 0).signed == 60
+    expect scene.bolt.send(Server.placements.filled_tower(scene.id)) fails e
+      and e.kind is :not_found
   })
 }
 

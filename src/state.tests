@@ -12,6 +12,10 @@ fn broken_rule(placement: Placement, user_id: Str, make_edit: fn(edit State)) ->
   var before = State {}
   before.placements.insert("mill", placement)
   if placement.stage is :closed(_) { before.towers.insert("mill", Private<Tower>("bea", [])) }
+  broken_rule_in(before, user_id, make_edit)
+}
+
+fn broken_rule_in(before: State, user_id: Str, make_edit: fn(edit State)) -> Text? {
   role: Role = if user_id is "bea" | "bob" { :broker } else { :insurer }
   var after = copy before, tx = saved_state.fake_tx(user_id, Moment.epoch(), role.rank())
   make_edit(edit after)
@@ -31,6 +35,10 @@ test "only its broker can change a placement" {
   expect broken_rule(mill(), "bob", db => db.placements.put("pier", mill())) == rule
   aces = Placement { ..mill(), broker_id: "ace" }
   expect broken_rule(mill(), "ace", db => db.placements.put("pier", aces)) == rule
+
+  // It can be neither taken nor given away.
+  bobs = Placement { ..mill(), broker_id: "bob" }
+  expect broken_rule(mill(), each("bea", "bob"), db => db.placements.put("mill", bobs)) == rule
 }
 
 // It closes an hour after the time at which the rules are tried.
@@ -60,6 +68,16 @@ test "what insurers are quoting on doesn't change" {
   expect broken_rule(overdue_mill(), "bea", db => db.placements.put("mill", wider)) == rule
 }
 
+test "a placement can't be canceled after its deadline, and a canceled one stays so" {
+  rule = "what insurers are quoting on doesn't change"
+  canceled = Placement { ..open_mill(), stage: :canceled(Moment.epoch()) }
+  expect broken_rule(open_mill(), "bea", db => db.placements.put("mill", canceled)) is none
+  expect broken_rule(overdue_mill(), "bea", db => db.placements.put("mill", canceled)) == rule
+  expect broken_rule(canceled, "bea", db => db.placements.put("mill", open_mill())) == rule
+  expect broken_rule(canceled, "bea", db => close_mill(edit db)) == rule
+  expect broken_rule(canceled, "bea", db => db.placements.remove("mill")) == rule
+}
+
 fn overdue_mill() -> Placement { Placement { ..open_mill(), stage: :open(Moment.epoch()) } }
 
 fn put_quote(edit db: State, position: Int, insurer_id: Str, owner: Str) {
@@ -78,6 +96,22 @@ test "a quote is only changed by its invited insurer, in time" {
   }
 }
 
+test "a quote is only withdrawn by its insurer, in time" {
+  rule = "a quote is only changed by its invited insurer, in time"
+  (placement, user_id, is_allowed) = each(
+    (open_mill(), "ace", true),
+    (open_mill(), "bea", false),
+    (Placement { ..open_mill(), panel: ["ace", "bolt"] }, "bolt", false),
+    (overdue_mill(), "ace", false),
+    (Placement { ..open_mill(), stage: :canceled(Moment.epoch()) }, "ace", false),
+  )
+  var before = State {}
+  before.placements.insert("mill", placement)
+  put_quote(edit before, 0, "ace", "ace")
+  broken = broken_rule_in(before, user_id, db => db.quotes.remove(("mill", 0, "ace")))
+  expect if is_allowed { broken is none } else { broken == rule }
+}
+
 fn close_mill(edit db: State, owner: Str = "bea") {
   _ = db.placements.update("mill", placement => { placement.stage = :closed(Moment.epoch()) })
   db.towers.put("mill", Private<Tower>(owner, []))
@@ -88,6 +122,12 @@ test "a placement only closes without its broker once its deadline has come" {
   expect broken_rule(overdue_mill(), "", db => close_mill(edit db)) is none
   expect broken_rule(open_mill(), each("", "bob"), db => close_mill(edit db))
     == "only its broker can change a placement"
+
+  // Closing on time is no excuse for any other change.
+  expect broken_rule(overdue_mill(), "", db => {
+    close_mill(edit db)
+    _ = db.placements.update("mill", placement => { placement.panel.push("mal") })
+  }) == "only its broker can change a placement"
 }
 
 test "a tower is filled once, at closing, and never changes" {
