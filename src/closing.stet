@@ -47,8 +47,21 @@ fn close_if_due(edit db: State, edit tx: Tx, id: Str) {
 // This is the only place where quotes are read for anyone but their insurers. It returns nothing,
 // and they go straight into a row that the broker owns.
 pub fn close(edit db: State, id: Str, placement: Placement, at: Moment) {
+  claim if is_valid(old db)
+      and old db.placements.row(id) == placement
+      and placement.stage is :open(_) {
+    is_valid(db)
+  }
+
   filled =
     List.filled_by(placement.layers.size, position => fill_layer(db, id, placement, position))
+  prove every position in 0..filled.size { filled[position].layer == placement.layers[position] }
+  prove if is_valid(db) and db.placements.row(id) == placement {
+    every position in 0..filled.size {
+      has_just_its_quotes(db.quotes, id, position, filled[position].lines)
+    }
+  }
+
   db.towers.insert(id, Private<Tower>(placement.broker_id, filled))
   db.placements.put(id, Placement { ..placement, stage: :closed(at) })
 }
@@ -56,7 +69,7 @@ pub fn close(edit db: State, id: Str, placement: Placement, at: Moment) {
 fn fill_layer(db: State, id: Str, placement: Placement, position: Int) -> FilledLayer {
   claim result.layer == placement.layers[position] and is_filled_by_rule(result.lines)
   claim if is_valid(db) and db.placements.row(id) == placement {
-    has_just_its_quotes(db, id, position, result.lines)
+    has_just_its_quotes(db.quotes, id, position, result.lines)
   }
 
   quotes = standing_quotes(db, id, position, placement.panel)
@@ -97,7 +110,7 @@ spec fn are_quotes_of(
 ) -> Bool {
   quotes.all_distinct(quote => quote.insurer_id)
     and (every quote in quotes { insurer_ids.has(quote.insurer_id) })
-    and (every quote in quotes { quote_at(db, id, position, quote.insurer_id) == quote })
+    and (every quote in quotes { quote_at(db.quotes, id, position, quote.insurer_id) == quote })
     and every insurer_id in insurer_ids {
       if db.quotes.row((id, position, insurer_id)) is not none {
         any quote in quotes { quote.insurer_id == insurer_id }

@@ -36,7 +36,7 @@ export query get(user: User, db: State, id: Text) -> Invitation {
     db.placements.row(id)?.layers == result.layers.map(own => own.layer)
       and every position, own in result.layers {
         own.position == position
-          and own.terms == quote_at(db, id, position, user.id)?.terms
+          and own.terms == quote_at(db.quotes, id, position, user.id)?.terms
           and own.signed == signed_share(db, id, position, user.id)
       }
   }
@@ -81,7 +81,7 @@ export mutation send(
   change: Edit<Terms?>,
 ) -> Terms? {
   spec key = (id, position, user.id)
-  spec earlier = quote_at(old db, id, position, user.id)
+  spec earlier = quote_at(old db.quotes, id, position, user.id)
 
   // A quote that's in order is never turned away, and is saved as it was typed.
   claim if is_valid(old db) {
@@ -92,7 +92,7 @@ export mutation send(
   }
 
   claim if succeeds and is_valid(old db) {
-    quote_at(db, id, position, user.id) is some(saved)
+    quote_at(db.quotes, id, position, user.id) is some(saved)
       and change.over(earlier?.terms) == saved.terms
       and result == saved.terms
       and saved.sent_at

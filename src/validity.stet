@@ -1,9 +1,12 @@
 // How the saved rows agree with one another.
 import server/private_rows { Private }
+import server/store
 import ../share/layers { positions_of }
 import ../share/quotes { Quote }
 import ../share/tower { Line }
 import ./state { Placement, State }
+
+type Quotes = store.Table<(Text, Int, Text), Private<Quote>>
 
 // It's proved that every change keeps this true, and a build doesn't start on rows that break it.
 // So other proofs may rest on it.
@@ -48,7 +51,7 @@ spec fn towers_are_valid(db: State) -> Bool {
         and filled.size == placement.layers.size
         and every position in 0..filled.size {
           filled[position].layer == placement.layers[position]
-            and has_just_its_quotes(db, id, position, filled[position].lines)
+            and has_just_its_quotes(db.quotes, id, position, filled[position].lines)
         }
     }
   }
@@ -56,20 +59,22 @@ spec fn towers_are_valid(db: State) -> Bool {
 
 // Whoever had a quote standing on this layer has one line, with that quote, and nobody else has
 // any.
-pub spec fn has_just_its_quotes(db: State, id: Str, position: Int, lines: [Line]) -> Bool {
+pub spec fn has_just_its_quotes(quotes: Quotes, id: Str, position: Int, lines: [Line]) -> Bool {
+  opaque
+
   lines.all_distinct(line => line.quote.insurer_id)
     and (every line in lines {
-      quote_at(db, id, position, line.quote.insurer_id) == line.quote
+      quote_at(quotes, id, position, line.quote.insurer_id) == line.quote
     })
     and every insurer_id: Text {
-      if db.quotes.row((id, position, insurer_id)) is not none {
+      if quotes.row((id, position, insurer_id)) is not none {
         any line in lines { line.quote.insurer_id == insurer_id }
       }
     }
 }
 
-pub spec fn quote_at(db: State, id: Str, position: Int, insurer_id: Str) -> Quote? {
-  contents(try db.quotes.row((id, position, insurer_id)))
+pub spec fn quote_at(quotes: Quotes, id: Str, position: Int, insurer_id: Str) -> Quote? {
+  contents(try quotes.row((id, position, insurer_id)))
 }
 
 pub spec fn contents<T: Copy>(row: Private<T>) -> T? { row.read(private_rows.read_as(row.owner)) }
@@ -115,7 +120,7 @@ fn lines_fit(db: State, id: Str, position: Int, panel: [Text], lines: [Line]) ->
   claim if (every insurer_id: Text {
     if db.quotes.row((id, position, insurer_id)) is not none { panel.has(insurer_id) }
   }) {
-    result == has_just_its_quotes(db, id, position, lines)
+    result == has_just_its_quotes(db.quotes, id, position, lines)
   }
 
   insurer_ids = lines.map(line => line.quote.insurer_id)
