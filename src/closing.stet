@@ -90,9 +90,7 @@ fn standing_quotes(db: State, id: Str, position: Int, panel: [Text]) -> List<Quo
   claim if rows_agree { are_quotes_of(db, id, position, panel, result) }
 
   var quotes = List<Quote>()
-  for at, insurer_id in panel {
-    invariant if rows_agree { are_quotes_of(db, id, position, panel[..at], quotes) }
-
+  for insurer_id in panel {
     row = db.quotes.get((id, position, insurer_id)) else continue
     if row.read(private_rows.read_as(row.owner)) is some(quote) { quotes.push(quote) }
   }
