@@ -18,17 +18,18 @@ The brief is silent on each of these. What the app does today follows the questi
 
 ### Quotes
 - Insurers never see one another's quotes, or who else was invited, before or after closing. A share that was trimmed does tell its insurer how much went to others.
-- Nobody but its insurer sees a quote's terms before closing.
+- Nobody but its insurer sees a quote's terms before closing, or ever if the placement is canceled.
 - Only an invited insurer can send, change or withdraw a quote, only their own, and only before the deadline.
 - A quote's smallest share is never more than the share that it offers.
 - Once a placement is open, what the insurers are quoting on doesn't change, and nobody's invitation is taken back.
 
 ### Filling the tower
 - Layers never overlap, so no part of a loss is insured twice.
-- Each layer is filled from its cheapest quote upward.
+- Each layer is filled from its cheapest quote upward. Every quote that stands on it at closing counts once, and no other does.
 - No layer is filled beyond 100%.
 - Nobody is signed for more than they offered, or for less than their minimum. A share that would be trimmed below the minimum passes to the next quote.
 - A placement closes once, and its result never changes.
+- Every gap is listed, and the cover placed plus the gaps is the whole tower above its deductible.
 
 ### Losses
 - For any loss, the payments plus the uninsured part equal that loss exactly.

@@ -11,21 +11,34 @@ Open http://127.0.0.1:8081 and sign in as that admin, who can act as a broker, a
 `stet prove` checks the proofs, and `stet test --scripts` runs the tests. They need Node 22.15 or later, and Chromium.
 
 ## What's proved
-- **Filling** (src/filling.stet). Given a layer's quotes, each is considered once, cheapest first. It's trimmed to what's left, and gets nothing if that's below its minimum. No layer goes beyond 100%, no gap is left that an insurer offered to take on top of the shares signed, and nobody gets a share that a cheaper insurer offered to take. Collecting the right quotes at closing is only tested.
-- **Losses** (share/loss.stet). For any loss, what the insurers pay plus the uninsured parts equals the loss exactly. Each insurer pays its signed share of each layer's part, to within a cent. How the uninsured part outside the layers is divided among its headings is only tested.
-- **Sealed quotes** (src/secrecy.stet). Changing, adding or removing someone else's sealed quote makes no difference to an insurer's invitations, and changing a quote's terms makes none to the broker's overview. The compiler checks that only four functions can look inside a saved quote or tower. That an insurer gets only their own share from a filled tower, and that no write gives a quote away, is only tested.
-- **Every change to the data** (src/state.stet). Only its broker changes a placement, apart from its closing at the deadline. Once it's open, its details and layers are fixed, and no insurer is dropped. A quote is only changed by its invited insurer, before the deadline. A tower is saved once, at closing, and never changes. That the right changes are accepted is only tested.
+- **Filling** (src/filling.stet). Given a layer's quotes, each is considered once, cheapest first, and the earlier of two at one price. It's trimmed to what's left, and gets nothing if that's below its minimum. No layer goes beyond 100%, no gap is left that an insurer offered to take on top of the shares signed, and nobody gets a share that a cheaper insurer offered to take. Who wins a tie to the millisecond is only tested.
+- **Closing** (src/validity.stet). Whichever route or job saves a tower, it has its placement's layers, and each is filled by that rule from just the quotes that stood on it, once each. A placement has a tower just if it has closed, so a canceled one never does. A saved quote names the insurer who sent it, and nobody is on a panel twice. That closing is started at the deadline is only tested.
+- **Losses** (share/loss.stet). For any loss, what the insurers pay plus the uninsured parts equals the loss exactly. Each insurer pays its signed share of each layer's part, to within a cent. The deductible, the gaps, the room between layers and the part above the tower each get their own part of it. Who gets an odd cent is only tested.
+- **Gaps** (share/cover.stet). Every unsigned share and all room between layers is listed once, with its amount to within a cent, and nothing else is. The cover placed plus the gaps is exactly the tower above its deductible. The share placed is rounded down, so it isn't 100% while a cent is uninsured.
+- **Secrets** (src/secrecy.stet). These cover refusals as well as replies.
+  - An insurer's invitations, and the answer when they send or withdraw a quote, depend only on the placements that were opened to them, those brokers' names, their own quotes and their own signed shares. So they tell nothing more of anyone else's quote or of the panel, before or after closing.
+  - A broker's list, overview and filled tower depend only on their own placements, their insurers' names, who has quoted on which layer, and the towers of those that have closed. So they tell nothing of an open or canceled placement's terms, or of another broker's placements.
+  - The proofs stop at those seven exports. That no other gives a secret away is only tested. Nothing covers timing, and an open page refreshes after anyone's save, so it could tell when someone saved something.
+- **Quoting and layers** (src/quoting.stet, src/placements.stet). An invited insurer's quote is accepted just if it's in time, from a screen that's up to date, and priced above zero and within the layer's limit. It's saved as typed, and keeps its time if it's unchanged. An invitation shows the quotes and shares that are saved for its insurer, and a broker is sent the tower that was saved. The check on a draft's layers refuses them just if they overlap or are over 20. That a broker's changes are accepted, and saved as asked, is only tested.
+- **Every change to the data** (src/state.stet). Only its broker changes a placement, apart from its closing at the deadline. Once it's open, its details and layers are fixed, and no insurer is dropped. A quote is only changed by its invited insurer, before the deadline. A tower is saved once, at closing, and never changes.
 
-Types refuse layers that overlap, a minimum above its share, and a layer that's over 100%, whenever one is built or read.
+The proofs take the store and sign-in on trust, and all but those of `fill`, `settle` and `cover_of` say nothing of a call that panics.
+
+The compiler checks that only four functions and the invariants can look inside a saved quote or tower, that mail uses none of them, and that only the broker's button and the deadline call `close`.
+
+## What's checked at run time
+- Types refuse layers that overlap, a minimum above its share, a signed share outside its quote, and a layer that's over 100%, whenever one is built or read.
+- That only a broker sets someone else's name is checked at each change, and isn't proved.
+- Rows that another build saved are outside the proofs, so `State.invariants` tests them at a start, and the server won't start if they don't agree as under Closing. It doesn't work an old tower's shares out again.
 
 ## What's only tested
-Everything on the page, including the drawing, the premiums, the list of gaps and the spreadsheet, is compared with answers that were worked out by hand. Tests also cover who may call each route, reading typed amounts, mail, closing on time, stale screens, lost replies, races at closing, and crashes.
+Everything on the page, including the drawing, the premiums, what's said of each quote and the spreadsheet, is compared with answers that were worked out by hand. src/model.tests plays generated steps, from inviting to closing, against a plain model. Tests also cover who may call each route, reading typed amounts, mail, closing on time, stale screens, lost replies, races at closing, and crashes.
 
 Quotes are sealed by the app, and aren't encrypted. Whoever can read the server's data folder can read them.
 
 ## Where things are
 - share/ has the arithmetic and the types that both sides use.
-- src/ is the server. Start at state.stet, for the data and its rules, and access.stet, for who may see what.
+- src/ is the server. Start at state.stet, for the data and its rules, validity.stet, for how the rows agree, and access.stet, for who may see what.
 - site/ is the page, which starts in site/src/app.stet.
 
 The page uses Stet's look, data tables, dialogs, tabs, toasts, tooltips and MultiSelect. The tower is drawn by hand, since there's no part for charts. The menus part is left out, as no screen has more than two actions to offer.
