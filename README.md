@@ -22,9 +22,9 @@ Open http://127.0.0.1:8081 and sign in as that admin, who can act as a broker, a
 - **Quoting and layers** (src/quoting.stet, src/placements.stet). An invited insurer's quote is accepted just if it's in time, from a screen that's up to date, and priced above zero and within the layer's limit. It's saved as typed, and keeps its time if it's unchanged. An invitation shows the quotes and shares that are saved for its insurer, and a broker is sent the tower that was saved. The check on a draft's layers refuses them just if they overlap or are over 20. That a broker's changes are accepted, and saved as asked, is only tested.
 - **Every change to the data** (src/state.stet). Only its broker changes a placement, apart from its closing at the deadline. Once it's open, its details and layers are fixed, and no insurer is dropped. A quote is only changed by its invited insurer, before the deadline. A tower is saved once, at closing, and never changes.
 
-The proofs take the store and sign-in on trust, and all but those of `fill`, `settle` and `cover_of` say nothing of a call that panics.
+The proofs take the store and sign-in on trust, and assume that adding up the totals of a loss or of the gaps gives an answer. Only `fill`, `settle` and `cover_of` are proved never to panic, and the other proofs say nothing of a call that does.
 
-The compiler checks that only four functions and the invariants can look inside a saved quote or tower, that mail uses none of them, and that only the broker's button and the deadline call `close`.
+The compiler checks that only four functions and the invariants can look inside a saved quote or tower, that the mail about a placement uses none of them, and that only the broker's button and the deadline call `close`.
 
 ## What's checked at run time
 - Types refuse layers that overlap, a minimum above its share, a signed share outside its quote, and a layer that's over 100%, whenever one is built or read.
