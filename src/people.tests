@@ -2,7 +2,9 @@ import test_tabs { open_tab }
 import server/scenarios { TestClient, anonymous, checkpoint }
 import ./account { mailed_code, signed_in }
 import ./main { play }
+import ./market { Scene, drafted, opened }
 import ./people
+import ./placements { seen }
 import ./reset
 import ./roles { Role }
 
@@ -56,5 +58,16 @@ test "an admin can disable another, even the first, but not themselves" with sce
     ann.send(Server.people.set_disabled(id_of(ann, "admin"), true))
     expect first.send(Server.people.list()) fails e and e.kind is :signed_out
     expect ann.send(Server.people.set_disabled(ann_id, true)) fails e and e.kind is :forbidden
+  })
+}
+
+test "trying to delete an insurer doesn't tell a broker whether they're on another's panel"
+    with scenarios {
+  play(() => {
+    Scene { id, bea, .. } = if each(false, true) { opened() } else { drafted() }
+    ((bob, _), (_, dune_id)) = (invited("bob", :broker), invited("dune"))
+    listed = bob.post_call(Server.people.withdraw(seen(bea, id).value.panel[0].id))
+    unlisted = bob.post_call(Server.people.withdraw(dune_id))
+    expect listed.status() == 409 and listed.body == unlisted.body
   })
 }
