@@ -6,7 +6,7 @@ import server/two_worlds
 import ./account { signed_in }
 import ./closing { close_early }
 import ./main { play }
-import ./market { Scene, opened, today_at }
+import ./market { Scene, drafted, opened, today_at }
 import ./people { invited }
 import ./placements { seen }
 import ./quoting { first_quote, layer_seen_by, terms_of }
@@ -95,5 +95,20 @@ test "an insurer can't tell who else has been invited" {
       () => bea.post_call(Server.market.invite(id, [dune_id])),
     )
     quote_and_withdraw(bolt, id)
+  })
+}
+
+// Dune is on no other panel, so that anything which depends on one shows.
+test "neither another broker nor an admin can tell whom a broker has chosen or invited" {
+  set_time_limit(5m)
+  is_open = each(false, true)
+  two_worlds.run(play, worlds => {
+    Scene { id, bea, .. } = if is_open { opened() } else { drafted() }
+    ((bob, _), (_, dune_id)) = (invited("bob", :broker), invited("dune"))
+    _ = worlds.secretly(
+      owner: bea,
+      outsiders: [bob, signed_in("admin")],
+      () => bea.post_call(Server.market.invite(id, [dune_id])),
+    )
   })
 }
