@@ -9,10 +9,11 @@ The brief is silent on each of these. What the app does today follows the questi
 - **Should a cheaper insurer be trimmed to make room for a dearer one's minimum?** No. The cheaper one keeps all that it offered, even if that leaves a gap.
 - **Do the quotes of an insurer whose account is disabled still stand?** Yes, since only an insurer may withdraw their quote.
 - **Who takes over a broker's placements when they leave?** Nobody. Open ones still close at their deadlines, and insurers still see their own results.
+- **May a broker learn that someone who hasn't accepted their account is on a panel?** Yes. Deleting that account is refused while any placement lists it, and the refusal says so, without saying whose. The alternatives are to delete it from under another broker's placement, or to have no Delete.
 
 ## Rules that must always hold
 ### Who may see and do what
-- A **broker** sets out placements, invites insurers to them, closes them and reads their results. Nobody else sees or changes a broker's placements, not even another broker or an admin.
+- A **broker** sets out placements, invites insurers to them, closes them and reads their results. Nobody else sees or changes a broker's placements, not even another broker or an admin. Nor can they tell whether an insurer who has accepted their account is on a panel.
 - An **insurer** sees a placement only once it has been opened and they're invited. They see its layers, their own quotes and what they were signed for.
 - An **admin** is a broker who also gives out roles. Whoever joins by themselves is an insurer.
 

@@ -131,6 +131,7 @@ test "someone who hasn't accepted their account can't be deleted while a placeme
     dune_id = copy bea.send(Server.people.list()).filter(person => person.is_invited)[0].id
     bea.send(Server.market.invite(id, [dune_id]))
     expect bea.send(Server.people.withdraw(dune_id)) fails e and e.message.contains("disable them")
+    expect bea.send(Server.people.list()).any(person => person.id == dune_id)
     bea.send(Server.market.uninvite(id, dune_id))
     bea.send(Server.people.withdraw(dune_id))
   })

@@ -71,11 +71,13 @@ Invitation is backend.Change {
 
 // Removes someone who hasn't accepted, which ends their link and frees their address.
 export mutation withdraw(staff: Staff, edit db: State, edit tx: Tx, id: Text) {
+  // This refuses anyone who has accepted. It comes first, so that the refusal below can't be used
+  // to ask whether they're on a panel.
+  members.withdraw_invitation(edit tx, id, members.as_staff(staff), database)
   if db.placements.count_by(it => it.insurer, id) > 0 {
     fail calls.invalid("They've been invited to a placement, so disable them instead.")
   }
 
-  members.withdraw_invitation(edit tx, id, members.as_staff(staff), database)
   db.names.remove(id)
 }
 
