@@ -2,9 +2,11 @@ import test_tabs { css }
 import time
 import server/scenarios { TestClient, wait }
 import ../share/layers { millions }
+import ./account { signed_in }
 import ./main { play }
 import ./people { invited }
 import ./placements { new_broker, risk_of, save_layers, seen }
+import ./quoting
 
 with scenarios
 
@@ -134,5 +136,23 @@ test "someone who hasn't accepted their account can't be deleted while a placeme
     expect bea.send(Server.people.list()).any(person => person.id == dune_id)
     bea.send(Server.market.uninvite(id, dune_id))
     bea.send(Server.people.withdraw(dune_id))
+  })
+}
+
+test "a draft isn't opened to someone who has since been made a broker, or been disabled" {
+  play(() => {
+    Scene { id, bea, bolt, .. } = drafted()
+    (admin, bolt_id) = (signed_in("admin"), copy seen(bea, id).value.panel[1].id)
+    if each(true, false) {
+      admin.send(Server.people.set_role(bolt_id, :broker))
+    } else {
+      admin.send(Server.people.set_disabled(bolt_id, true))
+    }
+
+    noon = today_at("12:00")
+    expect refusal_to_open(bea, id, noon) == "bolt can no longer be invited. Remove them first."
+    bea.send(Server.market.uninvite(id, bolt_id))
+    expect refusal_to_open(bea, id, noon) is none
+    expect bolt.send(Server.quoting.get(id)) fails _
   })
 }
