@@ -108,6 +108,13 @@ pub State is saved_state.Stored {
     kept_offers = tx.keeps_rule("what insurers are quoting on doesn't change", offers_stand)
     proved require kept_offers
 
+    only_to_insurers = placements.all_changes(before.placements, (_, was, row) => {
+      invitees_of(row).all(id => is_working_insurer(tx, id) or invitees_of(was).has(id))
+    })
+
+    kept_invitations = tx.keeps_rule("a placement is only opened to insurers", only_to_insurers)
+    proved require kept_invitations
+
     quoted_fairly = quotes.all_changes(before.quotes, (key, _, row) => {
       (id, position, insurer_id) = key
       placement = before.placements.get(id) else return false
@@ -169,6 +176,15 @@ pub State is saved_state.Stored {
     all_fit = placements_fit and quotes_fit and towers_fit
     proved require if is_valid(before) and all_fit and checks.have_passed() { is_valid(after) }
   }
+}
+
+// Nobody is invited to a draft, whoever is on its panel.
+fn invitees_of(row: Placement?) -> List<Text> {
+  if row is some(placement) and placement.stage is not :draft { placement.panel } else { [] }
+}
+
+fn is_working_insurer(tx: saved_state.Tx, id: Str) -> Bool {
+  tx.members.get(id) is some(member) and member.role < Role.broker.rank() and not member.disabled
 }
 
 // Whether a placement that has been opened may change in this way.

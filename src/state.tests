@@ -63,9 +63,40 @@ test "what insurers are quoting on doesn't change" {
   expect broken_rule(open_mill(), "bea", db => db.placements.put("mill", changed)) == rule
   expect broken_rule(open_mill(), "bea", db => db.placements.remove("mill")) == rule
 
-  wider = Placement { ..open_mill(), panel: ["ace", "bolt"], stage: :open(Moment.epoch() + 2h) }
-  expect broken_rule(open_mill(), "bea", db => db.placements.put("mill", wider)) is none
-  expect broken_rule(overdue_mill(), "bea", db => db.placements.put("mill", wider)) == rule
+  expect broken_by_inviting(open_mill(), :insurer) is none
+  expect broken_by_inviting(overdue_mill(), :insurer) == rule
+}
+
+// Bea adds someone with this role to the panel, and has it close in two hours. If `is_listed`,
+// they were on the panel already.
+fn broken_by_inviting(
+  placement: Placement,
+  role: Role,
+  is_disabled: Bool = false,
+  is_listed: Bool = false,
+) -> Text? {
+  var tx = saved_state.fake_tx("bea", Moment.epoch(), Role.broker.rank())
+  id = copy members.add_account(edit tx, "bolt@example.com", members.no_password(), database).id
+  members.set_role(edit tx, id, role.rank(), members.allowed_by_app(), database)
+  if is_disabled {
+    members.disable(edit tx, id, members.allowed_by_app(), database)
+  }
+
+  listed = Placement { ..placement, panel: placement.panel + [id] }
+  var before = State {}, after = State {}
+  before.placements.insert("mill", if is_listed { listed } else { placement })
+  after.placements.insert("mill", Placement { ..listed, stage: :open(Moment.epoch() + 2h) })
+  saved_state.run_rules(before, after, edit tx)
+  tx.broken_rule.map(rule => "{rule.text()}")
+}
+
+test "a placement is only opened to insurers, who keep their invitations" {
+  rule = "a placement is only opened to insurers"
+  (role, is_disabled) = each((Role.broker, false), (Role.admin, false), (Role.insurer, true))
+  expect broken_by_inviting(mill(), :insurer, is_listed: true) is none
+  expect broken_by_inviting(mill(), role, is_disabled: is_disabled, is_listed: true) == rule
+  expect broken_by_inviting(open_mill(), role, is_disabled: is_disabled) == rule
+  expect broken_by_inviting(open_mill(), role, is_disabled: is_disabled, is_listed: true) is none
 }
 
 test "a placement can't be canceled after its deadline, and a canceled one stays so" {
