@@ -20,6 +20,7 @@ The brief is silent on each of these. What the app does today follows the questi
 ### Quotes
 - Insurers never see one another's quotes, or who else was invited, before or after closing. A share that was trimmed does tell its insurer how much went to others.
 - Nobody but its insurer sees a quote's terms before closing, or ever if the placement is canceled.
+- Only an insurer whose account works is ever invited. A draft that lists anyone else can't be opened until they're removed.
 - Only an invited insurer can send, change or withdraw a quote, only their own, and only before the deadline.
 - A quote's smallest share is never more than the share that it offers.
 - Once a placement is open, what the insurers are quoting on doesn't change, and nobody's invitation is taken back.

@@ -2,6 +2,7 @@
 import calls { Seen }
 import server/backend { Tx, User }
 import ./access
+import ./account
 import ./notices
 import ./placements { Overview }
 import ./state { State, check_taking_quotes }
@@ -15,9 +16,11 @@ export mutation invite(user: User, edit db: State, edit tx: Tx, id: Text, insure
   if placement.stage is not :draft { check_taking_quotes(placement.stage, tx.now) }
   if insurer_ids.is_empty() { fail calls.invalid("Choose an insurer to invite.") }
 
-  spec was_distinct = placement.panel.all_distinct(it => it)
+  spec earlier = placement.panel
+  spec was_distinct = earlier.all_distinct(it => it)
   for insurer_id in insurer_ids {
     invariant if was_distinct { placement.panel.all_distinct(it => it) }
+    invariant every it in placement.panel { earlier.has(it) or access.may_be_invited(tx, it) }
 
     if not access.may_be_invited(tx, insurer_id) {
       fail calls.invalid("Only an insurer can be invited.")
@@ -49,6 +52,12 @@ export mutation open(
   seen.check_unchanged(placements.overview_of(db, id, placement))
   if placement.layers.is_empty() { fail calls.invalid("Set out at least one layer first.") }
   if placement.panel.is_empty() { fail calls.invalid("Invite at least one insurer first.") }
+
+  // An account may have changed since it was put on the draft, and this is when they're invited.
+  if placement.panel.first_where(it => not access.may_be_invited(tx, it)) is some(former_id) {
+    name = account.name_of(db, former_id)
+    fail calls.invalid("{name} can no longer be invited. Remove them first.")
+  }
 
   check_deadline(deadline, tx.now)
   placement.stage = :open(deadline)
