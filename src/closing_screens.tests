@@ -2,7 +2,9 @@
 // quotes in closing.tests.
 import test_tabs { css }
 import server/scenarios { becomes_true, wait }
-import ../share/layers { millions }
+import ../share/layers { Layer, millions }
+import ../share/money { Amount }
+import ../share/quotes { OfferedShare }
 import ./closing { close_early, closed, quoted, signed_lines }
 import ./main { play }
 import ./market { Scene, drafted, opened, today_at }
@@ -177,6 +179,45 @@ test "the broker tries losses, and sees who pays for each" with test_tabs {
       == ["$17,500,000", "$999,982,499,999.99", "$999,999,999,999.99"]
     tab.type("Size of loss", "lots")
     expect tab.count(css(".balance")) == 0 and tab.has_text(css("main"), "Enter a loss")
+  })
+}
+
+// Ace, Bolt and Cove are signed for these shares of one layer, which starts at nothing.
+fn closed_with(limit: Amount, shares: [OfferedShare]) -> Scene {
+  scene = drafted()
+  Scene { id, bea, ace, bolt, cove } = scene
+  save_layers(bea, id, [Layer { from: 0, to: limit }])
+  bea.send(Server.market.open(seen(bea, id), today_at("12:00")))
+  for i, insurer in [ace, bolt, cove] {
+    _ = insurer.send(first_quote(id, 0, terms_of(1, shares[i])))
+  }
+
+  close_early(scene)
+  scene
+}
+
+// Cove's share of the limit is $333,400.3334, and the odd cent falls to them.
+test "an insurer isn't charged more than the most that they were told" with test_tabs {
+  play(() => {
+    scene = closed_with(1_000_001, [33.33, 33.33, 33.34])
+    tab = scene.bea.open_tab("/placements/{scene.id}")
+    tab.click("Try a loss")
+    expect tab.texts(css(".payers td:last-child"))[0] == "$333,400.34"
+
+    own = scene.cove.open_tab("/invitations/{scene.id}", browser: "cove")
+    expect own.texts(css(".signed dd"))[2] == "$333,400.34"
+  })
+}
+
+// Cove gets an odd cent of this loss, though not of one that uses up the layer.
+test "no loss costs an insurer more than the broker is told it could" with test_tabs {
+  play(() => {
+    scene = closed_with(100.11, [42.86, 42.86, 14.28])
+    tab = scene.bea.open_tab("/placements/{scene.id}")
+    expect tab.texts(css(".insurers tbody tr"))[2] == "cove $14.30 $0.14"
+    tab.click("Try a loss")
+    tab.type("Size of loss", "100.10")
+    expect tab.texts(css(".payers td:last-child"))[2] == "$14.30"
   })
 }
 
