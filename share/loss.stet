@@ -113,6 +113,26 @@ fn settle_layer(filled: FilledLayer, loss: Amount) -> LayerLoss {
   LayerLoss { amount, payments, in_gap: split[filled.lines.size] }
 }
 
+// The most that any loss can cost whoever is signed for this share of a layer.
+pub fn most_for_share(layer: Layer, share: Share) -> Money {
+  claim every part: Amount {
+    every paid: Money {
+      if part <= layer.to - layer.from and is_within_a_cent(paid, part, share) { paid <= result }
+    }
+  }
+
+  claim is_within_a_cent(result, layer.to - layer.from, share)
+
+  shares.share_of(layer.limit(), share)
+}
+
+// The most that any loss can cost an insurer, over all of their layers.
+pub fn most_for_insurer(filled: Tower, id: Str) -> Money {
+  claim every loss: Amount { (settle(filled, loss).by_insurer.get(id) else 0) <= result }
+
+  settle(filled, filled.last()?.layer.to else 0).by_insurer.get(id) else 0
+}
+
 fn part_in(layer: Layer, loss: Amount) -> Amount { min(loss, layer.to) - min(loss, layer.from) }
 
 // The layer takes just what's over its start, up to its limit, and everyone bears their own share.

@@ -40,7 +40,7 @@ pub view ClosedTower(result: Result) {
         match @topic {
           :cover => {
             <GapList gaps={@cover.gaps} currency={result.currency}/>
-            <SignedInsurers result={result} cover={@cover}/>
+            <SignedInsurers result={result}/>
           }
           :loss => <LossTrial result={result} loss={edit @loss}/>
         }

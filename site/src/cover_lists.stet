@@ -2,8 +2,9 @@
 import fields
 import icons { Icon }
 import extra/data_table
-import ../../share/cover { Cover, Gap }
+import ../../share/cover { Gap }
 import ../../share/layers { layer_name }
+import ../../share/loss { most_for_insurer }
 import ../../share/money { Currency, Money }
 import ../../share/shares { percent }
 import ./result { InsurerName, Result }
@@ -37,11 +38,11 @@ data Row { id: Text, name: Text, most: Money, premium: Money }
 
 Row is fields.Fields
 
-pub view SignedInsurers(result: Result, cover: Cover) {
+pub view SignedInsurers(result: Result) {
   live rows = result.signed_insurers().map(insurer => Row {
     id: insurer.id,
     name: insurer.name,
-    most: cover.by_insurer.get(insurer.id) else 0,
+    most: most_for_insurer(result.filled, insurer.id),
     premium: result.premium_of(insurer.id),
   })
 

@@ -3,6 +3,7 @@ import calls
 import icons { Icon }
 import widgets/dialog
 import ../../share/layers { Layer, layer_name }
+import ../../share/loss { most_for_share }
 import ../../share/money { Currency }
 import ../../share/quotes { Terms }
 import ../../share/shares { Share, percent, share_of }
@@ -123,6 +124,6 @@ view SignedLine(layer: Layer, terms: Terms, signed: Share, currency: Currency) {
   <dl class="figures signed">
     <div><dt>"Your line"</dt><dd>{percent(signed)}</dd></div>
     <div><dt>"Your premium"</dt><dd>{currency.full(share_of(terms.price, signed))}</dd></div>
-    <div><dt>"Most you'd pay"</dt><dd>{currency.full(share_of(layer.limit(), signed))}</dd></div>
+    <div><dt>"Most you'd pay"</dt><dd>{currency.full(most_for_share(layer, signed))}</dd></div>
   </dl>
 }

@@ -3,6 +3,7 @@ import editing { Draft }
 import widgets/dialog
 import widgets/toasts
 import ../../share/layers { Layer, layer_name }
+import ../../share/loss { most_for_share }
 import ../../share/money { Currency }
 import ../../share/quotes { Terms }
 import ../../share/shares { percent, share_of }
@@ -69,6 +70,6 @@ pub view QuoteDialog(own: OwnLayer, currency: Currency, on.close) {
 
 fn meaning_of(terms: Terms, layer: Layer, currency: Currency) -> Text {
   premium = currency.full(share_of(terms.price, terms.share))
-  exposure = currency.full(share_of(layer.limit(), terms.share))
+  exposure = currency.full(most_for_share(layer, terms.share))
   "Signed for {percent(terms.share)}, you'd earn {premium} and could pay up to {exposure}."
 }
