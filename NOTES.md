@@ -36,6 +36,7 @@ The brief is silent on each of these. What the app does today follows the questi
 ### Losses
 - For any loss, the payments plus the uninsured part equal that loss exactly.
 - Each insurer pays its signed share of the part of the loss that falls in its layer, to within a cent.
+- No loss costs an insurer more than the most that they or the broker were shown.
 
 ## Other rules that a user would notice
 - A tower has up to 20 layers. What's below the first is the deductible, and room between two layers counts as a gap.
@@ -48,7 +49,7 @@ The brief is silent on each of these. What the app does today follows the questi
 - A copy of a placement is a draft with its details, its layers and those of its insurers who can still be invited.
 - After closing, an insurer isn't told why they were trimmed or passed over, or whether a layer has a gap.
 - A premium is rounded to the nearest cent. In a loss, odd cents go to the shares that lost the most by rounding down, and the gap counts as a share.
-- What an insurer "could pay up to" is its part of a loss that uses up the tower. If a layer's limit isn't in whole hundreds, a slightly smaller loss can round to a cent more in that layer.
+- The most that an insurer could pay is its share of each layer's limit, rounded up to the cent. So those figures can add up to a few cents more than the cover placed.
 - The share of a tower that's placed leaves out the deductible, and is rounded down.
 - Insurers are mailed when a placement opens to them, is extended, is canceled or closes. The broker is mailed if it closes by itself. No mail has a quote or a result in it.
 - The spreadsheet has the signed lines and the gaps, and no losing quote or minimum.

@@ -13,7 +13,7 @@ Open http://127.0.0.1:8081 and sign in as that admin, who can act as a broker, a
 ## What's proved
 - **Filling** (src/filling.stet). Given a layer's quotes, each is considered once, cheapest first, and the earlier of two at one price. It's trimmed to what's left, and gets nothing if that's below its minimum. No layer goes beyond 100%, no gap is left that an insurer offered to take on top of the shares signed, and nobody gets a share that a cheaper insurer offered to take. Who wins a tie to the millisecond is only tested.
 - **Closing** (src/validity.stet). Whichever route or job saves a tower, it has its placement's layers, and each is filled by that rule from just the quotes that stood on it, once each. A placement has a tower just if it has closed, so a canceled one never does. A saved quote names the insurer who sent it, and nobody is on a panel twice. That closing is started at the deadline is only tested.
-- **Losses** (share/loss.stet). For any loss, what the insurers pay plus the uninsured parts equals the loss exactly. Each insurer pays its signed share of each layer's part, to within a cent. The deductible, the gaps, the room between layers and the part above the tower each get their own part of it. Who gets an odd cent is only tested.
+- **Losses** (share/loss.stet). For any loss, what the insurers pay plus the uninsured parts equals the loss exactly. Each insurer pays its signed share of each layer's part, to within a cent. The deductible, the gaps, the room between layers and the part above the tower each get their own part of it. No loss costs an insurer more than the most that's worked out for them, which for one line is within a cent of its share of the limit. Who gets an odd cent is only tested.
 - **Gaps** (share/cover.stet). Every unsigned share and all room between layers is listed once, with its amount to within a cent, and nothing else is. The cover placed plus the gaps is exactly the tower above its deductible. The share placed is rounded down, so it isn't 100% while a cent is uninsured.
 - **Secrets** (src/secrecy.stet). These cover refusals as well as replies.
   - An insurer's invitations, and the answer when they send or withdraw a quote, depend only on the placements that were opened to them, those brokers' names, their own quotes and their own signed shares. So they tell nothing more of anyone else's quote or of the panel, before or after closing.

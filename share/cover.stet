@@ -9,15 +9,15 @@ import ./tower { FilledLayer, Tower, layers_of }
 // if it lies between two layers.
 pub data Gap { position: Int?, from: Amount, to: Amount, share: Share, amount: Money }
 
-// `gaps` goes from the bottom up. `by_insurer` has what each pays if the whole tower is used up.
-pub data Cover { placed: Money, by_insurer: Map<Text, Money>, gaps: List<Gap> }
+// `gaps` goes from the bottom up.
+pub data Cover { placed: Money, gaps: List<Gap> }
 
 // The figures are those of a loss that just reaches the top, so they agree with any that's tried.
 pub fn cover_of(filled: Tower) -> Cover {
   // The cover placed plus the gaps is the whole tower above its deductible.
   claim result.placed + result.unplaced() == height_of(filled)
-  claim result.placed >= 0 and result.placed == result.by_insurer.values().sum()
-  claim result.by_insurer == settle(filled, top_of(layers_of(filled))).by_insurer
+  claim result.placed >= 0
+  claim result.placed == settle(filled, top_of(layers_of(filled))).by_insurer.values().sum()
   claim never panics
 
   // Every gap is listed with its amount, and nothing else is.
@@ -51,7 +51,7 @@ pub fn cover_of(filled: Tower) -> Cover {
     }
   }
 
-  Cover { placed: total_loss.paid(), by_insurer: total_loss.by_insurer, gaps }
+  Cover { placed: total_loss.paid(), gaps }
 }
 
 pub fn Cover.unplaced(self) -> Money { @gaps.sum(gap => gap.amount) }

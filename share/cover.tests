@@ -23,12 +23,4 @@ test "a gap is listed even if its part of a tiny layer rounds to nothing" {
   expect cover_of([tiny]).gaps == [Gap { position: 0, from: 0, to: 0.01, share: 40, amount: 0 }]
 }
 
-// Odd cents are shared afresh for each loss. A limit in whole hundreds leaves none at the top.
-test "if a limit has odd cents, a smaller loss can cost an insurer a cent more than the whole" {
-  lines = [line("ace", 42.86), line("bolt", 42.86), line("cove", 14.28)]
-  filled: Tower = [FilledLayer { layer: layers.Layer { from: 0, to: 100.11 }, lines }]
-  expect cover_of(filled).by_insurer.get("cove") == 14.29
-  expect settle(filled, 100.10).by_insurer.get("cove") == 14.30
-}
-
 expect cover_of([]).gaps.is_empty() and cover_of([]).share_placed() == 0

@@ -2,7 +2,7 @@
 import ./layers { Layer }
 import ./money { Amount, Money }
 import ./shares { Share }
-import ./tower { FilledLayer, Tower }
+import ./tower { FilledLayer, Line, Tower }
 
 pub data Payment { insurer_id: Text, amount: Money }
 
@@ -123,14 +123,60 @@ pub fn most_for_share(layer: Layer, share: Share) -> Money {
 
   claim is_within_a_cent(result, layer.to - layer.from, share)
 
-  shares.share_of(layer.limit(), share)
+  // This rounds up, since an odd cent can fall to any share.
+  Money.units((layer.limit().units * share.units + 9_999) / 10_000)
 }
 
 // The most that any loss can cost an insurer, over all of their layers.
 pub fn most_for_insurer(filled: Tower, id: Str) -> Money {
   claim every loss: Amount { (settle(filled, loss).by_insurer.get(id) else 0) <= result }
 
-  settle(filled, filled.last()?.layer.to else 0).by_insurer.get(id) else 0
+  prove every loss: Amount {
+    owed_in_all(settle(filled, loss).layers, id) <= filled.sum(one => most_in_layer(one, id))
+  } by {
+    layers_stay_within(settle(filled, loss).layers, filled, loss, id, filled.size)
+  }
+
+  filled.sum(one => one.lines.sum(line => most_for_line(one.layer, line, id)))
+}
+
+fn most_for_line(layer: Layer, line: Line, id: Str) -> Money {
+  if line.quote.insurer_id == id { most_for_share(layer, line.signed) } else { 0 }
+}
+
+spec fn most_in_layer(filled: FilledLayer, id: Str) -> Money {
+  filled.lines.sum(line => most_for_line(filled.layer, line, id))
+}
+
+proof fn layers_stay_within(
+  parts: [LayerLoss],
+  filled: [FilledLayer],
+  loss: Amount,
+  id: Str,
+  count: Int,
+) {
+  require 0 <= count <= parts.size and parts.size == filled.size
+  require every i, part in parts { is_fair(part, filled[i], loss) }
+  claim owed_in_all(parts[..count], id) <= filled[..count].sum(one => most_in_layer(one, id))
+
+  if count > 0 {
+    layers_stay_within(parts, filled, loss, id, count - 1)
+    lines_stay_within(parts[count - 1], filled[count - 1], loss, id, filled[count - 1].lines.size)
+  }
+}
+
+proof fn lines_stay_within(
+  part: LayerLoss,
+  filled: FilledLayer,
+  loss: Amount,
+  id: Str,
+  count: Int,
+) {
+  require 0 <= count <= filled.lines.size and is_fair(part, filled, loss)
+  claim owed(part.payments[..count], id)
+    <= filled.lines[..count].sum(line => most_for_line(filled.layer, line, id))
+
+  if count > 0 { lines_stay_within(part, filled, loss, id, count - 1) }
 }
 
 fn part_in(layer: Layer, loss: Amount) -> Amount { min(loss, layer.to) - min(loss, layer.from) }

@@ -43,6 +43,20 @@ test "an odd cent is paid by someone, and isn't left uninsured in a full layer" 
   expect settled.by_insurer.values() == [0.33, 0.34, 0.33] and settled.uninsured() == 0
 }
 
+// Odd cents are shared afresh for each loss, so the dearest loss needn't be the largest.
+test "the most that an insurer could pay allows for an odd cent" {
+  lines = [line("ace", 42.86), line("bolt", 42.86), line("cove", 14.28)]
+  filled: Tower = [FilledLayer { layer: Layer { from: 0, to: 100.11 }, lines }]
+  expect settle(filled, 100.11).by_insurer.get("cove") == 14.29
+  expect settle(filled, 100.10).by_insurer.get("cove") == 14.30
+  expect most_for_insurer(filled, "cove") == 14.30
+}
+
+test "the most that an insurer could pay adds up their own lines, and no others" {
+  most = ["ace", "bolt", "cove", "dune"].map(id => most_for_insurer(sample_tower(), id))
+  expect most == [12_900_000, 3_600_000, 20_000_000, 0]
+}
+
 test "the largest loss is shared exactly" {
   whole = Layer { from: 0, to: 1_000_000_000_000 }
   settled = settle([FilledLayer { layer: whole, lines: [line("ace", 99.99)] }], 999_999_999_999.99)
