@@ -135,3 +135,32 @@ test "a tower has up to twenty layers" {
       and e.message == "A tower can have up to 20 layers."
   })
 }
+
+// ## Work that isn't saved yet
+
+test "layers that were being typed are still there after a reload" with test_tabs {
+  play(() => {
+    bea = new_broker()
+    id = bea.send(Server.placements.add(risk_of("Mill")))
+    tab = bea.open_tab("/placements/{id}/layers")
+    tab.click("Add a layer")
+    tab.type("Primary to", "10m")
+    tab.click("Add a layer")
+    tab.type("1st excess to", "25m")
+    tab.reload()
+    expect tab.texts(css(".caption small")) == ["$15m xs $10m", "$10m xs $0"]
+    tab.click("Save layers")
+    expect seen(bea, id).value.layers == [millions(0, 10), millions(10, 25)]
+  })
+}
+
+test "a description is still there after its dialog is closed by mistake" with test_tabs {
+  play(() => {
+    tab = new_broker().open_tab("/")
+    tab.click("New placement")
+    tab.type("Description", "Brick, with sprinklers.")
+    tab.press("escape")
+    tab.click("New placement")
+    expect tab.value("Description") == "Brick, with sprinklers."
+  })
+}
