@@ -1,4 +1,4 @@
-import test_tabs { css }
+import test_tabs { BrowserTab, css }
 import server/scenarios { TestClient, kill, start }
 import ../share/layers { millions }
 import ./account { joined, signed_in }
@@ -162,5 +162,64 @@ test "a description is still there after its dialog is closed by mistake" with t
     tab.press("escape")
     tab.click("New placement")
     expect tab.value("Description") == "Brick, with sprinklers."
+  })
+}
+
+type Form = new_placement | details | layers
+type Interruption = reload | another_screen | escape
+
+// Brings up the form, unless it's a screen of its own.
+fn show(tab: BrowserTab, form: Form) {
+  if form is :layers or tab.count(css("dialog")) > 0 { return }
+  tab.click(if form is :details { "Edit details" } else { "New placement" })
+}
+
+// Returns a tab in which the form has been filled in, and the label of a field that says "25m".
+fn half_done(form: Form) -> (BrowserTab, Text) {
+  bea = new_broker()
+  id = bea.send(Server.placements.add(risk_of("Mill")))
+  tab = bea.open_tab(match form {
+    :new_placement => "/"
+    :details => "/placements/{id}"
+    :layers => "/placements/{id}/layers"
+  })
+
+  show(tab, form)
+  if form is :layers { tab.click("Add a layer") } else { tab.type("Property", "Pier") }
+  field: Text = if form is :layers { "Primary to" } else { "Description" }
+  tab.type(field, "25m")
+  (tab, field)
+}
+
+test "each of a broker's forms keeps its work through each interruption" with test_tabs {
+  play(() => {
+    (form, interruption) = (each(Form.all), each(Interruption.all))
+    (tab, field) = half_done(form)
+    match interruption {
+      :reload => tab.reload()
+      :escape => tab.press("escape")
+      :another_screen => {
+        tab.visit("/people")
+        tab.back()
+      }
+    }
+
+    show(tab, form)
+    expect tab.value(field) == "25m"
+  })
+}
+
+test "a form starts afresh once it has been canceled" with test_tabs {
+  play(() => {
+    form = each(Form.all)
+    (tab, field) = half_done(form)
+    tab.click("Cancel")
+    if form is :layers {
+      tab.click("Set out the layers")
+      expect tab.count(css(".layer-fields")) == 0
+    } else {
+      show(tab, form)
+      expect tab.value(field) == ""
+    }
   })
 }
