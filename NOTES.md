@@ -41,6 +41,7 @@ The brief is silent on each of these. What the app does today follows the questi
 ## Other rules that a user would notice
 - A tower has up to 20 layers. What's below the first is the deductible, and room between two layers counts as a gap.
 - Amounts are in one currency for each placement, to the cent, up to 1,000bn. They can be typed as 750k, 2.5m or 1bn, and a comma may only separate thousands. Shares go to 0.01%.
+- A broker's unsaved details and layers are kept on their device, even through a sign-out, until they're saved, canceled or discarded. A quote that's being typed is never kept.
 - An insurer has one quote for each layer. Its price has to be above zero, and no more than the layer's limit.
 - Two quotes at the same price, sent in the same millisecond, go in the order that their insurers were invited.
 - A deadline is at most a year away. Until it passes, the broker can move it later, invite more insurers, close early or cancel.

@@ -28,9 +28,12 @@ hgroup > .description { max-width: 52rem; margin-top: 0.625rem; white-space: pre
 h1, .panel li > div, .named { overflow-wrap: anywhere }
 :is(h2, h3) > small { font-weight: 400 }
 
+/* What was typed in a dialog that has closed is listed under the screen, in line with it. */
+.unsaved { padding-inline: 1rem }
+
 @media screen and (width >= 64rem) {
   main.flow:not(.narrow) { max-width: 86rem }
-  .shell > header { padding-inline: max(2.5rem, (100% - 81rem) / 2) }
+  .shell > header, .unsaved { padding-inline: max(2.5rem, (100% - 81rem) / 2) }
   .workspace { grid-template-columns: minmax(0, 11fr) minmax(0, 9fr) }
   .workspace > .drawing { position: sticky; top: calc(var(--look-bars) + 1rem) }
 }

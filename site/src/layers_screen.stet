@@ -1,5 +1,6 @@
 // The screen on which a broker sets out a draft's layers, beside a drawing that follows their
 // typing.
+import drafts
 import editing { Draft }
 import icons { Icon }
 import router
@@ -62,8 +63,9 @@ view LayersEditor(placement: Overview) {
           "Add a layer"
         </button>
       </div>
+      <drafts.Autosave name="layers"/>
       <footer>
-        <button type="button" on.click={router.push("/placements/{placement.id}")}>"Cancel"</button>
+        <button type="button" on.click={form.reset(); router.push("/placements/{placement.id}")}>"Cancel"</button>
         <button class="primary">"Save layers"</button>
       </footer>
     </form>

@@ -1,5 +1,6 @@
 // What the screens share.
 import avatar { Avatar }
+import drafts
 import icons { Icon }
 import router
 import widgets/dialog
@@ -54,6 +55,7 @@ pub view Shell(children: view()) in Layout {
       </div>
     </header>
     children()
+    <div class="unsaved"><drafts.UnsavedDrafts/></div>
   </div>
   <dialog.ConfirmDialog/>
   <toasts.ToastList/>

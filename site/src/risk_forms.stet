@@ -1,4 +1,5 @@
 // The dialogs in which a broker says what's being insured.
+import drafts
 import editing { Draft }
 import router
 import widgets/dialog
@@ -21,8 +22,9 @@ pub view NewPlacementDialog(on.close) {
       }
     >
       <RiskFields risk={edit @draft}/>
+      <drafts.Autosave name="new placement"/>
       <footer>
-        <button type="button" on.click={on.close()}>"Cancel"</button>
+        <button type="button" on.click={form.reset(); on.close()}>"Cancel"</button>
         <button class="primary">"Create draft"</button>
       </footer>
     </form>
@@ -43,8 +45,9 @@ pub view EditRiskDialog(placement: Overview, on.close) {
       }
     >
       <RiskFields risk={edit @draft}/>
+      <drafts.Autosave name="details"/>
       <footer>
-        <button type="button" on.click={on.close()}>"Cancel"</button>
+        <button type="button" on.click={form.reset(); on.close()}>"Cancel"</button>
         <button class="primary">"Save"</button>
       </footer>
     </form>
