@@ -55,6 +55,18 @@ test "a broker chooses insurers, opens the placement and extends it" with test_t
   })
 }
 
+test "an insurer who is chosen just before opening is invited" with test_tabs {
+  play(() => {
+    Scene { id, bea, .. } = drafted()
+    (dune, _) = invited("dune")
+    tab = bea.open_tab("/placements/{id}")
+    tab.type("Insurers to invite", "dune")
+    tab.click("dune (dune@example.com)")
+    tab.click("Open for quotes")
+    expect dune.send(Server.quoting.list()).size == 1
+  })
+}
+
 test "a placement can't open without a layer, an insurer and a sensible deadline" {
   play(() => {
     (bea, (_, ace_id)) = (new_broker(), invited("ace"))
