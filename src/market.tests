@@ -67,6 +67,25 @@ test "an insurer who is chosen just before opening is invited" with test_tabs {
   })
 }
 
+test "everyone who is chosen for a draft stays on it, whatever the broker does next"
+    with test_tabs {
+  play(() => {
+    Scene { id, bea, .. } = drafted()
+    _ = (invited("dune"), invited("echo"))
+    tab = bea.open_tab("/placements/{id}")
+    tab.set_network(each(:ok, :lost_reply(1), :late_request(5s)))
+    for name in ["dune", "echo"] {
+      tab.type("Insurers to invite", name)
+      tab.click("{name} ({name}@example.com)")
+    }
+
+    wait(45s)
+    tab.click(each("Set out the layers", "Placements", "Open for quotes"))
+    wait(45s)
+    expect seen(bea, id).value.panel.map(it => it.name) == ["ace", "bolt", "cove", "dune", "echo"]
+  })
+}
+
 test "a placement can't open without a layer, an insurer and a sensible deadline" {
   play(() => {
     (bea, (_, ace_id)) = (new_broker(), invited("ace"))
