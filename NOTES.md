@@ -44,6 +44,7 @@ The brief is silent on each of these. What the app does today follows the questi
 - A broker's unsaved details and layers are kept on their device, even through a sign-out, until they're saved, canceled or discarded. A quote that's being typed is never kept.
 - An insurer has one quote for each layer. Its price has to be above zero, and no more than the layer's limit.
 - Two quotes at the same price, sent in the same millisecond, go in the order that their insurers were invited.
+- An insurer is on a draft as soon as they're chosen. Once it's open, choosing them does nothing until Invite is pressed.
 - A deadline is at most a year away. Until it passes, the broker can move it later, invite more insurers, close early or cancel.
 - A placement closes by itself at its deadline, or as soon after as the server is running.
 - A canceled placement's quotes are never opened. Only a draft can be deleted.

@@ -44,7 +44,6 @@ test "a broker chooses insurers, opens the placement and extends it" with test_t
     tab.type("Insurers to invite", "example")
     expect tab.texts(css("[role=option]")) == ["bolt (bolt@example.com)", "dune (dune@example.com)"]
     tab.click("dune (dune@example.com)")
-    tab.click("Add")
     expect tab.texts(css(".panel li > div")) == ["ace", "cove", "dune"]
 
     tab.click("Open for quotes")
@@ -52,6 +51,12 @@ test "a broker chooses insurers, opens the placement and extends it" with test_t
     tab.click("Extend the deadline")
     tab.click("Extend")
     expect tab.has_text(css(".stage"), "Closes Mar 9, 2027, 5:00 PM")
+
+    tab.type("Insurers to invite", "bolt")
+    tab.click("bolt (bolt@example.com)")
+    expect tab.is_visible("Quotes from 0 of 3 insurers")
+    tab.click("Invite")
+    expect tab.is_visible("Quotes from 0 of 4 insurers")
   })
 }
 

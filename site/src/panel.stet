@@ -28,6 +28,7 @@ pub view DraftPanel(placement: Overview) {
 // People choose their own names, so each is offered with the address that they've confirmed.
 pub view InviteForm(placement: Overview) {
   live everyone = Server.people.list()
+  live is_draft = placement.stage is :draft
   var chosen: List<Option> = []
   var typed = ""
   live offered = (@everyone else [])
@@ -35,6 +36,14 @@ pub view InviteForm(placement: Overview) {
     .filter(person => not placement.panel.any(invited => invited.id == person.id))
     .map(person => Option { value: person.id, label: "{person.name} ({person.email})" })
     .filter(option => text_search.contains(option.label, @typed))
+
+  // A draft takes each as they're chosen, so that none is left behind when it's opened. After that
+  // an invitation can't be taken back, so it waits for the button.
+  action add_to_draft(options: List<Option>) {
+    queue if running
+
+    await Server.market.invite(placement.id, options.map(option => option.value))
+  }
 
   <form
     class="invite"
@@ -50,11 +59,9 @@ pub view InviteForm(placement: Overview) {
       options={@offered}
       no_options="No other insurer matches."
       on.search={@typed = value}
-      on.change={@chosen = value}
+      on.change={if @is_draft { add_to_draft(value) } else { @chosen = value }}
     />
-    <button>
-      if placement.stage is :draft { "Add" } else { "Invite" }
-    </button>
+    if not @is_draft { <button>"Invite"</button> }
     <small class="muted">
       "Someone missing? Add them under " <a href="/people">"People"</a> "."
     </small>
