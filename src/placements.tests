@@ -126,6 +126,17 @@ test "a mistake in the layers is explained, and nothing is saved" with test_tabs
   })
 }
 
+test "a double click on Remove takes one layer" with test_tabs {
+  play(() => {
+    bea = new_broker()
+    id = bea.send(Server.placements.add(risk_of("Mill")))
+    save_layers(bea, id, [millions(0, 10), millions(10, 20), millions(20, 50)])
+    tab = bea.open_tab("/placements/{id}/layers")
+    tab.double_click("Remove Primary")
+    expect tab.texts(css(".caption small")) == ["$30m xs $20m", "$10m xs $10m"]
+  })
+}
+
 test "a tower has up to twenty layers" {
   play(() => {
     bea = new_broker()
