@@ -1,7 +1,7 @@
 import test_tabs { css }
 import time
 import server/scenarios { TestClient, wait }
-import ../share/layers { millions }
+import ../share/layers { layer_name, millions }
 import ./account { signed_in }
 import ./main { play }
 import ./people { invited }
@@ -88,6 +88,28 @@ test "everyone who is chosen for a draft stays on it, whatever the broker does n
     tab.click(each("Set out the layers", "Placements", "Open for quotes"))
     wait(45s)
     expect seen(bea, id).value.panel.map(it => it.name) == ["ace", "bolt", "cove", "dune", "echo"]
+  })
+}
+
+type Press = click | double_click | enter
+
+test "however a draft's Remove is pressed, it takes its own row and no other" with test_tabs {
+  play(() => {
+    Scene { id, bea, .. } = drafted()
+    (is_layer, row) = (each(true, false), each(0..3))
+    var expected = seen(bea, id).value
+    name = if is_layer { layer_name(row) } else { copy expected.panel[row].name }
+    tab = bea.open_tab(if is_layer { "/placements/{id}/layers" } else { "/placements/{id}" })
+    match each(Press.all) {
+      :click => tab.click("Remove {name}")
+      :double_click => tab.double_click("Remove {name}")
+      :enter => tab.press_in("Remove {name}", "enter")
+    }
+
+    wait(1s)
+    if is_layer { tab.click("Save layers") }
+    if is_layer { _ = expected.layers.remove(row) } else { _ = expected.panel.remove(row) }
+    expect seen(bea, id).value == expected
   })
 }
 
