@@ -85,7 +85,9 @@ view LayerFields(position: Int, edit layer: Draft<Layer>, on.remove) {
         "To" <input id="to-{position}" aria-label="{@name} to" value={edit @layer.to} required/>
       </label>
     </div>
-    <button type="button" class="ghost icon" aria-label="Remove {@name}" on.click={on.remove()}>
+
+    // The next layer takes this one's place, so the rest of a double click would remove that too.
+    <button type="button" class="ghost icon" aria-label="Remove {@name}" on.click={if event.click_count <= 1 { on.remove() }}>
       <Icon name={icons.x}/>
     </button>
   </div>
