@@ -65,7 +65,15 @@ view LayersEditor(placement: Overview) {
       </div>
       <drafts.Autosave name="layers"/>
       <footer>
-        <button type="button" on.click={form.reset(); router.push("/placements/{placement.id}")}>"Cancel"</button>
+        <button
+          type="button"
+          on.click={
+            form.reset()
+            router.push("/placements/{placement.id}")
+          }
+        >
+          "Cancel"
+        </button>
         <button class="primary">"Save layers"</button>
       </footer>
     </form>
@@ -87,7 +95,12 @@ view LayerFields(position: Int, edit layer: Draft<Layer>, on.remove) {
     </div>
 
     // The next layer takes this one's place, so the rest of a double click would remove that too.
-    <button type="button" class="ghost icon" aria-label="Remove {@name}" on.click={if event.click_count <= 1 { on.remove() }}>
+    <button
+      type="button"
+      class="ghost icon"
+      aria-label="Remove {@name}"
+      on.click={if event.click_count <= 1 { on.remove() }}
+    >
       <Icon name={icons.x}/>
     </button>
   </div>

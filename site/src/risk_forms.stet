@@ -24,7 +24,15 @@ pub view NewPlacementDialog(on.close) {
       <RiskFields risk={edit @draft}/>
       <drafts.Autosave name="new placement"/>
       <footer>
-        <button type="button" on.click={form.reset(); on.close()}>"Cancel"</button>
+        <button
+          type="button"
+          on.click={
+            form.reset()
+            on.close()
+          }
+        >
+          "Cancel"
+        </button>
         <button class="primary">"Create draft"</button>
       </footer>
     </form>
@@ -47,7 +55,15 @@ pub view EditRiskDialog(placement: Overview, on.close) {
       <RiskFields risk={edit @draft}/>
       <drafts.Autosave name="details"/>
       <footer>
-        <button type="button" on.click={form.reset(); on.close()}>"Cancel"</button>
+        <button
+          type="button"
+          on.click={
+            form.reset()
+            on.close()
+          }
+        >
+          "Cancel"
+        </button>
         <button class="primary">"Save"</button>
       </footer>
     </form>
