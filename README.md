@@ -24,7 +24,7 @@ Open http://127.0.0.1:8081 and sign in as that admin, who can act as a broker, a
 
 The proofs take the store and sign-in on trust, and assume that adding up the totals of a loss or of the gaps gives an answer. Only `fill`, `settle` and `cover_of` are proved never to panic, and the other proofs say nothing of a call that does.
 
-The compiler checks that only four functions and the invariants can look inside a saved quote or tower, that the mail about a placement uses none of them, and that only the broker's button and the deadline call `close`.
+The compiler checks that only four functions and the invariants can look inside a saved quote or tower, that the mail about a placement uses none of them, and that only the broker's button and the deadline call `close`. No export in another file can call it by way of that button's.
 
 ## What's checked at run time
 - Types refuse layers that overlap, a minimum above its share, a signed share outside its quote, and a layer that's over 100%, whenever one is built or read.

@@ -28,8 +28,10 @@ claim never uses private_rows.read_as except [
   state.State.invariants,
 ]
 
-// So no other export can close a copy of the data, and read the tower that comes of it.
+// So no export outside closing.stet can close a copy of the data, and read the tower that comes of
+// it. Any code may call a function that's listed, which is why the second line is needed.
 claim never uses closing.close except [closing.close_now, closing.close_at_deadlines]
+claim never uses closing.close_now except [closing.add_routes]
 
 fn main() {
   system.private_file_modes()  // so that this machine's other users can't read what it saves
