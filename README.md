@@ -19,7 +19,7 @@ Open http://127.0.0.1:8081 and sign in as that admin, who can act as a broker, a
   - An insurer's invitations, and the answer when they send or withdraw a quote, depend only on the placements that were opened to them, those brokers' names, their own quotes and their own signed shares. So they tell nothing more of anyone else's quote or of the panel, before or after closing.
   - A broker's list, overview and filled tower depend only on their own placements, their insurers' names, who has quoted on which layer, and the towers of those that have closed. So they tell nothing of an open or canceled placement's terms, or of another broker's placements.
   - The proofs stop at those seven exports. That no other gives a secret away is only tested. Nothing covers timing, and an open page refreshes after anyone's save, so it could tell when someone saved something.
-- **Quoting and layers** (src/quoting.stet, src/placements.stet). An invited insurer's quote is accepted just if it's in time, from a screen that's up to date, and priced above zero and within the layer's limit. It's saved as typed, and keeps its time if it's unchanged. An invitation shows the quotes and shares that are saved for its insurer, and a broker is sent the tower that was saved. The check on a draft's layers refuses them just if they overlap or are over 20. That a broker's changes are accepted, and saved as asked, is only tested.
+- **Quoting and layers** (src/quoting.stet, src/placements.stet). An invited insurer's quote is accepted just if it's in time, from a screen that's up to date, and priced above zero and within the layer's limit. It's saved as typed, and keeps its time if it's unchanged. One that's withdrawn in time, from a screen that's up to date, is gone. An invitation shows the quotes and shares that are saved for its insurer, and a broker is sent the tower that was saved. The check on a draft's layers refuses them just if they overlap or are over 20. That a broker's changes are accepted, and saved as asked, is only tested.
 - **Every change to the data** (src/state.stet). Only its broker changes a placement, apart from its closing at the deadline. Whoever is invited is then an insurer whose account works. Once it's open, its details and layers are fixed, and no insurer is dropped. A quote is only changed by its invited insurer, before the deadline. A tower is saved once, at closing, and never changes.
 
 The proofs take the store and sign-in on trust, and assume that adding up the totals of a loss or of the gaps gives an answer. Only `fill`, `settle` and `cover_of` are proved never to panic, and the other proofs say nothing of a call that does.

@@ -125,6 +125,14 @@ fn check_price(terms: Terms, layer: Layer) {
 export mutation withdraw(user: User, edit db: State, edit tx: Tx, seen: Seen<OwnLayer>) {
   spec key = (seen.value.placement_id, seen.value.position, user.id)
   claim if succeeds { db.quotes.row(key) is none }
+
+  // Nobody is held to a quote that they try to withdraw in time, from a screen that's up to date.
+  claim if open_layer(old db, user.id, key.0, key.1, tx.now) is not none
+      and get(user, old db, key.0) returns shown
+      and shown.layers.get(key.1) == seen.value {
+    succeeds
+  }
+
   claim db.quotes.differs_only_at(old db.quotes, key)
 
   (id, position) = (seen.value.placement_id, seen.value.position)
