@@ -19,6 +19,27 @@ fn quote_and_withdraw(insurer: TestClient, id: Str) {
   insurer.send(Server.quoting.withdraw(Seen.of(layer_seen_by(insurer, id, 0))))
 }
 
+fn add_and_delete(broker: TestClient) {
+  broker.send(Server.people.invite("Echo", "echo@example.com", :insurer))
+  for person in broker.send(Server.people.list()).filter(it => it.is_invited) {
+    broker.send(Server.people.withdraw(person.id))
+  }
+}
+
+fn close_a_copy(broker: TestClient, id: Str) {
+  copy_id = broker.send(Server.placements.copy_to_draft(id))
+  broker.send(Server.market.open(seen(broker, copy_id), today_at("12:00")))
+  broker.send(Server.closing.close_now(seen(broker, copy_id)))
+}
+
+// The outsider is refused, but sends all that the broker's own screen would.
+fn try_decisions(outsider: TestClient, broker: TestClient, id: Str) {
+  shown = seen(broker, id)
+  _ = outsider.post_call(Server.market.open(shown, today_at("12:00")))
+  _ = outsider.post_call(Server.closing.close_now(shown))
+  _ = outsider.post_call(first_quote(id, 1, terms_of(500, 50)))
+}
+
 test "an insurer can't tell whether another has quoted" {
   set_time_limit(5m)
   two_worlds.run(play, worlds => {
@@ -42,6 +63,14 @@ test "an admin can't tell what's in a quote, and nor can the broker until closin
       () => ace.post_call(first_quote(id, 0, terms_of(400, 100, 50))),
       () => ace.post_call(first_quote(id, 0, terms_of(600, 20, 10))),
     )
+    try_decisions(signed_in("admin"), bea, id)
+    close_a_copy(bea, id)
+    add_and_delete(bea)
+
+    // A refusal to close mustn't tell the broker what closing would have.
+    stale = seen(bea, id)
+    bea.send(Server.market.extend(id, today_at("12:30")))
+    expect bea.send(Server.closing.close_now(stale)) fails _
   })
 }
 
@@ -57,9 +86,8 @@ test "the broker never learns what was in a canceled placement's quotes, even by
     )
     bea.send(Server.market.extend(id, today_at("12:30")))
     bea.send(Server.market.cancel(id))
-    copy_id = bea.send(Server.placements.copy_to_draft(id))
-    bea.send(Server.market.open(seen(bea, copy_id), today_at("12:00")))
-    bea.send(Server.closing.close_now(seen(bea, copy_id)))
+    close_a_copy(bea, id)
+    add_and_delete(bea)
     wait(4h)
   })
 }
@@ -95,6 +123,7 @@ test "an insurer can't tell who else has been invited" {
       () => bea.post_call(Server.market.invite(id, [dune_id])),
     )
     quote_and_withdraw(bolt, id)
+    try_decisions(bolt, bea, id)
   })
 }
 
@@ -110,5 +139,8 @@ test "neither another broker nor an admin can tell whom a broker has chosen or i
       outsiders: [bob, signed_in("admin")],
       () => bea.post_call(Server.market.invite(id, [dune_id])),
     )
+    try_decisions(bob, bea, id)
+    _ = bob.post_call(Server.people.withdraw(dune_id))
+    add_and_delete(bob)
   })
 }
