@@ -5,10 +5,15 @@ The brief is silent on each of these. What the app does today follows the questi
 - **Are quotes sealed from the broker too?** Yes, until closing, so that no price can be shopped around. Before then the broker sees only who has quoted on which layer.
 - **Is each insurer paid its own price, or one price for the layer?** Its own. A price is the premium for 100% of the layer, and an insurer earns its signed share of that.
 - **Who wins a tie on price?** The quote that was sent first. Changing a quote makes it a new one.
-- **May a broker turn down a quote that's too dear?** No. Any quote that fits is signed, whatever its price.
+- **May a broker turn down a quote that's too dear?** No. Any quote that fits is signed, even one that's priced at the layer's whole limit. The alternative is a highest price that the broker sets for each layer.
 - **Should a cheaper insurer be trimmed to make room for a dearer one's minimum?** No. The cheaper one keeps all that it offered, even if that leaves a gap.
 - **Do the quotes of an insurer whose account is disabled still stand?** Yes, since only an insurer may withdraw their quote.
 - **Who takes over a broker's placements when they leave?** Nobody. Open ones still close at their deadlines, and insurers still see their own results.
+- **May any broker disable any insurer?** Yes, even one who is quoting to another broker. That insurer then can't change or withdraw a quote, and their broker's placement doesn't say so. Any broker can also enable an insurer whom an admin disabled, or rename one who hasn't accepted by inviting them again. The alternative is to leave those to admins.
+- **May an insurer who is made a broker go on quoting?** Yes, where they were already invited, though they can now list every insurer, and disable their rivals. The alternative is to refuse the new role until those placements have ended.
+- **May a trimmed share give away what others took?** Yes. An insurer who offers 100% and is signed for 37.5% knows that cheaper quotes took 62.5%, which may be one rival's exact share. No price or name is shown. Hiding it would mean not telling insurers their own share.
+- **May two insurers have the same name?** Yes. The broker sees addresses while choosing, but the panel, the tower and the spreadsheet have only names. The alternative is to add the address wherever two match.
+- **Is a comma before three digits always a thousands separator?** Yes, so 1,250m and 0,750m are a thousand times what someone who writes decimals with a comma would mean. The alternative is to refuse them. Stet counts that as a change to saved amounts, so going back from that release would need a backup.
 - **May a broker learn that someone who hasn't accepted their account is on a panel?** Yes. Deleting that account is refused while any placement lists it, and the refusal says so, without saying whose. The alternatives are to delete it from under another broker's placement, or to have no Delete.
 
 ## Rules that must always hold
@@ -46,6 +51,7 @@ The brief is silent on each of these. What the app does today follows the questi
 - Two quotes at the same price, sent in the same millisecond, go in the order that their insurers were invited.
 - An insurer is on a draft as soon as they're chosen. Once it's open, choosing them does nothing until Invite is pressed.
 - A deadline is at most a year away. Until it passes, the broker can move it later, invite more insurers, close early or cancel.
+- Closing early is refused if who has quoted on which layer has changed since the broker was asked. So an insurer who keeps sending and withdrawing can hold it off until the deadline.
 - A placement closes by itself at its deadline, or as soon after as the server is running.
 - A canceled placement's quotes are never opened. Only a draft can be deleted.
 - A copy of a placement is a draft with its details, its layers and those of its insurers who can still be invited.
@@ -56,4 +62,4 @@ The brief is silent on each of these. What the app does today follows the questi
 - Insurers are mailed when a placement opens to them, is extended, is canceled or closes. The broker is mailed if it closes by itself. No mail has a quote or a result in it.
 - The spreadsheet has the signed lines and the gaps, and no losing quote or minimum.
 - A broker who is made an insurer loses sight of their placements. An insurer who is made a broker keeps their invitations.
-- Any broker can see everyone's name and address, and can add or disable an insurer. An account that a placement lists can't be deleted.
+- Any broker can see everyone's name and address, and can add an insurer. Only an account that hasn't been accepted, and that no placement lists, can be deleted.

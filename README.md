@@ -13,18 +13,18 @@ Open http://127.0.0.1:8081 and sign in as that admin, who can act as a broker, a
 ## What's proved
 - **Filling** (src/filling.stet). Given a layer's quotes, each is considered once, cheapest first, and the earlier of two at one price. It's trimmed to what's left, and gets nothing if that's below its minimum. No layer goes beyond 100%, no gap is left that an insurer offered to take on top of the shares signed, and nobody gets a share that a cheaper insurer offered to take. Who wins a tie to the millisecond is only tested.
 - **Closing** (src/validity.stet). Whichever route or job saves a tower, it has its placement's layers, and each is filled by that rule from just the quotes that stood on it, once each. A placement has a tower just if it has closed, so a canceled one never does. A saved quote names the insurer who sent it, and nobody is on a panel twice. That closing is started at the deadline is only tested.
-- **Losses** (share/loss.stet). For any loss, what the insurers pay plus the uninsured parts equals the loss exactly. Each insurer pays its signed share of each layer's part, to within a cent. The deductible, the gaps, the room between layers and the part above the tower each get their own part of it. No loss costs an insurer more than the most that's worked out for them, which for one line is within a cent of its share of the limit. Who gets an odd cent is only tested.
+- **Losses** (share/loss.stet). For any loss, what the insurers pay plus the uninsured parts equals the loss exactly. Each insurer pays its signed share of each layer's part, to within a cent. The deductible, the gaps, the room between layers and the part above the tower each get their own part of it. No loss costs an insurer more than the most that's worked out for them, which for one line is within a cent of its share of the limit. That their total is no higher than it need be is only tested. Who gets an odd cent is only tested.
 - **Gaps** (share/cover.stet). Every unsigned share and all room between layers is listed once, with its amount to within a cent, and nothing else is. The cover placed plus the gaps is exactly the tower above its deductible. The share placed is rounded down, so it isn't 100% while a cent is uninsured.
 - **Secrets** (src/secrecy.stet). These cover refusals as well as replies.
   - An insurer's invitations, and the answer when they send or withdraw a quote, depend only on the placements that were opened to them, those brokers' names, their own quotes and their own signed shares. So they tell nothing more of anyone else's quote or of the panel, before or after closing.
   - A broker's list, overview and filled tower depend only on their own placements, their insurers' names, who has quoted on which layer, and the towers of those that have closed. So they tell nothing of an open or canceled placement's terms, or of another broker's placements.
-  - The proofs stop at those seven exports. That no other gives a secret away is only tested. Nothing covers timing, and an open page refreshes after anyone's save, so it could tell when someone saved something.
+  - The proofs stop at those seven exports. That no other gives a secret away is only tested, and NOTES.md has one that does, about accounts that haven't been accepted. Nothing covers how long a reply takes.
 - **Quoting and layers** (src/quoting.stet, src/placements.stet). An invited insurer's quote is accepted just if it's in time, from a screen that's up to date, and priced above zero and within the layer's limit. It's saved as typed, and keeps its time if it's unchanged. One that's withdrawn in time, from a screen that's up to date, is gone. An invitation shows the quotes and shares that are saved for its insurer, and a broker is sent the tower that was saved. The check on a draft's layers refuses them just if they overlap or are over 20. That a broker's changes are accepted, and saved as asked, is only tested.
-- **Every change to the data** (src/state.stet). Only its broker changes a placement, apart from its closing at the deadline. Whoever is invited is then an insurer whose account works. Once it's open, its details and layers are fixed, and no insurer is dropped. A quote is only changed by its invited insurer, before the deadline. A tower is saved once, at closing, and never changes.
+- **Every change to the data** (src/state.stet). Only its broker changes a placement, apart from its closing at the deadline. Only an insurer whose account works is ever invited. Once it's open, its details and layers are fixed, and no insurer is dropped. A quote is only changed by its invited insurer, before the deadline. A tower is saved once, at closing, and never changes.
 
 The proofs take the store and sign-in on trust, and assume that adding up the totals of a loss or of the gaps gives an answer. Only `fill`, `settle` and `cover_of` are proved never to panic, and the other proofs say nothing of a call that does.
 
-The compiler checks that only four functions and the invariants can look inside a saved quote or tower, that the mail about a placement uses none of them, and that only the broker's button and the deadline call `close`. No export in another file can call it by way of that button's.
+The compiler checks that only four functions and the invariants can look inside a saved quote or tower, that the mail about a placement uses none of them, and that no export outside src/closing.stet can close a placement, even in a copy of the data.
 
 ## What's checked at run time
 - Types refuse layers that overlap, a minimum above its share, a signed share outside its quote, and a layer that's over 100%, whenever one is built or read.
@@ -32,7 +32,7 @@ The compiler checks that only four functions and the invariants can look inside 
 - Rows that another build saved are outside the proofs, so `State.invariants` tests them at a start, and the server won't start if they don't agree as under Closing. It doesn't work an old tower's shares out again.
 
 ## What's only tested
-Everything on the page, including the drawing, the premiums, what's said of each quote and the spreadsheet, is compared with answers that were worked out by hand. src/model.tests plays generated steps, from inviting to closing, against a plain model. Tests also cover who may call each route, reading typed amounts, mail, closing on time, stale screens, lost replies, races at closing, and crashes.
+Everything on the page, including the drawing, the premiums, what's said of each quote and the spreadsheet, is compared with answers that were worked out by hand. src/model.tests plays generated steps, from inviting to closing, against a plain model. Tests also cover who may call each route, reading typed amounts, mail, closing on time, stale screens, unsaved forms, lost replies, races at closing, and crashes.
 
 Quotes are sealed by the app, and aren't encrypted. Whoever can read the server's data folder can read them.
 
@@ -41,7 +41,7 @@ Quotes are sealed by the app, and aren't encrypted. Whoever can read the server'
 - src/ is the server. Start at state.stet, for the data and its rules, validity.stet, for how the rows agree, and access.stet, for who may see what.
 - site/ is the page, which starts in site/src/app.stet.
 
-The page uses Stet's look, data tables, dialogs, tabs, toasts, tooltips and MultiSelect. The tower is drawn by hand, since there's no part for charts. The menus part is left out, as no screen has more than two actions to offer.
+The page uses Stet's look, data tables, dialogs, drafts, tabs, toasts, tooltips and MultiSelect. The tower is drawn by hand, since there's no part for charts. The menus part is left out, as no screen has more than two actions to offer.
 
 ## Putting it online
 For a hosting service, run `stet release --verify --target x86_64-linux-gnu` and then `stet deploy docker`, which adds a Dockerfile and out/backup. Ship everything in out/, and give it these settings. `stet doc DEPLOY BACKUPS` has the rest.
