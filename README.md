@@ -24,7 +24,7 @@ Open http://127.0.0.1:8081 and sign in as that admin, who can act as a broker, a
 
 The proofs take the store and sign-in on trust, and assume that adding up the totals of a loss or of the gaps gives an answer. Only `fill`, `settle` and `cover_of` are proved never to panic, and the other proofs say nothing of a call that does.
 
-The compiler checks that only four functions and the invariants can look inside a saved quote or tower, that the mail about a placement uses none of them, and that no export outside src/closing.stet can close a placement, even in a copy of the data.
+The compiler checks that only four functions and the invariants can look inside a saved quote or tower, that the mail about a placement uses none of them, and that no export outside src/closing.stet can reach `close`, even to try it on a copy of the data.
 
 ## What's checked at run time
 - Types refuse layers that overlap, a minimum above its share, a signed share outside its quote, and a layer that's over 100%, whenever one is built or read.
