@@ -1,10 +1,12 @@
-import test_tabs { open_tab }
+import calls { Seen }
+import test_tabs { css, open_tab }
 import server/scenarios { TestClient, anonymous, checkpoint }
 import ./account { mailed_code, signed_in }
 import ./main { play }
 import ./market { Scene, drafted, opened }
 import ./people
-import ./placements { seen }
+import ./placements { new_broker, seen }
+import ./quoting { first_quote, layer_seen_by, terms_of }
 import ./reset
 import ./roles { Role }
 
@@ -16,9 +18,20 @@ pub fn invited(name: Str, role: Role = :insurer) -> (TestClient, Text) {
   (signed_in(name), id_of(admin, name))
 }
 
-fn id_of(staff: TestClient, name: Str) -> Text {
-  everyone = staff.send(Server.people.list())
-  copy (everyone.first_where(it => it.email == "{name}@example.com") else panic("not listed")).id
+// Returns the id of an insurer who is added at that address, and doesn't accept.
+pub fn added(staff: TestClient, name: Str, mailbox: Str) -> Text {
+  since = checkpoint()
+  staff.send(Server.people.invite(name, "{mailbox}@example.com", :insurer))
+  _ = mailed_code(mailbox, since)  // so that it isn't taken for a later one
+  id_of(staff, mailbox)
+}
+
+fn person_at(staff: TestClient, mailbox: Str) -> Person? {
+  staff.send(Server.people.list()).first_where(it => it.email == "{mailbox}@example.com")
+}
+
+pub fn id_of(staff: TestClient, mailbox: Str) -> Text {
+  person_at(staff, mailbox)?.id else panic("not listed")
 }
 
 test "an admin invites someone as a broker, demotes them, and disables them"
@@ -69,5 +82,83 @@ test "trying to delete an insurer doesn't tell a broker whether they're on anoth
     listed = bob.post_call(Server.people.withdraw(seen(bea, id).value.panel[0].id))
     unlisted = bob.post_call(Server.people.withdraw(dune_id))
     expect listed.status() == 409 and listed.body == unlisted.body
+  })
+}
+
+// ## Only an admin changes an account
+
+test "a broker can't lock out an insurer who has quoted, even on their own placement"
+    with scenarios {
+  play(() => {
+    Scene { id, bea, ace, .. } = opened()
+    _ = ace.send(first_quote(id, 0, terms_of(500_000, 60)))
+    disabling = Server.people.set_disabled(id_of(bea, "ace"), true)
+    for broker in [new_broker("bo"), bea] {
+      expect broker.send(disabling) fails e and e.kind is :forbidden
+    }
+
+    ace.send(Server.quoting.withdraw(Seen.of(layer_seen_by(ace, id, 0))))
+    expect layer_seen_by(ace, id, 0).terms is none
+  })
+}
+
+test "a broker can't enable an insurer whom an admin has disabled" with scenarios {
+  play(() => {
+    (bo, (_, ace_id)) = (new_broker("bo"), invited("ace"))
+    signed_in("admin").send(Server.people.set_disabled(ace_id, true))
+    expect bo.send(Server.people.set_disabled(ace_id, false)) fails e and e.kind is :forbidden
+    expect person_at(bo, "ace")?.is_disabled == true
+  })
+}
+
+test "only an admin is offered Disable, Enable and Delete" with scenarios, test_tabs {
+  play(() => {
+    (admin, bo, (_, ace_id)) = (signed_in("admin"), new_broker("bo"), invited("ace"))
+    admin.send(Server.people.set_disabled(ace_id, true))
+    _ = added(bo, "Cove", "cove")
+    tab = bo.open_tab("/people")
+    expect tab.count(css(".people li")) == 4 and tab.texts(css(".people button")) == []
+
+    office = admin.open_tab("/people", browser: "admin")
+    expect office.texts(css(".people button")).filter(it => not it.starts_with("Make"))
+      == ["Disable", "Enable", "Disable", "Delete"]
+  })
+}
+
+test "a broker who tries to delete an account is refused alike, whether or not it's on a panel"
+    with scenarios {
+  play(() => {
+    Scene { id, bea, .. } = opened()
+    (listed_id, unlisted_id) = (added(bea, "Echo", "echo"), added(bea, "Dune", "dune"))
+    bea.send(Server.market.invite(id, [listed_id]))
+    (bo, admin) = (new_broker("bo"), signed_in("admin"))
+    listed = bo.post_call(Server.people.withdraw(listed_id))
+    unlisted = bo.post_call(Server.people.withdraw(unlisted_id))
+    expect listed.status() == 403 and unlisted.status() == 403 and listed.body == unlisted.body
+    expect person_at(bo, "echo") is not none and person_at(bo, "dune") is not none
+
+    admin.send(Server.people.withdraw(unlisted_id))
+    expect admin.send(Server.people.withdraw(listed_id)) fails e
+      and e.message == "They've been invited to a placement, so disable them instead."
+    expect person_at(bo, "echo") is not none and person_at(bo, "dune") is none
+  })
+}
+
+test "inviting someone again mails a new link, and only renames them if an admin does it"
+    with scenarios {
+  play(() => {
+    (bea, bo) = (new_broker(), new_broker("bo"))
+    cove_id = added(bea, "Cove", "cove")
+    (inviter, typed, expected) = if each(false, true) {
+      (signed_in("admin"), "Cove Re", "Cove Re")
+    } else {
+      (bo, "Junk", "Cove")
+    }
+
+    since = checkpoint()
+    inviter.send(Server.people.invite(typed, "{each("cove", "COVE")}@example.com", :insurer))
+    anonymous().send(Server.reset.set_password(mailed_code("cove", since), "a-password"))
+    expect signed_in("cove").send(Server.account.my_name()) == expected
+    expect id_of(bea, "cove") == cove_id
   })
 }
