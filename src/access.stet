@@ -1,7 +1,8 @@
 // Who may see and do what. Queries and mutations get their rows from these functions, and don't
 // test the user themselves.
 import calls
-import server/backend { Tx, User }
+import server/backend { Staff, Tx, User }
+import server/members
 import server/private_rows
 import ../share/layers { Layers, positions_of }
 import ../share/placement { Risk, Stage }
@@ -11,6 +12,18 @@ import ../share/tower { Tower }
 import ./roles { Role }
 import ./state { Placement, State }
 import ./validity { contents }
+
+// ## Admins
+
+pub fn is_admin(staff: Staff) -> Bool { staff.role >= Role.admin.rank() }
+
+// The permission to change someone else's account.
+pub fn as_admin(staff: Staff) -> members.Permission {
+  claim succeeds == (staff.role >= Role.admin.rank())
+
+  roles.check_at_least(staff.role, :admin)
+  members.as_staff(staff)
+}
 
 // ## Brokers
 

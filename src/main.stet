@@ -10,6 +10,7 @@ import server/compression
 import server/config
 import server/earlier_pages
 import server/http
+import server/members
 import server/private_rows
 import server/saved_state
 import ./access
@@ -32,6 +33,11 @@ claim never uses private_rows.read_as except [
 // it. Any code may call a function that's listed, which is why the second line is needed.
 claim never uses closing.close except [closing.close_now, closing.close_at_deadlines]
 claim never uses closing.close_now except [closing.add_routes]
+
+// Changing someone else's account takes one of these two permissions. So only an admin can give a
+// role, or disable, enable or delete anyone. A broker can only have an invitation mailed.
+claim never uses members.as_staff except [access.as_admin, people.mail_link]
+claim never uses members.allowed_by_app
 
 fn main() {
   system.private_file_modes()  // so that this machine's other users can't read what it saves

@@ -63,10 +63,15 @@ data Invitation { name: UserName, email: Text, role: Role }
 Invitation is backend.Change {
   fn save(self, staff: Staff, edit db: State, edit tx: Tx) {
     if @role is not :insurer { roles.check_at_least(staff.role, :admin) }
-    member = password_reset.invite(edit tx, @email, members.as_staff(staff), database)
+    member = mail_link(staff, edit tx, @email)
     members.set_role(edit tx, member.id, @role.rank(), members.as_staff(staff), database)
     db.names.put(member.id, @name)
   }
+}
+
+// Adds an insurer, unless the address already has an account that hasn't been accepted.
+pub fn mail_link(staff: Staff, edit tx: Tx, email: Str) -> members.Member {
+  password_reset.invite(edit tx, email, members.as_staff(staff), database)
 }
 
 // Removes someone who hasn't accepted, which ends their link and frees their address.

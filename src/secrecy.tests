@@ -7,7 +7,7 @@ import ./account { signed_in }
 import ./closing { close_early }
 import ./main { play }
 import ./market { Scene, drafted, opened, today_at }
-import ./people { invited }
+import ./people { added, invited }
 import ./placements { seen }
 import ./quoting { first_quote, layer_seen_by, terms_of }
 
@@ -20,10 +20,9 @@ fn quote_and_withdraw(insurer: TestClient, id: Str) {
 }
 
 fn add_and_delete(broker: TestClient) {
-  broker.send(Server.people.invite("Echo", "echo@example.com", :insurer))
-  for person in broker.send(Server.people.list()).filter(it => it.is_invited) {
-    broker.send(Server.people.withdraw(person.id))
-  }
+  deleting = Server.people.withdraw(added(broker, "Echo", "echo"))
+  _ = broker.post_call(deleting)
+  _ = signed_in("admin").post_call(deleting)
 }
 
 fn close_a_copy(broker: TestClient, id: Str) {
@@ -139,6 +138,21 @@ test "neither another broker nor an admin can tell whom a broker has chosen or i
       outsiders: [bob, signed_in("admin")],
       () => bea.post_call(Server.market.invite(id, [dune_id])),
     )
+    try_decisions(bob, bea, id)
+    _ = bob.post_call(Server.people.withdraw(dune_id))
+    add_and_delete(bob)
+  })
+}
+
+// An admin can, by trying to delete them.
+test "another broker can't tell whether someone who hasn't accepted their account is on a panel" {
+  set_time_limit(5m)
+  two_worlds.run(play, worlds => {
+    Scene { id, bea, .. } = opened()
+    ((bob, _), dune_id) = (invited("bob", :broker), added(bea, "Dune", "dune"))
+    _ = worlds.secretly(owner: bea, outsiders: [bob], () => bea.post_call(Server.market.invite(id, [
+      dune_id,
+    ])))
     try_decisions(bob, bea, id)
     _ = bob.post_call(Server.people.withdraw(dune_id))
     add_and_delete(bob)

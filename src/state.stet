@@ -87,9 +87,14 @@ pub State is saved_state.Stored {
   fn rules(before: State, after: State, edit tx: saved_state.Tx) {
     State { names, placements, quotes, towers } = after
     is_broker = tx.role >= Role.broker.rank()
+    is_admin = tx.role >= Role.admin.rank()
 
-    only_own_name = names.all_changes(before.names, (member_id, _, _) => member_id == tx.user_id)
-    tx.guard_rule("only a broker can set someone else's name", only_own_name or is_broker)
+    // A broker gives a name to whoever they add.
+    named_fairly = names.all_changes(before.names, (member_id, was, _) => {
+      member_id == tx.user_id or is_admin or (is_broker and was is none)
+    })
+
+    tx.guard_rule("only an admin can change someone else's name", named_fairly)
 
     only_own_placements = placements.all_changes(before.placements, (_, was, row) => {
       is_own = [was, row].all(version => version is none or version?.broker_id == tx.user_id)

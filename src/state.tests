@@ -16,7 +16,12 @@ fn broken_rule(placement: Placement, user_id: Str, make_edit: fn(edit State)) ->
 }
 
 fn broken_rule_in(before: State, user_id: Str, make_edit: fn(edit State)) -> Text? {
-  role: Role = if user_id is "bea" | "bob" { :broker } else { :insurer }
+  role: Role = match user_id {
+    "admin" => :admin
+    "bea" | "bob" => :broker
+    else => :insurer
+  }
+
   var after = copy before, tx = saved_state.fake_tx(user_id, Moment.epoch(), role.rank())
   make_edit(edit after)
   saved_state.run_rules(before, after, edit tx)
@@ -26,6 +31,17 @@ fn broken_rule_in(before: State, user_id: Str, make_edit: fn(edit State)) -> Tex
 test "only a broker can set someone else's name" {
   expect broken_rule(mill(), each("ace", "bea"), db => db.names.put("ace", "Ace")) is none
   expect broken_rule(mill(), "bolt", db => db.names.put("ace", "Ace")) is not none
+}
+
+test "only an admin can change someone else's name" {
+  rule = "only an admin can change someone else's name"
+  var before = State {}
+  before.names.put("ace", "Ace")
+  expect broken_rule_in(before, each("ace", "admin"), db => db.names.put("ace", "Ace Re")) is none
+  for other in ["bea", "bolt"] {
+    expect broken_rule_in(before, other, db => db.names.put("ace", "Junk")) == rule
+    expect broken_rule_in(before, other, db => db.names.remove("ace")) == rule
+  }
 }
 
 test "only its broker can change a placement" {
