@@ -9,18 +9,17 @@ The brief is silent on each of these. What the app does today follows the questi
 - **Should a cheaper insurer be trimmed to make room for a dearer one's minimum?** No. The cheaper one keeps all that it offered, even if that leaves a gap.
 - **Do the quotes of an insurer whose account is disabled still stand?** Yes, since only an insurer may withdraw their quote.
 - **Who takes over a broker's placements when they leave?** Nobody. Open ones still close at their deadlines, and insurers still see their own results.
-- **May any broker disable any insurer?** Yes, even one who is quoting to another broker. That insurer then can't change or withdraw a quote, and their broker's placement doesn't say so. Any broker can also enable an insurer whom an admin disabled, or rename one who hasn't accepted by inviting them again. The alternative is to leave those to admins.
-- **May an insurer who is made a broker go on quoting?** Yes, where they were already invited, though they can now list every insurer, and disable their rivals. The alternative is to refuse the new role until those placements have ended.
+- **May an insurer who is made a broker go on quoting?** Yes, where they were already invited, though they can now list every insurer. The alternative is to refuse the new role until those placements have ended.
 - **May a trimmed share give away what others took?** Yes. An insurer who offers 100% and is signed for 37.5% knows that cheaper quotes took 62.5%, which may be one rival's exact share. No price or name is shown. Hiding it would mean not telling insurers their own share.
 - **May two insurers have the same name?** Yes. The broker sees addresses while choosing, but the panel, the tower and the spreadsheet have only names. The alternative is to add the address wherever two match.
 - **Is a comma before three digits always a thousands separator?** Yes, so 1,250m and 0,750m are a thousand times what someone who writes decimals with a comma would mean. The alternative is to refuse them. Stet counts that as a change to saved amounts, so going back from that release would need a backup.
-- **May a broker learn that someone who hasn't accepted their account is on a panel?** Yes. Deleting that account is refused while any placement lists it, and the refusal says so, without saying whose. The alternatives are to delete it from under another broker's placement, or to have no Delete.
 
 ## Rules that must always hold
 ### Who may see and do what
-- A **broker** sets out placements, invites insurers to them, closes them and reads their results. Nobody else sees or changes a broker's placements, not even another broker or an admin. Nor can they tell whether an insurer who has accepted their account is on a panel.
+- A **broker** sets out placements, invites insurers to them, closes them and reads their results. Nobody else sees or changes a broker's placements, not even another broker or an admin. Nor can they tell who is on a panel, except that an admin may learn from Delete that an account which hasn't been accepted is on some panel.
 - An **insurer** sees a placement only once it has been opened and they're invited. They see its layers, their own quotes and what they were signed for.
 - An **admin** is a broker who also gives out roles. Whoever joins by themselves is an insurer.
+- Nobody but an admin can change the name or role of someone else's existing account, or disable, enable or delete it. Any other broker gets the same refusal whether or not the account is on a panel.
 
 ### Quotes
 - Insurers never see one another's quotes, or who else was invited, before or after closing. A share that was trimmed does tell its insurer how much went to others.
@@ -62,4 +61,5 @@ The brief is silent on each of these. What the app does today follows the questi
 - Insurers are mailed when a placement opens to them, is extended, is canceled or closes. The broker is mailed if it closes by itself. No mail has a quote or a result in it.
 - The spreadsheet has the signed lines and the gaps, and no losing quote or minimum.
 - A broker who is made an insurer loses sight of their placements. An insurer who is made a broker keeps their invitations.
-- Any broker can see everyone's name and address, and can add an insurer. Only an account that hasn't been accepted, and that no placement lists, can be deleted.
+- Any broker can see everyone's name and address, and can add an insurer. Inviting again one who hasn't accepted mails a new link, and only changes their name if an admin does it.
+- Only an account that hasn't been accepted, and that no placement lists, can be deleted.

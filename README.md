@@ -6,7 +6,7 @@ A web app for filling a tower of insurance. A broker sets out the layers and inv
 
     ADMIN_EMAIL=you@example.com ADMIN_PASSWORD=… stet run --watch
 
-Open http://127.0.0.1:8081 and sign in as that admin, who can act as a broker, and can add brokers and insurers under People. Anyone who creates their own account is an insurer, so without those two settings the server starts but has no broker. With no mail settings, mail is printed. An admin can demote or disable any other admin.
+Open http://127.0.0.1:8081 and sign in as that admin, who can act as a broker, and can add brokers and insurers under People. Anyone who creates their own account is an insurer, so without those two settings the server starts but has no broker. With no mail settings, mail is printed. Only an admin can disable, enable, rename or delete an account, and they can demote or disable any other admin.
 
 `stet prove` checks the proofs, and `stet test --scripts` runs the tests. They need Node 22.15 or later, and Chromium.
 
@@ -18,8 +18,9 @@ Open http://127.0.0.1:8081 and sign in as that admin, who can act as a broker, a
 - **Secrets** (src/secrecy.stet). These cover refusals as well as replies.
   - An insurer's invitations, and the answer when they send or withdraw a quote, depend only on the placements that were opened to them, those brokers' names, their own quotes and their own signed shares. So they tell nothing more of anyone else's quote or of the panel, before or after closing.
   - A broker's list, overview and filled tower depend only on their own placements, their insurers' names, who has quoted on which layer, and the towers of those that have closed. So they tell nothing of an open or canceled placement's terms, or of another broker's placements.
-  - The proofs stop at those seven exports. That no other gives a secret away is only tested, and NOTES.md has one that does, about accounts that haven't been accepted. Nothing covers how long a reply takes.
+  - The proofs stop at those seven exports. That no other gives a secret away is only tested, and Delete does tell an admin that an account which hasn't been accepted is on some panel. Nothing covers how long a reply takes.
 - **Quoting and layers** (src/quoting.stet, src/placements.stet). An invited insurer's quote is accepted just if it's in time, from a screen that's up to date, and priced above zero and within the layer's limit. It's saved as typed, and keeps its time if it's unchanged. One that's withdrawn in time, from a screen that's up to date, is gone. An invitation shows the quotes and shares that are saved for its insurer, and a broker is sent the tower that was saved. The check on a draft's layers refuses them just if they overlap or are over 20. That a broker's changes are accepted, and saved as asked, is only tested.
+- **Accounts** (src/access.stet, src/state.stet). Nobody but an admin changes or removes the name that's saved for someone else. Only an admin gets the permission that it takes to give a role, or to disable, enable or delete an account, and the compiler checks that no route gets one in another way, except to mail an invitation. That mailing one again changes nothing else, and that an admin's changes go through, are only tested.
 - **Every change to the data** (src/state.stet). Only its broker changes a placement, apart from its closing at the deadline. Only an insurer whose account works is ever invited. Once it's open, its details and layers are fixed, and no insurer is dropped. A quote is only changed by its invited insurer, before the deadline. A tower is saved once, at closing, and never changes.
 
 The proofs take the store and sign-in on trust, and assume that adding up the totals of a loss or of the gaps gives an answer. Only `fill`, `settle` and `cover_of` are proved never to panic, and the other proofs say nothing of a call that does.
@@ -28,7 +29,6 @@ The compiler checks that only four functions and the invariants can look inside 
 
 ## What's checked at run time
 - Types refuse layers that overlap, a minimum above its share, a signed share outside its quote, and a layer that's over 100%, whenever one is built or read.
-- That only a broker sets someone else's name is checked at each change, and isn't proved.
 - Rows that another build saved are outside the proofs, so `State.invariants` tests them at a start, and the server won't start if they don't agree as under Closing. It doesn't work an old tower's shares out again.
 
 ## What's only tested

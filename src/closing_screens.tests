@@ -5,6 +5,7 @@ import server/scenarios { becomes_true, wait }
 import ../share/layers { Layer, millions }
 import ../share/money { Amount }
 import ../share/quotes { OfferedShare }
+import ./account { signed_in }
 import ./closing { close_early, closed, quoted, signed_lines }
 import ./main { play }
 import ./market { Scene, drafted, opened, today_at }
@@ -248,7 +249,7 @@ test "a canceled placement's quotes are never opened, and its copy has none" wit
       and e.message == "This placement has been canceled."
     expect close_early(scene) fails e and e.message == "This placement isn't open."
 
-    bea.send(Server.people.set_disabled(seen(bea, id).value.panel[1].id, true))
+    signed_in("admin").send(Server.people.set_disabled(seen(bea, id).value.panel[1].id, true))
     tab.click("Copy to a new draft")
     expect tab.is_visible("Draft") and tab.is_visible("3 layers, from $1m up to $50m.")
     expect tab.texts(css(".panel li > div")) == ["ace", "cove"]

@@ -148,7 +148,7 @@ test "only an insurer whose account works can be invited" {
   play(() => {
     Scene { id, bea, .. } = drafted()
     ((_, bob_id), (_, dune_id)) = (invited("bob", :broker), invited("dune"))
-    bea.send(Server.people.set_disabled(dune_id, true))
+    signed_in("admin").send(Server.people.set_disabled(dune_id, true))
     for other_id in [bob_id, dune_id, "nobody"] {
       expect bea.send(Server.market.invite(id, [other_id])) fails e
         and e.message == "Only an insurer can be invited."
@@ -190,10 +190,12 @@ test "someone who hasn't accepted their account can't be deleted while a placeme
     bea.send(Server.people.invite("Dune", "dune@example.com", :insurer))
     dune_id = copy bea.send(Server.people.list()).filter(person => person.is_invited)[0].id
     bea.send(Server.market.invite(id, [dune_id]))
-    expect bea.send(Server.people.withdraw(dune_id)) fails e and e.message.contains("disable them")
+    admin = signed_in("admin")
+    expect admin.send(Server.people.withdraw(dune_id)) fails e
+      and e.message.contains("disable them")
     expect bea.send(Server.people.list()).any(person => person.id == dune_id)
     bea.send(Server.market.uninvite(id, dune_id))
-    bea.send(Server.people.withdraw(dune_id))
+    admin.send(Server.people.withdraw(dune_id))
   })
 }
 

@@ -1,4 +1,5 @@
 import server/scenarios { Checkpoint, checkpoint, kill, last_as_reply, start, wait }
+import ./account { signed_in }
 import ./main { play }
 import ./market { Scene, drafted, opened, today_at }
 import ./people { invited }
@@ -60,7 +61,7 @@ test "insurers are told of a new deadline and of a cancellation" {
 test "at the deadline, the broker and each insurer who can still sign in are sent their link" {
   play(() => {
     Scene { id, bea, .. } = opened()
-    bea.send(Server.people.set_disabled(seen(bea, id).value.panel[1].id, true))
+    signed_in("admin").send(Server.people.set_disabled(seen(bea, id).value.panel[1].id, true))
     wait(1m)
     since = checkpoint()
     kill()

@@ -1,6 +1,5 @@
-// What brokers and admins do to other people's accounts. Each can change those of a lower rank, and
-// admins can also demote or disable each other. Nobody can change their own, so an admin is always
-// left.
+// Other people's accounts. A broker can list them and add an insurer, and only an admin can change
+// one. Admins can demote or disable each other, but not themselves, so one is always left.
 //
 // Nothing here sets a password or an address, since whoever can do that can sign in as anyone, and
 // read what's private to them. People choose their own passwords, by a link that's mailed to them.
@@ -8,6 +7,7 @@ import calls
 import server/backend { After, Staff, Tx }
 import server/members
 import server/password_reset
+import ./access
 import ./account
 import ./account { UserName }
 import ./account_mail
@@ -45,12 +45,13 @@ export query list(staff: Staff) -> List<Person> {
     role: roles.with_rank(member.role),
     is_invited: member.invited,
     is_disabled: member.disabled,
-    may_change: member.role < staff.role
-      or (member.role == staff.role and staff.role >= Role.admin.rank() and member.id != staff.id),
+    may_change: access.is_admin(staff) and member.id != staff.id,
   })
 }
 
-// Adds a member, and mails them a link. Until they've used it, inviting them again sends a new one.
+// Adds a member, and mails them a link. Until they've used it, inviting them again sends a new one,
+// and also changes their name and role if an admin does it.
+//
 // Checking the mail settings needs a port, which a transaction can't use. So this returns `After`,
 // and Invitation's `save` is the transaction.
 export mutation invite(_: Staff, name: UserName, email: Text, role: Role) -> After<Invitation, ()> {
@@ -64,8 +65,11 @@ Invitation is backend.Change {
   fn save(self, staff: Staff, edit db: State, edit tx: Tx) {
     if @role is not :insurer { roles.check_at_least(staff.role, :admin) }
     member = mail_link(staff, edit tx, @email)
-    members.set_role(edit tx, member.id, @role.rank(), members.as_staff(staff), database)
-    db.names.put(member.id, @name)
+    if access.is_admin(staff) {
+      members.set_role(edit tx, member.id, @role.rank(), access.as_admin(staff), database)
+    }
+
+    if access.is_admin(staff) or not db.names.has(member.id) { db.names.put(member.id, @name) }
   }
 }
 
@@ -76,9 +80,9 @@ pub fn mail_link(staff: Staff, edit tx: Tx, email: Str) -> members.Member {
 
 // Removes someone who hasn't accepted, which ends their link and frees their address.
 export mutation withdraw(staff: Staff, edit db: State, edit tx: Tx, id: Text) {
-  // This refuses anyone who has accepted. It comes first, so that the refusal below can't be used
-  // to ask whether they're on a panel.
-  members.withdraw_invitation(edit tx, id, members.as_staff(staff), database)
+  // This refuses a broker, and an account that has been accepted. It comes first, so that neither
+  // leads to the refusal below, which says that they're on a panel.
+  members.withdraw_invitation(edit tx, id, access.as_admin(staff), database)
   if db.placements.count_by(it => it.insurer, id) > 0 {
     fail calls.invalid("They've been invited to a placement, so disable them instead.")
   }
@@ -87,8 +91,7 @@ export mutation withdraw(staff: Staff, edit db: State, edit tx: Tx, id: Text) {
 }
 
 export mutation set_role(staff: Staff, edit _db: State, edit tx: Tx, id: Text, role: Role) {
-  roles.check_at_least(staff.role, :admin)
-  members.set_role(edit tx, id, role.rank(), members.as_staff(staff), database)
+  members.set_role(edit tx, id, role.rank(), access.as_admin(staff), database)
 }
 
 // For someone who has left. They're signed out and can't sign in, and their rows stay.
@@ -100,8 +103,8 @@ export mutation set_disabled(
   is_disabled: Bool,
 ) {
   if is_disabled {
-    members.disable(edit tx, id, members.as_staff(staff), database)
+    members.disable(edit tx, id, access.as_admin(staff), database)
   } else {
-    members.enable(edit tx, id, members.as_staff(staff), database)
+    members.enable(edit tx, id, access.as_admin(staff), database)
   }
 }

@@ -74,14 +74,16 @@ test "an admin can disable another, even the first, but not themselves" with sce
   })
 }
 
-test "trying to delete an insurer doesn't tell a broker whether they're on another's panel"
+test "trying to delete an insurer who has accepted doesn't tell anyone whether they're on a panel"
     with scenarios {
   play(() => {
     Scene { id, bea, .. } = if each(false, true) { opened() } else { drafted() }
     ((bob, _), (_, dune_id)) = (invited("bob", :broker), invited("dune"))
-    listed = bob.post_call(Server.people.withdraw(seen(bea, id).value.panel[0].id))
-    unlisted = bob.post_call(Server.people.withdraw(dune_id))
-    expect listed.status() == 409 and listed.body == unlisted.body
+    for (caller, status) in [(bob, 403), (signed_in("admin"), 409)] {
+      listed = caller.post_call(Server.people.withdraw(seen(bea, id).value.panel[0].id))
+      unlisted = caller.post_call(Server.people.withdraw(dune_id))
+      expect listed.status() == status and listed.body == unlisted.body
+    }
   })
 }
 
@@ -160,5 +162,23 @@ test "inviting someone again mails a new link, and only renames them if an admin
     anonymous().send(Server.reset.set_password(mailed_code("cove", since), "a-password"))
     expect signed_in("cove").send(Server.account.my_name()) == expected
     expect id_of(bea, "cove") == cove_id
+  })
+}
+
+test "a broker changes no account by inviting its address again" with scenarios {
+  play(() => {
+    (admin, bo) = (signed_in("admin"), new_broker("bo"))
+    (role, has_accepted, is_disabled) = (each(Role.all), each(false, true), each(false, true))
+    cove_id = if has_accepted { invited("cove").1 } else { added(admin, "cove", "cove") }
+    admin.send(Server.people.set_role(cove_id, role))
+    if is_disabled { admin.send(Server.people.set_disabled(cove_id, true)) }
+
+    everyone = admin.send(Server.people.list())
+    for new_role in Role.all {
+      reply = bo.post_call(Server.people.invite("Junk", "cove@example.com", new_role))
+      is_mailed = role is :insurer and new_role is :insurer and not has_accepted and not is_disabled
+      expect if is_mailed { reply.status() == 200 } else { reply.status() is 403 | 409 }
+      expect admin.send(Server.people.list()) == everyone
+    }
   })
 }

@@ -94,7 +94,8 @@ pub State is saved_state.Stored {
       member_id == tx.user_id or is_admin or (is_broker and was is none)
     })
 
-    tx.guard_rule("only an admin can change someone else's name", named_fairly)
+    kept_names = tx.keeps_rule("only an admin can change someone else's name", named_fairly)
+    proved require kept_names
 
     only_own_placements = placements.all_changes(before.placements, (_, was, row) => {
       is_own = [was, row].all(version => version is none or version?.broker_id == tx.user_id)
