@@ -8,7 +8,7 @@ import ./placements { seen }
 with scenarios
 
 // The text of each mail that they've been sent since then.
-fn mail_to(name: Str, since: Checkpoint) -> List<Text> {
+pub fn mail_to(name: Str, since: Checkpoint) -> List<Text> {
   wait(10s)
   sent = since.outgoing_calls("MAIL {name}@example.com")
   List.filled_by(sent.size, i => Text(last_as_reply(sent[..i + 1]).body))

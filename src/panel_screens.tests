@@ -1,0 +1,122 @@
+// How a broker's screens show the insurers on a panel.
+import test_tabs { BrowserTab, css }
+import server/scenarios { TestClient, anonymous, becomes_true, checkpoint }
+import ../share/layers { millions }
+import ./account { mailed_code, signed_in }
+import ./closing
+import ./main { play }
+import ./market { today_at }
+import ./notices { mail_to }
+import ./people { id_of }
+import ./placements { new_broker, risk_of, save_layers, seen }
+import ./quoting { first_quote, terms_of }
+import ./reset
+
+with scenarios
+
+data Account { id: Text, client: TestClient }
+
+fn insurer_named(name: Str, mailbox: Str) -> Account {
+  (admin, since) = (signed_in("admin"), checkpoint())
+  admin.send(Server.people.invite(name, "{mailbox}@example.com", :insurer))
+  anonymous().send(Server.reset.set_password(mailed_code(mailbox, since), "a-password"))
+  Account { id: id_of(admin, mailbox), client: signed_in(mailbox) }
+}
+
+// Returns the id of a draft that has one layer, from $1m to $11m.
+fn draft_for(broker: TestClient, panel: [Account]) -> Text {
+  id = broker.send(Server.placements.add(risk_of("Mill")))
+  save_layers(broker, id, [millions(1, 11)])
+  broker.send(Server.market.invite(id, panel.map(it => it.id)))
+  id
+}
+
+fn open_for(broker: TestClient, panel: [Account]) -> Text {
+  id = draft_for(broker, panel)
+  broker.send(Server.market.open(seen(broker, id), today_at("12:00")))
+  id
+}
+
+fn spreadsheet(tab: BrowserTab) -> List<Text> {
+  tab.click("Download signed lines")
+  tab.downloads()[0].text().lines()[1..].map(line => Text(line))
+}
+
+// ## Insurers of one name
+
+test "two insurers of one name have their addresses all through the result" with test_tabs {
+  play(() => {
+    (bea, ann, al) = (new_broker(), insurer_named("Ace", "ann"), insurer_named("ACE", "al"))
+    bolt = insurer_named("Bolt", "bolt")
+    id = open_for(bea, [ann, al, bolt])
+    _ = ann.client.send(first_quote(id, 0, terms_of(500_000, 60)))
+    _ = al.client.send(first_quote(id, 0, terms_of(1_000_000, 60, 10)))
+    _ = bolt.client.send(first_quote(id, 0, terms_of(2_000_000, 10)))
+    bea.send(Server.closing.close_now(seen(bea, id)))
+
+    tab = bea.open_tab("/placements/{id}")
+    expect tab.texts(css(".quotes tbody tr")) == [
+      "Ace (ann@example.com) Signed in full $500,000 5.00% 60% 0% 60% $300,000.00",
+      "ACE (al@example.com) Trimmed to fit $1,000,000 10.00% 60% 10% 40% $400,000.00",
+      "Bolt Layer already full $2,000,000 20.00% 10% 0% 0% $0.00",
+    ]
+    expect tab.texts(css(".insurers tbody tr"))
+      == ["Ace (ann@example.com) $6,000,000 $300,000", "ACE (al@example.com) $4,000,000 $400,000"]
+    expect spreadsheet(tab) == [
+      "Primary,1000000.00,11000000.00,Ace (ann@example.com),60.00,300000.00",
+      "Primary,1000000.00,11000000.00,ACE (al@example.com),40.00,400000.00",
+    ]
+
+    expect tab.texts(css(".bar"))[0] == "Ace (ann@example.com) 60% ACE (al@example.com) 40%"
+    tab.hover(css(".block.tint-1"))
+    expect becomes_true(2s, () => tab.texts(css("[role=tooltip]")) == ["ACE (al@example.com): 40%"])
+
+    tab.click("Try a loss")
+    tab.type("Size of loss", "6m")
+    expect tab.texts(css(".payers tbody tr")) == [
+      "Ace (ann@example.com) Primary $3m $3,000,000.00",
+      "ACE (al@example.com) Primary $2m $2,000,000.00",
+      "Deductible Below the first layer $1,000,000.00",
+    ]
+  })
+}
+
+test "a name only gets an address once its like is on the panel, and no insurer is sent that"
+    with test_tabs {
+  play(() => {
+    (bea, ann, al) = (new_broker(), insurer_named("Ace", "ann"), insurer_named("ACE", "al"))
+    _ = open_for(bea, [ann, al])
+    id = open_for(bea, [ann, insurer_named("Bolt", "bolt")])
+    tab = bea.open_tab("/placements/{id}")
+    expect tab.texts(css(".panel li > div")) == ["Ace", "Bolt"]
+
+    since = checkpoint()
+    tab.type("Insurers to invite", "al@")
+    tab.click("ACE (al@example.com)")
+    tab.click("Invite")
+    expect tab.texts(css(".panel li > div"))
+      == ["Ace (ann@example.com)", "Bolt", "ACE (al@example.com)"]
+
+    bea.send(Server.closing.close_now(seen(bea, id)))
+    for (insurer, own, other) in [(ann, "ann", "al@"), (al, "al", "ann@")] {
+      expect not insurer.client.post_call(Server.quoting.list()).contains(other)
+      expect not insurer.client.post_call(Server.quoting.get(id)).contains(other)
+      mails = mail_to(own, since)
+      expect not mails.is_empty() and not mails.any(text => text.contains(other))
+    }
+  })
+}
+
+test "a draft says which of two insurers of one name has to be removed" with test_tabs {
+  play(() => {
+    (bea, ann, al) = (new_broker(), insurer_named("Ace", "ann"), insurer_named("Ace", "al"))
+    id = draft_for(bea, [ann, al])
+    signed_in("admin").send(Server.people.set_role(al.id, :broker))
+    tab = bea.open_tab("/placements/{id}")
+    tab.click("Open for quotes")
+    expect tab.is_visible("Ace (al@example.com) can no longer be invited. Remove them first.")
+    tab.click("Remove Ace (al@example.com)")
+    expect tab.texts(css(".panel li > div")) == ["Ace"]
+    expect seen(bea, id).value.panel.map(it => it.id) == [ann.id]
+  })
+}
