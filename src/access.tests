@@ -105,6 +105,7 @@ test "every call about a placement is refused to its insurers and to other broke
     for (caller, status) in [(ace, 403), (new_broker("bob"), 404), (signed_in("admin"), 404)] {
       replies = [
         caller.post_call(Server.placements.get(id)),
+        caller.post_call(Server.placements.insurers(id)),
         caller.post_call(Server.placements.filled_tower(id)),
         caller.post_call(Server.placements.set_layers(id, no_layers)),
         caller.post_call(Server.placements.copy_to_draft(id)),

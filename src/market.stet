@@ -2,7 +2,6 @@
 import calls { Seen }
 import server/backend { Tx, User }
 import ./access
-import ./account
 import ./notices
 import ./placements { Overview }
 import ./state { State, check_taking_quotes }
@@ -54,9 +53,9 @@ export mutation open(
   if placement.panel.is_empty() { fail calls.invalid("Invite at least one insurer first.") }
 
   // An account may have changed since it was put on the draft, and this is when they're invited.
-  if placement.panel.first_where(it => not access.may_be_invited(tx, it)) is some(former_id) {
-    name = account.name_of(db, former_id)
-    fail calls.invalid("{name} can no longer be invited. Remove them first.")
+  if placement.panel.find_where(it => not access.may_be_invited(tx, it)) is some(at) {
+    former = placements.insurers_on(db, tx.members, placement.panel)[at]
+    fail calls.invalid("{former.label} can no longer be invited. Remove them first.")
   }
 
   check_deadline(deadline, tx.now)

@@ -2,6 +2,7 @@
 import calls { Edit, Seen }
 import fields
 import server/backend { Tx, User }
+import server/members { Members }
 import ../share/cover { cover_of }
 import ../share/layers { Layer, Layers, find_overlap, max_layers, top_of }
 import ../share/money { Currency, Money }
@@ -10,8 +11,9 @@ import ../share/shares { Percent }
 import ../share/tower { Tower }
 import ./access
 import ./account
+import ./labels { Named, labels_of }
 import ./roles { Role }
-import ./state { Placement, State }
+import ./state { database, Placement, State }
 import ./validity { contents, is_valid }
 
 // A row in the broker's list.
@@ -72,6 +74,28 @@ pub fn overview_of(db: State, id: Str, placement: Placement) -> Overview {
   })
 
   Overview { id, risk, layers, panel: invitees, stage }
+}
+
+// Someone on a panel, as its broker is shown them. Name them by `label`, which no other there has.
+pub data Insurer { key id: Text, name: Text, label: Text }
+
+// This is apart from the overview because a query that takes `db` can't read the accounts.
+export query insurers(user: User, id: Text) -> List<Insurer> {
+  own_insurers(database.state(), database.members(), user, id)
+}
+
+pub fn own_insurers(db: State, accounts: Members, user: User, id: Str) -> List<Insurer> {
+  insurers_on(db, accounts, access.own_placement(db, user, id).panel)
+}
+
+pub fn insurers_on(db: State, accounts: Members, panel: [Text]) -> List<Insurer> {
+  named = panel.map(id => Named {
+    name: account.name_of(db, id),
+    address: accounts.get(id)?.name else "",  // They may just have been taken off, and deleted.
+  })
+
+  labels = labels_of(named)
+  List.filled_by(panel.size, i => Insurer { id: panel[i], name: named[i].name, label: labels[i] })
 }
 
 // Returns none until the placement has closed.

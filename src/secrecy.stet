@@ -2,6 +2,7 @@
 // functions. Each asks a query of two states, which may differ in anything else.
 import calls { Edit, Seen }
 import server/backend { Tx, User }
+import server/members { Members }
 import ../share/quotes { Quote, Terms }
 import ./access { own_placements, signed_share }
 import ./placements { overview_of }
@@ -131,6 +132,21 @@ pub fn overview_keeps_secrets(a: State, b: State, user: User, id: Text) -> Proof
 
   in_a = outcome(() => placements.get(user, a, id))
   in_b = outcome(() => placements.get(user, b, id))
+  proof_only(if same_for_broker(a, b, user.id, id) { identical(in_a, in_b) })
+}
+
+// Any broker may list the accounts, so those are the same in both.
+pub fn insurers_keep_secrets(
+  a: State,
+  b: State,
+  accounts: Members,
+  user: User,
+  id: Text,
+) -> ProofOnly<Bool> fails nothing {
+  claim result
+
+  in_a = outcome(() => placements.own_insurers(a, accounts, user, id))
+  in_b = outcome(() => placements.own_insurers(b, accounts, user, id))
   proof_only(if same_for_broker(a, b, user.id, id) { identical(in_a, in_b) })
 }
 

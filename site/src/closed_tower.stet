@@ -88,7 +88,7 @@ view FilledTower(result: Result, loss: Amount?) {
       filled = result.filled.get(position) else return
       for line in filled.lines.filter(it => it.signed > 0) key line.quote.insurer_id {
         id = line.quote.insurer_id
-        <Block label={result.name_of(id)} share={line.signed} class="tint-{result.tint_of(id)}"/>
+        <Block label={result.label_of(id)} share={line.signed} class="tint-{result.tint_of(id)}"/>
       }
       if filled.gap() > 0 { <Block label="Gap" share={filled.gap()} class="gap"/> }
     }

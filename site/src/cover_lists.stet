@@ -41,7 +41,7 @@ Row is fields.Fields
 pub view SignedInsurers(result: Result) {
   live rows = result.signed_insurers().map(insurer => Row {
     id: insurer.id,
-    name: insurer.name,
+    name: insurer.label,
     most: most_for_insurer(result.filled, insurer.id),
     premium: result.premium_of(insurer.id),
   })

@@ -4,20 +4,20 @@ import locale
 import time
 import ../../share/layers { top_of }
 import ../../src/market
-import ../../src/placements { Overview }
+import ../../src/placements { Insurer, Overview }
 import ./panel { DraftPanel, InviteForm }
 import ./tower_drawing { TowerOutline }
 
-pub view DraftSteps(placement: Overview) {
+pub view DraftSteps(placement: Overview, insurers: List<Insurer>) {
   <div class="workspace">
     <div class="card drawing">
       <TowerOutline layers={placement.layers} currency={placement.risk.currency}/>
     </div>
-    <div class="stack"><Steps placement={placement}/></div>
+    <div class="stack"><Steps placement={placement} insurers={insurers}/></div>
   </div>
 }
 
-view Steps(placement: Overview) {
+view Steps(placement: Overview, insurers: List<Insurer>) {
   live layers = placement.layers
   live currency = placement.risk.currency
 
@@ -32,7 +32,7 @@ view Steps(placement: Overview) {
     <div><a class="button" href="/placements/{placement.id}/layers">"Set out the layers"</a></div>
   </Step>
   <Step number={2} title="Insurers" is_done={not placement.panel.is_empty()}>
-    if not placement.panel.is_empty() { <DraftPanel placement={placement}/> }
+    if not placement.panel.is_empty() { <DraftPanel id={placement.id} insurers={insurers}/> }
     <InviteForm placement={placement}/>
   </Step>
   <Step number={3} title="Deadline" is_done={false}><OpenForm placement={placement}/></Step>

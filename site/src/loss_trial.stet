@@ -67,7 +67,7 @@ Payer is fields.Fields
 fn payers_of(result: Result, settled: Settlement) -> List<Payer> {
   insurers = settled.by_insurer.map((id, amount) => Payer {
     insurer_id: id,
-    name: result.name_of(id),
+    name: result.label_of(id),
     detail: layers_paid(settled, id, result.currency),
     amount,
   })

@@ -7,19 +7,22 @@ import widgets/dialog
 import ../../share/layers { layer_name }
 import ../../src/closing
 import ../../src/market
-import ../../src/placements { Invitee, Overview }
+import ../../src/placements { Insurer, Overview }
 import ./draft_steps { DeadlineField }
 import ./panel { InviteForm }
 import ./tower_drawing { TowerDrawing }
 
-pub view OpenMarket(placement: Overview, deadline: Moment) {
+pub view OpenMarket(placement: Overview, insurers: List<Insurer>, deadline: Moment) {
   <div class="workspace">
     <div class="card drawing"><SealedTower placement={placement}/></div>
     <div class="stack">
       <section class="card stack">
         <h2>{responses(placement)}</h2>
         <ul class="list panel">
-          for insurer in placement.panel { <Response insurer={insurer}/> }
+          for insurer in insurers {
+            quoted = placement.panel.first_where(it => it.id == insurer.id)?.quoted else []
+            <Response insurer={insurer} quoted={quoted}/>
+          }
         </ul>
         <InviteForm placement={placement}/>
       </section>
@@ -49,16 +52,16 @@ pub view SealedTower(placement: Overview) {
   </TowerDrawing>
 }
 
-view Response(insurer: Invitee) {
+view Response(insurer: Insurer, quoted: List<Int>) {
   <li>
     <Avatar name={insurer.name}/>
     <div>
-      <span>{insurer.name}</span>
-      if not insurer.quoted.is_empty() {
-        <small>{locale.list(insurer.quoted.map(layer_name))}</small>
+      <span>{insurer.label}</span>
+      if not quoted.is_empty() {
+        <small>{locale.list(quoted.map(layer_name))}</small>
       }
     </div>
-    if insurer.quoted.is_empty() {
+    if quoted.is_empty() {
       <span class="status warning">"Waiting"</span>
     } else {
       <span class="status success">"Quoted"</span>

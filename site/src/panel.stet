@@ -5,18 +5,18 @@ import text_search
 import widgets/combobox { MultiSelect, Option }
 import ../../src/market
 import ../../src/people
-import ../../src/placements { Overview }
+import ../../src/placements { Insurer, Overview }
 
-pub view DraftPanel(placement: Overview) {
+pub view DraftPanel(id: Text, insurers: List<Insurer>) {
   <ul class="list panel">
-    for insurer in placement.panel {
+    for insurer in insurers {
       <li>
         <Avatar name={insurer.name}/>
-        <div>{insurer.name}</div>
+        <div>{insurer.label}</div>
         <button
           class="ghost icon"
-          aria-label="Remove {insurer.name}"
-          on.click={await Server.market.uninvite(placement.id, insurer.id)}
+          aria-label="Remove {insurer.label}"
+          on.click={await Server.market.uninvite(id, insurer.id)}
         >
           <Icon name={icons.x}/>
         </button>

@@ -10,6 +10,7 @@ import ./stages { StageLine }
 
 view PlacementScreen(id: Text) at "/placements/{id}" in Shell {
   live placement = await Server.placements.get(id)
+  live insurers = await Server.placements.insurers(id)
   live filled = await Server.placements.filled_tower(id)
   live risk = @placement.risk
 
@@ -24,15 +25,17 @@ view PlacementScreen(id: Text) at "/placements/{id}" in Shell {
       <PlacementActions placement={@placement}/>
     </header>
     match @placement.stage {
-      :draft => <DraftSteps placement={@placement}/>
-      :open(deadline) => <OpenMarket placement={@placement} deadline={deadline}/>
+      :draft => <DraftSteps placement={@placement} insurers={@insurers}/>
+      :open(deadline) => <OpenMarket
+        placement={@placement}
+        insurers={@insurers}
+        deadline={deadline}
+      />
       :canceled(_) => <div class="workspace">
         <div class="card"><SealedTower placement={@placement}/></div>
       </div>
       :closed(_) => if @filled is some(filled) {
-        <ClosedTower
-          result={Result { id, currency: @risk.currency, panel: @placement.panel, filled }}
-        />
+        <ClosedTower result={Result { id, currency: @risk.currency, panel: @insurers, filled }}/>
       }
     }
   </main>

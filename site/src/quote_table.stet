@@ -26,7 +26,7 @@ fn row_at(result: Result, filled: FilledLayer, rank: Int) -> Row {
   terms = line.quote.terms
   Row {
     insurer_id: line.quote.insurer_id,
-    insurer: result.name_of(line.quote.insurer_id),
+    insurer: result.label_of(line.quote.insurer_id),
     outcome: filled.outcome_at(rank),
     price: terms.price,
     rate: filled.layer.rate_on_line(terms.price),

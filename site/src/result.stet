@@ -1,15 +1,15 @@
 // A closed placement with its filled tower, which is what the broker's result is drawn from.
 import ../../share/money { Currency, Money }
 import ../../share/tower { Tower }
-import ../../src/placements { Invitee }
+import ../../src/placements { Insurer }
 
-pub data Result { id: Text, currency: Currency, panel: List<Invitee>, filled: Tower }
+pub data Result { id: Text, currency: Currency, panel: List<Insurer>, filled: Tower }
 
-pub fn Result.name_of(self, insurer_id: Str) -> Text {
-  @panel.first_where(insurer => insurer.id == insurer_id)?.name else ""
+pub fn Result.label_of(self, insurer_id: Str) -> Text {
+  @panel.first_where(insurer => insurer.id == insurer_id)?.label else ""
 }
 
-pub fn Result.signed_insurers(self) -> List<Invitee> {
+pub fn Result.signed_insurers(self) -> List<Insurer> {
   @panel.filter(insurer => @filled.any(layer => (layer.signed_for(insurer.id) else 0) > 0))
 }
 
@@ -27,5 +27,5 @@ pub fn Result.tint_of(self, insurer_id: Str) -> Int {
 }
 
 pub view InsurerName(result: Result, id: Text) {
-  <span class="named"><i class="swatch tint-{result.tint_of(id)}"></i>{result.name_of(id)}</span>
+  <span class="named"><i class="swatch tint-{result.tint_of(id)}"></i>{result.label_of(id)}</span>
 }

@@ -29,7 +29,7 @@ fn schedule_of(result: Result) -> Text {
   for position, filled in result.filled {
     band = [layer_name(position), plain(filled.layer.from), plain(filled.layer.to)]
     for line in filled.lines.filter(it => it.signed > 0) {
-      insurer = result.name_of(line.quote.insurer_id)
+      insurer = result.label_of(line.quote.insurer_id)
       sheet.write_row(band + [insurer, line.signed.text(), plain(line.premium())])
     }
   }

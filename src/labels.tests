@@ -1,0 +1,54 @@
+import unicode
+
+// Each name is built from a few parts, so that names often match each other, or someone's label.
+type Place = Int where 0 <= it <= 3
+type Copied = List<Place> where it.size <= 2
+
+table Word | text: Str {
+  ace      | "ace"
+  axa      | "åxa ré"
+}
+
+data Choice { word: Word, copied: Copied, is_upper: Bool, is_padded: Bool }
+type Choices = List<Choice> where it.size <= 6
+
+fn address_at(place: Int) -> Text { "user{place}@example.com" }
+
+// The name without its case or its padding.
+fn Choice.plain(self) -> Text {
+  "{@word.text}{@copied.map(place => " ({address_at(place)})").join("")}"
+}
+
+fn Choice.cased(self) -> Text {
+  if @is_upper { unicode.upper(@plain()) } else { @plain() }
+}
+
+fn Choice.typed(self) -> Text {
+  if @is_padded { " {@cased()}\u{a0}" } else { @cased() }
+}
+
+// Whether this name is someone else's, or is the label of someone who is shown with an address.
+fn needs_address(choices: [Choice], place: Int) -> Bool {
+  name = choices[place].plain()
+  for at, other in choices {
+    if at != place and other.plain() == name { return true }
+    if "{other.plain()} ({address_at(at)})" == name and needs_address(choices, at) { return true }
+  }
+
+  false
+}
+
+test "just those who could be taken for another are shown with their address" (choices: Choices) {
+  panel =
+    List.filled_by(choices.size, at => Named { name: choices[at].typed(), address: address_at(at) })
+  labels = labels_of(panel)
+  expect Set.of(labels.map(unicode.name_key)).size == choices.size
+  for at, choice in choices {
+    expect labels[at]
+      == if needs_address(choices, at) {
+        "{choice.cased()} ({address_at(at)})"
+      } else {
+        choice.typed()
+      }
+  }
+}
