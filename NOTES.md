@@ -11,7 +11,6 @@ The brief is silent on each of these. What the app does today follows the questi
 - **Who takes over a broker's placements when they leave?** Nobody. Open ones still close at their deadlines, and insurers still see their own results.
 - **May an insurer who is made a broker go on quoting?** Yes, where they were already invited, though they can now list every insurer. The alternative is to refuse the new role until those placements have ended.
 - **May a trimmed share give away what others took?** Yes. An insurer who offers 100% and is signed for 37.5% knows that cheaper quotes took 62.5%, which may be one rival's exact share. No price or name is shown. Hiding it would mean not telling insurers their own share.
-- **May two insurers have the same name?** Yes. The broker sees addresses while choosing, but the panel, the tower and the spreadsheet have only names. The alternative is to add the address wherever two match.
 - **Is a comma before three digits always a thousands separator?** Yes, so 1,250m and 0,750m are a thousand times what someone who writes decimals with a comma would mean. The alternative is to refuse them. Stet counts that as a change to saved amounts, so going back from that release would need a backup.
 
 ## Rules that must always hold
@@ -24,6 +23,7 @@ The brief is silent on each of these. What the app does today follows the questi
 ### Quotes
 - Insurers never see one another's quotes, or who else was invited, before or after closing. A share that was trimmed does tell its insurer how much went to others.
 - Nobody but its insurer sees a quote's terms before closing, or ever if the placement is canceled.
+- No two insurers on a placement are ever given the same label.
 - Only an insurer whose account works is ever invited. A draft that lists anyone else can't be opened until they're removed.
 - Only an invited insurer can send, change or withdraw a quote, only their own, and only before the deadline.
 - A quote's smallest share is never more than the share that it offers.
@@ -49,6 +49,8 @@ The brief is silent on each of these. What the app does today follows the questi
 - An insurer has one quote for each layer. Its price has to be above zero, and no more than the layer's limit.
 - Two quotes at the same price, sent in the same millisecond, go in the order that their insurers were invited.
 - An insurer is on a draft as soon as they're chosen. Once it's open, choosing them does nothing until Invite is pressed.
+- Insurers on one panel who have the same name are each shown to its broker with their address, as "Ace (ann@example.com)", and so is anyone whose name would then match another's label. That goes for the spreadsheet too. Case and any spaces at a name's ends don't count, and a run of spaces inside it counts as one.
+- A label may be cut short in the drawing, and is there in full on pointing at its block.
 - A deadline is at most a year away. Until it passes, the broker can move it later, invite more insurers, close early or cancel.
 - Closing early is refused if who has quoted on which layer has changed since the broker was asked. So an insurer who keeps sending and withdrawing can hold it off until the deadline.
 - A placement closes by itself at its deadline, or as soon after as the server is running.

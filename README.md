@@ -15,10 +15,11 @@ Open http://127.0.0.1:8081 and sign in as that admin, who can act as a broker, a
 - **Closing** (src/validity.stet). Whichever route or job saves a tower, it has its placement's layers, and each is filled by that rule from just the quotes that stood on it, once each. A placement has a tower just if it has closed, so a canceled one never does. A saved quote names the insurer who sent it, and nobody is on a panel twice. That closing is started at the deadline is only tested.
 - **Losses** (share/loss.stet). For any loss, what the insurers pay plus the uninsured parts equals the loss exactly. Each insurer pays its signed share of each layer's part, to within a cent. The deductible, the gaps, the room between layers and the part above the tower each get their own part of it. No loss costs an insurer more than the most that's worked out for them, which for one line is within a cent of its share of the limit. That their total is no higher than it need be is only tested. Who gets an odd cent is only tested.
 - **Gaps** (share/cover.stet). Every unsigned share and all room between layers is listed once, with its amount to within a cent, and nothing else is. The cover placed plus the gaps is exactly the tower above its deductible. The share placed is rounded down, so it isn't 100% while a cent is uninsured.
+- **Labels** (src/labels.stet). Given a panel's names and addresses, no two insurers get the same label, and each label is that insurer's name or ends in their address. That takes it on trust that no two accounts have one address, and that an address has no space. Just who gets an address, and that each screen shows the labels, are only tested.
 - **Secrets** (src/secrecy.stet). These cover refusals as well as replies.
   - An insurer's invitations, and the answer when they send or withdraw a quote, depend only on the placements that were opened to them, those brokers' names, their own quotes and their own signed shares. So they tell nothing more of anyone else's quote or of the panel, before or after closing.
-  - A broker's list, overview and filled tower depend only on their own placements, their insurers' names, who has quoted on which layer, and the towers of those that have closed. So they tell nothing of an open or canceled placement's terms, or of another broker's placements.
-  - The proofs stop at those seven exports. That no other gives a secret away is only tested, and Delete does tell an admin that an account which hasn't been accepted is on some panel. Nothing covers how long a reply takes.
+  - A broker's list, overview and filled tower depend only on their own placements, their insurers' names, who has quoted on which layer, and the towers of those that have closed. So they tell nothing of an open or canceled placement's terms, or of another broker's placements. The same goes for their panel's labels, which also depend on the accounts that any broker may list.
+  - The proofs stop at those seven exports, and at the function that an eighth gets the labels from. That no other gives a secret away is only tested, and Delete does tell an admin that an account which hasn't been accepted is on some panel. Nothing covers how long a reply takes.
 - **Quoting and layers** (src/quoting.stet, src/placements.stet). An invited insurer's quote is accepted just if it's in time, from a screen that's up to date, and priced above zero and within the layer's limit. It's saved as typed, and keeps its time if it's unchanged. One that's withdrawn in time, from a screen that's up to date, is gone. An invitation shows the quotes and shares that are saved for its insurer, and a broker is sent the tower that was saved. The check on a draft's layers refuses them just if they overlap or are over 20. That a broker's changes are accepted, and saved as asked, is only tested.
 - **Accounts** (src/access.stet, src/state.stet). Nobody but an admin changes or removes the name that's saved for someone else. Only an admin gets the permission that it takes to give a role, or to disable, enable or delete an account, and the compiler checks that no route gets one in another way, except to mail an invitation. That mailing one again changes nothing else, and that an admin's changes go through, are only tested.
 - **Every change to the data** (src/state.stet). Only its broker changes a placement, apart from its closing at the deadline. Only an insurer whose account works is ever invited. Once it's open, its details and layers are fixed, and no insurer is dropped. A quote is only changed by its invited insurer, before the deadline. A tower is saved once, at closing, and never changes.

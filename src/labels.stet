@@ -1,15 +1,59 @@
 // What a broker sees each insurer on a panel as. Anyone may choose any name, so a name alone may
 // not say who is meant.
+import unicode
 
 pub data Named { name: Text, address: Text }
 
 pub fn labels_of(panel: [Named]) -> List<Text> {
   claim result.size == panel.size
+  claim every i, it in panel {
+    result[i] == it.name or result[i].ends_with(" ({it.address})")
+  }
 
   // Sign-in gives no two accounts one address, and allows no space in one.
   claim if panel.all_distinct(it => it.address) and panel.all(it => not it.address.has(' ')) {
     result.all_distinct(it => it)
   }
 
-  panel.map(it => it.name)
+  // A label that gains an address may then match someone else's name, so this goes round again.
+  var labels = panel.map(it => Text(it.name))
+  loop {
+    is_shared = shared_among(labels.map(key_of))
+    next = List.filled_by(panel.size, i => {
+      if is_shared[i] { with_address(panel[i]) } else { copy labels[i] }
+    })
+
+    if next == labels { return labels }
+    labels = next
+  }
+}
+
+fn with_address(insurer: Named) -> Text { "{unicode.trim(insurer.name)} ({insurer.address})" }
+
+// Ignores case and any spaces at the ends, and takes a run of spaces as one, as a page draws it.
+fn key_of(label: Str) -> Text { unicode.name_key(unicode.words(label).join(" ")) }
+
+// Whether each key is there more than once.
+fn shared_among(keys: [Text]) -> List<Bool> {
+  claim result.size == keys.size
+  claim every i, key in keys {
+    result[i] == any j, other in keys { j != i and other == key }
+  }
+
+  var seen = Set<Text>(), repeated = Set<Text>()
+  for at, key in keys {
+    invariant every it: Text {
+      seen.has(it) == any i in 0..at { keys[i] == it }
+    }
+
+    invariant every it: Text {
+      repeated.has(it) == any j in 0..at {
+        any i in 0..j { keys[i] == it and keys[j] == it }
+      }
+    }
+
+    if not seen.add(key) { repeated.add(key) }
+  }
+
+  keys.map(key => repeated.has(key))
 }

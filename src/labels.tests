@@ -52,3 +52,29 @@ test "just those who could be taken for another are shown with their address" (c
       }
   }
 }
+
+fn labels_for(names: [Str]) -> List<Text> {
+  labels_of(List.filled_by(names.size, at => Named { name: names[at], address: address_at(at) }))
+}
+
+test "a name that copies a label gets an address, however many copies deep it is" {
+  once = "ace (user2@example.com)"
+  twice = "ACE (user2@example.com) (user1@example.com)"
+  expect labels_for([twice, once, "Ace", "Ace", "Ace (user4@example.com)"]) == [
+    "{twice} (user0@example.com)",
+    "{once} (user1@example.com)",
+    "Ace (user2@example.com)",
+    "Ace (user3@example.com)",
+    "Ace (user4@example.com)",
+  ]
+
+  // With only one Ace there's no such label.
+  expect labels_for([twice, once, "Ace"]) == [twice, once, "Ace"]
+}
+
+test "names that a page would draw alike count as the same" {
+  expect labels_for(["Ace Re", "Ace  Re", "AceRe"])
+    == ["Ace Re (user0@example.com)", "Ace  Re (user1@example.com)", "AceRe"]
+  expect labels_for(["R\u{e9}", "Re\u{301}", "Re"])
+    == ["R\u{e9} (user0@example.com)", "Re\u{301} (user1@example.com)", "Re"]
+}

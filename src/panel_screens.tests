@@ -37,9 +37,10 @@ fn open_for(broker: TestClient, panel: [Account]) -> Text {
   id
 }
 
+// The writer puts quotes around each cell of a row that has an address.
 fn spreadsheet(tab: BrowserTab) -> List<Text> {
   tab.click("Download signed lines")
-  tab.downloads()[0].text().lines()[1..].map(line => Text(line))
+  tab.downloads()[0].text().lines()[1..].map(line => line.replace("\"", ""))
 }
 
 // ## Insurers of one name
