@@ -121,3 +121,30 @@ test "a draft says which of two insurers of one name has to be removed" with tes
     expect seen(bea, id).value.panel.map(it => it.id) == [ann.id]
   })
 }
+
+// ## Disabled accounts
+
+// Each row of the panel that has the mark.
+fn marked(tab: BrowserTab) -> List<Text> {
+  tab.texts(css(".panel li")).filter(row => row.contains("Account disabled"))
+}
+
+test "the broker sees that an insurer is disabled, and their quote still stands" with test_tabs {
+  play(() => {
+    (bea, admin, ace) = (new_broker(), signed_in("admin"), insurer_named("Ace", "ann"))
+    id = open_for(bea, [ace, insurer_named("Bolt", "bolt")])
+    _ = ace.client.send(first_quote(id, 0, terms_of(500_000, 60)))
+    tab = bea.open_tab("/placements/{id}")
+    admin.send(Server.people.set_disabled(ace.id, true))
+    expect becomes_true(5s, () => marked(tab) == ["A Ace Primary Account disabled Quoted"])
+
+    if each(true, false) {
+      admin.send(Server.people.set_disabled(ace.id, false))
+      expect becomes_true(5s, () => marked(tab) == [])
+    } else {
+      tab.click("Close now")
+      tab.click("Close and fill the tower")
+      expect spreadsheet(tab)[0] == "Primary,1000000.00,11000000.00,Ace,60.00,300000.00"
+    }
+  })
+}
