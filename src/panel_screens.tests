@@ -1,11 +1,11 @@
 // How a broker's screens show the insurers on a panel.
 import test_tabs { BrowserTab, css }
-import server/scenarios { TestClient, anonymous, becomes_true, checkpoint }
+import server/scenarios { TestClient, anonymous, becomes_true, checkpoint, wait }
 import ../share/layers { millions }
 import ./account { mailed_code, signed_in }
 import ./closing
 import ./main { play }
-import ./market { today_at }
+import ./market { Scene, drafted, opened, today_at }
 import ./notices { mail_to }
 import ./people { id_of }
 import ./placements { new_broker, risk_of, save_layers, seen }
@@ -145,6 +145,28 @@ test "the broker sees that an insurer is disabled, and their quote still stands"
       tab.click("Close now")
       tab.click("Close and fill the tower")
       expect spreadsheet(tab)[0] == "Primary,1000000.00,11000000.00,Ace,60.00,300000.00"
+    }
+  })
+}
+
+type Place = Int where 0 <= it <= 2
+type Toggles = List<Place> where it.size <= 4
+
+test "on a draft or an open placement, just those who are disabled now are marked" (
+  is_open: Bool,
+  toggles: Toggles,
+) with test_tabs {
+  set_time_limit(5m)
+  play(() => {
+    Scene { id, bea, .. } = if is_open { opened() } else { drafted() }
+    (admin, panel) = (signed_in("admin"), seen(bea, id).value.panel)
+    tab = bea.open_tab("/placements/{id}")
+    var is_disabled: List<Bool> = [false, false, false]
+    for at in toggles {
+      is_disabled[at] = not is_disabled[at]
+      admin.send(Server.people.set_disabled(panel[at].id, is_disabled[at]))
+      wait(3s)
+      expect tab.texts(css(".panel li")).map(row => row.contains("Account disabled")) == is_disabled
     }
   })
 }
