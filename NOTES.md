@@ -7,7 +7,6 @@ The brief is silent on each of these. What the app does today follows the questi
 - **Who wins a tie on price?** The quote that was sent first. Changing a quote makes it a new one.
 - **May a broker turn down a quote that's too dear?** No. Any quote that fits is signed, even one that's priced at the layer's whole limit. The alternative is a highest price that the broker sets for each layer.
 - **Should a cheaper insurer be trimmed to make room for a dearer one's minimum?** No. The cheaper one keeps all that it offered, even if that leaves a gap.
-- **Do the quotes of an insurer whose account is disabled still stand?** Yes, since only an insurer may withdraw their quote.
 - **Who takes over a broker's placements when they leave?** Nobody. Open ones still close at their deadlines, and insurers still see their own results.
 - **May an insurer who is made a broker go on quoting?** Yes, where they were already invited, though they can now list every insurer. The alternative is to refuse the new role until those placements have ended.
 - **May a trimmed share give away what others took?** Yes. An insurer who offers 100% and is signed for 37.5% knows that cheaper quotes took 62.5%, which may be one rival's exact share. No price or name is shown. Hiding it would mean not telling insurers their own share.
@@ -51,6 +50,7 @@ The brief is silent on each of these. What the app does today follows the questi
 - An insurer is on a draft as soon as they're chosen. Once it's open, choosing them does nothing until Invite is pressed.
 - Insurers on one panel who have the same name are each shown to its broker with their address, as "Ace (ann@example.com)", and so is anyone whose name would then match another's label. That goes for the spreadsheet too. Case and any spaces at a name's ends don't count, and a run of spaces inside it counts as one.
 - A label may be cut short in the drawing, and is there in full on pointing at its block.
+- A disabled insurer's quotes still stand. On a draft or an open placement, its broker sees "Account disabled" beside them, for as long as that's so.
 - A deadline is at most a year away. Until it passes, the broker can move it later, invite more insurers, close early or cancel.
 - Closing early is refused if who has quoted on which layer has changed since the broker was asked. So an insurer who keeps sending and withdrawing can hold it off until the deadline.
 - A placement closes by itself at its deadline, or as soon after as the server is running.

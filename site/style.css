@@ -26,6 +26,7 @@ main.flow > :is(.workspace, .stats) { margin-top: 1.5rem }
 .people > li { column-gap: 0.75rem; align-items: center }
 hgroup > .description { max-width: 52rem; margin-top: 0.625rem; white-space: pre-line; overflow-wrap: anywhere }
 h1, .panel li > div, .named { overflow-wrap: anywhere }
+.marked { display: flex; flex-wrap: wrap; gap: 0.125rem 0.5rem; align-items: center }
 :is(h2, h3) > small { font-weight: 400 }
 
 /* What was typed in a dialog that has closed is listed under the screen, in line with it. */

@@ -136,7 +136,7 @@ test "the broker sees that an insurer is disabled, and their quote still stands"
     _ = ace.client.send(first_quote(id, 0, terms_of(500_000, 60)))
     tab = bea.open_tab("/placements/{id}")
     admin.send(Server.people.set_disabled(ace.id, true))
-    expect becomes_true(5s, () => marked(tab) == ["A Ace Primary Account disabled Quoted"])
+    expect becomes_true(5s, () => marked(tab) == ["A Ace Account disabled Primary Quoted"])
 
     if each(true, false) {
       admin.send(Server.people.set_disabled(ace.id, false))

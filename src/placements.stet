@@ -77,7 +77,7 @@ pub fn overview_of(db: State, id: Str, placement: Placement) -> Overview {
 }
 
 // Someone on a panel, as its broker is shown them. Name them by `label`, which no other there has.
-pub data Insurer { key id: Text, name: Text, label: Text }
+pub data Insurer { key id: Text, name: Text, label: Text, is_disabled: Bool }
 
 // This is apart from the overview because a query that takes `db` can't read the accounts.
 export query insurers(user: User, id: Text) -> List<Insurer> {
@@ -95,7 +95,7 @@ pub fn insurers_on(db: State, accounts: Members, panel: [Text]) -> List<Insurer>
   })
 
   labels = labels_of(named)
-  List.filled_by(panel.size, i => Insurer { id: panel[i], name: named[i].name, label: labels[i] })
+  List.filled_by(panel.size, i => Insurer { id: panel[i], name: named[i].name, label: labels[i], is_disabled: accounts.get(panel[i])?.disabled == true })
 }
 
 // Returns none until the placement has closed.

@@ -9,7 +9,7 @@ import ../../src/closing
 import ../../src/market
 import ../../src/placements { Insurer, Overview }
 import ./draft_steps { DeadlineField }
-import ./panel { InviteForm }
+import ./panel { InviteForm, PanelLabel }
 import ./tower_drawing { TowerDrawing }
 
 pub view OpenMarket(placement: Overview, insurers: List<Insurer>, deadline: Moment) {
@@ -56,7 +56,7 @@ view Response(insurer: Insurer, quoted: List<Int>) {
   <li>
     <Avatar name={insurer.name}/>
     <div>
-      <span>{insurer.label}</span>
+      <PanelLabel insurer={insurer}/>
       if not quoted.is_empty() {
         <small>{locale.list(quoted.map(layer_name))}</small>
       }

@@ -12,7 +12,7 @@ pub view DraftPanel(id: Text, insurers: List<Insurer>) {
     for insurer in insurers {
       <li>
         <Avatar name={insurer.name}/>
-        <div>{insurer.label}</div>
+        <div><PanelLabel insurer={insurer}/></div>
         <button
           class="ghost icon"
           aria-label="Remove {insurer.label}"
@@ -23,6 +23,13 @@ pub view DraftPanel(id: Text, insurers: List<Insurer>) {
       </li>
     }
   </ul>
+}
+
+pub view PanelLabel(insurer: Insurer) {
+  <span class="marked">
+    <span>{insurer.label}</span>
+    if insurer.is_disabled { <span class="badge danger">"Account disabled"</span> }
+  </span>
 }
 
 // People choose their own names, so each is offered with the address that they've confirmed.
