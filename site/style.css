@@ -25,7 +25,7 @@ main.flow > :is(.workspace, .stats) { margin-top: 1.5rem }
 .workspace .list { margin-block: 0 }
 .people > li { column-gap: 0.75rem; align-items: center }
 hgroup > .description { max-width: 52rem; margin-top: 0.625rem; white-space: pre-line; overflow-wrap: anywhere }
-h1, .panel li > div, .named { overflow-wrap: anywhere }
+h1, .panel li > div, .named, .form-error, [role=tooltip] { overflow-wrap: anywhere }
 .marked { display: flex; flex-wrap: wrap; gap: 0.125rem 0.5rem; align-items: center }
 :is(h2, h3) > small { font-weight: 400 }
 

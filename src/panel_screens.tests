@@ -122,6 +122,21 @@ test "a draft says which of two insurers of one name has to be removed" with tes
   })
 }
 
+test "the whole of a long label can be read on pointing at its block" with test_tabs {
+  play(() => {
+    mailbox = "underwriting".repeat(5)
+    (bea, ann, al) = (new_broker(), insurer_named("Ace", mailbox), insurer_named("Ace", "al"))
+    id = open_for(bea, [ann, al])
+    _ = ann.client.send(first_quote(id, 0, terms_of(500_000, 5)))
+    bea.send(Server.closing.close_now(seen(bea, id)))
+
+    (tab, tip) = (bea.open_tab("/placements/{id}"), css("[role=tooltip]"))
+    tab.hover(css(".block.tint-0"))
+    expect becomes_true(2s, () => tab.texts(tip) == ["Ace ({mailbox}@example.com): 5%"])
+    expect not tab.overflows_horizontally(tip)
+  })
+}
+
 // ## Disabled accounts
 
 // Each row of the panel that has the mark.
