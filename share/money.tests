@@ -11,6 +11,12 @@ test "what might be misread is refused" {
   expect read_amount(each("", "m", "-5", "+5", "5.", "0.001", "1.000001k", "1001bn")) is none
 }
 
+test "a comma after a leading zero is refused, and any other separates thousands" {
+  expect read_amount(each("0,750m", "0,750", "00,750k", "01,250", " 0,750 M")) is none
+  expect read_amount("0.750m") == 750_000 and read_amount("0.50") == 0.5
+  expect read_amount("2,500k") == 2_500_000 and read_amount("1,250m") == 1_250_000_000
+}
+
 test "an amount reads back from each way that it's shown" (amount: Amount) {
   expect read_amount("{amount}") == amount
   expect read_amount(Currency.usd.short(amount).replace("$", "")) == amount
