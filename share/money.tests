@@ -17,6 +17,25 @@ test "a comma after a leading zero is refused, and any other separates thousands
   expect read_amount("2,500k") == 2_500_000 and read_amount("1,250m") == 1_250_000_000
 }
 
+table Piece | text: Str {
+  zero      | "0"
+  seven     | "7"
+  comma     | ","
+  round     | ",000"
+  group     | ",075"
+}
+
+type Pieces = List<Piece> where it.size <= 5
+
+test "commas are taken just where the app would write them itself" (pieces: Pieces) {
+  whole = pieces.map(piece => piece.text).join("")
+  digits = whole.replace(",", "")
+  ending = each("", ".5", "k", ".25m", " bn")
+  is_as_written = whole == digits or whole == digits.to_int()?.with_commas()
+  expect read_amount(whole + ending)
+    == if is_as_written { read_amount(digits + ending) } else { none }
+}
+
 test "an amount reads back from each way that it's shown" (amount: Amount) {
   expect read_amount("{amount}") == amount
   expect read_amount(Currency.usd.short(amount).replace("$", "")) == amount
