@@ -95,7 +95,12 @@ pub fn insurers_on(db: State, accounts: Members, panel: [Text]) -> List<Insurer>
   })
 
   labels = labels_of(named)
-  List.filled_by(panel.size, i => Insurer { id: panel[i], name: named[i].name, label: labels[i], is_disabled: accounts.get(panel[i])?.disabled == true })
+  List.filled_by(panel.size, i => Insurer {
+    id: panel[i],
+    name: named[i].name,
+    label: labels[i],
+    is_disabled: accounts.get(panel[i])?.disabled == true,
+  })
 }
 
 // Returns none until the placement has closed.
