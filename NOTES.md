@@ -10,7 +10,6 @@ The brief is silent on each of these. What the app does today follows the questi
 - **Who takes over a broker's placements when they leave?** Nobody. Open ones still close at their deadlines, and insurers still see their own results.
 - **May an insurer who is made a broker go on quoting?** Yes, where they were already invited, though they can now list every insurer. The alternative is to refuse the new role until those placements have ended.
 - **May a trimmed share give away what others took?** Yes. An insurer who offers 100% and is signed for 37.5% knows that cheaper quotes took 62.5%, which may be one rival's exact share. No price or name is shown. Hiding it would mean not telling insurers their own share.
-- **Is a comma before three digits always a thousands separator?** Yes, so 1,250m and 0,750m are a thousand times what someone who writes decimals with a comma would mean. The alternative is to refuse them. Stet counts that as a change to saved amounts, so going back from that release would need a backup.
 
 ## Rules that must always hold
 ### Who may see and do what
@@ -43,7 +42,7 @@ The brief is silent on each of these. What the app does today follows the questi
 
 ## Other rules that a user would notice
 - A tower has up to 20 layers. What's below the first is the deductible, and room between two layers counts as a gap.
-- Amounts are in one currency for each placement, to the cent, up to 1,000bn. They can be typed as 750k, 2.5m or 1bn, and a comma may only separate thousands. Shares go to 0.01%.
+- Amounts are in one currency for each placement, to the cent, up to 1,000bn. README.md says how they're typed. Shares go to 0.01%.
 - A broker's unsaved details and layers are kept on their device, even through a sign-out, until they're saved, canceled or discarded. A quote that's being typed is never kept.
 - An insurer has one quote for each layer. Its price has to be above zero, and no more than the layer's limit.
 - Two quotes at the same price, sent in the same millisecond, go in the order that their insurers were invited.

@@ -8,6 +8,8 @@ A web app for filling a tower of insurance. A broker sets out the layers and inv
 
 Open http://127.0.0.1:8081 and sign in as that admin, who can act as a broker, and can add brokers and insurers under People. Anyone who creates their own account is an insurer, so without those two settings the server starts but has no broker. With no mail settings, mail is printed. Only an admin can disable, enable, rename or delete an account, and they can demote or disable any other admin.
 
+An amount can be typed in full, or as 750k, 2.5m or 1bn. A comma only ever separates thousands, so 1,250m is 1,250,000,000, and one and a quarter million is 1.25m. An amount that starts with 0 and has a comma, such as 0,750m, is refused.
+
 `stet prove` checks the proofs, and `stet test --scripts` runs the tests. They need Node 22.15 or later, and Chromium.
 
 ## What's proved
@@ -51,3 +53,5 @@ For a hosting service, run `stet release --verify --target x86_64-linux-gnu` and
 - DATA is the folder that it saves in, which has to be on a disk that lasts. After the first start, set DATA_THERE=1, so that it won't start empty if that disk is missing. Back it up with `out/backup --from FOLDER --to NEW_FOLDER`, and never with cp.
 - ADMIN_EMAIL and ADMIN_PASSWORD add an admin. Use an address that's yours, since its mail can reset the password. If no admin can sign in, a new address adds another.
 - SMTP is the mail relay's HOST:PORT, and SMTP_LOGIN is user:password@HOST if it needs a login. MAIL_FROM is the sender's address, and SITE_URL is where a mail's links lead.
+
+**Back up before you upgrade** from a release that accepted 0,750m. Its data opens unchanged, but once this release has saved a placement or a quote, the earlier one won't start on it. Going back then takes that backup, and loses what has been saved since.

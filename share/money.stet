@@ -54,10 +54,12 @@ fn read_scaled(number: Str, exponent: Int) -> Amount? {
   Amount.of(try Money.read("{number.replace(",", "")}e{exponent}"))
 }
 
-// A comma may only come between thousands, or someone who means 1.5 by "1,5" would get 15.
+// A comma may only come between thousands, or someone who means 1.5 by "1,5" would get 15. Nobody
+// writes thousands after a leading zero, so "0,750" is such a slip too.
 fn is_whole_number(text: Str) -> Bool {
   groups = text.split(',').list()
   if groups.size <= 1 { return is_digits(text) }
+  if text.starts_with("0") { return false }
   groups.all(is_digits) and groups[0].size <= 3 and groups[1..].all(group => group.size == 3)
 }
 
