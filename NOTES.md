@@ -1,15 +1,7 @@
 # Notes
 
 ## Open questions
-The brief is silent on each of these. What the app does today follows the question.
-- **Are quotes sealed from the broker too?** Yes, until closing, so that no price can be shopped around. Before then the broker sees only who has quoted on which layer.
-- **Is each insurer paid its own price, or one price for the layer?** Its own. A price is the premium for 100% of the layer, and an insurer earns its signed share of that.
-- **Who wins a tie on price?** The quote that was sent first. Changing a quote makes it a new one.
-- **May a broker turn down a quote that's too dear?** No. Any quote that fits is signed, even one that's priced at the layer's whole limit. The alternative is a highest price that the broker sets for each layer.
-- **Should a cheaper insurer be trimmed to make room for a dearer one's minimum?** No. The cheaper one keeps all that it offered, even if that leaves a gap.
-- **Who takes over a broker's placements when they leave?** Nobody. Open ones still close at their deadlines, and insurers still see their own results.
-- **May an insurer who is made a broker go on quoting?** Yes, where they were already invited, though they can now list every insurer. The alternative is to refuse the new role until those placements have ended.
-- **May a trimmed share give away what others took?** Yes. An insurer who offers 100% and is signed for 37.5% knows that cheaper quotes took 62.5%, which may be one rival's exact share. No price or name is shown. Hiding it would mean not telling insurers their own share.
+- **Should names that only look alike be shown with their addresses?** Today they aren't. "Ace" with a Cyrillic A, or with an invisible character in it, counts as another name, so someone who sets out to pass for a rival can. The broker sees both addresses while choosing. The alternative is to show everyone's address always.
 
 ## Rules that must always hold
 ### Who may see and do what
@@ -17,11 +9,11 @@ The brief is silent on each of these. What the app does today follows the questi
 - An **insurer** sees a placement only once it has been opened and they're invited. They see its layers, their own quotes and what they were signed for.
 - An **admin** is a broker who also gives out roles. Whoever joins by themselves is an insurer.
 - Nobody but an admin can change the name or role of someone else's existing account, or disable, enable or delete it. Any other broker gets the same refusal whether or not the account is on a panel.
+- No two insurers on a placement are ever given the same label.
 
 ### Quotes
-- Insurers never see one another's quotes, or who else was invited, before or after closing. A share that was trimmed does tell its insurer how much went to others.
-- Nobody but its insurer sees a quote's terms before closing, or ever if the placement is canceled.
-- No two insurers on a placement are ever given the same label.
+- Insurers never see one another's quotes, or who else was invited, before or after closing. An insurer is always told their own signed share, even though a trimmed one shows how much went to others, which may be one rival's exact share.
+- Nobody but its insurer sees a quote's terms before closing, or ever if the placement is canceled. Until closing, the broker sees only who has quoted on which layer.
 - Only an insurer whose account works is ever invited. A draft that lists anyone else can't be opened until they're removed.
 - Only an invited insurer can send, change or withdraw a quote, only their own, and only before the deadline.
 - A quote's smallest share is never more than the share that it offers.
@@ -30,6 +22,8 @@ The brief is silent on each of these. What the app does today follows the questi
 ### Filling the tower
 - Layers never overlap, so no part of a loss is insured twice.
 - Each layer is filled from its cheapest quote upward. Every quote that stands on it at closing counts once, and no other does.
+- A tie on price goes to the earlier quote. Changing a quote makes it a new one.
+- A cheaper insurer is never trimmed to make room for a dearer one's minimum, even if that leaves a gap.
 - No layer is filled beyond 100%.
 - Nobody is signed for more than they offered, or for less than their minimum. A share that would be trimmed below the minimum passes to the next quote.
 - A placement closes once, and its result never changes.
@@ -45,6 +39,8 @@ The brief is silent on each of these. What the app does today follows the questi
 - Amounts are in one currency for each placement, to the cent, up to 1,000bn. README.md says how they're typed. Shares go to 0.01%.
 - A broker's unsaved details and layers are kept on their device, even through a sign-out, until they're saved, canceled or discarded. A quote that's being typed is never kept.
 - An insurer has one quote for each layer. Its price has to be above zero, and no more than the layer's limit.
+- A price is the premium for 100% of the layer. Each insurer earns its signed share of its own price.
+- For now, any quote that fits is signed, however dear it is. The broker can't turn one down.
 - Two quotes at the same price, sent in the same millisecond, go in the order that their insurers were invited.
 - An insurer is on a draft as soon as they're chosen. Once it's open, choosing them does nothing until Invite is pressed.
 - Insurers on one panel who have the same name are each shown to its broker with their address, as "Ace (ann@example.com)", and so is anyone whose name would then match another's label. That goes for the spreadsheet too. Case and any spaces at a name's ends don't count, and a run of spaces inside it counts as one.
@@ -61,6 +57,7 @@ The brief is silent on each of these. What the app does today follows the questi
 - The share of a tower that's placed leaves out the deductible, and is rounded down.
 - Insurers are mailed when a placement opens to them, is extended, is canceled or closes. The broker is mailed if it closes by itself. No mail has a quote or a result in it.
 - The spreadsheet has the signed lines and the gaps, and no losing quote or minimum.
-- A broker who is made an insurer loses sight of their placements. An insurer who is made a broker keeps their invitations.
+- A broker who is made an insurer loses sight of their placements. An insurer who is made a broker keeps their invitations, and can go on quoting on those.
+- Nobody takes over a broker's placements. Open ones still close at their deadlines, and insurers still see their own results.
 - Any broker can see everyone's name and address, and can add an insurer. Inviting again one who hasn't accepted mails a new link, and only changes their name if an admin does it.
 - Only an account that hasn't been accepted, and that no placement lists, can be deleted.

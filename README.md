@@ -35,7 +35,7 @@ The compiler checks that only four functions and the invariants can look inside 
 - Rows that another build saved are outside the proofs, so `State.invariants` tests them at a start, and the server won't start if they don't agree as under Closing. It doesn't work an old tower's shares out again.
 
 ## What's only tested
-Everything on the page, including the drawing, the premiums, what's said of each quote and the spreadsheet, is compared with answers that were worked out by hand. src/model.tests plays generated steps, from inviting to closing, against a plain model. Tests also cover who may call each route, reading typed amounts, mail, closing on time, stale screens, unsaved forms, lost replies, races at closing, and crashes.
+Everything on the page, including the drawing, the premiums, what's said of each quote and the spreadsheet, is compared with answers that were worked out by hand. src/model.tests plays generated steps, from inviting to closing, against a plain model. Tests also cover who may call each route, the mark on a disabled insurer, reading typed amounts, mail, closing on time, stale screens, unsaved forms, lost replies, races at closing, and crashes.
 
 Quotes are sealed by the app, and aren't encrypted. Whoever can read the server's data folder can read them.
 
