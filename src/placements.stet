@@ -36,7 +36,8 @@ pub Summary is fields.Fields
 // if the screen was out of date.
 pub data Overview { key id: Text, risk: Risk, layers: Layers, panel: List<Invitee>, stage: Stage }
 
-// `quoted` has the positions of the layers that they've quoted on.
+// `quoted` has the positions of the layers that they've quoted on. The page names them by
+// `Insurer.label`, and `name` is here so that a decision is refused if it has changed.
 pub data Invitee { key id: Text, name: Text, quoted: List<Int> }
 
 export query list(user: User, db: State) -> List<Summary> {
