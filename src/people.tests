@@ -1,4 +1,5 @@
 import calls { Seen }
+import tasks
 import test_tabs { css, open_tab }
 import server/scenarios { TestClient, anonymous, checkpoint }
 import ./account { mailed_code, signed_in }
@@ -180,5 +181,22 @@ test "a broker changes no account by inviting its address again" with scenarios 
       expect if is_mailed { reply.status() == 200 } else { reply.status() is 403 | 409 }
       expect admin.send(Server.people.list()) == everyone
     }
+  })
+}
+
+test "when brokers and an admin invite one address at once, it has the admin's name for it"
+    with scenarios {
+  play(() => {
+    inviters = [new_broker(), signed_in("admin"), new_broker("bo")]
+    simulate(only: [], () => {
+      _ = tasks.map_index(3, i => {
+        inviters[i].send(
+          Server.people.invite(["Cove", "Cove Re", "Junk"][i], "cove@example.com", :insurer)
+        )
+      })
+    })
+
+    expect inviters[0].send(Server.people.list()).filter(it => it.is_invited).map(it => it.name)
+      == ["Cove Re"]
   })
 }
