@@ -5,8 +5,9 @@ import ./money { Money }
 import ./quotes { Quote }
 import ./shares { Percent, Share, percent, share_of }
 
-// A quote, and the share that it was signed for, which is 0 if it got none.
-pub data Line { quote: Quote, signed: Share }
+// A quote, the share that it was signed for, which is 0 if it got none, and the round that it's
+// from.
+pub data Line { quote: Quote, signed: Share, round: Int = 0 }
   where signed == 0 or quote.terms.minimum <= signed <= quote.terms.share
 
 // `lines` has every quote for the layer, cheapest first. Because of the `where`, a layer that's

@@ -47,7 +47,7 @@ pub fn own_placement(db: State, user: User, id: Str) -> Placement {
 
 pub fn own_draft(db: State, user: User, id: Str) -> Placement {
   placement = own_placement(db, user, id)
-  if placement.stage is not :draft {
+  if placement.latest.stage is not :draft {
     fail calls.invalid("That can't be changed once a placement has been opened.")
   }
 
@@ -83,11 +83,12 @@ pub fn may_be_invited(tx: Tx, id: Str) -> Bool {
   tx.members.get(id) is some(member) and member.role == Role.insurer.rank() and not member.disabled
 }
 
-// The positions of the layers that an insurer has quoted on. Until closing, this is all that the
-// broker learns of their quotes.
-pub fn layers_quoted(db: State, id: Str, insurer_id: Str, layers: Layers) -> List<Int> {
-  has_quote = positions_of(layers).map(position => db.quotes.has((id, position, insurer_id)))
-  positions_of(layers).filter(position => has_quote[position])
+// The positions of the layers that an insurer has quoted on in the latest round. Until that closes,
+// this is all that the broker learns of their quotes.
+pub fn layers_quoted(db: State, id: Str, placement: Placement, insurer_id: Str) -> List<Int> {
+  (number, positions) = (placement.latest_number(), positions_of(placement.layers))
+  has_quote = positions.map(position => db.quotes.has((id, number, position, insurer_id)))
+  positions.filter(position => has_quote[position])
 }
 
 // Returns none until the placement has closed.
@@ -108,11 +109,11 @@ pub data Offer { id: Text, broker_id: Text, risk: Risk, layers: Layers, stage: S
 
 fn find_offer(db: State, user: User, id: Str) -> Offer? {
   claim (result is not none)
-    == (db.placements.row(id) is some(row) and row.panel.has(user.id) and row.stage is not :draft)
+    == (db.placements.row(id) is some(row) and row.latest.has_invited(user.id))
 
-  Placement { broker_id, risk, layers, panel, stage } = try db.placements.get(id)
-  if stage is :draft or not panel.has(user.id) { return none }
-  Offer { id, broker_id, risk, layers, stage }
+  Placement { broker_id, risk, layers, latest, .. } = try db.placements.get(id)
+  if not latest.has_invited(user.id) { return none }
+  Offer { id, broker_id, risk, layers, stage: latest.stage }
 }
 
 pub fn offer(db: State, user: User, id: Str) -> Offer {
@@ -134,10 +135,12 @@ pub fn offers(db: State, user: User) -> List<Offer> {
   ids.reversed().filter_map(id => find_offer(db, user, id))
 }
 
-pub fn own_quote(db: State, user: User, id: Str, position: Int) -> Quote? {
-  claim if result is not none { db.quotes.row((id, position, user.id))?.owner == user.id }
+pub fn own_quote(db: State, user: User, id: Str, number: Int, position: Int) -> Quote? {
+  claim if result is not none {
+    db.quotes.row((id, number, position, user.id))?.owner == user.id
+  }
 
-  stored = try db.quotes.get((id, position, user.id))
+  stored = try db.quotes.get((id, number, position, user.id))
   stored.read(private_rows.read_as(user.id))
 }
 

@@ -14,15 +14,15 @@ import ./validity { has_just_its_quotes, is_valid, quote_at }
 
 export mutation close_now(user: User, edit db: State, edit tx: Tx, seen: Seen<Overview>) {
   claim if succeeds {
-    db.placements.row(seen.value.id)?.stage == :closed(old tx.now)
+    db.placements.row(seen.value.id)?.latest.stage == :closed(old tx.now)
   }
 
   id = seen.value.id
   placement = access.own_placement(db, user, id)
-  if placement.stage is not :open(_) { fail calls.invalid("This placement isn't open.") }
+  if placement.latest.stage is not :open(_) { fail calls.invalid("This placement isn't open.") }
   seen.check_unchanged(placements.overview_of(db, id, placement))
   close(edit db, id, placement, tx.now)
-  notices.tell(edit tx, placement.panel, id, :closed)
+  notices.tell(edit tx, placement.latest.panel, id, :closed)
 }
 
 // Runs until the server stops. A deadline that passed while it was down is caught up with.
@@ -32,15 +32,15 @@ pub fn close_at_deadlines() {
 
 fn close_if_due(edit db: State, edit tx: Tx, id: Str) {
   claim if succeeds
-      and old db.placements.row(id)?.stage is some(:open(deadline))
+      and old db.placements.row(id)?.latest.stage is some(:open(deadline))
       and deadline <= old tx.now {
-    db.placements.row(id)?.stage == :closed(deadline)
+    db.placements.row(id)?.latest.stage == :closed(deadline)
   }
 
   placement = db.placements.get(id) else return
-  if placement.stage is :open(deadline) and deadline <= tx.now {
+  if placement.latest.stage is :open(deadline) and deadline <= tx.now {
     close(edit db, id, placement, deadline)
-    notices.tell(edit tx, placement.panel + [placement.broker_id], id, :closed)
+    notices.tell(edit tx, placement.latest.panel + [placement.broker_id], id, :closed)
   }
 }
 
@@ -49,7 +49,7 @@ fn close_if_due(edit db: State, edit tx: Tx, id: Str) {
 pub fn close(edit db: State, id: Str, placement: Placement, at: Moment) {
   claim if is_valid(old db)
       and old db.placements.row(id) == placement
-      and placement.stage is :open(_) {
+      and placement.latest.stage is :open(_) {
     is_valid(db)
   }
 
@@ -58,21 +58,21 @@ pub fn close(edit db: State, id: Str, placement: Placement, at: Moment) {
   prove every position in 0..filled.size { filled[position].layer == placement.layers[position] }
   prove if is_valid(db) and db.placements.row(id) == placement {
     every position in 0..filled.size {
-      has_just_its_quotes(db.quotes, id, position, filled[position].lines)
+      has_just_its_quotes(db.quotes, id, placement, position, filled[position].lines)
     }
   }
 
   db.towers.insert(id, Private<Tower>(placement.broker_id, filled))
-  db.placements.put(id, Placement { ..placement, stage: :closed(at) })
+  db.placements.put(id, placement.with_stage(:closed(at)))
 }
 
 fn fill_layer(db: State, id: Str, placement: Placement, position: Int) -> FilledLayer {
   claim result.layer == placement.layers[position] and is_filled_by_rule(result.lines)
   claim if is_valid(db) and db.placements.row(id) == placement {
-    has_just_its_quotes(db.quotes, id, position, result.lines)
+    has_just_its_quotes(db.quotes, id, placement, position, result.lines)
   }
 
-  quotes = standing_quotes(db, id, position, placement.panel)
+  quotes = standing_quotes(db, id, placement.latest_number(), position, placement.latest.panel)
   filled = fill(placement.layers[position], quotes)
   spec in_lines = filled.lines.map(line => line.quote)
   proof permutation_distinct(in_lines, quotes, quote => quote.insurer_id)
@@ -85,13 +85,13 @@ fn fill_layer(db: State, id: Str, placement: Placement, position: Int) -> Filled
 }
 
 // They're in the order that their insurers were invited, which settles an exact tie.
-fn standing_quotes(db: State, id: Str, position: Int, panel: [Text]) -> List<Quote> {
+fn standing_quotes(db: State, id: Str, number: Int, position: Int, panel: [Text]) -> List<Quote> {
   spec rows_agree = is_valid(db) and panel.all_distinct(it => it)
-  claim if rows_agree { are_quotes_of(db, id, position, panel, result) }
+  claim if rows_agree { are_quotes_of(db, id, number, position, panel, result) }
 
   var quotes = List<Quote>()
   for insurer_id in panel {
-    row = db.quotes.get((id, position, insurer_id)) else continue
+    row = db.quotes.get((id, number, position, insurer_id)) else continue
     if row.read(private_rows.read_as(row.owner)) is some(quote) { quotes.push(quote) }
   }
 
@@ -102,15 +102,18 @@ fn standing_quotes(db: State, id: Str, position: Int, panel: [Text]) -> List<Quo
 spec fn are_quotes_of(
   db: State,
   id: Str,
+  number: Int,
   position: Int,
   insurer_ids: [Text],
   quotes: [Quote],
 ) -> Bool {
   quotes.all_distinct(quote => quote.insurer_id)
     and (every quote in quotes { insurer_ids.has(quote.insurer_id) })
-    and (every quote in quotes { quote_at(db.quotes, id, position, quote.insurer_id) == quote })
+    and (every quote in quotes {
+      quote_at(db.quotes, id, number, position, quote.insurer_id) == quote
+    })
     and every insurer_id in insurer_ids {
-      if db.quotes.row((id, position, insurer_id)) is not none {
+      if db.quotes.row((id, number, position, insurer_id)) is not none {
         any quote in quotes { quote.insurer_id == insurer_id }
       }
     }

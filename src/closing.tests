@@ -1,6 +1,7 @@
 import tasks
 import server/scenarios { kill, start, start_build, wait }
 import ../share/layers { millions }
+import ../share/rounds { Lot, Round }
 import ../share/shares { percent }
 import ./account { signed_in }
 import ./filling { quote }
@@ -153,10 +154,11 @@ test "two quotes that tie to the millisecond go in the order that their insurers
   panel = each<List<Text>>(["ace", "bolt"], ["bolt", "ace"])
   var db = State {}
   for insurer_id in panel {
-    db.quotes.put(("mill", 0, insurer_id), Private(insurer_id, quote(insurer_id, 100, 60)))
+    db.quotes.put(("mill", 0, 0, insurer_id), Private(insurer_id, quote(insurer_id, 100, 60)))
   }
 
-  mill = Placement { broker_id: "bea", risk: risk_of("Mill"), layers: [millions(0, 10)], panel }
+  latest = Round { lots: [Lot {}], panel }
+  mill = Placement { broker_id: "bea", risk: risk_of("Mill"), layers: [millions(0, 10)], latest }
   lines = fill_layer(db, "mill", mill, 0).lines
   expect lines.map(line => line.quote.insurer_id) == panel and lines[0].signed == 60
 }

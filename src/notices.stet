@@ -7,10 +7,11 @@ import time
 import server/backend { Tx }
 import server/jobs
 import server/mail
+import server/members { Members }
 import server/private_rows
 import ./account
 import ./mail_settings
-import ./state { database, Placement }
+import ./state { database, Placement, State }
 
 pub type News = invited | extended | canceled | closed
 
@@ -34,16 +35,20 @@ pub fn tell(edit tx: Tx, recipient_ids: [Text], placement_id: Str, news: News) {
 
 // Runs until the server stops. A mail that can't be sent is tried again.
 pub fn send_all() {
-  Notices {}.run_calls(database, :one_peer, job => send(job.value))
+  Notices {}.run_calls(
+    database,
+    :one_peer,
+    job => send(database.state(), database.members(), job.value),
+  )
 }
 
-fn send(notice: Notice) {
+// It's handed the store's contents, since fetching those may run the invariants, which read quotes.
+fn send(db: State, accounts: Members, notice: Notice) {
   // It can't look inside a quote or a tower, even through src/access.stet.
   claim never uses private_rows.read_as
 
-  db = database.state()
   placement = db.placements.get(notice.placement_id) else return
-  member = database.members().get(notice.recipient_id) else return
+  member = accounts.get(notice.recipient_id) else return
   if member.disabled { return }
 
   address = smtp.Address.parse_international(member.name)
@@ -84,7 +89,7 @@ fn explanation(news: News, broker: Str) -> Text {
 
 // The server doesn't know the reader's time zone.
 fn deadline_of(placement: Placement) -> Text {
-  :open(deadline) = placement.stage else return ""
+  :open(deadline) = placement.latest.stage else return ""
   clock = time.time_of_day(deadline)
   " Quotes close on {time.date(deadline)} at {clock.hour.zero_pad(2)}:{clock.minute.zero_pad(2)} UTC."
 }

@@ -7,6 +7,7 @@ import ../share/cover { cover_of }
 import ../share/layers { Layer, Layers, find_overlap, max_layers, top_of }
 import ../share/money { Currency, Money }
 import ../share/placement { Risk, Stage, Status }
+import ../share/rounds { Round, lots_for }
 import ../share/shares { Percent }
 import ../share/tower { Tower }
 import ./access
@@ -67,14 +68,14 @@ export query get(user: User, db: State, id: Text) -> Overview {
 }
 
 pub fn overview_of(db: State, id: Str, placement: Placement) -> Overview {
-  Placement { risk, layers, panel, stage, .. } = placement
-  invitees = panel.map(insurer_id => Invitee {
+  Placement { risk, layers, latest, .. } = placement
+  invitees = latest.panel.map(insurer_id => Invitee {
     id: insurer_id,
     name: account.name_of(db, insurer_id),
-    quoted: access.layers_quoted(db, id, insurer_id, layers),
+    quoted: access.layers_quoted(db, id, placement, insurer_id),
   })
 
-  Overview { id, risk, layers, panel: invitees, stage }
+  Overview { id, risk, layers, panel: invitees, stage: latest.stage }
 }
 
 // Someone on a panel, as its broker is shown them. Name them by `label`, which no other there has.
@@ -86,7 +87,7 @@ export query insurers(user: User, id: Text) -> List<Insurer> {
 }
 
 pub fn own_insurers(db: State, accounts: Members, user: User, id: Str) -> List<Insurer> {
-  insurers_on(db, accounts, access.own_placement(db, user, id).panel)
+  insurers_on(db, accounts, access.own_placement(db, user, id).latest.panel)
 }
 
 pub fn insurers_on(db: State, accounts: Members, panel: [Text]) -> List<Insurer> {
@@ -109,7 +110,7 @@ export query filled_tower(user: User, db: State, id: Text) -> Tower? {
   claim succeeds
     == (user.role >= Role.broker.rank() and db.placements.row(id)?.broker_id == user.id)
   claim if succeeds and is_valid(db) {
-    (result is not none) == (db.placements.row(id)?.stage is some(:closed(_)))
+    (result is not none) == (db.placements.row(id)?.has_closed() == true)
       and if db.towers.row(id) is some(row) { result == contents(row) }
   }
 
@@ -127,9 +128,15 @@ export mutation add(user: User, edit db: State, edit tx: Tx, risk: Risk) -> Text
 // For a renewal, or to correct one that was canceled. Returns the new draft's id.
 export mutation copy_to_draft(user: User, edit db: State, edit tx: Tx, id: Text) -> Text {
   original = access.own_placement(db, user, id)
-  panel = original.panel.filter(insurer_id => access.may_be_invited(tx, insurer_id))
+  first = original.first_round()
+  panel = first.panel.filter(insurer_id => access.may_be_invited(tx, insurer_id))
   copy_id = tx.new_id()
-  db.placements.insert(copy_id, Placement { ..original, panel, stage: :draft })
+  db.placements.insert(copy_id, Placement {
+    ..original,
+    earlier: [],
+    latest: Round { lots: first.lots, panel },
+  })
+
   copy_id
 }
 
@@ -149,6 +156,7 @@ export mutation set_layers(
 ) -> List<Layer> {
   var placement = access.own_draft(db, user, id)
   placement.layers = stack(change.over(placement.layers), placement.risk.currency)
+  placement.latest.lots = lots_for(placement.layers)
   db.placements.put(id, placement)
   placement.layers
 }

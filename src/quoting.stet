@@ -30,13 +30,12 @@ export query list(user: User, db: State) -> List<Invitation> {
 
 export query get(user: User, db: State, id: Text) -> Invitation {
   // Whoever is invited is shown each layer, with the quote and the share that are saved for them.
-  claim succeeds
-    == (db.placements.row(id) is some(row) and row.panel.has(user.id) and row.stage is not :draft)
+  claim succeeds == (db.placements.row(id) is some(row) and row.latest.has_invited(user.id))
   claim if succeeds and is_valid(db) {
     db.placements.row(id)?.layers == result.layers.map(own => own.layer)
       and every position, own in result.layers {
         own.position == position
-          and own.terms == quote_at(db.quotes, id, position, user.id)?.terms
+          and own.terms == quote_at(db.quotes, id, 0, position, user.id)?.terms
           and own.signed == signed_share(db, id, position, user.id)
       }
   }
@@ -56,7 +55,7 @@ fn invitation_to(db: State, user: User, offer: Offer) -> Invitation {
 
 fn own_layer(db: State, user: User, offer: Offer, position: Int) -> OwnLayer {
   layer = offer.layers[position]
-  terms = access.own_quote(db, user, offer.id, position)?.terms
+  terms = access.own_quote(db, user, offer.id, 0, position)?.terms
   signed = access.own_signed_share(db, user, offer.id, position)
   OwnLayer { placement_id: offer.id, position, layer, terms, signed }
 }
@@ -80,8 +79,8 @@ export mutation send(
   position: Int,
   change: Edit<Terms?>,
 ) -> Terms? {
-  spec key = (id, position, user.id)
-  spec earlier = quote_at(old db.quotes, id, position, user.id)
+  spec key = (id, 0, position, user.id)
+  spec earlier = quote_at(old db.quotes, id, 0, position, user.id)
 
   // A quote that's in order is never turned away, and is saved as it was typed.
   claim if is_valid(old db) {
@@ -92,7 +91,7 @@ export mutation send(
   }
 
   claim if succeeds and is_valid(old db) {
-    quote_at(db.quotes, id, position, user.id) is some(saved)
+    quote_at(db.quotes, id, 0, position, user.id) is some(saved)
       and change.over(earlier?.terms) == saved.terms
       and result == saved.terms
       and saved.sent_at
@@ -108,7 +107,7 @@ export mutation send(
   // Saving the form as it was mustn't cost the insurer their place in a tie.
   if current.terms != terms {
     quote = Quote { insurer_id: user.id, terms, sent_at: tx.now }
-    db.quotes.put((id, position, user.id), Private(user.id, quote))
+    db.quotes.put((id, 0, position, user.id), Private(user.id, quote))
   }
 
   terms
@@ -123,13 +122,13 @@ fn check_price(terms: Terms, layer: Layer) {
 }
 
 export mutation withdraw(user: User, edit db: State, edit tx: Tx, seen: Seen<OwnLayer>) {
-  spec key = (seen.value.placement_id, seen.value.position, user.id)
+  spec key = (seen.value.placement_id, 0, seen.value.position, user.id)
   claim if succeeds { db.quotes.row(key) is none }
 
   // Nobody is held to a quote that they try to withdraw in time, from a screen that's up to date.
-  claim if open_layer(old db, user.id, key.0, key.1, tx.now) is not none
+  claim if open_layer(old db, user.id, key.0, key.2, tx.now) is not none
       and get(user, old db, key.0) returns shown
-      and shown.layers.get(key.1) == seen.value {
+      and shown.layers.get(key.2) == seen.value {
     succeeds
   }
 
@@ -137,12 +136,16 @@ export mutation withdraw(user: User, edit db: State, edit tx: Tx, seen: Seen<Own
 
   (id, position) = (seen.value.placement_id, seen.value.position)
   seen.check_unchanged(layer_to_quote(db, user, id, position, tx.now))
-  db.quotes.remove((id, position, user.id))
+  db.quotes.remove((id, 0, position, user.id))
 }
 
 // The layer at this position, if the insurer is invited to it and its deadline hasn't come.
 spec fn open_layer(db: State, insurer_id: Str, id: Str, position: Int, now: Moment) -> Layer? {
   placement = try db.placements.row(id)
-  is_open = placement.stage is :open(deadline) and now < deadline
-  if is_open and placement.panel.has(insurer_id) { placement.layers.get(position) } else { none }
+  is_open = placement.latest.stage is :open(deadline) and now < deadline
+  if is_open and placement.latest.panel.has(insurer_id) {
+    placement.layers.get(position)
+  } else {
+    none
+  }
 }

@@ -4,6 +4,7 @@ import calls { Edit, Seen }
 import server/backend { Tx, User }
 import server/members { Members }
 import ../share/quotes { Quote, Terms }
+import ../share/rounds { Round }
 import ./access { own_placements, signed_share }
 import ./placements { overview_of }
 import ./quoting { OwnLayer }
@@ -26,8 +27,8 @@ spec fn same_for_insurer(a: State, b: State, insurer_id: Str, id: Str) -> Bool {
     and if on_offer(a, insurer_id, id) is some(placement) {
       a.names.row(placement.broker_id) == b.names.row(placement.broker_id) and every position: Int {
         identical(
-          a.quotes.row((id, position, insurer_id)),
-          b.quotes.row((id, position, insurer_id)),
+          a.quotes.row((id, 0, position, insurer_id)),
+          b.quotes.row((id, 0, position, insurer_id)),
         ) and signed_share(a, id, position, insurer_id) == signed_share(b, id, position, insurer_id)
       }
     }
@@ -35,8 +36,8 @@ spec fn same_for_insurer(a: State, b: State, insurer_id: Str, id: Str) -> Bool {
 
 spec fn on_offer(db: State, insurer_id: Str, id: Str) -> Placement? {
   placement = try db.placements.row(id)
-  if placement.stage is :draft or not placement.panel.has(insurer_id) { return none }
-  Placement { ..placement, panel: [] }
+  if not placement.latest.has_invited(insurer_id) { return none }
+  Placement { ..placement, latest: Round { ..placement.latest, panel: [] } }
 }
 
 pub fn invitation_keeps_secrets(a: State, b: State, user: User, id: Text) -> ProofOnly<Bool>
@@ -109,8 +110,8 @@ pub fn withdrawing_keeps_secrets(
 spec fn same_for_broker(a: State, b: State, broker_id: Str, id: Str) -> Bool {
   identical(owned(a, broker_id, id), owned(b, broker_id, id))
     and if owned(a, broker_id, id) is some(placement) {
-      (every insurer_id in placement.panel { same_invitee(a, b, id, insurer_id) })
-        and if placement.stage is :closed(_) { identical(a.towers.row(id), b.towers.row(id)) }
+      (every insurer_id in placement.latest.panel { same_invitee(a, b, id, insurer_id) })
+        and if placement.has_closed() { identical(a.towers.row(id), b.towers.row(id)) }
     }
 }
 
@@ -121,8 +122,8 @@ spec fn owned(db: State, broker_id: Str, id: Str) -> Placement? {
 
 spec fn same_invitee(a: State, b: State, id: Str, insurer_id: Str) -> Bool {
   a.names.row(insurer_id) == b.names.row(insurer_id) and every position: Int {
-    (a.quotes.row((id, position, insurer_id)) is none)
-      == (b.quotes.row((id, position, insurer_id)) is none)
+    (a.quotes.row((id, 0, position, insurer_id)) is none)
+      == (b.quotes.row((id, 0, position, insurer_id)) is none)
   }
 }
 
@@ -190,6 +191,6 @@ pub fn summaries_keep_secrets(a: State, b: State, user: User) -> ProofOnly<Bool>
 }
 
 proof fn overviews_agree(a: State, b: State, id: Str, placement: Placement) {
-  require every insurer_id in placement.panel { same_invitee(a, b, id, insurer_id) }
+  require every insurer_id in placement.latest.panel { same_invitee(a, b, id, insurer_id) }
   claim identical(overview_of(a, id, placement), overview_of(b, id, placement))
 }

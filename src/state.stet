@@ -8,7 +8,9 @@ import server/store
 import ../share/layers { Layers }
 import ../share/placement { Risk, Stage }
 import ../share/quotes { Quote }
+import ../share/rounds { Round, lots_for }
 import ../share/tower { Tower }
+import ./before_rounds { PlacementV1, in_first_round }
 import ./filling { is_filled_by_rule }
 import ./roles { Role }
 import ./validity { contents, is_valid }
@@ -16,13 +18,48 @@ import ./validity { contents, is_valid }
 pub type UserName = Text
   where not it.is_blank() and it.char_count() <= 100, "Enter a name of up to 100 characters."
 
-// One tower that a broker is trying to fill. Its `panel` has the ids of the invited insurers.
+// One tower that a broker is trying to fill. The `earlier` rounds are over, and are in order.
 pub data Placement {
   broker_id: Text,
   risk: Risk,
   layers: Layers = [],
-  panel: List<Text> = [],
-  stage: Stage = :draft,
+  earlier: List<Round> = [],
+  latest: Round = Round {},
+}
+
+pub Placement is store.Row {
+  version = 2
+
+  fn upgrade(take old: PlacementV1) -> Placement {
+    latest = Round { lots: lots_for(old.layers), panel: old.panel, stage: old.stage }
+    Placement { broker_id: old.broker_id, risk: old.risk, layers: old.layers, latest }
+  }
+}
+
+pub fn Placement.rounds(self) -> List<Round> { @earlier + [@latest] }
+
+pub fn Placement.latest_number(self) -> Int { @earlier.size }
+
+pub fn Placement.numbers(self) -> List<Int> { List.filled_by(@earlier.size + 1, number => number) }
+
+pub fn Placement.round(self, number: Int) -> read Round? {
+  if number == @earlier.size { @latest } else { @earlier.get(number) }
+}
+
+pub fn Placement.first_round(self) -> read Round {
+  if @earlier.is_empty() { @latest } else { @earlier[0] }
+}
+
+pub fn Placement.with_stage(self, stage: Stage) -> Placement {
+  Placement { ..self, latest: Round { ..@latest, stage } }
+}
+
+// Whether its first round has closed, and so it has a tower.
+pub fn Placement.has_closed(self) -> Bool { @first_round().stage is :closed(_) }
+
+// Everyone on each round's panel, so an insurer may come up more than once.
+pub fn Placement.panels(self) -> List<Text> {
+  @earlier.flat_map(round => round.panel) + @latest.panel
 }
 
 pub fn check_taking_quotes(stage: Stage, now: Moment) {
@@ -44,27 +81,29 @@ pub PlacementIndexes is store.Indexes<Text, Placement> {
     }
 
     claim every id: Text {
-      @insurer.has(id) == (old @insurer.has(id) or placement.panel.has(id))
+      @insurer.has(id) == (old @insurer.has(id) or placement.panels().has(id))
     }
 
     @broker.add(placement.broker_id)
-    for insurer_id in placement.panel { @insurer.add(insurer_id) }
-    if placement.stage is :open(deadline) { @deadline.add(deadline) }
+    for insurer_id in placement.panels() { @insurer.add(insurer_id) }
+    if placement.latest.stage is :open(deadline) { @deadline.add(deadline) }
   }
 }
+
+// The placement's id, the round's number, the layer's position and the insurer's id.
+pub type QuoteKey = (Text, Int, Int, Text)
 
 pub type State {
   pub names: store.Table<Text, UserName> = store.Table(),  // by user id
   pub placements: store.Table<Text, Placement, store.InMemory, PlacementIndexes> = store.Table(),
 
-  // By the placement's id, the layer's position and the insurer's id. The insurer owns the row.
-  pub quotes: store.Table<(Text, Int, Text), Private<Quote>> = store.Table(),
+  pub quotes: store.Table<QuoteKey, Private<Quote>> = store.Table(),  // The insurer owns the row.
 
   // What each closed placement came to, by its id. The broker owns the row.
   pub towers: store.Table<Text, Private<Tower>> = store.Table(),
 }
 
-pub State is store.Tables
+pub State is store.Tables { quotes as store.key_version(2, by: in_first_round) }
 
 pub const database = saved_state.Database<State>.new()
 
@@ -107,8 +146,8 @@ pub State is saved_state.Stored {
     proved require kept_own_placements
 
     offers_stand = placements.all_changes(before.placements, (_, was, row) => {
-      earlier = was else return true
-      earlier.stage is :draft or (row is some(later) and keeps_offer(earlier, later, tx.now))
+      previous = was else return true
+      previous.latest.stage is :draft or (row is some(next) and keeps_offer(previous, next, tx.now))
     })
 
     kept_offers = tx.keeps_rule("what insurers are quoting on doesn't change", offers_stand)
@@ -122,13 +161,14 @@ pub State is saved_state.Stored {
     proved require kept_invitations
 
     quoted_fairly = quotes.all_changes(before.quotes, (key, _, row) => {
-      (id, position, insurer_id) = key
+      (id, number, position, insurer_id) = key
       placement = before.placements.get(id) else return false
+      round = placement.round(number) else return false
       insurer_id == tx.user_id
         and (row is none or row?.owner == insurer_id)
-        and placement.panel.has(insurer_id)
-        and 0 <= position < placement.layers.size
-        and placement.stage is :open(deadline)
+        and round.panel.has(insurer_id)
+        and round.offers(position)
+        and round.stage is :open(deadline)
         and tx.now < deadline
     })
 
@@ -140,12 +180,12 @@ pub State is saved_state.Stored {
       placement = before.placements.get(id) else return false
       was is none
         and row?.owner == placement.broker_id
-        and placement.stage is :open(_)
-        and placements.get(id)?.stage is some(:closed(_))
+        and placement.latest.stage is :open(_)
+        and placements.get(id)?.latest.stage is some(:closed(_))
     })
 
     closed_with_tower = placements.all_changes(before.placements, (id, _, row) => {
-      row?.stage is not some(:closed(_)) or towers.has(id)
+      row?.latest.stage is not some(:closed(_)) or towers.has(id)
     })
 
     kept_towers = tx.keeps_rule(
@@ -186,7 +226,7 @@ pub State is saved_state.Stored {
 
 // Nobody is invited to a draft, whoever is on its panel.
 fn invitees_of(row: Placement?) -> List<Text> {
-  if row is some(placement) and placement.stage is not :draft { placement.panel } else { [] }
+  if row?.latest is some(round) and round.stage is not :draft { round.panel } else { [] }
 }
 
 fn is_working_insurer(tx: saved_state.Tx, id: Str) -> Bool {
@@ -194,11 +234,17 @@ fn is_working_insurer(tx: saved_state.Tx, id: Str) -> Bool {
 }
 
 // Whether a placement that has been opened may change in this way.
-fn keeps_offer(earlier: Placement, later: Placement, now: Moment) -> Bool {
-  later.risk == earlier.risk
-    and later.layers == earlier.layers
-    and earlier.panel.all(id => later.panel.has(id))
-    and match (earlier.stage, later.stage) {
+fn keeps_offer(was: Placement, row: Placement, now: Moment) -> Bool {
+  row.risk == was.risk
+    and row.layers == was.layers
+    and row.earlier == was.earlier
+    and keeps_round(was.latest, row.latest, now)
+}
+
+fn keeps_round(was: Round, round: Round, now: Moment) -> Bool {
+  round.lots == was.lots
+    and was.panel.all(id => round.panel.has(id))
+    and match (was.stage, round.stage) {
       (:open(deadline), :open(extended)) => now < deadline <= extended
       (:open(_), :closed(_)) => true
       (:open(deadline), :canceled(_)) => now < deadline
@@ -206,10 +252,10 @@ fn keeps_offer(earlier: Placement, later: Placement, now: Moment) -> Bool {
     }
 }
 
-// Whether this change is just a placement closing because its deadline has come.
+// Whether this change is just a round closing because its deadline has come.
 fn closes_on_time(was: Placement?, row: Placement?, now: Moment) -> Bool {
-  was is some(earlier)
-    and earlier.stage is :open(deadline)
+  was is some(previous)
+    and previous.latest.stage is :open(deadline)
     and deadline <= now
-    and row == Placement { ..earlier, stage: :closed(deadline) }
+    and row == previous.with_stage(:closed(deadline))
 }

@@ -1,6 +1,7 @@
 // These tests break each rule in `State.rules` on purpose. The mutations never do, so nothing else
 // would notice if a rule were weakened or removed.
 import ../share/layers { millions }
+import ../share/rounds { Lot }
 import ./filling { quote }
 import ./placements { risk_of }
 
@@ -11,7 +12,7 @@ fn mill() -> Placement { Placement { broker_id: "bea", risk: risk_of("Mill") } }
 fn broken_rule(placement: Placement, user_id: Str, make_edit: fn(edit State)) -> Text? {
   var before = State {}
   before.placements.insert("mill", placement)
-  if placement.stage is :closed(_) { before.towers.insert("mill", Private<Tower>("bea", [])) }
+  if placement.has_closed() { before.towers.insert("mill", Private<Tower>("bea", [])) }
   broken_rule_in(before, user_id, make_edit)
 }
 
@@ -62,9 +63,12 @@ fn open_mill() -> Placement {
   Placement {
     ..mill(),
     layers: [millions(0, 10)],
-    panel: ["ace"],
-    stage: :open(Moment.epoch() + 1h),
+    latest: Round { lots: [Lot {}], panel: ["ace"], stage: :open(Moment.epoch() + 1h) },
   }
+}
+
+pub fn with_panel(placement: Placement, panel: List<Text>) -> Placement {
+  Placement { ..placement, latest: Round { ..placement.latest, panel } }
 }
 
 test "what insurers are quoting on doesn't change" {
@@ -72,9 +76,9 @@ test "what insurers are quoting on doesn't change" {
   changed = each(
     Placement { ..open_mill(), risk: risk_of("Pier") },
     Placement { ..open_mill(), layers: [millions(0, 5)] },
-    Placement { ..open_mill(), panel: ["bolt"] },
-    Placement { ..open_mill(), stage: :draft },
-    Placement { ..open_mill(), stage: :open(Moment.epoch() + 1m) },
+    with_panel(open_mill(), ["bolt"]),
+    open_mill().with_stage(:draft),
+    open_mill().with_stage(:open(Moment.epoch() + 1m)),
   )
   expect broken_rule(open_mill(), "bea", db => db.placements.put("mill", changed)) == rule
   expect broken_rule(open_mill(), "bea", db => db.placements.remove("mill")) == rule
@@ -98,10 +102,10 @@ fn broken_by_inviting(
     members.disable(edit tx, id, members.allowed_by_app(), database)
   }
 
-  listed = Placement { ..placement, panel: placement.panel + [id] }
+  listed = with_panel(placement, placement.latest.panel + [id])
   var before = State {}, after = State {}
   before.placements.insert("mill", if is_listed { listed } else { placement })
-  after.placements.insert("mill", Placement { ..listed, stage: :open(Moment.epoch() + 2h) })
+  after.placements.insert("mill", listed.with_stage(:open(Moment.epoch() + 2h)))
   saved_state.run_rules(before, after, edit tx)
   tx.broken_rule.map(rule => "{rule.text()}")
 }
@@ -117,7 +121,7 @@ test "a placement is only opened to insurers, who keep their invitations" {
 
 test "a placement can't be canceled after its deadline, and a canceled one stays so" {
   rule = "what insurers are quoting on doesn't change"
-  canceled = Placement { ..open_mill(), stage: :canceled(Moment.epoch()) }
+  canceled = open_mill().with_stage(:canceled(Moment.epoch()))
   expect broken_rule(open_mill(), "bea", db => db.placements.put("mill", canceled)) is none
   expect broken_rule(overdue_mill(), "bea", db => db.placements.put("mill", canceled)) == rule
   expect broken_rule(canceled, "bea", db => db.placements.put("mill", open_mill())) == rule
@@ -125,10 +129,10 @@ test "a placement can't be canceled after its deadline, and a canceled one stays
   expect broken_rule(canceled, "bea", db => db.placements.remove("mill")) == rule
 }
 
-fn overdue_mill() -> Placement { Placement { ..open_mill(), stage: :open(Moment.epoch()) } }
+fn overdue_mill() -> Placement { open_mill().with_stage(:open(Moment.epoch())) }
 
 fn put_quote(edit db: State, position: Int, insurer_id: Str, owner: Str) {
-  db.quotes.put(("mill", position, insurer_id), Private(owner, quote(insurer_id, 100, 50)))
+  db.quotes.put(("mill", 0, position, insurer_id), Private(owner, quote(insurer_id, 100, 50)))
 }
 
 test "a quote is only changed by its invited insurer, in time" {
@@ -138,7 +142,7 @@ test "a quote is only changed by its invited insurer, in time" {
   expect broken_rule(open_mill(), "ace", db => put_quote(edit db, 0, "ace", "bolt")) == rule
   expect broken_rule(open_mill(), "ace", db => put_quote(edit db, 1, "ace", "ace")) == rule
   expect broken_rule(open_mill(), "bolt", db => put_quote(edit db, 0, "bolt", "bolt")) == rule
-  for placement in [overdue_mill(), Placement { ..open_mill(), stage: :draft }] {
+  for placement in [overdue_mill(), open_mill().with_stage(:draft)] {
     expect broken_rule(placement, "ace", db => put_quote(edit db, 0, "ace", "ace")) == rule
   }
 }
@@ -148,19 +152,22 @@ test "a quote is only withdrawn by its insurer, in time" {
   (placement, user_id, is_allowed) = each(
     (open_mill(), "ace", true),
     (open_mill(), "bea", false),
-    (Placement { ..open_mill(), panel: ["ace", "bolt"] }, "bolt", false),
+    (with_panel(open_mill(), ["ace", "bolt"]), "bolt", false),
     (overdue_mill(), "ace", false),
-    (Placement { ..open_mill(), stage: :canceled(Moment.epoch()) }, "ace", false),
+    (open_mill().with_stage(:canceled(Moment.epoch())), "ace", false),
   )
   var before = State {}
   before.placements.insert("mill", placement)
   put_quote(edit before, 0, "ace", "ace")
-  broken = broken_rule_in(before, user_id, db => db.quotes.remove(("mill", 0, "ace")))
+  broken = broken_rule_in(before, user_id, db => db.quotes.remove(("mill", 0, 0, "ace")))
   expect if is_allowed { broken is none } else { broken == rule }
 }
 
 fn close_mill(edit db: State, owner: Str = "bea") {
-  _ = db.placements.update("mill", placement => { placement.stage = :closed(Moment.epoch()) })
+  _ = db.placements.update("mill", placement => {
+    placement.latest.stage = :closed(Moment.epoch())
+  })
+
   db.towers.put("mill", Private<Tower>(owner, []))
 }
 
@@ -173,14 +180,14 @@ test "a placement only closes without its broker once its deadline has come" {
   // Closing on time is no excuse for any other change.
   expect broken_rule(overdue_mill(), "", db => {
     close_mill(edit db)
-    _ = db.placements.update("mill", placement => { placement.panel.push("mal") })
+    _ = db.placements.update("mill", placement => { placement.latest.panel.push("mal") })
   }) == "only its broker can change a placement"
 }
 
 test "a tower is filled once, at closing, and never changes" {
   rule = "a tower is filled once, at closing, and never changes"
   empty = Private<Tower>("bea", [])
-  closed_mill = Placement { ..open_mill(), stage: :closed(Moment.epoch()) }
+  closed_mill = open_mill().with_stage(:closed(Moment.epoch()))
   expect broken_rule(open_mill(), "bea", db => db.towers.put("mill", empty)) == rule
   expect broken_rule(open_mill(), "bea", db => db.placements.put("mill", closed_mill)) == rule
   expect broken_rule(open_mill(), "bea", db => close_mill(edit db, owner: "ace")) == rule

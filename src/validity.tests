@@ -3,23 +3,26 @@
 import server/saved_state
 import ../share/layers { millions }
 import ../share/placement { Stage }
+import ../share/rounds { lots_for }
 import ../share/tower { Tower }
 import ./closing
 import ./filling { fill, quote }
 import ./placements { risk_of }
 import ./roles
+import ./state { with_panel }
 
 fn mill(stage: Stage) -> Placement {
   layers: layers.Layers = [millions(0, 10), millions(10, 20)]
-  Placement { broker_id: "bea", risk: risk_of("Mill"), layers, panel: ["ace", "bolt"], stage }
+  latest = Round { lots: lots_for(layers), panel: ["ace", "bolt"], stage }
+  Placement { broker_id: "bea", risk: risk_of("Mill"), layers, latest }
 }
 
 // Ace and Bolt have both quoted on the primary layer.
 fn quoted_mill(stage: Stage) -> State {
   var db = State {}
   db.placements.insert("mill", mill(stage))
-  db.quotes.insert(("mill", 0, "ace"), Private("ace", quote("ace", 200, 60)))
-  db.quotes.insert(("mill", 0, "bolt"), Private("bolt", quote("bolt", 100, 60)))
+  db.quotes.insert(("mill", 0, 0, "ace"), Private("ace", quote("ace", 200, 60)))
+  db.quotes.insert(("mill", 0, 0, "bolt"), Private("bolt", quote("bolt", 100, 60)))
   db
 }
 
@@ -41,10 +44,7 @@ test "nobody is invited twice, and a closed placement has a tower" {
   var db = State {}
   db.placements.put(
     "mill",
-    each(
-      Placement { ..mill(:draft), panel: ["ace", "bolt", "ace"] },
-      mill(:closed(Moment.epoch())),
-    ),
+    each(with_panel(mill(:draft), ["ace", "bolt", "ace"]), mill(:closed(Moment.epoch()))),
   )
   expect not placements_fit(db)
 }
@@ -59,7 +59,7 @@ test "a quote is its invited insurer's, for a layer that's on offer" {
     ("mill", -1, "ace", "ace", "ace"),
     ("pier", 1, "ace", "ace", "ace"),
   )
-  db.quotes.put((id, position, in_key), Private(owner, quote(inside, 100, 50)))
+  db.quotes.put((id, 0, position, in_key), Private(owner, quote(inside, 100, 50)))
   expect not quotes_fit(db) and not quotes_fit(quoted_mill(:draft))
 }
 
@@ -102,8 +102,8 @@ fn refusal_of(before: State, after: State) -> Text? {
 
 test "rows that don't fit are refused" {
   var twice = State {}, lone_quote = State {}, lone_tower = State {}
-  twice.placements.put("mill", Placement { ..mill(:draft), panel: ["ace", "ace"] })
-  lone_quote.quotes.put(("mill", 0, "ace"), Private("ace", quote("ace", 100, 50)))
+  twice.placements.put("mill", with_panel(mill(:draft), ["ace", "ace"]))
+  lone_quote.quotes.put(("mill", 0, 0, "ace"), Private("ace", quote("ace", 100, 50)))
   lone_tower.towers.put("mill", Private<Tower>("bea", []))
   expect refusal_of(State {}, twice)
     == "nobody is invited twice, and a closed placement has a tower"
