@@ -1,20 +1,39 @@
 // The rounds of quoting that a placement goes through. They're counted from 0, as layers are.
 import ./layers { Layer }
+import ./money { Amount }
 import ./placement { Stage }
 
-// A layer that a round offers.
-pub data Lot {}
+// The highest price for 100% of a layer that the broker will sign.
+pub type Cap = Amount where it > 0, "Enter a cap above zero, or leave it blank."
+
+pub fn is_above_cap(price: Amount, cap: Cap?) -> Bool { cap is some(highest) and price > highest }
+
+// A layer that a round offers. Only the broker ever sees its cap.
+pub data Lot { cap: Cap? = none }
 
 // `lots` goes by the layers' positions, and has none for a layer that the round leaves out. `panel`
 // has the ids of the invited insurers.
 pub data Round { lots: List<Lot?> = [], panel: List<Text> = [], stage: Stage = :draft }
 
-// A first round offers every layer.
-pub fn lots_for(layers: [Layer]) -> List<Lot?> { layers.map(_ => some(Lot {})) }
-
 pub fn Round.offers(self, position: Int) -> Bool { @lots.get(position) is some(some(_)) }
+
+pub fn Round.cap_on(self, position: Int) -> Cap? { (try @lots.get(position))?.cap }
 
 // Nobody is invited to a draft, whoever is on its panel.
 pub fn Round.has_invited(self, insurer_id: Str) -> Bool {
   @stage is not :draft and @panel.has(insurer_id)
+}
+
+// A draft's layer as its broker types it, so that the cap stays with it wherever it ends up.
+pub data CappedLayer { from: Amount, to: Amount, cap: Cap? = none }
+  where from < to, "A layer has to end above its start."
+
+pub fn CappedLayer.layer(self) -> Layer { Layer { from: @from, to: @to } }
+
+pub fn with_caps(layers: [Layer], round: Round) -> List<CappedLayer> {
+  List.filled_by(layers.size, position => CappedLayer {
+    from: layers[position].from,
+    to: layers[position].to,
+    cap: round.cap_on(position),
+  })
 }

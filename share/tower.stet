@@ -3,6 +3,7 @@ import json { Json }
 import ./layers { Layer, are_stacked }
 import ./money { Money }
 import ./quotes { Quote }
+import ./rounds { Cap, is_above_cap }
 import ./shares { Percent, Share, percent, share_of }
 
 // A quote, the share that it was signed for, which is 0 if it got none, and the round that it's
@@ -45,10 +46,11 @@ pub fn FilledLayer.signed_for(self, insurer_id: Str) -> Share? {
   @lines.first_where(line => line.quote.insurer_id == insurer_id)?.signed
 }
 
-// Says why the line at this position got what it did.
-pub fn FilledLayer.outcome_at(self, rank: Int) -> Text {
+// Says why the line at this position got what it did, under its round's cap.
+pub fn FilledLayer.outcome_at(self, rank: Int, cap: Cap?) -> Text {
   (line, room) = (@lines[rank], 100 - total_signed(@lines[..rank]))
   if line.signed == line.quote.terms.share { return "Signed in full" }
   if line.signed > 0 { return "Trimmed to fit" }
+  if is_above_cap(line.quote.terms.price, cap) { return "Above your cap" }
   if room == 0 { "Layer already full" } else { "Passed over, only {percent(room)} left" }
 }

@@ -45,12 +45,12 @@ h1, .panel li > div, .named, .form-error, [role=tooltip] { overflow-wrap: anywhe
 .step > .done { background: var(--primary); color: var(--primary-foreground) }
 .invite { display: grid; grid-template-columns: minmax(0, 1fr) auto; gap: 0.5rem; align-items: start }
 .invite > :is(small, .form-error) { grid-column: 1 / -1 }
-.layer-fields { display: grid; grid-template-columns: 5.5rem 1fr 1fr auto; gap: 0.75rem; align-items: start }
+.layer-fields { display: grid; grid-template-columns: 5rem 1fr 1fr 1fr auto; gap: 0.5rem; align-items: start }
 .layer-fields > b { margin-top: 2rem }
 .layer-fields > button { margin-top: 1.6rem }
 
 @media (width < 40rem) {
-  .layer-fields { grid-template-columns: 1fr 1fr auto; row-gap: 0.25rem }
+  .layer-fields { grid-template-columns: 1fr 1fr 1fr auto; row-gap: 0.25rem }
   .layer-fields > b { grid-column: 1 / -1; margin: 0 }
 }
 
@@ -61,6 +61,7 @@ h1, .panel li > div, .named, .form-error, [role=tooltip] { overflow-wrap: anywhe
 .figures dt { color: var(--muted-foreground); font-size: 0.8125rem }
 .figures dd { margin: 0; font-size: 1.0625rem; font-weight: 600; font-variant-numeric: tabular-nums; overflow-wrap: anywhere }
 .figures.signed { padding-bottom: 0.625rem; border-bottom: 1px solid var(--border); color: var(--primary-text) }
+.tower + .caps { margin-top: 1rem }
 .stats dd:first-of-type { font-size: clamp(1.125rem, 2.2vw, 1.75rem) }
 section > .quotes { --gap: 0.25rem; margin-top: 1.75rem }
 .quotes .status { white-space: normal }

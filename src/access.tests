@@ -1,7 +1,8 @@
 import server/access_test { Customer }
 import server/scenarios { TestClient, anonymous }
 import server/two_worlds
-import ../share/layers { Layer, millions }
+import ../share/layers { millions }
+import ../share/rounds { with_caps }
 import ./account { joined, signed_in }
 import ./main { play }
 import ./people { invited }
@@ -101,7 +102,7 @@ test "every call about a placement is refused to its insurers and to other broke
     Scene { id, bea, ace, .. } = if each(false, true) { opened() } else { drafted() }
     (shown, deadline) = (seen(bea, id), today_at("18:00"))
     insurer_id = shown.value.panel[0].id
-    no_layers = calls.Edit<List<Layer>>.of(shown.value.layers, [])
+    no_layers = calls.Edit.of(with_caps(shown.value.layers, shown.value.rounds[0]), [])
     for (caller, status) in [(ace, 403), (new_broker("bob"), 404), (signed_in("admin"), 404)] {
       replies = [
         caller.post_call(Server.placements.get(id)),

@@ -48,6 +48,18 @@ test "a layer's start or end is refused if it has a comma after a leading zero" 
   })
 }
 
+test "a cap is refused if it has a comma after a leading zero" with test_tabs {
+  play(() => {
+    Scene { id, bea, .. } = wide_draft()
+    (typed, amount) = each(samples)
+    tab = bea.open_tab("/placements/{id}/layers")
+    tab.type("Primary cap", typed)
+    tab.click("Save layers")
+    expect seen(bea, id).value.rounds[0].cap_on(0).map(cap => Amount(cap)) == amount
+    expect tab.screen().contains(misfit) == (amount is none)
+  })
+}
+
 test "a price is refused if it has a comma after a leading zero" with test_tabs {
   play(() => {
     Scene { id, bea, ace, .. } = wide_draft()

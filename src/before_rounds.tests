@@ -2,11 +2,12 @@
 // at each stage, named for it, with Ace and Bolt on its panel. Ace quoted $500,000 for 60% of each
 // one's top layer. On the closed one, Bolt's 50% or nothing didn't fit.
 import server/scenarios { TestClient, kill, start, wait }
+import ../share/rounds { Lot }
 import ./account { signed_in }
 import ./closing { signed_lines }
 import ./main { play_on }
 import ./market { Scene }
-import ./placements { seen }
+import ./placements { Overview, seen }
 import ./quoting { layer_seen_by, terms_of }
 
 with scenarios
@@ -36,6 +37,11 @@ test "placements that were saved before rounds open with the same quotes and res
     (open, canceled, closed) = (saved("Open"), saved("Canceled"), saved("Closed"))
     expect open.bea.send(Server.placements.list()).map(it => (it.status, it.invited, it.quoted))
       == [(:closed, 2, 2), (:canceled, 2, 1), (:open, 2, 1), (:draft, 2, 0)]
+    for scene in [saved("Draft"), open, canceled, closed] {
+      Overview { layers, rounds, .. } = seen(scene.bea, scene.id).value
+      expect rounds.map(round => round.lots) == [layers.map(_ => some(Lot { cap: none }))]
+    }
+
     for scene in [open, canceled] {
       expect layer_seen_by(scene.ace, scene.id, 0).terms is none
       expect layer_seen_by(scene.ace, scene.id, 1).terms == terms_of(500_000, 60)

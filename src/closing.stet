@@ -67,13 +67,14 @@ pub fn close(edit db: State, id: Str, placement: Placement, at: Moment) {
 }
 
 fn fill_layer(db: State, id: Str, placement: Placement, position: Int) -> FilledLayer {
-  claim result.layer == placement.layers[position] and is_filled_by_rule(result.lines)
+  claim result.layer == placement.layers[position]
+    and is_filled_by_rule(result.lines, placement.latest.cap_on(position))
   claim if is_valid(db) and db.placements.row(id) == placement {
     has_just_its_quotes(db.quotes, id, placement, position, result.lines)
   }
 
   quotes = standing_quotes(db, id, placement.latest_number(), position, placement.latest.panel)
-  filled = fill(placement.layers[position], quotes)
+  filled = fill(placement.layers[position], quotes, placement.latest.cap_on(position))
   spec in_lines = filled.lines.map(line => line.quote)
   proof permutation_distinct(in_lines, quotes, quote => quote.insurer_id)
   prove every line in filled.lines { quotes.has(line.quote) }

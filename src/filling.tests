@@ -1,4 +1,4 @@
-import ../share/layers { millions }
+import ../share/layers { Layer, millions }
 import ../share/money { Amount }
 import ../share/quotes { OfferedShare }
 
@@ -12,8 +12,12 @@ pub fn quote(
   Quote { insurer_id, terms: Terms { price, share, minimum }, sent_at: Moment.epoch() + sent_after }
 }
 
-fn signed_from(quotes: [Quote]) -> Text {
-  lines = fill(millions(0, 10), quotes).lines
+pub fn first_fill(layer: Layer, quotes: [Quote], cap: Cap? = none) -> FilledLayer {
+  fill(layer, quotes, cap)
+}
+
+fn signed_from(quotes: [Quote], cap: Cap? = none) -> Text {
+  lines = first_fill(millions(0, 10), quotes, cap: cap).lines
   lines.map(line => "{line.quote.insurer_id} {shares.percent(line.signed)}").join(", ")
 }
 
@@ -34,8 +38,8 @@ test "a share that's trimmed to exactly its minimum is signed" {
 test "what no quote will take is left as a gap" {
   quotes = [quote("a", 100, 70), quote("b", 200, 100, minimum: 100), quote("c", 300, 10)]
   expect signed_from(quotes) == "a 70%, b 0%, c 10%"
-  expect fill(millions(0, 10), quotes).gap() == 20
-  expect fill(millions(0, 10), []).gap() == 100
+  expect first_fill(millions(0, 10), quotes).gap() == 20
+  expect first_fill(millions(0, 10), []).gap() == 100
 }
 
 test "a tie on price goes to the earlier quote, and then to the first that's listed" {
@@ -44,7 +48,20 @@ test "a tie on price goes to the earlier quote, and then to the first that's lis
 }
 
 test "each insurer earns its signed share of its own price" {
-  filled = fill(millions(0, 10), [quote("a", 100_000, 60), quote("b", 150_000, 60)])
+  filled = first_fill(millions(0, 10), [quote("a", 100_000, 60), quote("b", 150_000, 60)])
   expect filled.lines.map(line => line.premium()) == [60_000, 60_000]
   expect filled.premium() == 120_000
+}
+
+test "a quote at the cap is signed, and one that's a cent above it gets nothing" {
+  quotes = [quote("c", 200.01, 30), quote("b", 200, 25), quote("a", 100, 45)]
+  expect signed_from(quotes, cap: 200) == "a 45%, b 25%, c 0%"
+  expect signed_from(quotes, cap: 0.01) == "a 0%, b 0%, c 0%"
+}
+
+test "a quote that's above the cap is marked so, even if the layer was full" {
+  filled =
+    first_fill(millions(0, 10), [quote("a", 1, 100), quote("b", 2, 5), quote("c", 3, 5)], cap: 2)
+  expect [0, 1, 2].map(rank => filled.outcome_at(rank, 2))
+    == ["Signed in full", "Layer already full", "Above your cap"]
 }

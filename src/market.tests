@@ -108,7 +108,12 @@ test "however a draft's Remove is pressed, it takes its own row and no other" wi
 
     wait(1s)
     if is_layer { tab.click("Save layers") }
-    if is_layer { _ = expected.layers.remove(row) } else { _ = expected.panel.remove(row) }
+    if is_layer {
+      _ = (expected.layers.remove(row), expected.rounds[0].lots.remove(row))
+    } else {
+      _ = (expected.panel.remove(row), expected.rounds[0].panel.remove(row))
+    }
+
     expect seen(bea, id).value == expected
   })
 }

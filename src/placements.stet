@@ -4,10 +4,10 @@ import fields
 import server/backend { Tx, User }
 import server/members { Members }
 import ../share/cover { cover_of }
-import ../share/layers { Layer, Layers, find_overlap, max_layers, top_of }
+import ../share/layers { Layers, are_stacked, find_overlap, max_layers, top_of }
 import ../share/money { Currency, Money }
 import ../share/placement { Risk, Stage, Status }
-import ../share/rounds { Round, lots_for }
+import ../share/rounds { CappedLayer, Lot, Round, with_caps }
 import ../share/shares { Percent }
 import ../share/tower { Tower }
 import ./access
@@ -35,7 +35,14 @@ pub Summary is fields.Fields
 
 // A placement as its broker sees it. A decision passes this back in place of an id, and is refused
 // if the screen was out of date.
-pub data Overview { key id: Text, risk: Risk, layers: Layers, panel: List<Invitee>, stage: Stage }
+pub data Overview {
+  key id: Text,
+  risk: Risk,
+  layers: Layers,
+  rounds: List<Round>,
+  panel: List<Invitee>,  // the latest round's
+  stage: Stage,
+}
 
 // `quoted` has the positions of the layers that they've quoted on. The page names them by
 // `Insurer.label`, and `name` is here so that a decision is refused if it has changed.
@@ -48,7 +55,7 @@ export query list(user: User, db: State) -> List<Summary> {
 }
 
 fn summary_of(overview: Overview, filled: Tower?) -> Summary {
-  Overview { id, risk, layers, panel, stage } = overview
+  Overview { id, risk, layers, panel, stage, .. } = overview
   Summary {
     id,
     property: risk.property,
@@ -75,7 +82,7 @@ pub fn overview_of(db: State, id: Str, placement: Placement) -> Overview {
     quoted: access.layers_quoted(db, id, placement, insurer_id),
   })
 
-  Overview { id, risk, layers, panel: invitees, stage: latest.stage }
+  Overview { id, risk, layers, rounds: placement.rounds(), panel: invitees, stage: latest.stage }
 }
 
 // Someone on a panel, as its broker is shown them. Name them by `label`, which no other there has.
@@ -152,16 +159,18 @@ export mutation set_layers(
   user: User,
   edit db: State,
   id: Text,
-  change: Edit<List<Layer>>,
-) -> List<Layer> {
+  change: Edit<List<CappedLayer>>,
+) -> List<CappedLayer> {
   var placement = access.own_draft(db, user, id)
-  placement.layers = stack(change.over(placement.layers), placement.risk.currency)
-  placement.latest.lots = lots_for(placement.layers)
+  typed = change.over(with_caps(placement.layers, placement.latest))
+  stacked = stack(typed, placement.risk.currency)
+  placement.layers = stacked.map(it => it.layer())
+  placement.latest.lots = stacked.map(it => some(Lot { cap: it.cap }))
   db.placements.put(id, placement)
-  placement.layers
+  stacked
 }
 
-fn stack(layers: [Layer], currency: Currency) -> Layers {
+fn stack(layers: [CappedLayer], currency: Currency) -> List<CappedLayer> {
   // They're refused just if there are too many, or some part of a loss would be insured twice.
   claim succeeds
     == (layers.size <= 20 and every j in 0..layers.size {
@@ -170,15 +179,22 @@ fn stack(layers: [Layer], currency: Currency) -> Layers {
       }
     })
 
-  claim if succeeds { is_permutation(result, layers) }
+  claim if succeeds {
+    is_permutation(result, layers) and are_stacked(result.map(it => it.layer()))
+  }
 
   sorted = layers.sorted_by(layer => layer.from)
-  if find_overlap(sorted) is some(at) {
-    (lower, upper) = (sorted[at - 1].label(currency), sorted[at].label(currency))
+  bands = sorted.map(it => it.layer())
+  if find_overlap(bands) is some(at) {
+    (lower, upper) = (bands[at - 1].label(currency), bands[at].label(currency))
     fail calls.invalid("{upper} overlaps {lower}. Start each layer where the last ends, or above.")
   }
 
-  Layers.of(sorted) else fail calls.invalid("A tower can have up to {max_layers} layers.")
+  if sorted.size > max_layers {
+    fail calls.invalid("A tower can have up to {max_layers} layers.")
+  }
+
+  sorted
 }
 
 export mutation delete(user: User, edit db: State, seen: Seen<Overview>) {

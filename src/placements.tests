@@ -1,6 +1,7 @@
 import test_tabs { BrowserTab, css }
 import server/scenarios { TestClient, kill, start }
-import ../share/layers { millions }
+import ../share/layers { Layer, millions }
+import ../share/rounds { Cap }
 import ./account { joined, signed_in }
 import ./main { play }
 import ./people { invited }
@@ -81,9 +82,12 @@ test "a placement is added once, even if it's sent again after the server is kil
 
 // ## Layers
 
-pub fn save_layers(broker: TestClient, id: Str, layers: List<Layer>) {
-  saved = broker.send(Server.placements.get(id)).layers
-  _ = broker.send(Server.placements.set_layers(id, Edit<List<Layer>>.of(saved, layers)))
+// `caps` goes by the position in `layers`.
+pub fn save_layers(broker: TestClient, id: Str, layers: List<Layer>, caps: [Cap?] = []) {
+  shown = broker.send(Server.placements.get(id))
+  typed = with_caps(layers, Round { lots: caps.map(cap => some(Lot { cap })) })
+  change = Edit.of(with_caps(shown.layers, shown.rounds[0]), typed)
+  _ = broker.send(Server.placements.set_layers(id, change))
 }
 
 test "a broker types layers, and the drawing follows" with test_tabs {

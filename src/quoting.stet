@@ -113,7 +113,7 @@ export mutation send(
   terms
 }
 
-// Any quote that fits is signed, so a price that can only be a slip is stopped here.
+// This stops a price that can only be a slip. It mustn't look at the cap, which is a secret.
 fn check_price(terms: Terms, layer: Layer) {
   if terms.price == 0 { fail calls.invalid("Enter a price above zero.") }
   if terms.price > layer.limit() {

@@ -3,12 +3,13 @@
 import calls { Seen }
 import server/scenarios { TestClient, anonymous, wait }
 import server/two_worlds
+import ../share/rounds { Cap, CappedLayer, with_caps }
 import ./account { signed_in }
 import ./closing { close_early }
 import ./main { play }
 import ./market { Scene, drafted, opened, today_at }
 import ./people { added, invited }
-import ./placements { seen }
+import ./placements { save_layers, seen }
 import ./quoting { first_quote, layer_seen_by, terms_of }
 
 with scenarios
@@ -108,6 +109,38 @@ test "after closing, an insurer learns their own share and nothing of another's 
     _ = bolt.send(first_quote(id, 0, terms_of(500, 30)))
     close_early(scene)
     expect layer_seen_by(bolt, id, 0).signed == 30
+  })
+}
+
+fn cap_the_primary(broker: TestClient, id: Str, cap: Cap?) -> scenarios.Reply {
+  shown = seen(broker, id).value
+  typed = [CappedLayer { from: 0, to: 10_000_000, cap }]
+  change = calls.Edit<List<CappedLayer>>.of(with_caps(shown.layers, shown.rounds[0]), typed)
+  broker.post_call(Server.placements.set_layers(id, change))
+}
+
+// Bolt gets nothing either way, as the cap is too low in one world and the layer is full in both.
+test "an insurer can't tell whether there's a cap, before or after closing" {
+  set_time_limit(5m)
+  is_closed = each(false, true)
+  two_worlds.run(play, worlds => {
+    scene = drafted()
+    Scene { id, bea, ace, bolt, .. } = scene
+    _ = worlds.secretly_either(
+      owner: bea,
+      outsiders: [ace, bolt],
+      () => cap_the_primary(bea, id, 450),
+      () => cap_the_primary(bea, id, none),
+    )
+    bea.send(Server.market.open(seen(bea, id), today_at("12:00")))
+    for insurer in [ace, bolt] {
+      quote_and_withdraw(insurer, id)
+      try_decisions(insurer, bea, id)
+    }
+
+    _ = ace.send(first_quote(id, 0, terms_of(400, 100)))
+    _ = bolt.send(first_quote(id, 0, terms_of(500, 30)))
+    if is_closed { close_early(scene) }
   })
 }
 

@@ -8,7 +8,7 @@ import server/store
 import ../share/layers { Layers }
 import ../share/placement { Risk, Stage }
 import ../share/quotes { Quote }
-import ../share/rounds { Round, lots_for }
+import ../share/rounds { Lot, Round }
 import ../share/tower { Tower }
 import ./before_rounds { PlacementV1, in_first_round }
 import ./filling { is_filled_by_rule }
@@ -31,7 +31,7 @@ pub Placement is store.Row {
   version = 2
 
   fn upgrade(take old: PlacementV1) -> Placement {
-    latest = Round { lots: lots_for(old.layers), panel: old.panel, stage: old.stage }
+    latest = Round { lots: old.layers.map(_ => some(Lot {})), panel: old.panel, stage: old.stage }
     Placement { broker_id: old.broker_id, risk: old.risk, layers: old.layers, latest }
   }
 }
@@ -198,7 +198,11 @@ pub State is saved_state.Stored {
     if not tx.skips_proof {
       proved require every id: Text {
         if before.towers.row(id) is none and towers.row(id) is some(row) {
-          contents(row) is some(filled) and every one in filled { is_filled_by_rule(one.lines) }
+          contents(row) is some(filled)
+            and placements.row(id) is some(placement)
+            and every position, one in filled {
+              is_filled_by_rule(one.lines, placement.latest.cap_on(position))
+            }
         }
       }
     }

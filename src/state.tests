@@ -2,7 +2,7 @@
 // would notice if a rule were weakened or removed.
 import ../share/layers { millions }
 import ../share/rounds { Lot }
-import ./filling { quote }
+import ./filling { first_fill, quote }
 import ./placements { risk_of }
 
 fn mill() -> Placement { Placement { broker_id: "bea", risk: risk_of("Mill") } }
@@ -67,6 +67,10 @@ fn open_mill() -> Placement {
   }
 }
 
+pub fn with_lots(placement: Placement, lots: List<Lot?>) -> Placement {
+  Placement { ..placement, latest: Round { ..placement.latest, lots } }
+}
+
 pub fn with_panel(placement: Placement, panel: List<Text>) -> Placement {
   Placement { ..placement, latest: Round { ..placement.latest, panel } }
 }
@@ -77,6 +81,8 @@ test "what insurers are quoting on doesn't change" {
     Placement { ..open_mill(), risk: risk_of("Pier") },
     Placement { ..open_mill(), layers: [millions(0, 5)] },
     with_panel(open_mill(), ["bolt"]),
+    with_lots(open_mill(), [Lot { cap: 100 }]),
+    with_lots(open_mill(), [none]),
     open_mill().with_stage(:draft),
     open_mill().with_stage(:open(Moment.epoch() + 1m)),
   )
@@ -193,7 +199,7 @@ test "a tower is filled once, at closing, and never changes" {
   expect broken_rule(open_mill(), "bea", db => close_mill(edit db, owner: "ace")) == rule
   expect broken_rule(mill(), "bea", db => close_mill(edit db)) == rule
 
-  refilled = Private<Tower>("bea", [filling.fill(millions(0, 10), [])])
+  refilled = Private<Tower>("bea", [first_fill(millions(0, 10), [])])
   expect broken_rule(closed_mill, "bea", db => db.towers.put("mill", refilled)) == rule
   expect broken_rule(closed_mill, "bea", db => db.towers.remove("mill")) == rule
   expect broken_rule(closed_mill, "bea", db => db.placements.put("mill", open_mill())) is not none

@@ -3,7 +3,7 @@ import server/private_rows { Private }
 import server/store
 import ../share/layers { positions_of }
 import ../share/quotes { Quote }
-import ../share/rounds { Round }
+import ../share/rounds { Round, is_above_cap }
 import ../share/tower { Line }
 import ./state { Placement, QuoteKey, State }
 
@@ -66,6 +66,7 @@ spec fn towers_are_valid(db: State) -> Bool {
         and every position in 0..filled.size {
           filled[position].layer == placement.layers[position]
             and has_just_its_quotes(db.quotes, id, placement, position, filled[position].lines)
+            and every line in filled[position].lines { keeps_to_cap(line, placement, position) }
         }
     }
   }
@@ -93,6 +94,11 @@ pub spec fn has_just_its_quotes(
         }
       }
     }
+}
+
+fn keeps_to_cap(line: Line, placement: Placement, position: Int) -> Bool {
+  round = placement.round(line.round) else return false
+  line.signed == 0 or not is_above_cap(line.quote.terms.price, round.cap_on(position))
 }
 
 fn is_closed(placement: Placement, number: Int) -> Bool {
@@ -159,6 +165,7 @@ pub fn towers_fit(db: State) -> Bool {
       and positions_of(placement.layers).all(position => {
         filled[position].layer == placement.layers[position]
           and lines_fit(db, id, placement, position, filled[position].lines)
+          and filled[position].lines.all(line => keeps_to_cap(line, placement, position))
       })
   })
 }

@@ -3,17 +3,17 @@
 import server/saved_state
 import ../share/layers { millions }
 import ../share/placement { Stage }
-import ../share/rounds { lots_for }
+import ../share/rounds { Lot }
 import ../share/tower { Tower }
 import ./closing
-import ./filling { fill, quote }
+import ./filling { first_fill, quote }
 import ./placements { risk_of }
 import ./roles
-import ./state { with_panel }
+import ./state { with_lots, with_panel }
 
 fn mill(stage: Stage) -> Placement {
   layers: layers.Layers = [millions(0, 10), millions(10, 20)]
-  latest = Round { lots: lots_for(layers), panel: ["ace", "bolt"], stage }
+  latest = Round { lots: [Lot {}, Lot {}], panel: ["ace", "bolt"], stage }
   Placement { broker_id: "bea", risk: risk_of("Mill"), layers, latest }
 }
 
@@ -79,18 +79,25 @@ test "a tower has its placement's layers, each with just the quotes that stood o
   (ace, bolt) = (quote("ace", 200, 60), quote("bolt", 100, 60))
   var db = closed_mill()
   expect db.towers.get("mill")
-    == Private<Tower>("bea", [fill(primary, [ace, bolt]), fill(excess, [])])
+    == Private<Tower>("bea", [first_fill(primary, [ace, bolt]), first_fill(excess, [])])
 
   wrong = each<Tower>(
-    [fill(primary, [ace, bolt])],
-    [fill(primary, [ace, bolt]), fill(millions(10, 30), [])],
-    [fill(primary, [ace]), fill(excess, [])],
-    [fill(primary, [ace, bolt, bolt]), fill(excess, [])],
-    [fill(primary, [ace, quote("bolt", 101, 60)]), fill(excess, [])],
-    [fill(primary, [ace, bolt]), fill(excess, [ace])],
+    [first_fill(primary, [ace, bolt])],
+    [first_fill(primary, [ace, bolt]), first_fill(millions(10, 30), [])],
+    [first_fill(primary, [ace]), first_fill(excess, [])],
+    [first_fill(primary, [ace, bolt, bolt]), first_fill(excess, [])],
+    [first_fill(primary, [ace, quote("bolt", 101, 60)]), first_fill(excess, [])],
+    [first_fill(primary, [ace, bolt]), first_fill(excess, [ace])],
   )
   db.towers.put("mill", Private<Tower>("bea", wrong))
   expect not towers_fit(db)
+}
+
+test "no tower has a signed line that's above its cap" {
+  var db = closed_mill()
+  (cap, fits) = each<(rounds.Cap, Bool)>((200, true), (199.99, false))
+  db.placements.put("mill", with_lots(mill(:closed(Moment.epoch())), [Lot { cap }, Lot {}]))
+  expect towers_fit(db) == fits
 }
 
 // With no placement in `before`, the invariants test every row, as they do at a start.

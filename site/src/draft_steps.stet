@@ -5,6 +5,7 @@ import time
 import ../../share/layers { top_of }
 import ../../src/market
 import ../../src/placements { Insurer, Overview }
+import ./caps { CapList }
 import ./panel { DraftPanel, InviteForm }
 import ./tower_drawing { TowerOutline }
 
@@ -26,6 +27,7 @@ view Steps(placement: Overview, insurers: List<Insurer>) {
       <p>
         "{@layers.size.with_noun("layer", "layers")}, from {@currency.short(lowest.from)} up to {@currency.short(top_of(@layers))}."
       </p>
+      <CapList layers={@layers} round={placement.rounds[0]} currency={@currency}/>
     } else {
       <p class="muted">"A layer is a band of loss between two amounts."</p>
     }
@@ -52,7 +54,7 @@ view OpenForm(placement: Overview) {
   <form key={placement.id} on.submit={await Server.market.open(@decision.seen, form)}>
     <DeadlineField label="Quotes close at" suggested={@suggested}/>
     <p class="muted">
-      "Once it's open, the details and layers are fixed. Quotes stay sealed until closing, even from you."
+      "Once it's open, the details, layers and caps are fixed. Quotes stay sealed until closing, even from you."
     </p>
     <div><button class="primary">"Open for quotes"</button></div>
   </form>

@@ -4,8 +4,10 @@ import drafts
 import editing { Draft }
 import icons { Icon }
 import router
-import ../../share/layers { Layer, are_stacked, layer_name, max_layers, top_of }
+import ../../share/layers { are_stacked, layer_name, max_layers, top_of }
+import ../../share/rounds { CappedLayer, with_caps }
 import ../../src/placements { Overview }
+import ./caps { CapHint }
 import ./layout { Shell }
 import ./tower_drawing { TowerOutline }
 
@@ -23,9 +25,9 @@ view LayersScreen(id: Text) at "/placements/{id}/layers" in Shell {
 }
 
 view LayersEditor(placement: Overview) {
-  var draft = Draft.of(List<Layer>() + placement.layers)
+  var draft = Draft.of(with_caps(placement.layers, placement.rounds[0]))
   live currency = placement.risk.currency
-  live typed = @draft.filter_map(row => row.value()).sorted_by(layer => layer.from)
+  live typed = @draft.filter_map(row => row.value()?.layer()).sorted_by(layer => layer.from)
 
   // A new layer usually sits on top of the others.
   fn add_layer() {
@@ -54,6 +56,7 @@ view LayersEditor(placement: Overview) {
       <p class="muted">
         "Each layer covers the part of a loss between two amounts, in {@currency.code}. You can type 500k or 2.5m. Whatever is below the first layer is the deductible."
       </p>
+      <CapHint/>
       for i, _ in @draft key i {
         <LayerFields position={i} layer={edit @draft[i]} on.remove={_ = @draft.remove(i)}/>
       }
@@ -80,7 +83,7 @@ view LayersEditor(placement: Overview) {
   </div>
 }
 
-view LayerFields(position: Int, edit layer: Draft<Layer>, on.remove) {
+view LayerFields(position: Int, edit layer: Draft<CappedLayer>, on.remove) {
   live name = layer_name(position)
 
   <div class="layer-fields">
@@ -91,6 +94,17 @@ view LayerFields(position: Int, edit layer: Draft<Layer>, on.remove) {
     <div>
       <label>
         "To" <input id="to-{position}" aria-label="{@name} to" value={edit @layer.to} required/>
+      </label>
+    </div>
+    <div>
+      <label>
+        "Cap"
+        <input
+          aria-label="{@name} cap"
+          placeholder="None"
+          value={edit @layer.cap}
+          autocomplete="off"
+        />
       </label>
     </div>
 

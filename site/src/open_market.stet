@@ -8,6 +8,7 @@ import ../../share/layers { layer_name }
 import ../../src/closing
 import ../../src/market
 import ../../src/placements { Insurer, Overview }
+import ./caps { CapList }
 import ./draft_steps { DeadlineField }
 import ./panel { InviteForm, PanelLabel }
 import ./tower_drawing { TowerDrawing }
@@ -50,6 +51,11 @@ pub view SealedTower(placement: Overview) {
       }
     }
   </TowerDrawing>
+  <CapList
+    layers={placement.layers}
+    round={placement.rounds[0]}
+    currency={placement.risk.currency}
+  />
 }
 
 view Response(insurer: Insurer, quoted: List<Int>) {

@@ -35,7 +35,15 @@ view PlacementScreen(id: Text) at "/placements/{id}" in Shell {
         <div class="card"><SealedTower placement={@placement}/></div>
       </div>
       :closed(_) => if @filled is some(filled) {
-        <ClosedTower result={Result { id, currency: @risk.currency, panel: @insurers, filled }}/>
+        <ClosedTower
+          result={Result {
+            id,
+            currency: @risk.currency,
+            rounds: @placement.rounds,
+            panel: @insurers,
+            filled,
+          }}
+        />
       }
     }
   </main>

@@ -3,6 +3,7 @@ import fields
 import extra/data_table
 import ../../share/layers { layer_name }
 import ../../share/money { Money }
+import ../../share/rounds { Cap }
 import ../../share/shares { Percent, percent }
 import ../../share/tower { FilledLayer }
 import ./result { InsurerName, Result }
@@ -21,13 +22,13 @@ data Row {
 
 Row is fields.Fields
 
-fn row_at(result: Result, filled: FilledLayer, rank: Int) -> Row {
+fn row_at(result: Result, filled: FilledLayer, rank: Int, cap: Cap?) -> Row {
   line = filled.lines[rank]
   terms = line.quote.terms
   Row {
     insurer_id: line.quote.insurer_id,
     insurer: result.label_of(line.quote.insurer_id),
-    outcome: filled.outcome_at(rank),
+    outcome: filled.outcome_at(rank, cap),
     price: terms.price,
     rate: filled.layer.rate_on_line(terms.price),
     offered: terms.share,
@@ -39,10 +40,12 @@ fn row_at(result: Result, filled: FilledLayer, rank: Int) -> Row {
 
 pub view LayerQuotes(result: Result, position: Int, filled: FilledLayer) {
   live name = layer_name(position)
+  live cap = result.rounds[0].cap_on(position)
 
   <div class="stack quotes">
     <header class="row">
       <h3>"{@name} " <small class="muted">{filled.layer.label(result.currency)}</small></h3>
+      if @cap is some(cap) { <span class="badge">"Cap {result.currency.full(cap)}"</span> }
       <p class="end">
         "{percent(filled.placed())} placed, for {result.currency.full(filled.premium())}"
       </p>
@@ -50,15 +53,15 @@ pub view LayerQuotes(result: Result, position: Int, filled: FilledLayer) {
     if filled.lines.is_empty() {
       <p class="muted">"Nobody quoted on this layer."</p>
     } else {
-      <QuoteTable result={result} filled={filled} label="Quotes for {@name}"/>
+      <QuoteTable result={result} filled={filled} cap={@cap} label="Quotes for {@name}"/>
     }
   </div>
 }
 
 // The order is the one in which the layer was filled, so it can't be sorted. The widths keep one
 // layer's columns under another's.
-view QuoteTable(result: Result, filled: FilledLayer, label: Str) {
-  live rows = List.filled_by(filled.lines.size, rank => row_at(result, filled, rank))
+view QuoteTable(result: Result, filled: FilledLayer, cap: Cap?, label: Str) {
+  live rows = List.filled_by(filled.lines.size, rank => row_at(result, filled, rank, cap))
   live columns = [
     data_table.column("insurer", "Insurer", sortable: false, cell_class: "wrap"),
     data_table.column("outcome", "Outcome", sortable: false, cell_class: "wrap"),

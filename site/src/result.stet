@@ -1,9 +1,16 @@
 // A closed placement with its filled tower, which is what the broker's result is drawn from.
 import ../../share/money { Currency, Money }
+import ../../share/rounds { Round }
 import ../../share/tower { Tower }
 import ../../src/placements { Insurer }
 
-pub data Result { id: Text, currency: Currency, panel: List<Insurer>, filled: Tower }
+pub data Result {
+  id: Text,
+  currency: Currency,
+  rounds: List<Round>,
+  panel: List<Insurer>,
+  filled: Tower,
+}
 
 pub fn Result.label_of(self, insurer_id: Str) -> Text {
   @panel.first_where(insurer => insurer.id == insurer_id)?.label else ""
