@@ -2,11 +2,11 @@
 import ./layers { Layer }
 import ./money { Amount, Money }
 import ./shares { Share }
-import ./tower { FilledLayer, Line, Tower }
+import ./tower { FilledLayer, Tower }
 
 pub data Payment { insurer_id: Text, amount: Money }
 
-// The part of a loss that falls in one layer. It has a payment for each of the layer's lines, and
+// The part of a loss that falls in one layer. It has a payment for each of the layer's stakes, and
 // `in_gap` is what falls on the share that nobody was signed for.
 pub data LayerLoss { amount: Amount, payments: List<Payment>, in_gap: Money }
 
@@ -103,14 +103,13 @@ fn settle_layer(filled: FilledLayer, loss: Amount) -> LayerLoss {
   claim is_fair(result, filled, loss)
 
   amount = part_in(filled.layer, loss)
-  weights = filled.lines.map(line => line.signed.units) + [filled.gap().units]
+  stakes = filled.stakes()
+  weights = stakes.map(stake => stake.share.units) + [filled.gap().units]
   split = Money(amount).split_by_weights(weights) else panic("the shares add up to 100%")
-  payments = List.filled_by(filled.lines.size, i => Payment {
-    insurer_id: filled.lines[i].quote.insurer_id,
-    amount: split[i],
-  })
+  payments =
+    List.filled_by(stakes.size, i => Payment { insurer_id: stakes[i].insurer_id, amount: split[i] })
 
-  LayerLoss { amount, payments, in_gap: split[filled.lines.size] }
+  LayerLoss { amount, payments, in_gap: split[stakes.size] }
 }
 
 // The most that any loss can cost whoever is signed for this share of a layer.
@@ -137,15 +136,11 @@ pub fn most_for_insurer(filled: Tower, id: Str) -> Money {
     layers_stay_within(settle(filled, loss).layers, filled, loss, id, filled.size)
   }
 
-  filled.sum(one => one.lines.sum(line => most_for_line(one.layer, line, id)))
+  filled.sum(one => most_in_layer(one, id))
 }
 
-fn most_for_line(layer: Layer, line: Line, id: Str) -> Money {
-  if line.quote.insurer_id == id { most_for_share(layer, line.signed) } else { 0 }
-}
-
-spec fn most_in_layer(filled: FilledLayer, id: Str) -> Money {
-  filled.lines.sum(line => most_for_line(filled.layer, line, id))
+fn most_in_layer(filled: FilledLayer, id: Str) -> Money {
+  most_for_share(filled.layer, filled.held_by(id))
 }
 
 proof fn layers_stay_within(
@@ -159,36 +154,19 @@ proof fn layers_stay_within(
   require every i, part in parts { is_fair(part, filled[i], loss) }
   claim owed_in_all(parts[..count], id) <= filled[..count].sum(one => most_in_layer(one, id))
 
-  if count > 0 {
-    layers_stay_within(parts, filled, loss, id, count - 1)
-    lines_stay_within(parts[count - 1], filled[count - 1], loss, id, filled[count - 1].lines.size)
-  }
-}
-
-proof fn lines_stay_within(
-  part: LayerLoss,
-  filled: FilledLayer,
-  loss: Amount,
-  id: Str,
-  count: Int,
-) {
-  require 0 <= count <= filled.lines.size and is_fair(part, filled, loss)
-  claim owed(part.payments[..count], id)
-    <= filled.lines[..count].sum(line => most_for_line(filled.layer, line, id))
-
-  if count > 0 { lines_stay_within(part, filled, loss, id, count - 1) }
+  if count > 0 { layers_stay_within(parts, filled, loss, id, count - 1) }
 }
 
 fn part_in(layer: Layer, loss: Amount) -> Amount { min(loss, layer.to) - min(loss, layer.from) }
 
-// The layer takes just what's over its start, up to its limit, and everyone bears their own share.
+// The layer takes just what's over its start, up to its limit, and everyone bears their own share,
+// in one payment for all of their lines.
 spec fn is_fair(part: LayerLoss, filled: FilledLayer, loss: Amount) -> Bool {
   part.amount == max(0, min(loss - filled.layer.from, filled.layer.to - filled.layer.from))
     and is_within_a_cent(part.in_gap, part.amount, filled.gap())
-    and part.payments.size == filled.lines.size
-    and every i, payment in part.payments {
-      payment.insurer_id == filled.lines[i].quote.insurer_id
-        and is_within_a_cent(payment.amount, part.amount, filled.lines[i].signed)
+    and part.payments.all_distinct(payment => payment.insurer_id)
+    and every id: Text {
+      is_within_a_cent(owed(part.payments, id), part.amount, filled.held_by(id))
     }
 }
 

@@ -57,6 +57,25 @@ test "the most that an insurer could pay adds up their own lines, and no others"
   expect most == [12_900_000, 3_600_000, 20_000_000, 0]
 }
 
+// Line by line, Bolt would pay a loss of one cent, and Ace could pay up to 40.02.
+test "an insurer's lines on one layer count as one share" {
+  lines = [line("ace", 30), line("bolt", 35), line("dune", 25), line("ace", 10)]
+  filled: Tower = [FilledLayer { layer: Layer { from: 0, to: 100.01 }, lines }]
+  expect settle(filled, 0.01).by_insurer.map((id, paid) => (id, paid))
+    == [("ace", 0.01), ("bolt", 0), ("dune", 0)]
+  expect settle(filled, 50).layers[0].payments.map(it => it.amount) == [20, 17.5, 12.5]
+  expect most_for_insurer(filled, "ace") == 40.01
+}
+
+test "a tie for an odd cent goes to the first signed line, and not to a quote that got nothing" {
+  (ace, bolt) = (line("ace", 25), line("bolt", 50))
+  (lines, payer) = each<(List<Line>, Text)>(
+    ([ace, bolt, ace], "ace"),
+    ([Line { ..ace, signed: 0 }, bolt, ace, ace], "bolt"),
+  )
+  expect settle([FilledLayer { layer: millions(0, 1), lines }], 0.01).by_insurer.get(payer) == 0.01
+}
+
 test "the largest loss is shared exactly" {
   whole = Layer { from: 0, to: 1_000_000_000_000 }
   settled = settle([FilledLayer { layer: whole, lines: [line("ace", 99.99)] }], 999_999_999_999.99)

@@ -46,6 +46,35 @@ pub fn FilledLayer.signed_for(self, insurer_id: Str) -> Share? {
   @lines.first_where(line => line.quote.insurer_id == insurer_id)?.signed
 }
 
+// All that an insurer is signed for on this layer, over every round.
+pub fn FilledLayer.held_by(self, insurer_id: Str) -> Share { share_in(@lines, insurer_id) }
+
+fn share_in(lines: [Line], insurer_id: Str) -> Percent {
+  lines.sum(line => if line.quote.insurer_id == insurer_id { Percent(line.signed) } else { 0 })
+}
+
+// An insurer's lines on one layer, as one share.
+pub data Stake { insurer_id: Text, share: Share }
+
+// Each takes the place of its insurer's first signed line. A quote that got nothing has no place.
+pub fn FilledLayer.stakes(self) -> List<Stake> {
+  claim result.sum(stake => stake.share) == total_signed(@lines)
+  claim result.all_distinct(stake => stake.insurer_id)
+  claim every stake in result { stake.share == @held_by(stake.insurer_id) }
+  claim every id: Text { @held_by(id) == 0 or any stake in result { stake.insurer_id == id } }
+
+  var held = Map<Text, Percent>()
+  for at, line in @lines {
+    invariant held.values().sum() == total_signed(@lines[..at])
+    invariant every id: Text { (held.get(id) else 0) == share_in(@lines[..at], id) }
+    invariant every _, share in held { 0 <= share <= total_signed(@lines[..at]) }
+
+    if line.signed > 0 { held.get_or_insert(line.quote.insurer_id, 0) += line.signed }
+  }
+
+  held.map((insurer_id, share) => Stake { insurer_id, share })
+}
+
 // Says why the line at this position got what it did, under its round's cap.
 pub fn FilledLayer.outcome_at(self, rank: Int, cap: Cap?) -> Text {
   (line, room) = (@lines[rank], 100 - total_signed(@lines[..rank]))

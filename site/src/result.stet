@@ -17,7 +17,7 @@ pub fn Result.label_of(self, insurer_id: Str) -> Text {
 }
 
 pub fn Result.signed_insurers(self) -> List<Insurer> {
-  @panel.filter(insurer => @filled.any(layer => (layer.signed_for(insurer.id) else 0) > 0))
+  @panel.filter(insurer => @filled.any(layer => layer.held_by(insurer.id) > 0))
 }
 
 pub fn Result.premium_of(self, insurer_id: Str) -> Money {
