@@ -11,8 +11,8 @@ import ./shares { Percent, Share, percent, share_of }
 pub data Line { quote: Quote, signed: Share, round: Int = 0 }
   where signed == 0 or quote.terms.minimum <= signed <= quote.terms.share
 
-// `lines` has every quote for the layer, cheapest first. Because of the `where`, a layer that's
-// filled beyond 100% can't be built, saved or sent.
+// `lines` has every quote for the layer from the closed rounds, by round and then cheapest first.
+// Because of the `where`, a layer that's filled beyond 100% can't be built, saved or sent.
 pub data FilledLayer { layer: Layer, lines: List<Line> } where 0 <= total_signed(lines) <= 100
 
 // The broker is sent all of it.
@@ -35,15 +35,15 @@ pub fn Line.premium(self) -> Money { share_of(@quote.terms.price, @signed) }
 
 pub fn FilledLayer.premium(self) -> Money { @lines.sum(line => line.premium()) }
 
-// Returns none if the insurer didn't quote.
-pub fn FilledLayer.signed_for(self, insurer_id: Str) -> Share? {
+// Returns none if the insurer didn't quote in that round.
+pub fn FilledLayer.signed_for(self, round: Int, insurer_id: Str) -> Share? {
   claim if result is some(share) {
-    any line in @lines { line.quote.insurer_id == insurer_id and line.signed == share }
+    any line in @lines { line.round == round and line.quote.insurer_id == insurer_id and line.signed == share }
   } else {
-    every line in @lines { line.quote.insurer_id != insurer_id }
+    every line in @lines { line.round != round or line.quote.insurer_id != insurer_id }
   }
 
-  @lines.first_where(line => line.quote.insurer_id == insurer_id)?.signed
+  @lines.first_where(line => line.round == round and line.quote.insurer_id == insurer_id)?.signed
 }
 
 // All that an insurer is signed for on this layer, over every round.

@@ -150,7 +150,7 @@ pub fn own_signed_share(db: State, user: User, id: Str, position: Int) -> Share?
 
   stored = try db.towers.get(id)
   filled = try stored.read(private_rows.read_as(stored.owner))
-  (try filled.get(position)).signed_for(user.id)
+  (try filled.get(position)).signed_for(0, user.id)
 }
 
 // What the saved tower signed this insurer for, if it has a line for them on that layer.

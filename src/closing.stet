@@ -1,4 +1,4 @@
-// Closing a placement, which unseals its quotes and fills its tower.
+// Closing a round, which unseals its quotes and adds them to the tower.
 import calls { Seen }
 import server/backend { Tx, User }
 import server/jobs
@@ -6,11 +6,11 @@ import server/private_rows { Private }
 import ../share/quotes { Quote }
 import ../share/tower { FilledLayer, Tower }
 import ./access
-import ./filling { fill, is_filled_by_rule }
+import ./filling { fill }
 import ./notices
 import ./placements { Overview }
 import ./state { database, Placement, State }
-import ./validity { has_just_its_quotes, is_valid, quote_at }
+import ./validity { is_valid, quote_at }
 
 export mutation close_now(user: User, edit db: State, edit tx: Tx, seen: Seen<Overview>) {
   claim if succeeds {
@@ -53,36 +53,32 @@ pub fn close(edit db: State, id: Str, placement: Placement, at: Moment) {
     is_valid(db)
   }
 
-  filled =
-    List.filled_by(placement.layers.size, position => fill_layer(db, id, placement, position))
-  prove every position in 0..filled.size { filled[position].layer == placement.layers[position] }
-  prove if is_valid(db) and db.placements.row(id) == placement {
-    every position in 0..filled.size {
-      has_just_its_quotes(db.quotes, id, placement, position, filled[position].lines)
-    }
-  }
-
-  db.towers.insert(id, Private<Tower>(placement.broker_id, filled))
+  so_far = tower_so_far(db, id, placement)
+  filled = List.filled_by(
+    so_far.size,
+    position => fill_layer(db, id, placement, position, so_far[position]),
+  )
+  db.towers.put(id, Private<Tower>(placement.broker_id, filled))
   db.placements.put(id, placement.with_stage(:closed(at)))
 }
 
-fn fill_layer(db: State, id: Str, placement: Placement, position: Int) -> FilledLayer {
-  claim result.layer == placement.layers[position]
-    and is_filled_by_rule(result.lines, placement.latest.cap_on(position))
-  claim if is_valid(db) and db.placements.row(id) == placement {
-    has_just_its_quotes(db.quotes, id, placement, position, result.lines)
-  }
+fn tower_so_far(db: State, id: Str, placement: Placement) -> Tower {
+  row = db.towers.get(id)
+    else return placement.layers.map(layer => FilledLayer { layer, lines: [] })
+  row.read(private_rows.read_as(row.owner)) else panic("its owner can read it")
+}
 
-  quotes = standing_quotes(db, id, placement.latest_number(), position, placement.latest.panel)
-  filled = fill(placement.layers[position], quotes, placement.latest.cap_on(position))
-  spec in_lines = filled.lines.map(line => line.quote)
-  proof permutation_distinct(in_lines, quotes, quote => quote.insurer_id)
-  prove every line in filled.lines { quotes.has(line.quote) }
-  prove every quote in quotes {
-    any line in filled.lines { line.quote == quote }
-  }
-
-  filled
+// A layer that the round leaves out has no quotes in it, so it stays as it was.
+fn fill_layer(
+  db: State,
+  id: Str,
+  placement: Placement,
+  position: Int,
+  so_far: FilledLayer,
+) -> FilledLayer {
+  number = placement.latest_number()
+  quotes = standing_quotes(db, id, number, position, placement.latest.panel)
+  fill(so_far, number, quotes, placement.latest.cap_on(position))
 }
 
 // They're in the order that their insurers were invited, which settles an exact tie.

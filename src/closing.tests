@@ -159,7 +159,7 @@ test "two quotes that tie to the millisecond go in the order that their insurers
 
   latest = Round { lots: [Lot {}], panel }
   mill = Placement { broker_id: "bea", risk: risk_of("Mill"), layers: [millions(0, 10)], latest }
-  lines = fill_layer(db, "mill", mill, 0).lines
+  lines = fill_layer(db, "mill", mill, 0, tower_so_far(db, "mill", mill)[0]).lines
   expect lines.map(line => line.quote.insurer_id) == panel and lines[0].signed == 60
 }
 

@@ -13,7 +13,7 @@ pub fn quote(
 }
 
 pub fn first_fill(layer: Layer, quotes: [Quote], cap: Cap? = none) -> FilledLayer {
-  fill(layer, quotes, cap)
+  fill(FilledLayer { layer, lines: [] }, 0, quotes, cap)
 }
 
 fn signed_from(quotes: [Quote], cap: Cap? = none) -> Text {
@@ -64,4 +64,13 @@ test "a quote that's above the cap is marked so, even if the layer was full" {
     first_fill(millions(0, 10), [quote("a", 1, 100), quote("b", 2, 5), quote("c", 3, 5)], cap: 2)
   expect [0, 1, 2].map(rank => filled.outcome_at(rank, 2))
     == ["Signed in full", "Layer already full", "Above your cap"]
+}
+
+test "a further round fills what's open, and a smallest share applies to the new line alone" {
+  first = first_fill(millions(0, 10), [quote("a", 500, 70)])
+  quotes = [quote("a", 300, 25, minimum: 20), quote("b", 100, 15), quote("c", 400, 30)]
+  filled = fill(first, 2, quotes, none)
+  expect filled.lines.map(line => (line.round, line.quote.insurer_id, line.signed))
+    == [(0, "a", 70), (2, "b", 15), (2, "a", 0), (2, "c", 15)]
+  expect filled.outcome_at(2, none) == "Passed over, only 15% left" and filled.premium() == 425
 }

@@ -20,13 +20,14 @@ import ./routes
 import ./secrecy
 import ./state { database }
 
-// Only these can look inside a saved quote or a filled tower. The invariants give out nothing.
+// Only these can look inside a saved quote or a filled tower. The last two give out nothing.
 claim never uses private_rows.read_as except [
   access.own_quote,
   access.own_signed_share,
   access.own_tower,
   closing.close,
   state.State.invariants,
+  state.State.rules,
 ]
 
 // So no export outside closing.stet can close a copy of the data, and read the tower that comes of

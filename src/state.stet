@@ -5,15 +5,15 @@ import server/members
 import server/private_rows { Private }
 import server/saved_state
 import server/store
-import ../share/layers { Layers }
+import ../share/layers { Layers, positions_of }
 import ../share/placement { Risk, Stage }
 import ../share/quotes { Quote }
 import ../share/rounds { Lot, Round }
-import ../share/tower { Tower }
+import ../share/tower { Tower, layers_of }
 import ./before_rounds { PlacementV1, in_first_round }
 import ./filling { is_filled_by_rule }
 import ./roles { Role }
-import ./validity { contents, is_valid }
+import ./validity { contents, is_valid, saved_lines }
 
 pub type UserName = Text
   where not it.is_blank() and it.char_count() <= 100, "Enter a name of up to 100 characters."
@@ -99,7 +99,7 @@ pub type State {
 
   pub quotes: store.Table<QuoteKey, Private<Quote>> = store.Table(),  // The insurer owns the row.
 
-  // What each closed placement came to, by its id. The broker owns the row.
+  // What each placement's closed rounds came to, by its id. The broker owns the row.
   pub towers: store.Table<Text, Private<Tower>> = store.Table(),
 }
 
@@ -178,8 +178,9 @@ pub State is saved_state.Stored {
 
     filled_at_closing = towers.all_changes(before.towers, (id, was, row) => {
       placement = before.placements.get(id) else return false
-      was is none
-        and row?.owner == placement.broker_id
+      stored = row else return false
+      if was is some(previous) and not keeps_lines(previous, stored) { return false }
+      stored.owner == placement.broker_id
         and placement.latest.stage is :open(_)
         and placements.get(id)?.latest.stage is some(:closed(_))
     })
@@ -189,7 +190,7 @@ pub State is saved_state.Stored {
     })
 
     kept_towers = tx.keeps_rule(
-      "a tower is filled once, at closing, and never changes",
+      "a tower only gains lines, as a round closes",
       filled_at_closing and closed_with_tower,
     )
     proved require kept_towers
@@ -197,11 +198,15 @@ pub State is saved_state.Stored {
     // This isn't an invariant, since a tower stands even if the rule for filling changes later.
     if not tx.skips_proof {
       proved require every id: Text {
-        if before.towers.row(id) is none and towers.row(id) is some(row) {
+        if towers.row(id) is some(row) and towers.row(id) != before.towers.row(id) {
           contents(row) is some(filled)
             and placements.row(id) is some(placement)
             and every position, one in filled {
-              is_filled_by_rule(one.lines, placement.latest.cap_on(position))
+              is_filled_by_rule(
+                saved_lines(before, id, position),
+                one.lines,
+                placement.latest.cap_on(position),
+              )
             }
         }
       }
@@ -254,6 +259,19 @@ fn keeps_round(was: Round, round: Round, now: Moment) -> Bool {
       (:open(deadline), :canceled(_)) => now < deadline
       else => false
     }
+}
+
+// Whether each layer still starts with all the lines that it had.
+fn keeps_lines(was: Private<Tower>, row: Private<Tower>) -> Bool {
+  reader = private_rows.read_as(was.owner)
+  previous = was.read(reader) else return false
+  filled = row.read(reader) else return false
+  filled.size == previous.size and positions_of(layers_of(previous)).all(position => {
+    (kept, one) = (previous[position], filled[position])
+    one.layer == kept.layer
+      and kept.lines.size <= one.lines.size
+      and one.lines[..kept.lines.size] == kept.lines
+  })
 }
 
 // Whether this change is just a round closing because its deadline has come.

@@ -190,8 +190,8 @@ test "a placement only closes without its broker once its deadline has come" {
   }) == "only its broker can change a placement"
 }
 
-test "a tower is filled once, at closing, and never changes" {
-  rule = "a tower is filled once, at closing, and never changes"
+test "a tower only gains lines, as a round closes" {
+  rule = "a tower only gains lines, as a round closes"
   empty = Private<Tower>("bea", [])
   closed_mill = open_mill().with_stage(:closed(Moment.epoch()))
   expect broken_rule(open_mill(), "bea", db => db.towers.put("mill", empty)) == rule
@@ -203,4 +203,32 @@ test "a tower is filled once, at closing, and never changes" {
   expect broken_rule(closed_mill, "bea", db => db.towers.put("mill", refilled)) == rule
   expect broken_rule(closed_mill, "bea", db => db.towers.remove("mill")) == rule
   expect broken_rule(closed_mill, "bea", db => db.placements.put("mill", open_mill())) is not none
+}
+
+test "a line never changes, even as a further round closes" {
+  (layer, ace, bolt) = (millions(0, 10), quote("ace", 100, 60), quote("bolt", 50, 10))
+  first = first_fill(layer, [ace])
+  var before = State {}
+  before.placements.insert("mill", open_mill())
+  before.towers.insert("mill", Private<Tower>("bea", [first]))
+  (filled, is_allowed) = each<(Tower, Bool)>(
+    ([first], true),
+    ([filling.fill(first, 1, [bolt], none)], true),
+    ([first_fill(layer, [ace, bolt])], false),
+    ([first_fill(layer, [quote("ace", 100, 50)])], false),
+    ([first_fill(layer, [quote("ace", 99, 60)])], false),
+    ([first_fill(layer, [])], false),
+    ([first_fill(millions(0, 20), [ace])], false),
+    ([], false),
+  )
+  broken = broken_rule_in(before, "bea", db => {
+    close_mill(edit db)
+    db.towers.put("mill", Private<Tower>("bea", filled))
+  })
+
+  expect if is_allowed {
+    broken is none
+  } else {
+    broken == "a tower only gains lines, as a round closes"
+  }
 }

@@ -115,6 +115,13 @@ pub spec fn quote_at(
   contents(try quotes.row((id, number, position, insurer_id)))
 }
 
+// A layer has no lines until its first round closes.
+pub spec fn saved_lines(db: State, id: Str, position: Int) -> [Line] {
+  row = db.towers.row(id) else return []
+  filled = contents(row) else return []
+  if 0 <= position < filled.size { filled[position].lines } else { [] }
+}
+
 pub spec fn contents<T: Copy>(row: Private<T>) -> T? { row.read(private_rows.read_as(row.owner)) }
 
 // ## The same as code, for the rows that a build starts on
