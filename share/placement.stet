@@ -35,3 +35,8 @@ pub table Stage.closing(self) -> Moment? {
 pub fn Stage.is_taking_quotes(self, now: Moment) -> Bool {
   self is :open(deadline) and now < deadline
 }
+
+// The stage of a placement whose rounds are at these. Canceling one leaves it as it was.
+pub fn overall_stage(stages: [Stage]) -> Stage {
+  stages.last_where(stage => stage is not :canceled(_)) else (stages.last() else :draft)
+}

@@ -7,11 +7,11 @@ import server/private_rows
 import ../share/layers { Layers, positions_of }
 import ../share/placement { Risk, Stage }
 import ../share/quotes { Quote }
-import ../share/shares { Share }
+import ../share/shares { Percent, Share }
 import ../share/tower { Tower }
 import ./roles { Role }
 import ./state { Placement, State }
-import ./validity { contents }
+import ./validity { contents, saved_lines }
 
 // ## Admins
 
@@ -104,16 +104,29 @@ pub fn own_tower(db: State, user: User, id: Str) -> Tower? {
 
 // ## Insurers
 
-// The part of a placement that its insurers may see, which leaves out who else was invited.
-pub data Offer { id: Text, broker_id: Text, risk: Risk, layers: Layers, stage: Stage }
+// The part of a placement that an insurer may see, which leaves out the caps, who else was invited
+// and the rounds that they weren't.
+pub data Offer { id: Text, broker_id: Text, risk: Risk, layers: Layers, rounds: List<OfferedRound> }
+
+// `number` finds their rows. It would tell them of other rounds, so it's never sent. `positions`
+// has the layers on offer.
+pub data OfferedRound { number: Int, stage: Stage, positions: List<Int> }
 
 fn find_offer(db: State, user: User, id: Str) -> Offer? {
   claim (result is not none)
-    == (db.placements.row(id) is some(row) and row.latest.has_invited(user.id))
+    == (db.placements.row(id) is some(row) and not row.rounds_of(user.id).is_empty())
 
-  Placement { broker_id, risk, layers, latest, .. } = try db.placements.get(id)
-  if not latest.has_invited(user.id) { return none }
-  Offer { id, broker_id, risk, layers, stage: latest.stage }
+  placement = try db.placements.get(id)
+  rounds = placement.rounds_of(user.id).map(number => offered_round(placement, number))
+  if rounds.is_empty() { return none }
+  Placement { broker_id, risk, layers, .. } = placement
+  Offer { id, broker_id, risk, layers, rounds }
+}
+
+fn offered_round(placement: Placement, number: Int) -> OfferedRound {
+  round = placement.round(number) else panic("they were invited to it")
+  positions = positions_of(placement.layers).filter(position => round.offers(position))
+  OfferedRound { number, stage: round.stage, positions }
 }
 
 pub fn offer(db: State, user: User, id: Str) -> Offer {
@@ -144,17 +157,44 @@ pub fn own_quote(db: State, user: User, id: Str, number: Int, position: Int) -> 
   stored.read(private_rows.read_as(user.id))
 }
 
-// An insurer's own share is all that they get from the broker's tower. It's none until closing.
-pub fn own_signed_share(db: State, user: User, id: Str, position: Int) -> Share? {
-  claim result == signed_share(db, id, position, user.id)
+// An insurer gets two things from the broker's tower. One is their own share, which is none until
+// its round closes.
+pub fn own_signed_share(db: State, user: User, id: Str, number: Int, position: Int) -> Share? {
+  claim result == signed_share(db, id, number, position, user.id)
 
   stored = try db.towers.get(id)
   filled = try stored.read(private_rows.read_as(stored.owner))
-  (try filled.get(position)).signed_for(0, user.id)
+  (try filled.get(position)).signed_for(number, user.id)
 }
 
-// What the saved tower signed this insurer for, if it has a line for them on that layer.
-pub spec fn signed_share(db: State, id: Str, position: Int, insurer_id: Str) -> Share? {
+// The other is what's left of a layer, for as long as an open round offers it to them.
+pub fn offered_share(db: State, user: User, id: Str, number: Int, position: Int) -> Share? {
+  claim (result is not none) == is_on_offer(db, id, number, position, user.id)
+  claim if result is some(share) { share == open_share(db, id, position) }
+
+  placement = try db.placements.get(id)
+  round = try placement.round(number)
+  if round.stage is not :open(_) or not round.panel.has(user.id) or not round.offers(position) { return none }
+  stored = db.towers.get(id) else return 100
+  filled = try stored.read(private_rows.read_as(stored.owner))
+  filled.get(position)?.gap() else 100
+}
+
+pub spec fn is_on_offer(db: State, id: Str, number: Int, position: Int, insurer_id: Str) -> Bool {
+  db.placements.row(id) is some(placement)
+    and placement.round(number) is some(round)
+    and round.stage is :open(_)
+    and round.panel.has(insurer_id)
+    and round.offers(position)
+}
+
+pub spec fn open_share(db: State, id: Str, position: Int) -> Percent {
+  100 - saved_lines(db, id, position).sum(line => line.signed)
+}
+
+// What the saved tower signed this insurer for, if it has a line for them from that round.
+pub spec fn signed_share(db: State, id: Str, number: Int, position: Int, insurer_id: Str) -> Share? {
   filled = try contents(try db.towers.row(id))
-  (try filled.get(position)).lines.first_where(line => line.quote.insurer_id == insurer_id)?.signed
+  lines = (try filled.get(position)).lines
+  lines.first_where(line => line.round == number and line.quote.insurer_id == insurer_id)?.signed
 }

@@ -54,7 +54,7 @@ test "closing fills each layer from its own quotes, and tells each insurer their
     expect signed_lines(scene) == [] and layer_seen_by(scene.ace, scene.id, 0).signed is none
     close_early(scene)
     expect signed_lines(scene) == expected_lines
-    own = scene.bolt.send(Server.quoting.get(scene.id)).layers
+    own = scene.bolt.send(Server.quoting.get(scene.id)).rounds[0].layers
     expect own.map(layer => layer.signed) == [60, 0, none]
   })
 }
@@ -143,8 +143,8 @@ test "a changed quote loses its place in a tie, but one that's saved unchanged d
       wait(1m)
     }
 
-    _ = bolt.send(Server.quoting.send(id, 0, calls.Edit<quotes.Terms?>.of(first, first)))
-    _ = bolt.send(Server.quoting.send(id, 1, calls.Edit<quotes.Terms?>.of(first, second)))
+    _ = bolt.send(Server.quoting.send(id, 0, 0, calls.Edit<quotes.Terms?>.of(first, first)))
+    _ = bolt.send(Server.quoting.send(id, 0, 1, calls.Edit<quotes.Terms?>.of(first, second)))
     close_early(scene)
     expect signed_lines(scene) == ["bolt 60%, ace 40%", "ace 60%, bolt 40%", ""]
   })

@@ -22,6 +22,7 @@ import ./state { database }
 
 // Only these can look inside a saved quote or a filled tower. The last two give out nothing.
 claim never uses private_rows.read_as except [
+  access.offered_share,
   access.own_quote,
   access.own_signed_share,
   access.own_tower,

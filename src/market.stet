@@ -12,7 +12,7 @@ const longest_wait = 24h * 366
 // Insurers can be added until the deadline. Those who are already invited are left as they are.
 export mutation invite(user: User, edit db: State, edit tx: Tx, id: Text, insurer_ids: List<Text>) {
   var placement = access.own_placement(db, user, id)
-  if placement.latest.stage is not :draft { check_taking_quotes(placement.latest.stage, tx.now) }
+  if placement.latest.stage is not :draft { check_taking_quotes(placement.latest.stage, 0, tx.now) }
   if insurer_ids.is_empty() { fail calls.invalid("Choose an insurer to invite.") }
 
   spec earlier = placement.latest.panel
@@ -68,7 +68,7 @@ export mutation open(
 
 export mutation extend(user: User, edit db: State, edit tx: Tx, id: Text, deadline: Moment) {
   var placement = access.own_placement(db, user, id)
-  check_taking_quotes(placement.latest.stage, tx.now)
+  check_taking_quotes(placement.latest.stage, 0, tx.now)
   check_deadline(deadline, tx.now)
   if placement.latest.stage is :open(current) and deadline <= current {
     fail calls.invalid("Choose a time after the current deadline.", field: "deadline")
@@ -82,7 +82,7 @@ export mutation extend(user: User, edit db: State, edit tx: Tx, id: Text, deadli
 // The quotes stay sealed for good.
 export mutation cancel(user: User, edit db: State, edit tx: Tx, id: Text) {
   var placement = access.own_placement(db, user, id)
-  check_taking_quotes(placement.latest.stage, tx.now)
+  check_taking_quotes(placement.latest.stage, 0, tx.now)
   placement.latest.stage = :canceled(tx.now)
   db.placements.put(id, placement)
   notices.tell(edit tx, placement.latest.panel, id, :canceled)

@@ -136,7 +136,7 @@ fn Market.attempt(self, step: Step, model: Model) {
     :open => bea.send(Server.market.open(seen(bea, id), Clock.now() + 90m))
     :quote(insurer, position, offer) => {
       change = Edit<Terms?>.of(model.bid_of(insurer, position).map(terms_for), terms_for(offer.bid))
-      _ = @client(insurer).send(Server.quoting.send(id, position, change))
+      _ = @client(insurer).send(Server.quoting.send(id, 0, position, change))
     }
     :withdraw(insurer, position) => {
       shown = layer_seen_by(@client(insurer), id, position)
@@ -185,7 +185,7 @@ fn Market.expect_to_show(self, model: Model) {
     invitations = @client(insurer).send(Server.quoting.list())
     expect invitations.size
       == if model.panel.has(insurer) and model.status is not :draft { 1 } else { 0 }
-    for own in invitations.flat_map(invitation => invitation.layers) {
+    for own in invitations.flat_map(invitation => invitation.rounds[0].layers) {
       expect own.terms == model.bid_of(insurer, own.position).map(terms_for)
       line = model.lines(own.position).first_where(it => it.0 == insurer)
       expect own.signed == line.map(it => Percent(it.1))

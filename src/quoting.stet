@@ -2,24 +2,37 @@
 import calls { Edit, Seen }
 import server/backend { Tx, User }
 import server/private_rows { Private }
-import ../share/layers { Layer, positions_of }
-import ../share/placement { Risk, Stage }
+import ../share/layers { Layer, Layers, positions_of }
+import ../share/placement { Risk, Stage, overall_stage }
 import ../share/quotes { Quote, Terms }
-import ../share/shares { Share }
-import ./access { Offer, signed_share }
+import ../share/shares { Share, percent }
+import ./access { Offer, open_share, signed_share }
 import ./account
-import ./state { State, check_taking_quotes }
+import ./state { QuoteKey, State, check_taking_quotes }
 import ./validity { is_valid, quote_at }
 
-// A placement as one insurer sees it.
-pub data Invitation { key id: Text, broker: Text, risk: Risk, stage: Stage, layers: List<OwnLayer> }
+// A placement as one insurer sees it. It has just the rounds that they were invited to, in order.
+pub data Invitation {
+  key id: Text,
+  broker: Text,
+  risk: Risk,
+  stage: Stage,
+  layers: Layers,
+  rounds: List<OwnRound>,
+}
 
-// One layer, with the insurer's own quote for it if they've sent one, and after closing the share
-// that it was signed for.
+// It has just the layers that the round offers.
+pub data OwnRound { stage: Stage, layers: List<OwnLayer> }
+
+// One layer in one round, with the insurer's own quote for it if they've sent one. It has the share
+// that's `open` until the round ends, and after closing the share that their quote was signed for.
+// `own_round` is the round's place in their invitation, which needn't be its number.
 pub data OwnLayer {
   placement_id: Text,
+  own_round: Int,
   key position: Int,
   layer: Layer,
+  open: Share?,
   terms: Terms?,
   signed: Share?,
 }
@@ -29,85 +42,127 @@ export query list(user: User, db: State) -> List<Invitation> {
 }
 
 export query get(user: User, db: State, id: Text) -> Invitation {
-  // Whoever is invited is shown each layer, with the quote and the share that are saved for them.
-  claim succeeds == (db.placements.row(id) is some(row) and row.latest.has_invited(user.id))
-  claim if succeeds and is_valid(db) {
-    db.placements.row(id)?.layers == result.layers.map(own => own.layer)
-      and every position, own in result.layers {
-        own.position == position
-          and own.terms == quote_at(db.quotes, id, 0, position, user.id)?.terms
-          and own.signed == signed_share(db, id, position, user.id)
+  // Whoever is invited is shown each of their rounds, with what's saved for them on its layers.
+  claim succeeds == (db.placements.row(id) is some(row) and not row.rounds_of(user.id).is_empty())
+  claim if succeeds and is_valid(db) and db.placements.row(id) is some(placement) {
+    result.layers == placement.layers
+      and result.rounds.size == placement.rounds_of(user.id).size
+      and every own_round, number in placement.rounds_of(user.id) {
+        shows_round(result.rounds[own_round], db, id, number, user.id)
       }
   }
 
   invitation_to(db, user, access.offer(db, user, id))
 }
 
+spec fn shows_round(shown: OwnRound, db: State, id: Str, number: Int, insurer_id: Str) -> Bool {
+  placement = db.placements.row(id) else return false
+  round = placement.round(number) else return false
+  shown.stage == round.stage
+    and shown.layers.map(own => own.position)
+      == positions_of(placement.layers).filter(position => round.offers(position))
+    and every own in shown.layers {
+      placement.layers.get(own.position) == own.layer
+        and own.terms == quote_at(db.quotes, id, number, own.position, insurer_id)?.terms
+        and own.signed == signed_share(db, id, number, own.position, insurer_id)
+        and (own.open is not none) == (round.stage is :open(_))
+        and if own.open is some(share) { share == open_share(db, id, own.position) }
+    }
+}
+
 fn invitation_to(db: State, user: User, offer: Offer) -> Invitation {
+  rounds = List.filled_by(offer.rounds.size, own_round => round_of(db, user, offer, own_round))
   Invitation {
     id: offer.id,
     broker: account.name_of(db, offer.broker_id),
     risk: offer.risk,
-    stage: offer.stage,
-    layers: positions_of(offer.layers).map(position => own_layer(db, user, offer, position)),
+    stage: overall_stage(rounds.map(round => round.stage)),
+    layers: offer.layers,
+    rounds,
   }
 }
 
-fn own_layer(db: State, user: User, offer: Offer, position: Int) -> OwnLayer {
-  layer = offer.layers[position]
-  terms = access.own_quote(db, user, offer.id, 0, position)?.terms
-  signed = access.own_signed_share(db, user, offer.id, position)
-  OwnLayer { placement_id: offer.id, position, layer, terms, signed }
+fn round_of(db: State, user: User, offer: Offer, own_round: Int) -> OwnRound {
+  round = offer.rounds[own_round]
+  layers = round.positions.map(position => own_layer(db, user, offer, own_round, position))
+  OwnRound { stage: round.stage, layers }
 }
 
-fn layer_to_quote(db: State, user: User, id: Str, position: Int, now: Moment) -> OwnLayer {
+fn own_layer(db: State, user: User, offer: Offer, own_round: Int, position: Int) -> OwnLayer {
+  number = offer.rounds[own_round].number
+  OwnLayer {
+    placement_id: offer.id,
+    own_round,
+    position,
+    layer: offer.layers[position],
+    open: access.offered_share(db, user, offer.id, number, position),
+    terms: access.own_quote(db, user, offer.id, number, position)?.terms,
+    signed: access.own_signed_share(db, user, offer.id, number, position),
+  }
+}
+
+// Returns the key for the insurer's quote, and the layer as they see it now.
+fn layer_to_quote(
+  db: State,
+  user: User,
+  id: Str,
+  own_round: Int,
+  position: Int,
+  now: Moment,
+) -> (QuoteKey, OwnLayer) {
   offer = access.offer(db, user, id)
-  check_taking_quotes(offer.stage, now)
-  if not (0 <= position < offer.layers.size) {
-    fail calls.not_found("This tower has no such layer.")
-  }
-
-  own_layer(db, user, offer, position)
+  round = offer.rounds.get(own_round) else fail no_such_layer()
+  check_taking_quotes(round.stage, own_round, now)
+  if not round.positions.has(position) { fail no_such_layer() }
+  ((id, round.number, position, user.id), own_layer(db, user, offer, own_round, position))
 }
 
-// Sends a quote for one layer, or changes the one that was sent.
+fn no_such_layer() -> calls.CallError { calls.not_found("You haven't been offered that layer.") }
+
+// Sends a quote for one layer, or changes the one that was sent. It names its round, so that one
+// that comes late isn't taken for the next.
 export mutation send(
   user: User,
   edit db: State,
   edit tx: Tx,
   id: Text,
+  own_round: Int,
   position: Int,
   change: Edit<Terms?>,
 ) -> Terms? {
-  spec key = (id, 0, position, user.id)
-  spec earlier = quote_at(old db.quotes, id, 0, position, user.id)
+  spec number = number_of(old db, user.id, id, own_round)
+  spec earlier = quote_at(old db.quotes, id, number, position, user.id)
 
-  // A quote that's in order is never turned away, and is saved as it was typed.
+  // A quote that's in order is never turned away, whatever the cap, and is saved as it was typed.
   claim if is_valid(old db) {
     succeeds
-      == (open_layer(old db, user.id, id, position, tx.now) is some(layer)
+      == (open_layer(old db, user.id, id, number, position, tx.now) is some(layer)
         and change.over(earlier?.terms) returns some(terms)
-        and 0 < terms.price <= layer.to - layer.from)
+        and 0 < terms.price <= layer.to - layer.from
+        and terms.share <= open_share(old db, id, position))
   }
 
   claim if succeeds and is_valid(old db) {
-    quote_at(db.quotes, id, 0, position, user.id) is some(saved)
+    quote_at(db.quotes, id, number, position, user.id) is some(saved)
       and change.over(earlier?.terms) == saved.terms
       and result == saved.terms
       and saved.sent_at
         == if earlier is some(was) and was.terms == saved.terms { was.sent_at } else { tx.now }
   }
 
-  claim db.quotes.differs_only_at(old db.quotes, key)
+  claim db.quotes.differs_only_at(old db.quotes, (id, number, position, user.id))
 
-  current = layer_to_quote(db, user, id, position, tx.now)
+  (key, current) = layer_to_quote(db, user, id, own_round, position, tx.now)
   terms = change.over(current.terms) else fail calls.invalid("Enter a price and a share.")
   check_price(terms, current.layer)
+  open = current.open else panic("it's on offer")
+  if terms.share > open {
+    fail calls.invalid("Only {percent(open)} of this layer is open.")
+  }
 
   // Saving the form as it was mustn't cost the insurer their place in a tie.
   if current.terms != terms {
-    quote = Quote { insurer_id: user.id, terms, sent_at: tx.now }
-    db.quotes.put((id, 0, position, user.id), Private(user.id, quote))
+    db.quotes.put(key, Private(user.id, Quote { insurer_id: user.id, terms, sent_at: tx.now }))
   }
 
   terms
@@ -122,28 +177,47 @@ fn check_price(terms: Terms, layer: Layer) {
 }
 
 export mutation withdraw(user: User, edit db: State, edit tx: Tx, seen: Seen<OwnLayer>) {
-  spec key = (seen.value.placement_id, 0, seen.value.position, user.id)
-  claim if succeeds { db.quotes.row(key) is none }
+  spec own = seen.value
+  spec number = number_of(old db, user.id, own.placement_id, own.own_round)
+  claim if succeeds {
+    db.quotes.row((own.placement_id, number, own.position, user.id)) is none
+  }
 
   // Nobody is held to a quote that they try to withdraw in time, from a screen that's up to date.
-  claim if open_layer(old db, user.id, key.0, key.2, tx.now) is not none
-      and get(user, old db, key.0) returns shown
-      and shown.layers.get(key.2) == seen.value {
+  claim if open_layer(old db, user.id, own.placement_id, number, own.position, tx.now) is not none
+      and get(user, old db, own.placement_id) returns shown
+      and shown.rounds.get(own.own_round) is some(round)
+      and round.layers.has(own) {
     succeeds
   }
 
-  claim db.quotes.differs_only_at(old db.quotes, key)
+  claim db.quotes.differs_only_at(old db.quotes, (own.placement_id, number, own.position, user.id))
 
-  (id, position) = (seen.value.placement_id, seen.value.position)
-  seen.check_unchanged(layer_to_quote(db, user, id, position, tx.now))
-  db.quotes.remove((id, 0, position, user.id))
+  OwnLayer { placement_id, own_round, position, .. } = seen.value
+  (key, current) = layer_to_quote(db, user, placement_id, own_round, position, tx.now)
+  seen.check_unchanged(current)
+  db.quotes.remove(key)
 }
 
-// The layer at this position, if the insurer is invited to it and its deadline hasn't come.
-spec fn open_layer(db: State, insurer_id: Str, id: Str, position: Int, now: Moment) -> Layer? {
+// The number of one of an insurer's own rounds. No round is numbered -1.
+spec fn number_of(db: State, insurer_id: Str, id: Str, own_round: Int) -> Int {
+  placement = db.placements.row(id) else return -1
+  placement.rounds_of(insurer_id).get(own_round) else -1
+}
+
+// The layer at this position, if the round offers it to the insurer and its deadline hasn't come.
+spec fn open_layer(
+  db: State,
+  insurer_id: Str,
+  id: Str,
+  number: Int,
+  position: Int,
+  now: Moment,
+) -> Layer? {
   placement = try db.placements.row(id)
-  is_open = placement.latest.stage is :open(deadline) and now < deadline
-  if is_open and placement.latest.panel.has(insurer_id) {
+  round = try placement.round(number)
+  is_open = round.stage is :open(deadline) and now < deadline
+  if is_open and round.panel.has(insurer_id) and round.offers(position) {
     placement.layers.get(position)
   } else {
     none

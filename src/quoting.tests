@@ -3,10 +3,14 @@ import server/scenarios { TestClient, kill, start, wait }
 import ../share/money { Amount }
 import ../share/quotes { OfferedShare }
 import ../share/shares { Share }
+import ../share/layers { millions }
+import ../share/rounds { Lot, Round }
+import ../share/tower { Tower }
+import ./filling { first_fill, quote }
 import ./account { joined }
 import ./main { play }
 import ./market { Scene, drafted, opened }
-import ./placements { seen }
+import ./placements { risk_of, seen }
 
 with scenarios
 
@@ -14,12 +18,19 @@ pub fn terms_of(price: Amount, share: OfferedShare, minimum: Share = 0) -> Terms
   Terms { price, share, minimum }
 }
 
-pub fn first_quote(id: Str, position: Int, terms: Terms) -> calls.ExportCall<Terms?> {
-  Server.quoting.send(id, position, Edit<Terms?>.of(none, terms))
+pub fn first_quote(
+  id: Str,
+  position: Int,
+  terms: Terms,
+  own_round: Int = 0,
+) -> calls.ExportCall<Terms?> {
+  Server.quoting.send(id, own_round, position, Edit<Terms?>.of(none, terms))
 }
 
+// It's from the last round that they were invited to.
 pub fn layer_seen_by(insurer: TestClient, id: Str, position: Int) -> OwnLayer {
-  copy insurer.send(Server.quoting.get(id)).layers[position]
+  rounds = insurer.send(Server.quoting.get(id)).rounds
+  rounds.last()?.layers.first_where(own => own.position == position) else fail calls.not_found()
 }
 
 test "each insurer sees their own quote, and the broker sees only who has quoted" {
@@ -66,7 +77,7 @@ test "a screen that's out of date can't replace or withdraw a newer quote" {
     Scene { id, ace, .. } = opened()
     _ = ace.send(first_quote(id, 0, terms_of(100, 10)))
     stale = layer_seen_by(ace, id, 0)
-    _ = ace.send(Server.quoting.send(id, 0, Edit<Terms?>.of(stale.terms, terms_of(90, 10))))
+    _ = ace.send(Server.quoting.send(id, 0, 0, Edit<Terms?>.of(stale.terms, terms_of(90, 10))))
     expect ace.send(first_quote(id, 0, terms_of(80, 10))) fails e and e.code == "changed_elsewhere"
     expect ace.send(Server.quoting.withdraw(Seen.of(stale))) fails e
       and e.code == "changed_elsewhere"
@@ -85,6 +96,31 @@ test "after the deadline, no quote is sent or withdrawn" {
       and e.message == "Quoting has closed."
     expect ace.send(withdrawal) fails e and e.message == "Quoting has closed."
   })
+}
+
+test "an invitation has just the insurer's own rounds, and what's open of the layers that they offer" {
+  (primary, excess) = (millions(0, 10), millions(10, 20))
+  (over, due) = (Stage.closed(Moment.epoch()), Stage.open(Moment.epoch() + 1h))
+  var db = State {}
+  db.placements.put("mill", state.Placement {
+    broker_id: "bea",
+    risk: risk_of("Mill"),
+    layers: [primary, excess],
+    earlier: [Round { lots: [Lot {}, Lot {}], panel: ["ace", "bolt"], stage: over }],
+    latest: Round { lots: [none, Lot { cap: 5 }], panel: ["ace", "dune"], stage: due },
+  })
+
+  filled: Tower = [first_fill(primary, []), first_fill(excess, [quote("ace", 1, 70)])]
+  db.towers.put("mill", Private("bea", filled))
+  (id, expected) = each<(Text, List<(Int, Int, Share?, Share?)>)>(
+    ("ace", [(0, 0, none, none), (0, 1, none, 70), (1, 1, 30, none)]),
+    ("bolt", [(0, 0, none, none), (0, 1, none, none)]),
+    ("dune", [(0, 1, 30, none)]),
+  )
+  shown = get(backend.fake_user(id), db, "mill")
+  layers = shown.rounds.flat_map(round => round.layers)
+  expect layers.map(own => (own.own_round, own.position, own.open, own.signed)) == expected
+  expect shown.stage == if id == "bolt" { over } else { due }
 }
 
 // ## Through the page

@@ -5,7 +5,7 @@ import server/backend { Tx, User }
 import server/members { Members }
 import ../share/quotes { Quote, Terms }
 import ../share/rounds { Round }
-import ./access { own_placements, signed_share }
+import ./access { open_share, own_placements, signed_share }
 import ./placements { overview_of }
 import ./quoting { OwnLayer }
 import ./roles { Role }
@@ -20,25 +20,43 @@ fn outcome<T, E>(ask: fn() -> T fails E) -> Outcome<T, E> {
 
 // ## Insurers
 
-// All that an insurer may know of a placement. That's nothing until it's opened to them, and then
-// it leaves out the panel, everyone else's quotes, and all of the tower but their own shares.
+// All that an insurer may know of a placement. That's nothing until a round is opened to them. Then
+// it's the details, the layers and their own rounds, which may have any numbers, and any others
+// around them.
 spec fn same_for_insurer(a: State, b: State, insurer_id: Str, id: Str) -> Bool {
-  identical(on_offer(a, insurer_id, id), on_offer(b, insurer_id, id))
-    and if on_offer(a, insurer_id, id) is some(placement) {
-      a.names.row(placement.broker_id) == b.names.row(placement.broker_id) and every position: Int {
-        identical(
-          a.quotes.row((id, 0, position, insurer_id)),
-          b.quotes.row((id, 0, position, insurer_id)),
-        ) and signed_share(a, id, position, insurer_id) == signed_share(b, id, position, insurer_id)
-      }
+  (in_a, in_b) = (own_numbers(a, insurer_id, id), own_numbers(b, insurer_id, id))
+  in_a.size == in_b.size
+    and if in_a.size > 0 and a.placements.row(id) is some(x) and b.placements.row(id) is some(y) {
+      identical((x.broker_id, x.risk, x.layers), (y.broker_id, y.risk, y.layers))
+        and a.names.row(x.broker_id) == b.names.row(y.broker_id)
+        and every at in 0..in_a.size { same_round(a, in_a[at], b, in_b[at], insurer_id, id) }
     }
 }
 
-spec fn on_offer(db: State, insurer_id: Str, id: Str) -> Placement? {
-  placement = try db.placements.row(id)
-  if not placement.latest.has_invited(insurer_id) { return none }
-  Placement { ..placement, latest: Round { ..placement.latest, panel: [] } }
+spec fn own_numbers(db: State, insurer_id: Str, id: Str) -> [Int] {
+  if db.placements.row(id) is some(placement) { placement.rounds_of(insurer_id) } else { [] }
 }
+
+// Of one of their rounds, they may know its stage, which layers it offers, their own quotes and
+// signed shares, and what's open of a layer while it's on offer. That leaves out the caps, the panel,
+// everyone else's quotes and the rest of the tower.
+spec fn same_round(a: State, in_a: Int, b: State, in_b: Int, insurer_id: Str, id: Str) -> Bool {
+  x = round_in(a, id, in_a) else return false
+  y = round_in(b, id, in_b) else return false
+  identical(x.stage, y.stage) and every position: Int {
+    x.offers(position) == y.offers(position)
+      and identical(
+        a.quotes.row((id, in_a, position, insurer_id)),
+        b.quotes.row((id, in_b, position, insurer_id)),
+      )
+      and signed_share(a, id, in_a, position, insurer_id) == signed_share(b, id, in_b, position, insurer_id)
+      and if x.stage is :open(_) and x.offers(position) {
+        open_share(a, id, position) == open_share(b, id, position)
+      }
+  }
+}
+
+spec fn round_in(db: State, id: Str, number: Int) -> Round? { (try db.placements.row(id)).round(number) }
 
 pub fn invitation_keeps_secrets(a: State, b: State, user: User, id: Text) -> ProofOnly<Bool>
     fails nothing {
@@ -67,14 +85,15 @@ pub fn sending_keeps_secrets(
   user: User,
   edit tx: Tx,
   id: Text,
+  own_round: Int,
   position: Int,
   change: Edit<Terms?>,
 ) -> ProofOnly<Bool> fails nothing {
   claim result
 
   spec was_same = same_for_insurer(a, b, user.id, id)
-  in_a = outcome(() => quoting.send(user, edit a, edit tx, id, position, change))
-  in_b = outcome(() => quoting.send(user, edit b, edit tx, id, position, change))
+  in_a = outcome(() => quoting.send(user, edit a, edit tx, id, own_round, position, change))
+  in_b = outcome(() => quoting.send(user, edit b, edit tx, id, own_round, position, change))
   proof_only(
     if was_same {
       identical(in_a, in_b) and same_for_insurer(a, b, user.id, id)

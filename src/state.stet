@@ -46,6 +46,15 @@ pub fn Placement.round(self, number: Int) -> read Round? {
   if number == @earlier.size { @latest } else { @earlier.get(number) }
 }
 
+// The numbers of the rounds that an insurer has been invited to.
+pub fn Placement.rounds_of(self, insurer_id: Str) -> List<Int> {
+  claim every number: Int {
+    result.has(number) == (@round(number) is some(round) and round.has_invited(insurer_id))
+  }
+
+  @numbers().filter(number => @round(number) is some(round) and round.has_invited(insurer_id))
+}
+
 pub fn Placement.first_round(self) -> read Round {
   if @earlier.is_empty() { @latest } else { @earlier[0] }
 }
@@ -62,9 +71,16 @@ pub fn Placement.panels(self) -> List<Text> {
   @earlier.flat_map(round => round.panel) + @latest.panel
 }
 
-pub fn check_taking_quotes(stage: Stage, now: Moment) {
+// What's over for someone when the first round that they know of, or a later one, is canceled.
+pub fn what_ends(round: Int) -> Str { if round == 0 { "placement" } else { "round" } }
+
+// `round` is counted as the caller knows them, so that an insurer isn't told of anyone else's.
+pub fn check_taking_quotes(stage: Stage, round: Int, now: Moment) {
   if stage is :draft { fail calls.invalid("This placement hasn't been opened yet.") }
-  if stage is :canceled(_) { fail calls.invalid("This placement has been canceled.") }
+  if stage is :canceled(_) {
+    fail calls.invalid("This {what_ends(round)} has been canceled.")
+  }
+
   if not stage.is_taking_quotes(now) { fail calls.invalid("Quoting has closed.") }
 }
 

@@ -2,7 +2,7 @@
 import fields
 import extra/data_table
 import ../../share/placement { Status }
-import ../../src/quoting { Invitation }
+import ../../src/quoting { Invitation, OwnLayer }
 import ./stages { StatusBadge, status_column }
 
 data Row {
@@ -17,9 +17,13 @@ data Row {
 Row is fields.Fields
 
 fn row_of(invitation: Invitation) -> Row {
-  Invitation { id, broker, risk, stage, layers } = invitation
-  quoted = layers.count(own => own.terms is not none)
-  signed = layers.count(own => (own.signed else 0) > 0)
+  Invitation { id, broker, risk, stage, rounds, .. } = invitation
+
+  // Once it has closed, this counts each layer once, over all the rounds that closed.
+  counted = if stage is :closed(_) { rounds.filter(it => it.stage is :closed(_)) } else { rounds[rounds.size - 1..].list() }
+  layers = counted.flat_map(round => round.layers)
+  quoted = count_layers(layers.filter(own => own.terms is not none))
+  signed = count_layers(layers.filter(own => (own.signed else 0) > 0))
   progress = if stage is :closed(_) { "Signed on {signed}" } else { "Quoted on {quoted}" }
   Row {
     id,
@@ -27,9 +31,11 @@ fn row_of(invitation: Invitation) -> Row {
     broker,
     status: stage.status(),
     closing: stage.closing(),
-    progress: "{progress} of {layers.size}",
+    progress: "{progress} of {count_layers(layers)}",
   }
 }
+
+fn count_layers(layers: [OwnLayer]) -> Int { Set.of(layers.map(own => own.position)).size }
 
 pub view InvitationList(invitations: List<Invitation>) {
   live rows = invitations.map(row_of)

@@ -31,7 +31,7 @@ view InvitationScreen(id: Text) at "/invitations/{id}" in Shell {
           <Icon name={icons.lock}/>
           "{@invitation.broker} is the broker. No other insurer will see your quotes, and the broker only sees their terms at closing, which they may bring forward."
         </p>
-        for own in @invitation.layers {
+        for own in @invitation.rounds[0].layers {
           <LayerCard own={own} currency={@currency} is_open={@invitation.stage is :open(_)}/>
         }
       </div>
@@ -42,11 +42,11 @@ view InvitationScreen(id: Text) at "/invitations/{id}" in Shell {
 // The rest of each layer is left blank, since even a gap would tell them what others have taken.
 view OwnTower(invitation: Invitation) {
   <TowerDrawing
-    layers={invitation.layers.map(own => own.layer)}
+    layers={invitation.layers}
     currency={invitation.risk.currency}
   >
     view blocks(position) {
-      own = invitation.layers.get(position) else return
+      own = invitation.rounds[0].layers.get(position) else return
       if own.signed is some(signed) {
         if signed > 0 { <Block label="Your line" share={signed} class="tint-0"/> }
       } else if own.terms is some(terms) {

@@ -15,6 +15,7 @@ pub view QuoteDialog(own: OwnLayer, currency: Currency, on.close) {
 
   <dialog.Dialog aria-label={@title} on.close={on.close()}>
     <h2>{@title}</h2>
+    if own.open is some(open) { <p>"{percent(open)} of this layer is open."</p> }
 
     // A sealed price shouldn't be left on a shared computer.
     <form
@@ -22,7 +23,7 @@ pub view QuoteDialog(own: OwnLayer, currency: Currency, on.close) {
       edits={edit @draft}
       key={own.position}
       on.submit={
-        await Server.quoting.send(own.placement_id, own.position, form)
+        await Server.quoting.send(own.placement_id, own.own_round, own.position, form)
         toasts.show("Your quote has been sealed.", kind: :success)
         on.close()
       }
