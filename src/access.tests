@@ -2,7 +2,7 @@ import server/access_test { Customer }
 import server/scenarios { TestClient, anonymous }
 import server/two_worlds
 import ../share/layers { millions }
-import ../share/rounds { with_caps }
+import ../share/rounds { Lot, with_caps }
 import ./account { joined, signed_in }
 import ./main { play }
 import ./people { invited }
@@ -29,6 +29,7 @@ test "each route keeps brokers apart" with scenarios {
     :shared("/_calls/reset/*"),
     :shared("/_calls/people/*"),
     :shared_input("POST /_calls/market/invite", "insurer_ids"),
+    :shared_input("POST /_calls/market/open_round", "insurer_ids"),
   ])
 }
 
@@ -81,25 +82,33 @@ fn take_part(broker: TestClient, insurer: TestClient, name: Str) {
   insurer_id = (everyone.first_where(person => person.name == name) else panic("they've joined")).id
   draft = broker.send(Server.placements.add(risk_of("Mill of {name}")))
   save_layers(broker, draft, [millions(0, 10), millions(10, 20)])
-  broker.send(Server.market.invite(draft, [insurer_id]))
+  broker.send(Server.market.invite(draft, 0, [insurer_id]))
 
   deadline = Clock.now() + 24h * 30
-  for is_closed in [true, false] {
+  for has_further_round in [true, false] {
     id = broker.send(Server.placements.copy_to_draft(draft))
     broker.send(Server.market.open(seen(broker, id), deadline))
-    broker.send(Server.market.extend(id, deadline + 1h))
+    broker.send(Server.market.extend(id, 0, deadline + 1h))
     for position in 0..2 {
       _ = insurer.send(first_quote(id, position, terms_of(100, 50)))
     }
 
     insurer.send(Server.quoting.withdraw(calls.Seen.of(layer_seen_by(insurer, id, 1))))
-    if is_closed { broker.send(Server.closing.close_now(seen(broker, id))) }
+    if not has_further_round { continue }
+    broker.send(Server.closing.close_now(seen(broker, id)))
+    broker.send(Server.market.open_round(seen(broker, id), [Lot {}, none], [insurer_id], deadline))
+    broker.send(Server.market.cancel(id, 1))
   }
 }
 
 test "every call about a placement is refused to its insurers and to other brokers" with scenarios {
   play(() => {
-    Scene { id, bea, ace, .. } = if each(false, true) { opened() } else { drafted() }
+    Scene { id, bea, ace, .. } = match each(0..3) {
+      0 => drafted()
+      1 => opened()
+      else => closed()
+    }
+
     (shown, deadline) = (seen(bea, id), today_at("18:00"))
     insurer_id = shown.value.panel[0].id
     no_layers = calls.Edit.of(with_caps(shown.value.layers, shown.value.rounds[0]), [])
@@ -111,11 +120,12 @@ test "every call about a placement is refused to its insurers and to other broke
         caller.post_call(Server.placements.set_layers(id, no_layers)),
         caller.post_call(Server.placements.copy_to_draft(id)),
         caller.post_call(Server.placements.delete(shown)),
-        caller.post_call(Server.market.invite(id, [insurer_id])),
+        caller.post_call(Server.market.invite(id, 0, [insurer_id])),
         caller.post_call(Server.market.uninvite(id, insurer_id)),
         caller.post_call(Server.market.open(shown, deadline)),
-        caller.post_call(Server.market.extend(id, deadline)),
-        caller.post_call(Server.market.cancel(id)),
+        caller.post_call(Server.market.open_round(shown, [none, Lot {}, none], [insurer_id], deadline)),
+        caller.post_call(Server.market.extend(id, 0, deadline)),
+        caller.post_call(Server.market.cancel(id, 0)),
         caller.post_call(Server.closing.close_now(shown)),
       ]
       expect replies.all(reply => reply.status() == status)

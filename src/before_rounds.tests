@@ -4,7 +4,7 @@
 import server/scenarios { TestClient, kill, start, wait }
 import ../share/rounds { Lot }
 import ./account { signed_in }
-import ./closing { signed_lines }
+import ./closing { close_early, signed_lines }
 import ./main { play_on }
 import ./market { Scene }
 import ./placements { Overview, seen }
@@ -21,7 +21,9 @@ fn play_upgraded(scene: fn()) {
 
 // Nobody plays Cove, so the admin stands in.
 fn saved(property: Str) -> Scene {
-  bea = signed_in("bea")
+  // The store remembers the keys of the calls that made it, which a scene would otherwise use
+  // again.
+  bea = signed_in("bea").without_header("idempotency-key")
   summary = bea.send(Server.placements.list()).first_where(it => it.property == property)
   id = summary?.id else panic("it was saved")
   Scene { id, bea, ace: signed_in("ace"), bolt: signed_in("bolt"), cove: signed_in("admin") }
@@ -53,4 +55,26 @@ test "placements that were saved before rounds open with the same quotes and res
     wait(3h)
     expect signed_lines(open) == ["", "ace 60%"] and signed_lines(canceled) == []
   })
+}
+
+test "only the closed one can have a further round, and another if nobody quotes" {
+  play_upgraded(() => {
+    for property in ["Draft", "Open", "Canceled"] {
+      expect reopen(saved(property), [Lot {}, Lot {}]) fails e and e.kind is :invalid
+    }
+
+    scene = saved("Closed")
+    for _ in 0..2 {
+      reopen(scene, [Lot {}])
+      expect layer_seen_by(scene.bolt, scene.id, 0).open == 40
+      close_early(scene)
+      expect signed_lines(scene) == ["ace 60%, bolt 0%"]
+    }
+  })
+}
+
+fn reopen(scene: Scene, lots: List<Lot?>) {
+  shown = seen(scene.bea, scene.id)
+  insurer_ids = shown.value.panel.map(it => it.id)
+  scene.bea.send(Server.market.open_round(shown, lots, insurer_ids, Clock.now() + 1h))
 }

@@ -22,7 +22,7 @@ export mutation close_now(user: User, edit db: State, edit tx: Tx, seen: Seen<Ov
   if placement.latest.stage is not :open(_) { fail calls.invalid("This placement isn't open.") }
   seen.check_unchanged(placements.overview_of(db, id, placement))
   close(edit db, id, placement, tx.now)
-  notices.tell(edit tx, placement.latest.panel, id, :closed)
+  notices.tell(edit tx, placement.latest.panel, id, placement.latest_number(), :closed)
 }
 
 // Runs until the server stops. A deadline that passed while it was down is caught up with.
@@ -40,7 +40,7 @@ fn close_if_due(edit db: State, edit tx: Tx, id: Str) {
   placement = db.placements.get(id) else return
   if placement.latest.stage is :open(deadline) and deadline <= tx.now {
     close(edit db, id, placement, deadline)
-    notices.tell(edit tx, placement.latest.panel + [placement.broker_id], id, :closed)
+    notices.tell(edit tx, placement.latest.panel + [placement.broker_id], id, placement.latest_number(), :closed)
   }
 }
 

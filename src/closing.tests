@@ -39,7 +39,7 @@ pub fn close_early(scene: Scene) {
 
 // The signed shares of each layer, cheapest quote first.
 pub fn signed_lines(scene: Scene) -> List<Text> {
-  names = Map.of(seen(scene.bea, scene.id).value.panel, insurer => (insurer.id, insurer.name))
+  names = Map.of(scene.bea.send(Server.placements.insurers(scene.id)), insurer => (insurer.id, insurer.name))
   filled = scene.bea.send(Server.placements.filled_tower(scene.id)) else return []
   filled.map(layer => {
     layer.lines.map(line => "{names[line.quote.insurer_id]} {percent(line.signed)}").join(", ")
@@ -80,7 +80,7 @@ test "a new build starts on the rows of every stage, which it tests first" {
       copy_id = bea.send(Server.placements.copy_to_draft(id))
       bea.send(Server.market.open(seen(bea, copy_id), today_at("12:00")))
       _ = ace.send(first_quote(copy_id, 0, terms_of(100, 50)))
-      if is_canceled { bea.send(Server.market.cancel(copy_id)) }
+      if is_canceled { bea.send(Server.market.cancel(copy_id, 0)) }
     }
 
     _ = bea.send(Server.placements.copy_to_draft(id))
@@ -95,7 +95,7 @@ test "a new build starts on the rows of every stage, which it tests first" {
 test "an extended placement waits for its new deadline" {
   play(() => {
     scene = quoted()
-    scene.bea.send(Server.market.extend(scene.id, today_at("15:00")))
+    scene.bea.send(Server.market.extend(scene.id, 0, today_at("15:00")))
     wait(4h)
     expect signed_lines(scene) == []
     wait(2h)

@@ -265,7 +265,7 @@ test "a canceled placement's quotes are never opened, and its copy has none" wit
 test "a broker who has seen the quotes can't cancel" {
   play(() => {
     scene = closed()
-    expect scene.bea.send(Server.market.cancel(scene.id)) fails e
+    expect scene.bea.send(Server.market.cancel(scene.id, 0)) fails e
       and e.message == "Quoting has closed."
   })
 }

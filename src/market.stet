@@ -1,38 +1,52 @@
-// Taking a placement to the market: inviting insurers, opening it, and extending or canceling it.
+// Taking a placement to the market: inviting insurers, opening a round, and extending or canceling it.
 import calls { Seen }
 import server/backend { Tx, User }
+import ../share/layers { layer_name }
+import ../share/rounds { Lot, Round }
+import ../share/tower { Tower }
 import ./access
 import ./notices
 import ./placements { Overview }
-import ./state { State, check_taking_quotes }
+import ./state { Placement, State, check_taking_quotes }
 
 // A deadline that's further off than this is a slip of the keyboard.
 const longest_wait = 24h * 366
 
 // Insurers can be added until the deadline. Those who are already invited are left as they are.
-export mutation invite(user: User, edit db: State, edit tx: Tx, id: Text, insurer_ids: List<Text>) {
-  var placement = access.own_placement(db, user, id)
-  if placement.latest.stage is not :draft { check_taking_quotes(placement.latest.stage, 0, tx.now) }
-  if insurer_ids.is_empty() { fail calls.invalid("Choose an insurer to invite.") }
+export mutation invite(user: User, edit db: State, edit tx: Tx, id: Text, round: Int, insurer_ids: List<Text>) {
+  var placement = at_round(access.own_placement(db, user, id), round)
+  if placement.latest.stage is not :draft { check_taking_quotes(placement.latest.stage, round, tx.now) }
+  already = placement.latest.panel.size
+  placement.latest.panel = joined(tx, placement.latest.panel, insurer_ids)
+  db.placements.put(id, placement)
+  if placement.latest.stage is not :draft {
+    notices.tell(edit tx, placement.latest.panel[already..], id, round, :invited)
+  }
+}
 
-  spec earlier = placement.latest.panel
-  spec was_distinct = earlier.all_distinct(it => it)
+// Returns the panel, followed by those of these insurers who weren't on it.
+fn joined(tx: Tx, panel: [Text], insurer_ids: [Text]) -> List<Text> {
+  claim if succeeds {
+    (every it in panel { result.has(it) })
+      and (every it in result { panel.has(it) or access.may_be_invited(tx, it) })
+      and if panel.all_distinct(it => it) { result.all_distinct(it => it) }
+  }
+
+  if insurer_ids.is_empty() { fail calls.invalid("Choose an insurer to invite.") }
+  var all: List<Text> = panel
   for insurer_id in insurer_ids {
-    invariant if was_distinct { placement.latest.panel.all_distinct(it => it) }
-    invariant every it in placement.latest.panel {
-      earlier.has(it) or access.may_be_invited(tx, it)
-    }
+    invariant every it in panel { all.has(it) }
+    invariant every it in all { panel.has(it) or access.may_be_invited(tx, it) }
+    invariant if panel.all_distinct(it => it) { all.all_distinct(it => it) }
 
     if not access.may_be_invited(tx, insurer_id) {
       fail calls.invalid("Only an insurer can be invited.")
     }
 
-    if placement.latest.panel.has(insurer_id) { continue }
-    placement.latest.panel.push(insurer_id)
-    if placement.latest.stage is not :draft { notices.tell(edit tx, [insurer_id], id, :invited) }
+    if not all.has(insurer_id) { all.push(insurer_id) }
   }
 
-  db.placements.put(id, placement)
+  all
 }
 
 export mutation uninvite(user: User, edit db: State, id: Text, insurer_id: Text) {
@@ -63,12 +77,50 @@ export mutation open(
   check_deadline(deadline, tx.now)
   placement.latest.stage = :open(deadline)
   db.placements.put(id, placement)
-  notices.tell(edit tx, placement.latest.panel, id, :invited)
+  notices.tell(edit tx, placement.latest.panel, id, 0, :invited)
 }
 
-export mutation extend(user: User, edit db: State, edit tx: Tx, id: Text, deadline: Moment) {
-  var placement = access.own_placement(db, user, id)
-  check_taking_quotes(placement.latest.stage, 0, tx.now)
+// Offers what's left of some layers again. `lots` has none for each layer that's left out.
+export mutation open_round(
+  user: User,
+  edit db: State,
+  edit tx: Tx,
+  seen: Seen<Overview>,
+  lots: List<Lot?>,
+  insurer_ids: List<Text>,
+  deadline: Moment,
+) {
+  id = seen.value.id
+  placement = access.own_placement(db, user, id)
+  seen.check_unchanged(placements.overview_of(db, id, placement))
+  if placement.latest.stage is :open(_) { fail calls.invalid("A round is already open.") }
+  if not placement.has_closed() or placement.latest.stage is :draft {
+    fail calls.invalid("Only a closed placement can have a further round.")
+  }
+
+  filled = access.own_tower(db, user, id) else panic("a closed placement has a tower")
+  if lots.size != placement.layers.size { fail calls.invalid("Those aren't this tower's layers.") }
+  check_lots(lots, filled)
+  panel = joined(tx, [], insurer_ids)
+  check_deadline(deadline, tx.now)
+
+  latest = Round { lots, panel, stage: :open(deadline) }
+  db.placements.put(id, Placement { ..placement, earlier: placement.rounds(), latest })
+  notices.tell(edit tx, panel, id, placement.latest_number() + 1, :invited)
+}
+
+fn check_lots(lots: [Lot?], filled: Tower) {
+  if lots.all(lot => lot is none) { fail calls.invalid("Choose a layer to offer.") }
+  for position, lot in lots {
+    if lot is not none and filled[position].gap() == 0 {
+      fail calls.invalid("The {layer_name(position)} is already full.")
+    }
+  }
+}
+
+export mutation extend(user: User, edit db: State, edit tx: Tx, id: Text, round: Int, deadline: Moment) {
+  var placement = at_round(access.own_placement(db, user, id), round)
+  check_taking_quotes(placement.latest.stage, round, tx.now)
   check_deadline(deadline, tx.now)
   if placement.latest.stage is :open(current) and deadline <= current {
     fail calls.invalid("Choose a time after the current deadline.", field: "deadline")
@@ -76,16 +128,22 @@ export mutation extend(user: User, edit db: State, edit tx: Tx, id: Text, deadli
 
   placement.latest.stage = :open(deadline)
   db.placements.put(id, placement)
-  notices.tell(edit tx, placement.latest.panel, id, :extended)
+  notices.tell(edit tx, placement.latest.panel, id, round, :extended)
 }
 
-// The quotes stay sealed for good.
-export mutation cancel(user: User, edit db: State, edit tx: Tx, id: Text) {
-  var placement = access.own_placement(db, user, id)
-  check_taking_quotes(placement.latest.stage, 0, tx.now)
+// The round's quotes stay sealed for good, and any tower stays as it was.
+export mutation cancel(user: User, edit db: State, edit tx: Tx, id: Text, round: Int) {
+  var placement = at_round(access.own_placement(db, user, id), round)
+  check_taking_quotes(placement.latest.stage, round, tx.now)
   placement.latest.stage = :canceled(tx.now)
   db.placements.put(id, placement)
-  notices.tell(edit tx, placement.latest.panel, id, :canceled)
+  notices.tell(edit tx, placement.latest.panel, id, round, :canceled)
+}
+
+// A call that was meant for one round mustn't change the next.
+fn at_round(take placement: Placement, round: Int) -> Placement {
+  if round != placement.latest_number() { fail calls.invalid("That round is over.") }
+  placement
 }
 
 fn check_deadline(deadline: Moment, now: Moment) {

@@ -20,7 +20,7 @@ pub fn drafted() -> Scene {
     (invited("ace"), invited("bolt"), invited("cove"))
   id = bea.send(Server.placements.add(risk_of("Mill")))
   save_layers(bea, id, [millions(1, 10), millions(10, 20), millions(30, 50)])
-  bea.send(Server.market.invite(id, [ace_id, bolt_id, cove_id]))
+  bea.send(Server.market.invite(id, 0, [ace_id, bolt_id, cove_id]))
   Scene { id, bea, ace, bolt, cove }
 }
 
@@ -126,7 +126,7 @@ test "a placement can't open without a layer, an insurer and a sensible deadline
     expect refusal_to_open(bea, id, noon) == "Set out at least one layer first."
     save_layers(bea, id, [millions(0, 10)])
     expect refusal_to_open(bea, id, noon) == "Invite at least one insurer first."
-    bea.send(Server.market.invite(id, [ace_id, ace_id]))
+    bea.send(Server.market.invite(id, 0, [ace_id, ace_id]))
     expect seen(bea, id).value.panel.size == 1
     expect refusal_to_open(bea, id, today_at("08:00")) == "That time has already passed."
     expect refusal_to_open(bea, id, noon + 24h * 400) == "Choose a time within the next year."
@@ -155,7 +155,7 @@ test "only an insurer whose account works can be invited" {
     ((_, bob_id), (_, dune_id)) = (invited("bob", :broker), invited("dune"))
     signed_in("admin").send(Server.people.set_disabled(dune_id, true))
     for other_id in [bob_id, dune_id, "nobody"] {
-      expect bea.send(Server.market.invite(id, [other_id])) fails e
+      expect bea.send(Server.market.invite(id, 0, [other_id])) fails e
         and e.message == "Only an insurer can be invited."
     }
   })
@@ -179,12 +179,12 @@ test "what insurers are quoting on is fixed once it's open" {
 test "a deadline only moves later, and not once it has passed" {
   play(() => {
     Scene { id, bea, .. } = opened()
-    expect bea.send(Server.market.extend(id, today_at("11:00"))) fails e
+    expect bea.send(Server.market.extend(id, 0, today_at("11:00"))) fails e
       and e.message == "Choose a time after the current deadline."
     wait(3h)
-    expect bea.send(Server.market.extend(id, today_at("18:00"))) fails e
+    expect bea.send(Server.market.extend(id, 0, today_at("18:00"))) fails e
       and e.message == "Quoting has closed."
-    expect bea.send(Server.market.invite(id, [invited("dune").1])) fails e
+    expect bea.send(Server.market.invite(id, 0, [invited("dune").1])) fails e
       and e.message == "Quoting has closed."
   })
 }
@@ -194,7 +194,7 @@ test "someone who hasn't accepted their account can't be deleted while a placeme
     Scene { id, bea, .. } = drafted()
     bea.send(Server.people.invite("Dune", "dune@example.com", :insurer))
     dune_id = copy bea.send(Server.people.list()).filter(person => person.is_invited)[0].id
-    bea.send(Server.market.invite(id, [dune_id]))
+    bea.send(Server.market.invite(id, 0, [dune_id]))
     admin = signed_in("admin")
     expect admin.send(Server.people.withdraw(dune_id)) fails e
       and e.message.contains("disable them")

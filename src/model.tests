@@ -131,7 +131,7 @@ fn terms_for(bid: Bid) -> Terms {
 fn Market.attempt(self, step: Step, model: Model) {
   Scene { id, bea, .. } = @scene
   match step {
-    :invite(insurer) => bea.send(Server.market.invite(id, [@insurer_ids[Int(insurer)]]))
+    :invite(insurer) => bea.send(Server.market.invite(id, 0, [@insurer_ids[Int(insurer)]]))
     :uninvite(insurer) => bea.send(Server.market.uninvite(id, @insurer_ids[Int(insurer)]))
     :open => bea.send(Server.market.open(seen(bea, id), Clock.now() + 90m))
     :quote(insurer, position, offer) => {
@@ -144,9 +144,9 @@ fn Market.attempt(self, step: Step, model: Model) {
     }
     :extend => {
       deadline = seen(bea, id).value.stage.closing() else Clock.now()
-      bea.send(Server.market.extend(id, deadline + 1h))
+      bea.send(Server.market.extend(id, 0, deadline + 1h))
     }
-    :cancel => bea.send(Server.market.cancel(id))
+    :cancel => bea.send(Server.market.cancel(id, 0))
     :close => bea.send(Server.closing.close_now(seen(bea, id)))
     :let_an_hour_pass => wait(1h)
     :restart => {

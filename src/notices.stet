@@ -1,4 +1,4 @@
-// The mail that tells people when a placement opens or changes. It only links to the app, so that
+// The mail that tells people when a round opens or changes. It only links to the app, so that
 // no quote or result sits in a mailbox.
 import error
 import json { Json }
@@ -9,13 +9,14 @@ import server/jobs
 import server/mail
 import server/members { Members }
 import server/private_rows
+import ../share/placement { Stage }
 import ./account
 import ./mail_settings
-import ./state { database, Placement, State }
+import ./state { database, State, what_ends }
 
 pub type News = invited | extended | canceled | closed
 
-data Notice { placement_id: Text, recipient_id: Text, news: News }
+data Notice { placement_id: Text, recipient_id: Text, news: News, round: Int = 0 }
 
 Notice is Json { is_saved = true }
 
@@ -27,9 +28,9 @@ Notices is jobs.Queue {
 }
 
 // Call this in the change that the news is about, so that a crash can't lose it.
-pub fn tell(edit tx: Tx, recipient_ids: [Text], placement_id: Str, news: News) {
+pub fn tell(edit tx: Tx, recipient_ids: [Text], placement_id: Str, round: Int, news: News) {
   for recipient_id in recipient_ids {
-    Notices {}.add(edit tx, placement_id, Notice { placement_id, recipient_id, news })
+    Notices {}.add(edit tx, placement_id, Notice { placement_id, recipient_id, news, round })
   }
 }
 
@@ -60,12 +61,15 @@ fn send(db: State, accounts: Members, notice: Notice) {
     "{site_url}/invitations/{notice.placement_id}"
   }
 
+  // A mail may go out late, and still mustn't tell of any round but its own.
+  round = placement.round(notice.round) else return
+  own_round = placement.rounds_of(member.id).count(number => number < notice.round)
   broker = account.name_of(db, placement.broker_id)
   message = smtp.Mail {
     sender: smtp.Mailbox { name: "Towerline", address: mailer.sender },
     to: [smtp.Mailbox { name: "", address }],
     subject: "{headline(notice.news)}: {placement.risk.property.words().list().join(" ")}",
-    text: "{explanation(notice.news, broker)}{deadline_of(placement)}\n\n{link}\n",
+    text: "{explanation(notice.news, broker, own_round)}{deadline_of(round.stage)}\n\n{link}\n",
   }
 
   with mail.Transport = mailer.relay { jobs.require_sent(mail.try_send("", message)) }
@@ -78,18 +82,18 @@ table headline(news: News) -> Str {
   :closed   => "Quoting has closed"
 }
 
-fn explanation(news: News, broker: Str) -> Text {
+fn explanation(news: News, broker: Str, own_round: Int) -> Text {
   match news {
     :invited => "{broker} has invited you to send sealed quotes."
     :extended => "{broker} has extended the deadline."
-    :canceled => "{broker} has canceled this placement. No quote will be opened."
+    :canceled => "{broker} has canceled this {what_ends(own_round)}. No quote will be opened."
     :closed => "The layers have been filled. Sign in to see the result."
   }
 }
 
 // The server doesn't know the reader's time zone.
-fn deadline_of(placement: Placement) -> Text {
-  :open(deadline) = placement.latest.stage else return ""
+fn deadline_of(stage: Stage) -> Text {
+  :open(deadline) = stage else return ""
   clock = time.time_of_day(deadline)
   " Quotes close on {time.date(deadline)} at {clock.hour.zero_pad(2)}:{clock.minute.zero_pad(2)} UTC."
 }

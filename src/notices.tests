@@ -18,7 +18,7 @@ test "insurers hear nothing of a draft, and are each mailed once when it opens" 
   play(() => {
     Scene { id, bea, .. } = drafted()
     ((_, dune_id), since) = (invited("dune"), checkpoint())
-    bea.send(Server.market.invite(id, [dune_id]))
+    bea.send(Server.market.invite(id, 0, [dune_id]))
     expect mail_to("dune", since).is_empty()
 
     bea.send(Server.market.open(seen(bea, id), today_at("12:00")))
@@ -40,7 +40,7 @@ test "a late invitation is mailed only to the newcomer" {
     (_, dune_id) = invited("dune")
     wait(1m)
     since = checkpoint()
-    bea.send(Server.market.invite(id, [seen(bea, id).value.panel[0].id, dune_id]))
+    bea.send(Server.market.invite(id, 0, [seen(bea, id).value.panel[0].id, dune_id]))
     expect mail_to("dune", since).size == 1 and mail_to("ace", since).is_empty()
   })
 }
@@ -50,10 +50,10 @@ test "insurers are told of a new deadline and of a cancellation" {
     Scene { id, bea, .. } = opened()
     wait(1m)
     since = checkpoint()
-    bea.send(Server.market.extend(id, today_at("15:30")))
+    bea.send(Server.market.extend(id, 0, today_at("15:30")))
     expect mail_to("ace", since)[0]
       .contains("extended the deadline. Quotes close on 2027-03-01 at 15:30")
-    bea.send(Server.market.cancel(id))
+    bea.send(Server.market.cancel(id, 0))
     expect mail_to("ace", since)[1].contains("No quote will be opened.")
   })
 }

@@ -27,7 +27,7 @@ fn insurer_named(name: Str, mailbox: Str) -> Account {
 fn draft_for(broker: TestClient, panel: [Account]) -> Text {
   id = broker.send(Server.placements.add(risk_of("Mill")))
   save_layers(broker, id, [millions(1, 11)])
-  broker.send(Server.market.invite(id, panel.map(it => it.id)))
+  broker.send(Server.market.invite(id, 0, panel.map(it => it.id)))
   id
 }
 

@@ -133,7 +133,7 @@ test "a broker who tries to delete an account is refused alike, whether or not i
   play(() => {
     Scene { id, bea, .. } = opened()
     (listed_id, unlisted_id) = (added(bea, "Echo", "echo"), added(bea, "Dune", "dune"))
-    bea.send(Server.market.invite(id, [listed_id]))
+    bea.send(Server.market.invite(id, 0, [listed_id]))
     (bo, admin) = (new_broker("bo"), signed_in("admin"))
     listed = bo.post_call(Server.people.withdraw(listed_id))
     unlisted = bo.post_call(Server.people.withdraw(unlisted_id))

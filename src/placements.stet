@@ -6,7 +6,7 @@ import server/members { Members }
 import ../share/cover { cover_of }
 import ../share/layers { Layers, are_stacked, find_overlap, max_layers, top_of }
 import ../share/money { Currency, Money }
-import ../share/placement { Risk, Stage, Status }
+import ../share/placement { Risk, Stage, Status, overall_stage }
 import ../share/rounds { CappedLayer, Lot, Round, with_caps }
 import ../share/shares { Percent }
 import ../share/tower { Tower }
@@ -82,19 +82,30 @@ pub fn overview_of(db: State, id: Str, placement: Placement) -> Overview {
     quoted: access.layers_quoted(db, id, placement, insurer_id),
   })
 
-  Overview { id, risk, layers, rounds: placement.rounds(), panel: invitees, stage: latest.stage }
+  rounds = placement.rounds()
+  Overview { id, risk, layers, rounds, panel: invitees, stage: overall_stage(rounds.map(it => it.stage)) }
 }
 
 // Someone on a panel, as its broker is shown them. Name them by `label`, which no other there has.
 pub data Insurer { key id: Text, name: Text, label: Text, is_disabled: Bool }
 
+// It has the insurers of all rounds, in the order that they were first invited.
+//
 // This is apart from the overview because a query that takes `db` can't read the accounts.
 export query insurers(user: User, id: Text) -> List<Insurer> {
   own_insurers(database.state(), database.members(), user, id)
 }
 
 pub fn own_insurers(db: State, accounts: Members, user: User, id: Str) -> List<Insurer> {
-  insurers_on(db, accounts, access.own_placement(db, user, id).latest.panel)
+  insurers_on(db, accounts, each_once(access.own_placement(db, user, id).panels()))
+}
+
+// Each stays where it first comes.
+pub fn each_once(ids: [Text]) -> List<Text> {
+  claim result.all_distinct(id => id)
+  claim every id: Text { result.has(id) == ids.has(id) }
+
+  Map.of(ids, id => (id, true)).keys()
 }
 
 pub fn insurers_on(db: State, accounts: Members, panel: [Text]) -> List<Insurer> {
@@ -132,7 +143,7 @@ export mutation add(user: User, edit db: State, edit tx: Tx, risk: Risk) -> Text
   id
 }
 
-// For a renewal, or to correct one that was canceled. Returns the new draft's id.
+// For a renewal, or to correct one that was canceled. It copies the first round, and returns the new draft's id.
 export mutation copy_to_draft(user: User, edit db: State, edit tx: Tx, id: Text) -> Text {
   original = access.own_placement(db, user, id)
   first = original.first_round()

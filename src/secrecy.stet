@@ -125,11 +125,11 @@ pub fn withdrawing_keeps_secrets(
 
 // All that a broker may know of a placement. That's nothing unless it's theirs, and then it has who
 // has quoted on which layer, but no terms. Only once it has closed do they get its tower, which
-// `is_valid` says has no other placement's quotes.
+// `is_valid` says has just the quotes of its own closed rounds.
 spec fn same_for_broker(a: State, b: State, broker_id: Str, id: Str) -> Bool {
   identical(owned(a, broker_id, id), owned(b, broker_id, id))
     and if owned(a, broker_id, id) is some(placement) {
-      (every insurer_id in placement.latest.panel { same_invitee(a, b, id, insurer_id) })
+      (every insurer_id in placement.panels() { same_invitee(a, b, id, insurer_id) })
         and if placement.has_closed() { identical(a.towers.row(id), b.towers.row(id)) }
     }
 }
@@ -140,9 +140,11 @@ spec fn owned(db: State, broker_id: Str, id: Str) -> Placement? {
 }
 
 spec fn same_invitee(a: State, b: State, id: Str, insurer_id: Str) -> Bool {
-  a.names.row(insurer_id) == b.names.row(insurer_id) and every position: Int {
-    (a.quotes.row((id, 0, position, insurer_id)) is none)
-      == (b.quotes.row((id, 0, position, insurer_id)) is none)
+  a.names.row(insurer_id) == b.names.row(insurer_id) and every number: Int {
+    every position: Int {
+      (a.quotes.row((id, number, position, insurer_id)) is none)
+        == (b.quotes.row((id, number, position, insurer_id)) is none)
+    }
   }
 }
 

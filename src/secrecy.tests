@@ -69,7 +69,7 @@ test "an admin can't tell what's in a quote, and nor can the broker until closin
 
     // A refusal to close mustn't tell the broker what closing would have.
     stale = seen(bea, id)
-    bea.send(Server.market.extend(id, today_at("12:30")))
+    bea.send(Server.market.extend(id, 0, today_at("12:30")))
     expect bea.send(Server.closing.close_now(stale)) fails _
   })
 }
@@ -84,8 +84,8 @@ test "the broker never learns what was in a canceled placement's quotes, even by
       () => ace.post_call(first_quote(id, 0, terms_of(400, 100, 50))),
       () => ace.post_call(first_quote(id, 0, terms_of(600, 20, 10))),
     )
-    bea.send(Server.market.extend(id, today_at("12:30")))
-    bea.send(Server.market.cancel(id))
+    bea.send(Server.market.extend(id, 0, today_at("12:30")))
+    bea.send(Server.market.cancel(id, 0))
     close_a_copy(bea, id)
     add_and_delete(bea)
     wait(4h)
@@ -152,7 +152,7 @@ test "an insurer can't tell who else has been invited" {
     _ = worlds.secretly(
       owner: bea,
       outsiders: [bolt],
-      () => bea.post_call(Server.market.invite(id, [dune_id])),
+      () => bea.post_call(Server.market.invite(id, 0, [dune_id])),
     )
     quote_and_withdraw(bolt, id)
     try_decisions(bolt, bea, id)
@@ -169,7 +169,7 @@ test "neither another broker nor an admin can tell whom a broker has chosen or i
     _ = worlds.secretly(
       owner: bea,
       outsiders: [bob, signed_in("admin")],
-      () => bea.post_call(Server.market.invite(id, [dune_id])),
+      () => bea.post_call(Server.market.invite(id, 0, [dune_id])),
     )
     try_decisions(bob, bea, id)
     _ = bob.post_call(Server.people.withdraw(dune_id))
@@ -183,7 +183,7 @@ test "another broker can't tell whether someone who hasn't accepted their accoun
   two_worlds.run(play, worlds => {
     Scene { id, bea, .. } = opened()
     ((bob, _), dune_id) = (invited("bob", :broker), added(bea, "Dune", "dune"))
-    _ = worlds.secretly(owner: bea, outsiders: [bob], () => bea.post_call(Server.market.invite(id, [
+    _ = worlds.secretly(owner: bea, outsiders: [bob], () => bea.post_call(Server.market.invite(id, 0, [
       dune_id,
     ])))
     try_decisions(bob, bea, id)

@@ -72,7 +72,9 @@ pub fn Placement.panels(self) -> List<Text> {
 }
 
 // What's over for someone when the first round that they know of, or a later one, is canceled.
-pub fn what_ends(round: Int) -> Str { if round == 0 { "placement" } else { "round" } }
+pub fn what_ends(round: Int) -> Str {
+  if round == 0 { "placement" } else { "round" }
+}
 
 // `round` is counted as the caller knows them, so that an insurer isn't told of anyone else's.
 pub fn check_taking_quotes(stage: Stage, round: Int, now: Moment) {
@@ -170,7 +172,9 @@ pub State is saved_state.Stored {
     proved require kept_offers
 
     only_to_insurers = placements.all_changes(before.placements, (_, was, row) => {
-      invitees_of(row).all(id => is_working_insurer(tx, id) or invitees_of(was).has(id))
+      is_same_round = row?.latest_number() == was?.latest_number()
+      invitees_of(row)
+        .all(id => is_working_insurer(tx, id) or (is_same_round and invitees_of(was).has(id)))
     })
 
     kept_invitations = tx.keeps_rule("a placement is only opened to insurers", only_to_insurers)
@@ -249,7 +253,7 @@ pub State is saved_state.Stored {
   }
 }
 
-// Nobody is invited to a draft, whoever is on its panel.
+// Those of the latest round. Nobody is invited to a draft, whoever is on its panel.
 fn invitees_of(row: Placement?) -> List<Text> {
   if row?.latest is some(round) and round.stage is not :draft { round.panel } else { [] }
 }
@@ -262,8 +266,18 @@ fn is_working_insurer(tx: saved_state.Tx, id: Str) -> Bool {
 fn keeps_offer(was: Placement, row: Placement, now: Moment) -> Bool {
   row.risk == was.risk
     and row.layers == was.layers
-    and row.earlier == was.earlier
-    and keeps_round(was.latest, row.latest, now)
+    and if row.earlier == was.earlier {
+      keeps_round(was.latest, row.latest, now)
+    } else {
+      adds_round(was, row)
+    }
+}
+
+fn adds_round(was: Placement, row: Placement) -> Bool {
+  was.has_closed()
+    and was.latest.stage is not :open(_)
+    and row.earlier == was.rounds()
+    and row.latest.stage is :open(_)
 }
 
 fn keeps_round(was: Round, round: Round, now: Moment) -> Bool {

@@ -148,7 +148,17 @@ test "a quote is only changed by its invited insurer, in time" {
   expect broken_rule(open_mill(), "ace", db => put_quote(edit db, 0, "ace", "bolt")) == rule
   expect broken_rule(open_mill(), "ace", db => put_quote(edit db, 1, "ace", "ace")) == rule
   expect broken_rule(open_mill(), "bolt", db => put_quote(edit db, 0, "bolt", "bolt")) == rule
-  for placement in [overdue_mill(), open_mill().with_stage(:draft)] {
+  later_round = Placement {
+    ..open_mill(),
+    earlier: [open_mill().with_stage(:closed(Moment.epoch())).latest],
+  }
+
+  for placement in [
+    overdue_mill(),
+    open_mill().with_stage(:draft),
+    with_lots(open_mill(), [none]),
+    later_round,
+  ] {
     expect broken_rule(placement, "ace", db => put_quote(edit db, 0, "ace", "ace")) == rule
   }
 }
@@ -231,4 +241,30 @@ test "a line never changes, even as a further round closes" {
   } else {
     broken == "a tower only gains lines, as a round closes"
   }
+}
+
+test "a further round only follows a closing, and leaves the earlier ones as they were" {
+  rule = "what insurers are quoting on doesn't change"
+  closed_mill = open_mill().with_stage(:closed(Moment.epoch()))
+  further = Round { ..open_mill().latest, panel: [] }
+  for (was, earlier, latest, is_allowed) in [
+    (closed_mill, closed_mill, further, true),
+    (open_mill(), open_mill(), further, false),
+    (open_mill(), closed_mill, further, false),
+    (closed_mill, with_lots(closed_mill, [Lot { cap: 1 }]), further, false),
+    (closed_mill, closed_mill, Round { ..further, stage: :draft }, false),
+  ] {
+    row = Placement { ..was, earlier: [earlier.latest], latest }
+    broken = broken_rule(was, "bea", db => db.placements.put("mill", row))
+    expect if is_allowed { broken is none } else { broken == rule }
+  }
+
+  canceled = open_mill().with_stage(:canceled(Moment.epoch()))
+  revived = Placement { ..canceled, earlier: [canceled.latest], latest: further }
+  expect broken_rule(canceled, "bea", db => db.placements.put("mill", revived)) == rule
+
+  // Ace has no account here, and was only ever invited to the first round.
+  again = Placement { ..closed_mill, earlier: [closed_mill.latest], latest: open_mill().latest }
+  expect broken_rule(closed_mill, "bea", db => db.placements.put("mill", again))
+    == "a placement is only opened to insurers"
 }

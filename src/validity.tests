@@ -93,6 +93,34 @@ test "a tower has its placement's layers, each with just the quotes that stood o
   expect not towers_fit(db)
 }
 
+test "only the latest round is open, and a further one follows a closing" {
+  now = Moment.epoch()
+  (first, second, fits) = each<(Stage, Stage, Bool)>(
+    (:closed(now), :open(now), true),
+    (:closed(now), :draft, false),
+    (:open(now), :open(now), false),
+    (:canceled(now), :open(now), false),
+  )
+  var db = closed_mill()
+  db.placements.put("mill", Placement { ..mill(second), earlier: [mill(first).latest] })
+  expect placements_fit(db) == fits
+}
+
+test "a tower has a further round's quotes just if that has closed" {
+  now = Moment.epoch()
+  further = Placement { ..mill(:open(now)), earlier: [mill(:closed(now)).latest] }
+  var sealed = closed_mill()
+  sealed.placements.put("mill", further)
+  sealed.quotes.put(("mill", 1, 1, "ace"), Private("ace", quote("ace", 100, 50)))
+  var opened = copy sealed
+  closing.close(edit opened, "mill", further, now)
+  for stage in [Stage.open(now), :canceled(now), :closed(now)] {
+    sealed.placements.put("mill", further.with_stage(stage))
+    opened.placements.put("mill", further.with_stage(stage))
+    expect towers_fit(opened) == (stage is :closed(_)) and towers_fit(sealed) != towers_fit(opened)
+  }
+}
+
 test "no tower has a signed line that's above its cap" {
   var db = closed_mill()
   (cap, fits) = each<(rounds.Cap, Bool)>((200, true), (199.99, false))

@@ -101,17 +101,17 @@ view Closing(placement: Overview, deadline: Moment) {
     </div>
   </section>
   if @is_extending {
-    <ExtendDialog id={placement.id} deadline={deadline} on.close={@is_extending = false}/>
+    <ExtendDialog id={placement.id} round={placement.rounds.size - 1} deadline={deadline} on.close={@is_extending = false}/>
   }
 }
 
-view ExtendDialog(id: Text, deadline: Moment, on.close) {
+view ExtendDialog(id: Text, round: Int, deadline: Moment, on.close) {
   <dialog.Dialog aria-label="Give insurers more time" on.close={on.close()}>
     <h2>"Give insurers more time"</h2>
     // allow(unchecked-edit): the field only suggests a time, and the server refuses an earlier one
     <form
       on.submit={
-        await Server.market.extend(id, form)
+        await Server.market.extend(id, round, form)
         on.close()
       }
     >

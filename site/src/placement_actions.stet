@@ -12,7 +12,7 @@ pub view PlacementActions(placement: Overview) {
   <div class="row actions">
     match placement.stage {
       :draft => <DraftActions placement={placement}/>
-      :open(_) => <CancelButton id={placement.id}/>
+      :open(_) => <CancelButton id={placement.id} round={placement.rounds.size - 1} key={placement.rounds.size}/>
       :closed(_) | :canceled(_) => <CopyButton id={placement.id}/>
     }
   </div>
@@ -40,7 +40,7 @@ view DraftActions(placement: Overview) {
   }
 }
 
-view CancelButton(id: Text) {
+view CancelButton(id: Text, round: Int) {
   action cancel() {
     skip if running
 
@@ -51,7 +51,7 @@ view CancelButton(id: Text) {
       decline: "Keep it open",
       is_destructive: true,
     )
-    if is_sure { await Server.market.cancel(id) }
+    if is_sure { await Server.market.cancel(id, round) }
   }
 
   <button class="ghost" on.click={cancel()}><Icon name={icons.ban}/>"Cancel placement"</button>
