@@ -27,7 +27,7 @@ main.flow > :is(.workspace, .stats) { margin-top: 1.5rem }
 hgroup > .description { max-width: 52rem; margin-top: 0.625rem; white-space: pre-line; overflow-wrap: anywhere }
 h1, .panel li > div, .named, .form-error, [role=tooltip] { overflow-wrap: anywhere }
 .marked { display: flex; flex-wrap: wrap; gap: 0.125rem 0.5rem; align-items: center }
-:is(h2, h3) > small { font-weight: 400 }
+:is(h2, h3, h4) > small { font-weight: 400 }
 
 /* What was typed in a dialog that has closed is listed under the screen, in line with it. */
 .unsaved { padding-inline: 1rem }
@@ -54,6 +54,11 @@ h1, .panel li > div, .named, .form-error, [role=tooltip] { overflow-wrap: anywhe
   .layer-fields > b { grid-column: 1 / -1; margin: 0 }
 }
 
+/* Opening a further round */
+.lot-fields { display: grid; grid-template-columns: minmax(0, 1fr) 9rem; gap: 0.75rem; align-items: center }
+.lot-fields small { display: block }
+main.flow > .workspace + h2 { margin-top: 2.5rem }
+
 /* Quotes and their figures */
 .pair { display: grid; grid-template-columns: 1fr 1fr; gap: 1rem }
 .layer { --gap: 0.625rem }
@@ -63,7 +68,10 @@ h1, .panel li > div, .named, .form-error, [role=tooltip] { overflow-wrap: anywhe
 .figures.signed { padding-bottom: 0.625rem; border-bottom: 1px solid var(--border); color: var(--primary-text) }
 .tower + .caps { margin-top: 1rem }
 .stats dd:first-of-type { font-size: clamp(1.125rem, 2.2vw, 1.75rem) }
-section > .quotes { --gap: 0.25rem; margin-top: 1.75rem }
+section > .round { margin-top: 2rem }
+.round > h3 { font-size: 1.125rem }
+.round > :is(p, .caps) { margin-top: 0.5rem }
+.round > .quotes { --gap: 0.25rem; margin-top: 1.25rem }
 .quotes .status { white-space: normal }
 
 /* Each insurer has one of these tints. None is red, which is kept for gaps. */

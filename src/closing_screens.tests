@@ -276,14 +276,14 @@ test "the spreadsheet has the signed lines and the gaps, and no losing quote" wi
     tab = scene.bea.open_tab("/placements/{scene.id}")
     tab.click("Download signed lines")
     expect tab.downloads()[0].text().replace("\u{feff}", "").lines() == [
-      "Layer,From (USD),To (USD),Insurer,Share (%),Premium (USD)",
-      "Primary,1000000.00,10000000.00,bolt,60.00,480000.00",
-      "Primary,1000000.00,10000000.00,ace,40.00,360000.00",
-      "1st excess,10000000.00,20000000.00,ace,70.00,210000.00",
-      "1st excess,10000000.00,20000000.00,cove,15.00,60000.00",
-      "1st excess,10000000.00,20000000.00,Uninsured gap,15.00,",
-      "Between layers,20000000.00,30000000.00,Uninsured gap,100.00,",
-      "2nd excess,30000000.00,50000000.00,Uninsured gap,100.00,",
+      "Layer,From (USD),To (USD),Insurer,Share (%),Premium (USD),Round",
+      "Primary,1000000.00,10000000.00,bolt,60.00,480000.00,1",
+      "Primary,1000000.00,10000000.00,ace,40.00,360000.00,1",
+      "1st excess,10000000.00,20000000.00,ace,70.00,210000.00,1",
+      "1st excess,10000000.00,20000000.00,cove,15.00,60000.00,1",
+      "1st excess,10000000.00,20000000.00,Uninsured gap,15.00,,",
+      "Between layers,20000000.00,30000000.00,Uninsured gap,100.00,,",
+      "2nd excess,30000000.00,50000000.00,Uninsured gap,100.00,,",
     ]
   })
 }

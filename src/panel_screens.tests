@@ -64,8 +64,8 @@ test "two insurers of one name have their addresses all through the result" with
     expect tab.texts(css(".insurers tbody tr"))
       == ["Ace (ann@example.com) $6,000,000 $300,000", "ACE (al@example.com) $4,000,000 $400,000"]
     expect spreadsheet(tab) == [
-      "Primary,1000000.00,11000000.00,Ace (ann@example.com),60.00,300000.00",
-      "Primary,1000000.00,11000000.00,ACE (al@example.com),40.00,400000.00",
+      "Primary,1000000.00,11000000.00,Ace (ann@example.com),60.00,300000.00,1",
+      "Primary,1000000.00,11000000.00,ACE (al@example.com),40.00,400000.00,1",
     ]
 
     expect tab.texts(css(".bar"))[0] == "Ace (ann@example.com) 60% ACE (al@example.com) 40%"
@@ -159,7 +159,7 @@ test "the broker sees that an insurer is disabled, and their quote still stands"
     } else {
       tab.click("Close now")
       tab.click("Close and fill the tower")
-      expect spreadsheet(tab)[0] == "Primary,1000000.00,11000000.00,Ace,60.00,300000.00"
+      expect spreadsheet(tab)[0] == "Primary,1000000.00,11000000.00,Ace,60.00,300000.00,1"
     }
   })
 }

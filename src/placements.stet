@@ -83,7 +83,14 @@ pub fn overview_of(db: State, id: Str, placement: Placement) -> Overview {
   })
 
   rounds = placement.rounds()
-  Overview { id, risk, layers, rounds, panel: invitees, stage: overall_stage(rounds.map(it => it.stage)) }
+  Overview {
+    id,
+    risk,
+    layers,
+    rounds,
+    panel: invitees,
+    stage: overall_stage(rounds.map(it => it.stage)),
+  }
 }
 
 // Someone on a panel, as its broker is shown them. Name them by `label`, which no other there has.
@@ -143,7 +150,8 @@ export mutation add(user: User, edit db: State, edit tx: Tx, risk: Risk) -> Text
   id
 }
 
-// For a renewal, or to correct one that was canceled. It copies the first round, and returns the new draft's id.
+// For a renewal, or to correct one that was canceled. It copies the first round, and returns the
+// new draft's id.
 export mutation copy_to_draft(user: User, edit db: State, edit tx: Tx, id: Text) -> Text {
   original = access.own_placement(db, user, id)
   first = original.first_round()

@@ -3,6 +3,7 @@ import server/scenarios { TestClient, kill, start }
 import ../share/layers { Layer, millions }
 import ../share/rounds { Cap }
 import ./account { joined, signed_in }
+import ./closing { closed }
 import ./main { play }
 import ./people { invited }
 
@@ -180,28 +181,54 @@ test "a description is still there after its dialog is closed by mistake" with t
   })
 }
 
-type Form = new_placement | details | layers
+type Form = new_placement | details | layers | further_round
 type Interruption = reload | another_screen | escape
 
 // Brings up the form, unless it's a screen of its own.
 fn show(tab: BrowserTab, form: Form) {
   if form is :layers or tab.count(css("dialog")) > 0 { return }
-  tab.click(if form is :details { "Edit details" } else { "New placement" })
+  tab.click(match form {
+    :details => "Edit details"
+    :further_round => "Open a further round"
+    else => "New placement"
+  })
+}
+
+fn placement_for(form: Form) -> (TestClient, Text) {
+  if form is :further_round {
+    scene = closed()
+    return (scene.bea, scene.id)
+  }
+
+  bea = new_broker()
+  (bea, bea.send(Server.placements.add(risk_of("Mill"))))
 }
 
 // Returns a tab in which the form has been filled in, and the label of a field that says "25m".
 fn half_done(form: Form) -> (BrowserTab, Text) {
-  bea = new_broker()
-  id = bea.send(Server.placements.add(risk_of("Mill")))
+  (bea, id) = placement_for(form)
   tab = bea.open_tab(match form {
     :new_placement => "/"
-    :details => "/placements/{id}"
+    :details | :further_round => "/placements/{id}"
     :layers => "/placements/{id}/layers"
   })
 
   show(tab, form)
-  if form is :layers { tab.click("Add a layer") } else { tab.type("Property", "Pier") }
-  field: Text = if form is :layers { "Primary to" } else { "Description" }
+  field: Text = match form {
+    :layers => {
+      tab.click("Add a layer")
+      "Primary to"
+    }
+    :further_round => {
+      tab.click("Offer 1st excess")
+      "1st excess cap"
+    }
+    else => {
+      tab.type("Property", "Pier")
+      "Description"
+    }
+  }
+
   tab.type(field, "25m")
   (tab, field)
 }

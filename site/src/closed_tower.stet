@@ -6,7 +6,7 @@ import ../../share/shares { percent }
 import ../../share/tower { layers_of }
 import ./cover_lists { GapList, SignedInsurers }
 import ./loss_trial { LossTrial }
-import ./quote_table { LayerQuotes }
+import ./quote_table { RoundQuotes }
 import ./result { Result }
 import ./schedule { DownloadButton }
 import ./tower_drawing { Block, TowerDrawing }
@@ -49,8 +49,8 @@ pub view ClosedTower(result: Result) {
   </div>
   <section>
     <header><h2>"How each layer was filled"</h2><DownloadButton result={result}/></header>
-    for position, filled in result.filled key position {
-      <LayerQuotes result={result} position={position} filled={filled}/>
+    for number, round in result.rounds key number {
+      if round.stage is not :open(_) { <RoundQuotes result={result} number={number}/> }
     }
   </section>
 }
@@ -77,7 +77,7 @@ view Totals(result: Result, cover: Cover) {
     <div>
       <dt>"Insurers signed"</dt>
       <dd>"{result.signed_insurers().size}"</dd>
-      <dd>"of {result.panel.size} invited"</dd>
+      <dd>"of {result.invited_count()} invited"</dd>
     </div>
   </dl>
 }
@@ -86,7 +86,7 @@ view FilledTower(result: Result, loss: Amount?) {
   <TowerDrawing layers={layers_of(result.filled)} currency={result.currency} loss={loss}>
     view blocks(position) {
       filled = result.filled.get(position) else return
-      for line in filled.lines.filter(it => it.signed > 0) key line.quote.insurer_id {
+      for i, line in filled.lines.filter(it => it.signed > 0) key i {
         id = line.quote.insurer_id
         <Block label={result.label_of(id)} share={line.signed} class="tint-{result.tint_of(id)}"/>
       }

@@ -70,7 +70,7 @@ pub view DeadlineField(label: Str, suggested: Moment?) {
   </div>
 }
 
-fn five_pm_next_week() -> Moment? {
+pub fn five_pm_next_week() -> Moment? {
   day = try locale.local_date(Clock.now() + 24h * 7)
   locale.moment_at(day, try time.TimeOfDay.read("17:00"))
 }

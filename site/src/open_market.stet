@@ -5,6 +5,8 @@ import icons { Icon }
 import locale
 import widgets/dialog
 import ../../share/layers { layer_name }
+import ../../share/shares { percent }
+import ../../share/tower { Tower }
 import ../../src/closing
 import ../../src/market
 import ../../src/placements { Insurer, Overview }
@@ -13,23 +15,65 @@ import ./draft_steps { DeadlineField }
 import ./panel { InviteForm, PanelLabel }
 import ./tower_drawing { TowerDrawing }
 
-pub view OpenMarket(placement: Overview, insurers: List<Insurer>, deadline: Moment) {
+// `filled` is the tower so far, which is none in the first round.
+pub view OpenMarket(placement: Overview, insurers: List<Insurer>, filled: Tower?, deadline: Moment) {
   <div class="workspace">
-    <div class="card drawing"><SealedTower placement={placement}/></div>
-    <div class="stack">
-      <section class="card stack">
-        <h2>{responses(placement)}</h2>
-        <ul class="list panel">
-          for insurer in insurers {
-            quoted = placement.panel.first_where(it => it.id == insurer.id)?.quoted else []
-            <Response insurer={insurer} quoted={quoted}/>
-          }
-        </ul>
-        <InviteForm placement={placement}/>
-      </section>
-      <Closing placement={placement} deadline={deadline}/>
-    </div>
+    if filled is some(tower) {
+      <div class="stack">
+        <OfferedLayers placement={placement} filled={tower}/>
+        <Closing placement={placement} deadline={deadline}/>
+      </div>
+      <Responses placement={placement} insurers={insurers}/>
+    } else {
+      <div class="card drawing"><SealedTower placement={placement}/></div>
+      <div class="stack">
+        <Responses placement={placement} insurers={insurers}/>
+        <Closing placement={placement} deadline={deadline}/>
+      </div>
+    }
   </div>
+}
+
+view OfferedLayers(placement: Overview, filled: Tower) {
+  live round = placement.rounds[placement.rounds.size - 1]
+  live currency = placement.risk.currency
+
+  <section class="card stack">
+    <h2>"Round {placement.rounds.size}"</h2>
+    <ul class="list lots">
+      for position, one in filled key position {
+        if not @round.offers(position) { continue }
+        cap = if @round.cap_on(position) is some(highest) { "a cap of {@currency.full(highest)}" } else { "no cap" }
+        <li>
+          <div>
+            <b>{layer_name(position)}</b>
+            <small>"{percent(one.gap())} open of {one.layer.label(@currency)}, with {cap}"</small>
+          </div>
+          <span class="badge">{quote_count(placement, position).with_noun("sealed quote", "sealed quotes")}</span>
+        </li>
+      }
+    </ul>
+  </section>
+}
+
+// `insurers` has those of every round.
+view Responses(placement: Overview, insurers: List<Insurer>) {
+  live by_id = Map.of(insurers, insurer => (insurer.id, insurer))
+
+  <section class="card stack">
+    <h2>{responses(placement)}</h2>
+    <ul class="list panel">
+      for invitee in placement.panel {
+        insurer = @by_id.get(invitee.id) else continue
+        <Response insurer={insurer} quoted={invitee.quoted}/>
+      }
+    </ul>
+    <InviteForm placement={placement}/>
+  </section>
+}
+
+fn quote_count(placement: Overview, position: Int) -> Int {
+  placement.panel.count(insurer => insurer.quoted.has(position))
 }
 
 fn responses(placement: Overview) -> Text {
@@ -40,7 +84,7 @@ fn responses(placement: Overview) -> Text {
 pub view SealedTower(placement: Overview) {
   <TowerDrawing layers={placement.layers} currency={placement.risk.currency}>
     view blocks(position) {
-      count = placement.panel.count(insurer => insurer.quoted.has(position))
+      count = quote_count(placement, position)
       if count == 0 {
         <div class="block vacant">"No quotes yet"</div>
       } else {

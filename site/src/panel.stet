@@ -4,7 +4,7 @@ import icons { Icon }
 import text_search
 import widgets/combobox { MultiSelect, Option }
 import ../../src/market
-import ../../src/people
+import ../../src/people { Person }
 import ../../src/placements { Insurer, Overview }
 
 pub view DraftPanel(id: Text, insurers: List<Insurer>) {
@@ -33,16 +33,25 @@ pub view PanelLabel(insurer: Insurer) {
 }
 
 // People choose their own names, so each is offered with the address that they've confirmed.
+pub fn option_for(person: Person) -> Option {
+  Option { value: person.id, label: "{person.name} ({person.email})" }
+}
+
+// Those who can be invited, and match what's been typed.
+pub fn insurers_matching(everyone: [Person], typed: Str) -> List<Option> {
+  everyone
+    .filter(person => person.role is :insurer and not person.is_disabled)
+    .map(option_for)
+    .filter(option => text_search.contains(option.label, typed))
+}
+
 pub view InviteForm(placement: Overview) {
   live everyone = Server.people.list()
   live is_draft = placement.stage is :draft
   var chosen: List<Option> = []
   var typed = ""
-  live offered = (@everyone else [])
-    .filter(person => person.role is :insurer and not person.is_disabled)
-    .filter(person => not placement.panel.any(invited => invited.id == person.id))
-    .map(person => Option { value: person.id, label: "{person.name} ({person.email})" })
-    .filter(option => text_search.contains(option.label, @typed))
+  live offered = insurers_matching(@everyone else [], @typed)
+    .filter(option => not placement.panel.any(invited => invited.id == option.value))
 
   // A draft takes each as they're chosen, so that none is left behind when it's opened. After that
   // an invitation can't be taken back, so it waits for the button.

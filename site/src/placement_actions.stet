@@ -4,18 +4,38 @@ import icons { Icon }
 import router
 import widgets/dialog
 import widgets/toasts
+import ../../share/tower { Tower }
 import ../../src/market
 import ../../src/placements { Overview }
 import ./risk_forms { EditRiskDialog }
+import ./round_form { RoundDialog }
 
-pub view PlacementActions(placement: Overview) {
+// `filled` is none until the first round has closed.
+pub view PlacementActions(placement: Overview, filled: Tower?) {
   <div class="row actions">
     match placement.stage {
       :draft => <DraftActions placement={placement}/>
-      :open(_) => <CancelButton id={placement.id} round={placement.rounds.size - 1} key={placement.rounds.size}/>
-      :closed(_) | :canceled(_) => <CopyButton id={placement.id}/>
+      :open(_) => {
+        if filled is some(_) { <CopyButton id={placement.id}/> }
+        <CancelButton id={placement.id} round={placement.rounds.size - 1} key={placement.rounds.size}/>
+      }
+      :closed(_) | :canceled(_) => {
+        <CopyButton id={placement.id}/>
+        if filled is some(tower) and tower.any(layer => layer.gap() > 0) {
+          <RoundButton placement={placement} filled={tower}/>
+        }
+      }
     }
   </div>
+}
+
+view RoundButton(placement: Overview, filled: Tower) {
+  var is_planning = false
+
+  <button class="primary" on.click={@is_planning = true}>"Open a further round"</button>
+  if @is_planning {
+    <RoundDialog placement={placement} filled={filled} on.close={@is_planning = false}/>
+  }
 }
 
 view DraftActions(placement: Overview) {
@@ -41,12 +61,15 @@ view DraftActions(placement: Overview) {
 }
 
 view CancelButton(id: Text, round: Int) {
+  live is_first = round == 0
+
   action cancel() {
     skip if running
 
+    outcome = if @is_first { "You can then copy it to a new draft." } else { "The tower stays as it is." }
     is_sure = await dialog.confirm(
-      "Cancel this placement?",
-      detail: "Its quotes will never be opened. You can then copy it to a new draft.",
+      if @is_first { "Cancel this placement?" } else { "Cancel this round?" },
+      detail: "Its quotes will never be opened. {outcome}",
       accept: "Cancel it",
       decline: "Keep it open",
       is_destructive: true,
@@ -54,7 +77,10 @@ view CancelButton(id: Text, round: Int) {
     if is_sure { await Server.market.cancel(id, round) }
   }
 
-  <button class="ghost" on.click={cancel()}><Icon name={icons.ban}/>"Cancel placement"</button>
+  <button class="ghost" on.click={cancel()}>
+    <Icon name={icons.ban}/>
+    if @is_first { "Cancel placement" } else { "Cancel round" }
+  </button>
 }
 
 view CopyButton(id: Text) {

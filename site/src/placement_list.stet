@@ -35,8 +35,9 @@ view Progress(summary: Summary) {
       <span class="placed" aria-hidden="true"><i style.width="{F64(placed)}%"></i></span>
       "{percent(placed)} placed"
     </span>
-  } else if summary.status is :open {
-    "{summary.quoted} of {summary.invited} have quoted"
+  }
+  if summary.status is :open {
+    <div>"{summary.quoted} of {summary.invited} have quoted"</div>
   } else if summary.status is :draft {
     "{summary.invited.with_noun("insurer", "insurers")} chosen"
   }

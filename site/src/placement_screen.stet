@@ -22,29 +22,25 @@ view PlacementScreen(id: Text) at "/placements/{id}" in Shell {
         <StageLine stage={@placement.stage}/>
         <Description text={@risk.description}/>
       </hgroup>
-      <PlacementActions placement={@placement}/>
+      <PlacementActions placement={@placement} filled={@filled}/>
     </header>
     match @placement.stage {
       :draft => <DraftSteps placement={@placement} insurers={@insurers}/>
       :open(deadline) => <OpenMarket
+        key={@placement.rounds.size}
         placement={@placement}
         insurers={@insurers}
+        filled={@filled}
         deadline={deadline}
       />
       :canceled(_) => <div class="workspace">
         <div class="card"><SealedTower placement={@placement}/></div>
       </div>
-      :closed(_) => if @filled is some(filled) {
-        <ClosedTower
-          result={Result {
-            id,
-            currency: @risk.currency,
-            rounds: @placement.rounds,
-            panel: @insurers,
-            filled,
-          }}
-        />
-      }
+      :closed(_) => {}
+    }
+    if @filled is some(filled) {
+      if @placement.stage is :open(_) { <h2>"The result so far"</h2> }
+      <ClosedTower result={Result { id, currency: @risk.currency, rounds: @placement.rounds, panel: @insurers, filled }}/>
     }
   </main>
 }

@@ -1,11 +1,13 @@
-// The quotes for one layer of a closed placement, cheapest first, with what became of each.
+// A round's quotes for each layer, cheapest first, with what became of each.
 import fields
+import locale
 import extra/data_table
 import ../../share/layers { layer_name }
 import ../../share/money { Money }
 import ../../share/rounds { Cap }
 import ../../share/shares { Percent, percent }
-import ../../share/tower { FilledLayer }
+import ../../share/tower { FilledLayer, layers_of, total_signed }
+import ./caps { CapList }
 import ./result { InsurerName, Result }
 
 data Row {
@@ -38,30 +40,53 @@ fn row_at(result: Result, filled: FilledLayer, rank: Int, cap: Cap?) -> Row {
   }
 }
 
-pub view LayerQuotes(result: Result, position: Int, filled: FilledLayer) {
+pub view RoundQuotes(result: Result, number: Int) {
+  live round = result.rounds[number]
+
+  <div class="round">
+    <h3>"Round {number + 1}"</h3>
+    if @round.stage is :canceled(at) {
+      <p class="muted">"You canceled this round on {locale.date_time(at)}. Its quotes were never opened."</p>
+      <CapList layers={layers_of(result.filled)} round={@round} currency={result.currency}/>
+    } else {
+      for position, filled in result.filled key position {
+        if @round.offers(position) {
+          <LayerQuotes result={result} number={number} position={position} filled={filled}/>
+        }
+      }
+    }
+  </div>
+}
+
+view LayerQuotes(result: Result, number: Int, position: Int, filled: FilledLayer) {
   live name = layer_name(position)
-  live cap = result.rounds[0].cap_on(position)
+  live cap = result.rounds[number].cap_on(position)
+  live lines = filled.lines.filter(line => line.round == number)
+  live open = 100 - total_signed(filled.lines.filter(line => line.round < number))
+  live of_open = if number > 0 { " of the {percent(@open)} that was open" } else { "" }
+  live rows = List.filled_by(filled.lines.size, rank => rank)
+    .filter(rank => filled.lines[rank].round == number)
+    .map(rank => row_at(result, filled, rank, @cap))
 
   <div class="stack quotes">
     <header class="row">
-      <h3>"{@name} " <small class="muted">{filled.layer.label(result.currency)}</small></h3>
+      <h4>"{@name} " <small class="muted">{filled.layer.label(result.currency)}</small></h4>
       if @cap is some(cap) { <span class="badge">"Cap {result.currency.full(cap)}"</span> }
       <p class="end">
-        "{percent(filled.placed())} placed, for {result.currency.full(filled.premium())}"
+        "{percent(total_signed(@lines))} placed{@of_open}, for {result.currency.full(@lines.sum(line => line.premium()))}"
       </p>
     </header>
-    if filled.lines.is_empty() {
+    if @rows.is_empty() {
       <p class="muted">"Nobody quoted on this layer."</p>
     } else {
-      <QuoteTable result={result} filled={filled} cap={@cap} label="Quotes for {@name}"/>
+      <QuoteTable result={result} rows={@rows} label="Quotes for {@name} in round {number + 1}"/>
     }
   </div>
 }
 
 // The order is the one in which the layer was filled, so it can't be sorted. The widths keep one
 // layer's columns under another's.
-view QuoteTable(result: Result, filled: FilledLayer, cap: Cap?, label: Str) {
-  live rows = List.filled_by(filled.lines.size, rank => row_at(result, filled, rank, cap))
+view QuoteTable(result: Result, rows: List<Row>, label: Str) {
   live columns = [
     data_table.column("insurer", "Insurer", sortable: false, cell_class: "wrap"),
     data_table.column("outcome", "Outcome", sortable: false, cell_class: "wrap"),
@@ -72,7 +97,7 @@ view QuoteTable(result: Result, filled: FilledLayer, cap: Cap?, label: Str) {
     data_table.column("signed", "Signed", sortable: false, width: 88),
     data_table.column("premium", "Premium", sortable: false, width: 140),
   ]
-  live table = data_table.table(@rows, row => row.insurer_id, @columns, is_paged: false)
+  live table = data_table.table(rows, row => row.insurer_id, @columns, is_paged: false)
 
   <data_table.Table table={@table} label={label}>
     view cell(row, field) {

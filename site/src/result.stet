@@ -1,4 +1,4 @@
-// A closed placement with its filled tower, which is what the broker's result is drawn from.
+// A placement with the tower that its closed rounds have filled, which is what the broker's result is drawn from.
 import ../../share/money { Currency, Money }
 import ../../share/rounds { Round }
 import ../../share/tower { Tower }
@@ -18,6 +18,11 @@ pub fn Result.label_of(self, insurer_id: Str) -> Text {
 
 pub fn Result.signed_insurers(self) -> List<Insurer> {
   @panel.filter(insurer => @filled.any(layer => layer.held_by(insurer.id) > 0))
+}
+
+// A round that's still open, or was canceled, has no part in the result.
+pub fn Result.invited_count(self) -> Int {
+  Set.of(@rounds.filter(round => round.stage is :closed(_)).flat_map(round => round.panel)).size
 }
 
 pub fn Result.premium_of(self, insurer_id: Str) -> Money {

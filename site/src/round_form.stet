@@ -1,0 +1,113 @@
+// The dialog in which a broker opens a further round, to fill a closed tower's gaps.
+import calls
+import drafts
+import editing { Draft }
+import widgets/combobox { MultiSelect }
+import widgets/dialog
+import ../../share/layers { layer_name }
+import ../../share/money { Currency }
+import ../../share/rounds { Lot }
+import ../../share/shares { percent }
+import ../../share/tower { FilledLayer, Tower }
+import ../../src/market
+import ../../src/people
+import ../../src/placements { Overview }
+import ./caps { CapHint }
+import ./draft_steps { five_pm_next_week }
+import ./panel { insurers_matching, option_for }
+
+data Plan { lots: List<Lot?>, insurer_ids: List<Text>, deadline: Moment? }
+
+pub view RoundDialog(placement: Overview, filled: Tower, on.close) {
+  live title = "Open round {placement.rounds.size + 1}"
+  live decision = calls.deciding_on(placement)
+  var suggested = five_pm_next_week()
+  var draft = Draft.of(Plan { lots: filled.map(_ => none), insurer_ids: [], deadline: @suggested })
+
+  fn open(plan: Plan) {
+    deadline = plan.deadline else fail calls.invalid("Choose when quotes close.")
+    await Server.market.open_round(@decision.seen, plan.lots, plan.insurer_ids, deadline)
+  }
+
+  <dialog.Dialog aria-label={@title} on.close={on.close()}>
+    <h2>{@title}</h2>
+    <form
+      edits={edit @draft}
+      key={placement.rounds.size}
+      on.submit={
+        await open(form)
+        form.reset()
+        on.close()
+      }
+    >
+      for position, one in filled key position {
+        if one.gap() > 0 {
+          <LotFields position={position} filled={one} currency={placement.risk.currency} lot={edit @draft.lots[position]}/>
+        }
+      }
+      <CapHint/>
+      <InsurersField ids={@draft.insurer_ids.value() else []} on.change={@draft.insurer_ids.set(value)}/>
+      <div>
+        <label>
+          "Quotes close at"
+          <input type="datetime-local" value={edit @draft.deadline} required/>
+          <small>"In your time zone. Once the round is open, its layers and caps are fixed."</small>
+        </label>
+      </div>
+      <drafts.Autosave name="round {placement.rounds.size + 1}"/>
+      <footer>
+        <button
+          type="button"
+          on.click={
+            form.reset()
+            on.close()
+          }
+        >
+          "Cancel"
+        </button>
+        <button class="primary">"Open for quotes"</button>
+      </footer>
+    </form>
+  </dialog.Dialog>
+}
+
+view LotFields(position: Int, filled: FilledLayer, currency: Currency, edit lot: Draft<Lot?>) {
+  live name = layer_name(position)
+
+  <div class="lot-fields">
+    <label>
+      <input type="checkbox" aria-label="Offer {@name}" checked={edit @lot}/>
+      <span>
+        <b>{@name}</b> " "
+        <small>"{percent(filled.gap())} open of {filled.layer.label(currency)}"</small>
+      </span>
+    </label>
+    <div>
+      <input
+        aria-label="{@name} cap"
+        placeholder="No cap"
+        value={edit @lot.cap}
+        autocomplete="off"
+      />
+    </div>
+  </div>
+}
+
+view InsurersField(ids: List<Text>, on.change: List<Text>) {
+  live everyone = Server.people.list()
+  var typed = ""
+  live chosen = ids.filter_map(id => (@everyone else []).first_where(it => it.id == id).map(option_for))
+
+  <label>
+    "Insurers to invite"
+    <MultiSelect
+      aria-label="Insurers to invite"
+      placeholder="Find insurers"
+      chosen={@chosen}
+      options={insurers_matching(@everyone else [], @typed)}
+      no_options="No insurer matches."
+      on.search={@typed = value}
+      on.change={on.change(value.map(option => option.value))}
+    />
+  </label>
+}
