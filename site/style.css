@@ -66,6 +66,8 @@ main.flow > .workspace + h2 { margin-top: 2.5rem }
 .figures dt { color: var(--muted-foreground); font-size: 0.8125rem }
 .figures dd { margin: 0; font-size: 1.0625rem; font-weight: 600; font-variant-numeric: tabular-nums; overflow-wrap: anywhere }
 .figures.signed { padding-bottom: 0.625rem; border-bottom: 1px solid var(--border); color: var(--primary-text) }
+.layer > .outcome { font-size: 0.8125rem }
+.figures + .outcome { margin-top: 0.25rem }
 .tower + .caps { margin-top: 1rem }
 .stats dd:first-of-type { font-size: clamp(1.125rem, 2.2vw, 1.75rem) }
 section > .round { margin-top: 2rem }

@@ -9,7 +9,7 @@ import ./main { play }
 import ./market { Scene }
 import ./people { id_of }
 import ./placements { seen }
-import ./quoting { first_quote, terms_of }
+import ./quoting { first_quote, terms_of, type_quote }
 import ./further_rounds {
   excess, first_closed, further_round, open_second, quote_in_second, second_closed, third_quoted,
 }
@@ -174,5 +174,82 @@ test "a canceled round keeps its number, and a full tower is offered no further 
       and not tab.is_visible("Open a further round")
     expect tab.texts(css(".round .caps")) == ["Cap on 1st excess $9,000"]
     expect not tab.received_text().contains(`"100,000"`)
+  })
+}
+
+// ## Insurers
+
+test "a newcomer is shown what's open of the round's layers, and nothing of the others"
+    with test_tabs {
+  play(() => {
+    (scene, dune) = first_closed()
+    open_second(scene)
+    tab = dune.open_tab("/")
+    expect tab.is_visible("Taking quotes") and tab.is_visible("Quoted on 0 of 1")
+    tab.click("Mill")
+    expect tab.texts(css(".layer")) == [
+      "Primary $10m xs $1m 30% open Quote No quote from you. This layer pays the part of a loss from $1m to $11m.",
+      "1st excess $20m xs $11m You weren't asked to quote here. This layer pays the part of a loss from $11m to $31m.",
+      "2nd excess $20m xs $31m You weren't asked to quote here. This layer pays the part of a loss from $31m to $51m.",
+    ]
+
+    tab.click("Quote on Primary")
+    type_quote(tab, "550k", "30.01", "0")
+    tab.click("Send quote")
+    expect tab.has_text(css("dialog"), "Only 30% of this layer is open.")
+    type_quote(tab, "550k", "30", "0")
+    tab.click("Send quote")
+    expect tab.texts(css(".bar")) == ["", "", "Your quote 30%", "Deductible"]
+    expect not tab.received_text().contains("700,000")
+  })
+}
+
+test "an insurer quotes for another line on a layer, and then sees both" with test_tabs {
+  play(() => {
+    (scene, dune) = first_closed()
+    open_second(scene)
+    _ = dune.send(first_quote(scene.id, 0, terms_of(550_000, 15)))
+    tab = scene.ace.open_tab("/invitations/{scene.id}")
+    for is_withdrawn in [true, false] {
+      tab.click("Quote on Primary")
+      expect tab.value("Price") == ""
+      type_quote(tab, "700k", "25", "10")
+      tab.click("Send quote")
+      expect tab.texts(css(".bar"))[2] == "Your line 45% Your quote 25%"
+      if is_withdrawn {
+        tab.click("Withdraw from Primary")
+        tab.click("Withdraw quote")
+      }
+    }
+
+    close_early(scene)
+    expect becomes_true(15s, () => tab.texts(css(".bar"))[2] == "Your line 45% Your line 15%")
+    expect tab.texts(css(".totals dd")) == ["$650,000", "$22,000,000"]
+    expect tab.texts(css(".signed"))[0]
+      == "Your 2 lines 60% Your premium $330,000 Most you'd pay $6,000,000"
+    expect tab.texts(css(".outcome"))[..2] == [
+      "Signed on Mar 1, 2027, 9:00 AM for 45%, at a premium of $225,000",
+      "Signed on Mar 1, 2027, 9:00 AM for 15%, at a premium of $105,000",
+    ]
+    tab.visit("/")
+    expect tab.is_visible("Signed on 2 of 3")
+  })
+}
+
+test "signed lines outlast a canceled round, and no round's number is shown" with test_tabs {
+  play(() => {
+    (scene, dune) = third_quoted()
+    Scene { id, bea, bolt, .. } = scene
+    bea.send(Server.market.cancel(id, 2))
+    tab = dune.open_tab("/invitations/{id}")
+    expect tab.is_visible("Closed") and tab.has_text(css(".alert"), "canceled a later round")
+    expect tab.texts(css(".bar")) == ["", "", "Your line 15%", "Deductible"]
+    expect tab.texts(css(".outcome"))[1] == "Canceled on Mar 1, 2027, 9:00 AM, and never opened"
+
+    bea.send(further_round(scene, excess, ["bolt"]))
+    other = bolt.open_tab("/invitations/{id}", browser: "bolt")
+    expect other.texts(css(".layer .badge")) == ["Signed", "20% open"]
+    expect other.texts(css(".signed dd")) == ["25%", "$150,000", "$2,500,000"]
+    expect not other.screen().lower_ascii().contains("round")
   })
 }
