@@ -71,7 +71,7 @@ main.flow > .workspace + h2 { margin-top: 2.5rem }
 .tower + .caps { margin-top: 1rem }
 .stats dd:first-of-type { font-size: clamp(1.125rem, 2.2vw, 1.75rem) }
 section > .round { margin-top: 2rem }
-.round > h3 { font-size: 1.125rem }
+.round > h3 { font-size: 1rem; color: var(--primary-text) }
 .round > :is(p, .caps) { margin-top: 0.5rem }
 .round > .quotes { --gap: 0.25rem; margin-top: 1.25rem }
 .quotes .status { white-space: normal }
@@ -96,6 +96,12 @@ section > .round { margin-top: 2rem }
 .named { display: inline-flex; gap: 0.5rem; align-items: center }
 .swatch { flex: none; width: 0.75rem; height: 0.75rem; border-radius: 3px; print-color-adjust: exact }
 .swatch.uninsured { background: repeating-linear-gradient(135deg, var(--destructive) 0 1.5px, transparent 1.5px 4px); box-shadow: inset 0 0 0 1px var(--destructive) }
+
+/* A tint alone can't tell many insurers apart, so the drawing gives each a number too. */
+.tower-key { display: flex; flex-wrap: wrap; gap: 0.25rem 1rem; justify-content: center; margin: 0.5rem 0 0; padding: 0; font-size: 0.8125rem }
+.tower-key > li { gap: 0.25rem; margin: 0 }
+.key-mark { flex: none; min-width: 0.875rem; border-radius: 0.4375rem; box-shadow: inset 0 0 0 1px currentColor; font-size: 0.625rem; font-style: normal; font-weight: 600; line-height: 0.875rem; text-align: center; print-color-adjust: exact }
+.key-mark::before { content: attr(data-mark) }
 
 /* Trying a loss */
 .loss-controls { display: grid; grid-template-columns: minmax(0, 11rem) minmax(0, 1fr); gap: 1rem; align-items: end }

@@ -166,7 +166,7 @@ test "the broker tries losses, and sees who pays for each" with test_tabs {
     whole = tab.bounding_boxes(css(".block:first-child")).map(box => box.height)
     expect List.filled_by(5, i => (100.0 * faded[i] / whole[i]).round())
       == [100.0, 100.0, 60.0, 0.0, 0.0]
-    expect tab.texts(css(".loss-line")) == ["Loss $14,000,000.10"]
+    expect tab.texts(css(".loss-label")) == ["Loss $14,000,000.10"]
 
     tab.click("$60m")
     expect tab.value("Size of loss") == "60,000,000" and tab.is_visible("Loss $60m")

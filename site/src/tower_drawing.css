@@ -14,13 +14,14 @@
 /* A level names the line along the top of its band. */
 .level { align-self: start; justify-self: end; translate: 0 -50%; color: var(--muted-foreground); white-space: nowrap }
 
-.bar { position: relative; display: flex; min-height: 2.75rem; border-top: 3px solid var(--card) }
+.bar { position: relative; isolation: isolate; display: flex; min-height: 2.75rem; border-top: 3px solid var(--card) }
 .caption { display: grid; align-content: center; padding-top: 3px; line-height: 1.25 }
 .caption small { color: var(--muted-foreground) }
 figcaption { margin-top: 0.75rem; color: var(--muted-foreground); font-size: 0.75rem; text-align: center }
 .ruler { display: flex; justify-content: space-between; padding-top: 0.25rem; border-top: 2px solid var(--foreground); color: var(--muted-foreground); font-size: 0.75rem }
 
 .tower :global(.block) {
+  position: relative;
   display: flex;
   flex-direction: column;
   align-items: center;
@@ -36,7 +37,20 @@ figcaption { margin-top: 0.75rem; color: var(--muted-foreground); font-size: 0.7
 
 /* A clipped 7.5% would read as .5%. */
 .block > span { max-width: 100%; overflow: hidden; text-overflow: ellipsis }
-.tall .block > b { text-align: center; white-space: normal }
+.tall .block:not(.narrow-block) > b { text-align: center; white-space: normal }
+
+/* A band grows to fit the words that are turned on end, so a long label is cut. */
+.block.narrow-block { writing-mode: vertical-rl; padding-inline: 0.25rem; font-size: 0.75rem }
+.block.narrow-block > b { max-width: none; max-height: 4.75rem; padding: 0 }
+.block.narrow-block > span { flex: none; max-width: none }
+.block.one-line { flex-direction: row; gap: 0.25rem; line-height: 1.1 }
+.block > .key-mark { writing-mode: horizontal-tb }
+.block:not(.one-line) > .key-mark { position: absolute; top: 0.125rem; left: 0.125rem }
+.block:not(.one-line):has(.key-mark) { padding-top: 1rem; padding-bottom: 0.25rem }
+
+/* The words stay in front of the loss's line. */
+.block > :is(b, span):not(.sr-only) { z-index: 2; background-color: inherit }
+.block > .key-mark { z-index: 2 }
 
 .tower :global(.vacant) { border: 1px dashed var(--primary-text); background: color-mix(in oklab, var(--primary) 7%, var(--card)); box-shadow: none; color: var(--primary-text) }
 .tower :global(.sealed) { flex: 1; flex-direction: row; gap: 0.375rem; width: auto; color: var(--primary-text); background: color-mix(in oklab, var(--primary) 10%, var(--card)) }
@@ -47,14 +61,14 @@ figcaption { margin-top: 0.75rem; color: var(--muted-foreground); font-size: 0.7
   color: light-dark(#9f1d1d, #ffc2bd);
 }
 
-.unreached { position: absolute; inset: 0 0 auto; background: color-mix(in oklab, var(--card) 68%, transparent); pointer-events: none }
-.loss-line { position: absolute; z-index: 1; inset: auto 0 0; border-bottom: 2px solid var(--foreground) }
-.loss-line > b { position: absolute; inset: auto 0 0 auto; padding: 0 0.375rem; border-radius: 4px 4px 0 0; background: var(--foreground); color: var(--background); font-size: 0.75rem; white-space: nowrap }
+.unreached { position: absolute; z-index: 3; inset: 0 0 auto; background: color-mix(in oklab, var(--card) 68%, transparent); pointer-events: none }
+.loss-line { position: absolute; z-index: 1; inset: 0 -0.375rem auto; border-top: 2px solid var(--foreground) }
+.loss-label { display: flex; gap: 0.5rem; align-items: center; align-self: center; margin: 0 0 0.75rem; font-weight: 600 }
+.loss-label::before { content: ""; width: 1.5rem; border-top: 2px solid var(--foreground) }
 
 /* The part of a loss that's above the tower isn't drawn to scale. */
 .overflow { height: 2.5rem; padding-top: 1rem }
 .overflow > .bar { grid-column: 2; min-height: 0; background: var(--muted) }
-.overflow .loss-line { inset: 0 0 auto }
 
 @media (width < 40rem) {
   .band, .ground, .overflow { grid-template-columns: var(--levels) minmax(0, 1fr) }

@@ -37,10 +37,10 @@ pub view TowerDrawing(
   live widest_level = @bands.map(band => currency.short(band.to).char_count()).max() else 0
 
   <figure class="tower" aria-label="The tower" style.--levels="{@widest_level + 1}ch">
+    // The label is kept out of the bands, where it would hide a name.
+    if loss is some(amount) { <p class="loss-label">"Loss {currency.short(amount)}"</p> }
     if loss is some(amount) and amount > top_of(layers) {
-      <div class="overflow">
-        <div class="bar"><span class="loss-line"><b>"Loss {currency.short(amount)}"</b></span></div>
-      </div>
+      <div class="overflow"><div class="bar"><span class="loss-line"></span></div></div>
     }
     for band in @bands key band.from.units {
       height = 100.0 * F64(band.to - band.from) / @top
@@ -53,7 +53,7 @@ pub view TowerDrawing(
             :hole => <div class="block gap"><b>"No layer"</b></div>
           }
           if loss is some(amount) {
-            <Unreached band={band} loss={amount} currency={currency}/>
+            <Unreached band={band} loss={amount}/>
           }
         </div>
         <div class="caption">
@@ -78,22 +78,33 @@ pub view TowerDrawing(
   </figure>
 }
 
-view Unreached(band: Band, loss: Amount, currency: Currency) {
+view Unreached(band: Band, loss: Amount) {
   live fraction = F64(band.to - loss.clamp(band.from, band.to)) / F64(band.to - band.from)
 
-  <div class="unreached" style.height="{100.0 * @fraction}%">
-    if band.from < loss <= band.to {
-      <span class="loss-line"><b>"Loss {currency.short(loss)}"</b></span>
-    }
-  </div>
+  <div class="unreached" style.height="{100.0 * @fraction}%"></div>
+  if band.from < loss <= band.to {
+    <span class="loss-line" style.top="{100.0 * @fraction}%"></span>
+  }
 }
 
-// A share of a layer, drawn to scale. One that's too narrow for its words has them in a tooltip.
-pub view Block(label: Str, share: Share, ...div) {
-  <div class="block" style.width="{F64(share)}%" data-tip="{label}: {percent(share)}" ...>
-    <b class.sr-only={share < 10}>{label}</b>
+// A share of a layer, drawn to scale. A narrow one has its words turned on end, and one under 5% has
+// them in a tooltip. `mark` is a number that a key explains, for when the label is cut short.
+pub view Block(label: Str, share: Share, mark: Int? = none, ...div) {
+  // On a small desktop, a letter takes up to 3% of a layer's width.
+  live is_narrow = share < 25 and F64(share) < 3.0 * F64(max(label.char_count(), percent(share).size) + 1)
+
+  <div
+    class="block"
+    class.narrow-block={@is_narrow}
+    class.one-line={@is_narrow and share < 12}
+    style.width="{F64(share)}%"
+    data-tip="{label}: {percent(share)}"
+    ...
+  >
+    if mark is some(number) and share >= 5 { <i class="key-mark" data-mark="{number}"></i> }
+    <b class.sr-only={share < 5}>{label}</b>
     " "
-    <span class.sr-only={share < 7}>{percent(share)}</span>
+    <span class.sr-only={share < 5}>{percent(share)}</span>
   </div>
 }
 

@@ -1,0 +1,81 @@
+// Whether the drawing can be read, as measured in a real browser.
+import test_tabs { BoundingBox, css }
+import server/scenarios
+import ../share/layers { millions }
+import ../share/quotes { OfferedShare }
+import ./closing { close_early }
+import ./main { play }
+import ./market { Scene, drafted, today_at }
+import ./people { invited }
+import ./placements { save_layers, seen }
+import ./quoting { first_quote, terms_of }
+
+with scenarios
+
+const shares: List<OfferedShare> = [5, 5.25, 10, 12.55, 22.2, 40]
+
+// Two layers, of which one is thin, are each signed for those shares and have a gap of 5%.
+fn narrow_lines() -> Scene {
+  scene = drafted()
+  Scene { id, bea, ace, bolt, cove } = scene
+  others = ["munich-re", "transatlantic-reinsurance", "zurich"].map(name => invited(name))
+  save_layers(bea, id, [millions(1, 2), millions(2, 50)])
+  bea.send(Server.market.invite(id, 0, others.map(it => it.1)))
+  bea.send(Server.market.open(seen(bea, id), today_at("12:00")))
+  for i, insurer in [ace, copy others[1].0, copy others[0].0, bolt, copy others[2].0, cove] {
+    for position in 0..2 {
+      _ = insurer.send(first_quote(id, position, terms_of(100, shares[i])))
+    }
+  }
+
+  close_early(scene)
+  scene
+}
+
+fn is_inside(inner: BoundingBox, outer: BoundingBox) -> Bool {
+  inner.width > 8.0
+    and inner.x >= outer.x - 0.5
+    and inner.y >= outer.y - 0.5
+    and inner.x + inner.width <= outer.x + outer.width + 0.5
+    and inner.y + inner.height <= outer.y + outer.height + 0.5
+}
+
+test "on a desktop, each block of 5% or more shows its share, and whose it is" with test_tabs {
+  play(() => {
+    scene = narrow_lines()
+    tab = scene.bea.open_tab("/placements/{scene.id}")
+    for width in [1024, 1280, 1920] {
+      tab.resize(width, 900)
+      for (block, part, count) in [
+        ("[data-tip]", "span", 14), ("[data-tip]", "b", 14), ("[class*=tint-]", "i", 12),
+      ] {
+        (blocks, parts) = (
+          tab.bounding_boxes(css(".block{block}")),
+          tab.bounding_boxes(css(".block{block} > {part}")),
+        )
+        expect parts.size == count
+        for i, one in parts { expect is_inside(one, blocks[i]) }
+      }
+    }
+
+    key = tab.texts(css(".tower-key li"))
+    expect key == ["ace", "bolt", "cove", "munich-re", "transatlantic-reinsurance", "zurich"]
+    for at, label in key {
+      expect tab.texts(css(".block:has([data-mark='{at + 1}']) > b")) == [label, label]
+      expect tab.texts(css(".tower-key li:has([data-mark='{at + 1}'])")) == [label]
+    }
+  })
+}
+
+test "the loss's label covers no block" with test_tabs {
+  play(() => {
+    scene = narrow_lines()
+    tab = scene.bea.open_tab("/placements/{scene.id}")
+    tab.click("Try a loss")
+    for loss in ["1.5m", "50m", "60m", "26m"] {
+      tab.type("Size of loss", loss)
+      label = tab.bounding_box(css(".loss-label"))
+      expect not tab.bounding_boxes(css(".block")).any(block => block.overlaps(label))
+    }
+  })
+}
