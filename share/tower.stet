@@ -38,7 +38,9 @@ pub fn FilledLayer.premium(self) -> Money { @lines.sum(line => line.premium()) }
 // Returns none if the insurer didn't quote in that round.
 pub fn FilledLayer.signed_for(self, round: Int, insurer_id: Str) -> Share? {
   claim if result is some(share) {
-    any line in @lines { line.round == round and line.quote.insurer_id == insurer_id and line.signed == share }
+    any line in @lines {
+      line.round == round and line.quote.insurer_id == insurer_id and line.signed == share
+    }
   } else {
     every line in @lines { line.round != round or line.quote.insurer_id != insurer_id }
   }
@@ -61,7 +63,9 @@ pub fn FilledLayer.stakes(self) -> List<Stake> {
   claim result.sum(stake => stake.share) == total_signed(@lines)
   claim result.all_distinct(stake => stake.insurer_id)
   claim every stake in result { stake.share == @held_by(stake.insurer_id) }
-  claim every id: Text { @held_by(id) == 0 or any stake in result { stake.insurer_id == id } }
+  claim every id: Text {
+    @held_by(id) == 0 or any stake in result { stake.insurer_id == id }
+  }
 
   var held = Map<Text, Percent>()
   for at, line in @lines {

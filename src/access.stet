@@ -174,7 +174,10 @@ pub fn offered_share(db: State, user: User, id: Str, number: Int, position: Int)
 
   placement = try db.placements.get(id)
   round = try placement.round(number)
-  if round.stage is not :open(_) or not round.panel.has(user.id) or not round.offers(position) { return none }
+  if round.stage is not :open(_) or not round.panel.has(user.id) or not round.offers(position) {
+    return none
+  }
+
   stored = db.towers.get(id) else return 100
   filled = try stored.read(private_rows.read_as(stored.owner))
   filled.get(position)?.gap() else 100
@@ -193,7 +196,13 @@ pub spec fn open_share(db: State, id: Str, position: Int) -> Percent {
 }
 
 // What the saved tower signed this insurer for, if it has a line for them from that round.
-pub spec fn signed_share(db: State, id: Str, number: Int, position: Int, insurer_id: Str) -> Share? {
+pub spec fn signed_share(
+  db: State,
+  id: Str,
+  number: Int,
+  position: Int,
+  insurer_id: Str,
+) -> Share? {
   filled = try contents(try db.towers.row(id))
   lines = (try filled.get(position)).lines
   lines.first_where(line => line.round == number and line.quote.insurer_id == insurer_id)?.signed

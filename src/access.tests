@@ -123,7 +123,9 @@ test "every call about a placement is refused to its insurers and to other broke
         caller.post_call(Server.market.invite(id, 0, [insurer_id])),
         caller.post_call(Server.market.uninvite(id, insurer_id)),
         caller.post_call(Server.market.open(shown, deadline)),
-        caller.post_call(Server.market.open_round(shown, [none, Lot {}, none], [insurer_id], deadline)),
+        caller.post_call(
+          Server.market.open_round(shown, [none, Lot {}, none], [insurer_id], deadline)
+        ),
         caller.post_call(Server.market.extend(id, 0, deadline)),
         caller.post_call(Server.market.cancel(id, 0)),
         caller.post_call(Server.closing.close_now(shown)),

@@ -40,7 +40,13 @@ fn close_if_due(edit db: State, edit tx: Tx, id: Str) {
   placement = db.placements.get(id) else return
   if placement.latest.stage is :open(deadline) and deadline <= tx.now {
     close(edit db, id, placement, deadline)
-    notices.tell(edit tx, placement.latest.panel + [placement.broker_id], id, placement.latest_number(), :closed)
+    notices.tell(
+      edit tx,
+      placement.latest.panel + [placement.broker_id],
+      id,
+      placement.latest_number(),
+      :closed,
+    )
   }
 }
 

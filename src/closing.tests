@@ -39,7 +39,10 @@ pub fn close_early(scene: Scene) {
 
 // The signed shares of each layer, cheapest quote first.
 pub fn signed_lines(scene: Scene) -> List<Text> {
-  names = Map.of(scene.bea.send(Server.placements.insurers(scene.id)), insurer => (insurer.id, insurer.name))
+  names = Map.of(
+    scene.bea.send(Server.placements.insurers(scene.id)),
+    insurer => (insurer.id, insurer.name),
+  )
   filled = scene.bea.send(Server.placements.filled_tower(scene.id)) else return []
   filled.map(layer => {
     layer.lines.map(line => "{names[line.quote.insurer_id]} {percent(line.signed)}").join(", ")

@@ -1,4 +1,5 @@
-// Taking a placement to the market: inviting insurers, opening a round, and extending or canceling it.
+// Taking a placement to the market: inviting insurers, opening a round, and extending or canceling
+// it.
 import calls { Seen }
 import server/backend { Tx, User }
 import ../share/layers { layer_name }
@@ -13,9 +14,19 @@ import ./state { Placement, State, check_taking_quotes }
 const longest_wait = 24h * 366
 
 // Insurers can be added until the deadline. Those who are already invited are left as they are.
-export mutation invite(user: User, edit db: State, edit tx: Tx, id: Text, round: Int, insurer_ids: List<Text>) {
+export mutation invite(
+  user: User,
+  edit db: State,
+  edit tx: Tx,
+  id: Text,
+  round: Int,
+  insurer_ids: List<Text>,
+) {
   var placement = at_round(access.own_placement(db, user, id), round)
-  if placement.latest.stage is not :draft { check_taking_quotes(placement.latest.stage, round, tx.now) }
+  if placement.latest.stage is not :draft {
+    check_taking_quotes(placement.latest.stage, round, tx.now)
+  }
+
   already = placement.latest.panel.size
   placement.latest.panel = joined(tx, placement.latest.panel, insurer_ids)
   db.placements.put(id, placement)
@@ -118,7 +129,14 @@ fn check_lots(lots: [Lot?], filled: Tower) {
   }
 }
 
-export mutation extend(user: User, edit db: State, edit tx: Tx, id: Text, round: Int, deadline: Moment) {
+export mutation extend(
+  user: User,
+  edit db: State,
+  edit tx: Tx,
+  id: Text,
+  round: Int,
+  deadline: Moment,
+) {
   var placement = at_round(access.own_placement(db, user, id), round)
   check_taking_quotes(placement.latest.stage, round, tx.now)
   check_deadline(deadline, tx.now)

@@ -8,7 +8,6 @@ import ./closing { close_early }
 import ./main { play }
 import ./market { Scene }
 import ./people { id_of }
-import ./placements { seen }
 import ./quoting { first_quote, terms_of, type_quote }
 import ./further_rounds {
   excess, first_closed, further_round, open_second, quote_in_second, second_closed, third_quoted,

@@ -38,8 +38,8 @@ spec fn own_numbers(db: State, insurer_id: Str, id: Str) -> [Int] {
 }
 
 // Of one of their rounds, they may know its stage, which layers it offers, their own quotes and
-// signed shares, and what's open of a layer while it's on offer. That leaves out the caps, the panel,
-// everyone else's quotes and the rest of the tower.
+// signed shares, and what's open of a layer while it's on offer. That leaves out the caps, the
+// panel, everyone else's quotes and the rest of the tower.
 spec fn same_round(a: State, in_a: Int, b: State, in_b: Int, insurer_id: Str, id: Str) -> Bool {
   x = round_in(a, id, in_a) else return false
   y = round_in(b, id, in_b) else return false
@@ -49,14 +49,17 @@ spec fn same_round(a: State, in_a: Int, b: State, in_b: Int, insurer_id: Str, id
         a.quotes.row((id, in_a, position, insurer_id)),
         b.quotes.row((id, in_b, position, insurer_id)),
       )
-      and signed_share(a, id, in_a, position, insurer_id) == signed_share(b, id, in_b, position, insurer_id)
+      and signed_share(a, id, in_a, position, insurer_id)
+        == signed_share(b, id, in_b, position, insurer_id)
       and if x.stage is :open(_) and x.offers(position) {
         open_share(a, id, position) == open_share(b, id, position)
       }
   }
 }
 
-spec fn round_in(db: State, id: Str, number: Int) -> Round? { (try db.placements.row(id)).round(number) }
+spec fn round_in(db: State, id: Str, number: Int) -> Round? {
+  (try db.placements.row(id)).round(number)
+}
 
 pub fn invitation_keeps_secrets(a: State, b: State, user: User, id: Text) -> ProofOnly<Bool>
     fails nothing {

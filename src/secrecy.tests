@@ -183,9 +183,11 @@ test "another broker can't tell whether someone who hasn't accepted their accoun
   two_worlds.run(play, worlds => {
     Scene { id, bea, .. } = opened()
     ((bob, _), dune_id) = (invited("bob", :broker), added(bea, "Dune", "dune"))
-    _ = worlds.secretly(owner: bea, outsiders: [bob], () => bea.post_call(Server.market.invite(id, 0, [
-      dune_id,
-    ])))
+    _ = worlds.secretly(
+      owner: bea,
+      outsiders: [bob],
+      () => bea.post_call(Server.market.invite(id, 0, [dune_id])),
+    )
     try_decisions(bob, bea, id)
     _ = bob.post_call(Server.people.withdraw(dune_id))
     add_and_delete(bob)

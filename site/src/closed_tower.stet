@@ -90,14 +90,22 @@ view FilledTower(result: Result, loss: Amount?) {
       filled = result.filled.get(position) else return
       for i, line in filled.lines.filter(it => it.signed > 0) key i {
         id = line.quote.insurer_id
-        <Block label={result.label_of(id)} mark={@signed.find_where(it => it.id == id).map(at => at + 1)} share={line.signed} class="tint-{result.tint_of(id)}"/>
+        <Block
+          label={result.label_of(id)}
+          mark={@signed.find_where(it => it.id == id).map(at => at + 1)}
+          share={line.signed}
+          class="tint-{result.tint_of(id)}"
+        />
       }
       if filled.gap() > 0 { <Block label="Gap" share={filled.gap()} class="gap"/> }
     }
   </TowerDrawing>
   <ol class="tower-key" aria-label="Insurers in the tower">
     for at, insurer in @signed {
-      <li class="named"><i class="key-mark tint-{result.tint_of(insurer.id)}" data-mark="{at + 1}"></i>{insurer.label}</li>
+      <li class="named">
+        <i class="key-mark tint-{result.tint_of(insurer.id)}" data-mark="{at + 1}"></i>
+        {insurer.label}
+      </li>
     }
   </ol>
 }

@@ -20,7 +20,12 @@ fn row_of(invitation: Invitation) -> Row {
   Invitation { id, broker, risk, stage, rounds, .. } = invitation
 
   // Once it has closed, this counts each layer once, over all the rounds that closed.
-  counted = if stage is :closed(_) { rounds.filter(it => it.stage is :closed(_)) } else { rounds[rounds.size - 1..].list() }
+  counted = if stage is :closed(_) {
+    rounds.filter(it => it.stage is :closed(_))
+  } else {
+    rounds[rounds.size - 1..].list()
+  }
+
   layers = counted.flat_map(round => round.layers)
   quoted = count_layers(layers.filter(own => own.terms is not none))
   signed = count_layers(layers.filter(own => (own.signed else 0) > 0))

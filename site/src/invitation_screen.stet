@@ -29,7 +29,8 @@ view InvitationScreen(id: Text) at "/invitations/{id}" in Shell {
       <div class="card drawing"><OwnTower invitation={@invitation}/></div>
       <div class="stack">
         <p class="alert"><Icon name={icons.lock}/>{note_on(@invitation)}</p>
-        if @invitation.stage is :closed(_) and @invitation.rounds.last()?.stage is some(:canceled(at)) {
+        if @invitation.stage is :closed(_)
+            and @invitation.rounds.last()?.stage is some(:canceled(at)) {
           <p class="alert warning">
             "The broker canceled a later round on {locale.date_time(at)}. Its quotes were never opened, and what was signed stands."
           </p>
@@ -86,7 +87,8 @@ view OwnTower(invitation: Invitation) {
   <TowerDrawing layers={invitation.layers} currency={invitation.risk.currency}>
     view blocks(position) {
       for own in offers_of(invitation, position) key own.own_round {
-        is_current = invitation.stage is not :closed(_) and own.own_round == invitation.rounds.size - 1
+        is_current =
+          invitation.stage is not :closed(_) and own.own_round == invitation.rounds.size - 1
         if own.signed is some(signed) {
           if signed > 0 { <Block label="Your line" share={signed} class="tint-0"/> }
         } else if is_current and own.terms is some(terms) {
@@ -116,13 +118,19 @@ view LayerCard(invitation: Invitation, position: Int) {
           if @lines.is_empty() { "Not signed" } else { "Signed" }
         </span>
       }
-      if @offers.last() is some(own) { <QuoteButtons key={own.own_round} own={own} currency={@currency}/> }
+      if @offers.last() is some(own) {
+        <QuoteButtons key={own.own_round} own={own} currency={@currency}/>
+      }
     </header>
-    if not @lines.is_empty() { <SignedShare layer={@layer} lines={@lines} currency={@currency}/> }
+    if not @lines.is_empty() {
+      <SignedShare layer={@layer} lines={@lines} currency={@currency}/>
+    }
     for own in @offers key own.own_round {
       terms = own.terms else continue
       if invitation.rounds.size > 1 {
-        <p class="muted outcome">{outcome_of(own, invitation.rounds[own.own_round].stage, @currency)}</p>
+        <p class="muted outcome">
+          {outcome_of(own, invitation.rounds[own.own_round].stage, @currency)}
+        </p>
       }
       <QuotedTerms terms={terms} currency={@currency}/>
     }
@@ -138,15 +146,15 @@ view LayerCard(invitation: Invitation, position: Int) {
 // An insurer knows a round by its date, since its number would tell them of others.
 fn outcome_of(own: OwnLayer, stage: Stage, currency: Currency) -> Text {
   match stage {
-    :closed(at) if own.signed is some(signed) and signed > 0 =>
-      "Signed on {locale.date_time(at)} for {percent(signed)}, at a premium of {currency.full(premium_of(own))}"
+    :closed(at) if own.signed is some(signed) and signed > 0 => "Signed on {locale.date_time(at)} for {percent(signed)}, at a premium of {currency.full(premium_of(own))}"
     :closed(at) => "Not signed on {locale.date_time(at)}"
     :canceled(at) => "Canceled on {locale.date_time(at)}, and never opened"
     else => "Sealed until closing"
   }
 }
 
-// The dialog outlasts the buttons, so that whoever is typing at the deadline is told why it's too late.
+// The dialog outlasts the buttons, so that whoever is typing at the deadline is told why it's too
+// late.
 view QuoteButtons(own: OwnLayer, currency: Currency) {
   live name = layer_name(own.position)
   live decision = calls.deciding_on(own)
@@ -193,7 +201,9 @@ view SignedShare(layer: Layer, lines: List<OwnLayer>, currency: Currency) {
 
   <dl class="figures signed">
     <div>
-      <dt>if lines.size == 1 { "Your line" } else { "Your {lines.size} lines" }</dt>
+      <dt>
+        if lines.size == 1 { "Your line" } else { "Your {lines.size} lines" }
+      </dt>
       <dd>{percent(@held)}</dd>
     </div>
     <div><dt>"Your premium"</dt><dd>{currency.full(lines.sum(premium_of))}</dd></div>

@@ -16,7 +16,12 @@ import ./panel { InviteForm, PanelLabel }
 import ./tower_drawing { TowerDrawing }
 
 // `filled` is the tower so far, which is none in the first round.
-pub view OpenMarket(placement: Overview, insurers: List<Insurer>, filled: Tower?, deadline: Moment) {
+pub view OpenMarket(
+  placement: Overview,
+  insurers: List<Insurer>,
+  filled: Tower?,
+  deadline: Moment,
+) {
   <div class="workspace">
     if filled is some(tower) {
       <div class="stack">
@@ -43,13 +48,19 @@ view OfferedLayers(placement: Overview, filled: Tower) {
     <ul class="list lots">
       for position, one in filled key position {
         if not @round.offers(position) { continue }
-        cap = if @round.cap_on(position) is some(highest) { "a cap of {@currency.full(highest)}" } else { "no cap" }
+        cap = if @round.cap_on(position) is some(highest) {
+          "a cap of {@currency.full(highest)}"
+        } else {
+          "no cap"
+        }
         <li>
           <div>
             <b>{layer_name(position)}</b>
             <small>"{percent(one.gap())} open of {one.layer.label(@currency)}, with {cap}"</small>
           </div>
-          <span class="badge">{quote_count(placement, position).with_noun("sealed quote", "sealed quotes")}</span>
+          <span class="badge">
+            {quote_count(placement, position).with_noun("sealed quote", "sealed quotes")}
+          </span>
         </li>
       }
     </ul>
@@ -145,7 +156,12 @@ view Closing(placement: Overview, deadline: Moment) {
     </div>
   </section>
   if @is_extending {
-    <ExtendDialog id={placement.id} round={placement.rounds.size - 1} deadline={deadline} on.close={@is_extending = false}/>
+    <ExtendDialog
+      id={placement.id}
+      round={placement.rounds.size - 1}
+      deadline={deadline}
+      on.close={@is_extending = false}
+    />
   }
 }
 

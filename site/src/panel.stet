@@ -58,13 +58,21 @@ pub view InviteForm(placement: Overview) {
   action add_to_draft(options: List<Option>) {
     queue if running
 
-    await Server.market.invite(placement.id, placement.rounds.size - 1, options.map(option => option.value))
+    await Server.market.invite(
+      placement.id,
+      placement.rounds.size - 1,
+      options.map(option => option.value),
+    )
   }
 
   <form
     class="invite"
     on.submit={
-      await Server.market.invite(placement.id, placement.rounds.size - 1, @chosen.map(option => option.value))
+      await Server.market.invite(
+        placement.id,
+        placement.rounds.size - 1,
+        @chosen.map(option => option.value),
+      )
       @chosen = []
     }
   >

@@ -16,8 +16,12 @@ pub view PlacementActions(placement: Overview, filled: Tower?) {
     match placement.stage {
       :draft => <DraftActions placement={placement}/>
       :open(_) => {
-        if filled is some(_) { <CopyButton id={placement.id}/> }
-        <CancelButton id={placement.id} round={placement.rounds.size - 1} key={placement.rounds.size}/>
+        if filled is not none { <CopyButton id={placement.id}/> }
+        <CancelButton
+          id={placement.id}
+          round={placement.rounds.size - 1}
+          key={placement.rounds.size}
+        />
       }
       :closed(_) | :canceled(_) => {
         <CopyButton id={placement.id}/>
@@ -66,7 +70,12 @@ view CancelButton(id: Text, round: Int) {
   action cancel() {
     skip if running
 
-    outcome = if @is_first { "You can then copy it to a new draft." } else { "The tower stays as it is." }
+    outcome = if @is_first {
+      "You can then copy it to a new draft."
+    } else {
+      "The tower stays as it is."
+    }
+
     is_sure = await dialog.confirm(
       if @is_first { "Cancel this placement?" } else { "Cancel this round?" },
       detail: "Its quotes will never be opened. {outcome}",

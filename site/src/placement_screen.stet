@@ -40,7 +40,15 @@ view PlacementScreen(id: Text) at "/placements/{id}" in Shell {
     }
     if @filled is some(filled) {
       if @placement.stage is :open(_) { <h2>"The result so far"</h2> }
-      <ClosedTower result={Result { id, currency: @risk.currency, rounds: @placement.rounds, panel: @insurers, filled }}/>
+      <ClosedTower
+        result={Result {
+          id,
+          currency: @risk.currency,
+          rounds: @placement.rounds,
+          panel: @insurers,
+          filled,
+        }}
+      />
     }
   </main>
 }

@@ -46,7 +46,9 @@ pub view RoundQuotes(result: Result, number: Int) {
   <div class="round">
     <h3>"Round {number + 1}"</h3>
     if @round.stage is :canceled(at) {
-      <p class="muted">"You canceled this round on {locale.date_time(at)}. Its quotes were never opened."</p>
+      <p class="muted">
+        "You canceled this round on {locale.date_time(at)}. Its quotes were never opened."
+      </p>
       <CapList layers={layers_of(result.filled)} round={@round} currency={result.currency}/>
     } else {
       for position, filled in result.filled key position {
@@ -64,7 +66,8 @@ view LayerQuotes(result: Result, number: Int, position: Int, filled: FilledLayer
   live lines = filled.lines.filter(line => line.round == number)
   live open = 100 - total_signed(filled.lines.filter(line => line.round < number))
   live of_open = if number > 0 { " of the {percent(@open)} that was open" } else { "" }
-  live rows = List.filled_by(filled.lines.size, rank => rank)
+  live rows = List
+    .filled_by(filled.lines.size, rank => rank)
     .filter(rank => filled.lines[rank].round == number)
     .map(rank => row_at(result, filled, rank, @cap))
 

@@ -1,4 +1,5 @@
-// A placement with the tower that its closed rounds have filled, which is what the broker's result is drawn from.
+// A placement with the tower that its closed rounds have filled, which is what the broker's result
+// is drawn from.
 import ../../share/money { Currency, Money }
 import ../../share/rounds { Round }
 import ../../share/tower { Tower }

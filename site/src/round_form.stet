@@ -16,17 +16,19 @@ import ./caps { CapHint }
 import ./draft_steps { five_pm_next_week }
 import ./panel { insurers_matching, option_for }
 
-data Plan { lots: List<Lot?>, insurer_ids: List<Text>, deadline: Moment? }
+data Plan { lots: List<Lot?>, insurer_ids: List<Text>, deadline: Moment }
 
 pub view RoundDialog(placement: Overview, filled: Tower, on.close) {
   live title = "Open round {placement.rounds.size + 1}"
   live decision = calls.deciding_on(placement)
   var suggested = five_pm_next_week()
-  var draft = Draft.of(Plan { lots: filled.map(_ => none), insurer_ids: [], deadline: @suggested })
+  var draft = Draft<Plan>.blank().preset((edit new) => {
+    new.lots.set(filled.map(_ => none))
+    if @suggested is some(deadline) { new.deadline.set(deadline) }
+  })
 
   fn open(plan: Plan) {
-    deadline = plan.deadline else fail calls.invalid("Choose when quotes close.")
-    await Server.market.open_round(@decision.seen, plan.lots, plan.insurer_ids, deadline)
+    await Server.market.open_round(@decision.seen, plan.lots, plan.insurer_ids, plan.deadline)
   }
 
   <dialog.Dialog aria-label={@title} on.close={on.close()}>
@@ -42,11 +44,19 @@ pub view RoundDialog(placement: Overview, filled: Tower, on.close) {
     >
       for position, one in filled key position {
         if one.gap() > 0 {
-          <LotFields position={position} filled={one} currency={placement.risk.currency} lot={edit @draft.lots[position]}/>
+          <LotFields
+            position={position}
+            filled={one}
+            currency={placement.risk.currency}
+            lot={edit @draft.lots[position]}
+          />
         }
       }
       <CapHint/>
-      <InsurersField ids={@draft.insurer_ids.value() else []} on.change={@draft.insurer_ids.set(value)}/>
+      <InsurersField
+        ids={@draft.insurer_ids.value() else []}
+        on.change={@draft.insurer_ids.set(value)}
+      />
       <div>
         <label>
           "Quotes close at"
@@ -96,7 +106,8 @@ view LotFields(position: Int, filled: FilledLayer, currency: Currency, edit lot:
 view InsurersField(ids: List<Text>, on.change: List<Text>) {
   live everyone = Server.people.list()
   var typed = ""
-  live chosen = ids.filter_map(id => (@everyone else []).first_where(it => it.id == id).map(option_for))
+  live chosen =
+    ids.filter_map(id => (@everyone else []).first_where(it => it.id == id).map(option_for))
 
   <label>
     "Insurers to invite"

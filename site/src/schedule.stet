@@ -31,13 +31,23 @@ fn schedule_of(result: Result) -> Text {
     band = [layer_name(position), plain(filled.layer.from), plain(filled.layer.to)]
     for line in filled.lines.filter(it => it.signed > 0) {
       insurer = result.label_of(line.quote.insurer_id)
-      sheet.write_row(band + [insurer, line.signed.text(), plain(line.premium()), "{line.round + 1}"])
+      sheet.write_row(
+        band + [insurer, line.signed.text(), plain(line.premium()), "{line.round + 1}"]
+      )
     }
   }
 
   for gap in cover_of(result.filled).gaps {
     name = gap.position.map(layer_name) else "Between layers"
-    sheet.write_row([name, plain(gap.from), plain(gap.to), "Uninsured gap", gap.share.text(), "", ""])
+    sheet.write_row([
+      name,
+      plain(gap.from),
+      plain(gap.to),
+      "Uninsured gap",
+      gap.share.text(),
+      "",
+      "",
+    ])
   }
 
   "\u{feff}{sheet.take_text()}"  // Excel needs this mark to read accents.

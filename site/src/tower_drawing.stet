@@ -87,11 +87,12 @@ view Unreached(band: Band, loss: Amount) {
   }
 }
 
-// A share of a layer, drawn to scale. A narrow one has its words turned on end, and one under 5% has
-// them in a tooltip. `mark` is a number that a key explains, for when the label is cut short.
+// A share of a layer, drawn to scale. A narrow one has its words turned on end, and one under 5%
+// has them in a tooltip. `mark` is a number that a key explains, for when the label is cut short.
 pub view Block(label: Str, share: Share, mark: Int? = none, ...div) {
   // On a small desktop, a letter takes up to 3% of a layer's width.
-  live is_narrow = share < 25 and F64(share) < 3.0 * F64(max(label.char_count(), percent(share).size) + 1)
+  live is_narrow =
+    share < 25 and F64(share) < 3.0 * F64(max(label.char_count(), percent(share).size) + 1)
 
   <div
     class="block"
