@@ -6,10 +6,11 @@ import server/scenarios { TestClient, kill, start, wait }
 import ../share/money { Money }
 import ../share/placement { Status }
 import ../share/quotes { Terms }
+import ../share/rounds { Lot }
 import ../share/shares { Percent }
 import ./main { play }
 import ./market { Scene, drafted }
-import ./placements { seen }
+import ./placements { save_layers, seen }
 import ./quoting { layer_seen_by, terms_of }
 import ./closing
 
@@ -25,16 +26,29 @@ table Offer  | bid: Bid {
   cheap_firm | Bid { price: 1, share: 60, minimum: 60 }
   fair_50    | Bid { price: 2, share: 50, minimum: 30 }
   fair_firm  | Bid { price: 2, share: 45, minimum: 41 }
+  fair_20    | Bid { price: 2, share: 20, minimum: 0 }
   dear_15    | Bid { price: 3, share: 15, minimum: 5 }
   free       | Bid { price: 0, share: 10, minimum: 0 }
 }
 
 type Position = Int where 0 <= it <= 1
 
+// What a round does with a layer.
+table Ask  | lot: Lot? {
+  left_out | none
+  uncapped | Lot {}
+  up_to_2  | Lot { cap: 2 }
+}
+
+data Plan { primary: Ask, excess: Ask, ace: Bool, bolt: Bool, cove: Bool }
+
+fn Plan.panel(self) -> List<Insurer> { Insurer.all.filter(it => [@ace, @bolt, @cove][Int(it)]) }
+
 type Step =
   | invite(Insurer)
   | uninvite(Insurer)
   | open
+  | open_round(Plan)
   | quote(Insurer, Position, Offer)
   | withdraw(Insurer, Position)
   | extend
@@ -46,69 +60,110 @@ type Step =
 data Sent { insurer: Insurer, position: Int, bid: Bid }
 
 // `quotes` is in the order that they were sent.
-data Model {
+data Round {
   status: Status = :draft,
-  hours_left: Int = 0,
+  asks: List<Ask>,
   panel: List<Insurer> = [:ace, :bolt, :cove],
   quotes: List<Sent> = [],
 }
 
-fn Model.bid_of(self, insurer: Insurer, position: Int) -> Bid? {
+data Model { hours_left: Int = 0, rounds: List<Round> }
+
+fn Round.bid_of(self, insurer: Insurer, position: Int) -> Bid? {
   @quotes.first_where(sent => sent.insurer == insurer and sent.position == position)?.bid
 }
 
+fn Round.is_known_to(self, insurer: Insurer) -> Bool {
+  @status is not :draft and @panel.has(insurer)
+}
+
+fn Model.latest(self) -> Round { @rounds[@rounds.size - 1] }
+
 fn Model.allows(self, step: Step) -> Bool {
+  Round { status, asks, panel, .. } = @latest()
   match step {
-    :invite(_) => @status is :draft | :open
-    :uninvite(_) => @status is :draft
-    :open => @status is :draft and not @panel.is_empty()
-    :quote(insurer, _, offer) => @status is :open and @panel.has(insurer) and offer.bid.price > 0
-    :withdraw(insurer, _) => @status is :open and @panel.has(insurer)
-    :extend | :cancel | :close => @status is :open
+    :invite(_) => status is :draft | :open
+    :uninvite(_) => status is :draft
+    :open => status is :draft and not panel.is_empty()
+    :open_round(plan) => {
+      chosen = [0, 1].filter(position => [plan.primary, plan.excess][position] is not :left_out)
+      @rounds[0].status is :closed
+        and status is not :open
+        and not plan.panel().is_empty()
+        and not chosen.is_empty()
+        and chosen.all(position => @left(position) > 0)
+    }
+    :quote(insurer, position, offer) => @allows(:withdraw(insurer, position))
+      and offer.bid.price > 0
+      and offer.bid.share <= @left(position)
+    :withdraw(insurer, position) =>
+      status is :open and panel.has(insurer) and asks[position] is not :left_out
+    :extend | :cancel | :close => status is :open
     :let_an_hour_pass | :restart => true
   }
 }
 
 fn Model.apply(edit self, step: Step) {
+  if step is :open_round(plan) {
+    @rounds.push(Round { asks: [plan.primary, plan.excess, :left_out], panel: plan.panel() })
+  }
+
+  edit round = @rounds[@rounds.size - 1]
   match step {
-    :invite(insurer) => if not @panel.has(insurer) { @panel.push(insurer) }
-    :uninvite(insurer) => @panel.retain(it => it != insurer)
-    :open => {
-      @status = :open
+    :invite(insurer) => if not round.panel.has(insurer) { round.panel.push(insurer) }
+    :uninvite(insurer) => round.panel.retain(it => it != insurer)
+    :open | :open_round(_) => {
+      round.status = :open
       @hours_left = 2
     }
-    :quote(insurer, position, offer) => if @bid_of(insurer, position) != offer.bid {
-      @apply(:withdraw(insurer, position))
-      @quotes.push(Sent { insurer, position, bid: offer.bid })
+    :quote(insurer, position, offer) => if round.bid_of(insurer, position) != offer.bid {
+      round.quotes.retain(sent => sent.insurer != insurer or sent.position != position)
+      round.quotes.push(Sent { insurer, position, bid: offer.bid })
     }
     :withdraw(insurer, position) =>
-      @quotes.retain(sent => sent.insurer != insurer or sent.position != position)
+      round.quotes.retain(sent => sent.insurer != insurer or sent.position != position)
     :extend => @hours_left += 1
-    :cancel => @status = :canceled
-    :close => @status = :closed
+    :cancel => round.status = :canceled
+    :close => round.status = :closed
     :let_an_hour_pass => {
       @hours_left -= 1
-      if @status is :open and @hours_left == 0 { @status = :closed }
+      if round.status is :open and @hours_left == 0 { round.status = :closed }
     }
     :restart => {}
   }
 }
 
-// Who is signed for what on a layer, in the order that they were considered.
-fn Model.lines(self, position: Int) -> List<(Insurer, Int)> {
-  var lines = List<(Insurer, Int)>(), left = 100
-  for price in 1..=3 {
-    for sent in @quotes {
-      if @status is not :closed or sent.position != position or sent.bid.price != price { continue }
-      var share = sent.bid.share
-      if share > left { share = left }
-      if share < sent.bid.minimum { share = 0 }
-      left -= share
-      lines.push((sent.insurer, share))
+// Who is signed for what on a layer, and in which round, in the order that they were considered.
+fn Model.lines(self, position: Int) -> List<(Int, Insurer, Int)> {
+  var lines = List<(Int, Insurer, Int)>(), left = 100
+  for number, round in @rounds {
+    for price in 1..=3 {
+      for sent in round.quotes {
+        if round.status is not :closed or sent.position != position or sent.bid.price != price {
+          continue
+        }
+
+        var share = sent.bid.share
+        if share > left { share = left }
+        if share < sent.bid.minimum { share = 0 }
+        if round.asks[position] is :up_to_2 and price > 2 { share = 0 }
+        left -= share
+        lines.push((number, sent.insurer, share))
+      }
     }
   }
 
   lines
+}
+
+fn Model.left(self, position: Int) -> Int { 100 - @lines(position).sum(line => line.2) }
+
+fn status_after(rounds: [Round]) -> Status {
+  for status in [Status.draft, :open, :closed] {
+    if rounds.any(round => round.status == status) { return status }
+  }
+
+  :canceled
 }
 
 // ## The real server
@@ -127,16 +182,26 @@ fn terms_for(bid: Bid) -> Terms {
   terms_of(Money(bid.price), Percent(bid.share), Percent(bid.minimum))
 }
 
-// Each call is made as from a screen that's up to date. A placement opens for 90 minutes.
+// Each call is made as from a screen that's up to date. A round opens for 90 minutes.
 fn Market.attempt(self, step: Step, model: Model) {
   Scene { id, bea, .. } = @scene
+  number = model.rounds.size - 1
   match step {
-    :invite(insurer) => bea.send(Server.market.invite(id, 0, [@insurer_ids[Int(insurer)]]))
+    :invite(insurer) => bea.send(Server.market.invite(id, number, [@insurer_ids[Int(insurer)]]))
     :uninvite(insurer) => bea.send(Server.market.uninvite(id, @insurer_ids[Int(insurer)]))
     :open => bea.send(Server.market.open(seen(bea, id), Clock.now() + 90m))
+    :open_round(plan) => {
+      insurer_ids = plan.panel().map(insurer => @insurer_ids[Int(insurer)])
+      lots = [plan.primary, plan.excess, :left_out].map(ask => ask.lot)
+      bea.send(Server.market.open_round(seen(bea, id), lots, insurer_ids, Clock.now() + 90m))
+    }
     :quote(insurer, position, offer) => {
-      change = Edit<Terms?>.of(model.bid_of(insurer, position).map(terms_for), terms_for(offer.bid))
-      _ = @client(insurer).send(Server.quoting.send(id, 0, position, change))
+      own_round = max(0, model.rounds.count(round => round.is_known_to(insurer)) - 1)
+      change = Edit<Terms?>.of(
+        model.latest().bid_of(insurer, position).map(terms_for),
+        terms_for(offer.bid),
+      )
+      _ = @client(insurer).send(Server.quoting.send(id, own_round, position, change))
     }
     :withdraw(insurer, position) => {
       shown = layer_seen_by(@client(insurer), id, position)
@@ -144,9 +209,9 @@ fn Market.attempt(self, step: Step, model: Model) {
     }
     :extend => {
       deadline = seen(bea, id).value.stage.closing() else Clock.now()
-      bea.send(Server.market.extend(id, 0, deadline + 1h))
+      bea.send(Server.market.extend(id, number, deadline + 1h))
     }
-    :cancel => bea.send(Server.market.cancel(id, 0))
+    :cancel => bea.send(Server.market.cancel(id, number))
     :close => bea.send(Server.closing.close_now(seen(bea, id)))
     :let_an_hour_pass => wait(1h)
     :restart => {
@@ -168,27 +233,43 @@ fn Market.accepts(self, step: Step, model: Model) -> Bool {
 fn Market.expect_to_show(self, model: Model) {
   Scene { id, bea, .. } = @scene
   overview = seen(bea, id).value
-  expect overview.stage.status() == model.status
-  expect overview.panel.map(invitee => (invitee.id, invitee.quoted)) == model.panel.map(insurer => {
-    (@insurer_ids[Int(insurer)], [0, 1].filter(it => model.bid_of(insurer, it) is not none))
-  })
+  latest = model.latest()
+  expect overview.stage.status() == status_after(model.rounds)
+  expect overview.rounds.map(it => (it.stage.status(), it.lots))
+    == model.rounds.map(it => (it.status, it.asks.map(ask => ask.lot)))
+  expect overview.panel.map(invitee => (invitee.id, invitee.quoted))
+    == latest.panel.map(insurer => {
+      (@insurer_ids[Int(insurer)], [0, 1].filter(it => latest.bid_of(insurer, it) is not none))
+    })
 
   filled = bea.send(Server.placements.filled_tower(id))
-  expect (filled is not none) == (model.status is :closed)
+  expect (filled is not none) == (model.rounds[0].status is :closed)
   for position, layer in filled else [] {
-    expect layer.lines.map(line => (line.quote.insurer_id, Percent(line.signed)))
+    expect layer.lines.map(line => (line.round, line.quote.insurer_id, Percent(line.signed)))
       == model.lines(position)
-        .map(((insurer, share)) => (@insurer_ids[Int(insurer)], Percent(share)))
+        .map(((number, insurer, share)) => (number, @insurer_ids[Int(insurer)], Percent(share)))
   }
 
-  for insurer in Insurer.all {
-    invitations = @client(insurer).send(Server.quoting.list())
-    expect invitations.size
-      == if model.panel.has(insurer) and model.status is not :draft { 1 } else { 0 }
-    for own in invitations.flat_map(invitation => invitation.rounds[0].layers) {
-      expect own.terms == model.bid_of(insurer, own.position).map(terms_for)
-      line = model.lines(own.position).first_where(it => it.0 == insurer)
-      expect own.signed == line.map(it => Percent(it.1))
+  for insurer in Insurer.all { @expect_to_show_insurer(insurer, model) }
+}
+
+fn Market.expect_to_show_insurer(self, insurer: Insurer, model: Model) {
+  numbers =
+    List.filled_by(model.rounds.size, it => it).filter(it => model.rounds[it].is_known_to(insurer))
+  invitations = @client(insurer).send(Server.quoting.list())
+  expect invitations.size == min(1, numbers.size)
+  invitation = invitations.first() else return
+  expect invitation.rounds.size == numbers.size
+  expect invitation.stage.status() == status_after(numbers.map(it => model.rounds[it]))
+  for own_round, number in numbers {
+    (round, shown) = (model.rounds[number], invitation.rounds[own_round].layers)
+    expect shown.map(own => own.position) == [0, 1, 2].filter(it => round.asks[it] is not :left_out)
+    for own in shown {
+      expect own.terms == round.bid_of(insurer, own.position).map(terms_for)
+      line = model.lines(own.position).first_where(it => it.0 == number and it.1 == insurer)
+      expect own.signed == line.map(it => Percent(it.2))
+      expect own.open
+        == if round.status is :open { Percent(model.left(own.position)) } else { none }
     }
   }
 }
@@ -196,22 +277,47 @@ fn Market.expect_to_show(self, model: Model) {
 type Steps = List<Step> where it.size <= 8
 type Quotes = List<(Insurer, Position, Offer)> where it.size <= 10
 
-// Steps that are all drawn alike seldom reach a tower with quotes in it, so they go around a round
-// of quoting. The last one ends the placement if nothing else has.
-test "the server agrees with a plain model" (early: Steps, quotes: Quotes, late: Steps) {
-  set_time_limit(5m)
-  quoting_steps: List<Step> =
-    quotes.map(((insurer, position, offer)) => :quote(insurer, position, offer))
+fn quoting(quotes: Quotes) -> List<Step> {
+  quotes.map(((insurer, position, offer)) => :quote(insurer, position, offer))
+}
+
+fn expect_to_agree(is_capped: Bool, steps: [Step]) {
   play(() => {
     scene = drafted()
-    insurer_ids = seen(scene.bea, scene.id).value.panel.map(invitee => invitee.id)
-    market = Market { scene, insurer_ids }
-    var model = Model {}
-    for step in early + [:open] + quoting_steps + late + [:close] {
+    shown = seen(scene.bea, scene.id).value
+    first: Ask = if is_capped { :up_to_2 } else { :uncapped }
+    save_layers(scene.bea, scene.id, shown.layers, caps: [first.lot?.cap])
+    market = Market { scene, insurer_ids: shown.panel.map(invitee => invitee.id) }
+    var model = Model { rounds: [Round { asks: [first, :uncapped, :uncapped] }] }
+    for step in steps {
       expect market.accepts(step, model) == model.allows(step)
       if model.allows(step) { model.apply(step) }
       wait(1s)
       market.expect_to_show(model)
     }
   })
+}
+
+// Steps that are all drawn alike seldom reach a tower with quotes in it, so they go around a round
+// of quoting. The last one ends the round if nothing else has.
+test "the server agrees with a plain model" (
+  is_capped: Bool,
+  early: Steps,
+  quotes: Quotes,
+  late: Steps,
+) {
+  set_time_limit(5m)
+  expect_to_agree(is_capped, early + [:open] + quoting(quotes) + late + [:close])
+}
+
+type Further = List<(Plan, Quotes, Step)> where it.size <= 3
+
+test "it agrees over further rounds too" (is_capped: Bool, quotes: Quotes, further: Further) {
+  set_time_limit(5m)
+  var steps: List<Step> = [Step.open] + quoting(quotes) + [:close]
+  for (plan, more, other) in further {
+    steps += [Step.open_round(plan)] + quoting(more) + [other, :close]
+  }
+
+  expect_to_agree(is_capped, steps)
 }

@@ -6,6 +6,7 @@ import server/two_worlds
 import ../share/rounds { Cap, CappedLayer, with_caps }
 import ./account { signed_in }
 import ./closing { close_early }
+import ./further_rounds { excess, first_closed, further_round, open_second, primary }
 import ./main { play }
 import ./market { Scene, drafted, opened, today_at }
 import ./people { added, invited }
@@ -37,6 +38,11 @@ fn try_decisions(outsider: TestClient, broker: TestClient, id: Str) {
   shown = seen(broker, id)
   _ = outsider.post_call(Server.market.open(shown, today_at("12:00")))
   _ = outsider.post_call(Server.closing.close_now(shown))
+  _ = outsider.post_call(
+    Server.market.open_round(shown, excess, [shown.value.panel[0].id], today_at("12:00"))
+  )
+  _ = outsider.post_call(Server.market.extend(id, 0, today_at("18:00")))
+  _ = outsider.post_call(Server.market.cancel(id, 0))
   _ = outsider.post_call(first_quote(id, 1, terms_of(500, 50)))
 }
 
@@ -191,5 +197,44 @@ test "another broker can't tell whether someone who hasn't accepted their accoun
     try_decisions(bob, bea, id)
     _ = bob.post_call(Server.people.withdraw(dune_id))
     add_and_delete(bob)
+  })
+}
+
+// Bolt's next round is the third in one world, and the second in the other.
+test "an insurer can't tell that there was a round that they weren't invited to" {
+  set_time_limit(5m)
+  two_worlds.run(play, worlds => {
+    (scene, _) = first_closed()
+    Scene { id, bea, bolt, .. } = scene
+    opening = further_round(scene, primary, ["ace"], clock: "10:00")
+    _ = worlds.secretly(owner: bea, outsiders: [bolt], () => bea.post_call(opening))
+    try_decisions(bolt, bea, id)
+    _ = bolt.post_call(first_quote(id, 0, terms_of(500, 10), own_round: 1))
+    wait(2h)
+
+    bea.send(further_round(scene, excess, ["bolt"]))
+    _ = bolt.send(first_quote(id, 1, terms_of(500, 10), own_round: 1))
+    bolt.send(Server.quoting.withdraw(Seen.of(layer_seen_by(bolt, id, 1))))
+  })
+}
+
+test "the broker never learns what was quoted in a canceled round, even once the next has closed" {
+  set_time_limit(5m)
+  two_worlds.run(play, worlds => {
+    (scene, dune) = first_closed()
+    Scene { id, bea, .. } = scene
+    open_second(scene)
+    _ = worlds.secretly_either(
+      owner: dune,
+      outsiders: [bea],
+      () => dune.post_call(first_quote(id, 0, terms_of(400, 30, 20))),
+      () => dune.post_call(first_quote(id, 0, terms_of(600, 20, 10))),
+    )
+    bea.send(Server.market.extend(id, 1, today_at("14:00")))
+    bea.send(Server.market.cancel(id, 1))
+    open_second(scene)
+    close_early(scene)
+    close_a_copy(bea, id)
+    add_and_delete(bea)
   })
 }
