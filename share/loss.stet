@@ -109,7 +109,30 @@ fn settle_layer(filled: FilledLayer, loss: Amount) -> LayerLoss {
   payments =
     List.filled_by(stakes.size, i => Payment { insurer_id: stakes[i].insurer_id, amount: split[i] })
 
+  prove payments.all_distinct(payment => payment.insurer_id)
+  prove every i in 0..stakes.size {
+    is_within_a_cent(payments[i].amount, amount, stakes[i].share)
+  }
+
+  prove every id: Text {
+    is_within_a_cent(owed(payments, id), amount, filled.held_by(id))
+  } by {
+    owed_once(payments, id, payments.size)
+  }
+
   LayerLoss { amount, payments, in_gap: split[stakes.size] }
+}
+
+// Someone who has at most one payment owes just that.
+proof fn owed_once(payments: [Payment], id: Str, count: Int) {
+  require 0 <= count <= payments.size and payments.all_distinct(payment => payment.insurer_id)
+  claim every i in 0..count {
+    if payments[i].insurer_id == id { owed(payments[..count], id) == payments[i].amount }
+  }
+
+  claim owed(payments[..count], id) == 0 or any i in 0..count { payments[i].insurer_id == id }
+
+  if count > 0 { owed_once(payments, id, count - 1) }
 }
 
 // The most that any loss can cost whoever is signed for this share of a layer.

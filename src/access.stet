@@ -7,10 +7,11 @@ import server/private_rows
 import ../share/layers { Layers, positions_of }
 import ../share/placement { Risk, Stage }
 import ../share/quotes { Quote }
+import ../share/rounds { Round }
 import ../share/shares { Percent, Share }
 import ../share/tower { Tower }
 import ./roles { Role }
-import ./state { Placement, State }
+import ./state { Placement, State, invited_rounds, lists }
 import ./validity { contents, saved_lines }
 
 // ## Admins
@@ -93,6 +94,8 @@ pub fn layers_quoted(db: State, id: Str, placement: Placement, insurer_id: Str) 
 
 // Returns none until the placement has closed.
 pub fn own_tower(db: State, user: User, id: Str) -> Tower? {
+  claim succeeds
+    == (user.role >= Role.broker.rank() and db.placements.row(id)?.broker_id == user.id)
   claim if succeeds and result is not none {
     db.towers.row(id)?.owner == user.id and user.role >= Role.broker.rank()
   }
@@ -112,9 +115,14 @@ pub data Offer { id: Text, broker_id: Text, risk: Risk, layers: Layers, rounds: 
 // has the layers on offer.
 pub data OfferedRound { number: Int, stage: Stage, positions: List<Int> }
 
-fn find_offer(db: State, user: User, id: Str) -> Offer? {
+pub fn find_offer(db: State, user: User, id: Str) -> Offer? {
   claim (result is not none)
-    == (db.placements.row(id) is some(row) and not row.rounds_of(user.id).is_empty())
+    == (db.placements.row(id) is some(row) and invited_rounds(row, user.id).size > 0)
+  claim if result is some(found) {
+    db.placements.row(id) is some(row)
+      and lists(row, user.id)
+      and is_offer_of(found, row, id, user.id)
+  }
 
   placement = try db.placements.get(id)
   rounds = placement.rounds_of(user.id).map(number => offered_round(placement, number))
@@ -123,7 +131,35 @@ fn find_offer(db: State, user: User, id: Str) -> Offer? {
   Offer { id, broker_id, risk, layers, rounds }
 }
 
+pub spec fn is_offer_of(found: Offer, placement: Placement, id: Str, insurer_id: Str) -> Bool {
+  numbers = invited_rounds(placement, insurer_id)
+  identical(found.id, Text(id))
+    and identical(found.broker_id, placement.broker_id)
+    and identical(found.risk, placement.risk)
+    and identical(found.layers, placement.layers)
+    and found.rounds.size == numbers.size
+    and every at, offered in found.rounds {
+      offered.number == numbers[at] and is_round_of(offered, placement)
+    }
+}
+
+pub spec fn is_round_of(offered: OfferedRound, placement: Placement) -> Bool {
+  round = placement.round(offered.number) else return false
+  identical(offered.stage, round.stage)
+    and identical(offered.positions, offered_positions(round, placement.layers.size))
+}
+
+pub spec fn offered_positions(round: Round, layer_count: Int) -> [Int] {
+  claim every position: Int {
+    result.has(position) == (0 <= position < layer_count and round.offers(position))
+  }
+
+  range_list(0, layer_count).filter(position => round.offers(position))
+}
+
 fn offered_round(placement: Placement, number: Int) -> OfferedRound {
+  claim result.number == number and is_round_of(result, placement)
+
   round = placement.round(number) else panic("they were invited to it")
   positions = positions_of(placement.layers).filter(position => round.offers(position))
   OfferedRound { number, stage: round.stage, positions }
@@ -135,17 +171,28 @@ pub fn offer(db: State, user: User, id: Str) -> Offer {
 
 // Newest first.
 pub fn offers(db: State, user: User) -> List<Offer> {
-  claim every one in result { find_offer(db, user, one.id) == one }
+  claim every one in result {
+    db.placements.row(one.id) is some(row)
+      and is_offer_of(one, row, one.id, user.id)
+      and one.rounds.size > 0
+  }
+
   claim every id: Text {
-    if find_offer(db, user, id) is some(one) { result.has(one) }
+    if db.placements.row(id) is some(row) and invited_rounds(row, user.id).size > 0 {
+      any one in result { one.id == id }
+    }
   }
 
   claim every j in 0..result.size {
     every i in 0..j { result[i].id > result[j].id }
   }
 
-  ids = db.placements.all_with_key(it => it.insurer, user.id).keys()
-  ids.reversed().filter_map(id => find_offer(db, user, id))
+  ids = db.placements.all_with_key(it => it.insurer, user.id).keys().reversed()
+  prove every j in 0..ids.size {
+    every i in 0..j { ids[i] > ids[j] }
+  }
+
+  ids.filter_map(id => find_offer(db, user, id))
 }
 
 pub fn own_quote(db: State, user: User, id: Str, number: Int, position: Int) -> Quote? {

@@ -6,9 +6,13 @@ import ../share/tower { FilledLayer, Line, total_signed }
 
 // Adds a round's lines to those that the layer has so far.
 pub fn fill(so_far: FilledLayer, round: Int, quotes: [Quote], cap: Cap?) -> FilledLayer {
-  claim result.layer == so_far.layer
-  claim result.lines == so_far.lines + lines_for(so_far.gap(), round, quotes, cap)
-  claim is_filled_by_rule(so_far.lines, result.lines, cap)
+  spec added = result.lines[so_far.lines.size..]
+  claim result.layer == so_far.layer and is_filled_by_rule(so_far.lines, result.lines, cap)
+  claim identical(result.lines[..so_far.lines.size], so_far.lines)
+  claim is_permutation(added.map(line => line.quote), quotes)
+  claim every line in added {
+    line.round == round and (line.signed == 0 or is_within(line, cap))
+  }
 
   // So the result always meets the `where` of its type, and is never filled beyond 100%.
   claim never panics
@@ -20,7 +24,7 @@ pub fn fill(so_far: FilledLayer, round: Int, quotes: [Quote], cap: Cap?) -> Fill
 }
 
 // Shares out what's `open` of a layer.
-pub fn lines_for(open: Share, round: Int, quotes: [Quote], cap: Cap?) -> List<Line> {
+fn lines_for(open: Share, round: Int, quotes: [Quote], cap: Cap?) -> List<Line> {
   // Every quote is considered once, cheapest first, and the earlier of two at the same price.
   claim is_permutation(result.map(line => line.quote), quotes) and is_ranked(result)
   claim every line in result { line.round == round }

@@ -5,10 +5,11 @@ import server/backend { Tx, User }
 import ../share/layers { layer_name }
 import ../share/rounds { Lot, Round }
 import ../share/tower { Tower }
-import ./access
+import ./access { open_share }
 import ./notices
 import ./placements { Overview }
 import ./state { Placement, State, check_taking_quotes }
+import ./validity { is_valid }
 
 // A deadline that's further off than this is a slip of the keyboard.
 const longest_wait = 24h * 366
@@ -101,6 +102,13 @@ export mutation open_round(
   insurer_ids: List<Text>,
   deadline: Moment,
 ) {
+  // Nobody is asked to quote on a layer that's already full.
+  claim if succeeds and is_valid(old db) {
+    db.placements.row(seen.value.id) is some(row) and every position: Int {
+      if row.latest.offers(position) { open_share(db, seen.value.id, position) > 0 }
+    }
+  }
+
   id = seen.value.id
   placement = access.own_placement(db, user, id)
   seen.check_unchanged(placements.overview_of(db, id, placement))

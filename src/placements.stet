@@ -49,13 +49,22 @@ pub data Overview {
 pub data Invitee { key id: Text, name: Text, quoted: List<Int> }
 
 export query list(user: User, db: State) -> List<Summary> {
-  access.own_placements(db, user).map(((id, placement)) => {
-    summary_of(overview_of(db, id, placement), access.own_tower(db, user, id))
-  })
+  claim succeeds == (user.role >= Role.broker.rank())
+  claim if succeeds and access.own_placements(db, user) returns own {
+    result.size == own.size and every at in 0..own.size {
+      summary_of(db, user, own[at].0, own[at].1) returns summary and identical(result[at], summary)
+    }
+  }
+
+  access.own_placements(db, user).map(((id, placement)) => summary_of(db, user, id, placement))
 }
 
-fn summary_of(overview: Overview, filled: Tower?) -> Summary {
-  Overview { id, risk, layers, panel, stage, .. } = overview
+pub fn summary_of(db: State, user: User, id: Str, placement: Placement) -> Summary {
+  claim succeeds
+    == (user.role >= Role.broker.rank() and db.placements.row(id)?.broker_id == user.id)
+
+  Overview { risk, layers, panel, stage, .. } = overview_of(db, id, placement)
+  filled = access.own_tower(db, user, id)
   Summary {
     id,
     property: risk.property,

@@ -6,9 +6,9 @@ import ../share/layers { Layer, Layers, positions_of }
 import ../share/placement { Risk, Stage, overall_stage }
 import ../share/quotes { Quote, Terms }
 import ../share/shares { Share, percent }
-import ./access { Offer, open_share, signed_share }
+import ./access { Offer, offered_positions, open_share, signed_share }
 import ./account
-import ./state { QuoteKey, State, check_taking_quotes }
+import ./state { QuoteKey, State, check_taking_quotes, invited_rounds }
 import ./validity { is_valid, quote_at }
 
 // A placement as one insurer sees it. It has just the rounds that they were invited to, in order.
@@ -43,11 +43,11 @@ export query list(user: User, db: State) -> List<Invitation> {
 
 export query get(user: User, db: State, id: Text) -> Invitation {
   // Whoever is invited is shown each of their rounds, with what's saved for them on its layers.
-  claim succeeds == (db.placements.row(id) is some(row) and not row.rounds_of(user.id).is_empty())
+  claim succeeds == (db.placements.row(id) is some(row) and invited_rounds(row, user.id).size > 0)
   claim if succeeds and is_valid(db) and db.placements.row(id) is some(placement) {
     result.layers == placement.layers
-      and result.rounds.size == placement.rounds_of(user.id).size
-      and every own_round, number in placement.rounds_of(user.id) {
+      and result.rounds.size == invited_rounds(placement, user.id).size
+      and every own_round, number in invited_rounds(placement, user.id) {
         shows_round(result.rounds[own_round], db, id, number, user.id)
       }
   }
@@ -59,8 +59,7 @@ spec fn shows_round(shown: OwnRound, db: State, id: Str, number: Int, insurer_id
   placement = db.placements.row(id) else return false
   round = placement.round(number) else return false
   shown.stage == round.stage
-    and shown.layers.map(own => own.position)
-      == positions_of(placement.layers).filter(position => round.offers(position))
+    and shown.layers.map(own => own.position) == offered_positions(round, placement.layers.size)
     and every own in shown.layers {
       placement.layers.get(own.position) == own.layer
         and own.terms == quote_at(db.quotes, id, number, own.position, insurer_id)?.terms
@@ -70,7 +69,7 @@ spec fn shows_round(shown: OwnRound, db: State, id: Str, number: Int, insurer_id
     }
 }
 
-fn invitation_to(db: State, user: User, offer: Offer) -> Invitation {
+pub fn invitation_to(db: State, user: User, offer: Offer) -> Invitation {
   rounds = List.filled_by(offer.rounds.size, own_round => round_of(db, user, offer, own_round))
   Invitation {
     id: offer.id,
@@ -82,13 +81,13 @@ fn invitation_to(db: State, user: User, offer: Offer) -> Invitation {
   }
 }
 
-fn round_of(db: State, user: User, offer: Offer, own_round: Int) -> OwnRound {
+pub fn round_of(db: State, user: User, offer: Offer, own_round: Int) -> OwnRound {
   round = offer.rounds[own_round]
   layers = round.positions.map(position => own_layer(db, user, offer, own_round, position))
   OwnRound { stage: round.stage, layers }
 }
 
-fn own_layer(db: State, user: User, offer: Offer, own_round: Int, position: Int) -> OwnLayer {
+pub fn own_layer(db: State, user: User, offer: Offer, own_round: Int, position: Int) -> OwnLayer {
   number = offer.rounds[own_round].number
   OwnLayer {
     placement_id: offer.id,
@@ -102,7 +101,7 @@ fn own_layer(db: State, user: User, offer: Offer, own_round: Int, position: Int)
 }
 
 // Returns the key for the insurer's quote, and the layer as they see it now.
-fn layer_to_quote(
+pub fn layer_to_quote(
   db: State,
   user: User,
   id: Str,
@@ -110,6 +109,18 @@ fn layer_to_quote(
   position: Int,
   now: Moment,
 ) -> (QuoteKey, OwnLayer) {
+  spec number = number_of(db, user.id, id, own_round)
+  claim succeeds == (open_layer(db, user.id, id, number, position, now) is not none)
+  claim if succeeds {
+    result.0 == (id, number, position, user.id)
+      and open_layer(db, user.id, id, number, position, now) == result.1.layer
+      and result.1.open is some(share)
+      and share == open_share(db, id, position)
+      and if is_valid(db) {
+        result.1.terms == quote_at(db.quotes, id, number, position, user.id)?.terms
+      }
+  }
+
   offer = access.offer(db, user, id)
   round = offer.rounds.get(own_round) else fail no_such_layer()
   check_taking_quotes(round.stage, own_round, now)
@@ -200,9 +211,9 @@ export mutation withdraw(user: User, edit db: State, edit tx: Tx, seen: Seen<Own
 }
 
 // The number of one of an insurer's own rounds. No round is numbered -1.
-spec fn number_of(db: State, insurer_id: Str, id: Str, own_round: Int) -> Int {
+pub spec fn number_of(db: State, insurer_id: Str, id: Str, own_round: Int) -> Int {
   placement = db.placements.row(id) else return -1
-  placement.rounds_of(insurer_id).get(own_round) else -1
+  invited_rounds(placement, insurer_id).get(own_round) else -1
 }
 
 // The layer at this position, if the round offers it to the insurer and its deadline hasn't come.

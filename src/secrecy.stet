@@ -5,11 +5,13 @@ import server/backend { Tx, User }
 import server/members { Members }
 import ../share/quotes { Quote, Terms }
 import ../share/rounds { Round }
-import ./access { open_share, own_placements, signed_share }
-import ./placements { overview_of }
-import ./quoting { OwnLayer }
+import ./access {
+  Offer, find_offer, is_offer_of, offered_positions, open_share, own_placements, signed_share,
+}
+import ./placements { overview_of, summary_of }
+import ./quoting { OwnLayer, invitation_to, number_of, own_layer, round_of }
 import ./roles { Role }
-import ./state { Placement, State }
+import ./state { Placement, State, invited_rounds, lists }
 import ./validity { is_valid }
 
 type Outcome<T, E> = replied(T) | refused(E)
@@ -34,7 +36,7 @@ spec fn same_for_insurer(a: State, b: State, insurer_id: Str, id: Str) -> Bool {
 }
 
 spec fn own_numbers(db: State, insurer_id: Str, id: Str) -> [Int] {
-  if db.placements.row(id) is some(placement) { placement.rounds_of(insurer_id) } else { [] }
+  if db.placements.row(id) is some(placement) { invited_rounds(placement, insurer_id) } else { [] }
 }
 
 // Of one of their rounds, they may know its stage, which layers it offers, their own quotes and
@@ -66,6 +68,10 @@ pub fn invitation_keeps_secrets(a: State, b: State, user: User, id: Text) -> Pro
   claim result
 
   (in_a, in_b) = (outcome(() => quoting.get(user, a, id)), outcome(() => quoting.get(user, b, id)))
+  if find_offer(a, user, id) is some(x) and find_offer(b, user, id) is some(y) {
+    proof invitations_agree(a, x, b, y, user)
+  }
+
   proof_only(if same_for_insurer(a, b, user.id, id) { identical(in_a, in_b) })
 }
 
@@ -74,8 +80,25 @@ pub fn list_keeps_secrets(a: State, b: State, user: User) -> ProofOnly<Bool> fai
 
   spec is_same = every id: Text { same_for_insurer(a, b, user.id, id) }
   (in_a, in_b) = (outcome(() => quoting.list(user, a)), outcome(() => quoting.list(user, b)))
-  prove if is_same { identical(access.offers(a, user), access.offers(b, user)) } by {
-    same_members_sorted(access.offers(a, user), access.offers(b, user), (x, y) => x.id > y.id)
+  (offers_a, offers_b) = (access.offers(a, user), access.offers(b, user))
+  spec ids_a = offers_a.map(it => it.id)
+  spec ids_b = offers_b.map(it => it.id)
+  prove if is_same { identical(ids_a, ids_b) } by {
+    same_members_sorted(ids_a, ids_b, (x, y) => x > y)
+  }
+
+  prove if is_same {
+    every at in 0..offers_a.size { are_offers(a, offers_a[at], b, offers_b[at], user) }
+  }
+
+  prove every at in 0..offers_a.size {
+    if is_same
+        and invitation_to(a, user, offers_a[at]) returns x
+        and invitation_to(b, user, offers_b[at]) returns y {
+      identical(x, y)
+    }
+  } by {
+    invitations_agree(a, offers_a[at], b, offers_b[at], user)
   }
 
   proof_only(if is_same { identical(in_a, in_b) })
@@ -95,8 +118,19 @@ pub fn sending_keeps_secrets(
   claim result
 
   spec was_same = same_for_insurer(a, b, user.id, id)
+  spec old_a = a
+  spec old_b = b
+  if find_offer(a, user, id) is some(x) and find_offer(b, user, id) is some(y) {
+    proof checks_agree(a, x, b, y, user, own_round, position)
+  }
+
   in_a = outcome(() => quoting.send(user, edit a, edit tx, id, own_round, position, change))
   in_b = outcome(() => quoting.send(user, edit b, edit tx, id, own_round, position, change))
+  prove if was_same { identical(in_a, in_b) }
+  prove if was_same { same_for_insurer(a, b, user.id, id) } by {
+    stays_same(old_a, old_b, a, b, user.id, id, own_round, position)
+  }
+
   proof_only(
     if was_same {
       identical(in_a, in_b) and same_for_insurer(a, b, user.id, id)
@@ -115,13 +149,159 @@ pub fn withdrawing_keeps_secrets(
 
   id = seen.value.placement_id
   spec was_same = same_for_insurer(a, b, user.id, id)
+  spec old_a = a
+  spec old_b = b
+  if find_offer(a, user, id) is some(x) and find_offer(b, user, id) is some(y) {
+    proof checks_agree(a, x, b, y, user, seen.value.own_round, seen.value.position)
+  }
+
   in_a = outcome(() => quoting.withdraw(user, edit a, edit tx, seen))
   in_b = outcome(() => quoting.withdraw(user, edit b, edit tx, seen))
+  prove if was_same { identical(in_a, in_b) }
+  prove if was_same { same_for_insurer(a, b, user.id, id) } by {
+    stays_same(old_a, old_b, a, b, user.id, id, seen.value.own_round, seen.value.position)
+  }
+
   proof_only(
     if was_same {
       identical(in_a, in_b) and same_for_insurer(a, b, user.id, id)
     }
   )
+}
+
+// ## Lemmas about insurers
+
+// Two offers that differ only in their rounds' numbers, and whose rows agree.
+spec fn same_offer(a: State, x: Offer, b: State, y: Offer, user: User) -> Bool {
+  identical(Offer { ..x, rounds: [] }, Offer { ..y, rounds: [] })
+    and a.names.row(x.broker_id) == b.names.row(y.broker_id)
+    and x.rounds.size == y.rounds.size
+    and every at in 0..x.rounds.size {
+      identical(x.rounds[at].stage, y.rounds[at].stage)
+        and identical(x.rounds[at].positions, y.rounds[at].positions)
+        and round_in(a, x.id, x.rounds[at].number)?.panel.has(user.id) == true
+        and round_in(b, x.id, y.rounds[at].number)?.panel.has(user.id) == true
+        and same_round(a, x.rounds[at].number, b, y.rounds[at].number, user.id, x.id)
+    }
+}
+
+// Whether these are the user's offers of one placement, in two states that are the same for them.
+spec fn are_offers(a: State, x: Offer, b: State, y: Offer, user: User) -> Bool {
+  same_for_insurer(a, b, user.id, x.id)
+    and x.rounds.size > 0
+    and a.placements.row(x.id) is some(in_a)
+    and b.placements.row(x.id) is some(in_b)
+    and is_offer_of(x, in_a, x.id, user.id)
+    and is_offer_of(y, in_b, x.id, user.id)
+}
+
+proof fn offers_agree(a: State, x: Offer, b: State, y: Offer, user: User) {
+  require are_offers(a, x, b, y, user)
+  claim same_offer(a, x, b, y, user)
+
+  prove every at in 0..x.rounds.size {
+    own_numbers(a, user.id, x.id).has(x.rounds[at].number)
+      and own_numbers(b, user.id, x.id).has(y.rounds[at].number)
+  }
+
+  prove every at in 0..x.rounds.size {
+    identical(x.rounds[at].positions, y.rounds[at].positions)
+  } by {
+    if round_in(a, x.id, x.rounds[at].number) is some(one)
+        and round_in(b, x.id, y.rounds[at].number) is some(other) {
+      positions_agree(one, other, x.layers.size)
+    }
+  }
+}
+
+proof fn positions_agree(x: Round, y: Round, layer_count: Int) {
+  require every position: Int { x.offers(position) == y.offers(position) }
+  claim identical(offered_positions(x, layer_count), offered_positions(y, layer_count))
+
+  filter_same(range_list(0, layer_count), it => x.offers(it), it => y.offers(it))
+}
+
+proof fn layers_agree(a: State, x: Offer, b: State, y: Offer, user: User, at: Int, position: Int) {
+  require same_offer(a, x, b, y, user) and 0 <= at < x.rounds.size
+  claim if own_layer(a, user, x, at, position) returns in_a
+      and own_layer(b, user, y, at, position) returns in_b {
+    identical(in_a, in_b)
+  }
+}
+
+proof fn rounds_agree(a: State, x: Offer, b: State, y: Offer, user: User, at: Int) {
+  require same_offer(a, x, b, y, user) and 0 <= at < x.rounds.size
+  claim if round_of(a, user, x, at) returns in_a and round_of(b, user, y, at) returns in_b {
+    identical(in_a, in_b)
+  }
+
+  prove every position in x.rounds[at].positions {
+    if own_layer(a, user, x, at, position) returns in_a
+        and own_layer(b, user, y, at, position) returns in_b {
+      identical(in_a, in_b)
+    }
+  } by {
+    layers_agree(a, x, b, y, user, at, position)
+  }
+}
+
+proof fn invitations_agree(a: State, x: Offer, b: State, y: Offer, user: User) {
+  claim if are_offers(a, x, b, y, user)
+      and invitation_to(a, user, x) returns in_a
+      and invitation_to(b, user, y) returns in_b {
+    identical(in_a, in_b)
+  }
+
+  if are_offers(a, x, b, y, user) {
+    offers_agree(a, x, b, y, user)
+    prove every at in 0..x.rounds.size {
+      if round_of(a, user, x, at) returns in_a and round_of(b, user, y, at) returns in_b {
+        identical(in_a, in_b)
+      }
+    } by {
+      rounds_agree(a, x, b, y, user, at)
+    }
+  }
+}
+
+// What sending or withdrawing a quote checks it against.
+proof fn checks_agree(a: State, x: Offer, b: State, y: Offer, user: User, at: Int, position: Int) {
+  claim if are_offers(a, x, b, y, user) { same_offer(a, x, b, y, user) }
+  claim if are_offers(a, x, b, y, user)
+      and 0 <= at < x.rounds.size
+      and own_layer(a, user, x, at, position) returns in_a
+      and own_layer(b, user, y, at, position) returns in_b {
+    identical(in_a, in_b)
+  }
+
+  if are_offers(a, x, b, y, user) {
+    offers_agree(a, x, b, y, user)
+    if 0 <= at < x.rounds.size { layers_agree(a, x, b, y, user, at, position) }
+  }
+}
+
+// Both states change the insurer's quote on one layer in the same way, and nothing else.
+proof fn stays_same(
+  was_a: State,
+  was_b: State,
+  a: State,
+  b: State,
+  insurer_id: Str,
+  id: Str,
+  at: Int,
+  position: Int,
+) {
+  spec key_a = (Text(id), number_of(was_a, insurer_id, id, at), position, Text(insurer_id))
+  spec key_b = (Text(id), number_of(was_b, insurer_id, id, at), position, Text(insurer_id))
+
+  require same_for_insurer(was_a, was_b, insurer_id, id)
+  require identical(a, State { ..was_a, quotes: a.quotes })
+    and a.quotes.differs_only_at(was_a.quotes, key_a)
+  require identical(b, State { ..was_b, quotes: b.quotes })
+    and b.quotes.differs_only_at(was_b.quotes, key_b)
+  require key_a.1 == -1 or identical(a.quotes.row(key_a), b.quotes.row(key_b))
+
+  claim same_for_insurer(a, b, insurer_id, id)
 }
 
 // ## Brokers
@@ -132,8 +312,9 @@ pub fn withdrawing_keeps_secrets(
 spec fn same_for_broker(a: State, b: State, broker_id: Str, id: Str) -> Bool {
   identical(owned(a, broker_id, id), owned(b, broker_id, id))
     and if owned(a, broker_id, id) is some(placement) {
-      (every insurer_id in placement.panels() { same_invitee(a, b, id, insurer_id) })
-        and if placement.has_closed() { identical(a.towers.row(id), b.towers.row(id)) }
+      (every insurer_id: Text {
+        if lists(placement, insurer_id) { same_invitee(a, b, id, insurer_id) }
+      }) and if placement.has_closed() { identical(a.towers.row(id), b.towers.row(id)) }
     }
 }
 
@@ -199,22 +380,39 @@ pub fn summaries_keep_secrets(a: State, b: State, user: User) -> ProofOnly<Bool>
     }
 
     prove every (id, row) in own {
-      if is_same { identical(overview_of(a, id, row), overview_of(b, id, row)) }
+      if is_same
+          and summary_of(a, user, id, row) returns x
+          and summary_of(b, user, id, row) returns y {
+        identical(x, y)
+      }
     } by {
-      overviews_agree(a, b, id, row)
+      summaries_agree(a, b, user, id, row)
     }
 
-    prove if is_same {
-      every (id, _) in own {
-        identical(access.own_tower(a, user, id), access.own_tower(b, user, id))
-      }
+    prove if is_same and in_a is :replied(x) and in_b is :replied(y) {
+      x.size == y.size and every at in 0..x.size { identical(x[at], y[at]) }
     }
   }
 
   proof_only(if is_same { identical(in_a, in_b) })
 }
 
+proof fn summaries_agree(a: State, b: State, user: User, id: Str, placement: Placement) {
+  require is_valid(a) and is_valid(b) and same_for_broker(a, b, user.id, id)
+  require user.role >= Role.broker.rank() and identical(owned(a, user.id, id), some(placement))
+  claim if summary_of(a, user, id, placement) returns in_a
+      and summary_of(b, user, id, placement) returns in_b {
+    identical(in_a, in_b)
+  }
+
+  overviews_agree(a, b, id, placement)
+  prove identical(access.own_tower(a, user, id), access.own_tower(b, user, id))
+}
+
 proof fn overviews_agree(a: State, b: State, id: Str, placement: Placement) {
   require every insurer_id in placement.latest.panel { same_invitee(a, b, id, insurer_id) }
-  claim identical(overview_of(a, id, placement), overview_of(b, id, placement))
+  claim if overview_of(a, id, placement) returns in_a
+      and overview_of(b, id, placement) returns in_b {
+    identical(in_a, in_b)
+  }
 }

@@ -48,11 +48,25 @@ pub fn Placement.round(self, number: Int) -> read Round? {
 
 // The numbers of the rounds that an insurer has been invited to.
 pub fn Placement.rounds_of(self, insurer_id: Str) -> List<Int> {
-  claim every number: Int {
-    result.has(number) == (@round(number) is some(round) and round.has_invited(insurer_id))
-  }
+  claim identical(result, invited_rounds(self, insurer_id))
 
   @numbers().filter(number => @round(number) is some(round) and round.has_invited(insurer_id))
+}
+
+pub spec fn invited_rounds(placement: Placement, insurer_id: Str) -> [Int] {
+  opaque
+
+  claim every number: Int {
+    result.has(number) == (placement.round(number) is some(round) and round.has_invited(insurer_id))
+  }
+
+  claim every j in 0..result.size {
+    every i in 0..j { result[i] < result[j] }
+  }
+
+  range_list(0, placement.earlier.size + 1).filter(number => {
+    placement.round(number) is some(round) and round.has_invited(insurer_id)
+  })
 }
 
 pub fn Placement.first_round(self) -> read Round {
@@ -68,7 +82,14 @@ pub fn Placement.has_closed(self) -> Bool { @first_round().stage is :closed(_) }
 
 // Everyone on each round's panel, so an insurer may come up more than once.
 pub fn Placement.panels(self) -> List<Text> {
+  claim every id: Text { result.has(id) == lists(self, id) }
+
   @earlier.flat_map(round => round.panel) + @latest.panel
+}
+
+pub spec fn lists(placement: Placement, insurer_id: Str) -> Bool {
+  placement.latest.panel.has(insurer_id)
+    or any round in placement.earlier { round.panel.has(insurer_id) }
 }
 
 // What's over for someone when the first round that they know of, or a later one, is canceled.
@@ -99,7 +120,7 @@ pub PlacementIndexes is store.Indexes<Text, Placement> {
     }
 
     claim every id: Text {
-      @insurer.has(id) == (old @insurer.has(id) or placement.panels().has(id))
+      @insurer.has(id) == (old @insurer.has(id) or lists(placement, id))
     }
 
     @broker.add(placement.broker_id)

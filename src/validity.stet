@@ -7,7 +7,7 @@ import ../share/rounds { Round, is_above_cap }
 import ../share/tower { Line }
 import ./state { Placement, QuoteKey, State }
 
-type Quotes = store.Table<QuoteKey, Private<Quote>>
+pub type Quotes = store.Table<QuoteKey, Private<Quote>>
 
 // It's proved that every change keeps this true, and a build doesn't start on rows that break it.
 // So other proofs may rest on it.
@@ -96,7 +96,7 @@ pub spec fn has_just_its_quotes(
     }
 }
 
-fn keeps_to_cap(line: Line, placement: Placement, position: Int) -> Bool {
+pub fn keeps_to_cap(line: Line, placement: Placement, position: Int) -> Bool {
   round = placement.round(line.round) else return false
   line.signed == 0 or not is_above_cap(line.quote.terms.price, round.cap_on(position))
 }
