@@ -9,7 +9,7 @@ import ./access
 import ./filling { fill, is_filled_by_rule }
 import ./notices
 import ./placements { Overview }
-import ./state { database, Placement, State }
+import ./state { database, Placement, State, only_gains_lines }
 import ./validity {
   Quotes, contents, has_just_its_quotes, is_valid, keeps_to_cap, quote_at, saved_lines,
 }
@@ -63,6 +63,9 @@ pub fn close(edit db: State, id: Str, placement: Placement, at: Moment) {
 
   claim db.towers.differs_only_at(old db.towers, id)
   claim db.placements.row(id) == placement.with_stage(:closed(at))
+  claim db.towers.row(id) is some(row)
+    and row.owner == placement.broker_id
+    and if old db.towers.row(id) is some(was) { only_gains_lines(was, row) }
   claim db.towers.row(id) is some(row)
     and contents(row) is some(saved)
     and every position, one in saved {

@@ -314,6 +314,8 @@ fn keeps_round(was: Round, round: Round, now: Moment) -> Bool {
 
 // Whether each layer still starts with all the lines that it had.
 fn keeps_lines(was: Private<Tower>, row: Private<Tower>) -> Bool {
+  claim result == only_gains_lines(was, row)
+
   reader = private_rows.read_as(was.owner)
   previous = was.read(reader) else return false
   filled = row.read(reader) else return false
@@ -323,6 +325,18 @@ fn keeps_lines(was: Private<Tower>, row: Private<Tower>) -> Bool {
       and kept.lines.size <= one.lines.size
       and one.lines[..kept.lines.size] == kept.lines
   })
+}
+
+pub spec fn only_gains_lines(was: Private<Tower>, row: Private<Tower>) -> Bool {
+  opaque
+
+  previous = contents(was) else return false
+  filled = contents(row) else return false
+  row.owner == was.owner and filled.size == previous.size and every position, kept in previous {
+    filled[position].layer == kept.layer
+      and kept.lines.size <= filled[position].lines.size
+      and filled[position].lines[..kept.lines.size] == kept.lines
+  }
 }
 
 // Whether this change is just a round closing because its deadline has come.
