@@ -26,7 +26,7 @@ An amount can be typed in full, or as 750k, 2.5m or 1bn. A comma only ever separ
 - **Accounts** (src/access.stet, src/state.stet). Nobody but an admin changes or removes the name that's saved for someone else. Only an admin gets the permission that it takes to give a role, or to disable, enable or delete an account, and the compiler checks that no route gets one in another way, except to mail an invitation. That mailing one again changes nothing else, and that an admin's changes go through, are only tested.
 - **Every change to the data** (src/state.stet). Only its broker changes a placement, apart from its closing at the deadline. Only an insurer whose account works is ever invited. Once it's open, its details and layers are fixed. So are a round's layers and caps, and none of its insurers is dropped. A round is only added to a closed placement that has none open. A quote is only changed by an insurer who is invited to its round, before the deadline. A tower only changes as a round closes, and keeps every line that it had.
 
-The proofs take the store and sign-in on trust, and assume that adding up the totals of a loss or of the gaps gives an answer. Only `fill`, `settle` and `cover_of` are proved never to panic, and the other proofs say nothing of a call that does.
+The proofs take the store and sign-in on trust, and assume that adding up the totals of a loss or of the gaps, or summing up a broker's placements, gives an answer. Only `fill`, `settle` and `cover_of` are proved never to panic, and the other proofs say nothing of a call that does.
 
 The compiler checks that only five functions, the rules and the invariants can look inside a saved quote or tower, that the mail about a placement uses none of them, and that no export outside src/closing.stet can reach `close`, even to try it on a copy of the data.
 

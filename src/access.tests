@@ -81,7 +81,7 @@ fn take_part(broker: TestClient, insurer: TestClient, name: Str) {
   everyone = broker.send(Server.people.list())
   insurer_id = (everyone.first_where(person => person.name == name) else panic("they've joined")).id
   draft = broker.send(Server.placements.add(risk_of("Mill of {name}")))
-  save_layers(broker, draft, [millions(0, 10), millions(10, 20)])
+  save_layers(broker, draft, [millions(0, 10), millions(10, 20)], caps: [500])
   broker.send(Server.market.invite(draft, 0, [insurer_id]))
 
   deadline = Clock.now() + 24h * 30
@@ -96,7 +96,9 @@ fn take_part(broker: TestClient, insurer: TestClient, name: Str) {
     insurer.send(Server.quoting.withdraw(calls.Seen.of(layer_seen_by(insurer, id, 1))))
     if not has_further_round { continue }
     broker.send(Server.closing.close_now(seen(broker, id)))
-    broker.send(Server.market.open_round(seen(broker, id), [Lot {}, none], [insurer_id], deadline))
+    broker.send(
+      Server.market.open_round(seen(broker, id), [Lot { cap: 500 }, none], [insurer_id], deadline)
+    )
     broker.send(Server.market.cancel(id, 1))
   }
 }
