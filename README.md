@@ -54,4 +54,4 @@ For a hosting service, run `stet release --verify --target x86_64-linux-gnu` and
 - ADMIN_EMAIL and ADMIN_PASSWORD add an admin. Use an address that's yours, since its mail can reset the password. If no admin can sign in, a new address adds another.
 - SMTP is the mail relay's HOST:PORT, and SMTP_LOGIN is user:password@HOST if it needs a login. MAIL_FROM is the sender's address, and SITE_URL is where a mail's links lead.
 
-**Back up before you upgrade** from a release that had no further rounds. Each of its placements opens as one round with no caps, but once this release has started on the data, an earlier one won't. Going back then takes that backup, and loses what has been saved since.
+**Back up before you upgrade** from a release that had no further rounds. Each of its placements opens as one round with no caps, but once this release has saved a placement or a quote, an earlier one won't start on the data. Going back then takes that backup, and loses what has been saved since.

@@ -33,14 +33,18 @@ fn close_a_copy(broker: TestClient, id: Str) {
   broker.send(Server.closing.close_now(seen(broker, copy_id)))
 }
 
+fn try_further_round(caller: TestClient, broker: TestClient, id: Str) {
+  shown = seen(broker, id)
+  insurer_ids: List<Text> = [shown.value.panel[0].id]
+  _ = caller.post_call(Server.market.open_round(shown, excess, insurer_ids, today_at("12:00")))
+}
+
 // The outsider is refused, but sends all that the broker's own screen would.
 fn try_decisions(outsider: TestClient, broker: TestClient, id: Str) {
   shown = seen(broker, id)
   _ = outsider.post_call(Server.market.open(shown, today_at("12:00")))
   _ = outsider.post_call(Server.closing.close_now(shown))
-  _ = outsider.post_call(
-    Server.market.open_round(shown, excess, [shown.value.panel[0].id], today_at("12:00"))
-  )
+  try_further_round(outsider, broker, id)
   _ = outsider.post_call(Server.market.extend(id, 0, today_at("18:00")))
   _ = outsider.post_call(Server.market.cancel(id, 0))
   _ = outsider.post_call(first_quote(id, 1, terms_of(500, 50)))
@@ -49,13 +53,14 @@ fn try_decisions(outsider: TestClient, broker: TestClient, id: Str) {
 test "an insurer can't tell whether another has quoted" {
   set_time_limit(5m)
   two_worlds.run(play, worlds => {
-    Scene { id, ace, bolt, .. } = opened()
+    Scene { id, bea, ace, bolt, .. } = opened()
     _ = worlds.secretly(
       owner: ace,
       outsiders: [bolt, anonymous()],
       () => ace.post_call(first_quote(id, 0, terms_of(400, 100))),
     )
     quote_and_withdraw(bolt, id)
+    try_further_round(bolt, bea, id)
   })
 }
 
@@ -70,6 +75,7 @@ test "an admin can't tell what's in a quote, and nor can the broker until closin
       () => ace.post_call(first_quote(id, 0, terms_of(600, 20, 10))),
     )
     try_decisions(signed_in("admin"), bea, id)
+    try_further_round(bea, bea, id)
     close_a_copy(bea, id)
     add_and_delete(bea)
 
@@ -92,6 +98,7 @@ test "the broker never learns what was in a canceled placement's quotes, even by
     )
     bea.send(Server.market.extend(id, 0, today_at("12:30")))
     bea.send(Server.market.cancel(id, 0))
+    try_further_round(bea, bea, id)
     close_a_copy(bea, id)
     add_and_delete(bea)
     wait(4h)
@@ -115,6 +122,7 @@ test "after closing, an insurer learns their own share and nothing of another's 
     _ = bolt.send(first_quote(id, 0, terms_of(500, 30)))
     close_early(scene)
     expect layer_seen_by(bolt, id, 0).signed == 30
+    try_further_round(bolt, scene.bea, id)
   })
 }
 
@@ -234,6 +242,7 @@ test "the broker never learns what was quoted in a canceled round, even once the
     bea.send(Server.market.cancel(id, 1))
     open_second(scene)
     close_early(scene)
+    try_further_round(bea, bea, id)
     close_a_copy(bea, id)
     add_and_delete(bea)
   })
