@@ -1,7 +1,7 @@
 # Notes
 
 ## Open questions
-- **What should an insurer be told when the only round that they were invited to is canceled?** Today they're told that the placement was canceled, even if it's a further round and the tower stands. Other words would tell them of a round that they weren't invited to. The alternative is to say "this request for quotes" to everyone, in the first round too.
+- **May an insurer's trial be a cent off the broker's on a layer?** The ticket asks for the same amounts, but who gets an odd cent in the broker's trial depends on the other insurers' shares. A loss of one cent into a layer goes to its largest share, so by trying losses an insurer could work out how the rest is split. Secrecy has to hold, so today an insurer's share of each layer is rounded to the nearest cent, and their screen says so when it is. Wherever it comes to whole cents, the two trials agree exactly. The alternatives are to let insurers learn that much, or to round the broker's figures in the same way, which would change them and leave odd cents for the client to bear or to gain.
 
 ## Rules that must always hold
 ### Who may see and do what
@@ -37,6 +37,9 @@
 - For any loss, the payments plus the uninsured part equal that loss exactly.
 - Each insurer pays its signed share of the part of the loss that falls in its layer, to within a cent. Its lines on one layer count as one share.
 - No loss costs an insurer more than the most that they or the broker were shown.
+- An insurer's trial never shows them paying more than their "Most you'd pay", and its layers' amounts add up to its total.
+- An insurer's trial depends only on the layers and their own signed shares. On each layer it shows what the broker's does if their share comes to whole cents, and otherwise is at most a cent from it.
+- Trying a loss saves nothing.
 
 ## Other rules that a user would notice
 - A tower has up to 20 layers. What's below the first is the deductible, and room between two layers counts as a gap.
@@ -57,10 +60,12 @@
 - A deadline is at most a year away. Until it passes, the broker can move it later, invite more insurers, close early or cancel.
 - Closing early is refused if who has quoted on which layer has changed since the broker was asked. So an insurer who keeps sending and withdrawing can hold it off until the deadline.
 - A round closes by itself at its deadline, or as soon after as the server is running.
+- When the first round that an insurer was invited to is canceled, their mail and refusals call it "this request for quotes", whichever round it is. A later one of theirs is "this round".
 - A canceled round's quotes are never opened, and a placement whose first round is canceled has no other. Only a draft can be deleted.
 - A copy of a placement is a draft with its details, its layers, and its first round's caps and those of that round's insurers who can still be invited.
 - After closing, an insurer isn't told why they were trimmed or passed over, or whether a layer has a gap, unless a further round offers it to them.
 - A premium is rounded to the nearest cent. In a loss, odd cents go to the shares that lost the most by rounding down, and the gap counts as a share. An insurer's share of a layer takes the place of their first signed line.
+- An insurer can try a loss once they have a signed line, even while a further round is open. It lists each layer that they're signed on once, with their lines from all closed rounds as one share, even if the loss doesn't reach it. Half a cent is rounded up.
 - The most that an insurer could pay is its share of each layer's limit, rounded up to the cent. So those figures can add up to a few cents more than the cover placed.
 - The share of a tower that's placed leaves out the deductible, and is rounded down.
 - A round's insurers are mailed when it opens to them, is extended, is canceled or closes. The broker is mailed if it closes by itself. No mail has a quote, a cap or a result in it.
