@@ -248,6 +248,8 @@ test "a canceled placement's quotes are never opened, and its copy has none" wit
     tab.click("Cancel it")
     expect tab.is_visible("Canceled")
     expect ace.send(first_quote(id, 2, terms_of(1, 1))) fails e
+      and e.message == "This request for quotes has been canceled."
+    expect bea.send(Server.market.cancel(id, 0)) fails e
       and e.message == "This placement has been canceled."
     expect close_early(scene) fails e and e.message == "This placement isn't open."
 

@@ -229,12 +229,39 @@ test "no mail tells anyone of a round that they weren't invited to, even if it g
     set_peer("smtp", :ok)
     wait(30m)
     expect mail_to("bolt", since).map(text => text.contains("17:00")) == [true]
-    for (name, over) in [("ace", "round"), ("dune", "placement")] {
+    for (name, over) in [("ace", "round"), ("dune", "request for quotes")] {
       expect mail_to(name, since).map(text => Text(text.lines()[0])).sorted() == [
         "bea has canceled this {over}. No quote will be opened.",
         "bea has invited you to send sealed quotes.",
       ]
     }
+  })
+}
+
+test "a newcomer's canceled round is told in the same words as a canceled first round" {
+  play(() => {
+    (scene, _) = second_closed()
+    Scene { bea, .. } = scene
+    (elm, elm_id) = invited("elm")
+    is_first = each(false, true)
+    id = if is_first { bea.send(Server.placements.copy_to_draft(scene.id)) } else { scene.id }
+    if is_first {
+      bea.send(Server.market.invite(id, 0, [elm_id]))
+      bea.send(Server.market.open(seen(bea, id), today_at("13:00")))
+    } else {
+      bea.send(further_round(scene, excess, ["dune", "elm"]))
+    }
+
+    _ = elm.send(first_quote(id, 1, terms_of(100_000, 20)))
+    withdrawal = Server.quoting.withdraw(calls.Seen.of(layer_seen_by(elm, id, 1)))
+    wait(1m)
+    since = checkpoint()
+    bea.send(Server.market.cancel(id, if is_first { 0 } else { 2 }))
+    expect mail_to("elm", since).map(text => Text(text.lines()[0]))
+      == ["bea has canceled this request for quotes. No quote will be opened."]
+    refusal = "This request for quotes has been canceled."
+    expect elm.send(first_quote(id, 1, terms_of(90_000, 20))) fails e and e.message == refusal
+    expect elm.send(withdrawal) fails e and e.message == refusal
   })
 }
 

@@ -25,7 +25,7 @@ export mutation invite(
 ) {
   var placement = at_round(access.own_placement(db, user, id), round)
   if placement.latest.stage is not :draft {
-    check_taking_quotes(placement.latest.stage, round, tx.now)
+    check_taking_quotes(placement.latest.stage, :broker, round, tx.now)
   }
 
   already = placement.latest.panel.size
@@ -146,7 +146,7 @@ export mutation extend(
   deadline: Moment,
 ) {
   var placement = at_round(access.own_placement(db, user, id), round)
-  check_taking_quotes(placement.latest.stage, round, tx.now)
+  check_taking_quotes(placement.latest.stage, :broker, round, tx.now)
   check_deadline(deadline, tx.now)
   if placement.latest.stage is :open(current) and deadline <= current {
     fail calls.invalid("Choose a time after the current deadline.", field: "deadline")
@@ -160,7 +160,7 @@ export mutation extend(
 // The round's quotes stay sealed for good, and any tower stays as it was.
 export mutation cancel(user: User, edit db: State, edit tx: Tx, id: Text, round: Int) {
   var placement = at_round(access.own_placement(db, user, id), round)
-  check_taking_quotes(placement.latest.stage, round, tx.now)
+  check_taking_quotes(placement.latest.stage, :broker, round, tx.now)
   placement.latest.stage = :canceled(tx.now)
   db.placements.put(id, placement)
   notices.tell(edit tx, placement.latest.panel, id, round, :canceled)

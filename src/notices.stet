@@ -86,7 +86,8 @@ fn explanation(news: News, broker: Str, own_round: Int) -> Text {
   match news {
     :invited => "{broker} has invited you to send sealed quotes."
     :extended => "{broker} has extended the deadline."
-    :canceled => "{broker} has canceled this {what_ends(own_round)}. No quote will be opened."
+    :canceled =>
+      "{broker} has canceled this {what_ends(:insurer, own_round)}. No quote will be opened."
     :closed => "The layers have been filled. Sign in to see the result."
   }
 }

@@ -123,7 +123,7 @@ pub fn layer_to_quote(
 
   offer = access.offer(db, user, id)
   round = offer.rounds.get(own_round) else fail no_such_layer()
-  check_taking_quotes(round.stage, own_round, now)
+  check_taking_quotes(round.stage, :insurer, own_round, now)
   if not round.positions.has(position) { fail no_such_layer() }
   ((id, round.number, position, user.id), own_layer(db, user, offer, own_round, position))
 }

@@ -92,16 +92,21 @@ pub spec fn lists(placement: Placement, insurer_id: Str) -> Bool {
     or any round in placement.earlier { round.panel.has(insurer_id) }
 }
 
-// What's over for someone when the first round that they know of, or a later one, is canceled.
-pub fn what_ends(round: Int) -> Str {
-  if round == 0 { "placement" } else { "round" }
+pub type Party = broker | insurer
+
+// What's over for someone when the first round that they know of, or a later one, is canceled. An
+// insurer's first may be a further round, so their words have to be true either way.
+pub table what_ends(party: Party, round: Int) -> Str {
+  :broker  | 0 => "placement"
+  :insurer | 0 => "request for quotes"
+  _        | _ => "round"
 }
 
 // `round` is counted as the caller knows them, so that an insurer isn't told of anyone else's.
-pub fn check_taking_quotes(stage: Stage, round: Int, now: Moment) {
+pub fn check_taking_quotes(stage: Stage, party: Party, round: Int, now: Moment) {
   if stage is :draft { fail calls.invalid("This placement hasn't been opened yet.") }
   if stage is :canceled(_) {
-    fail calls.invalid("This {what_ends(round)} has been canceled.")
+    fail calls.invalid("This {what_ends(party, round)} has been canceled.")
   }
 
   if not stage.is_taking_quotes(now) { fail calls.invalid("Quoting has closed.") }
