@@ -103,6 +103,10 @@ section > .round { margin-top: 2rem }
 .key-mark { flex: none; min-width: 0.875rem; border-radius: 0.4375rem; box-shadow: inset 0 0 0 1px currentColor; font-size: 0.625rem; font-style: normal; font-weight: 600; line-height: 0.875rem; text-align: center; print-color-adjust: exact }
 .key-mark::before { content: attr(data-mark) }
 
+/* The figures take the room that they need, and a name wraps in what's left. */
+.insurers table { table-layout: auto }
+.insurers .wrap { min-width: 0 }
+
 /* Trying a loss */
 .loss-controls { display: grid; grid-template-columns: minmax(0, 11rem) minmax(0, 1fr); gap: 1rem; align-items: end }
 .loss-controls > input { width: 100%; margin-bottom: 0.375rem }

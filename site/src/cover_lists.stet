@@ -48,8 +48,8 @@ pub view SignedInsurers(result: Result) {
 
   live columns = [
     data_table.column("name", "Insurer", cell_class: "wrap"),
-    data_table.column("most", "Could pay up to", width: 144),
-    data_table.column("premium", "Premium", width: 120),
+    data_table.column("most", "Could pay up to"),
+    data_table.column("premium", "Premium"),
   ]
   live table =
     data_table.table(@rows, row => row.id, @columns, default_sort: "-most", is_paged: false)
