@@ -180,7 +180,7 @@ proof fn layers_stay_within(
   if count > 0 { layers_stay_within(parts, filled, loss, id, count - 1) }
 }
 
-fn part_in(layer: Layer, loss: Amount) -> Amount { min(loss, layer.to) - min(loss, layer.from) }
+pub fn part_in(layer: Layer, loss: Amount) -> Amount { min(loss, layer.to) - min(loss, layer.from) }
 
 // The layer takes just what's over its start, up to its limit, and everyone bears their own share,
 // in one payment for all of their lines.
@@ -205,10 +205,10 @@ pub spec fn is_within_a_cent(paid: Money, whole: Money, share: Share) -> Bool {
 
 spec fn total_of(payments: [Payment]) -> Money { payments.sum(payment => payment.amount) }
 
-spec fn owed(payments: [Payment], id: Str) -> Money {
+pub spec fn owed(payments: [Payment], id: Str) -> Money {
   payments.sum(payment => if payment.insurer_id == id { payment.amount } else { 0 })
 }
 
-spec fn owed_in_all(layers: [LayerLoss], id: Str) -> Money {
+pub spec fn owed_in_all(layers: [LayerLoss], id: Str) -> Money {
   layers.sum(part => owed(part.payments, id))
 }
