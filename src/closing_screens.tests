@@ -55,7 +55,7 @@ test "an insurer sees their own lines after closing, and nobody else's" with tes
       == ["", "No layer", "Your line 70%", "Your line 40%", "Deductible"]
     expect tab.texts(css(".signed dd"))
       == ["40%", "$360,000", "$3,600,000", "70%", "$210,000", "$7,000,000"]
-    expect tab.count(css("main button")) == 0 and not tab.screen().contains("bolt")
+    expect tab.texts(css("main button")) == ["Try a loss"] and not tab.screen().contains("bolt")
     expect tab.texts(css("main .alert"))
       == ["bea is the broker. Quoting has closed, and no other insurer will ever see your quotes."]
 

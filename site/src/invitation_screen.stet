@@ -5,18 +5,23 @@ import locale
 import widgets/dialog
 import ../../share/layers { Layer, layer_name, positions_of }
 import ../../share/loss { most_for_share }
-import ../../share/money { Currency, Money }
+import ../../share/money { Amount, Currency, Money }
+import ../../share/own_loss { Holding, most_in_all }
 import ../../share/placement { Stage }
 import ../../share/quotes { Terms }
 import ../../share/shares { Share, percent, share_of }
 import ../../src/quoting { Invitation, OwnLayer }
 import ./layout { Description, Shell }
+import ./own_trial { OwnTrial }
 import ./quote_form { QuoteDialog }
 import ./stages { StageLine }
 import ./tower_drawing { Block, TowerDrawing }
 
 view InvitationScreen(id: Text) at "/invitations/{id}" in Shell {
   live invitation = await Server.quoting.get(id)
+  live holdings = holdings_of(@invitation)
+  var is_trying = false
+  var loss: Amount? = @invitation.layers.first()?.to
 
   <title>{@invitation.risk.property}</title>
   <main class="flow">
@@ -26,7 +31,9 @@ view InvitationScreen(id: Text) at "/invitations/{id}" in Shell {
       <Description text={@invitation.risk.description}/>
     </hgroup>
     <div class="workspace">
-      <div class="card drawing"><OwnTower invitation={@invitation}/></div>
+      <div class="card drawing">
+        <OwnTower invitation={@invitation} loss={if @is_trying { @loss } else { none }}/>
+      </div>
       <div class="stack">
         <p class="alert"><Icon name={icons.lock}/>{note_on(@invitation)}</p>
         if @invitation.stage is :closed(_)
@@ -36,6 +43,24 @@ view InvitationScreen(id: Text) at "/invitations/{id}" in Shell {
           </p>
         }
         <Totals invitation={@invitation}/>
+        if @holdings.any(held => held.share > 0) {
+          <section class="card stack" aria-label="What a loss would cost you">
+            <header class="row">
+              <h2>"What a loss would cost you"</h2>
+              <button class="end" aria-expanded={@is_trying} on.click={@is_trying = not @is_trying}>
+                "Try a loss"
+                <Icon name={if @is_trying { icons.chevron_up } else { icons.chevron_down }}/>
+              </button>
+            </header>
+            if @is_trying {
+              <OwnTrial
+                holdings={@holdings}
+                currency={@invitation.risk.currency}
+                loss={edit @loss}
+              />
+            }
+          </section>
+        }
         for position, _ in @invitation.layers key position {
           <LayerCard invitation={@invitation} position={position}/>
         }
@@ -64,14 +89,18 @@ fn signed_in(offers: [OwnLayer]) -> List<OwnLayer> { offers.filter(own => (own.s
 // Their lines on one layer count as one share.
 fn held_in(offers: [OwnLayer]) -> Share { offers.sum(own => own.signed else 0) }
 
+fn holdings_of(invitation: Invitation) -> List<Holding> {
+  positions_of(invitation.layers).map(position => Holding {
+    layer: invitation.layers[position],
+    share: held_in(offers_of(invitation, position)),
+  })
+}
+
 fn premium_of(own: OwnLayer) -> Money { share_of(own.terms?.price else 0, own.signed else 0) }
 
 view Totals(invitation: Invitation) {
   live lines = signed_in(invitation.rounds.flat_map(round => round.layers))
-  live most = positions_of(invitation.layers).sum(position => {
-    most_for_share(invitation.layers[position], held_in(offers_of(invitation, position)))
-  })
-
+  live most = most_in_all(holdings_of(invitation))
   live currency = invitation.risk.currency
 
   if @lines.size > 1 {
@@ -83,8 +112,8 @@ view Totals(invitation: Invitation) {
 }
 
 // The rest of each layer is left blank, since even a gap would tell them what others have taken.
-view OwnTower(invitation: Invitation) {
-  <TowerDrawing layers={invitation.layers} currency={invitation.risk.currency}>
+view OwnTower(invitation: Invitation, loss: Amount?) {
+  <TowerDrawing layers={invitation.layers} currency={invitation.risk.currency} loss={loss}>
     view blocks(position) {
       for own in offers_of(invitation, position) key own.own_round {
         is_current =

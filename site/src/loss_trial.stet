@@ -1,7 +1,7 @@
 // Lets the broker try a loss, and shows who would pay for it.
 import fields
 import extra/data_table
-import ../../share/layers { layer_name, top_of }
+import ../../share/layers { Layer, layer_name, top_of }
 import ../../share/loss { Settlement, settle }
 import ../../share/money { Amount, Currency, Money }
 import ../../share/tower { layers_of }
@@ -9,12 +9,22 @@ import ./result { InsurerName, Result }
 
 // `loss` is none while what's typed isn't an amount.
 pub view LossTrial(result: Result, edit loss: Amount?) {
-  live top = top_of(layers_of(result.filled))
+  <LossControls layers={layers_of(result.filled)} currency={result.currency} loss={edit @loss}/>
+  if @loss is some(amount) {
+    <WhoPays result={result} settled={settle(result.filled, amount)}/>
+  } else {
+    <p class="empty">"Enter a loss, such as 750k or 12,500,000, to see who would pay."</p>
+  }
+}
+
+// An insurer chooses a loss with these too.
+pub view LossControls(layers: List<Layer>, currency: Currency, edit loss: Amount?) {
+  live top = top_of(layers)
   live step = slider_step(@top)
 
   <div class="loss-controls">
     <label>
-      "Size of loss, in {result.currency.code}"
+      "Size of loss, in {currency.code}"
       <input aria-label="Size of loss" value={edit @loss} autocomplete="off"/>
     </label>
     <input
@@ -27,17 +37,12 @@ pub view LossTrial(result: Result, edit loss: Amount?) {
     />
   </div>
   <div class="row samples" role="group" aria-label="Sample losses">
-    for sample in samples(result) key sample.units {
+    for sample in samples(layers) key sample.units {
       <button class="small" aria-pressed={@loss == sample} on.click={@loss = sample}>
-        {result.currency.short(sample)}
+        {currency.short(sample)}
       </button>
     }
   </div>
-  if @loss is some(amount) {
-    <WhoPays result={result} settled={settle(result.filled, amount)}/>
-  } else {
-    <p class="empty">"Enter a loss, such as 750k or 12,500,000, to see who would pay."</p>
-  }
 }
 
 // A round amount that crosses the tower in a hundred to a thousand steps.
@@ -51,8 +56,7 @@ fn slider_step(top: Amount) -> Money {
 fn furthest(top: Amount) -> Amount { Amount.of(top + top.div(5, :down)) else top }
 
 // A loss that uses up each layer, and one that goes over the top.
-fn samples(result: Result) -> List<Amount> {
-  layers = layers_of(result.filled)
+fn samples(layers: [Layer]) -> List<Amount> {
   tops = layers.map(layer => layer.to)
   beyond = furthest(top_of(layers))
   if tops.has(beyond) { tops } else { tops + [beyond] }
