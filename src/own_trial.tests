@@ -1,10 +1,14 @@
 // An insurer's trial of a loss. Each figure was worked out by hand from the quotes in
 // further_rounds.tests.
-import test_tabs { BrowserTab, css }
-import server/scenarios { TestClient }
-import ./further_rounds { first_closed }
+import test_tabs { BrowserTab, TabStorageArea, css }
+import server/scenarios { TestClient, becomes_true, stored_rows, wait }
+import ../share/quotes { OfferedShare }
+import ./closing { close_early }
+import ./further_rounds { excess, first_closed, further_round, primary }
 import ./main { play }
-import ./market { Scene }
+import ./market { Scene, opened, today_at }
+import ./people { invited }
+import ./quoting { first_quote, terms_of, type_quote }
 
 with scenarios
 
@@ -95,5 +99,112 @@ test "an insurer slides to a loss or picks a sample, and their drawing marks it"
 
     tab.click("Try a loss")
     expect tab.count(css(".loss-label, .unreached")) == 0
+  })
+}
+
+test "a trial takes in a further round's lines once it closes, and never a canceled one's"
+    with test_tabs {
+  play(() => {
+    (scene, dune) = first_closed()
+    Scene { id, bea, ace, bolt, .. } = scene
+    bea.send(further_round(scene, primary, ["ace", "dune"]))
+    _ = ace.send(first_quote(id, 0, terms_of(500_000, 15), own_round: 1))
+    _ = dune.send(first_quote(id, 0, terms_of(500_000, 15)))
+    (aces, dunes) = (trial_of(ace, id), dune.open_tab("/invitations/{id}"))
+    expect cost_of(aces, "21m") == ace_at_21m
+    expect dunes.is_visible("Taking quotes") and not dunes.is_visible("Try a loss")
+
+    close_early(scene)
+    expect becomes_true(15s, () => aces.is_visible("Closed") and dunes.is_visible("Closed"))
+    expect shown(aces)
+      == ["$14,000,000", "Primary 60% of the $10m that falls in it $6,000,000.00", ace_at_21m[2]]
+    dunes.click("Try a loss")
+    dune_at_21m: List<Text> = [
+      "$1,500,000",
+      "Primary 15% of the $10m that falls in it $1,500,000.00",
+    ]
+    expect cost_of(dunes, "21m") == dune_at_21m
+    expect cost_of(trial_of(bolt, id), "21m") == bolt_at_21m
+
+    (elm, _) = invited("elm")
+    bea.send(further_round(scene, excess, ["dune", "elm"]))
+    _ = dune.send(first_quote(id, 1, terms_of(100_000, 20), own_round: 1))
+    _ = elm.send(first_quote(id, 1, terms_of(100_000, 20)))
+    bea.send(Server.market.cancel(id, 2))
+    expect becomes_true(15s, () => dunes.has_text(css("main"), "canceled a later round"))
+    expect shown(dunes) == dune_at_21m
+    elms = elm.open_tab("/invitations/{id}")
+    expect elms.is_visible("Canceled") and not elms.is_visible("Try a loss")
+  })
+}
+
+test "an insurer whose quote wasn't signed isn't offered a trial" with test_tabs {
+  play(() => {
+    scene = opened()
+    Scene { id, ace, bolt, .. } = scene
+    _ = ace.send(first_quote(id, 0, terms_of(100, 100)))
+    _ = bolt.send(first_quote(id, 0, terms_of(200, 100)))
+    close_early(scene)
+    tab = bolt.open_tab("/invitations/{id}")
+    expect tab.is_visible("Not signed") and not tab.is_visible("Try a loss")
+  })
+}
+
+test "a trial that's offered at the deadline doesn't take away a quote that's being typed"
+    with test_tabs {
+  play(() => {
+    Scene { id, ace, .. } = opened()
+    _ = ace.send(first_quote(id, 1, terms_of(100, 50)))
+    wait(today_at("11:59") - Clock.now())
+    tab = ace.open_tab("/invitations/{id}")
+    tab.click("Quote on Primary")
+    type_quote(tab, "1m", "20", "10")
+    wait(2m)
+    expect tab.has_text(css("main"), "Try a loss")
+    tab.click("Send quote")
+    expect tab.has_text(css("dialog"), "Quoting has closed.")
+  })
+}
+
+// The broker gives the first cent of a layer to its largest share, which is Ace's in only one case.
+test "an insurer's trial doesn't tell them how the rest of a layer is split" with test_tabs {
+  play(() => {
+    (rest, by_broker) = each<(List<OfferedShare>, Text)>(([55], "bolt"), ([30, 25], "ace"))
+    scene = opened()
+    Scene { id, bea, ace, bolt, cove } = scene
+    _ = ace.send(first_quote(id, 0, terms_of(100, 45)))
+    for i, share in rest {
+      _ = [bolt, cove][i].send(first_quote(id, 0, terms_of(100, share)))
+    }
+
+    close_early(scene)
+
+    brokers = bea.open_tab("/placements/{id}")
+    brokers.click("Try a loss")
+    brokers.type("Size of loss", "1,000,000.01")
+    expect brokers.texts(css(".payers tbody tr"))[0] == "{by_broker} Primary $0.01 $0.01"
+
+    tab = trial_of(ace, id)
+    expect cost_of(tab, "1,000,000.01") == ["$0", "Primary 45% of the $0.01 that falls in it $0.00"]
+    expect tab.has_text(css(".rounding"), "may differ by a cent")
+    expect cost_of(tab, "1,000,000.20")[0] == "$0.09" and tab.count(css(".rounding")) == 0
+  })
+}
+
+test "trying a loss saves nothing, on the server or on the device" with test_tabs {
+  play(() => {
+    (Scene { id, ace, .. }, _) = first_closed()
+    tab = trial_of(ace, id)
+    wait(1m)
+    before = stored_rows()
+    expect cost_of(tab, "12,345,678")[0] == "$5,576,542.40"
+    wait(10s)
+    tab.hide()
+    expect TabStorageArea.all.flat_map(area => tab.stored_keys(area)) == []
+    tab.show()
+    tab.reload()
+    expect TabStorageArea.all.flat_map(area => tab.stored_keys(area)) == []
+    tab.click("Try a loss")
+    expect tab.value("Size of loss") == "11,000,000" and stored_rows() == before
   })
 }
