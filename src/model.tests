@@ -2,6 +2,7 @@
 // compares what's accepted and what everyone then sees. The proofs say that bad changes are
 // refused, and this is what says that the right ones go through.
 import calls { Edit, Seen }
+import test_tabs { css }
 import server/scenarios { TestClient, kill, start, wait }
 import ../share/money { Money }
 import ../share/placement { Status }
@@ -158,6 +159,18 @@ fn Model.lines(self, position: Int) -> List<(Int, Insurer, Int)> {
 
 fn Model.left(self, position: Int) -> Int { 100 - @lines(position).sum(line => line.2) }
 
+// What an insurer pays on each layer that they're signed on, for a loss of 14m. That has 9m in the
+// first layer, and 4m in the second.
+fn Model.costs_to(self, insurer: Insurer) -> List<Int> {
+  var costs = List<Int>()
+  for position, part in [9_000_000, 4_000_000] {
+    share = @lines(position).filter(line => line.1 == insurer).sum(line => line.2)
+    if share > 0 { costs.push(part * share / 100) }
+  }
+
+  costs
+}
+
 fn status_after(rounds: [Round]) -> Status {
   for status in [Status.draft, :open, :closed] {
     if rounds.any(round => round.status == status) { return status }
@@ -274,6 +287,17 @@ fn Market.expect_to_show_insurer(self, insurer: Insurer, model: Model) {
   }
 }
 
+fn Market.expect_trial_to_show(self, insurer: Insurer, model: Model) {
+  (tab, costs) = (@client(insurer).open_tab("/invitations/{@scene.id}"), model.costs_to(insurer))
+  expect tab.is_visible("Try a loss") == not costs.is_empty()
+  if costs.is_empty() { return }
+
+  tab.click("Try a loss")
+  tab.type("Size of loss", "14m")
+  expect tab.texts(css(".own-payments td:last-child")) == costs.map(it => "${it.with_commas()}.00")
+  expect tab.texts(css(".balance dd")) == ["${costs.sum().with_commas()}"]
+}
+
 type Steps = List<Step> where it.size <= 8
 type Quotes = List<(Insurer, Position, Offer)> where it.size <= 10
 
@@ -281,21 +305,25 @@ fn quoting(quotes: Quotes) -> List<Step> {
   quotes.map(((insurer, position, offer)) => :quote(insurer, position, offer))
 }
 
+fn played(is_capped: Bool, steps: [Step]) -> (Market, Model) {
+  scene = drafted()
+  shown = seen(scene.bea, scene.id).value
+  first: Ask = if is_capped { :up_to_2 } else { :uncapped }
+  save_layers(scene.bea, scene.id, shown.layers, caps: [first.lot?.cap])
+  market = Market { scene, insurer_ids: shown.panel.map(invitee => invitee.id) }
+  var model = Model { rounds: [Round { asks: [first, :uncapped, :uncapped] }] }
+  for step in steps {
+    expect market.accepts(step, model) == model.allows(step)
+    if model.allows(step) { model.apply(step) }
+    wait(1s)
+    market.expect_to_show(model)
+  }
+
+  (market, model)
+}
+
 fn expect_to_agree(is_capped: Bool, steps: [Step]) {
-  play(() => {
-    scene = drafted()
-    shown = seen(scene.bea, scene.id).value
-    first: Ask = if is_capped { :up_to_2 } else { :uncapped }
-    save_layers(scene.bea, scene.id, shown.layers, caps: [first.lot?.cap])
-    market = Market { scene, insurer_ids: shown.panel.map(invitee => invitee.id) }
-    var model = Model { rounds: [Round { asks: [first, :uncapped, :uncapped] }] }
-    for step in steps {
-      expect market.accepts(step, model) == model.allows(step)
-      if model.allows(step) { model.apply(step) }
-      wait(1s)
-      market.expect_to_show(model)
-    }
-  })
+  play(() => { _ = played(is_capped, steps) })
 }
 
 // Steps that are all drawn alike seldom reach a tower with quotes in it, so they go around a round
@@ -312,12 +340,27 @@ test "the server agrees with a plain model" (
 
 type Further = List<(Plan, Quotes, Step)> where it.size <= 3
 
-test "it agrees over further rounds too" (is_capped: Bool, quotes: Quotes, further: Further) {
-  set_time_limit(5m)
+fn in_rounds(quotes: Quotes, further: Further) -> List<Step> {
   var steps: List<Step> = [Step.open] + quoting(quotes) + [:close]
   for (plan, more, other) in further {
     steps += [Step.open_round(plan)] + quoting(more) + [other, :close]
   }
 
-  expect_to_agree(is_capped, steps)
+  steps
+}
+
+test "it agrees over further rounds too" (is_capped: Bool, quotes: Quotes, further: Further) {
+  set_time_limit(5m)
+  expect_to_agree(is_capped, in_rounds(quotes, further))
+}
+
+// The last further round isn't closed, so its quotes may still be sealed.
+test "an insurer's trial agrees with it" (insurer: Insurer, quotes: Quotes, further: Further)
+    with test_tabs {
+  set_time_limit(5m)
+  steps = in_rounds(quotes, further)
+  play(() => {
+    (market, model) = played(false, steps[..steps.size - min(1, further.size)])
+    market.expect_trial_to_show(insurer, model)
+  })
 }
