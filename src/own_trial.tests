@@ -2,12 +2,15 @@
 // further_rounds.tests.
 import test_tabs { BrowserTab, TabStorageArea, css }
 import server/scenarios { TestClient, becomes_true, stored_rows, wait }
+import ../share/layers { Layer, max_layers }
+import ../share/money { Money }
 import ../share/quotes { OfferedShare }
 import ./closing { close_early }
 import ./further_rounds { excess, first_closed, further_round, primary }
 import ./main { play }
-import ./market { Scene, opened, today_at }
+import ./market { Scene, drafted, opened, today_at }
 import ./people { invited }
+import ./placements { save_layers, seen }
 import ./quoting { first_quote, terms_of, type_quote }
 
 with scenarios
@@ -206,5 +209,26 @@ test "trying a loss saves nothing, on the server or on the device" with test_tab
     expect TabStorageArea.all.flat_map(area => tab.stored_keys(area)) == []
     tab.click("Try a loss")
     expect tab.value("Size of loss") == "11,000,000" and stored_rows() == before
+  })
+}
+
+test "the largest loss on the tallest tower is shown whole" with test_tabs {
+  play(() => {
+    scene = drafted()
+    Scene { id, bea, ace, .. } = scene
+    limit: Money = 50_000_000_000
+    layers = List.filled_by(max_layers, i => Layer { from: limit * i, to: limit * (i + 1) })
+    save_layers(bea, id, layers)
+    bea.send(Server.market.open(seen(bea, id), today_at("12:00")))
+    for position in 0..max_layers { _ = ace.send(first_quote(id, position, terms_of(1, 99.99))) }
+    close_early(scene)
+
+    tab = trial_of(ace, id)
+    tab.resize(1024, 900)
+    costs = cost_of(tab, "999,999,999,999.99")
+    expect costs.size == 21 and costs[0] == "$999,899,999,999.99"
+    expect costs[20]
+      == "19th excess 99.99% of the $49,999,999,999.99 that falls in it $49,994,999,999.99"
+    expect not tab.overflows_horizontally(css("html, .own-payments, .own-payments td"))
   })
 }
