@@ -6,30 +6,34 @@ A web app for filling a tower of insurance. A broker sets out the layers and inv
 
     ADMIN_EMAIL=you@example.com ADMIN_PASSWORD=… stet run --watch
 
-Open http://127.0.0.1:8081 and sign in as that admin, who can act as a broker, and can add brokers and insurers under People. Anyone who creates their own account is an insurer, so without those two settings the server starts but has no broker. With no mail settings, mail is printed. Only an admin can disable, enable, rename or delete an account, and they can demote or disable any other admin.
+Open http://127.0.0.1:8081 and sign in as that admin, who can act as a broker, and can add brokers and insurers under People. Anyone who creates their own account is an insurer, so without those two settings the server starts but has no broker. With no mail settings, mail is printed. Only an admin can disable or enable an account, and they can demote or disable any other admin. They can also rename or delete an account until its invitation is accepted, and after that nobody can.
 
 An amount can be typed in full, or as 750k, 2.5m or 1bn. A comma only ever separates thousands, so 1,250m is 1,250,000,000, and one and a quarter million is 1.25m. An amount that starts with 0 and has a comma, such as 0,750m, is refused.
 
 `stet prove` checks the proofs, and `stet test --scripts` runs the tests. They need Node 22.15 or later, and Chromium.
 
 ## What's proved
-- **Filling** (src/filling.stet). Given a layer's quotes in a round, each is considered once, cheapest first, and the earlier of two at one price. It's trimmed to what's left of the open share, and gets nothing if that's below its minimum or if its price is above the cap. No layer goes beyond 100% over all its rounds. Within the cap, no gap is left that an insurer offered to take on top of the shares signed, and nobody gets a share that a cheaper insurer offered to take. Who wins a tie to the millisecond is only tested.
-- **Closing** (src/validity.stet). Whichever route or job saves a tower, it has its placement's layers, and each gains its lines by that rule. They're just the quotes that stood on it in the closed rounds, once each, so none is from an open or a canceled round. No signed line is above the cap that's saved for its round. A placement has a tower just if its first round has closed. A saved quote names the insurer who sent it, nobody is on a round's panel twice, and only the latest round can be open. That closing is started at the deadline is only tested.
-- **Losses** (share/loss.stet). For any loss, what the insurers pay plus the uninsured parts equals the loss exactly. Each insurer pays its signed share of each layer's part, to within a cent, with its lines on that layer as one share. The deductible, the gaps, the room between layers and the part above the tower each get their own part of it. No loss costs an insurer more than the most that's worked out for them, which for one layer is within a cent of their share of the limit. That their total is no higher than it need be is only tested, and so is the adding up on their own screen. Who gets an odd cent is only tested.
-- **An insurer's trial** (share/own_loss.stet). Given the layers and an insurer's share of each, they pay that share of each layer's part of a loss, to the nearest cent. Those amounts add up to their total, and neither they nor the total is above the most that's worked out for them. On each layer, the broker's trial has the same amount if the share comes to whole cents, and otherwise is at most a cent from it. NOTES.md says why. Adding up their lines into those shares, who is offered a trial, and that it saves nothing, are only tested.
-- **Gaps** (share/cover.stet). Every unsigned share and all room between layers is listed once, with its amount to within a cent, and nothing else is. The cover placed plus the gaps is exactly the tower above its deductible. The share placed is rounded down, so it isn't 100% while a cent is uninsured.
-- **Labels** (src/labels.stet). Given a panel's names and addresses, no two insurers get the same label, and each label is that insurer's name or ends in their address. That takes it on trust that no two accounts have one address, and that an address has no space. Just who gets an address, that the insurers of all rounds are labeled together, and that each screen shows the labels, are only tested.
+The proofs stop short of the screen. Reading what someone types, and showing them the answers, are only tested.
+
+- **Filling** (src/filling.stet). In a round, each of a layer's quotes is considered once, cheapest first, and the earlier of two at one price. It's trimmed to what's left, and gets nothing if that's below its minimum or if its price is above the cap. No layer goes beyond 100% over all its rounds. Within the cap, no gap is left that one of the round's quotes would have taken, and nobody gets a share that a cheaper quote would have taken. Who wins a tie to the millisecond is only tested.
+- **Closing** (src/validity.stet). A placement has a tower once its first round has closed, and not before. The tower has the placement's layers, each filled by the rule above. Every quote that stood in a closed round counts once, for the insurer who sent it, and none counts from an open or a canceled round. No signed line is above the cap that was looked up for it. That this is the cap which the broker set for that layer is only tested, and so is that closing starts at the deadline.
+- **Losses** (share/loss.stet). For any loss, what the insurers pay plus the uninsured parts equals the loss exactly. Each insurer pays its signed share of the part that falls in each layer, to within a cent, with its lines on that layer as one share. The deductible, the gaps, the room between layers and what's above the tower each get their own part. Who gets an odd cent is only tested.
+- **The most that an insurer could pay** (share/loss.stet). No loss costs them more than this figure, on one layer or in all. For one layer, it's within a cent of their share of the limit. That the figure for all their layers isn't too high is only tested.
+- **An insurer's trial** (share/own_loss.stet). Given their share of each layer, they pay that share of the part of a loss that falls in it, to the nearest cent. Those amounts add up to their total, and are never above the most that they could pay. On each layer, the broker's trial has the same amount if the share comes to whole cents, and otherwise is at most a cent from it. NOTES.md says why. Adding up their lines into those shares, who is offered a trial, and that it saves nothing, are only tested.
+- **Gaps** (share/cover.stet). Every unsigned share and all room between layers is listed once, with its amount to within a cent, and nothing else is. The cover placed plus the gaps is exactly the tower above its deductible. The share placed is rounded down, so it isn't 100% while a cent is left in a gap.
+- **Labels** (src/labels.stet). No two insurers on a panel get exactly the same label, and each label is that insurer's name or ends in their address. Two labels can still look the same, as when a name has an invisible character. Which insurers get an address, and that those of all rounds are labeled together, are only tested.
 - **Secrets** (src/secrecy.stet). These cover refusals as well as replies.
-  - An insurer's invitations, and the answer when they send or withdraw a quote, depend only on the details and layers of the placements that were opened to them, those brokers' names, and their own rounds. Of each such round, that's its stage, which layers it offers, their own quotes and signed shares, and a layer's open share while it's on offer. So they tell nothing more of caps, of anyone else's quote, of the panel, of other rounds or of a round's number.
-  - A broker's list, overview and filled tower depend only on their own placements, their insurers' names, who has quoted on which layer, and the towers of those that have closed. So they tell nothing of an open or canceled round's terms, or of another broker's placements. The same goes for their panel's labels, which also depend on the accounts that any broker may list.
-  - The proofs stop at those seven exports, and at the function that an eighth gets the labels from. That no other gives a secret away, and that no mail tells of a cap or of another round, is only tested, and Delete does tell an admin that an account which hasn't been accepted is on some panel. Nothing covers how long a reply takes.
-- **Quoting and layers** (src/quoting.stet, src/placements.stet). An invited insurer's quote is accepted just if its round offers that layer, and it's in time, from a screen that's up to date, for at most the open share, and priced above zero and within the layer's limit. It's saved as typed, and keeps its time if it's unchanged. One that's withdrawn in time, from a screen that's up to date, is gone. An invitation shows each of its insurer's rounds, with the quotes and shares that are saved for them and what's open, and a broker is sent the tower that was saved. The check on a draft's layers refuses them just if they overlap or are over 20. A further round never offers a layer that's full. That a broker's changes, caps included, are accepted and saved as asked is only tested.
-- **Accounts** (src/access.stet, src/state.stet). Nobody but an admin changes or removes the name that's saved for someone else. Only an admin gets the permission that it takes to give a role, or to disable, enable or delete an account, and the compiler checks that no route gets one in another way, except to mail an invitation. That mailing one again changes nothing else, and that an admin's changes go through, are only tested.
-- **Every change to the data** (src/state.stet). Only its broker changes a placement, apart from its closing at the deadline. Only an insurer whose account works is ever invited. Once it's open, its details and layers are fixed. So are a round's layers and caps, and none of its insurers is dropped. A round is only added to a closed placement that has none open. A quote is only changed by an insurer who is invited to its round, before the deadline. A tower only changes as a round closes, and keeps every line that it had.
+  - An insurer's invitations, and the answer when they send or withdraw a quote, tell them only of the placements that were opened to them. Of each, they learn its details, its layers, its broker's name and their own rounds. Of each of those rounds, they learn its stage, the layers that it offers, their own quotes and signed shares, and what's open of a layer while it's on offer. They learn nothing else of caps, other quotes, the panel or other rounds. But a trimmed share or an open share does show how much others have taken, which may be one rival's exact share.
+  - A broker's list, placement, panel and filled tower tell them only of their own placements, of the accounts that any broker may list, of who has quoted on which layer, and of the quotes in rounds that have closed. So they learn nothing of the terms in an open or a canceled round, or of another broker's placements.
+  - That no other request gives a secret away, and that no mail tells of a cap or of another round, is only tested. Delete does tell an admin that an account which hasn't been accepted is on some panel. Nothing covers how long a reply takes.
+- **Quoting** (src/quoting.stet). An invited insurer's quote is accepted if all of these hold, and otherwise refused: their round offers that layer, it's in time, their screen is up to date, the share is at most what's open, and the price is above zero and within the layer's limit. It's saved as it was sent, and keeps its time if it's unchanged. One that's withdrawn in time, from a screen that's up to date, is gone.
+- **Results and layers** (src/quoting.stet, src/placements.stet, src/market.stet). An insurer who opens an invitation is sent each of their rounds, with their saved quotes and shares and what's open. A broker is sent the tower that was saved. The check on a draft's layers refuses any that overlap, or more than 20, and no others. A further round never offers a layer that's full. That a broker's changes are accepted and saved as asked is only tested, and so is whether a placement as a whole is called open, closed or canceled.
+- **Accounts** (src/access.stet, src/state.stet). Only an admin can change or remove someone else's name, give a role, or disable, enable or delete an account. A broker can add an insurer, by mailing them an invitation. That mailing one again changes nothing else, and that an admin's changes go through, are only tested.
+- **Every change to the data** (src/state.stet, src/validity.stet). Only its broker changes a placement, apart from its closing at the deadline. Only an insurer whose account works is invited, and nobody is on a round's panel twice. Once a placement is open, its details and layers are fixed. So are a round's layers and caps, and none of its insurers is dropped. A round is only added to a closed placement that has none open. A quote is only changed by its own insurer, who is invited to its round, before the deadline. A tower only changes as a round closes, and keeps every line that it had.
 
-The proofs take the store and sign-in on trust, and assume that adding up the totals of a loss, of an insurer's trial or of the gaps, or summing up a broker's placements, gives an answer. Only `fill`, `settle` and `cover_of` are proved never to panic, and the other proofs say nothing of a call that does.
+The proofs take the store and sign-in on trust, including that no two accounts have one address, and that an address has no space. Filling a layer, settling a loss and listing the gaps are proved never to panic. The other proofs say nothing of a call that panics, and some assume that adding up totals, or making a broker's list, gives an answer.
 
-The compiler checks that only five functions, the rules and the invariants can look inside a saved quote or tower, that the mail about a placement uses none of them, and that no export outside src/closing.stet can reach `close`, even to try it on a copy of the data.
+The compiler also checks that only the few functions listed in src/main.stet can look inside a saved quote or tower, that the mail about a placement uses none of them, and that only src/closing.stet can call the code that unseals a round's quotes, even on a copy of the data.
 
 ## What's checked at run time
 - Types refuse layers that overlap, a cap of 0, a minimum above its share, a signed share outside its quote, and a layer that's over 100%, whenever one is built or read.
