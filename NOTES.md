@@ -1,7 +1,7 @@
 # Notes
 
 ## Open questions
-- **May an insurer's trial be a cent off the broker's on a layer?** The ticket asks for the same amounts, but who gets an odd cent in the broker's trial depends on the other insurers' shares. A loss of one cent into a layer goes to its largest share, so by trying losses an insurer could work out how the rest is split. Secrecy has to hold, so today an insurer's share of each layer is rounded to the nearest cent, and their screen says so when it is. Wherever it comes to whole cents, the two trials agree exactly. The alternatives are to let insurers learn that much, or to round the broker's figures in the same way, which would change them and leave odd cents for the client to bear or to gain.
+None.
 
 ## Rules that must always hold
 ### Who may see and do what
@@ -38,7 +38,7 @@
 - Each insurer pays its signed share of the part of the loss that falls in its layer, to within a cent. Its lines on one layer count as one share.
 - No loss costs an insurer more than the most that they or the broker were shown.
 - An insurer's trial never shows them paying more than their "Most you'd pay", and its layers' amounts add up to its total.
-- An insurer's trial depends only on the layers and their own signed shares. On each layer it shows what the broker's does if their share comes to whole cents, and otherwise is at most a cent from it.
+- An insurer's trial depends only on the layers and their own signed shares. On each layer it shows what the broker's does if their share comes to whole cents, and otherwise is at most a cent from it. Who gets an odd cent in the broker's trial depends on the other shares, so matching it would tell an insurer how the rest is split.
 - Trying a loss saves nothing.
 
 ## Other rules that a user would notice
@@ -65,7 +65,7 @@
 - A copy of a placement is a draft with its details, its layers, and its first round's caps and those of that round's insurers who can still be invited.
 - After closing, an insurer isn't told why they were trimmed or passed over, or whether a layer has a gap, unless a further round offers it to them.
 - A premium is rounded to the nearest cent. In a loss, odd cents go to the shares that lost the most by rounding down, and the gap counts as a share. An insurer's share of a layer takes the place of their first signed line.
-- An insurer can try a loss once they have a signed line, even while a further round is open. It lists each layer that they're signed on once, with their lines from all closed rounds as one share, even if the loss doesn't reach it. Half a cent is rounded up.
+- An insurer can try a loss once they have a signed line, even while a further round is open. It lists each layer that they're signed on once, with their lines from all closed rounds as one share, even if the loss doesn't reach it. Each layer's amount is rounded to the nearest cent, with half a cent going up, and the screen says so when one is.
 - The most that an insurer could pay is its share of each layer's limit, rounded up to the cent. So those figures can add up to a few cents more than the cover placed.
 - The share of a tower that's placed leaves out the deductible, and is rounded down.
 - A round's insurers are mailed when it opens to them, is extended, is canceled or closes. The broker is mailed if it closes by itself. No mail has a quote, a cap or a result in it.
