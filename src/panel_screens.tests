@@ -1,6 +1,6 @@
 // How a broker's screens show the insurers on a panel.
 import test_tabs { BrowserTab, css }
-import server/scenarios { TestClient, anonymous, becomes_true, checkpoint, wait }
+import server/scenarios { TestClient, anonymous, becomes_true, checkpoint, kill, start, wait }
 import ../share/layers { millions }
 import ./account { mailed_code, signed_in }
 import ./closing
@@ -14,24 +14,30 @@ import ./reset
 
 with scenarios
 
-data Account { id: Text, client: TestClient }
+pub data Account { id: Text, client: TestClient }
 
-fn insurer_named(name: Str, mailbox: Str) -> Account {
+pub fn insurer_named(name: Str, mailbox: Str, domain: Str = "example.com") -> Account {
   (admin, since) = (signed_in("admin"), checkpoint())
-  admin.send(Server.people.invite(name, "{mailbox}@example.com", :insurer))
-  anonymous().send(Server.reset.set_password(mailed_code(mailbox, since), "a-password"))
-  Account { id: id_of(admin, mailbox), client: signed_in(mailbox) }
+  admin.send(Server.people.invite(name, "{mailbox}@{domain}", :insurer))
+  code = mailed_code(mailbox, since, domain: domain)
+  anonymous().send(Server.reset.set_password(code, "a-password"))
+  Account { id: id_of(admin, mailbox, domain: domain), client: signed_in(mailbox, domain: domain) }
+}
+
+// Her name has Ace's address in it, and then enough room to push her own out of sight.
+pub fn eve_as_ace() -> Account {
+  insurer_named("Ace (ace@example.com){"\u{2003}".repeat(79)}", "eve", domain: "example.org")
 }
 
 // Returns the id of a draft that has one layer, from $1m to $11m.
-fn draft_for(broker: TestClient, panel: [Account]) -> Text {
+pub fn draft_for(broker: TestClient, panel: [Account]) -> Text {
   id = broker.send(Server.placements.add(risk_of("Mill")))
   save_layers(broker, id, [millions(1, 11)])
   broker.send(Server.market.invite(id, 0, panel.map(it => it.id)))
   id
 }
 
-fn open_for(broker: TestClient, panel: [Account]) -> Text {
+pub fn open_for(broker: TestClient, panel: [Account]) -> Text {
   id = draft_for(broker, panel)
   broker.send(Server.market.open(seen(broker, id), today_at("12:00")))
   id
@@ -119,6 +125,24 @@ test "a draft says which of two insurers of one name has to be removed" with tes
     tab.click("Remove Ace (al@example.com)")
     expect tab.texts(css(".panel li > div")) == ["Ace"]
     expect seen(bea, id).value.panel.map(it => it.id) == [ann.id]
+  })
+}
+
+test "someone who is named after another's address is shown with their own" with test_tabs {
+  play(() => {
+    (bea, _, eve) = (new_broker(), insurer_named("Ace", "ace"), eve_as_ace())
+    id = open_for(bea, [eve, insurer_named("Bolt", "bolt")])
+    kill()
+    start([])
+    _ = signed_in("eve", domain: "example.org").send(first_quote(id, 0, terms_of(1_000, 100)))
+
+    (tab, label) = (bea.open_tab("/placements/{id}"), "Ace (ace@example.com) (eve@example.org)")
+    expect tab.texts(css(".panel .marked")) == [label, "Bolt"]
+    tab.click("Close now")
+    tab.click("Close and fill the tower")
+    expect tab.texts(css(".tower-key li, .insurers .named, .quotes .named"))
+      == [label, label, label]
+    expect spreadsheet(tab) == ["Primary,1000000.00,11000000.00,{label},100.00,1000.00,1"]
   })
 }
 

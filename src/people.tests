@@ -27,12 +27,12 @@ pub fn added(staff: TestClient, name: Str, mailbox: Str) -> Text {
   id_of(staff, mailbox)
 }
 
-fn person_at(staff: TestClient, mailbox: Str) -> Person? {
-  staff.send(Server.people.list()).first_where(it => it.email == "{mailbox}@example.com")
+fn person_at(staff: TestClient, mailbox: Str, domain: Str = "example.com") -> Person? {
+  staff.send(Server.people.list()).first_where(it => it.email == "{mailbox}@{domain}")
 }
 
-pub fn id_of(staff: TestClient, mailbox: Str) -> Text {
-  person_at(staff, mailbox)?.id else panic("not listed")
+pub fn id_of(staff: TestClient, mailbox: Str, domain: Str = "example.com") -> Text {
+  person_at(staff, mailbox, domain: domain)?.id else panic("not listed")
 }
 
 test "an admin invites someone as a broker, demotes them, and disables them"
