@@ -34,7 +34,7 @@ fn narrow_lines() -> Scene {
   scene
 }
 
-fn is_inside(inner: BoundingBox, outer: BoundingBox) -> Bool {
+pub fn is_inside(inner: BoundingBox, outer: BoundingBox) -> Bool {
   inner.width > 8.0
     and inner.x >= outer.x - 0.5
     and inner.y >= outer.y - 0.5

@@ -10,6 +10,11 @@ pub fn labels_of(panel: [Named]) -> List<Text> {
     result[i] == it.name or result[i].ends_with(" ({it.address})")
   }
 
+  // A label never gives just someone else's address, whether or not they're on the panel.
+  claim every i, it in panel {
+    if result[i].has('@') { result[i].ends_with(" ({it.address})") }
+  }
+
   // Sign-in gives no two accounts one address, and allows no space in one.
   claim if panel.all_distinct(it => it.address) and panel.all(it => not it.address.has(' ')) {
     result.all_distinct(it => it)

@@ -27,15 +27,10 @@ fn Choice.typed(self) -> Text {
   if @is_padded { " {@cased()}\u{a0}" } else { @cased() }
 }
 
-// Whether this name is someone else's, or is the label of someone who is shown with an address.
+// Whether this name has an address in it, or is someone else's too.
 fn needs_address(choices: [Choice], place: Int) -> Bool {
-  name = choices[place].plain()
-  for at, other in choices {
-    if at != place and other.plain() == name { return true }
-    if "{other.plain()} ({address_at(at)})" == name and needs_address(choices, at) { return true }
-  }
-
-  false
+  choice = choices[place]
+  not choice.copied.is_empty() or choices.count(other => other.plain() == choice.plain()) > 1
 }
 
 test "just those who could be taken for another are shown with their address" (choices: Choices) {
@@ -68,8 +63,17 @@ test "a name that copies a label gets an address, however many copies deep it is
     "Ace (user4@example.com)",
   ]
 
-  // With only one Ace there's no such label.
-  expect labels_for([twice, once, "Ace"]) == [twice, once, "Ace"]
+  // With only one Ace there's no such label, but they could still be taken for Ace.
+  expect labels_for([twice, once, "Ace"])
+    == ["{twice} (user0@example.com)", "{once} (user1@example.com)", "Ace"]
+}
+
+test "any name with an @ gets an address, and one with a look-alike doesn't" {
+  expect labels_for(["@", "Eve (user1@example.com)", "ace\u{ff20}example.com"]) == [
+    "@ (user0@example.com)",
+    "Eve (user1@example.com) (user1@example.com)",
+    "ace\u{ff20}example.com",
+  ]
 }
 
 test "names that a page would draw alike count as the same" {
