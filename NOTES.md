@@ -11,6 +11,7 @@ None.
 - An **admin** is a broker who also gives out roles. Whoever joins by themselves is an insurer.
 - Nobody but an admin can change the name or role of someone else's existing account, or disable, enable or delete it. Any other broker gets the same refusal whether or not the account is on a panel.
 - No two insurers on a placement are ever given the same label, whichever rounds they're in.
+- Whatever name someone gives, a broker who is choosing insurers sees that account's own address first, and whole.
 
 ### Quotes
 - Insurers never see one another's quotes, or who else was invited, before or after closing. An insurer is always told their own signed share, even though a trimmed one shows how much went to others, which may be one rival's exact share.
@@ -53,8 +54,9 @@ None.
 - To an insurer, a placement is taking quotes while a round of theirs is open. Otherwise it's closed if any round of theirs has closed, and else canceled.
 - A quote, an invitation, an extension or a cancellation from a screen that shows an earlier round is refused.
 - Two quotes at the same price, sent in the same millisecond, go in the order that their insurers were invited.
-- An insurer is on a draft as soon as they're chosen. Once it's open, choosing them does nothing until Invite is pressed.
-- Insurers on one placement who have the same name are each shown to its broker with their address, as "Ace (ann@example.com)", and so is anyone whose name would then match another's label. That goes for the spreadsheet too. Case and any spaces at a name's ends don't count, and a run of spaces inside it counts as one. Names that only look alike get no address.
+- In the search for insurers, each one who is offered or chosen has their address, and up to two lines of their name under it. Either can be searched for.
+- An insurer is on a draft as soon as they're chosen, and is then shown by their label. Once it's open, choosing them does nothing until Invite is pressed.
+- Insurers on one placement who have the same name are each shown to its broker with their address, as "Ace (ann@example.com)", and so is anyone whose name contains "@", whoever else is on it. That goes for the spreadsheet too. Case and any spaces at a name's ends don't count, and a run of spaces inside it counts as one. Names that only look alike get no address.
 - The drawing has a block for each line. On a desktop, one of 5% or more shows its share, and its insurer's number in the key below. A label may be cut short in a block, and is there in full in the key and on pointing.
 - A disabled insurer's quotes still stand. On a draft or in an open round, the broker sees "Account disabled" beside them, for as long as that's so.
 - A deadline is at most a year away. Until it passes, the broker can move it later, invite more insurers, close early or cancel.

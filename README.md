@@ -21,7 +21,7 @@ The proofs stop short of the screen. Reading what someone types, and showing the
 - **The most that an insurer could pay** (share/loss.stet). No loss costs them more than this figure, on one layer or in all. For one layer, it's within a cent of their share of the limit. That the figure for all their layers isn't too high is only tested.
 - **An insurer's trial** (share/own_loss.stet). Given their share of each layer, they pay that share of the part of a loss that falls in it, to the nearest cent. Those amounts add up to their total, and are never above the most that they could pay. On each layer, the broker's trial has the same amount if the share comes to whole cents, and otherwise is at most a cent from it. NOTES.md says why. Adding up their lines into those shares, who is offered a trial, and that it saves nothing, are only tested.
 - **Gaps** (share/cover.stet). Every unsigned share and all room between layers is listed once, with its amount to within a cent, and nothing else is. The cover placed plus the gaps is exactly the tower above its deductible. The share placed is rounded down, so it isn't 100% while a cent is left in a gap.
-- **Labels** (src/labels.stet). No two insurers on a panel get exactly the same label, and each label is that insurer's name or ends in their address. Two labels can still look the same, as when a name has an invisible character. Which insurers get an address, and that those of all rounds are labeled together, are only tested.
+- **Labels** (src/labels.stet). No two insurers on a panel get exactly the same label, and each label is that insurer's name or ends in their address. Any label that has an "@" ends in their own address. Names that only look alike get no address, so two labels can still look the same, as when a name has an invisible character or a Cyrillic "а", and a name can pass for an address by using a sign such as "＠". Which other insurers get an address, and that those of all rounds are labeled together, are only tested.
 - **Secrets** (src/secrecy.stet). These cover refusals as well as replies.
   - An insurer's invitations, and the answer when they send or withdraw a quote, tell them only of the placements that were opened to them. Of each, they learn its details, its layers, its broker's name and their own rounds. Of each of those rounds, they learn its stage, the layers that it offers, their own quotes and signed shares, and what's open of a layer while it's on offer. They learn nothing else of caps, other quotes, the panel or other rounds. But a trimmed share or an open share does show how much others have taken, which may be one rival's exact share.
   - A broker's list, placement, panel and filled tower tell them only of their own placements, of the accounts that any broker may list, of who has quoted on which layer, and of the quotes in rounds that have closed. So they learn nothing of the terms in an open or a canceled round, or of another broker's placements.

@@ -25,7 +25,7 @@ main.flow > :is(.workspace, .stats) { margin-top: 1.5rem }
 .workspace .list { margin-block: 0 }
 .people > li { column-gap: 0.75rem; align-items: center }
 hgroup > .description { max-width: 52rem; margin-top: 0.625rem; white-space: pre-line; overflow-wrap: anywhere }
-h1, .panel li > div, .named, .form-error, [role=tooltip] { overflow-wrap: anywhere }
+h1, .panel li > div, .multi-select, .account, .named, .form-error, [role=tooltip] { overflow-wrap: anywhere }
 .marked { display: flex; flex-wrap: wrap; gap: 0.125rem 0.5rem; align-items: center }
 :is(h2, h3, h4) > small { font-weight: 400 }
 
@@ -53,6 +53,11 @@ h1, .panel li > div, .named, .form-error, [role=tooltip] { overflow-wrap: anywhe
   .layer-fields { grid-template-columns: 1fr 1fr 1fr auto; row-gap: 0.25rem }
   .layer-fields > b { grid-column: 1 / -1; margin: 0 }
 }
+
+/* Choosing insurers. A name is kept in a box of its own, so that none can cover or move the address. */
+.account { display: grid; min-width: 0; max-width: 24rem; padding-block: 0.25rem; line-height: 1.25; text-align: start; white-space: normal }
+.account > b { font-weight: 600 }
+.account > small { display: -webkit-box; -webkit-box-orient: vertical; -webkit-line-clamp: 2; overflow: hidden }
 
 /* Opening a further round */
 .lot-fields { display: grid; grid-template-columns: minmax(0, 1fr) 9rem; gap: 0.75rem; align-items: center }

@@ -43,6 +43,8 @@ test "a search for Ace's address shows which account has it" with test_tabs {
         tab.type(search, typed)
         expect first_words(tab, css("[role=option]")) == ["ace@example.com", "eve@example.org"]
         expect not tab.overflows_horizontally(css("html, [role=listbox], [role=option]"))
+        list = tab.bounding_box(css("[role=listbox]"))
+        expect tab.bounding_boxes(css("[role=option]")).all(row => is_inside(row, list))
       }
     }
   })

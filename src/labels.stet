@@ -20,8 +20,10 @@ pub fn labels_of(panel: [Named]) -> List<Text> {
     result.all_distinct(it => it)
   }
 
-  // A label that gains an address may then match someone else's name, so this goes round again.
-  var labels = panel.map(it => Text(it.name))
+  // A name that has an "@" may be someone else's address.
+  var labels = panel.map(it => if it.name.has('@') { with_address(it) } else { Text(it.name) })
+
+  // Those who share a label get their addresses, until no two do.
   loop {
     is_shared = shared_among(labels.map(key_of))
     next = List.filled_by(panel.size, i => {

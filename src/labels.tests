@@ -60,7 +60,7 @@ test "a name that copies a label gets an address, however many copies deep it is
     "{once} (user1@example.com)",
     "Ace (user2@example.com)",
     "Ace (user3@example.com)",
-    "Ace (user4@example.com)",
+    "Ace (user4@example.com) (user4@example.com)",
   ]
 
   // With only one Ace there's no such label, but they could still be taken for Ace.

@@ -42,8 +42,8 @@ test "a broker chooses insurers, opens the placement and extends it" with test_t
     tab = bea.open_tab("/placements/{id}")
     tab.click("Remove bolt")
     tab.type("Insurers to invite", "example")
-    expect tab.texts(css("[role=option]")) == ["bolt (bolt@example.com)", "dune (dune@example.com)"]
-    tab.click("dune (dune@example.com)")
+    expect tab.texts(css("[role=option]")) == ["bolt@example.com bolt", "dune@example.com dune"]
+    tab.click("dune@example.com dune")
     expect tab.texts(css(".panel li > div")) == ["ace", "cove", "dune"]
 
     tab.click("Open for quotes")
@@ -53,7 +53,7 @@ test "a broker chooses insurers, opens the placement and extends it" with test_t
     expect tab.has_text(css(".stage"), "Closes Mar 9, 2027, 5:00 PM")
 
     tab.type("Insurers to invite", "bolt")
-    tab.click("bolt (bolt@example.com)")
+    tab.click("bolt@example.com bolt")
     expect tab.is_visible("Quotes from 0 of 3 insurers")
     tab.click("Invite")
     expect tab.is_visible("Quotes from 0 of 4 insurers")
@@ -66,7 +66,7 @@ test "an insurer who is chosen just before opening is invited" with test_tabs {
     (dune, _) = invited("dune")
     tab = bea.open_tab("/placements/{id}")
     tab.type("Insurers to invite", "dune")
-    tab.click("dune (dune@example.com)")
+    tab.click("dune@example.com dune")
     tab.click("Open for quotes")
     expect dune.send(Server.quoting.list()).size == 1
   })
@@ -81,7 +81,7 @@ test "everyone who is chosen for a draft stays on it, whatever the broker does n
     tab.set_network(each(:ok, :lost_reply(1), :late_request(5s)))
     for name in ["dune", "echo"] {
       tab.type("Insurers to invite", name)
-      tab.click("{name} ({name}@example.com)")
+      tab.click("{name}@example.com {name}")
     }
 
     wait(45s)

@@ -99,7 +99,7 @@ test "a name only gets an address once its like is on the panel, and no insurer 
 
     since = checkpoint()
     tab.type("Insurers to invite", "al@")
-    tab.click("ACE (al@example.com)")
+    tab.click("al@example.com ACE")
     tab.click("Invite")
     expect tab.texts(css(".panel li > div"))
       == ["Ace (ann@example.com)", "Bolt", "ACE (al@example.com)"]

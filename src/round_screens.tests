@@ -17,7 +17,7 @@ with scenarios
 
 fn choose(tab: BrowserTab, name: Str) {
   tab.type("Insurers to invite", name)
-  tab.click("{name} ({name}@example.com)")
+  tab.click("{name}@example.com {name}")
 }
 
 fn payments_for(tab: BrowserTab, loss: Str) -> List<Text> {

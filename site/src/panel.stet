@@ -1,11 +1,11 @@
 // The insurers who are invited to quote on a placement.
 import avatar { Avatar }
 import icons { Icon }
-import text_search
-import widgets/combobox { MultiSelect, Option }
+import widgets/combobox { Option }
 import ../../src/market
-import ../../src/people { Person }
+import ../../src/people
 import ../../src/placements { Insurer, Overview }
+import ./insurer_search { InsurerSearch }
 
 pub view DraftPanel(id: Text, insurers: List<Insurer>) {
   <ul class="list panel">
@@ -32,26 +32,13 @@ pub view PanelLabel(insurer: Insurer) {
   </span>
 }
 
-// People choose their own names, so each is offered with the address that they've confirmed.
-pub fn option_for(person: Person) -> Option {
-  Option { value: person.id, label: "{person.name} ({person.email})" }
-}
-
-// Those who can be invited, and match what's been typed.
-pub fn insurers_matching(everyone: [Person], typed: Str) -> List<Option> {
-  everyone
-    .filter(person => person.role is :insurer and not person.is_disabled)
-    .map(option_for)
-    .filter(option => text_search.contains(option.label, typed))
-}
-
 pub view InviteForm(placement: Overview) {
   live everyone = Server.people.list()
   live is_draft = placement.stage is :draft
   var chosen: List<Option> = []
-  var typed = ""
-  live offered = insurers_matching(@everyone else [], @typed)
-    .filter(option => not placement.panel.any(invited => invited.id == option.value))
+  live others = (@everyone else []).filter(
+    person => not placement.panel.any(invited => invited.id == person.id)
+  )
 
   // A draft takes each as they're chosen, so that none is left behind when it's opened. After that
   // an invitation can't be taken back, so it waits for the button.
@@ -76,13 +63,10 @@ pub view InviteForm(placement: Overview) {
       @chosen = []
     }
   >
-    <MultiSelect
-      aria-label="Insurers to invite"
-      placeholder="Find insurers"
+    <InsurerSearch
+      people={@others}
       chosen={@chosen}
-      options={@offered}
       no_options="No other insurer matches."
-      on.search={@typed = value}
       on.change={if @is_draft { add_to_draft(value) } else { @chosen = value }}
     />
     if not @is_draft { <button>"Invite"</button> }

@@ -2,7 +2,6 @@
 import calls
 import drafts
 import editing { Draft }
-import widgets/combobox { MultiSelect }
 import widgets/dialog
 import ../../share/layers { layer_name }
 import ../../share/money { Currency }
@@ -14,7 +13,7 @@ import ../../src/people
 import ../../src/placements { Overview }
 import ./caps { CapHint }
 import ./draft_steps { five_pm_next_week }
-import ./panel { insurers_matching, option_for }
+import ./insurer_search { InsurerSearch, option_for }
 
 data Plan { lots: List<Lot?>, insurer_ids: List<Text>, deadline: Moment }
 
@@ -105,19 +104,15 @@ view LotFields(position: Int, filled: FilledLayer, currency: Currency, edit lot:
 
 view InsurersField(ids: List<Text>, on.change: List<Text>) {
   live everyone = Server.people.list()
-  var typed = ""
   live chosen =
     ids.filter_map(id => (@everyone else []).first_where(it => it.id == id).map(option_for))
 
   <label>
     "Insurers to invite"
-    <MultiSelect
-      aria-label="Insurers to invite"
-      placeholder="Find insurers"
+    <InsurerSearch
+      people={@everyone else []}
       chosen={@chosen}
-      options={insurers_matching(@everyone else [], @typed)}
       no_options="No insurer matches."
-      on.search={@typed = value}
       on.change={on.change(value.map(option => option.value))}
     />
   </label>

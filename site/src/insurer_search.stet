@@ -1,0 +1,42 @@
+// The field in which a broker finds insurers and chooses them.
+import text_search
+import unicode
+import widgets/combobox { MultiSelect, Option }
+import ../../src/people { Person }
+
+// Offers those of `people` who can be invited.
+pub view InsurerSearch(
+  people: List<Person>,
+  chosen: List<Option>,
+  no_options: Str,
+  on.change: List<Option>,
+) {
+  var typed = ""
+  live offered = people
+    .filter(person => person.role is :insurer and not person.is_disabled)
+    .filter(person => text_search.contains("{person.name} ({person.email})", @typed))
+    .map(option_for)
+
+  <MultiSelect
+    aria-label="Insurers to invite"
+    placeholder="Find insurers"
+    chosen={chosen}
+    options={@offered}
+    no_options={no_options}
+    row={AddressAndName}
+    chip={AddressAndName}
+    on.search={@typed = value}
+    on.change={on.change(value)}
+  />
+}
+
+// People choose their own names, so the address that they've confirmed comes first.
+pub fn option_for(person: Person) -> Option {
+  Option { value: person.id, label: "{person.email} {unicode.words(person.name).join(" ")}" }
+}
+
+view AddressAndName(option: Option) {
+  (address, name) = option.label.cut(' ')  // An address has no space.
+
+  <span class="account"><b>{address}</b> " " <small class="muted">{name else ""}</small></span>
+}
