@@ -1,11 +1,13 @@
 // Choosing insurers, in each place where a broker does it.
 import test_tabs { BoundingBox, BrowserTab, css }
-import server/scenarios { TestClient }
+import server/scenarios { TestClient, checkpoint, wait }
 import ./closing
 import ./drawing { is_inside }
 import ./main { play }
+import ./notices { mail_to }
 import ./panel_screens { draft_for, eve_as_ace, insurer_named, open_for }
 import ./placements { new_broker, seen }
+import ./quoting
 
 with scenarios
 
@@ -26,6 +28,13 @@ fn search_in(place: Place, bea: TestClient) -> (BrowserTab, Text) {
 
   (tab, id)
 }
+
+fn choose(tab: BrowserTab, mailbox: Str) {
+  tab.type(search, "{mailbox}@")
+  tab.click(css("[role=option]"))
+}
+
+fn panel_of(bea: TestClient, id: Str) -> List<Text> { seen(bea, id).value.panel.map(it => it.name) }
 
 // ## Whose account is whose
 
@@ -96,5 +105,51 @@ test "whatever their name, an insurer who is offered or chosen begins with their
       expect_address_first(tab, ".chip", "eve@{domain}", width)
       tab.click(css(".chip-remove"))
     }
+  })
+}
+
+// ## A screen that still says "Draft"
+
+const dune_left_out = "dune@example.com (Dune) wasn't invited."
+
+test "an insurer who is chosen while a draft is being opened isn't invited, until Invite is pressed"
+    with test_tabs {
+  play(() => {
+    (bea, dune) = (new_broker(), insurer_named("Dune", "dune"))
+    ((tab, id), since) = (search_in(:draft, bea), checkpoint())
+    tab.set_network(:late_request(5s))
+    tab.click("Open for quotes")
+    choose(tab, "dune")
+    expect tab.has_text(css(".stage"), "Draft")
+    wait(1m)
+    expect panel_of(bea, id) == ["Bolt"] and tab.has_text(css(".stage"), "Taking quotes")
+    expect tab.is_visible("{dune_left_out} The placement has opened without them.")
+    expect mail_to("dune", since).is_empty() and dune.client.send(Server.quoting.list()).is_empty()
+
+    choose(tab, "dune")
+    tab.click("Invite")
+    expect mail_to("dune", since).size == 1 and dune.client.send(Server.quoting.list()).size == 1
+  })
+}
+
+test "nor is one who is chosen on an offline laptop, after it was opened from a phone"
+    with test_tabs {
+  play(() => {
+    (bea, _) = (new_broker(), insurer_named("Dune", "dune"))
+    (laptop, id) = search_in(:draft, bea)
+    laptop.set_network(:offline)
+    bea.open_tab("/placements/{id}", browser: "phone").click("Open for quotes")
+    wait(3s)
+    choose(laptop, "dune")
+    expect laptop.has_text(css(".stage"), "Draft")
+    (outage, reason) = each(
+      (3s, "The placement has opened without them."),
+      (5m, "The server can't be reached. Please try again."),
+    )
+    wait(outage)
+    laptop.set_network(:ok)
+    wait(1m)
+    expect panel_of(bea, id) == ["Bolt"]
+    expect laptop.is_visible("{dune_left_out} {reason}")
   })
 }
