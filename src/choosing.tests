@@ -1,4 +1,5 @@
 // Choosing insurers, in each place where a broker does it.
+import test_server { NetworkMode }
 import test_tabs { BoundingBox, BrowserTab, css }
 import server/scenarios { TestClient, checkpoint, wait }
 import ./closing
@@ -6,6 +7,7 @@ import ./drawing { is_inside }
 import ./main { play }
 import ./notices { mail_to }
 import ./panel_screens { draft_for, eve_as_ace, insurer_named, open_for }
+import ./people { added }
 import ./placements { new_broker, seen }
 import ./quoting
 
@@ -151,5 +153,55 @@ test "nor is one who is chosen on an offline laptop, after it was opened from a 
     wait(1m)
     expect panel_of(bea, id) == ["Bolt"]
     expect laptop.is_visible("{dune_left_out} {reason}")
+  })
+}
+
+// Each has how long it lasts after her last choice.
+const connections: List<(NetworkMode, Duration)> = [
+  (:ok, 0s),
+  (:offline, 3s),
+  (:offline, 45s),
+  (:hold_streams, 45s),
+  (:late_request(5s), 45s),
+  (:late_reply(5s), 45s),
+  (:lost_request(2), 45s),
+  (:lost_reply(2), 45s),
+]
+
+test "a placement opens for just those whom its draft showed, and she's told of each one left out"
+    with test_tabs {
+  set_time_limit(5m)
+  play(() => {
+    (bea, names) = (new_broker(), ["dune", "echo"])
+    for name in names { _ = added(bea, name, name) }
+    (laptop, id) = search_in(:draft, bea)
+    ((mode, outage), is_from_phone, opened_before) =
+      (each(connections), each(false, true), each(names))
+    laptop.set_network(mode, optional: true)
+    var shown = List<Text>(), chosen_for_draft = List<Str>()
+    for name in names {
+      if name == opened_before {
+        opener = if is_from_phone {
+          bea.open_tab("/placements/{id}", browser: "phone")
+        } else {
+          laptop
+        }
+
+        shown = opener.texts(css(".panel .marked"))
+        opener.click("Open for quotes")
+      }
+
+      if laptop.has_text(css(".stage"), "Draft") { chosen_for_draft.push(name) }
+      choose(laptop, name)
+    }
+
+    wait(outage)
+    laptop.set_network(:ok)
+    wait(1m)
+    panel = panel_of(bea, id)
+    if seen(bea, id).value.stage is not :draft { expect panel == shown }
+    for name in chosen_for_draft {
+      expect laptop.has_text(css("body"), "({name}) wasn't invited.") == not panel.has(name)
+    }
   })
 }
