@@ -28,6 +28,7 @@ test "each route keeps brokers apart" with scenarios {
     :shared("/_calls/account/join"),
     :shared("/_calls/reset/*"),
     :shared("/_calls/people/*"),
+    :shared_input("POST /_calls/market/add_to_draft", "insurer_ids"),
     :shared_input("POST /_calls/market/invite", "insurer_ids"),
     :shared_input("POST /_calls/market/open_round", "insurer_ids"),
   ])
@@ -82,12 +83,13 @@ fn take_part(broker: TestClient, insurer: TestClient, name: Str) {
   insurer_id = (everyone.first_where(person => person.name == name) else panic("they've joined")).id
   draft = broker.send(Server.placements.add(risk_of("Mill of {name}")))
   save_layers(broker, draft, [millions(0, 10), millions(10, 20)], caps: [500])
-  broker.send(Server.market.invite(draft, 0, [insurer_id]))
+  broker.send(Server.market.add_to_draft(draft, [insurer_id]))
 
   deadline = Clock.now() + 24h * 30
   for has_further_round in [true, false] {
     id = broker.send(Server.placements.copy_to_draft(draft))
     broker.send(Server.market.open(seen(broker, id), deadline))
+    broker.send(Server.market.invite(id, 0, [insurer_id]))
     broker.send(Server.market.extend(id, 0, deadline + 1h))
     for position in 0..2 {
       _ = insurer.send(first_quote(id, position, terms_of(100, 50)))
@@ -122,6 +124,7 @@ test "every call about a placement is refused to its insurers and to other broke
         caller.post_call(Server.placements.set_layers(id, no_layers)),
         caller.post_call(Server.placements.copy_to_draft(id)),
         caller.post_call(Server.placements.delete(shown)),
+        caller.post_call(Server.market.add_to_draft(id, [insurer_id])),
         caller.post_call(Server.market.invite(id, 0, [insurer_id])),
         caller.post_call(Server.market.uninvite(id, insurer_id)),
         caller.post_call(Server.market.open(shown, deadline)),

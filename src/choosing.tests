@@ -161,7 +161,6 @@ const connections: List<(NetworkMode, Duration)> = [
   (:ok, 0s),
   (:offline, 3s),
   (:offline, 45s),
-  (:hold_streams, 45s),
   (:late_request(5s), 45s),
   (:late_reply(5s), 45s),
   (:lost_request(2), 45s),

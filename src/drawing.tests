@@ -22,7 +22,7 @@ fn narrow_lines() -> Scene {
   Scene { id, bea, ace, bolt, cove } = scene
   others = ["munich-re", "transatlantic-reinsurance", "zurich"].map(name => invited(name))
   save_layers(bea, id, [millions(1, 2), millions(2, 50)])
-  bea.send(Server.market.invite(id, 0, others.map(it => it.1)))
+  bea.send(Server.market.add_to_draft(id, others.map(it => it.1)))
   bea.send(Server.market.open(seen(bea, id), today_at("12:00")))
   for i, insurer in [ace, copy others[1].0, copy others[0].0, bolt, copy others[2].0, cove] {
     for position in 0..2 {
@@ -114,7 +114,7 @@ test "so are large figures beside a long name" with test_tabs {
     )
     (insurer, insurer_id) = invited(name)
     save_layers(bea, id, [Layer { from: 0, to: limit }])
-    bea.send(Server.market.invite(id, 0, [insurer_id]))
+    bea.send(Server.market.add_to_draft(id, [insurer_id]))
     bea.send(Server.market.open(seen(bea, id), today_at("12:00")))
     _ = insurer.send(first_quote(id, 0, terms_of(price, 100)))
     close_early(scene)

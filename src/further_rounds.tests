@@ -246,7 +246,7 @@ test "a newcomer's canceled round is told in the same words as a canceled first 
     is_first = each(false, true)
     id = if is_first { bea.send(Server.placements.copy_to_draft(scene.id)) } else { scene.id }
     if is_first {
-      bea.send(Server.market.invite(id, 0, [elm_id]))
+      bea.send(Server.market.add_to_draft(id, [elm_id]))
       bea.send(Server.market.open(seen(bea, id), today_at("13:00")))
     } else {
       bea.send(further_round(scene, excess, ["dune", "elm"]))

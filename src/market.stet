@@ -14,7 +14,34 @@ import ./validity { is_valid }
 // A deadline that's further off than this is a slip of the keyboard.
 const longest_wait = 24h * 366
 
-// Insurers can be added until the deadline. Those who are already invited are left as they are.
+// This is apart from `invite`, since the screen that sends it may not know that the draft has
+// opened.
+export mutation add_to_draft(
+  user: User,
+  edit db: State,
+  edit tx: Tx,
+  id: Text,
+  insurer_ids: List<Text>,
+) {
+  // However late it comes, it changes no placement that has been opened, and mails nobody.
+  claim never uses notices.tell
+  claim every other: Text {
+    if (old db).placements.row(other) is some(was) and was.latest.stage is not :draft {
+      db.placements.row(other) == was
+    }
+  }
+
+  var placement = access.own_placement(db, user, id)
+  if placement.latest.stage is :draft {
+    placement.latest.panel = joined(tx, placement.latest.panel, insurer_ids)
+    db.placements.put(id, placement)
+  } else if not insurer_ids.all(it => placement.panels().has(it)) {
+    fail calls.invalid("The placement has opened without them.")
+  }
+}
+
+// Insurers can be added to an open round until its deadline. Those who are already invited are left
+// as they are.
 export mutation invite(
   user: User,
   edit db: State,
@@ -24,16 +51,11 @@ export mutation invite(
   insurer_ids: List<Text>,
 ) {
   var placement = at_round(access.own_placement(db, user, id), round)
-  if placement.latest.stage is not :draft {
-    check_taking_quotes(placement.latest.stage, :broker, round, tx.now)
-  }
-
+  check_taking_quotes(placement.latest.stage, :broker, round, tx.now)
   already = placement.latest.panel.size
   placement.latest.panel = joined(tx, placement.latest.panel, insurer_ids)
   db.placements.put(id, placement)
-  if placement.latest.stage is not :draft {
-    notices.tell(edit tx, placement.latest.panel[already..], id, round, :invited)
-  }
+  notices.tell(edit tx, placement.latest.panel[already..], id, round, :invited)
 }
 
 // Returns the panel, followed by those of these insurers who weren't on it.

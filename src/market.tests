@@ -20,7 +20,7 @@ pub fn drafted() -> Scene {
     (invited("ace"), invited("bolt"), invited("cove"))
   id = bea.send(Server.placements.add(risk_of("Mill")))
   save_layers(bea, id, [millions(1, 10), millions(10, 20), millions(30, 50)])
-  bea.send(Server.market.invite(id, 0, [ace_id, bolt_id, cove_id]))
+  bea.send(Server.market.add_to_draft(id, [ace_id, bolt_id, cove_id]))
   Scene { id, bea, ace, bolt, cove }
 }
 
@@ -29,6 +29,12 @@ pub fn opened() -> Scene {
   scene = drafted()
   scene.bea.send(Server.market.open(seen(scene.bea, scene.id), today_at("12:00")))
   scene
+}
+
+// The call that puts an insurer on the first round's panel.
+pub fn adding(is_open: Bool, id: Str, insurer_id: Str) -> calls.ExportCall<()> {
+  if is_open { return Server.market.invite(id, 0, [insurer_id]) }
+  Server.market.add_to_draft(id, [insurer_id])
 }
 
 pub fn today_at(clock: Str) -> Moment {
@@ -126,7 +132,7 @@ test "a placement can't open without a layer, an insurer and a sensible deadline
     expect refusal_to_open(bea, id, noon) == "Set out at least one layer first."
     save_layers(bea, id, [millions(0, 10)])
     expect refusal_to_open(bea, id, noon) == "Invite at least one insurer first."
-    bea.send(Server.market.invite(id, 0, [ace_id, ace_id]))
+    bea.send(Server.market.add_to_draft(id, [ace_id, ace_id]))
     expect seen(bea, id).value.panel.size == 1
     expect refusal_to_open(bea, id, today_at("08:00")) == "That time has already passed."
     expect refusal_to_open(bea, id, noon + 24h * 400) == "Choose a time within the next year."
@@ -151,11 +157,12 @@ test "a placement isn't opened from a screen that shows other layers" {
 
 test "only an insurer whose account works can be invited" {
   play(() => {
-    Scene { id, bea, .. } = drafted()
+    is_open = each(false, true)
+    Scene { id, bea, .. } = if is_open { opened() } else { drafted() }
     ((_, bob_id), (_, dune_id)) = (invited("bob", :broker), invited("dune"))
     signed_in("admin").send(Server.people.set_disabled(dune_id, true))
     for other_id in [bob_id, dune_id, "nobody"] {
-      expect bea.send(Server.market.invite(id, 0, [other_id])) fails e
+      expect bea.send(adding(is_open, id, other_id)) fails e
         and e.message == "Only an insurer can be invited."
     }
   })
@@ -194,7 +201,7 @@ test "someone who hasn't accepted their account can't be deleted while a placeme
     Scene { id, bea, .. } = drafted()
     bea.send(Server.people.invite("Dune", "dune@example.com", :insurer))
     dune_id = copy bea.send(Server.people.list()).filter(person => person.is_invited)[0].id
-    bea.send(Server.market.invite(id, 0, [dune_id]))
+    bea.send(Server.market.add_to_draft(id, [dune_id]))
     admin = signed_in("admin")
     expect admin.send(Server.people.withdraw(dune_id)) fails e
       and e.message.contains("disable them")

@@ -46,6 +46,7 @@ data Plan { primary: Ask, excess: Ask, ace: Bool, bolt: Bool, cove: Bool }
 fn Plan.panel(self) -> List<Insurer> { Insurer.all.filter(it => [@ace, @bolt, @cove][Int(it)]) }
 
 type Step =
+  | add_to_draft(Insurer)
   | invite(Insurer)
   | uninvite(Insurer)
   | open
@@ -83,7 +84,8 @@ fn Model.latest(self) -> Round { @rounds[@rounds.size - 1] }
 fn Model.allows(self, step: Step) -> Bool {
   Round { status, asks, panel, .. } = @latest()
   match step {
-    :invite(_) => status is :draft | :open
+    :add_to_draft(insurer) => status is :draft or @rounds.any(round => round.panel.has(insurer))
+    :invite(_) => status is :open
     :uninvite(_) => status is :draft
     :open => status is :draft and not panel.is_empty()
     :open_round(plan) => {
@@ -111,6 +113,9 @@ fn Model.apply(edit self, step: Step) {
 
   edit round = @rounds[@rounds.size - 1]
   match step {
+    :add_to_draft(insurer) => if round.status is :draft and not round.panel.has(insurer) {
+      round.panel.push(insurer)
+    }
     :invite(insurer) => if not round.panel.has(insurer) { round.panel.push(insurer) }
     :uninvite(insurer) => round.panel.retain(it => it != insurer)
     :open | :open_round(_) => {
@@ -200,6 +205,7 @@ fn Market.attempt(self, step: Step, model: Model) {
   Scene { id, bea, .. } = @scene
   number = model.rounds.size - 1
   match step {
+    :add_to_draft(insurer) => bea.send(Server.market.add_to_draft(id, [@insurer_ids[Int(insurer)]]))
     :invite(insurer) => bea.send(Server.market.invite(id, number, [@insurer_ids[Int(insurer)]]))
     :uninvite(insurer) => bea.send(Server.market.uninvite(id, @insurer_ids[Int(insurer)]))
     :open => bea.send(Server.market.open(seen(bea, id), Clock.now() + 90m))

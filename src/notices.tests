@@ -18,7 +18,7 @@ test "insurers hear nothing of a draft, and are each mailed once when it opens" 
   play(() => {
     Scene { id, bea, .. } = drafted()
     ((_, dune_id), since) = (invited("dune"), checkpoint())
-    bea.send(Server.market.invite(id, 0, [dune_id]))
+    bea.send(Server.market.add_to_draft(id, [dune_id]))
     expect mail_to("dune", since).is_empty()
 
     bea.send(Server.market.open(seen(bea, id), today_at("12:00")))

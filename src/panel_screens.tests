@@ -33,7 +33,7 @@ pub fn eve_as_ace() -> Account {
 pub fn draft_for(broker: TestClient, panel: [Account]) -> Text {
   id = broker.send(Server.placements.add(risk_of("Mill")))
   save_layers(broker, id, [millions(1, 11)])
-  broker.send(Server.market.invite(id, 0, panel.map(it => it.id)))
+  broker.send(Server.market.add_to_draft(id, panel.map(it => it.id)))
   id
 }
 

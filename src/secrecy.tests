@@ -8,7 +8,7 @@ import ./account { signed_in }
 import ./closing { close_early }
 import ./further_rounds { excess, first_closed, further_round, open_second, primary }
 import ./main { play }
-import ./market { Scene, drafted, opened, today_at }
+import ./market { Scene, adding, drafted, opened, today_at }
 import ./people { added, invited }
 import ./placements { save_layers, seen }
 import ./quoting { first_quote, layer_seen_by, terms_of }
@@ -183,7 +183,7 @@ test "neither another broker nor an admin can tell whom a broker has chosen or i
     _ = worlds.secretly(
       owner: bea,
       outsiders: [bob, signed_in("admin")],
-      () => bea.post_call(Server.market.invite(id, 0, [dune_id])),
+      () => bea.post_call(adding(is_open, id, dune_id)),
     )
     try_decisions(bob, bea, id)
     _ = bob.post_call(Server.people.withdraw(dune_id))

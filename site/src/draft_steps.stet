@@ -6,7 +6,7 @@ import ../../share/layers { top_of }
 import ../../src/market
 import ../../src/placements { Insurer, Overview }
 import ./caps { CapList }
-import ./panel { DraftPanel, InviteForm }
+import ./panel { DraftPanel, DraftSearch }
 import ./tower_drawing { TowerOutline }
 
 pub view DraftSteps(placement: Overview, insurers: List<Insurer>) {
@@ -35,7 +35,7 @@ view Steps(placement: Overview, insurers: List<Insurer>) {
   </Step>
   <Step number={2} title="Insurers" is_done={not placement.panel.is_empty()}>
     if not placement.panel.is_empty() { <DraftPanel id={placement.id} insurers={insurers}/> }
-    <InviteForm placement={placement}/>
+    <DraftSearch placement={placement}/>
   </Step>
   <Step number={3} title="Deadline" is_done={false}><OpenForm placement={placement}/></Step>
 }

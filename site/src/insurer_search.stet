@@ -35,8 +35,13 @@ pub fn option_for(person: Person) -> Option {
   Option { value: person.id, label: "{person.email} {unicode.words(person.name).join(" ")}" }
 }
 
-view AddressAndName(option: Option) {
+pub fn address_and_name(option: Option) -> (Text, Text) {
   (address, name) = option.label.cut(' ')  // An address has no space.
+  (address, name else "")
+}
 
-  <span class="account"><b>{address}</b> " " <small class="muted">{name else ""}</small></span>
+view AddressAndName(option: Option) {
+  (address, name) = address_and_name(option)
+
+  <span class="account"><b>{address}</b> " " <small class="muted">{name}</small></span>
 }

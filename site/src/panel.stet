@@ -2,10 +2,11 @@
 import avatar { Avatar }
 import icons { Icon }
 import widgets/combobox { Option }
+import widgets/toasts
 import ../../src/market
 import ../../src/people
 import ../../src/placements { Insurer, Overview }
-import ./insurer_search { InsurerSearch }
+import ./insurer_search { InsurerSearch, address_and_name }
 
 pub view DraftPanel(id: Text, insurers: List<Insurer>) {
   <ul class="list panel">
@@ -32,25 +33,32 @@ pub view PanelLabel(insurer: Insurer) {
   </span>
 }
 
-pub view InviteForm(placement: Overview) {
-  live everyone = Server.people.list()
-  live is_draft = placement.stage is :draft
-  var chosen: List<Option> = []
-  live others = (@everyone else []).filter(
-    person => not placement.panel.any(invited => invited.id == person.id)
-  )
+// A draft takes each insurer as they're chosen, so that none is left behind when it's opened.
+pub view DraftSearch(placement: Overview) {
+  <div class="invite">
+    <PanelSearch
+      placement={placement}
+      chosen={[]}
+      on.change={for option in value { add_to_draft(placement.id, option) }}
+    />
+    <MissingHint/>
+  </div>
+}
 
-  // A draft takes each as they're chosen, so that none is left behind when it's opened. After that
-  // an invitation can't be taken back, so it waits for the button.
-  action add_to_draft(options: List<Option>) {
-    queue if running
+// The draft's screen may have gone by the time that this fails, so it says whom it was for.
+action add_to_draft(id: Text, option: Option) {
+  queue if running
 
-    await Server.market.invite(
-      placement.id,
-      placement.rounds.size - 1,
-      options.map(option => option.value),
-    )
+  await Server.market.add_to_draft(id, [option.value]) catch e {
+    if e.kind is :uncertain { fail e }
+    (address, name) = address_and_name(option)
+    toasts.show("{address} ({name}) wasn't invited. {e.message}", kind: :error, duration: 0s)
   }
+}
+
+// An invitation to an open round can't be taken back, so it waits for the button.
+pub view InviteForm(placement: Overview) {
+  var chosen: List<Option> = []
 
   <form
     class="invite"
@@ -63,15 +71,26 @@ pub view InviteForm(placement: Overview) {
       @chosen = []
     }
   >
-    <InsurerSearch
-      people={@others}
-      chosen={@chosen}
-      no_options="No other insurer matches."
-      on.change={if @is_draft { add_to_draft(value) } else { @chosen = value }}
-    />
-    if not @is_draft { <button>"Invite"</button> }
-    <small class="muted">
-      "Someone missing? Add them under " <a href="/people">"People"</a> "."
-    </small>
+    <PanelSearch placement={placement} chosen={@chosen} on.change={@chosen = value}/>
+    <button>"Invite"</button>
+    <MissingHint/>
   </form>
+}
+
+// Offers those who aren't on the latest round's panel.
+view PanelSearch(placement: Overview, chosen: List<Option>, on.change: List<Option>) {
+  live everyone = Server.people.list()
+  live others =
+    (@everyone else []).filter(person => not placement.panel.any(it => it.id == person.id))
+
+  <InsurerSearch
+    people={@others}
+    chosen={chosen}
+    no_options="No other insurer matches."
+    on.change={on.change(value)}
+  />
+}
+
+view MissingHint() {
+  <small class="muted">"Someone missing? Add them under " <a href="/people">"People"</a> "."</small>
 }
