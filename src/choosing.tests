@@ -204,3 +204,42 @@ test "a placement opens for just those whom its draft showed, and she's told of 
     }
   })
 }
+
+// ## Keys in the search
+
+test "Enter in a further round's search chooses a match, and doesn't open the round"
+    with test_tabs {
+  play(() => {
+    bea = new_broker()
+    _ = (added(bea, "Ace", "ace"), added(bea, "Dune", "dune"))
+    (tab, id) = search_in(:further_round, bea)
+    choose(tab, "ace")
+    tab.type(search, "dnue")
+    tab.press("enter")
+    expect seen(bea, id).value.rounds.size == 1
+
+    tab.type(search, "dune")
+    for _ in 0..2 { tab.press("enter") }
+    expect first_words(tab, css(".chip")) == ["ace@example.com", "dune@example.com"]
+    expect seen(bea, id).value.rounds.size == 1
+
+    tab.type("Primary cap", "700k")
+    tab.click("Open for quotes")
+    expect panel_of(bea, id) == ["Ace", "Dune"]
+    expect seen(bea, id).value.rounds[1].cap_on(0) == 700_000
+  })
+}
+
+test "Enter in an open round's search doesn't invite those who are chosen" with test_tabs {
+  play(() => {
+    bea = new_broker()
+    _ = added(bea, "Dune", "dune")
+    (tab, id) = search_in(:open_round, bea)
+    choose(tab, "dune")
+    tab.type(search, "zzz")
+    tab.press("enter")
+    expect panel_of(bea, id) == ["Bolt"] and first_words(tab, css(".chip")) == ["dune@example.com"]
+    tab.click("Invite")
+    expect panel_of(bea, id) == ["Bolt", "Dune"]
+  })
+}
