@@ -2,6 +2,7 @@
 import test_server { NetworkMode }
 import test_tabs { BoundingBox, BrowserTab, css }
 import server/scenarios { TestClient, checkpoint, wait }
+import ../share/rounds { Round }
 import ./closing
 import ./drawing { is_inside }
 import ./main { play }
@@ -241,5 +242,32 @@ test "Enter in an open round's search doesn't invite those who are chosen" with 
     expect panel_of(bea, id) == ["Bolt"] and first_words(tab, css(".chip")) == ["dune@example.com"]
     tab.click("Invite")
     expect panel_of(bea, id) == ["Bolt", "Dune"]
+  })
+}
+
+// The rounds that insurers have been told of.
+fn opened_rounds(bea: TestClient, id: Str) -> List<Round> {
+  seen(bea, id).value.rounds.filter(round => round.stage is not :draft)
+}
+
+test "no key in the search opens a round or invites anyone, whatever its list is doing"
+    with test_tabs {
+  set_time_limit(5m)
+  play(() => {
+    bea = new_broker()
+    _ = (added(bea, "Ace", "ace"), added(bea, "Dune", "dune"))
+    (tab, id) = search_in(each(Place.all), bea)
+    before = opened_rounds(bea, id)
+    choose(tab, "ace")
+    for typed in ["dnue", "", "dune"] {
+      for first in ["escape", "down", "left", "end"] {
+        for last in ["enter", "shift+enter", "ctrl+enter", "alt+enter", "meta+enter"] {
+          tab.type(search, typed)
+          tab.press(first)
+          tab.press(last)
+          expect opened_rounds(bea, id) == before and tab.count(css(".form-error")) == 0
+        }
+      }
+    }
   })
 }
