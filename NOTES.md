@@ -17,6 +17,7 @@ None.
 - Insurers never see one another's quotes, or who else was invited, before or after closing. An insurer is always told their own signed share, even though a trimmed one shows how much went to others, which may be one rival's exact share.
 - Nobody but its insurer sees a quote's terms before its round closes, or ever if that's canceled. Until closing, the broker sees only who has quoted on which layer.
 - Only an insurer whose account works is ever invited. A draft that lists anyone else can't be opened until they're removed.
+- Searching for an insurer or choosing one never opens a round, or invites anyone to an open one.
 - Only an insurer who is invited to a round can send, change or withdraw a quote in it, only their own, and only before its deadline.
 - A quote is for a layer that its round offers, and for at most the share that's open. It counts in no other round.
 - A quote's smallest share is never more than the share that it offers.
@@ -54,7 +55,7 @@ None.
 - To an insurer, a placement is taking quotes while a round of theirs is open. Otherwise it's closed if any round of theirs has closed, and else canceled.
 - A quote, an invitation, an extension or a cancellation from a screen that shows an earlier round is refused.
 - Two quotes at the same price, sent in the same millisecond, go in the order that their insurers were invited.
-- In the search for insurers, each one who is offered or chosen has their address, and up to two lines of their name under it. Either can be searched for.
+- In the search for insurers, each one who is offered or chosen has their address, and up to two lines of their name under it. Either can be searched for. Enter there only ever chooses a match.
 - An insurer is on a draft as soon as they're chosen, and is then shown by their label. Once it's open, choosing them does nothing until Invite is pressed.
 - If a draft has opened by the time that a choice reaches the server, or the server can't be reached, that insurer is left out. A message says who wasn't invited and why, and stays until it's dismissed. There's none if they were invited anyway.
 - Insurers on one placement who have the same name are each shown to its broker with their address, as "Ace (ann@example.com)", and so is anyone whose name contains "@", whoever else is on it. That goes for the spreadsheet too. Case and any spaces at a name's ends don't count, and a run of spaces inside it counts as one. Names that only look alike get no address.

@@ -260,10 +260,10 @@ test "no key in the search opens a round or invites anyone, whatever its list is
     before = opened_rounds(bea, id)
     choose(tab, "ace")
     for typed in ["dnue", "", "dune"] {
-      for first in ["escape", "down", "left", "end"] {
+      for first in ["end", "down", "left", "tab shift+tab"] {
         for last in ["enter", "shift+enter", "ctrl+enter", "alt+enter", "meta+enter"] {
           tab.type(search, typed)
-          tab.press(first)
+          for key in first.words() { tab.press(key) }
           tab.press(last)
           expect opened_rounds(bea, id) == before and tab.count(css(".form-error")) == 0
         }

@@ -27,7 +27,14 @@ pub view InsurerSearch(
     chip={AddressAndName}
     on.search={@typed = value}
     on.change={on.change(value)}
+    on.keydown={keep_from_form(event)}
   />
+}
+
+// An Enter that chooses nobody would send the form, and what that does can't be taken back. It would
+// with Shift too, which `on.keydown.enter` doesn't hear.
+fn keep_from_form(event: KeyEvent) {
+  if event.key == "Enter" { event.prevent_default() }
 }
 
 // People choose their own names, so the address that they've confirmed comes first.
