@@ -1,12 +1,14 @@
 // Whether an amount can be read whole and in one piece, as measured in a real browser.
 import calls
-import test_tabs { BrowserTab, css }
-import server/scenarios
+import test_tabs { BrowserTab, css, open_blank_tab }
+import server/scenarios { TestClient }
 import ../share/layers { Layer, millions }
 import ../share/money { Amount }
 import ../share/placement { Risk }
 import ../share/quotes { Terms }
+import ../share/rounds { Lot }
 import ./closing { close_early }
+import ./further_rounds { further_round }
 import ./main { play }
 import ./market { Scene, drafted, today_at }
 import ./placements { risk_of, save_layers, seen }
@@ -74,5 +76,124 @@ test "a draft's saved amounts are all in sight in its fields" with test_tabs {
       tab.resize(width, 900)
       expect not tab.overflows_horizontally(css("html, form, input"))
     }
+  })
+}
+
+// ## Every screen
+
+// A phone, each side of where the layout changes, and some desktops.
+const widths = [390, 639, 640, 860, 1023, 1024, 1280, 1920]
+
+// A touch screen gets larger type.
+fn tab_for(client: TestClient, address: Str, is_touch: Bool) -> BrowserTab {
+  client.open_tab("/", browser: address).close()
+  tab = open_blank_tab(browser: address)
+  if is_touch { tab.add_touch_screen() }
+  tab.visit(address)
+  tab
+}
+
+fn expect_whole_amounts(tab: BrowserTab) {
+  for width in widths {
+    tab.resize(width, 900)
+
+    // Nothing that shows an amount cuts it off or lets it spill out, though a table may scroll.
+    boxed = css(":not(table, .data-table, :has(> .data-table))", showing: "CA$")
+    expect not tab.overflows_horizontally(boxed)
+    expect tab.count(css("input")) == 0 or not tab.overflows_horizontally(css("input"))
+
+    // An amount only breaks in a box that's too narrow for it, and makes that a line higher.
+    holders = css("main :not(td)", showing: "CA$")
+    boxes = tab.bounding_boxes(holders)
+    for i, text in tab.texts(holders) {
+      size = text.words().list().filter(it => it.starts_with("CA$")).map(it => it.size).max() else 0
+      expect boxes[i].width >= 5.5 * F64(size)
+      if size == text.size { expect boxes[i].height < one_line }
+    }
+
+    // On a phone, a cell may have its column's name over it.
+    cells = css(".table-cards td", showing: "CA$")
+    expect tab.count(cells) == 0
+      or tab.bounding_boxes(cells).all(box => box.height < 1.5 * one_line)
+  }
+}
+
+// Every amount that's typed or worked out here has about as many digits as one can.
+fn tall_draft() -> Scene {
+  scene = drafted_in_cad()
+  layers = [
+    Layer { from: 100_000_000_000.01, to: 400_000_000_000.07 },
+    Layer { from: 500_000_000_000.08, to: longest },
+  ]
+  save_layers(scene.bea, scene.id, layers, caps: [288_888_888_888.88, longest])
+  scene
+}
+
+fn open_and_quote(scene: Scene) {
+  Scene { id, bea, ace, bolt, .. } = scene
+  bea.send(Server.market.open(seen(bea, id), today_at("12:00")))
+  _ = ace.send(first_quote(id, 0, terms_of(288_888_888_888.88, 45.55)))
+  _ = bolt.send(first_quote(id, 0, terms_of(288_888_888_888.87, 44.44)))
+  _ = ace.send(first_quote(id, 1, terms_of(488_888_888_888.88, 66.66)))
+}
+
+const longest_typed = "1,000,000,000,000.00"
+
+test "the largest amounts are whole on each of a draft's screens" with test_tabs {
+  set_time_limit(5m)
+  play(() => {
+    Scene { id, bea, .. } = tall_draft()
+    tab = tab_for(bea, "/", each(false, true))
+    expect_whole_amounts(tab)
+    tab.visit("/placements/{id}")
+    expect_whole_amounts(tab)
+    tab.click("Set out the layers")
+    expect_whole_amounts(tab)
+    tab.type("Primary to", longest_typed)
+    tab.click("Save layers")
+    expect tab.has_text(css("form"), "overlaps")
+    expect_whole_amounts(tab)
+  })
+}
+
+test "so they are on each of the broker's later screens" with test_tabs {
+  set_time_limit(5m)
+  play(() => {
+    scene = tall_draft()
+    open_and_quote(scene)
+    tab = tab_for(scene.bea, "/placements/{scene.id}", each(false, true))
+    expect_whole_amounts(tab)
+    close_early(scene)
+    tab.reload()
+    expect_whole_amounts(tab)
+    tab.click("Try a loss")
+    tab.type("Size of loss", longest_typed)
+    expect_whole_amounts(tab)
+
+    tab.click("Open a further round")
+    tab.type("Primary cap", longest_typed)
+    expect_whole_amounts(tab)
+    tab.click("Cancel")
+    scene.bea.send(further_round(scene, [Lot { cap: longest }, none], ["ace"]))
+    tab.reload()
+    expect_whole_amounts(tab)
+  })
+}
+
+test "so they are on each of an insurer's" with test_tabs {
+  set_time_limit(5m)
+  play(() => {
+    scene = tall_draft()
+    open_and_quote(scene)
+    tab = tab_for(scene.ace, "/invitations/{scene.id}", each(false, true))
+    tab.click("Change Primary quote")
+    expect_whole_amounts(tab)
+
+    close_early(scene)
+    scene.bea.send(further_round(scene, [Lot {}, none], ["ace"]))
+    tab.reload()
+    tab.click("Try a loss")
+    tab.type("Size of loss", longest_typed)
+    expect_whole_amounts(tab)
   })
 }
