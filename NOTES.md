@@ -43,6 +43,9 @@ None.
 - An insurer's trial depends only on the layers and their own signed shares. On each layer it shows what the broker's does if their share comes to whole cents, and otherwise is at most a cent from it. Who gets an odd cent in the broker's trial depends on the other shares, so matching it would tell an insurer how the rest is split.
 - Trying a loss saves nothing.
 
+### Reading amounts
+- On every screen, an amount can be read whole and in one piece, up to the largest allowed, in any currency and any window from 390 wide up. A wide table may scroll sideways.
+
 ## Other rules that a user would notice
 - A tower has up to 20 layers. What's below the first is the deductible, and room between two layers counts as a gap.
 - Amounts are in one currency for each placement, to the cent, up to 1,000bn. README.md says how they're typed. Shares go to 0.01%.

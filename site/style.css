@@ -2,6 +2,9 @@
 
 @palette { color: #1e4e8c; gray: cool }
 
+/* Give a field for an amount this much room, which fits 1,000,000,000,000.00. */
+:root { --amount-field: calc(18ch + 1.5rem) }
+
 /* Signing in */
 .sign-in { width: 100%; max-width: 24rem; margin-inline: auto }
 .signed-out { visibility: hidden }
@@ -45,13 +48,13 @@ h1, .panel li > div, .multi-select, .account, .named, .form-error, [role=tooltip
 .step > .done { background: var(--primary); color: var(--primary-foreground) }
 .invite { display: grid; grid-template-columns: minmax(0, 1fr) auto; gap: 0.5rem; align-items: start }
 .invite > :is(small, .form-error) { grid-column: 1 / -1 }
-.layer-fields { display: grid; grid-template-columns: 5rem 1fr 1fr 1fr auto; gap: 0.5rem; align-items: start }
-.layer-fields > b { margin-top: 2rem }
-.layer-fields > button { margin-top: 1.6rem }
+.layer-fields { display: grid; grid-template-columns: 1fr auto; align-items: center }
+.amounts { display: grid; grid-template-columns: repeat(auto-fit, minmax(var(--amount-field), 1fr)); grid-area: 2 / 1 / auto / -1; gap: 0.5rem; align-items: start }
 
-@media (width < 40rem) {
-  .layer-fields { grid-template-columns: 1fr 1fr 1fr auto; row-gap: 0.25rem }
-  .layer-fields > b { grid-column: 1 / -1; margin: 0 }
+@media (width < 30rem) {
+  .amounts { grid-template-columns: 1fr }
+  .amounts label { grid-template-columns: 2.75rem 1fr; align-items: center }
+  .amounts input { grid-column: 2 }
 }
 
 /* Choosing insurers. A name is kept in a box of its own, so that none can cover or move the address. */
@@ -60,16 +63,23 @@ h1, .panel li > div, .multi-select, .account, .named, .form-error, [role=tooltip
 .account > small { display: -webkit-box; -webkit-box-orient: vertical; -webkit-line-clamp: 2; overflow: hidden }
 
 /* Opening a further round */
-.lot-fields { display: grid; grid-template-columns: minmax(0, 1fr) 9rem; gap: 0.75rem; align-items: center }
+.lot-fields { display: flex; flex-wrap: wrap; gap: 0.25rem 0.75rem; align-items: center }
+.lot-fields > label { flex: 9 1 calc(var(--amount-field) + 2rem) }
+.lot-fields > div { flex: 1 0 var(--amount-field); min-width: 0 }
 .lot-fields small { display: block }
 main.flow > .workspace + h2 { margin-top: 2.5rem }
+
+/* Figures share a row equally. One that needs more room takes it, and may start another row. */
+.figures, .stats { display: flex; flex-wrap: wrap }
+.figures > div { flex: 1 1 6rem }
+.stats > div { flex: 1 1 9rem }
 
 /* Quotes and their figures */
 .pair { display: grid; grid-template-columns: 1fr 1fr; gap: 1rem }
 .layer { --gap: 0.625rem }
-.figures { display: grid; grid-template-columns: repeat(auto-fit, minmax(6rem, 1fr)); gap: 0.5rem 1rem; margin: 0 }
+.figures { gap: 0.5rem 1rem; margin: 0 }
 .figures dt { color: var(--muted-foreground); font-size: 0.8125rem }
-.figures dd { margin: 0; font-size: 1.0625rem; font-weight: 600; font-variant-numeric: tabular-nums; overflow-wrap: anywhere }
+.figures dd { margin: 0; font-size: 1.0625rem; font-weight: 600; font-variant-numeric: tabular-nums }
 .figures.signed { padding-bottom: 0.625rem; border-bottom: 1px solid var(--border); color: var(--primary-text) }
 .layer > .outcome { font-size: 0.8125rem }
 .figures + .outcome { margin-top: 0.25rem }
@@ -80,6 +90,9 @@ section > .round { margin-top: 2rem }
 .round > :is(p, .caps) { margin-top: 0.5rem }
 .round > .quotes { --gap: 0.25rem; margin-top: 1.25rem }
 .quotes .status { white-space: normal }
+
+/* This keeps one layer's outcomes under another's. */
+.quotes th:nth-child(2) { width: 22% }
 
 /* Each insurer has one of these tints. None is red, which is kept for gaps. */
 .tint-0 { --hue: 255 }
@@ -109,11 +122,17 @@ section > .round { margin-top: 2rem }
 .key-mark::before { content: attr(data-mark) }
 
 /* The figures take the room that they need, and a name wraps in what's left. */
-.insurers table { table-layout: auto }
-.insurers .wrap { min-width: 0 }
+.data-table table { table-layout: auto }
+.data-table td.numeric { max-width: none; overflow-wrap: normal }
+:is(.insurers, .payers, .own-payments) .wrap { min-width: 0 }
+
+/* The look would cut off a list's small print, which has amounts in it here. */
+:is(.gaps, .lots) > li { flex-wrap: wrap; row-gap: 0.125rem; overflow-wrap: normal }
+:is(.gaps, .lots) > li > div { min-width: min-content }
+:is(.gaps, .lots) small { white-space: normal }
 
 /* Trying a loss */
-.loss-controls { display: grid; grid-template-columns: minmax(0, 11rem) minmax(0, 1fr); gap: 1rem; align-items: end }
+.loss-controls { display: grid; grid-template-columns: var(--amount-field) minmax(0, 1fr); gap: 1rem; align-items: end }
 .loss-controls > input { width: 100%; margin-bottom: 0.375rem }
 .samples { --gap: 0.375rem }
 .samples > [aria-pressed=true] { background: var(--primary); color: var(--primary-foreground) }
@@ -121,8 +140,8 @@ section > .round { margin-top: 2rem }
 .payers small { display: block; padding-inline-start: 1.25rem }
 
 @media (width < 40rem) {
-  .balance { grid-template-columns: 1fr }
-  .balance > div { display: flex; justify-content: space-between; align-items: baseline }
+  .balance > div { display: flex; flex-basis: 100%; flex-wrap: wrap; column-gap: 0.5rem; justify-content: space-between; align-items: baseline }
+  .payers small { padding-inline-start: 0 }
 }
 
 /* The share of a tower that's placed, in the broker's list. */

@@ -97,10 +97,11 @@ fn expect_whole_amounts(tab: BrowserTab) {
   for width in widths {
     tab.resize(width, 900)
 
-    // Nothing that shows an amount cuts it off or lets it spill out, though a table may scroll.
-    boxed = css(":not(table, .data-table, :has(> .data-table))", showing: "CA$")
+    // Nothing that shows an amount cuts it off or lets it spill out. A table may scroll, and both
+    // its box and the loss's line are meant to jut into the margin.
+    boxed = css("html, :not(table, .data-table, :has(.data-table, .loss-line))", showing: "CA$")
     expect not tab.overflows_horizontally(boxed)
-    expect tab.count(css("input")) == 0 or not tab.overflows_horizontally(css("input"))
+    expect tab.count(css("input")) == 0 or not tab.overflows_horizontally(css("label, input"))
 
     // An amount only breaks in a box that's too narrow for it, and makes that a line higher.
     holders = css("main :not(td)", showing: "CA$")

@@ -31,8 +31,8 @@ pub view InsurerSearch(
   />
 }
 
-// An Enter that chooses nobody would send the form, and what that does can't be taken back. It would
-// with Shift too, which `on.keydown.enter` doesn't hear.
+// An Enter that chooses nobody would send the form, and what that does can't be taken back. It
+// would with Shift too, which `on.keydown.enter` doesn't hear.
 fn keep_from_form(event: KeyEvent) {
   if event.key == "Enter" { event.prevent_default() }
 }

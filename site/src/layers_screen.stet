@@ -88,24 +88,26 @@ view LayerFields(position: Int, edit layer: Draft<CappedLayer>, on.remove) {
 
   <div class="layer-fields">
     <b>{@name}</b>
-    <div>
-      <label>"From" <input aria-label="{@name} from" value={edit @layer.from} required/></label>
-    </div>
-    <div>
-      <label>
-        "To" <input id="to-{position}" aria-label="{@name} to" value={edit @layer.to} required/>
-      </label>
-    </div>
-    <div>
-      <label>
-        "Cap"
-        <input
-          aria-label="{@name} cap"
-          placeholder="None"
-          value={edit @layer.cap}
-          autocomplete="off"
-        />
-      </label>
+    <div class="amounts">
+      <div>
+        <label>"From" <input aria-label="{@name} from" value={edit @layer.from} required/></label>
+      </div>
+      <div>
+        <label>
+          "To" <input id="to-{position}" aria-label="{@name} to" value={edit @layer.to} required/>
+        </label>
+      </div>
+      <div>
+        <label>
+          "Cap"
+          <input
+            aria-label="{@name} cap"
+            placeholder="None"
+            value={edit @layer.cap}
+            autocomplete="off"
+          />
+        </label>
+      </div>
     </div>
 
     // The next layer takes this one's place, so the rest of a double click would remove that too.

@@ -105,7 +105,7 @@ view WhoPays(result: Result, settled: Settlement) {
   live payers = payers_of(result, settled)
   live columns = [
     data_table.column("name", "Who pays", sortable: false, cell_class: "wrap"),
-    data_table.column("amount", "Amount", sortable: false, width: 176),
+    data_table.column("amount", "Amount", sortable: false),
   ]
   live table =
     data_table.table(@payers, payer => payer.insurer_id else payer.name, @columns, is_paged: false)

@@ -38,7 +38,7 @@ view OwnPayments(own: OwnLoss, currency: Currency) {
   live rows = rows_of(own, currency)
   live columns = [
     data_table.column("name", "Layer", sortable: false, cell_class: "wrap"),
-    data_table.column("payment", "You'd pay", sortable: false, width: 176),
+    data_table.column("payment", "You'd pay", sortable: false),
   ]
   live table = data_table.table(@rows, row => row.name, @columns, is_paged: false)
 

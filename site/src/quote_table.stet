@@ -88,7 +88,7 @@ view LayerQuotes(result: Result, number: Int, position: Int, filled: FilledLayer
 }
 
 // The order is the one in which the layer was filled, so it can't be sorted. The widths keep one
-// layer's columns under another's.
+// layer's columns under another's, unless an amount needs more.
 view QuoteTable(result: Result, rows: List<Row>, label: Str) {
   live columns = [
     data_table.column("insurer", "Insurer", sortable: false, cell_class: "wrap"),

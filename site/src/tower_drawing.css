@@ -8,7 +8,7 @@
   print-color-adjust: exact;
 }
 
-.band, .ground, .overflow { display: grid; grid-template-columns: var(--levels) minmax(0, 1fr) 7rem; column-gap: 0.625rem }
+.band, .ground, .overflow { display: grid; grid-template-columns: var(--levels) minmax(0, 1fr) max(7rem, var(--captions)); column-gap: 0.625rem }
 .band { flex-basis: 0 }
 
 /* A level names the line along the top of its band. */
@@ -16,7 +16,7 @@
 
 .bar { position: relative; isolation: isolate; display: flex; min-height: 2.75rem; border-top: 3px solid var(--card) }
 .caption { display: grid; align-content: center; padding-top: 3px; line-height: 1.25 }
-.caption small { color: var(--muted-foreground) }
+.caption small { color: var(--muted-foreground); font-size: inherit }
 figcaption { margin-top: 0.75rem; color: var(--muted-foreground); font-size: 0.75rem; text-align: center }
 .ruler { display: flex; justify-content: space-between; padding-top: 0.25rem; border-top: 2px solid var(--foreground); color: var(--muted-foreground); font-size: 0.75rem }
 
@@ -53,6 +53,11 @@ figcaption { margin-top: 0.75rem; color: var(--muted-foreground); font-size: 0.7
 .block > .key-mark { z-index: 2 }
 
 .tower :global(.vacant) { border: 1px dashed var(--primary-text); background: color-mix(in oklab, var(--primary) 7%, var(--card)); box-shadow: none; color: var(--primary-text) }
+
+/* Long levels leave a narrow bar, in which the amount to place is set smaller so that it fits. */
+.bar:has(> .vacant) { container-type: inline-size }
+.bar > .vacant { font-size: min(1em, 7.5cqi); text-align: center }
+
 .tower :global(.sealed) { flex: 1; flex-direction: row; gap: 0.375rem; width: auto; color: var(--primary-text); background: color-mix(in oklab, var(--primary) 10%, var(--card)) }
 .retained { background: var(--muted); color: var(--muted-foreground) }
 

@@ -24,6 +24,14 @@ fn bands_of(layers: [Layer]) -> List<Band> {
   bands.reversed()
 }
 
+// The width of the longest of these, in digits. A comma takes half of one, and a letter may take
+// more.
+fn room_for(amounts: [Amount], currency: Currency) -> Int {
+  texts = amounts.map(amount => currency.short(amount))
+  widths = texts.map(text => text.char_count() - text.bytes.count(it => it is ',' | '.') / 2)
+  (widths.max() else 0) + 1
+}
+
 // `blocks` draws what's inside the layer at a position. If there's a `loss`, a line marks its
 // level, and all that it doesn't reach is faded.
 pub view TowerDrawing(
@@ -34,9 +42,15 @@ pub view TowerDrawing(
 ) {
   live top = F64(top_of(layers))
   live bands = bands_of(layers)
-  live widest_level = @bands.map(band => currency.short(band.to).char_count()).max() else 0
+  live levels = room_for(@bands.map(band => band.to), currency)
+  live captions = room_for(layers.flat_map(layer => [layer.limit(), layer.from]), currency)
 
-  <figure class="tower" aria-label="The tower" style.--levels="{@widest_level + 1}ch">
+  <figure
+    class="tower"
+    aria-label="The tower"
+    style.--levels="{@levels}ch"
+    style.--captions="{@captions}ch"
+  >
     // The label is kept out of the bands, where it would hide a name.
     if loss is some(amount) { <p class="loss-label">"Loss {currency.short(amount)}"</p> }
     if loss is some(amount) and amount > top_of(layers) {
