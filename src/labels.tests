@@ -82,3 +82,12 @@ test "names that a page would draw alike count as the same" {
   expect labels_for(["R\u{e9}", "Re\u{301}", "Re"])
     == ["R\u{e9} (user0@example.com)", "Re\u{301} (user1@example.com)", "Re"]
 }
+
+test "a name can't push its address away, or turn it round" {
+  padded = "Ace (ace@example.com){"\u{2003}".repeat(78)}."
+  expect labels_for([padded]) == ["Ace (ace@example.com) . (user0@example.com)"]
+
+  // After the mark, a page would draw this as "(moc.elpmaxe@0resu) Ace (ace@example.com)".
+  expect labels_for(["\u{202e}(moc.elpmaxe@eca) ecA"])
+    == ["(moc.elpmaxe@eca) ecA (user0@example.com)"]
+}
