@@ -91,3 +91,20 @@ test "a name can't push its address away, or turn it round" {
   expect labels_for(["\u{202e}(moc.elpmaxe@eca) ecA"])
     == ["(moc.elpmaxe@eca) ecA (user0@example.com)"]
 }
+
+// Each is a kind of space, or a mark that changes the direction of what follows it.
+const gaps = " \t\n\u{a0}\u{2003}\u{2028}\u{3000}\u{feff}\u{202a}\u{202b}\u{202d}\u{202e}\u{2066}\u{2067}\u{2068}"
+
+type Gap = List<u8> where 1 <= it.size <= 30
+
+test "whatever is between a name's words, they lead straight to its address" (
+  a: Gap,
+  b: Gap,
+  c: Gap,
+) {
+  kinds = gaps.chars.list()
+  [before, between, after] =
+    [a, b, c].map(gap => gap.map(it => "{kinds[Int(it) % kinds.size]}").join("")) else return
+  expect labels_for(["{before}ace@example.com{between}Re{after}"])
+    == ["ace@example.com Re (user0@example.com)"]
+}
