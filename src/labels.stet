@@ -1,6 +1,7 @@
 // What a broker sees each insurer on a panel as. Anyone may choose any name, so a name alone may
 // not say who is meant.
 import unicode
+import ../share/names { plain_name }
 
 pub data Named { name: Text, address: Text }
 
@@ -35,7 +36,7 @@ pub fn labels_of(panel: [Named]) -> List<Text> {
   }
 }
 
-fn with_address(insurer: Named) -> Text { "{unicode.trim(insurer.name)} ({insurer.address})" }
+fn with_address(insurer: Named) -> Text { "{plain_name(insurer.name)} ({insurer.address})" }
 
 // Ignores case and any spaces at the ends, and takes a run of spaces as one, as a page draws it.
 fn key_of(label: Str) -> Text { unicode.name_key(unicode.words(label).join(" ")) }

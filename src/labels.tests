@@ -78,7 +78,7 @@ test "any name with an @ gets an address, and one with a look-alike doesn't" {
 
 test "names that a page would draw alike count as the same" {
   expect labels_for(["Ace Re", "Ace  Re", "AceRe"])
-    == ["Ace Re (user0@example.com)", "Ace  Re (user1@example.com)", "AceRe"]
+    == ["Ace Re (user0@example.com)", "Ace Re (user1@example.com)", "AceRe"]
   expect labels_for(["R\u{e9}", "Re\u{301}", "Re"])
     == ["R\u{e9} (user0@example.com)", "Re\u{301} (user1@example.com)", "Re"]
 }
@@ -97,14 +97,16 @@ const gaps = " \t\n\u{a0}\u{2003}\u{2028}\u{3000}\u{feff}\u{202a}\u{202b}\u{202d
 
 type Gap = List<u8> where 1 <= it.size <= 30
 
-test "whatever is between a name's words, they lead straight to its address" (
-  a: Gap,
-  b: Gap,
-  c: Gap,
-) {
+fn text_of(gap: Gap) -> Text {
   kinds = gaps.chars.list()
-  [before, between, after] =
-    [a, b, c].map(gap => gap.map(it => "{kinds[Int(it) % kinds.size]}").join("")) else return
-  expect labels_for(["{before}ace@example.com{between}Re{after}"])
-    == ["ace@example.com Re (user0@example.com)"]
+  gap.map(it => "{kinds[Int(it) % kinds.size]}").join("")
+}
+
+test "whatever is around a name's words, they lead straight to its address" (
+  before: Gap,
+  between: Gap,
+  after: Gap,
+) {
+  name = "{text_of(before)}ace@example.com{text_of(between)}Re{text_of(after)}"
+  expect labels_for([name]) == ["ace@example.com Re (user0@example.com)"]
 }

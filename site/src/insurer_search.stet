@@ -1,7 +1,7 @@
 // The field in which a broker finds insurers and chooses them.
 import text_search
-import unicode
 import widgets/combobox { MultiSelect, Option }
+import ../../share/names { plain_name }
 import ../../src/people { Person }
 
 // Offers those of `people` who can be invited.
@@ -39,7 +39,7 @@ fn keep_from_form(event: KeyEvent) {
 
 // People choose their own names, so the address that they've confirmed comes first.
 pub fn option_for(person: Person) -> Option {
-  Option { value: person.id, label: "{person.email} {unicode.words(person.name).join(" ")}" }
+  Option { value: person.id, label: "{person.email} {plain_name(person.name)}" }
 }
 
 pub fn address_and_name(option: Option) -> (Text, Text) {
