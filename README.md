@@ -41,7 +41,7 @@ The compiler also checks that only the few functions listed in src/main.stet can
 - Rows that another build saved are outside the proofs, so `State.invariants` tests them at a start, and the server won't start if they don't agree as under Closing. It doesn't work an old tower's shares out again.
 
 ## What's only tested
-Everything on the page, including the drawing, the premiums, what's said of each quote and the spreadsheet, is compared with answers that were worked out by hand. src/model.tests plays generated steps, from inviting to closing further rounds and an insurer's trial, against a plain model. Tests also cover who may call each route, the mark on a disabled insurer, reading typed amounts, mail, closing on time, stale screens, unsaved forms, lost replies, races at closing, crashes, and starting on a store from before rounds, which is in test/before_rounds.
+Everything on the page, including the drawing, the premiums, what's said of each quote and the spreadsheet, is compared with answers that were worked out by hand. src/model.tests plays generated steps, from inviting to closing further rounds and an insurer's trial, against a plain model. Chromium measures that the largest amounts are whole on each screen, at eight widths from 390 to 1,920, and that an insurer's address is first and in sight wherever they're chosen, whatever their name. Tests also cover who may call each route, keys in the search for insurers, the mark on a disabled insurer, reading typed amounts, mail, closing on time, stale screens, unsaved forms, lost replies, races at closing, crashes, and starting on a store from before rounds, which is in test/before_rounds.
 
 Quotes are sealed by the app, and aren't encrypted. Whoever can read the server's data folder can read them.
 
