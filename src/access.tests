@@ -86,7 +86,7 @@ fn take_part(broker: TestClient, insurer: TestClient, name: Str) {
   broker.send(Server.market.add_to_draft(draft, [insurer_id]))
 
   deadline = Clock.now() + 24h * 30
-  for has_further_round in [true, false] {
+  for has_further_round in [false, true] {
     id = broker.send(Server.placements.copy_to_draft(draft))
     broker.send(Server.market.open(seen(broker, id), deadline))
     broker.send(Server.market.invite(id, 0, [insurer_id]))

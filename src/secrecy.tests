@@ -30,7 +30,14 @@ fn add_and_delete(broker: TestClient) {
 fn close_a_copy(broker: TestClient, id: Str) {
   copy_id = broker.send(Server.placements.copy_to_draft(id))
   broker.send(Server.market.open(seen(broker, copy_id), today_at("12:00")))
+  try_inviting(broker, broker, copy_id)
   broker.send(Server.closing.close_now(seen(broker, copy_id)))
+}
+
+fn try_inviting(caller: TestClient, broker: TestClient, id: Str) {
+  insurer_ids: List<Text> = [seen(broker, id).value.panel[0].id]
+  _ = caller.post_call(Server.market.add_to_draft(id, insurer_ids))
+  _ = caller.post_call(Server.market.invite(id, 0, insurer_ids))
 }
 
 fn try_further_round(caller: TestClient, broker: TestClient, id: Str) {
@@ -44,6 +51,7 @@ fn try_decisions(outsider: TestClient, broker: TestClient, id: Str) {
   shown = seen(broker, id)
   _ = outsider.post_call(Server.market.open(shown, today_at("12:00")))
   _ = outsider.post_call(Server.closing.close_now(shown))
+  try_inviting(outsider, broker, id)
   try_further_round(outsider, broker, id)
   _ = outsider.post_call(Server.market.extend(id, 0, today_at("18:00")))
   _ = outsider.post_call(Server.market.cancel(id, 0))
