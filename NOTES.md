@@ -60,7 +60,7 @@ None.
 - Two quotes at the same price, sent in the same millisecond, go in the order that their insurers were invited.
 - In the search for insurers, each one who is offered or chosen has their address, and up to two lines of their name under it. Either can be searched for. Enter there only ever chooses a match.
 - An insurer is on a draft as soon as they're chosen, and is then shown by their label. Once it's open, choosing them does nothing until Invite is pressed.
-- If a draft has opened by the time that a choice reaches the server, or the server can't be reached, that insurer is left out. A message says who wasn't invited and why, and stays until it's dismissed. There's none if they were invited anyway.
+- If a draft has opened by the time that a choice reaches the server, or the server can't be reached, that insurer is left out. A message says who wasn't invited and why, and stays until it's dismissed. A late choice of someone who has been invited anyway isn't refused.
 - Insurers on one placement who have the same name are each shown to its broker with their address, as "Ace (ann@example.com)", and so is anyone whose name contains "@", whoever else is on it. That goes for the spreadsheet too. Case and any spaces at a name's ends don't count, and a run of spaces inside it counts as one. Names that only look alike get no address.
 - Beside an address, any run of spaces in a name is shown as one, and so is a mark that overrides the direction of text.
 - The drawing has a block for each line. On a desktop, one of 5% or more shows its share, and its insurer's number in the key below. A label may be cut short in a block, and is there in full in the key and on pointing.

@@ -28,7 +28,7 @@ The proofs stop short of the screen. Reading what someone types, and showing the
   - That no other request gives a secret away, and that no mail tells of a cap or of another round, is only tested. Delete does tell an admin that an account which hasn't been accepted is on some panel. Nothing covers how long a reply takes.
 - **Quoting** (src/quoting.stet). An invited insurer's quote is accepted if all of these hold, and otherwise refused: their round offers that layer, it's in time, their screen is up to date, the share is at most what's open, and the price is above zero and within the layer's limit. It's saved as it was sent, and keeps its time if it's unchanged. One that's withdrawn in time, from a screen that's up to date, is gone.
 - **Results and layers** (src/quoting.stet, src/placements.stet, src/market.stet). An insurer who opens an invitation is sent each of their rounds, with their saved quotes and shares and what's open. A broker is sent the tower that was saved. The check on a draft's layers refuses any that overlap, or more than 20, and no others. A further round never offers a layer that's full. That a broker's changes are accepted and saved as asked is only tested, and so is whether a placement as a whole is called open, closed or canceled.
-- **Choosing for a draft** (src/market.stet). The call that puts an insurer on a draft changes no placement that has been opened, and mails nobody, however late it comes. That a draft's screen makes just that call, and that the broker is told who was left out, are only tested.
+- **Choosing for a draft** (src/market.stet). The call that puts an insurer on a draft changes no placement that has been opened, and sends no mail about a placement, however late it comes. That a draft's screen makes just that call, and that the broker is told who was left out, are only tested.
 - **Accounts** (src/access.stet, src/state.stet). Only an admin can change or remove someone else's name, give a role, or disable, enable or delete an account. A broker can add an insurer, by mailing them an invitation. That mailing one again changes nothing else, and that an admin's changes go through, are only tested.
 - **Every change to the data** (src/state.stet, src/validity.stet). Only its broker changes a placement, apart from its closing at the deadline. Only an insurer whose account works is invited, and nobody is on a round's panel twice. Once a placement is open, its details and layers are fixed. So are a round's layers and caps, and none of its insurers is dropped. A round is only added to a closed placement that has none open. A quote is only changed by its own insurer, who is invited to its round, before the deadline. A tower only changes as a round closes, and keeps every line that it had.
 
