@@ -3,13 +3,13 @@ import server/scenarios { TestClient, anonymous }
 import server/two_worlds
 import ../share/layers { millions }
 import ../share/rounds { Lot, with_caps }
-import ./account { joined, signed_in }
-import ./main { play }
-import ./people { invited }
-import ./placements { new_broker, risk_of, save_layers, seen }
-import ./quoting { first_quote, layer_seen_by, terms_of }
-import ./market { Scene, drafted, opened, today_at }
 import ./closing { closed }
+import ./helpers/accounts { invited, joined, new_broker, signed_in }
+import ./main { play }
+import ./market { Scene, drafted, opened, today_at }
+import ./people
+import ./placements { risk_of, save_layers, seen }
+import ./quoting { first_quote, layer_seen_by, terms_of }
 
 // This fails if an insurer can see or change what's another's, or use what's only for brokers. It
 // finds each export by itself.
@@ -39,7 +39,7 @@ test "each route keeps brokers apart" with scenarios {
 test "only a broker can tell what an insurer's email address is" with scenarios {
   set_time_limit(5m)
   two_worlds.run(play, worlds => {
-    (admin, (bo, _)) = (signed_in("admin"), invited("bo"))
+    (admin, bo) = (signed_in("admin"), invited("bo").client)
     _ = worlds.secretly_either(
       owner: admin,
       outsiders: [bo, anonymous()],
@@ -57,8 +57,7 @@ const only_for_admins = "/_calls/people/* except /_calls/people/list /_calls/peo
 fn set_up_insurer(name: Str) -> Customer {
   (user, signed_out, admin) = (joined(name), joined("old-{name}"), signed_in("admin"))
   expect signed_out.post("/_calls/sign_out", "").status() == 204
-  ((clerk, _), (leaver, leaver_id)) =
-    (invited("clerk-{name}", :broker), invited("left-{name}", :broker))
+  (clerk, leaver) = (new_broker("clerk-{name}"), invited("left-{name}", :broker))
   take_part(clerk, user, name)
   Customer {
     people: [user],
@@ -67,12 +66,12 @@ fn set_up_insurer(name: Str) -> Customer {
       "/_calls/people/*", "/_calls/placements/*", "/_calls/market/*", "/_calls/closing/*",
     ],
     refused: [(signed_out, "/_calls/account/my_name"), (clerk, only_for_admins)],
-    leavers: [(leaver, admin.new_call(Server.people.set_disabled(leaver_id, true)))],
+    leavers: [(leaver.client, admin.new_call(Server.people.set_disabled(leaver.id, true)))],
   }
 }
 
 fn set_up_broker(name: Str) -> Customer {
-  (broker, insurer) = (invited("broker-{name}", :broker).0, joined(name))
+  (broker, insurer) = (new_broker("broker-{name}"), joined(name))
   take_part(broker, insurer, name)
   Customer { people: [broker, insurer] }
 }

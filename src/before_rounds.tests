@@ -1,10 +1,10 @@
 // These start on a store that the last release before rounds saved, in a scene. Bea has a placement
 // at each stage, named for it, with Ace and Bolt on its panel. Ace quoted $500,000 for 60% of each
 // one's top layer. On the closed one, Bolt's 50% or nothing didn't fit.
-import server/scenarios { TestClient, kill, start, wait }
+import server/scenarios { kill, start, wait }
 import ../share/rounds { Lot }
-import ./account { signed_in }
 import ./closing { close_early, signed_lines }
+import ./helpers/accounts { signed_in }
 import ./main { play_on }
 import ./market { Scene }
 import ./placements { Overview, seen }

@@ -5,11 +5,10 @@ import server/scenarios { TestClient, checkpoint, wait }
 import ../share/rounds { Round }
 import ./closing
 import ./drawing { is_inside }
+import ./helpers/accounts { added, eve_as_ace, invited, mail_to, new_broker }
 import ./main { play }
-import ./notices { mail_to }
-import ./panel_screens { draft_for, eve_as_ace, insurer_named, open_for }
-import ./people { added }
-import ./placements { new_broker, seen }
+import ./panel_screens { draft_for, open_for }
+import ./placements { seen }
 import ./quoting
 
 with scenarios
@@ -20,7 +19,7 @@ const search = "Insurers to invite"
 
 // Returns a tab that shows the search, and the id of its placement, which lists just Bolt.
 fn search_in(place: Place, bea: TestClient) -> (BrowserTab, Text) {
-  panel = [insurer_named("Bolt", "bolt")]
+  panel = [invited("Bolt")]
   id = if place is :draft { draft_for(bea, panel) } else { open_for(bea, panel) }
   if place is :further_round { bea.send(Server.closing.close_now(seen(bea, id))) }
   tab = bea.open_tab("/placements/{id}")
@@ -47,7 +46,7 @@ fn first_words(tab: BrowserTab, target: Str) -> List<Text> {
 
 test "a search for Ace's address shows which account has it" with test_tabs {
   play(() => {
-    _ = (insurer_named("Ace", "ace"), eve_as_ace())
+    _ = (invited("Ace"), eve_as_ace())
     (tab, _) = search_in(each(Place.all), new_broker())
     for width in [390, 1024, 1280] {
       tab.resize(width, 900)
@@ -95,7 +94,7 @@ test "whatever their name, an insurer who is offered or chosen begins with their
   set_time_limit(5m)
   play(() => {
     domain = if is_long { "example.com.{"underwriting".repeat(5)}.org" } else { "example.org" }
-    _ = insurer_named("{pieces.map(it => it.text).join("")}Eve", "eve", domain: domain)
+    _ = invited("{pieces.map(it => it.text).join("")}Eve", mailbox: "eve", domain: domain)
     (tab, _) = search_in(place, new_broker())
     for width in [390, 1024, 1280] {
       tab.resize(width, 1200)
@@ -118,7 +117,7 @@ const dune_left_out = "dune@example.com (Dune) wasn't invited."
 test "an insurer who is chosen while a draft is being opened isn't invited, until Invite is pressed"
     with test_tabs {
   play(() => {
-    (bea, dune) = (new_broker(), insurer_named("Dune", "dune"))
+    (bea, dune) = (new_broker(), invited("Dune"))
     ((tab, id), since) = (search_in(:draft, bea), checkpoint())
     tab.set_network(:late_request(5s))
     tab.click("Open for quotes")
@@ -138,7 +137,7 @@ test "an insurer who is chosen while a draft is being opened isn't invited, unti
 test "nor is one who is chosen on an offline laptop, after it was opened from a phone"
     with test_tabs {
   play(() => {
-    (bea, _) = (new_broker(), insurer_named("Dune", "dune"))
+    (bea, _) = (new_broker(), invited("Dune"))
     (laptop, id) = search_in(:draft, bea)
     laptop.set_network(:offline)
     bea.open_tab("/placements/{id}", browser: "phone").click("Open for quotes")

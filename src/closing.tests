@@ -3,13 +3,13 @@ import server/scenarios { kill, start, start_build, wait }
 import ../share/layers { millions }
 import ../share/rounds { Lot, Round }
 import ../share/shares { percent }
-import ./account { signed_in }
 import ./filling { quote }
+import ./helpers/accounts { new_broker, signed_in }
 import ./main { play }
 import ./market { Scene, opened, today_at }
-import ./placements { new_broker, risk_of, seen }
-import ./quoting { first_quote, layer_seen_by, terms_of }
 import ./people
+import ./placements { risk_of, seen }
+import ./quoting { first_quote, layer_seen_by, terms_of }
 
 with scenarios
 

@@ -5,8 +5,8 @@ import server/scenarios { becomes_true, wait }
 import ../share/layers { Layer, millions }
 import ../share/money { Amount }
 import ../share/quotes { OfferedShare }
-import ./account { signed_in }
 import ./closing { close_early, closed, quoted, signed_lines }
+import ./helpers/accounts { signed_in }
 import ./main { play }
 import ./market { Scene, drafted, opened, today_at }
 import ./people

@@ -6,9 +6,9 @@ import ../share/money { Amount }
 import ../share/quotes { OfferedShare }
 import ./closing { close_early }
 import ./further_rounds { first_closed }
+import ./helpers/accounts { invited }
 import ./main { play }
 import ./market { Scene, drafted, today_at }
-import ./people { invited }
 import ./placements { save_layers, seen }
 import ./quoting { first_quote, terms_of }
 
@@ -22,9 +22,16 @@ fn narrow_lines() -> Scene {
   Scene { id, bea, ace, bolt, cove } = scene
   others = ["munich-re", "transatlantic-reinsurance", "zurich"].map(name => invited(name))
   save_layers(bea, id, [millions(1, 2), millions(2, 50)])
-  bea.send(Server.market.add_to_draft(id, others.map(it => it.1)))
+  bea.send(Server.market.add_to_draft(id, others.map(it => it.id)))
   bea.send(Server.market.open(seen(bea, id), today_at("12:00")))
-  for i, insurer in [ace, copy others[1].0, copy others[0].0, bolt, copy others[2].0, cove] {
+  for i, insurer in [
+    ace,
+    copy others[1].client,
+    copy others[0].client,
+    bolt,
+    copy others[2].client,
+    cove,
+  ] {
     for position in 0..2 {
       _ = insurer.send(first_quote(id, position, terms_of(100, shares[i])))
     }
@@ -112,11 +119,11 @@ test "so are large figures beside a long name" with test_tabs {
       ),
       ("zurich", 999_999_999_999.99, 999_999_999_999.99, "$999,999,999,999.99 $999,999,999,999.99"),
     )
-    (insurer, insurer_id) = invited(name)
+    insurer = invited(name)
     save_layers(bea, id, [Layer { from: 0, to: limit }])
-    bea.send(Server.market.add_to_draft(id, [insurer_id]))
+    bea.send(Server.market.add_to_draft(id, [insurer.id]))
     bea.send(Server.market.open(seen(bea, id), today_at("12:00")))
-    _ = insurer.send(first_quote(id, 0, terms_of(price, 100)))
+    _ = insurer.client.send(first_quote(id, 0, terms_of(price, 100)))
     close_early(scene)
 
     tab = bea.open_tab("/placements/{id}")

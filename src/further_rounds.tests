@@ -1,19 +1,18 @@
 // Further rounds, as the server runs them. Each scene here follows from the one before it.
 import calls
 import tasks
-import server/scenarios { TestClient, checkpoint, kill, set_peer, start, start_build, wait }
+import server/scenarios { TestClient, checkpoint, kill, set_peer, start_build, wait }
 import ../share/cover { cover_of }
 import ../share/layers { millions }
 import ../share/money { Money }
 import ../share/rounds { Lot }
 import ../share/shares { Percent }
-import ./account { signed_in }
 import ./closing { close_early, signed_lines }
+import ./helpers/accounts { Account, id_of, invited, mail_to, new_broker, signed_in }
 import ./main { play }
 import ./market { Scene, drafted, today_at }
-import ./notices { mail_to }
-import ./people { id_of, invited }
-import ./placements { new_broker, save_layers, seen }
+import ./people
+import ./placements { save_layers, seen }
 import ./quoting { first_quote, layer_seen_by, terms_of }
 
 with scenarios
@@ -32,7 +31,7 @@ pub fn first_closed() -> (Scene, TestClient) {
   _ = bolt.send(first_quote(id, 1, terms_of(450_000, 50, 40)))
   _ = cove.send(first_quote(id, 2, terms_of(200_000, 100)))
   close_early(scene)
-  (scene, invited("dune").0)
+  (scene, invited("dune").client)
 }
 
 pub fn further_round(
@@ -242,7 +241,7 @@ test "a newcomer's canceled round is told in the same words as a canceled first 
   play(() => {
     (scene, _) = second_closed()
     Scene { bea, .. } = scene
-    (elm, elm_id) = invited("elm")
+    Account { id: elm_id, client: elm } = invited("elm")
     is_first = each(false, true)
     id = if is_first { bea.send(Server.placements.copy_to_draft(scene.id)) } else { scene.id }
     if is_first {

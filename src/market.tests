@@ -2,10 +2,10 @@ import test_tabs { css }
 import time
 import server/scenarios { TestClient, wait }
 import ../share/layers { layer_name, millions }
-import ./account { signed_in }
+import ./helpers/accounts { invited, new_broker, signed_in }
 import ./main { play }
-import ./people { invited }
-import ./placements { new_broker, risk_of, save_layers, seen }
+import ./people
+import ./placements { risk_of, save_layers, seen }
 import ./quoting
 
 with scenarios
@@ -16,12 +16,11 @@ pub data Scene { id: Text, bea: TestClient, ace: TestClient, bolt: TestClient, c
 // The tower has a deductible of 1m, and nothing from 20m to 30m.
 pub fn drafted() -> Scene {
   bea = new_broker()
-  ((ace, ace_id), (bolt, bolt_id), (cove, cove_id)) =
-    (invited("ace"), invited("bolt"), invited("cove"))
+  (ace, bolt, cove) = (invited("ace"), invited("bolt"), invited("cove"))
   id = bea.send(Server.placements.add(risk_of("Mill")))
   save_layers(bea, id, [millions(1, 10), millions(10, 20), millions(30, 50)])
-  bea.send(Server.market.add_to_draft(id, [ace_id, bolt_id, cove_id]))
-  Scene { id, bea, ace, bolt, cove }
+  bea.send(Server.market.add_to_draft(id, [ace.id, bolt.id, cove.id]))
+  Scene { id, bea, ace: ace.client, bolt: bolt.client, cove: cove.client }
 }
 
 // It closes at noon on the scene's first day.
@@ -69,7 +68,7 @@ test "a broker chooses insurers, opens the placement and extends it" with test_t
 test "an insurer who is chosen just before opening is invited" with test_tabs {
   play(() => {
     Scene { id, bea, .. } = drafted()
-    (dune, _) = invited("dune")
+    dune = invited("dune").client
     tab = bea.open_tab("/placements/{id}")
     tab.type("Insurers to invite", "dune")
     tab.click("dune@example.com dune")
@@ -126,7 +125,7 @@ test "however a draft's Remove is pressed, it takes its own row and no other" wi
 
 test "a placement can't open without a layer, an insurer and a sensible deadline" {
   play(() => {
-    (bea, (_, ace_id)) = (new_broker(), invited("ace"))
+    (bea, ace_id) = (new_broker(), invited("ace").id)
     id = bea.send(Server.placements.add(risk_of("Mill")))
     noon = today_at("12:00")
     expect refusal_to_open(bea, id, noon) == "Set out at least one layer first."
@@ -159,7 +158,7 @@ test "only an insurer whose account works can be invited" {
   play(() => {
     is_open = each(false, true)
     Scene { id, bea, .. } = if is_open { opened() } else { drafted() }
-    ((_, bob_id), (_, dune_id)) = (invited("bob", :broker), invited("dune"))
+    (bob_id, dune_id) = (invited("bob", :broker).id, invited("dune").id)
     signed_in("admin").send(Server.people.set_disabled(dune_id, true))
     for other_id in [bob_id, dune_id, "nobody"] {
       expect bea.send(adding(is_open, id, other_id)) fails e
@@ -191,7 +190,7 @@ test "a deadline only moves later, and not once it has passed" {
     wait(3h)
     expect bea.send(Server.market.extend(id, 0, today_at("18:00"))) fails e
       and e.message == "Quoting has closed."
-    expect bea.send(Server.market.invite(id, 0, [invited("dune").1])) fails e
+    expect bea.send(Server.market.invite(id, 0, [invited("dune").id])) fails e
       and e.message == "Quoting has closed."
   })
 }

@@ -1,23 +1,16 @@
-import server/scenarios { Checkpoint, checkpoint, kill, last_as_reply, start, wait }
-import ./account { signed_in }
+import server/scenarios { checkpoint, kill, start, wait }
+import ./helpers/accounts { invited, mail_to, signed_in }
 import ./main { play }
 import ./market { Scene, drafted, opened, today_at }
-import ./people { invited }
+import ./people
 import ./placements { seen }
 
 with scenarios
 
-// The text of each mail that they've been sent since then.
-pub fn mail_to(name: Str, since: Checkpoint) -> List<Text> {
-  wait(10s)
-  sent = since.outgoing_calls("MAIL {name}@example.com")
-  List.filled_by(sent.size, i => Text(last_as_reply(sent[..i + 1]).body))
-}
-
 test "insurers hear nothing of a draft, and are each mailed once when it opens" {
   play(() => {
     Scene { id, bea, .. } = drafted()
-    ((_, dune_id), since) = (invited("dune"), checkpoint())
+    (dune_id, since) = (invited("dune").id, checkpoint())
     bea.send(Server.market.add_to_draft(id, [dune_id]))
     expect mail_to("dune", since).is_empty()
 
@@ -37,7 +30,7 @@ test "insurers hear nothing of a draft, and are each mailed once when it opens" 
 test "a late invitation is mailed only to the newcomer" {
   play(() => {
     Scene { id, bea, .. } = opened()
-    (_, dune_id) = invited("dune")
+    dune_id = invited("dune").id
     wait(1m)
     since = checkpoint()
     bea.send(Server.market.invite(id, 0, [seen(bea, id).value.panel[0].id, dune_id]))

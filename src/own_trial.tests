@@ -7,9 +7,9 @@ import ../share/money { Money }
 import ../share/quotes { OfferedShare }
 import ./closing { close_early }
 import ./further_rounds { excess, first_closed, further_round, primary }
+import ./helpers/accounts { invited }
 import ./main { play }
 import ./market { Scene, drafted, opened, today_at }
-import ./people { invited }
 import ./placements { save_layers, seen }
 import ./quoting { first_quote, terms_of, type_quote }
 
@@ -129,7 +129,7 @@ test "a trial takes in a further round's lines once it closes, and never a cance
     expect cost_of(dunes, "21m") == dune_at_21m
     expect cost_of(trial_of(bolt, id), "21m") == bolt_at_21m
 
-    (elm, _) = invited("elm")
+    elm = invited("elm").client
     bea.send(further_round(scene, excess, ["dune", "elm"]))
     _ = dune.send(first_quote(id, 1, terms_of(100_000, 20), own_round: 1))
     _ = elm.send(first_quote(id, 1, terms_of(100_000, 20)))

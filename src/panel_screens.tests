@@ -1,33 +1,16 @@
 // How a broker's screens show the insurers on a panel.
 import test_tabs { BrowserTab, css }
-import server/scenarios { TestClient, anonymous, becomes_true, checkpoint, kill, start, wait }
+import server/scenarios { TestClient, becomes_true, checkpoint, kill, start, wait }
 import ../share/layers { millions }
-import ./account { mailed_code, signed_in }
 import ./closing
+import ./helpers/accounts { Account, eve_as_ace, invited, mail_to, new_broker, signed_in }
 import ./main { play }
 import ./market { Scene, drafted, opened, today_at }
-import ./notices { mail_to }
-import ./people { id_of }
-import ./placements { new_broker, risk_of, save_layers, seen }
+import ./people
+import ./placements { risk_of, save_layers, seen }
 import ./quoting { first_quote, terms_of }
-import ./reset
 
 with scenarios
-
-pub data Account { id: Text, client: TestClient }
-
-pub fn insurer_named(name: Str, mailbox: Str, domain: Str = "example.com") -> Account {
-  (admin, since) = (signed_in("admin"), checkpoint())
-  admin.send(Server.people.invite(name, "{mailbox}@{domain}", :insurer))
-  code = mailed_code(mailbox, since, domain: domain)
-  anonymous().send(Server.reset.set_password(code, "a-password"))
-  Account { id: id_of(admin, mailbox, domain: domain), client: signed_in(mailbox, domain: domain) }
-}
-
-// Her name has Ace's address in it, and then enough room to push her own out of sight.
-pub fn eve_as_ace() -> Account {
-  insurer_named("Ace (ace@example.com){"\u{2003}".repeat(79)}", "eve", domain: "example.org")
-}
 
 // Returns the id of a draft that has one layer, from $1m to $11m.
 pub fn draft_for(broker: TestClient, panel: [Account]) -> Text {
@@ -53,8 +36,8 @@ fn spreadsheet(tab: BrowserTab) -> List<Text> {
 
 test "two insurers of one name have their addresses all through the result" with test_tabs {
   play(() => {
-    (bea, ann, al) = (new_broker(), insurer_named("Ace", "ann"), insurer_named("ACE", "al"))
-    bolt = insurer_named("Bolt", "bolt")
+    (bea, ann, al) = (new_broker(), invited("Ace", mailbox: "ann"), invited("ACE", mailbox: "al"))
+    bolt = invited("Bolt")
     id = open_for(bea, [ann, al, bolt])
     _ = ann.client.send(first_quote(id, 0, terms_of(500_000, 60)))
     _ = al.client.send(first_quote(id, 0, terms_of(1_000_000, 60, 10)))
@@ -91,9 +74,9 @@ test "two insurers of one name have their addresses all through the result" with
 test "a name only gets an address once its like is on the panel, and no insurer is sent that"
     with test_tabs {
   play(() => {
-    (bea, ann, al) = (new_broker(), insurer_named("Ace", "ann"), insurer_named("ACE", "al"))
+    (bea, ann, al) = (new_broker(), invited("Ace", mailbox: "ann"), invited("ACE", mailbox: "al"))
     _ = open_for(bea, [ann, al])
-    id = open_for(bea, [ann, insurer_named("Bolt", "bolt")])
+    id = open_for(bea, [ann, invited("Bolt")])
     tab = bea.open_tab("/placements/{id}")
     expect tab.texts(css(".panel li > div")) == ["Ace", "Bolt"]
 
@@ -116,7 +99,7 @@ test "a name only gets an address once its like is on the panel, and no insurer 
 
 test "a draft says which of two insurers of one name has to be removed" with test_tabs {
   play(() => {
-    (bea, ann, al) = (new_broker(), insurer_named("Ace", "ann"), insurer_named("Ace", "al"))
+    (bea, ann, al) = (new_broker(), invited("Ace", mailbox: "ann"), invited("Ace", mailbox: "al"))
     id = draft_for(bea, [ann, al])
     signed_in("admin").send(Server.people.set_role(al.id, :broker))
     tab = bea.open_tab("/placements/{id}")
@@ -130,8 +113,8 @@ test "a draft says which of two insurers of one name has to be removed" with tes
 
 test "someone who is named after another's address is shown with their own" with test_tabs {
   play(() => {
-    (bea, _, eve) = (new_broker(), insurer_named("Ace", "ace"), eve_as_ace())
-    id = open_for(bea, [eve, insurer_named("Bolt", "bolt")])
+    (bea, _, eve) = (new_broker(), invited("Ace"), eve_as_ace())
+    id = open_for(bea, [eve, invited("Bolt")])
     kill()
     start([])
     _ = signed_in("eve", domain: "example.org").send(first_quote(id, 0, terms_of(1_000, 100)))
@@ -149,7 +132,7 @@ test "someone who is named after another's address is shown with their own" with
 test "the whole of a long label can be read on pointing at its block" with test_tabs {
   play(() => {
     mailbox = "underwriting".repeat(5)
-    (bea, ann, al) = (new_broker(), insurer_named("Ace", mailbox), insurer_named("Ace", "al"))
+    (bea, ann, al) = (new_broker(), invited("Ace", mailbox: mailbox), invited("Ace", mailbox: "al"))
     id = open_for(bea, [ann, al])
     _ = ann.client.send(first_quote(id, 0, terms_of(500_000, 5)))
     bea.send(Server.closing.close_now(seen(bea, id)))
@@ -170,8 +153,8 @@ fn marked(tab: BrowserTab) -> List<Text> {
 
 test "the broker sees that an insurer is disabled, and their quote still stands" with test_tabs {
   play(() => {
-    (bea, admin, ace) = (new_broker(), signed_in("admin"), insurer_named("Ace", "ann"))
-    id = open_for(bea, [ace, insurer_named("Bolt", "bolt")])
+    (bea, admin, ace) = (new_broker(), signed_in("admin"), invited("Ace", mailbox: "ann"))
+    id = open_for(bea, [ace, invited("Bolt")])
     _ = ace.client.send(first_quote(id, 0, terms_of(500_000, 60)))
     tab = bea.open_tab("/placements/{id}")
     admin.send(Server.people.set_disabled(ace.id, true))

@@ -1,39 +1,16 @@
 import calls { Seen }
 import tasks
-import test_tabs { css, open_tab }
-import server/scenarios { TestClient, anonymous, checkpoint }
-import ./account { mailed_code, signed_in }
+import test_tabs { css }
+import server/scenarios { anonymous, checkpoint }
+import ./account
+import ./helpers/accounts { added, id_of, invited, mailed_code, new_broker, person_at, signed_in }
 import ./main { play }
 import ./market { Scene, drafted, opened }
 import ./people
-import ./placements { new_broker, seen }
+import ./placements { seen }
 import ./quoting { first_quote, layer_seen_by, terms_of }
 import ./reset
 import ./roles { Role }
-
-// Returns someone whom the admin has invited, and their account's id.
-pub fn invited(name: Str, role: Role = :insurer) -> (TestClient, Text) {
-  (admin, since) = (signed_in("admin"), checkpoint())
-  admin.send(Server.people.invite(name, "{name}@example.com", role))
-  anonymous().send(Server.reset.set_password(mailed_code(name, since), "a-password"))
-  (signed_in(name), id_of(admin, name))
-}
-
-// Returns the id of an insurer who is added at that address, and doesn't accept.
-pub fn added(staff: TestClient, name: Str, mailbox: Str) -> Text {
-  since = checkpoint()
-  staff.send(Server.people.invite(name, "{mailbox}@example.com", :insurer))
-  _ = mailed_code(mailbox, since)  // so that it isn't taken for a later one
-  id_of(staff, mailbox)
-}
-
-fn person_at(staff: TestClient, mailbox: Str, domain: Str = "example.com") -> Person? {
-  staff.send(Server.people.list()).first_where(it => it.email == "{mailbox}@{domain}")
-}
-
-pub fn id_of(staff: TestClient, mailbox: Str, domain: Str = "example.com") -> Text {
-  person_at(staff, mailbox, domain: domain)?.id else panic("not listed")
-}
 
 test "an admin invites someone as a broker, demotes them, and disables them"
     with scenarios, test_tabs {
@@ -57,7 +34,7 @@ test "an admin invites someone as a broker, demotes them, and disables them"
 
 test "a broker can't give a role, or change their equals or an admin" with scenarios {
   play(() => {
-    ((ann, _), _) = (invited("ann", :broker), invited("bo", :broker))
+    (ann, _) = (new_broker("ann"), new_broker("bo"))
     inviting = Server.people.invite("cy", "cy@example.com", :broker)
     expect ann.send(inviting) fails e and e.kind is :forbidden
     for person in ann.send(Server.people.list()) {
@@ -68,10 +45,11 @@ test "a broker can't give a role, or change their equals or an admin" with scena
 
 test "an admin can disable another, even the first, but not themselves" with scenarios {
   play(() => {
-    ((ann, ann_id), first) = (invited("ann", :admin), signed_in("admin"))
-    ann.send(Server.people.set_disabled(id_of(ann, "admin"), true))
+    (ann, first) = (invited("ann", :admin), signed_in("admin"))
+    ann.client.send(Server.people.set_disabled(id_of(first, "admin"), true))
     expect first.send(Server.people.list()) fails e and e.kind is :signed_out
-    expect ann.send(Server.people.set_disabled(ann_id, true)) fails e and e.kind is :forbidden
+    expect ann.client.send(Server.people.set_disabled(ann.id, true)) fails e
+      and e.kind is :forbidden
   })
 }
 
@@ -79,7 +57,7 @@ test "trying to delete an insurer who has accepted doesn't tell anyone whether t
     with scenarios {
   play(() => {
     Scene { id, bea, .. } = if each(false, true) { opened() } else { drafted() }
-    ((bob, _), (_, dune_id)) = (invited("bob", :broker), invited("dune"))
+    (bob, dune_id) = (new_broker("bob"), invited("dune").id)
     for (caller, status) in [(bob, 403), (signed_in("admin"), 409)] {
       listed = caller.post_call(Server.people.withdraw(seen(bea, id).value.panel[0].id))
       unlisted = caller.post_call(Server.people.withdraw(dune_id))
@@ -107,7 +85,7 @@ test "a broker can't lock out an insurer who has quoted, even on their own place
 
 test "a broker can't enable an insurer whom an admin has disabled" with scenarios {
   play(() => {
-    (bo, (_, ace_id)) = (new_broker("bo"), invited("ace"))
+    (bo, ace_id) = (new_broker("bo"), invited("ace").id)
     signed_in("admin").send(Server.people.set_disabled(ace_id, true))
     expect bo.send(Server.people.set_disabled(ace_id, false)) fails e and e.kind is :forbidden
     expect person_at(bo, "ace")?.is_disabled == true
@@ -116,7 +94,7 @@ test "a broker can't enable an insurer whom an admin has disabled" with scenario
 
 test "only an admin is offered Disable, Enable and Delete" with scenarios, test_tabs {
   play(() => {
-    (admin, bo, (_, ace_id)) = (signed_in("admin"), new_broker("bo"), invited("ace"))
+    (admin, bo, ace_id) = (signed_in("admin"), new_broker("bo"), invited("ace").id)
     admin.send(Server.people.set_disabled(ace_id, true))
     _ = added(bo, "Cove", "cove")
     tab = bo.open_tab("/people")
@@ -170,7 +148,7 @@ test "a broker changes no account by inviting its address again" with scenarios 
   play(() => {
     (admin, bo) = (signed_in("admin"), new_broker("bo"))
     (role, has_accepted, is_disabled) = (each(Role.all), each(false, true), each(false, true))
-    cove_id = if has_accepted { invited("cove").1 } else { added(admin, "cove", "cove") }
+    cove_id = if has_accepted { invited("cove").id } else { added(admin, "cove", "cove") }
     admin.send(Server.people.set_role(cove_id, role))
     if is_disabled { admin.send(Server.people.set_disabled(cove_id, true)) }
 

@@ -2,14 +2,11 @@ import test_tabs { BrowserTab, css }
 import server/scenarios { TestClient, kill, start }
 import ../share/layers { Layer, millions }
 import ../share/rounds { Cap }
-import ./account { joined, signed_in }
 import ./closing { closed }
+import ./helpers/accounts { joined, new_broker, signed_in }
 import ./main { play }
-import ./people { invited }
 
 with scenarios
-
-pub fn new_broker(name: Str = "bea") -> TestClient { invited(name, :broker).0 }
 
 pub fn risk_of(property: Str) -> Risk { Risk { property, description: "", currency: :usd } }
 

@@ -1,13 +1,13 @@
 import test_tabs { BrowserTab, css }
 import server/scenarios { TestClient, kill, start, wait }
+import ../share/layers { millions }
 import ../share/money { Amount }
 import ../share/quotes { OfferedShare }
-import ../share/shares { Share }
-import ../share/layers { millions }
 import ../share/rounds { Lot, Round }
+import ../share/shares { Share }
 import ../share/tower { Tower }
 import ./filling { first_fill, quote }
-import ./account { joined }
+import ./helpers/accounts { joined }
 import ./main { play }
 import ./market { Scene, drafted, opened }
 import ./placements { risk_of, seen }

@@ -1,17 +1,17 @@
 // What the broker and the insurers see of further rounds. Each figure was worked out by hand from
 // the quotes in further_rounds.tests.
 import test_tabs { BrowserTab, css }
-import server/scenarios { becomes_true, wait }
+import server/scenarios { becomes_true }
 import ../share/rounds { Lot }
-import ./account { signed_in }
 import ./closing { close_early }
-import ./main { play }
-import ./market { Scene }
-import ./people { id_of }
-import ./quoting { first_quote, terms_of, type_quote }
 import ./further_rounds {
   excess, first_closed, further_round, open_second, quote_in_second, second_closed, third_quoted,
 }
+import ./helpers/accounts { id_of, signed_in }
+import ./main { play }
+import ./market { Scene }
+import ./people
+import ./quoting { first_quote, terms_of, type_quote }
 
 with scenarios
 

@@ -4,13 +4,13 @@ import calls { Seen }
 import server/scenarios { TestClient, anonymous, wait }
 import server/two_worlds
 import ../share/rounds { Cap, CappedLayer, with_caps }
-import ./account { signed_in }
 import ./closing { close_early }
 import ./further_rounds { excess, first_closed, further_round, open_second, primary }
+import ./helpers/accounts { added, invited, new_broker, signed_in }
 import ./main { play }
 import ./market { Scene, adding, drafted, opened, today_at }
-import ./people { added, invited }
-import ./placements { save_layers, seen }
+import ./people
+import ./placements { seen }
 import ./quoting { first_quote, layer_seen_by, terms_of }
 
 with scenarios
@@ -170,7 +170,7 @@ test "an insurer can't tell who else has been invited" {
   set_time_limit(5m)
   two_worlds.run(play, worlds => {
     Scene { id, bea, bolt, .. } = opened()
-    (_, dune_id) = invited("dune")
+    dune_id = invited("dune").id
     _ = worlds.secretly(
       owner: bea,
       outsiders: [bolt],
@@ -187,7 +187,7 @@ test "neither another broker nor an admin can tell whom a broker has chosen or i
   is_open = each(false, true)
   two_worlds.run(play, worlds => {
     Scene { id, bea, .. } = if is_open { opened() } else { drafted() }
-    ((bob, _), (_, dune_id)) = (invited("bob", :broker), invited("dune"))
+    (bob, dune_id) = (new_broker("bob"), invited("dune").id)
     _ = worlds.secretly(
       owner: bea,
       outsiders: [bob, signed_in("admin")],
@@ -204,7 +204,7 @@ test "another broker can't tell whether someone who hasn't accepted their accoun
   set_time_limit(5m)
   two_worlds.run(play, worlds => {
     Scene { id, bea, .. } = opened()
-    ((bob, _), dune_id) = (invited("bob", :broker), added(bea, "Dune", "dune"))
+    (bob, dune_id) = (new_broker("bob"), added(bea, "Dune", "dune"))
     _ = worlds.secretly(
       owner: bea,
       outsiders: [bob],
