@@ -1,5 +1,4 @@
-import ./layers { millions }
-import ./loss { line, sample_tower }
+import ./sample_towers { line, millions, sample_tower }
 import ./tower { FilledLayer }
 
 test "the gaps are the unsigned shares and the room between layers, but not the deductible" {

@@ -1,7 +1,4 @@
-// A layer between two numbers of millions.
-pub fn millions(from: Int, to: Int) -> Layer {
-  Layer { from: money.Money(from * 1_000_000), to: money.Money(to * 1_000_000) }
-}
+import ./sample_towers { millions }
 
 test "layers may touch or leave room, but not overlap or be out of order" {
   expect are_stacked([]) and are_stacked([millions(0, 5), millions(5, 10), millions(20, 30)])

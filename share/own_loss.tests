@@ -1,6 +1,5 @@
-import ./layers { millions }
-import ./loss { line }
 import ./quotes { OfferedShare }
+import ./sample_towers { line, millions }
 import ./tower { FilledLayer }
 
 fn held_by_ace() -> List<Holding> {

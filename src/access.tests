@@ -1,15 +1,17 @@
 import server/access_test { Customer }
 import server/scenarios { TestClient, anonymous }
 import server/two_worlds
-import ../share/layers { millions }
 import ../share/rounds { Lot, with_caps }
+import ../share/sample_towers { millions }
 import ./closing { closed }
 import ./helpers/accounts { invited, joined, new_broker, signed_in }
+import ./helpers/requests { first_quote, layer_seen_by, save_layers, seen }
+import ./helpers/values { risk_of, terms_of, today_at }
 import ./main { play }
-import ./market { Scene, drafted, opened, today_at }
+import ./market { Scene, drafted, opened }
 import ./people
-import ./placements { risk_of, save_layers, seen }
-import ./quoting { first_quote, layer_seen_by, terms_of }
+import ./placements
+import ./quoting
 
 // This fails if an insurer can see or change what's another's, or use what's only for brokers. It
 // finds each export by itself.

@@ -1,13 +1,13 @@
 // Each field that takes an amount reads it in the same way.
 import test_tabs { css }
 import server/scenarios
-import ../share/layers { Layer, millions }
 import ../share/money { Amount }
+import ../share/sample_towers { millions }
 import ./closing { closed }
+import ./helpers/requests { layer_seen_by, open_draft, save_layers, seen }
 import ./main { play }
-import ./market { Scene, drafted, today_at }
-import ./placements { save_layers, seen }
-import ./quoting { layer_seen_by, type_quote }
+import ./market { Scene, drafted }
+import ./quoting { type_quote }
 
 with scenarios
 
@@ -63,7 +63,7 @@ test "a cap is refused if it has a comma after a leading zero" with test_tabs {
 test "a price is refused if it has a comma after a leading zero" with test_tabs {
   play(() => {
     Scene { id, bea, ace, .. } = wide_draft()
-    bea.send(Server.market.open(seen(bea, id), today_at("12:00")))
+    open_draft(bea, id)
     (typed, amount) = each(samples)
     tab = ace.open_tab("/invitations/{id}")
     tab.click("Quote on Primary")

@@ -5,10 +5,11 @@ import server/scenarios { kill, start, wait }
 import ../share/rounds { Lot }
 import ./closing { close_early, signed_lines }
 import ./helpers/accounts { signed_in }
+import ./helpers/requests { layer_seen_by, seen }
+import ./helpers/values { terms_of }
 import ./main { play_on }
 import ./market { Scene }
-import ./placements { Overview, seen }
-import ./quoting { layer_seen_by, terms_of }
+import ./placements { Overview }
 
 with scenarios
 

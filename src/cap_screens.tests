@@ -1,12 +1,12 @@
 // How a broker sets the first round's caps, and sees them.
 import test_tabs { css }
 import server/scenarios
-import ../share/layers { millions }
+import ../share/sample_towers { millions }
 import ./closing { close_early }
+import ./helpers/requests { first_quote, open_draft, save_layers }
+import ./helpers/values { terms_of }
 import ./main { play }
-import ./market { Scene, drafted, today_at }
-import ./placements { save_layers, seen }
-import ./quoting { first_quote, terms_of }
+import ./market { Scene, drafted }
 
 with scenarios
 
@@ -41,7 +41,7 @@ test "the broker sees a cap at every stage, and a copy has it too" with test_tab
     scene = drafted()
     Scene { id, bea, ace, .. } = scene
     save_layers(bea, id, [millions(1, 11), millions(11, 31)], caps: [600_000])
-    bea.send(Server.market.open(seen(bea, id), today_at("12:00")))
+    open_draft(bea, id)
     _ = ace.send(first_quote(id, 0, terms_of(600_000.01, 30)))
     expect save_layers(bea, id, [millions(1, 11), millions(11, 31)], caps: [700_000]) fails _
 

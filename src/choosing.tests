@@ -6,9 +6,9 @@ import ../share/rounds { Round }
 import ./closing
 import ./drawing { is_inside }
 import ./helpers/accounts { added, eve_as_ace, invited, mail_to, new_broker }
+import ./helpers/requests { seen }
 import ./main { play }
 import ./panel_screens { draft_for, open_for }
-import ./placements { seen }
 import ./quoting
 
 with scenarios

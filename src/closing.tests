@@ -1,15 +1,16 @@
 import tasks
 import server/scenarios { kill, start, start_build, wait }
-import ../share/layers { millions }
 import ../share/rounds { Lot, Round }
+import ../share/sample_towers { millions }
 import ../share/shares { percent }
-import ./filling { quote }
 import ./helpers/accounts { new_broker, signed_in }
+import ./helpers/requests { first_quote, layer_seen_by, open_draft, seen }
+import ./helpers/values { quote, risk_of, terms_of, today_at }
 import ./main { play }
-import ./market { Scene, opened, today_at }
+import ./market { Scene, opened }
 import ./people
-import ./placements { risk_of, seen }
-import ./quoting { first_quote, layer_seen_by, terms_of }
+import ./placements
+import ./quoting
 
 with scenarios
 
@@ -81,7 +82,7 @@ test "a new build starts on the rows of every stage, which it tests first" {
     Scene { id, bea, ace, .. } = scene
     for is_canceled in [true, false] {
       copy_id = bea.send(Server.placements.copy_to_draft(id))
-      bea.send(Server.market.open(seen(bea, copy_id), today_at("12:00")))
+      open_draft(bea, copy_id)
       _ = ace.send(first_quote(copy_id, 0, terms_of(100, 50)))
       if is_canceled { bea.send(Server.market.cancel(copy_id, 0)) }
     }

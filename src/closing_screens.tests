@@ -2,16 +2,19 @@
 // quotes in closing.tests.
 import test_tabs { css }
 import server/scenarios { becomes_true, wait }
-import ../share/layers { Layer, millions }
+import ../share/layers { Layer }
 import ../share/money { Amount }
 import ../share/quotes { OfferedShare }
+import ../share/sample_towers { millions }
 import ./closing { close_early, closed, quoted, signed_lines }
 import ./helpers/accounts { signed_in }
+import ./helpers/requests { first_quote, open_draft, save_layers, seen }
+import ./helpers/values { terms_of, today_at }
 import ./main { play }
-import ./market { Scene, drafted, opened, today_at }
+import ./market { Scene, drafted, opened }
 import ./people
-import ./placements { save_layers, seen }
-import ./quoting { first_quote, terms_of, type_quote }
+import ./placements
+import ./quoting { type_quote }
 
 with scenarios
 
@@ -122,7 +125,7 @@ test "a full tower has no gaps, and an insurer who lost isn't counted as signed"
     scene = drafted()
     Scene { id, bea, ace, bolt, .. } = scene
     save_layers(bea, id, [millions(0, 10)])
-    bea.send(Server.market.open(seen(bea, id), today_at("12:00")))
+    open_draft(bea, id)
     _ = ace.send(first_quote(id, 0, terms_of(200, 100)))
     _ = bolt.send(first_quote(id, 0, terms_of(100, 100)))
     close_early(scene)
@@ -190,7 +193,7 @@ fn closed_with(limit: Amount, shares: [OfferedShare]) -> Scene {
   scene = drafted()
   Scene { id, bea, ace, bolt, cove } = scene
   save_layers(bea, id, [Layer { from: 0, to: limit }])
-  bea.send(Server.market.open(seen(bea, id), today_at("12:00")))
+  open_draft(bea, id)
   for i, insurer in [ace, bolt, cove] {
     _ = insurer.send(first_quote(id, 0, terms_of(1, shares[i])))
   }
@@ -228,7 +231,7 @@ test "the broker's list says how far along each placement is" with test_tabs {
   play(() => {
     Scene { id, bea, ace, .. } = closed()
     open_id = bea.send(Server.placements.copy_to_draft(id))
-    bea.send(Server.market.open(seen(bea, open_id), today_at("15:00")))
+    open_draft(bea, open_id, until: "15:00")
     for position in 0..2 { _ = ace.send(first_quote(open_id, position, terms_of(1, 1))) }
     _ = bea.send(Server.placements.copy_to_draft(id))
     expect bea.open_tab("/").texts(css("tbody tr")) == [

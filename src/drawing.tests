@@ -1,16 +1,17 @@
 // Whether the drawing and the figures beside it can be read, as measured in a real browser.
 import test_tabs { BoundingBox, BrowserTab, css }
 import server/scenarios
-import ../share/layers { Layer, millions }
+import ../share/layers { Layer }
 import ../share/money { Amount }
 import ../share/quotes { OfferedShare }
+import ../share/sample_towers { millions }
 import ./closing { close_early }
 import ./further_rounds { first_closed }
 import ./helpers/accounts { invited }
+import ./helpers/requests { first_quote, open_draft, save_layers }
+import ./helpers/values { terms_of }
 import ./main { play }
-import ./market { Scene, drafted, today_at }
-import ./placements { save_layers, seen }
-import ./quoting { first_quote, terms_of }
+import ./market { Scene, drafted }
 
 with scenarios
 
@@ -23,7 +24,7 @@ fn narrow_lines() -> Scene {
   others = ["munich-re", "transatlantic-reinsurance", "zurich"].map(name => invited(name))
   save_layers(bea, id, [millions(1, 2), millions(2, 50)])
   bea.send(Server.market.add_to_draft(id, others.map(it => it.id)))
-  bea.send(Server.market.open(seen(bea, id), today_at("12:00")))
+  open_draft(bea, id)
   for i, insurer in [
     ace,
     copy others[1].client,
@@ -122,7 +123,7 @@ test "so are large figures beside a long name" with test_tabs {
     insurer = invited(name)
     save_layers(bea, id, [Layer { from: 0, to: limit }])
     bea.send(Server.market.add_to_draft(id, [insurer.id]))
-    bea.send(Server.market.open(seen(bea, id), today_at("12:00")))
+    open_draft(bea, id)
     _ = insurer.client.send(first_quote(id, 0, terms_of(price, 100)))
     close_early(scene)
 

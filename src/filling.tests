@@ -1,20 +1,5 @@
-import ../share/layers { Layer, millions }
-import ../share/money { Amount }
-import ../share/quotes { OfferedShare }
-
-pub fn quote(
-  insurer_id: Str,
-  price: Amount,
-  share: OfferedShare,
-  minimum: Share = 0,
-  sent_after: Duration = 0s,
-) -> Quote {
-  Quote { insurer_id, terms: Terms { price, share, minimum }, sent_at: Moment.epoch() + sent_after }
-}
-
-pub fn first_fill(layer: Layer, quotes: [Quote], cap: Cap? = none) -> FilledLayer {
-  fill(FilledLayer { layer, lines: [] }, 0, quotes, cap)
-}
+import ../share/sample_towers { millions }
+import ./helpers/values { first_fill, quote }
 
 fn signed_from(quotes: [Quote], cap: Cap? = none) -> Text {
   lines = first_fill(millions(0, 10), quotes, cap: cap).lines

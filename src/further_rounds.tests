@@ -3,17 +3,19 @@ import calls
 import tasks
 import server/scenarios { TestClient, checkpoint, kill, set_peer, start_build, wait }
 import ../share/cover { cover_of }
-import ../share/layers { millions }
 import ../share/money { Money }
 import ../share/rounds { Lot }
+import ../share/sample_towers { millions }
 import ../share/shares { Percent }
 import ./closing { close_early, signed_lines }
 import ./helpers/accounts { Account, id_of, invited, mail_to, new_broker, signed_in }
+import ./helpers/requests { first_quote, layer_seen_by, open_draft, save_layers, seen }
+import ./helpers/values { terms_of, today_at }
 import ./main { play }
-import ./market { Scene, drafted, today_at }
+import ./market { Scene, drafted }
 import ./people
-import ./placements { save_layers, seen }
-import ./quoting { first_quote, layer_seen_by, terms_of }
+import ./placements
+import ./quoting
 
 with scenarios
 
@@ -23,7 +25,7 @@ pub fn first_closed() -> (Scene, TestClient) {
   scene = drafted()
   Scene { id, bea, ace, bolt, cove } = scene
   save_layers(bea, id, [millions(1, 11), millions(11, 31), millions(31, 51)], caps: [600_000])
-  bea.send(Server.market.open(seen(bea, id), today_at("12:00")))
+  open_draft(bea, id)
   _ = ace.send(first_quote(id, 0, terms_of(500_000, 45)))
   _ = bolt.send(first_quote(id, 0, terms_of(600_000, 25)))
   _ = cove.send(first_quote(id, 0, terms_of(600_000.01, 30)))
@@ -246,7 +248,7 @@ test "a newcomer's canceled round is told in the same words as a canceled first 
     id = if is_first { bea.send(Server.placements.copy_to_draft(scene.id)) } else { scene.id }
     if is_first {
       bea.send(Server.market.add_to_draft(id, [elm_id]))
-      bea.send(Server.market.open(seen(bea, id), today_at("13:00")))
+      open_draft(bea, id, until: "13:00")
     } else {
       bea.send(further_round(scene, excess, ["dune", "elm"]))
     }

@@ -1,11 +1,13 @@
 import test_tabs { css }
-import time
 import server/scenarios { TestClient, wait }
-import ../share/layers { layer_name, millions }
+import ../share/layers { layer_name }
+import ../share/sample_towers { millions }
 import ./helpers/accounts { invited, new_broker, signed_in }
+import ./helpers/requests { adding, open_draft, save_layers, seen }
+import ./helpers/values { risk_of, today_at }
 import ./main { play }
 import ./people
-import ./placements { risk_of, save_layers, seen }
+import ./placements
 import ./quoting
 
 with scenarios
@@ -26,18 +28,8 @@ pub fn drafted() -> Scene {
 // It closes at noon on the scene's first day.
 pub fn opened() -> Scene {
   scene = drafted()
-  scene.bea.send(Server.market.open(seen(scene.bea, scene.id), today_at("12:00")))
+  open_draft(scene.bea, scene.id)
   scene
-}
-
-// The call that puts an insurer on the first round's panel.
-pub fn adding(is_open: Bool, id: Str, insurer_id: Str) -> calls.ExportCall<()> {
-  if is_open { return Server.market.invite(id, 0, [insurer_id]) }
-  Server.market.add_to_draft(id, [insurer_id])
-}
-
-pub fn today_at(clock: Str) -> Moment {
-  time.parse("2027-03-01T{clock}:00Z") else panic("that's a time of day")
 }
 
 test "a broker chooses insurers, opens the placement and extends it" with test_tabs {

@@ -9,11 +9,13 @@ import ../share/placement { Status }
 import ../share/quotes { Terms }
 import ../share/rounds { Lot }
 import ../share/shares { Percent }
+import ./closing
+import ./helpers/requests { layer_seen_by, save_layers, seen }
+import ./helpers/values { quote, terms_of }
 import ./main { play }
 import ./market { Scene, drafted }
-import ./placements { save_layers, seen }
-import ./quoting { layer_seen_by, terms_of }
-import ./closing
+import ./placements
+import ./quoting
 
 with scenarios
 

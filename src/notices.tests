@@ -1,9 +1,10 @@
 import server/scenarios { checkpoint, kill, start, wait }
 import ./helpers/accounts { invited, mail_to, signed_in }
+import ./helpers/requests { open_draft, seen }
+import ./helpers/values { today_at }
 import ./main { play }
-import ./market { Scene, drafted, opened, today_at }
+import ./market { Scene, drafted, opened }
 import ./people
-import ./placements { seen }
 
 with scenarios
 
@@ -14,7 +15,7 @@ test "insurers hear nothing of a draft, and are each mailed once when it opens" 
     bea.send(Server.market.add_to_draft(id, [dune_id]))
     expect mail_to("dune", since).is_empty()
 
-    bea.send(Server.market.open(seen(bea, id), today_at("12:00")))
+    open_draft(bea, id)
     for name in ["ace", "dune"] {
       expect mail_to(name, since).map(text => text.lines()) == [
         [

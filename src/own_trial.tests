@@ -8,10 +8,11 @@ import ../share/quotes { OfferedShare }
 import ./closing { close_early }
 import ./further_rounds { excess, first_closed, further_round, primary }
 import ./helpers/accounts { invited }
+import ./helpers/requests { first_quote, open_draft, save_layers }
+import ./helpers/values { terms_of, today_at }
 import ./main { play }
-import ./market { Scene, drafted, opened, today_at }
-import ./placements { save_layers, seen }
-import ./quoting { first_quote, terms_of, type_quote }
+import ./market { Scene, drafted, opened }
+import ./quoting { type_quote }
 
 with scenarios
 
@@ -219,7 +220,7 @@ test "the largest loss on the tallest tower is shown whole" with test_tabs {
     limit: Money = 50_000_000_000
     layers = List.filled_by(max_layers, i => Layer { from: limit * i, to: limit * (i + 1) })
     save_layers(bea, id, layers)
-    bea.send(Server.market.open(seen(bea, id), today_at("12:00")))
+    open_draft(bea, id)
     for position in 0..max_layers { _ = ace.send(first_quote(id, position, terms_of(1, 99.99))) }
     close_early(scene)
 

@@ -1,14 +1,16 @@
 // How a broker's screens show the insurers on a panel.
 import test_tabs { BrowserTab, css }
 import server/scenarios { TestClient, becomes_true, checkpoint, kill, start, wait }
-import ../share/layers { millions }
+import ../share/sample_towers { millions }
 import ./closing
 import ./helpers/accounts { Account, eve_as_ace, invited, mail_to, new_broker, signed_in }
+import ./helpers/requests { first_quote, open_draft, save_layers, seen }
+import ./helpers/values { risk_of, terms_of }
 import ./main { play }
-import ./market { Scene, drafted, opened, today_at }
+import ./market { Scene, drafted, opened }
 import ./people
-import ./placements { risk_of, save_layers, seen }
-import ./quoting { first_quote, terms_of }
+import ./placements
+import ./quoting
 
 with scenarios
 
@@ -22,7 +24,7 @@ pub fn draft_for(broker: TestClient, panel: [Account]) -> Text {
 
 pub fn open_for(broker: TestClient, panel: [Account]) -> Text {
   id = draft_for(broker, panel)
-  broker.send(Server.market.open(seen(broker, id), today_at("12:00")))
+  open_draft(broker, id)
   id
 }
 

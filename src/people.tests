@@ -4,11 +4,12 @@ import test_tabs { css }
 import server/scenarios { anonymous, checkpoint }
 import ./account
 import ./helpers/accounts { added, id_of, invited, mailed_code, new_broker, person_at, signed_in }
+import ./helpers/requests { first_quote, layer_seen_by, seen }
+import ./helpers/values { terms_of }
 import ./main { play }
 import ./market { Scene, drafted, opened }
 import ./people
-import ./placements { seen }
-import ./quoting { first_quote, layer_seen_by, terms_of }
+import ./quoting
 import ./reset
 import ./roles { Role }
 

@@ -1,19 +1,13 @@
 import test_tabs { BrowserTab, css }
 import server/scenarios { TestClient, kill, start }
-import ../share/layers { Layer, millions }
-import ../share/rounds { Cap }
+import ../share/sample_towers { millions }
 import ./closing { closed }
 import ./helpers/accounts { joined, new_broker, signed_in }
+import ./helpers/requests { adding, save_layers, seen }
+import ./helpers/values { risk_of }
 import ./main { play }
 
 with scenarios
-
-pub fn risk_of(property: Str) -> Risk { Risk { property, description: "", currency: :usd } }
-
-// The placement as its broker sees it now, to pass to a decision.
-pub fn seen(broker: TestClient, id: Str) -> Seen<Overview> {
-  Seen.of(broker.send(Server.placements.get(id)))
-}
 
 test "a broker starts a placement, renames it and deletes it" with test_tabs {
   play(() => {
@@ -79,14 +73,6 @@ test "a placement is added once, even if it's sent again after the server is kil
 }
 
 // ## Layers
-
-// `caps` goes by the position in `layers`.
-pub fn save_layers(broker: TestClient, id: Str, layers: List<Layer>, caps: [Cap?] = []) {
-  shown = broker.send(Server.placements.get(id))
-  typed = with_caps(layers, Round { lots: caps.map(cap => some(Lot { cap })) })
-  change = Edit.of(with_caps(shown.layers, shown.rounds[0]), typed)
-  _ = broker.send(Server.placements.set_layers(id, change))
-}
 
 test "a broker types layers, and the drawing follows" with test_tabs {
   play(() => {

@@ -1,37 +1,16 @@
 import test_tabs { BrowserTab, css }
-import server/scenarios { TestClient, kill, start, wait }
-import ../share/layers { millions }
-import ../share/money { Amount }
-import ../share/quotes { OfferedShare }
+import server/scenarios { kill, start, wait }
 import ../share/rounds { Lot, Round }
+import ../share/sample_towers { millions }
 import ../share/shares { Share }
 import ../share/tower { Tower }
-import ./filling { first_fill, quote }
 import ./helpers/accounts { joined }
+import ./helpers/requests { first_quote, layer_seen_by, seen }
+import ./helpers/values { first_fill, quote, risk_of, terms_of }
 import ./main { play }
 import ./market { Scene, drafted, opened }
-import ./placements { risk_of, seen }
 
 with scenarios
-
-pub fn terms_of(price: Amount, share: OfferedShare, minimum: Share = 0) -> Terms {
-  Terms { price, share, minimum }
-}
-
-pub fn first_quote(
-  id: Str,
-  position: Int,
-  terms: Terms,
-  own_round: Int = 0,
-) -> calls.ExportCall<Terms?> {
-  Server.quoting.send(id, own_round, position, Edit<Terms?>.of(none, terms))
-}
-
-// It's from the last round that they were invited to.
-pub fn layer_seen_by(insurer: TestClient, id: Str, position: Int) -> OwnLayer {
-  rounds = insurer.send(Server.quoting.get(id)).rounds
-  rounds.last()?.layers.first_where(own => own.position == position) else fail calls.not_found()
-}
 
 test "each insurer sees their own quote, and the broker sees only who has quoted" {
   play(() => {

@@ -8,10 +8,12 @@ import ./further_rounds {
   excess, first_closed, further_round, open_second, quote_in_second, second_closed, third_quoted,
 }
 import ./helpers/accounts { id_of, signed_in }
+import ./helpers/requests { first_quote }
+import ./helpers/values { terms_of }
 import ./main { play }
 import ./market { Scene }
 import ./people
-import ./quoting { first_quote, terms_of, type_quote }
+import ./quoting { type_quote }
 
 with scenarios
 

@@ -7,11 +7,13 @@ import ../share/rounds { Cap, CappedLayer, with_caps }
 import ./closing { close_early }
 import ./further_rounds { excess, first_closed, further_round, open_second, primary }
 import ./helpers/accounts { added, invited, new_broker, signed_in }
+import ./helpers/requests { adding, first_quote, layer_seen_by, open_draft, seen }
+import ./helpers/values { terms_of, today_at }
 import ./main { play }
-import ./market { Scene, adding, drafted, opened, today_at }
+import ./market { Scene, drafted, opened }
 import ./people
-import ./placements { seen }
-import ./quoting { first_quote, layer_seen_by, terms_of }
+import ./placements
+import ./quoting
 
 with scenarios
 
@@ -29,7 +31,7 @@ fn add_and_delete(broker: TestClient) {
 
 fn close_a_copy(broker: TestClient, id: Str) {
   copy_id = broker.send(Server.placements.copy_to_draft(id))
-  broker.send(Server.market.open(seen(broker, copy_id), today_at("12:00")))
+  open_draft(broker, copy_id)
   try_inviting(broker, broker, copy_id)
   broker.send(Server.closing.close_now(seen(broker, copy_id)))
 }
@@ -154,7 +156,7 @@ test "an insurer can't tell whether there's a cap, before or after closing" {
       () => cap_the_primary(bea, id, 450),
       () => cap_the_primary(bea, id, none),
     )
-    bea.send(Server.market.open(seen(bea, id), today_at("12:00")))
+    open_draft(bea, id)
     for insurer in [ace, bolt] {
       quote_and_withdraw(insurer, id)
       try_decisions(insurer, bea, id)

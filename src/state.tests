@@ -1,9 +1,8 @@
 // These tests break each rule in `State.rules` on purpose. The mutations never do, so nothing else
 // would notice if a rule were weakened or removed.
-import ../share/layers { millions }
 import ../share/rounds { Lot }
-import ./filling { first_fill, quote }
-import ./placements { risk_of }
+import ../share/sample_towers { millions }
+import ./helpers/values { first_fill, quote, risk_of, with_lots, with_panel }
 
 fn mill() -> Placement { Placement { broker_id: "bea", risk: risk_of("Mill") } }
 
@@ -65,14 +64,6 @@ fn open_mill() -> Placement {
     layers: [millions(0, 10)],
     latest: Round { lots: [Lot {}], panel: ["ace"], stage: :open(Moment.epoch() + 1h) },
   }
-}
-
-pub fn with_lots(placement: Placement, lots: List<Lot?>) -> Placement {
-  Placement { ..placement, latest: Round { ..placement.latest, lots } }
-}
-
-pub fn with_panel(placement: Placement, panel: List<Text>) -> Placement {
-  Placement { ..placement, latest: Round { ..placement.latest, panel } }
 }
 
 test "what insurers are quoting on doesn't change" {

@@ -1,15 +1,13 @@
 // These spoil saved rows on purpose. The proofs show that no route can, so nothing else would
 // notice if `is_valid` came to allow too much.
 import server/saved_state
-import ../share/layers { millions }
 import ../share/placement { Stage }
 import ../share/rounds { Lot }
+import ../share/sample_towers { millions }
 import ../share/tower { Tower }
 import ./closing
-import ./filling { first_fill, quote }
-import ./placements { risk_of }
+import ./helpers/values { first_fill, quote, risk_of, with_lots, with_panel }
 import ./roles
-import ./state { with_lots, with_panel }
 
 fn mill(stage: Stage) -> Placement {
   layers: layers.Layers = [millions(0, 10), millions(10, 20)]

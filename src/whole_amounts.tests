@@ -2,17 +2,19 @@
 import calls
 import test_tabs { BrowserTab, css, open_blank_tab }
 import server/scenarios { TestClient }
-import ../share/layers { Layer, millions }
+import ../share/layers { Layer }
 import ../share/money { Amount }
 import ../share/placement { Risk }
 import ../share/quotes { Terms }
 import ../share/rounds { Lot }
+import ../share/sample_towers { millions }
 import ./closing { close_early }
 import ./further_rounds { further_round }
+import ./helpers/requests { first_quote, open_draft, save_layers }
+import ./helpers/values { risk_of, terms_of }
 import ./main { play }
-import ./market { Scene, drafted, today_at }
-import ./placements { risk_of, save_layers, seen }
-import ./quoting { first_quote, terms_of }
+import ./market { Scene, drafted }
+import ./placements
 
 with scenarios
 
@@ -46,7 +48,7 @@ test "an insurer's figures are each on one line" with test_tabs {
       ),
     )
     save_layers(bea, id, [layer])
-    bea.send(Server.market.open(seen(bea, id), today_at("12:00")))
+    open_draft(bea, id)
     _ = ace.send(first_quote(id, 0, terms))
     close_early(scene)
 
@@ -132,7 +134,7 @@ fn tall_draft() -> Scene {
 
 fn open_and_quote(scene: Scene) {
   Scene { id, bea, ace, bolt, .. } = scene
-  bea.send(Server.market.open(seen(bea, id), today_at("12:00")))
+  open_draft(bea, id)
   _ = ace.send(first_quote(id, 0, terms_of(288_888_888_888.88, 45.55)))
   _ = bolt.send(first_quote(id, 0, terms_of(288_888_888_888.87, 44.44)))
   _ = ace.send(first_quote(id, 1, terms_of(488_888_888_888.88, 66.66)))
