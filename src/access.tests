@@ -3,12 +3,13 @@ import server/scenarios { TestClient, anonymous }
 import server/two_worlds
 import ../share/rounds { Lot, with_caps }
 import ../share/sample_towers { millions }
-import ./closing { closed }
+import ./closing
 import ./helpers/accounts { invited, joined, new_broker, signed_in }
 import ./helpers/requests { first_quote, layer_seen_by, save_layers, seen }
+import ./helpers/scenes { Scene, closed, drafted, opened }
 import ./helpers/values { risk_of, terms_of, today_at }
 import ./main { play }
-import ./market { Scene, drafted, opened }
+import ./market
 import ./people
 import ./placements
 import ./quoting

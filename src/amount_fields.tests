@@ -3,10 +3,9 @@ import test_tabs { css }
 import server/scenarios
 import ../share/money { Amount }
 import ../share/sample_towers { millions }
-import ./closing { closed }
 import ./helpers/requests { layer_seen_by, open_draft, save_layers, seen }
+import ./helpers/scenes { Scene, closed, drafted }
 import ./main { play }
-import ./market { Scene, drafted }
 import ./quoting { type_quote }
 
 with scenarios

@@ -3,12 +3,12 @@
 // one's top layer. On the closed one, Bolt's 50% or nothing didn't fit.
 import server/scenarios { kill, start, wait }
 import ../share/rounds { Lot }
-import ./closing { close_early, signed_lines }
 import ./helpers/accounts { signed_in }
 import ./helpers/requests { layer_seen_by, seen }
+import ./helpers/scenes { Scene, close_early, closed, signed_lines }
 import ./helpers/values { terms_of }
 import ./main { play_on }
-import ./market { Scene }
+import ./market
 import ./placements { Overview }
 
 with scenarios

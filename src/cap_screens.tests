@@ -2,11 +2,10 @@
 import test_tabs { css }
 import server/scenarios
 import ../share/sample_towers { millions }
-import ./closing { close_early }
 import ./helpers/requests { first_quote, open_draft, save_layers }
+import ./helpers/scenes { Scene, close_early, drafted }
 import ./helpers/values { terms_of }
 import ./main { play }
-import ./market { Scene, drafted }
 
 with scenarios
 

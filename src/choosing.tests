@@ -7,8 +7,8 @@ import ./closing
 import ./drawing { is_inside }
 import ./helpers/accounts { added, eve_as_ace, invited, mail_to, new_broker }
 import ./helpers/requests { seen }
+import ./helpers/scenes { drafted_for, opened_for }
 import ./main { play }
-import ./panel_screens { draft_for, open_for }
 import ./quoting
 
 with scenarios
@@ -20,7 +20,7 @@ const search = "Insurers to invite"
 // Returns a tab that shows the search, and the id of its placement, which lists just Bolt.
 fn search_in(place: Place, bea: TestClient) -> (BrowserTab, Text) {
   panel = [invited("Bolt")]
-  id = if place is :draft { draft_for(bea, panel) } else { open_for(bea, panel) }
+  id = if place is :draft { drafted_for(bea, panel) } else { opened_for(bea, panel) }
   if place is :further_round { bea.send(Server.closing.close_now(seen(bea, id))) }
   tab = bea.open_tab("/placements/{id}")
   if place is :further_round {

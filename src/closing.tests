@@ -2,53 +2,17 @@ import tasks
 import server/scenarios { kill, start, start_build, wait }
 import ../share/rounds { Lot, Round }
 import ../share/sample_towers { millions }
-import ../share/shares { percent }
 import ./helpers/accounts { new_broker, signed_in }
 import ./helpers/requests { first_quote, layer_seen_by, open_draft, seen }
+import ./helpers/scenes { Scene, close_early, closed, opened, quoted, signed_lines }
 import ./helpers/values { quote, risk_of, terms_of, today_at }
 import ./main { play }
-import ./market { Scene, opened }
+import ./market
 import ./people
 import ./placements
 import ./quoting
 
 with scenarios
-
-// At closing, Ace is trimmed on the primary layer, and Cove finds it full. On the first excess,
-// Bolt's minimum doesn't fit, and a gap of 15% is left. Nobody quotes on the second excess.
-pub fn quoted() -> Scene {
-  scene = opened()
-  Scene { id, ace, bolt, cove, .. } = scene
-  _ = ace.send(first_quote(id, 0, terms_of(900_000, 50, 20)))
-  _ = bolt.send(first_quote(id, 0, terms_of(800_000, 60, 30)))
-  _ = cove.send(first_quote(id, 0, terms_of(950_000, 25, 10)))
-  _ = ace.send(first_quote(id, 1, terms_of(300_000, 70, 70)))
-  _ = bolt.send(first_quote(id, 1, terms_of(320_000, 50, 40)))
-  _ = cove.send(first_quote(id, 1, terms_of(400_000, 15, 5)))
-  scene
-}
-
-pub fn closed() -> Scene {
-  scene = quoted()
-  close_early(scene)
-  scene
-}
-
-pub fn close_early(scene: Scene) {
-  scene.bea.send(Server.closing.close_now(seen(scene.bea, scene.id)))
-}
-
-// The signed shares of each layer, cheapest quote first.
-pub fn signed_lines(scene: Scene) -> List<Text> {
-  names = Map.of(
-    scene.bea.send(Server.placements.insurers(scene.id)),
-    insurer => (insurer.id, insurer.name),
-  )
-  filled = scene.bea.send(Server.placements.filled_tower(scene.id)) else return []
-  filled.map(layer => {
-    layer.lines.map(line => "{names[line.quote.insurer_id]} {percent(line.signed)}").join(", ")
-  })
-}
 
 const expected_lines: List<Text> = ["bolt 60%, ace 40%, cove 0%", "ace 70%, bolt 0%, cove 15%", ""]
 

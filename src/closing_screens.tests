@@ -1,17 +1,17 @@
 // What the broker and the insurers see around closing. Each figure was worked out by hand from the
-// quotes in closing.tests.
+// quotes in helpers/scenes.tests.
 import test_tabs { css }
 import server/scenarios { becomes_true, wait }
 import ../share/layers { Layer }
 import ../share/money { Amount }
 import ../share/quotes { OfferedShare }
 import ../share/sample_towers { millions }
-import ./closing { close_early, closed, quoted, signed_lines }
 import ./helpers/accounts { signed_in }
 import ./helpers/requests { first_quote, open_draft, save_layers, seen }
+import ./helpers/scenes { Scene, close_early, closed, drafted, opened, quoted, signed_lines }
 import ./helpers/values { terms_of, today_at }
 import ./main { play }
-import ./market { Scene, drafted, opened }
+import ./market
 import ./people
 import ./placements
 import ./quoting { type_quote }

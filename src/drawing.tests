@@ -5,13 +5,12 @@ import ../share/layers { Layer }
 import ../share/money { Amount }
 import ../share/quotes { OfferedShare }
 import ../share/sample_towers { millions }
-import ./closing { close_early }
-import ./further_rounds { first_closed }
 import ./helpers/accounts { invited }
 import ./helpers/requests { first_quote, open_draft, save_layers }
+import ./helpers/scenes { Scene, close_early, drafted, first_closed }
 import ./helpers/values { terms_of }
 import ./main { play }
-import ./market { Scene, drafted }
+import ./market
 
 with scenarios
 

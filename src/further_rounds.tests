@@ -1,79 +1,26 @@
-// Further rounds, as the server runs them. Each scene here follows from the one before it.
+// Further rounds, as the server runs them.
 import calls
 import tasks
 import server/scenarios { TestClient, checkpoint, kill, set_peer, start_build, wait }
 import ../share/cover { cover_of }
 import ../share/money { Money }
 import ../share/rounds { Lot }
-import ../share/sample_towers { millions }
 import ../share/shares { Percent }
-import ./closing { close_early, signed_lines }
+import ./closing
 import ./helpers/accounts { Account, id_of, invited, mail_to, new_broker, signed_in }
-import ./helpers/requests { first_quote, layer_seen_by, open_draft, save_layers, seen }
+import ./helpers/requests { first_quote, layer_seen_by, open_draft, seen }
+import ./helpers/scenes {
+  Scene, close_early, excess, first_closed, further_round, open_second, primary, quote_in_second,
+  second_closed, signed_lines, third_quoted,
+}
 import ./helpers/values { terms_of, today_at }
 import ./main { play }
-import ./market { Scene, drafted }
+import ./market
 import ./people
 import ./placements
 import ./quoting
 
 with scenarios
-
-// This leaves 30% of the Primary open, and 20% of the 1st excess. Returns Dune too, who has had no
-// part in it.
-pub fn first_closed() -> (Scene, TestClient) {
-  scene = drafted()
-  Scene { id, bea, ace, bolt, cove } = scene
-  save_layers(bea, id, [millions(1, 11), millions(11, 31), millions(31, 51)], caps: [600_000])
-  open_draft(bea, id)
-  _ = ace.send(first_quote(id, 0, terms_of(500_000, 45)))
-  _ = bolt.send(first_quote(id, 0, terms_of(600_000, 25)))
-  _ = cove.send(first_quote(id, 0, terms_of(600_000.01, 30)))
-  _ = ace.send(first_quote(id, 1, terms_of(400_000, 80)))
-  _ = bolt.send(first_quote(id, 1, terms_of(450_000, 50, 40)))
-  _ = cove.send(first_quote(id, 2, terms_of(200_000, 100)))
-  close_early(scene)
-  (scene, invited("dune").client)
-}
-
-pub fn further_round(
-  scene: Scene,
-  lots: List<Lot?>,
-  names: [Str],
-  clock: Str = "13:00",
-) -> calls.ExportCall<()> {
-  insurer_ids = names.map(name => id_of(scene.bea, name))
-  Server.market.open_round(seen(scene.bea, scene.id), lots, insurer_ids, today_at(clock))
-}
-
-pub const primary: List<Lot?> = [Lot { cap: 700_000 }, none, none]
-pub const excess: List<Lot?> = [none, Lot {}, none]
-
-pub fn open_second(scene: Scene) {
-  scene.bea.send(further_round(scene, primary, ["ace", "cove", "dune"]))
-}
-
-pub fn quote_in_second(scene: Scene, dune: TestClient) {
-  Scene { id, ace, cove, .. } = scene
-  _ = dune.send(first_quote(id, 0, terms_of(550_000, 15)))
-  _ = cove.send(first_quote(id, 0, terms_of(650_000, 30, 20), own_round: 1))
-  _ = ace.send(first_quote(id, 0, terms_of(700_000, 25, 10), own_round: 1))
-}
-
-pub fn second_closed() -> (Scene, TestClient) {
-  (scene, dune) = first_closed()
-  open_second(scene)
-  quote_in_second(scene, dune)
-  close_early(scene)
-  (scene, dune)
-}
-
-pub fn third_quoted() -> (Scene, TestClient) {
-  (scene, dune) = second_closed()
-  scene.bea.send(further_round(scene, excess, ["bolt", "dune"]))
-  _ = dune.send(first_quote(scene.id, 1, terms_of(100_000, 20), own_round: 1))
-  (scene, dune)
-}
 
 // The cover placed, its share of the tower, and the premium.
 fn totals(scene: Scene) -> (Money, Percent, Money) {

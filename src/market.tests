@@ -3,7 +3,8 @@ import server/scenarios { TestClient, wait }
 import ../share/layers { layer_name }
 import ../share/sample_towers { millions }
 import ./helpers/accounts { invited, new_broker, signed_in }
-import ./helpers/requests { adding, open_draft, save_layers, seen }
+import ./helpers/requests { adding, save_layers, seen }
+import ./helpers/scenes { Scene, drafted, opened }
 import ./helpers/values { risk_of, today_at }
 import ./main { play }
 import ./people
@@ -11,26 +12,6 @@ import ./placements
 import ./quoting
 
 with scenarios
-
-// Bea is the broker of the Mill, and has invited Ace, Bolt and Cove to it.
-pub data Scene { id: Text, bea: TestClient, ace: TestClient, bolt: TestClient, cove: TestClient }
-
-// The tower has a deductible of 1m, and nothing from 20m to 30m.
-pub fn drafted() -> Scene {
-  bea = new_broker()
-  (ace, bolt, cove) = (invited("ace"), invited("bolt"), invited("cove"))
-  id = bea.send(Server.placements.add(risk_of("Mill")))
-  save_layers(bea, id, [millions(1, 10), millions(10, 20), millions(30, 50)])
-  bea.send(Server.market.add_to_draft(id, [ace.id, bolt.id, cove.id]))
-  Scene { id, bea, ace: ace.client, bolt: bolt.client, cove: cove.client }
-}
-
-// It closes at noon on the scene's first day.
-pub fn opened() -> Scene {
-  scene = drafted()
-  open_draft(scene.bea, scene.id)
-  scene
-}
 
 test "a broker chooses insurers, opens the placement and extends it" with test_tabs {
   play(() => {

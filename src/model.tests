@@ -11,9 +11,10 @@ import ../share/rounds { Lot }
 import ../share/shares { Percent }
 import ./closing
 import ./helpers/requests { layer_seen_by, save_layers, seen }
-import ./helpers/values { quote, terms_of }
+import ./helpers/scenes { Scene, drafted }
+import ./helpers/values { terms_of }
 import ./main { play }
-import ./market { Scene, drafted }
+import ./market
 import ./placements
 import ./quoting
 

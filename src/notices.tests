@@ -1,9 +1,10 @@
 import server/scenarios { checkpoint, kill, start, wait }
 import ./helpers/accounts { invited, mail_to, signed_in }
 import ./helpers/requests { open_draft, seen }
+import ./helpers/scenes { Scene, drafted, opened }
 import ./helpers/values { today_at }
 import ./main { play }
-import ./market { Scene, drafted, opened }
+import ./market
 import ./people
 
 with scenarios

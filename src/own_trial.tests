@@ -1,17 +1,18 @@
 // An insurer's trial of a loss. Each figure was worked out by hand from the quotes in
-// further_rounds.tests.
+// helpers/scenes.tests.
 import test_tabs { BrowserTab, TabStorageArea, css }
 import server/scenarios { TestClient, becomes_true, stored_rows, wait }
 import ../share/layers { Layer, max_layers }
 import ../share/money { Money }
 import ../share/quotes { OfferedShare }
-import ./closing { close_early }
-import ./further_rounds { excess, first_closed, further_round, primary }
 import ./helpers/accounts { invited }
 import ./helpers/requests { first_quote, open_draft, save_layers }
+import ./helpers/scenes {
+  Scene, close_early, drafted, excess, first_closed, further_round, opened, primary,
+}
 import ./helpers/values { terms_of, today_at }
 import ./main { play }
-import ./market { Scene, drafted, opened }
+import ./market
 import ./quoting { type_quote }
 
 with scenarios

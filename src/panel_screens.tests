@@ -1,32 +1,16 @@
 // How a broker's screens show the insurers on a panel.
 import test_tabs { BrowserTab, css }
-import server/scenarios { TestClient, becomes_true, checkpoint, kill, start, wait }
-import ../share/sample_towers { millions }
+import server/scenarios { becomes_true, checkpoint, kill, start, wait }
 import ./closing
-import ./helpers/accounts { Account, eve_as_ace, invited, mail_to, new_broker, signed_in }
-import ./helpers/requests { first_quote, open_draft, save_layers, seen }
-import ./helpers/values { risk_of, terms_of }
+import ./helpers/accounts { eve_as_ace, invited, mail_to, new_broker, signed_in }
+import ./helpers/requests { first_quote, seen }
+import ./helpers/scenes { Scene, drafted, drafted_for, opened, opened_for }
+import ./helpers/values { terms_of }
 import ./main { play }
-import ./market { Scene, drafted, opened }
 import ./people
-import ./placements
 import ./quoting
 
 with scenarios
-
-// Returns the id of a draft that has one layer, from $1m to $11m.
-pub fn draft_for(broker: TestClient, panel: [Account]) -> Text {
-  id = broker.send(Server.placements.add(risk_of("Mill")))
-  save_layers(broker, id, [millions(1, 11)])
-  broker.send(Server.market.add_to_draft(id, panel.map(it => it.id)))
-  id
-}
-
-pub fn open_for(broker: TestClient, panel: [Account]) -> Text {
-  id = draft_for(broker, panel)
-  open_draft(broker, id)
-  id
-}
 
 // The writer puts quotes around each cell of a row that has an address.
 fn spreadsheet(tab: BrowserTab) -> List<Text> {
@@ -40,7 +24,7 @@ test "two insurers of one name have their addresses all through the result" with
   play(() => {
     (bea, ann, al) = (new_broker(), invited("Ace", mailbox: "ann"), invited("ACE", mailbox: "al"))
     bolt = invited("Bolt")
-    id = open_for(bea, [ann, al, bolt])
+    id = opened_for(bea, [ann, al, bolt])
     _ = ann.client.send(first_quote(id, 0, terms_of(500_000, 60)))
     _ = al.client.send(first_quote(id, 0, terms_of(1_000_000, 60, 10)))
     _ = bolt.client.send(first_quote(id, 0, terms_of(2_000_000, 10)))
@@ -77,8 +61,8 @@ test "a name only gets an address once its like is on the panel, and no insurer 
     with test_tabs {
   play(() => {
     (bea, ann, al) = (new_broker(), invited("Ace", mailbox: "ann"), invited("ACE", mailbox: "al"))
-    _ = open_for(bea, [ann, al])
-    id = open_for(bea, [ann, invited("Bolt")])
+    _ = opened_for(bea, [ann, al])
+    id = opened_for(bea, [ann, invited("Bolt")])
     tab = bea.open_tab("/placements/{id}")
     expect tab.texts(css(".panel li > div")) == ["Ace", "Bolt"]
 
@@ -102,7 +86,7 @@ test "a name only gets an address once its like is on the panel, and no insurer 
 test "a draft says which of two insurers of one name has to be removed" with test_tabs {
   play(() => {
     (bea, ann, al) = (new_broker(), invited("Ace", mailbox: "ann"), invited("Ace", mailbox: "al"))
-    id = draft_for(bea, [ann, al])
+    id = drafted_for(bea, [ann, al])
     signed_in("admin").send(Server.people.set_role(al.id, :broker))
     tab = bea.open_tab("/placements/{id}")
     tab.click("Open for quotes")
@@ -116,7 +100,7 @@ test "a draft says which of two insurers of one name has to be removed" with tes
 test "someone who is named after another's address is shown with their own" with test_tabs {
   play(() => {
     (bea, _, eve) = (new_broker(), invited("Ace"), eve_as_ace())
-    id = open_for(bea, [eve, invited("Bolt")])
+    id = opened_for(bea, [eve, invited("Bolt")])
     kill()
     start([])
     _ = signed_in("eve", domain: "example.org").send(first_quote(id, 0, terms_of(1_000, 100)))
@@ -135,7 +119,7 @@ test "the whole of a long label can be read on pointing at its block" with test_
   play(() => {
     mailbox = "underwriting".repeat(5)
     (bea, ann, al) = (new_broker(), invited("Ace", mailbox: mailbox), invited("Ace", mailbox: "al"))
-    id = open_for(bea, [ann, al])
+    id = opened_for(bea, [ann, al])
     _ = ann.client.send(first_quote(id, 0, terms_of(500_000, 5)))
     bea.send(Server.closing.close_now(seen(bea, id)))
 
@@ -156,7 +140,7 @@ fn marked(tab: BrowserTab) -> List<Text> {
 test "the broker sees that an insurer is disabled, and their quote still stands" with test_tabs {
   play(() => {
     (bea, admin, ace) = (new_broker(), signed_in("admin"), invited("Ace", mailbox: "ann"))
-    id = open_for(bea, [ace, invited("Bolt")])
+    id = opened_for(bea, [ace, invited("Bolt")])
     _ = ace.client.send(first_quote(id, 0, terms_of(500_000, 60)))
     tab = bea.open_tab("/placements/{id}")
     admin.send(Server.people.set_disabled(ace.id, true))

@@ -5,9 +5,10 @@ import server/scenarios { anonymous, checkpoint }
 import ./account
 import ./helpers/accounts { added, id_of, invited, mailed_code, new_broker, person_at, signed_in }
 import ./helpers/requests { first_quote, layer_seen_by, seen }
+import ./helpers/scenes { Scene, drafted, opened }
 import ./helpers/values { terms_of }
 import ./main { play }
-import ./market { Scene, drafted, opened }
+import ./market
 import ./people
 import ./quoting
 import ./reset

@@ -1,9 +1,9 @@
 import test_tabs { BrowserTab, css }
 import server/scenarios { TestClient, kill, start }
 import ../share/sample_towers { millions }
-import ./closing { closed }
 import ./helpers/accounts { joined, new_broker, signed_in }
 import ./helpers/requests { adding, save_layers, seen }
+import ./helpers/scenes { closed }
 import ./helpers/values { risk_of }
 import ./main { play }
 

@@ -6,9 +6,9 @@ import ../share/shares { Share }
 import ../share/tower { Tower }
 import ./helpers/accounts { joined }
 import ./helpers/requests { first_quote, layer_seen_by, seen }
+import ./helpers/scenes { Scene, drafted, opened }
 import ./helpers/values { first_fill, quote, risk_of, terms_of }
 import ./main { play }
-import ./market { Scene, drafted, opened }
 
 with scenarios
 

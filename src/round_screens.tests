@@ -1,17 +1,17 @@
 // What the broker and the insurers see of further rounds. Each figure was worked out by hand from
-// the quotes in further_rounds.tests.
+// the quotes in helpers/scenes.tests.
 import test_tabs { BrowserTab, css }
 import server/scenarios { becomes_true }
 import ../share/rounds { Lot }
-import ./closing { close_early }
-import ./further_rounds {
-  excess, first_closed, further_round, open_second, quote_in_second, second_closed, third_quoted,
-}
 import ./helpers/accounts { id_of, signed_in }
 import ./helpers/requests { first_quote }
+import ./helpers/scenes {
+  Scene, close_early, excess, first_closed, further_round, open_second, quote_in_second,
+  second_closed, third_quoted,
+}
 import ./helpers/values { terms_of }
 import ./main { play }
-import ./market { Scene }
+import ./market
 import ./people
 import ./quoting { type_quote }
 

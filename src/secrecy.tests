@@ -4,13 +4,15 @@ import calls { Seen }
 import server/scenarios { TestClient, anonymous, wait }
 import server/two_worlds
 import ../share/rounds { Cap, CappedLayer, with_caps }
-import ./closing { close_early }
-import ./further_rounds { excess, first_closed, further_round, open_second, primary }
+import ./closing
 import ./helpers/accounts { added, invited, new_broker, signed_in }
 import ./helpers/requests { adding, first_quote, layer_seen_by, open_draft, seen }
+import ./helpers/scenes {
+  Scene, close_early, drafted, excess, first_closed, further_round, open_second, opened, primary,
+}
 import ./helpers/values { terms_of, today_at }
 import ./main { play }
-import ./market { Scene, drafted, opened }
+import ./market
 import ./people
 import ./placements
 import ./quoting

@@ -8,12 +8,10 @@ import ../share/placement { Risk }
 import ../share/quotes { Terms }
 import ../share/rounds { Lot }
 import ../share/sample_towers { millions }
-import ./closing { close_early }
-import ./further_rounds { further_round }
 import ./helpers/requests { first_quote, open_draft, save_layers }
+import ./helpers/scenes { Scene, close_early, drafted, further_round }
 import ./helpers/values { risk_of, terms_of }
 import ./main { play }
-import ./market { Scene, drafted }
 import ./placements
 
 with scenarios
