@@ -5,8 +5,8 @@ import ../share/money { Amount }
 import ../share/sample_towers { millions }
 import ./helpers/requests { layer_seen_by, open_draft, save_layers, seen }
 import ./helpers/scenes { Scene, closed, drafted }
+import ./helpers/screens { type_quote }
 import ./main { play }
-import ./quoting { type_quote }
 
 with scenarios
 

@@ -5,7 +5,7 @@ import server/scenarios { kill, start, wait }
 import ../share/rounds { Lot }
 import ./helpers/accounts { signed_in }
 import ./helpers/requests { layer_seen_by, seen }
-import ./helpers/scenes { Scene, close_early, closed, signed_lines }
+import ./helpers/scenes { Scene, close_early, signed_lines }
 import ./helpers/values { terms_of }
 import ./main { play_on }
 import ./market

@@ -4,18 +4,16 @@ import test_tabs { BoundingBox, BrowserTab, css }
 import server/scenarios { TestClient, checkpoint, wait }
 import ../share/rounds { Round }
 import ./closing
-import ./drawing { is_inside }
 import ./helpers/accounts { added, eve_as_ace, invited, mail_to, new_broker }
 import ./helpers/requests { seen }
 import ./helpers/scenes { drafted_for, opened_for }
+import ./helpers/screens { choose, is_inside, search }
 import ./main { play }
 import ./quoting
 
 with scenarios
 
 type Place = draft | open_round | further_round
-
-const search = "Insurers to invite"
 
 // Returns a tab that shows the search, and the id of its placement, which lists just Bolt.
 fn search_in(place: Place, bea: TestClient) -> (BrowserTab, Text) {
@@ -29,11 +27,6 @@ fn search_in(place: Place, bea: TestClient) -> (BrowserTab, Text) {
   }
 
   (tab, id)
-}
-
-fn choose(tab: BrowserTab, mailbox: Str) {
-  tab.type(search, "{mailbox}@")
-  tab.click(css("[role=option]"))
 }
 
 fn panel_of(bea: TestClient, id: Str) -> List<Text> { seen(bea, id).value.panel.map(it => it.name) }
@@ -121,14 +114,14 @@ test "an insurer who is chosen while a draft is being opened isn't invited, unti
     ((tab, id), since) = (search_in(:draft, bea), checkpoint())
     tab.set_network(:late_request(5s))
     tab.click("Open for quotes")
-    choose(tab, "dune")
+    choose(tab, "Dune")
     expect tab.has_text(css(".stage"), "Draft")
     wait(1m)
     expect panel_of(bea, id) == ["Bolt"] and tab.has_text(css(".stage"), "Taking quotes")
     expect tab.is_visible("{dune_left_out} The placement has opened without them.")
     expect mail_to("dune", since).is_empty() and dune.client.send(Server.quoting.list()).is_empty()
 
-    choose(tab, "dune")
+    choose(tab, "Dune")
     tab.click("Invite")
     expect mail_to("dune", since).size == 1 and dune.client.send(Server.quoting.list()).size == 1
   })
@@ -142,7 +135,7 @@ test "nor is one who is chosen on an offline laptop, after it was opened from a 
     laptop.set_network(:offline)
     bea.open_tab("/placements/{id}", browser: "phone").click("Open for quotes")
     wait(3s)
-    choose(laptop, "dune")
+    choose(laptop, "Dune")
     expect laptop.has_text(css(".stage"), "Draft")
     (outage, reason) = each(
       (3s, "The placement has opened without them."),
@@ -213,7 +206,7 @@ test "Enter in a further round's search chooses a match, and doesn't open the ro
     bea = new_broker()
     _ = (added(bea, "Ace", "ace"), added(bea, "Dune", "dune"))
     (tab, id) = search_in(:further_round, bea)
-    choose(tab, "ace")
+    choose(tab, "Ace")
     tab.type(search, "dnue")
     tab.press("enter")
     expect seen(bea, id).value.rounds.size == 1
@@ -235,7 +228,7 @@ test "Enter in an open round's search doesn't invite those who are chosen" with 
     bea = new_broker()
     _ = added(bea, "Dune", "dune")
     (tab, id) = search_in(:open_round, bea)
-    choose(tab, "dune")
+    choose(tab, "Dune")
     tab.type(search, "zzz")
     tab.press("enter")
     expect panel_of(bea, id) == ["Bolt"] and first_words(tab, css(".chip")) == ["dune@example.com"]
@@ -257,7 +250,7 @@ test "no key in the search opens a round or invites anyone, whatever its list is
     _ = (added(bea, "Ace", "ace"), added(bea, "Dune", "dune"))
     (tab, id) = search_in(each(Place.all), bea)
     before = opened_rounds(bea, id)
-    choose(tab, "ace")
+    choose(tab, "Ace")
     for typed in ["dnue", "", "dune"] {
       for first in ["end", "down", "left", "tab shift+tab"] {
         for last in ["enter", "shift+enter", "ctrl+enter", "alt+enter", "meta+enter"] {

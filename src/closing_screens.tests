@@ -9,12 +9,12 @@ import ../share/sample_towers { millions }
 import ./helpers/accounts { signed_in }
 import ./helpers/requests { first_quote, open_draft, save_layers, seen }
 import ./helpers/scenes { Scene, close_early, closed, drafted, opened, quoted, signed_lines }
+import ./helpers/screens { percents_faded, spreadsheet, try_loss, type_quote, who_pays }
 import ./helpers/values { terms_of, today_at }
 import ./main { play }
 import ./market
 import ./people
 import ./placements
-import ./quoting { type_quote }
 
 with scenarios
 
@@ -153,10 +153,9 @@ test "the broker tries losses, and sees who pays for each" with test_tabs {
   play(() => {
     scene = closed()
     tab = scene.bea.open_tab("/placements/{scene.id}")
-    tab.click("Try a loss")
-    tab.type("Size of loss", "14,000,000.10")
+    try_loss(tab, "14,000,000.10")
     expect tab.texts(css(".balance dd")) == ["$12,400,000.09", "$1,600,000.01", "$14,000,000.10"]
-    expect tab.texts(css(".payers tbody tr")) == [
+    expect who_pays(tab) == [
       "ace Primary $3.6m, 1st excess $2,800,000.07 $6,400,000.07",
       "bolt Primary $5.4m $5,400,000.00",
       "cove 1st excess $600,000.02 $600,000.02",
@@ -165,10 +164,7 @@ test "the broker tries losses, and sees who pays for each" with test_tabs {
     ]
 
     // The loss reaches two fifths of the way up the first excess.
-    faded = tab.bounding_boxes(css(".unreached")).map(box => box.height)
-    whole = tab.bounding_boxes(css(".block:first-child")).map(box => box.height)
-    expect List.filled_by(5, i => (100.0 * faded[i] / whole[i]).round())
-      == [100.0, 100.0, 60.0, 0.0, 0.0]
+    expect percents_faded(tab) == [100.0, 100.0, 60.0, 0.0, 0.0]
     expect tab.texts(css(".loss-label")) == ["Loss $14,000,000.10"]
 
     tab.click("$60m")
@@ -221,8 +217,7 @@ test "no loss costs an insurer more than the broker is told it could" with test_
     scene = closed_with(100.11, [42.86, 42.86, 14.28])
     tab = scene.bea.open_tab("/placements/{scene.id}")
     expect tab.texts(css(".insurers tbody tr"))[2] == "cove $14.30 $0.14"
-    tab.click("Try a loss")
-    tab.type("Size of loss", "100.10")
+    try_loss(tab, "100.10")
     expect tab.texts(css(".payers td:last-child"))[2] == "$14.30"
   })
 }
@@ -281,8 +276,7 @@ test "the spreadsheet has the signed lines and the gaps, and no losing quote" wi
   play(() => {
     scene = closed()
     tab = scene.bea.open_tab("/placements/{scene.id}")
-    tab.click("Download signed lines")
-    expect tab.downloads()[0].text().replace("\u{feff}", "").lines() == [
+    expect spreadsheet(tab) == [
       "Layer,From (USD),To (USD),Insurer,Share (%),Premium (USD),Round",
       "Primary,1000000.00,10000000.00,bolt,60.00,480000.00,1",
       "Primary,1000000.00,10000000.00,ace,40.00,360000.00,1",

@@ -1,5 +1,5 @@
 // Whether the drawing and the figures beside it can be read, as measured in a real browser.
-import test_tabs { BoundingBox, BrowserTab, css }
+import test_tabs { BrowserTab, css }
 import server/scenarios
 import ../share/layers { Layer }
 import ../share/money { Amount }
@@ -8,6 +8,7 @@ import ../share/sample_towers { millions }
 import ./helpers/accounts { invited }
 import ./helpers/requests { first_quote, open_draft, save_layers }
 import ./helpers/scenes { Scene, close_early, drafted, first_closed }
+import ./helpers/screens { is_inside }
 import ./helpers/values { terms_of }
 import ./main { play }
 import ./market
@@ -39,14 +40,6 @@ fn narrow_lines() -> Scene {
 
   close_early(scene)
   scene
-}
-
-pub fn is_inside(inner: BoundingBox, outer: BoundingBox) -> Bool {
-  inner.width > 8.0
-    and inner.x >= outer.x - 0.5
-    and inner.y >= outer.y - 0.5
-    and inner.x + inner.width <= outer.x + outer.width + 0.5
-    and inner.y + inner.height <= outer.y + outer.height + 0.5
 }
 
 test "on a desktop, each block of 5% or more shows its share, and whose it is" with test_tabs {

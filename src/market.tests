@@ -5,6 +5,7 @@ import ../share/sample_towers { millions }
 import ./helpers/accounts { invited, new_broker, signed_in }
 import ./helpers/requests { adding, save_layers, seen }
 import ./helpers/scenes { Scene, drafted, opened }
+import ./helpers/screens { choose, search }
 import ./helpers/values { risk_of, today_at }
 import ./main { play }
 import ./people
@@ -19,7 +20,7 @@ test "a broker chooses insurers, opens the placement and extends it" with test_t
     _ = invited("dune")
     tab = bea.open_tab("/placements/{id}")
     tab.click("Remove bolt")
-    tab.type("Insurers to invite", "example")
+    tab.type(search, "example")
     expect tab.texts(css("[role=option]")) == ["bolt@example.com bolt", "dune@example.com dune"]
     tab.click("dune@example.com dune")
     expect tab.texts(css(".panel li > div")) == ["ace", "cove", "dune"]
@@ -30,8 +31,7 @@ test "a broker chooses insurers, opens the placement and extends it" with test_t
     tab.click("Extend")
     expect tab.has_text(css(".stage"), "Closes Mar 9, 2027, 5:00 PM")
 
-    tab.type("Insurers to invite", "bolt")
-    tab.click("bolt@example.com bolt")
+    choose(tab, "bolt")
     expect tab.is_visible("Quotes from 0 of 3 insurers")
     tab.click("Invite")
     expect tab.is_visible("Quotes from 0 of 4 insurers")
@@ -43,8 +43,7 @@ test "an insurer who is chosen just before opening is invited" with test_tabs {
     Scene { id, bea, .. } = drafted()
     dune = invited("dune").client
     tab = bea.open_tab("/placements/{id}")
-    tab.type("Insurers to invite", "dune")
-    tab.click("dune@example.com dune")
+    choose(tab, "dune")
     tab.click("Open for quotes")
     expect dune.send(Server.quoting.list()).size == 1
   })
@@ -57,10 +56,7 @@ test "everyone who is chosen for a draft stays on it, whatever the broker does n
     _ = (invited("dune"), invited("echo"))
     tab = bea.open_tab("/placements/{id}")
     tab.set_network(each(:ok, :lost_reply(1), :late_request(5s)))
-    for name in ["dune", "echo"] {
-      tab.type("Insurers to invite", name)
-      tab.click("{name}@example.com {name}")
-    }
+    for name in ["dune", "echo"] { choose(tab, name) }
 
     wait(45s)
     tab.click(each("Set out the layers", "Placements", "Open for quotes"))

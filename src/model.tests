@@ -12,6 +12,7 @@ import ../share/shares { Percent }
 import ./closing
 import ./helpers/requests { layer_seen_by, save_layers, seen }
 import ./helpers/scenes { Scene, drafted }
+import ./helpers/screens { try_loss }
 import ./helpers/values { terms_of }
 import ./main { play }
 import ./market
@@ -301,8 +302,7 @@ fn Market.expect_trial_to_show(self, insurer: Insurer, model: Model) {
   expect tab.is_visible("Try a loss") == not costs.is_empty()
   if costs.is_empty() { return }
 
-  tab.click("Try a loss")
-  tab.type("Size of loss", "14m")
+  try_loss(tab, "14m")
   expect tab.texts(css(".own-payments td:last-child")) == costs.map(it => "${it.with_commas()}.00")
   expect tab.texts(css(".balance dd")) == ["${costs.sum().with_commas()}"]
 }

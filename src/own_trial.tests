@@ -1,6 +1,6 @@
 // An insurer's trial of a loss. Each figure was worked out by hand from the quotes in
 // helpers/scenes.tests.
-import test_tabs { BrowserTab, TabStorageArea, css }
+import test_tabs { BrowserTab, css }
 import server/scenarios { TestClient, becomes_true, stored_rows, wait }
 import ../share/layers { Layer, max_layers }
 import ../share/money { Money }
@@ -10,10 +10,10 @@ import ./helpers/requests { first_quote, open_draft, save_layers }
 import ./helpers/scenes {
   Scene, close_early, drafted, excess, first_closed, further_round, opened, primary,
 }
+import ./helpers/screens { keys_on_device, percents_faded, try_loss, type_quote, who_pays }
 import ./helpers/values { terms_of, today_at }
 import ./main { play }
 import ./market
-import ./quoting { type_quote }
 
 with scenarios
 
@@ -49,9 +49,8 @@ test "an insurer is shown what a loss would cost them, as the broker is" with te
     expect cost_of(trial_of(bolt, id), "21m") == bolt_at_21m
 
     tab = bea.open_tab("/placements/{id}")
-    tab.click("Try a loss")
-    tab.type("Size of loss", "21m")
-    expect tab.texts(css(".payers tbody tr"))[..2]
+    try_loss(tab, "21m")
+    expect who_pays(tab)[..2]
       == ["ace Primary $4.5m, 1st excess $8m $12,500,000.00", "bolt Primary $2.5m $2,500,000.00"]
   })
 }
@@ -97,9 +96,7 @@ test "an insurer slides to a loss or picks a sample, and their drawing marks it"
     // That's half way up the 1st excess.
     tab.type("Slide to change the loss", "210")
     expect shown(tab) == ace_at_21m and tab.is_visible("Loss $21m")
-    faded = tab.bounding_boxes(css(".unreached")).map(box => box.height)
-    whole = tab.bounding_boxes(css(".block:first-child")).map(box => box.height)
-    expect List.filled_by(4, i => (100.0 * faded[i] / whole[i]).round()) == [100.0, 50.0, 0.0, 0.0]
+    expect percents_faded(tab) == [100.0, 50.0, 0.0, 0.0]
     expect tab.texts(css(".bar")) == ["", "Your line 80%", "Your line 45%", "Deductible"]
 
     tab.click("Try a loss")
@@ -185,9 +182,8 @@ test "an insurer's trial doesn't tell them how the rest of a layer is split" wit
     close_early(scene)
 
     brokers = bea.open_tab("/placements/{id}")
-    brokers.click("Try a loss")
-    brokers.type("Size of loss", "1,000,000.01")
-    expect brokers.texts(css(".payers tbody tr"))[0] == "{by_broker} Primary $0.01 $0.01"
+    try_loss(brokers, "1,000,000.01")
+    expect who_pays(brokers)[0] == "{by_broker} Primary $0.01 $0.01"
 
     tab = trial_of(ace, id)
     expect cost_of(tab, "1,000,000.01") == ["$0", "Primary 45% of the $0.01 that falls in it $0.00"]
@@ -205,10 +201,10 @@ test "trying a loss saves nothing, on the server or on the device" with test_tab
     expect cost_of(tab, "12,345,678")[0] == "$5,576,542.40"
     wait(10s)
     tab.hide()
-    expect TabStorageArea.all.flat_map(area => tab.stored_keys(area)) == []
+    expect keys_on_device(tab) == []
     tab.show()
     tab.reload()
-    expect TabStorageArea.all.flat_map(area => tab.stored_keys(area)) == []
+    expect keys_on_device(tab) == []
     tab.click("Try a loss")
     expect tab.value("Size of loss") == "11,000,000" and stored_rows() == before
   })

@@ -5,18 +5,13 @@ import ./closing
 import ./helpers/accounts { eve_as_ace, invited, mail_to, new_broker, signed_in }
 import ./helpers/requests { first_quote, seen }
 import ./helpers/scenes { Scene, drafted, drafted_for, opened, opened_for }
+import ./helpers/screens { choose, spreadsheet, try_loss, who_pays }
 import ./helpers/values { terms_of }
 import ./main { play }
 import ./people
 import ./quoting
 
 with scenarios
-
-// The writer puts quotes around each cell of a row that has an address.
-fn spreadsheet(tab: BrowserTab) -> List<Text> {
-  tab.click("Download signed lines")
-  tab.downloads()[0].text().lines()[1..].map(line => line.replace("\"", ""))
-}
 
 // ## Insurers of one name
 
@@ -38,18 +33,19 @@ test "two insurers of one name have their addresses all through the result" with
     ]
     expect tab.texts(css(".insurers tbody tr"))
       == ["Ace (ann@example.com) $6,000,000 $300,000", "ACE (al@example.com) $4,000,000 $400,000"]
-    expect spreadsheet(tab) == [
-      "Primary,1000000.00,11000000.00,Ace (ann@example.com),60.00,300000.00,1",
-      "Primary,1000000.00,11000000.00,ACE (al@example.com),40.00,400000.00,1",
+
+    // The writer puts quotes around each cell of a row that has an address.
+    expect spreadsheet(tab)[1..] == [
+      `"Primary","1000000.00","11000000.00","Ace (ann@example.com)","60.00","300000.00","1"`,
+      `"Primary","1000000.00","11000000.00","ACE (al@example.com)","40.00","400000.00","1"`,
     ]
 
     expect tab.texts(css(".bar"))[0] == "Ace (ann@example.com) 60% ACE (al@example.com) 40%"
     tab.hover(css(".block.tint-1"))
     expect becomes_true(2s, () => tab.texts(css("[role=tooltip]")) == ["ACE (al@example.com): 40%"])
 
-    tab.click("Try a loss")
-    tab.type("Size of loss", "6m")
-    expect tab.texts(css(".payers tbody tr")) == [
+    try_loss(tab, "6m")
+    expect who_pays(tab) == [
       "Ace (ann@example.com) Primary $3m $3,000,000.00",
       "ACE (al@example.com) Primary $2m $2,000,000.00",
       "Deductible Below the first layer $1,000,000.00",
@@ -67,8 +63,7 @@ test "a name only gets an address once its like is on the panel, and no insurer 
     expect tab.texts(css(".panel li > div")) == ["Ace", "Bolt"]
 
     since = checkpoint()
-    tab.type("Insurers to invite", "al@")
-    tab.click("al@example.com ACE")
+    choose(tab, "ACE", mailbox: "al")
     tab.click("Invite")
     expect tab.texts(css(".panel li > div"))
       == ["Ace (ann@example.com)", "Bolt", "ACE (al@example.com)"]
@@ -111,7 +106,8 @@ test "someone who is named after another's address is shown with their own" with
     tab.click("Close and fill the tower")
     expect tab.texts(css(".tower-key li, .insurers .named, .quotes .named"))
       == [label, label, label]
-    expect spreadsheet(tab) == ["Primary,1000000.00,11000000.00,{label},100.00,1000.00,1"]
+    expect spreadsheet(tab)[1..].map(line => line.replace("\"", ""))
+      == ["Primary,1000000.00,11000000.00,{label},100.00,1000.00,1"]
   })
 }
 
@@ -152,7 +148,7 @@ test "the broker sees that an insurer is disabled, and their quote still stands"
     } else {
       tab.click("Close now")
       tab.click("Close and fill the tower")
-      expect spreadsheet(tab)[0] == "Primary,1000000.00,11000000.00,Ace,60.00,300000.00,1"
+      expect spreadsheet(tab)[1] == "Primary,1000000.00,11000000.00,Ace,60.00,300000.00,1"
     }
   })
 }

@@ -2,7 +2,7 @@ import test_tabs { BrowserTab, css }
 import server/scenarios { TestClient, kill, start }
 import ../share/sample_towers { millions }
 import ./helpers/accounts { joined, new_broker, signed_in }
-import ./helpers/requests { adding, save_layers, seen }
+import ./helpers/requests { save_layers, seen }
 import ./helpers/scenes { closed }
 import ./helpers/values { risk_of }
 import ./main { play }

@@ -1,4 +1,4 @@
-import test_tabs { BrowserTab, css }
+import test_tabs { css }
 import server/scenarios { kill, start, wait }
 import ../share/rounds { Lot, Round }
 import ../share/sample_towers { millions }
@@ -7,6 +7,7 @@ import ../share/tower { Tower }
 import ./helpers/accounts { joined }
 import ./helpers/requests { first_quote, layer_seen_by, seen }
 import ./helpers/scenes { Scene, drafted, opened }
+import ./helpers/screens { type_quote }
 import ./helpers/values { first_fill, quote, risk_of, terms_of }
 import ./main { play }
 
@@ -103,12 +104,6 @@ test "an invitation has just the insurer's own rounds, and what's open of the la
 }
 
 // ## Through the page
-
-pub fn type_quote(tab: BrowserTab, price: Str, share: Str, minimum: Str) {
-  tab.type("Price", price)
-  tab.type("Share you'd take (%)", share)
-  tab.type("Smallest share (%)", minimum)
-}
 
 test "an insurer sends a quote, changes it and withdraws it" with test_tabs {
   play(() => {

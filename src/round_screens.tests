@@ -1,6 +1,6 @@
 // What the broker and the insurers see of further rounds. Each figure was worked out by hand from
 // the quotes in helpers/scenes.tests.
-import test_tabs { BrowserTab, css }
+import test_tabs { css }
 import server/scenarios { becomes_true }
 import ../share/rounds { Lot }
 import ./helpers/accounts { id_of, signed_in }
@@ -9,24 +9,13 @@ import ./helpers/scenes {
   Scene, close_early, excess, first_closed, further_round, open_second, quote_in_second,
   second_closed, third_quoted,
 }
+import ./helpers/screens { choose, spreadsheet, try_loss, type_quote, who_pays }
 import ./helpers/values { terms_of }
 import ./main { play }
 import ./market
 import ./people
-import ./quoting { type_quote }
 
 with scenarios
-
-fn choose(tab: BrowserTab, name: Str) {
-  tab.type("Insurers to invite", name)
-  tab.click("{name}@example.com {name}")
-}
-
-fn payments_for(tab: BrowserTab, loss: Str) -> List<Text> {
-  tab.click("Try a loss")
-  tab.type("Size of loss", loss)
-  tab.texts(css(".payers tbody tr"))
-}
 
 test "the broker opens a further round, and uses the result so far until it closes" with test_tabs {
   play(() => {
@@ -65,7 +54,8 @@ test "the broker opens a further round, and uses the result so far until it clos
     expect tab.texts(css(".lots li"))
       == ["Primary 30% open of $10m xs $1m, with a cap of $700,000 3 sealed quotes"]
     expect not tab.received_text().contains("550,000")
-    expect payments_for(tab, "21m")[..2]
+    try_loss(tab, "21m")
+    expect who_pays(tab)[..2]
       == ["ace Primary $4.5m, 1st excess $8m $12,500,000.00", "bolt Primary $2.5m $2,500,000.00"]
     expect tab.texts(css(".balance dd"))[1] == "$6,000,000"
 
@@ -130,8 +120,7 @@ test "the result covers both rounds together, and has each one's quotes under it
       "ace Trimmed to fit $700,000 7.00% 25% 10% 15% $105,000.00",
     ]
 
-    tab.click("Download signed lines")
-    expect tab.downloads()[0].text().lines()[1..] == [
+    expect spreadsheet(tab)[1..] == [
       "Primary,1000000.00,11000000.00,ace,45.00,225000.00,1",
       "Primary,1000000.00,11000000.00,bolt,25.00,150000.00,1",
       "Primary,1000000.00,11000000.00,dune,15.00,82500.00,2",
@@ -141,12 +130,14 @@ test "the result covers both rounds together, and has each one's quotes under it
       "1st excess,11000000.00,31000000.00,Uninsured gap,20.00,,",
     ]
 
-    expect payments_for(tab, "21m")[..3] == [
+    try_loss(tab, "21m")
+    expect who_pays(tab)[..3] == [
       "ace Primary $6m, 1st excess $8m $14,000,000.00",
       "bolt Primary $2.5m $2,500,000.00",
       "dune Primary $1.5m $1,500,000.00",
     ]
-    expect payments_for(tab, "1,000,000.03") == [
+    try_loss(tab, "1,000,000.03")
+    expect who_pays(tab) == [
       "ace Primary $0.02 $0.02",
       "bolt Primary $0.01 $0.01",
       "Deductible Below the first layer $1,000,000.00",

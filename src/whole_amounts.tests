@@ -10,6 +10,7 @@ import ../share/rounds { Lot }
 import ../share/sample_towers { millions }
 import ./helpers/requests { first_quote, open_draft, save_layers }
 import ./helpers/scenes { Scene, close_early, drafted, further_round }
+import ./helpers/screens { try_loss }
 import ./helpers/values { risk_of, terms_of }
 import ./main { play }
 import ./placements
@@ -167,8 +168,7 @@ test "so they are on each of the broker's later screens" with test_tabs {
     close_early(scene)
     tab.reload()
     expect_whole_amounts(tab)
-    tab.click("Try a loss")
-    tab.type("Size of loss", longest_typed)
+    try_loss(tab, longest_typed)
     expect_whole_amounts(tab)
 
     tab.click("Open a further round")
@@ -193,8 +193,7 @@ test "so they are on each of an insurer's" with test_tabs {
     close_early(scene)
     scene.bea.send(further_round(scene, [Lot {}, none], ["ace"]))
     tab.reload()
-    tab.click("Try a loss")
-    tab.type("Size of loss", longest_typed)
+    try_loss(tab, longest_typed)
     expect_whole_amounts(tab)
   })
 }
