@@ -58,7 +58,7 @@ test "placements that were saved before rounds open with the same quotes and res
   })
 }
 
-test "only the closed one can have a further round, and another if nobody quotes" {
+test "of the placements from before rounds, only a closed one can have further rounds" {
   play_upgraded(() => {
     for property in ["Draft", "Open", "Canceled"] {
       expect reopen(saved(property), [Lot {}, Lot {}]) fails e and e.kind is :invalid

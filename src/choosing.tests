@@ -127,7 +127,7 @@ test "an insurer who is chosen while a draft is being opened isn't invited, unti
   })
 }
 
-test "nor is one who is chosen on an offline laptop, after it was opened from a phone"
+test "an insurer who is chosen on an offline laptop isn't invited, if a phone has opened the draft"
     with test_tabs {
   play(() => {
     (bea, _) = (new_broker(), invited("Dune"))

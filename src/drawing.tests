@@ -1,13 +1,11 @@
-// Whether the drawing and the figures beside it can be read, as measured in a real browser.
-import test_tabs { BrowserTab, css }
+// Whether the drawing can be read, as measured in a real browser.
+import test_tabs { css }
 import server/scenarios
-import ../share/layers { Layer }
-import ../share/money { Amount }
 import ../share/quotes { OfferedShare }
 import ../share/sample_towers { millions }
 import ./helpers/accounts { invited }
 import ./helpers/requests { first_quote, open_draft, save_layers }
-import ./helpers/scenes { Scene, close_early, drafted, first_closed }
+import ./helpers/scenes { Scene, close_early, drafted }
 import ./helpers/screens { is_inside }
 import ./helpers/values { terms_of }
 import ./main { play }
@@ -79,48 +77,5 @@ test "the loss's label covers no block" with test_tabs {
       label = tab.bounding_box(css(".loss-label"))
       expect not tab.bounding_boxes(css(".block")).any(block => block.overlaps(label))
     }
-  })
-}
-
-fn expect_whole_figures(tab: BrowserTab) {
-  for width in [1024, 1280] {
-    tab.resize(width, 900)
-    frame = tab.bounding_box(css("[role=tabpanel]"))
-    for cell in tab.bounding_boxes(css(".insurers :is(th, td)")) { expect is_inside(cell, frame) }
-    expect not tab.overflows_horizontally(css("html, .insurers, .insurers td"))
-  }
-}
-
-test "on a small desktop, the signed insurers' figures are shown whole" with test_tabs {
-  play(() => {
-    (scene, _) = first_closed()
-    expect_whole_figures(scene.bea.open_tab("/placements/{scene.id}"))
-  })
-}
-
-test "so are large figures beside a long name" with test_tabs {
-  play(() => {
-    scene = drafted()
-    Scene { id, bea, .. } = scene
-    (name, limit, price, row) = each<(Text, Amount, Amount, Text)>(
-      ("tokio-marine-kiln", 123_650_000, 845_250, "$123,650,000 $845,250"),
-      (
-        "transatlanticreinsurance",
-        1_123_650_000.55,
-        20_845_250.55,
-        "$1,123,650,000.55 $20,845,250.55",
-      ),
-      ("zurich", 999_999_999_999.99, 999_999_999_999.99, "$999,999,999,999.99 $999,999,999,999.99"),
-    )
-    insurer = invited(name)
-    save_layers(bea, id, [Layer { from: 0, to: limit }])
-    bea.send(Server.market.add_to_draft(id, [insurer.id]))
-    open_draft(bea, id)
-    _ = insurer.client.send(first_quote(id, 0, terms_of(price, 100)))
-    close_early(scene)
-
-    tab = bea.open_tab("/placements/{id}")
-    expect tab.texts(css(".insurers tbody tr")) == ["{name} {row}"]
-    expect_whole_figures(tab)
   })
 }

@@ -358,14 +358,21 @@ fn in_rounds(quotes: Quotes, further: Further) -> List<Step> {
   steps
 }
 
-test "it agrees over further rounds too" (is_capped: Bool, quotes: Quotes, further: Further) {
+test "the server agrees with a plain model over further rounds" (
+  is_capped: Bool,
+  quotes: Quotes,
+  further: Further,
+) {
   set_time_limit(5m)
   expect_to_agree(is_capped, in_rounds(quotes, further))
 }
 
 // The last further round isn't closed, so its quotes may still be sealed.
-test "an insurer's trial agrees with it" (insurer: Insurer, quotes: Quotes, further: Further)
-    with test_tabs {
+test "an insurer's trial agrees with a plain model" (
+  insurer: Insurer,
+  quotes: Quotes,
+  further: Further,
+) with test_tabs {
   set_time_limit(5m)
   steps = in_rounds(quotes, further)
   play(() => {

@@ -2,15 +2,13 @@
 // helpers/scenes.tests.
 import test_tabs { BrowserTab, css }
 import server/scenarios { TestClient, becomes_true, stored_rows, wait }
-import ../share/layers { Layer, max_layers }
-import ../share/money { Money }
 import ../share/quotes { OfferedShare }
 import ./helpers/accounts { invited }
-import ./helpers/requests { first_quote, open_draft, save_layers }
-import ./helpers/scenes {
-  Scene, close_early, drafted, excess, first_closed, further_round, opened, primary,
+import ./helpers/requests { first_quote }
+import ./helpers/scenes { Scene, close_early, excess, first_closed, further_round, opened, primary }
+import ./helpers/screens {
+  keys_on_device, own_costs, percents_faded, try_loss, type_quote, who_pays,
 }
-import ./helpers/screens { keys_on_device, percents_faded, try_loss, type_quote, who_pays }
 import ./helpers/values { terms_of, today_at }
 import ./main { play }
 import ./market
@@ -23,12 +21,9 @@ fn trial_of(insurer: TestClient, id: Str) -> BrowserTab {
   tab
 }
 
-// The total, and then each layer.
-fn shown(tab: BrowserTab) -> List<Text> { tab.texts(css(".balance dd, .own-payments tbody tr")) }
-
 fn cost_of(tab: BrowserTab, loss: Str) -> List<Text> {
   tab.type("Size of loss", loss)
-  shown(tab)
+  own_costs(tab)
 }
 
 const ace_at_21m: List<Text> = [
@@ -91,11 +86,11 @@ test "an insurer slides to a loss or picks a sample, and their drawing marks it"
     tab.click("Try a loss")
     expect tab.texts(css(".samples button")) == ["$11m", "$31m", "$51m", "$61.2m"]
     tab.click("$31m")
-    expect shown(tab)[0] == "$20,500,000" and tab.is_visible("Loss $31m")
+    expect own_costs(tab)[0] == "$20,500,000" and tab.is_visible("Loss $31m")
 
     // That's half way up the 1st excess.
     tab.type("Slide to change the loss", "210")
-    expect shown(tab) == ace_at_21m and tab.is_visible("Loss $21m")
+    expect own_costs(tab) == ace_at_21m and tab.is_visible("Loss $21m")
     expect percents_faded(tab) == [100.0, 50.0, 0.0, 0.0]
     expect tab.texts(css(".bar")) == ["", "Your line 80%", "Your line 45%", "Deductible"]
 
@@ -118,7 +113,7 @@ test "a trial takes in a further round's lines once it closes, and never a cance
 
     close_early(scene)
     expect becomes_true(15s, () => aces.is_visible("Closed") and dunes.is_visible("Closed"))
-    expect shown(aces)
+    expect own_costs(aces)
       == ["$14,000,000", "Primary 60% of the $10m that falls in it $6,000,000.00", ace_at_21m[2]]
     dunes.click("Try a loss")
     dune_at_21m: List<Text> = [
@@ -134,7 +129,7 @@ test "a trial takes in a further round's lines once it closes, and never a cance
     _ = elm.send(first_quote(id, 1, terms_of(100_000, 20)))
     bea.send(Server.market.cancel(id, 2))
     expect becomes_true(15s, () => dunes.has_text(css("main"), "canceled a later round"))
-    expect shown(dunes) == dune_at_21m
+    expect own_costs(dunes) == dune_at_21m
     elms = elm.open_tab("/invitations/{id}")
     expect elms.is_visible("Canceled") and not elms.is_visible("Try a loss")
   })
@@ -207,26 +202,5 @@ test "trying a loss saves nothing, on the server or on the device" with test_tab
     expect keys_on_device(tab) == []
     tab.click("Try a loss")
     expect tab.value("Size of loss") == "11,000,000" and stored_rows() == before
-  })
-}
-
-test "the largest loss on the tallest tower is shown whole" with test_tabs {
-  play(() => {
-    scene = drafted()
-    Scene { id, bea, ace, .. } = scene
-    limit: Money = 50_000_000_000
-    layers = List.filled_by(max_layers, i => Layer { from: limit * i, to: limit * (i + 1) })
-    save_layers(bea, id, layers)
-    open_draft(bea, id)
-    for position in 0..max_layers { _ = ace.send(first_quote(id, position, terms_of(1, 99.99))) }
-    close_early(scene)
-
-    tab = trial_of(ace, id)
-    tab.resize(1024, 900)
-    costs = cost_of(tab, "999,999,999,999.99")
-    expect costs.size == 21 and costs[0] == "$999,899,999,999.99"
-    expect costs[20]
-      == "19th excess 99.99% of the $49,999,999,999.99 that falls in it $49,994,999,999.99"
-    expect not tab.overflows_horizontally(css("html, .own-payments, .own-payments td"))
   })
 }

@@ -133,7 +133,7 @@ fn refusal_of(before: State, after: State) -> Text? {
   tx.broken_rule.map(rule => "{rule.text()}")
 }
 
-test "rows that don't fit are refused" {
+test "a start is refused on saved rows that don't agree" {
   var twice = State {}, lone_quote = State {}, lone_tower = State {}
   twice.placements.put("mill", with_panel(mill(:draft), ["ace", "ace"]))
   lone_quote.quotes.put(("mill", 0, 0, "ace"), Private("ace", quote("ace", 100, 50)))

@@ -2,17 +2,19 @@
 import calls
 import test_tabs { BrowserTab, css, open_blank_tab }
 import server/scenarios { TestClient }
-import ../share/layers { Layer }
-import ../share/money { Amount }
+import ../share/layers { Layer, max_layers }
+import ../share/money { Amount, Money }
 import ../share/placement { Risk }
 import ../share/quotes { Terms }
 import ../share/rounds { Lot }
 import ../share/sample_towers { millions }
+import ./helpers/accounts { invited }
 import ./helpers/requests { first_quote, open_draft, save_layers }
-import ./helpers/scenes { Scene, close_early, drafted, further_round }
-import ./helpers/screens { try_loss }
+import ./helpers/scenes { Scene, close_early, drafted, first_closed, further_round }
+import ./helpers/screens { is_inside, own_costs, try_loss }
 import ./helpers/values { risk_of, terms_of }
 import ./main { play }
+import ./market
 import ./placements
 
 with scenarios
@@ -77,6 +79,71 @@ test "a draft's saved amounts are all in sight in its fields" with test_tabs {
       tab.resize(width, 900)
       expect not tab.overflows_horizontally(css("html, form, input"))
     }
+  })
+}
+
+fn expect_whole_insurers_table(tab: BrowserTab) {
+  for width in [1024, 1280] {
+    tab.resize(width, 900)
+    frame = tab.bounding_box(css("[role=tabpanel]"))
+    for cell in tab.bounding_boxes(css(".insurers :is(th, td)")) { expect is_inside(cell, frame) }
+    expect not tab.overflows_horizontally(css("html, .insurers, .insurers td"))
+  }
+}
+
+test "on a small desktop, the signed insurers' figures are shown whole" with test_tabs {
+  play(() => {
+    (scene, _) = first_closed()
+    expect_whole_insurers_table(scene.bea.open_tab("/placements/{scene.id}"))
+  })
+}
+
+test "a signed insurer's large figures are shown whole beside a long name" with test_tabs {
+  play(() => {
+    scene = drafted()
+    Scene { id, bea, .. } = scene
+    (name, limit, price, row) = each<(Text, Amount, Amount, Text)>(
+      ("tokio-marine-kiln", 123_650_000, 845_250, "$123,650,000 $845,250"),
+      (
+        "transatlanticreinsurance",
+        1_123_650_000.55,
+        20_845_250.55,
+        "$1,123,650,000.55 $20,845,250.55",
+      ),
+      ("zurich", 999_999_999_999.99, 999_999_999_999.99, "$999,999,999,999.99 $999,999,999,999.99"),
+    )
+    insurer = invited(name)
+    save_layers(bea, id, [Layer { from: 0, to: limit }])
+    bea.send(Server.market.add_to_draft(id, [insurer.id]))
+    open_draft(bea, id)
+    _ = insurer.client.send(first_quote(id, 0, terms_of(price, 100)))
+    close_early(scene)
+
+    tab = bea.open_tab("/placements/{id}")
+    expect tab.texts(css(".insurers tbody tr")) == ["{name} {row}"]
+    expect_whole_insurers_table(tab)
+  })
+}
+
+test "an insurer's trial of the largest loss on the tallest tower is shown whole" with test_tabs {
+  play(() => {
+    scene = drafted()
+    Scene { id, bea, ace, .. } = scene
+    limit: Money = 50_000_000_000
+    layers = List.filled_by(max_layers, i => Layer { from: limit * i, to: limit * (i + 1) })
+    save_layers(bea, id, layers)
+    open_draft(bea, id)
+    for position in 0..max_layers { _ = ace.send(first_quote(id, position, terms_of(1, 99.99))) }
+    close_early(scene)
+
+    tab = ace.open_tab("/invitations/{id}")
+    tab.resize(1024, 900)
+    try_loss(tab, "999,999,999,999.99")
+    costs = own_costs(tab)
+    expect costs.size == 21 and costs[0] == "$999,899,999,999.99"
+    expect costs[20]
+      == "19th excess 99.99% of the $49,999,999,999.99 that falls in it $49,994,999,999.99"
+    expect not tab.overflows_horizontally(css("html, .own-payments, .own-payments td"))
   })
 }
 
@@ -158,7 +225,8 @@ test "the largest amounts are whole on each of a draft's screens" with test_tabs
   })
 }
 
-test "so they are on each of the broker's later screens" with test_tabs {
+test "the largest amounts are whole on each of the broker's screens once a placement has opened"
+    with test_tabs {
   set_time_limit(5m)
   play(() => {
     scene = tall_draft()
@@ -181,7 +249,7 @@ test "so they are on each of the broker's later screens" with test_tabs {
   })
 }
 
-test "so they are on each of an insurer's" with test_tabs {
+test "the largest amounts are whole on each of an insurer's screens" with test_tabs {
   set_time_limit(5m)
   play(() => {
     scene = tall_draft()

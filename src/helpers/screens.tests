@@ -34,6 +34,11 @@ pub fn try_loss(tab: BrowserTab, loss: Str) {
 // The rows of the broker's trial.
 pub fn who_pays(tab: BrowserTab) -> List<Text> { tab.texts(css(".payers tbody tr")) }
 
+// The total of an insurer's trial, and then each layer.
+pub fn own_costs(tab: BrowserTab) -> List<Text> {
+  tab.texts(css(".balance dd, .own-payments tbody tr"))
+}
+
 // How much of each band of the drawing the loss doesn't reach, from the top down.
 pub fn percents_faded(tab: BrowserTab) -> List<F64> {
   faded = tab.bounding_boxes(css(".unreached"))
