@@ -1,9 +1,10 @@
 // How a broker sets the first round's caps, and sees them.
-import test_tabs { css }
-import server/scenarios
+import test_tabs { css, open_tab }
+import server/scenarios { wait }
 import ../share/sample_towers { millions }
-import ./helpers/requests { first_quote, open_draft, save_layers }
+import ./helpers/requests { first_quote, open_draft, save_layers, seen }
 import ./helpers/scenes { Scene, close_early, drafted }
+import ./helpers/screens { sign_in_by_form }
 import ./helpers/values { terms_of }
 import ./main { play }
 
@@ -59,5 +60,22 @@ test "the broker sees a cap at every stage, and a copy has it too" with test_tab
 
     tab.click("Copy to a new draft")
     expect tab.is_visible("Draft") and tab.texts(caps) == ["Cap on Primary $600,000"]
+  })
+}
+
+test "a cap that isn't saved is still in its field after a sign-out, and isn't on the draft"
+    with test_tabs {
+  play(() => {
+    Scene { id, bea, .. } = drafted()
+    tab = open_tab("/placements/{id}/layers")
+    sign_in_by_form(tab, "bea", "a-password")
+    tab.type("Primary cap", "500k")
+    wait(5s)
+    tab.click("Sign out")
+    sign_in_by_form(tab, "bea", "a-password")
+    tab.click("Mill")
+    tab.click("Set out the layers")
+    expect tab.value("Primary cap") == "500k"
+    expect seen(bea, id).value.rounds[0].cap_on(0) is none
   })
 }

@@ -4,11 +4,12 @@ import test_tabs { BoundingBox, BrowserTab, css }
 import server/scenarios { TestClient, checkpoint, wait }
 import ../share/rounds { Round }
 import ./closing
-import ./helpers/accounts { added, eve_as_ace, invited, mail_to, new_broker }
+import ./helpers/accounts { added, eve_as_ace, invited, mail_to, new_broker, signed_in }
 import ./helpers/requests { seen }
 import ./helpers/scenes { drafted_for, opened_for }
 import ./helpers/screens { choose, is_inside, search }
 import ./main { play }
+import ./people
 import ./quoting
 
 with scenarios
@@ -51,6 +52,24 @@ test "a search for Ace's address shows which account has it" with test_tabs {
         expect tab.bounding_boxes(css("[role=option]")).all(row => is_inside(row, list))
       }
     }
+  })
+}
+
+test "the search finds an insurer by their name or by a pasted label, unless they're disabled"
+    with test_tabs {
+  play(() => {
+    (_, al) = (invited("Ace", mailbox: "ann"), invited("Ace", mailbox: "al"))
+    ((tab, _), offered) = (search_in(:draft, new_broker()), css("[role=option]"))
+    tab.type(search, "ACE")
+    expect first_words(tab, offered) == ["al@example.com", "ann@example.com"]
+    tab.type(search, "")
+    tab.paste(search, "Ace (ann@example.com)")
+    expect first_words(tab, offered) == ["ann@example.com"]
+
+    signed_in("admin").send(Server.people.set_disabled(al.id, true))
+    wait(10s)
+    tab.type(search, "Ace")
+    expect first_words(tab, offered) == ["ann@example.com"]
   })
 }
 

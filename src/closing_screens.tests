@@ -1,14 +1,18 @@
 // What the broker and the insurers see around closing. Each figure was worked out by hand from the
 // quotes in helpers/scenes.tests.
+import csv
 import test_tabs { css }
 import server/scenarios { becomes_true, wait }
 import ../share/layers { Layer }
 import ../share/money { Amount }
 import ../share/quotes { OfferedShare }
 import ../share/sample_towers { millions }
-import ./helpers/accounts { signed_in }
-import ./helpers/requests { first_quote, open_draft, save_layers, seen }
-import ./helpers/scenes { Scene, close_early, closed, drafted, opened, quoted, signed_lines }
+import ./closing
+import ./helpers/accounts { invited, new_broker, signed_in }
+import ./helpers/requests { first_quote, open_draft, save_layers, seen, set_currency }
+import ./helpers/scenes {
+  Scene, close_early, closed, drafted, drafted_for, opened, quoted, signed_lines,
+}
 import ./helpers/screens { percents_faded, spreadsheet, try_loss, type_quote, who_pays }
 import ./helpers/values { terms_of, today_at }
 import ./main { play }
@@ -285,6 +289,29 @@ test "the spreadsheet has the signed lines and the gaps, and no losing quote" wi
       "1st excess,10000000.00,20000000.00,Uninsured gap,15.00,,",
       "Between layers,20000000.00,30000000.00,Uninsured gap,100.00,,",
       "2nd excess,30000000.00,50000000.00,Uninsured gap,100.00,,",
+    ]
+  })
+}
+
+test "the spreadsheet is in the placement's currency, and keeps each name as one cell of text"
+    with test_tabs {
+  play(() => {
+    (formula, quoted_name) =
+      (invited("=1+1", mailbox: "ace"), invited(`Bolt, "Re"`, mailbox: "bolt"))
+    bea = new_broker()
+    id = drafted_for(bea, [formula, quoted_name])
+    set_currency(bea, id, :gbp)
+    open_draft(bea, id)
+    _ = formula.client.send(first_quote(id, 0, terms_of(500_000, 60)))
+    _ = quoted_name.client.send(first_quote(id, 0, terms_of(600_000, 40)))
+    bea.send(Server.closing.close_now(seen(bea, id)))
+
+    tab = bea.open_tab("/placements/{id}")
+    expect tab.texts(css(".stats > div"))[2] == "Total premium £540,000 Each at its own price"
+    expect csv.rows(spreadsheet(tab).join("\n"), ',') == [
+      ["Layer", "From (GBP)", "To (GBP)", "Insurer", "Share (%)", "Premium (GBP)", "Round"],
+      ["Primary", "1000000.00", "11000000.00", "'=1+1", "60.00", "300000.00", "1"],
+      ["Primary", "1000000.00", "11000000.00", `Bolt, "Re"`, "40.00", "240000.00", "1"],
     ]
   })
 }

@@ -17,3 +17,6 @@ pub fn play_on(files: [(Str, [u8])], scene: fn()) {
 
   scenarios.run(main, settings: settings, files: files, scene)
 }
+
+// The same with just these settings. If none is for mail, that's printed.
+pub fn play_with(settings: [Str], scene: fn()) { scenarios.run(main, settings: settings, scene) }

@@ -108,6 +108,20 @@ test "a placement can't open without a layer, an insurer and a sensible deadline
   })
 }
 
+test "a deadline is at most 366 days from when it's chosen, whether to open or to extend" {
+  play(() => {
+    Scene { id, bea, .. } = drafted()
+    (deadline, too_far) = (Clock.now() + 24h * 366, "Choose a time within the next year.")
+    expect refusal_to_open(bea, id, deadline + 1h) == too_far
+    expect refusal_to_open(bea, id, deadline) is none
+    extension = Server.market.extend(id, 0, deadline + 24h)
+    expect bea.send(extension) fails e and e.message == too_far
+    wait(48h)
+    bea.send(extension)
+    expect seen(bea, id).value.stage == :open(deadline + 24h)
+  })
+}
+
 fn refusal_to_open(broker: TestClient, id: Str, deadline: Moment) -> Text? {
   broker.send(Server.market.open(seen(broker, id), deadline)) catch e { return e.message }
   none

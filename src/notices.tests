@@ -1,11 +1,15 @@
 import server/scenarios { checkpoint, kill, start, wait }
-import ./helpers/accounts { invited, mail_to, signed_in }
-import ./helpers/requests { open_draft, seen }
+import ../share/rounds { Lot }
+import ../share/sample_towers { millions }
+import ./closing
+import ./helpers/accounts { invited, mail_to, new_broker, signed_in }
+import ./helpers/requests { open_draft, save_layers, seen }
 import ./helpers/scenes { Scene, drafted, opened }
-import ./helpers/values { today_at }
+import ./helpers/values { risk_of, today_at }
 import ./main { play }
 import ./market
 import ./people
+import ./placements
 
 with scenarios
 
@@ -65,5 +69,29 @@ test "at the deadline, the broker and each insurer who can still sign in are sen
     expect mail_to("bea", since)[0].contains("/placements/{id}")
     expect mail_to("ace", since)[0].contains("/invitations/{id}")
     expect mail_to("bolt", since).is_empty()
+  })
+}
+
+test "each mail's subject has its news and the property, and a broker who acts is mailed nothing" {
+  play(() => {
+    (bea, ace) = (new_broker(), invited("ace"))
+    id = bea.send(Server.placements.add(risk_of("Old   Mill")))
+    save_layers(bea, id, [millions(1, 11)])
+    bea.send(Server.market.add_to_draft(id, [ace.id]))
+    since = checkpoint()
+    open_draft(bea, id)
+    bea.send(Server.market.extend(id, 0, today_at("13:00")))
+    bea.send(Server.closing.close_now(seen(bea, id)))
+    bea.send(Server.market.open_round(seen(bea, id), [Lot {}], [ace.id], today_at("14:00")))
+    bea.send(Server.market.cancel(id, 1))
+
+    expect mail_to("bea", since).is_empty()
+    expect since.outgoing_calls("MAIL ace@example.com").map(mail => mail.header("Subject")) == [
+      "You're invited to quote: Old Mill",
+      "More time to quote: Old Mill",
+      "Quoting has closed: Old Mill",
+      "You're invited to quote: Old Mill",
+      "Canceled: Old Mill",
+    ]
   })
 }

@@ -4,12 +4,14 @@ import ../share/rounds { Lot, Round }
 import ../share/sample_towers { millions }
 import ../share/shares { Share }
 import ../share/tower { Tower }
-import ./helpers/accounts { joined }
+import ./helpers/accounts { id_of, joined, signed_in }
 import ./helpers/requests { first_quote, layer_seen_by, seen }
-import ./helpers/scenes { Scene, drafted, opened }
-import ./helpers/screens { type_quote }
+import ./helpers/scenes { Scene, close_early, drafted, opened, signed_lines }
+import ./helpers/screens { keys_on_device, type_quote }
 import ./helpers/values { first_fill, quote, risk_of, terms_of }
 import ./main { play }
+import ./people
+import ./placements
 
 with scenarios
 
@@ -148,6 +150,21 @@ test "a mistake in a quote is explained, and what was typed stays" with test_tab
   })
 }
 
+test "a quote that isn't sent is kept nowhere, and is gone after a reload" with test_tabs {
+  play(() => {
+    Scene { id, ace, .. } = opened()
+    tab = ace.open_tab("/invitations/{id}")
+    tab.click("Quote on Primary")
+    type_quote(tab, "777k", "20", "10")
+    wait(10s)
+    expect keys_on_device(tab) == []
+    tab.reload()
+    tab.click("Quote on Primary")
+    expect tab.value("Price") == "" and keys_on_device(tab) == []
+    expect layer_seen_by(ace, id, 0).terms is none
+  })
+}
+
 test "a quote is saved without complaint, whatever the network does" with test_tabs {
   play(() => {
     Scene { id, ace, .. } = opened()
@@ -159,5 +176,27 @@ test "a quote is saved without complaint, whatever the network does" with test_t
     wait(45s)
     expect tab.count(css("dialog")) == 0
     expect layer_seen_by(ace, id, 0).terms == terms_of(1_000_000, 20, 10)
+  })
+}
+
+test "an insurer who is made a broker goes on quoting, and sees no more of the placement"
+    with test_tabs {
+  play(() => {
+    scene = opened()
+    Scene { id, bea, ace, .. } = scene
+    signed_in("admin").send(Server.people.set_role(id_of(bea, "ace"), :broker))
+    tab = ace.open_tab("/")
+    expect tab.texts(css("h1")) == ["Placements", "Invitations to quote"]
+    tab.click("Mill")
+    tab.click("Quote on Primary")
+    type_quote(tab, "500k", "60", "0")
+    tab.click("Send quote")
+    close_early(scene)
+    expect signed_lines(scene)[0] == "ace 60%"
+
+    tab.visit("/placements/{id}")
+    expect tab.texts(css("main > *")) == ["You have no such placement.", "Go to your placements"]
+    copy_id = bea.send(Server.placements.copy_to_draft(id))
+    expect seen(bea, copy_id).value.panel.map(it => it.name) == ["bolt", "cove"]
   })
 }

@@ -4,18 +4,16 @@ import test_tabs { BrowserTab, css, open_blank_tab }
 import server/scenarios { TestClient }
 import ../share/layers { Layer, max_layers }
 import ../share/money { Amount, Money }
-import ../share/placement { Risk }
 import ../share/quotes { Terms }
 import ../share/rounds { Lot }
 import ../share/sample_towers { millions }
 import ./helpers/accounts { invited }
-import ./helpers/requests { first_quote, open_draft, save_layers }
+import ./helpers/requests { first_quote, open_draft, save_layers, set_currency }
 import ./helpers/scenes { Scene, close_early, drafted, first_closed, further_round }
 import ./helpers/screens { is_inside, own_costs, try_loss }
-import ./helpers/values { risk_of, terms_of }
+import ./helpers/values { terms_of }
 import ./main { play }
 import ./market
-import ./placements
 
 with scenarios
 
@@ -24,8 +22,7 @@ const longest: Amount = 999_999_999_999.99
 // No other currency has so wide a symbol.
 fn drafted_in_cad() -> Scene {
   scene = drafted()
-  change = calls.Edit.of(risk_of("Mill"), Risk { ..risk_of("Mill"), currency: :cad })
-  _ = scene.bea.send(Server.placements.describe(scene.id, change))
+  set_currency(scene.bea, scene.id, :cad)
   scene
 }
 

@@ -2,6 +2,8 @@
 import calls { Edit, Seen }
 import server/scenarios { TestClient }
 import ../../share/layers { Layer }
+import ../../share/money { Currency }
+import ../../share/placement { Risk }
 import ../../share/quotes { Terms }
 import ../../share/rounds { Cap, Lot, Round, with_caps }
 import ../market
@@ -14,6 +16,11 @@ import ./values { today_at }
 // The placement as its broker sees it now, to pass to a decision.
 pub fn seen(broker: TestClient, id: Str) -> Seen<Overview> {
   Seen.of(broker.send(Server.placements.get(id)))
+}
+
+pub fn set_currency(broker: TestClient, id: Str, currency: Currency) {
+  risk = seen(broker, id).value.risk
+  _ = broker.send(Server.placements.describe(id, Edit<Risk>.of(risk, Risk { ..risk, currency })))
 }
 
 // `caps` goes by the position in `layers`.
