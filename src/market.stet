@@ -33,7 +33,7 @@ export mutation add_to_draft(
 
   var placement = access.own_placement(db, user, id)
   if placement.latest.stage is :draft {
-    placement.latest.panel = joined(tx, placement.latest.panel, insurer_ids)
+    placement.latest.panel = panel_with(tx, placement.latest.panel, insurer_ids)
     db.placements.put(id, placement)
   } else if not insurer_ids.all(it => placement.panels().has(it)) {
     fail calls.invalid("The placement has opened without them.")
@@ -53,13 +53,13 @@ export mutation invite(
   var placement = at_round(access.own_placement(db, user, id), round)
   check_taking_quotes(placement.latest.stage, :broker, round, tx.now)
   already = placement.latest.panel.size
-  placement.latest.panel = joined(tx, placement.latest.panel, insurer_ids)
+  placement.latest.panel = panel_with(tx, placement.latest.panel, insurer_ids)
   db.placements.put(id, placement)
   notices.tell(edit tx, placement.latest.panel[already..], id, round, :invited)
 }
 
 // Returns the panel, followed by those of these insurers who weren't on it.
-fn joined(tx: Tx, panel: [Text], insurer_ids: [Text]) -> List<Text> {
+fn panel_with(tx: Tx, panel: [Text], insurer_ids: [Text]) -> List<Text> {
   claim if succeeds {
     (every it in panel { result.has(it) })
       and (every it in result { panel.has(it) or access.may_be_invited(tx, it) })
@@ -142,7 +142,7 @@ export mutation open_round(
   filled = access.own_tower(db, user, id) else panic("a closed placement has a tower")
   if lots.size != placement.layers.size { fail calls.invalid("Those aren't this tower's layers.") }
   check_lots(lots, filled)
-  panel = joined(tx, [], insurer_ids)
+  panel = panel_with(tx, [], insurer_ids)
   check_deadline(deadline, tx.now)
 
   latest = Round { lots, panel, stage: :open(deadline) }

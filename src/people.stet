@@ -7,11 +7,10 @@ import calls
 import server/backend { After, Staff, Tx }
 import server/members
 import server/password_reset
+import ../share/names { UserName }
 import ./access
 import ./account
-import ./account { UserName }
 import ./account_mail
-import ./roles
 import ./roles { Role }
 import ./state { database, State }
 
@@ -53,15 +52,15 @@ export query list(staff: Staff) -> List<Person> {
 // and also changes their name and role if an admin does it.
 //
 // Checking the mail settings needs a port, which a transaction can't use. So this returns `After`,
-// and Invitation's `save` is the transaction.
-export mutation invite(_: Staff, name: UserName, email: Text, role: Role) -> After<Invitation, ()> {
+// and NewAccount's `save` is the transaction.
+export mutation invite(_: Staff, name: UserName, email: Text, role: Role) -> After<NewAccount, ()> {
   account_mail.check_can_send()
-  After(Invitation { name, email, role })
+  After(NewAccount { name, email, role })
 }
 
-data Invitation { name: UserName, email: Text, role: Role }
+data NewAccount { name: UserName, email: Text, role: Role }
 
-Invitation is backend.Change {
+NewAccount is backend.Change {
   fn save(self, staff: Staff, edit db: State, edit tx: Tx) {
     if @role is not :insurer { roles.check_at_least(staff.role, :admin) }
     member = mail_link(staff, edit tx, @email)

@@ -6,6 +6,7 @@ import server/private_rows { Private }
 import server/saved_state
 import server/store
 import ../share/layers { Layers, positions_of }
+import ../share/names { UserName }
 import ../share/placement { Risk, Stage }
 import ../share/quotes { Quote }
 import ../share/rounds { Lot, Round }
@@ -14,9 +15,6 @@ import ./before_rounds { PlacementV1, in_first_round }
 import ./filling { is_filled_by_rule }
 import ./roles { Role }
 import ./validity { contents, is_valid, saved_lines }
-
-pub type UserName = Text
-  where not it.is_blank() and it.char_count() <= 100, "Enter a name of up to 100 characters."
 
 // One tower that a broker is trying to fill. The `earlier` rounds are over, and are in order.
 pub data Placement {
