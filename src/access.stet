@@ -11,7 +11,8 @@ import ../share/rounds { Round }
 import ../share/shares { Percent, Share }
 import ../share/tower { Tower }
 import ./roles { Role }
-import ./state { Placement, State, invited_rounds, lists }
+import ./saved_placement { Placement, invited_rounds, lists }
+import ./state { State }
 import ./validity { contents, saved_lines }
 
 // ## Admins

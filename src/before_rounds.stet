@@ -1,4 +1,4 @@
-// How rows were saved before there were rounds. src/state.stet converts them as they're read.
+// How rows were saved before there were rounds. They're converted as they're read.
 import server/store
 import ../share/layers { Layers }
 import ../share/placement { Risk, Stage }

@@ -9,7 +9,8 @@ import ./access
 import ./filling { fill, is_filled_by_rule }
 import ./notices
 import ./placements { Overview }
-import ./state { database, Placement, State, only_gains_lines }
+import ./saved_placement { Placement }
+import ./state { database, State, only_gains_lines }
 import ./validity {
   Quotes, contents, has_just_its_quotes, is_valid, keeps_to_cap, quote_at, saved_lines,
 }

@@ -8,7 +8,9 @@ import ../share/tower { Tower }
 import ./access { open_share }
 import ./notices
 import ./placements { Overview }
-import ./state { Placement, State, check_taking_quotes }
+import ./refusals { check_taking_quotes }
+import ./saved_placement { Placement }
+import ./state { State }
 import ./validity { is_valid }
 
 // A deadline that's further off than this is a slip of the keyboard.
@@ -51,7 +53,7 @@ export mutation invite(
   insurer_ids: List<Text>,
 ) {
   var placement = at_round(access.own_placement(db, user, id), round)
-  check_taking_quotes(placement.latest.stage, :broker, round, tx.now)
+  check_taking_quotes(placement.latest.stage, :to_broker(round), tx.now)
   already = placement.latest.panel.size
   placement.latest.panel = panel_with(tx, placement.latest.panel, insurer_ids)
   db.placements.put(id, placement)
@@ -168,7 +170,7 @@ export mutation extend(
   deadline: Moment,
 ) {
   var placement = at_round(access.own_placement(db, user, id), round)
-  check_taking_quotes(placement.latest.stage, :broker, round, tx.now)
+  check_taking_quotes(placement.latest.stage, :to_broker(round), tx.now)
   check_deadline(deadline, tx.now)
   if placement.latest.stage is :open(current) and deadline <= current {
     fail calls.invalid("Choose a time after the current deadline.", field: "deadline")
@@ -182,7 +184,7 @@ export mutation extend(
 // The round's quotes stay sealed for good, and any tower stays as it was.
 export mutation cancel(user: User, edit db: State, edit tx: Tx, id: Text, round: Int) {
   var placement = at_round(access.own_placement(db, user, id), round)
-  check_taking_quotes(placement.latest.stage, :broker, round, tx.now)
+  check_taking_quotes(placement.latest.stage, :to_broker(round), tx.now)
   placement.latest.stage = :canceled(tx.now)
   db.placements.put(id, placement)
   notices.tell(edit tx, placement.latest.panel, id, round, :canceled)

@@ -12,7 +12,8 @@ import server/private_rows
 import ../share/placement { Stage }
 import ./account
 import ./mail_settings
-import ./state { database, State, what_ends }
+import ./refusals { what_ends }
+import ./state { database, State }
 
 pub type News = invited | extended | canceled | closed
 
@@ -87,7 +88,7 @@ fn explanation(news: News, broker: Str, own_round: Int) -> Text {
     :invited => "{broker} has invited you to send sealed quotes."
     :extended => "{broker} has extended the deadline."
     :canceled =>
-      "{broker} has canceled this {what_ends(:insurer, own_round)}. No quote will be opened."
+      "{broker} has canceled this {what_ends(:to_insurer(own_round))}. No quote will be opened."
     :closed => "The layers have been filled. Sign in to see the result."
   }
 }

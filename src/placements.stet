@@ -14,7 +14,8 @@ import ./access
 import ./account
 import ./labels { Named, labels_of }
 import ./roles { Role }
-import ./state { database, Placement, State }
+import ./saved_placement { Placement }
+import ./state { database, State }
 import ./validity { contents, is_valid }
 
 // A row in the broker's list.

@@ -2,13 +2,15 @@
 import calls { Edit, Seen }
 import server/backend { Tx, User }
 import server/private_rows { Private }
-import ../share/layers { Layer, Layers, positions_of }
+import ../share/layers { Layer, Layers }
 import ../share/placement { Risk, Stage, overall_stage }
 import ../share/quotes { Quote, Terms }
 import ../share/shares { Share, percent }
 import ./access { Offer, offered_positions, open_share, signed_share }
 import ./account
-import ./state { QuoteKey, State, check_taking_quotes, invited_rounds }
+import ./refusals { check_taking_quotes }
+import ./saved_placement { invited_rounds }
+import ./state { QuoteKey, State }
 import ./validity { is_valid, quote_at }
 
 // A placement as one insurer sees it. It has just the rounds that they were invited to, in order.
@@ -123,7 +125,7 @@ pub fn layer_to_quote(
 
   offer = access.offer(db, user, id)
   round = offer.rounds.get(own_round) else fail no_such_layer()
-  check_taking_quotes(round.stage, :insurer, own_round, now)
+  check_taking_quotes(round.stage, :to_insurer(own_round), now)
   if not round.positions.has(position) { fail no_such_layer() }
   ((id, round.number, position, user.id), own_layer(db, user, offer, own_round, position))
 }

@@ -12,6 +12,7 @@ import ./helpers/values { first_fill, quote, risk_of, terms_of }
 import ./main { play }
 import ./people
 import ./placements
+import ./saved_placement { Placement }
 
 with scenarios
 
@@ -84,7 +85,7 @@ test "an invitation has just the insurer's own rounds, and what's open of the la
   (primary, excess) = (millions(0, 10), millions(10, 20))
   (over, due) = (Stage.closed(Moment.epoch()), Stage.open(Moment.epoch() + 1h))
   var db = State {}
-  db.placements.put("mill", state.Placement {
+  db.placements.put("mill", Placement {
     broker_id: "bea",
     risk: risk_of("Mill"),
     layers: [primary, excess],

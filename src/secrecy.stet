@@ -3,7 +3,7 @@
 import calls { Edit, Seen }
 import server/backend { Tx, User }
 import server/members { Members }
-import ../share/quotes { Quote, Terms }
+import ../share/quotes { Terms }
 import ../share/rounds { Round }
 import ./access {
   Offer, find_offer, is_offer_of, offered_positions, open_share, own_placements, signed_share,
@@ -11,7 +11,8 @@ import ./access {
 import ./placements { overview_of, summary_of }
 import ./quoting { OwnLayer, invitation_to, number_of, own_layer, round_of }
 import ./roles { Role }
-import ./state { Placement, State, invited_rounds, lists }
+import ./saved_placement { Placement, invited_rounds, lists }
+import ./state { State }
 import ./validity { is_valid }
 
 type Outcome<T, E> = replied(T) | refused(E)

@@ -5,7 +5,8 @@ import ../share/layers { positions_of }
 import ../share/quotes { Quote }
 import ../share/rounds { Round, is_above_cap }
 import ../share/tower { Line }
-import ./state { Placement, QuoteKey, State }
+import ./saved_placement { Placement }
+import ./state { QuoteKey, State }
 
 pub type Quotes = store.Table<QuoteKey, Private<Quote>>
 

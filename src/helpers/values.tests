@@ -8,7 +8,7 @@ import ../../share/rounds { Cap, Lot, Round }
 import ../../share/shares { Share }
 import ../../share/tower { FilledLayer }
 import ../filling { fill }
-import ../state { Placement }
+import ../saved_placement { Placement }
 
 // A time on the day that a scene starts, which it does just after 09:00.
 pub fn today_at(clock: Str) -> Moment {
