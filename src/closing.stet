@@ -9,8 +9,9 @@ import ./access
 import ./filling { fill, is_filled_by_rule }
 import ./notices
 import ./placements { Overview }
+import ./rules { only_gains_lines }
 import ./saved_placement { Placement }
-import ./state { database, State, only_gains_lines }
+import ./state { database, State }
 import ./validity {
   Quotes, contents, has_just_its_quotes, is_valid, keeps_to_cap, quote_at, saved_lines,
 }

@@ -1,8 +1,10 @@
 // These tests break each rule in `State.rules` on purpose. The mutations never do, so nothing else
 // would notice if a rule were weakened or removed.
+import server/members
 import ../share/rounds { Lot }
 import ../share/sample_towers { millions }
 import ./helpers/values { first_fill, quote, risk_of, with_lots, with_panel }
+import ./state { database }
 
 fn mill() -> Placement { Placement { broker_id: "bea", risk: risk_of("Mill") } }
 
