@@ -3,6 +3,9 @@ import ./layers { Layer }
 import ./money { Amount }
 import ./placement { Stage }
 
+// People count them from 1.
+pub fn shown_number(number: Int) -> Int { number + 1 }
+
 // The highest price for 100% of a layer that the broker will sign.
 pub type Cap = Amount where it > 0, "Enter a cap above zero, or leave it blank."
 

@@ -54,7 +54,7 @@ test "a cap is refused if it has a comma after a leading zero" with test_tabs {
     tab = bea.open_tab("/placements/{id}/layers")
     tab.type("Primary cap", typed)
     tab.click("Save layers")
-    expect seen(bea, id).value.rounds[0].cap_on(0).map(cap => Amount(cap)) == amount
+    expect seen(bea, id).value.first_round().cap_on(0).map(cap => Amount(cap)) == amount
     expect tab.screen().contains(misfit) == (amount is none)
   })
 }

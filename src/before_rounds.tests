@@ -2,6 +2,7 @@
 // at each stage, named for it, with Ace and Bolt on its panel. Ace quoted $500,000 for 60% of each
 // one's top layer. On the closed one, Bolt's 50% or nothing didn't fit.
 import server/scenarios { kill, start, wait }
+import ../share/overview { Overview }
 import ../share/rounds { Lot }
 import ./helpers/accounts { signed_in }
 import ./helpers/requests { layer_seen_by, seen }
@@ -9,7 +10,7 @@ import ./helpers/scenes { Scene, close_early, signed_lines }
 import ./helpers/values { terms_of }
 import ./main { play_on }
 import ./market
-import ./placements { Overview }
+import ./placements
 
 with scenarios
 

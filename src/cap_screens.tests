@@ -76,6 +76,6 @@ test "a cap that isn't saved is still in its field after a sign-out, and isn't o
     tab.click("Mill")
     tab.click("Set out the layers")
     expect tab.value("Primary cap") == "500k"
-    expect seen(bea, id).value.rounds[0].cap_on(0) is none
+    expect seen(bea, id).value.first_round().cap_on(0) is none
   })
 }

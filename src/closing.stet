@@ -3,12 +3,13 @@ import calls { Seen }
 import server/backend { Tx, User }
 import server/jobs
 import server/private_rows { Private }
+import ../share/overview { Overview }
 import ../share/quotes { Quote }
 import ../share/tower { FilledLayer, Line, Tower }
 import ./access
 import ./filling { fill, is_filled_by_rule }
 import ./notices
-import ./placements { Overview }
+import ./placements
 import ./rules { only_gains_lines }
 import ./saved_placement { Placement }
 import ./state { database, State }

@@ -3,11 +3,12 @@
 import calls { Seen }
 import server/backend { Tx, User }
 import ../share/layers { layer_name }
+import ../share/overview { Overview }
 import ../share/rounds { Lot, Round }
 import ../share/tower { Tower }
 import ./access { open_share }
 import ./notices
-import ./placements { Overview }
+import ./placements
 import ./refusals { check_taking_quotes }
 import ./saved_placement { Placement }
 import ./state { State }

@@ -4,9 +4,10 @@ import fields
 import server/backend { Tx, User }
 import server/members { Members }
 import ../share/cover { cover_of }
-import ../share/layers { Layers, are_stacked, find_overlap, max_layers, top_of }
+import ../share/layers { are_stacked, find_overlap, max_layers, top_of }
 import ../share/money { Currency, Money }
-import ../share/placement { Risk, Stage, Status, overall_stage }
+import ../share/overview { Invitee, Overview }
+import ../share/placement { Risk, Status, overall_stage }
 import ../share/rounds { CappedLayer, Lot, Round, with_caps }
 import ../share/shares { Percent }
 import ../share/tower { Tower }
@@ -33,21 +34,6 @@ pub data Summary {
 }
 
 pub Summary is fields.Fields
-
-// A placement as its broker sees it. A decision passes this back in place of an id, and is refused
-// if the screen was out of date.
-pub data Overview {
-  key id: Text,
-  risk: Risk,
-  layers: Layers,
-  rounds: List<Round>,
-  panel: List<Invitee>,  // the latest round's
-  stage: Stage,
-}
-
-// `quoted` has the positions of the layers that they've quoted on. The page names them by
-// `Insurer.label`, and `name` is here so that a decision is refused if it has changed.
-pub data Invitee { key id: Text, name: Text, quoted: List<Int> }
 
 export query list(user: User, db: State) -> List<Summary> {
   claim succeeds == (user.role >= Role.broker.rank())

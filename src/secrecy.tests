@@ -141,7 +141,7 @@ test "after closing, an insurer learns their own share and nothing of another's 
 fn cap_the_primary(broker: TestClient, id: Str, cap: Cap?) -> scenarios.Reply {
   shown = seen(broker, id).value
   typed = [CappedLayer { from: 0, to: 10_000_000, cap }]
-  change = calls.Edit<List<CappedLayer>>.of(with_caps(shown.layers, shown.rounds[0]), typed)
+  change = calls.Edit<List<CappedLayer>>.of(with_caps(shown.layers, shown.first_round()), typed)
   broker.post_call(Server.placements.set_layers(id, change))
 }
 

@@ -3,8 +3,9 @@ import calls
 import locale
 import time
 import ../../share/layers { top_of }
+import ../../share/overview { Overview }
 import ../../src/market
-import ../../src/placements { Insurer, Overview }
+import ../../src/placements { Insurer }
 import ./caps { CapList }
 import ./panel { DraftPanel, DraftSearch }
 import ./tower_drawing { TowerOutline }
@@ -27,7 +28,7 @@ view Steps(placement: Overview, insurers: List<Insurer>) {
       <p>
         "{@layers.size.with_noun("layer", "layers")}, from {@currency.short(lowest.from)} up to {@currency.short(top_of(@layers))}."
       </p>
-      <CapList layers={@layers} round={placement.rounds[0]} currency={@currency}/>
+      <CapList layers={@layers} round={placement.first_round()} currency={@currency}/>
     } else {
       <p class="muted">"A layer is a band of loss between two amounts."</p>
     }

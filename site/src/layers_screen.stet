@@ -5,8 +5,9 @@ import editing { Draft }
 import icons { Icon }
 import router
 import ../../share/layers { are_stacked, layer_name, max_layers, top_of }
+import ../../share/overview { Overview }
 import ../../share/rounds { CappedLayer, with_caps }
-import ../../src/placements { Overview }
+import ../../src/placements
 import ./caps { CapHint }
 import ./layout { Shell }
 import ./tower_drawing { TowerOutline }
@@ -25,7 +26,7 @@ view LayersScreen(id: Text) at "/placements/{id}/layers" in Shell {
 }
 
 view LayersEditor(placement: Overview) {
-  var draft = Draft.of(with_caps(placement.layers, placement.rounds[0]))
+  var draft = Draft.of(with_caps(placement.layers, placement.first_round()))
   live currency = placement.risk.currency
   live typed = @draft.filter_map(row => row.value()?.layer()).sorted_by(layer => layer.from)
 

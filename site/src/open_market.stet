@@ -5,11 +5,13 @@ import icons { Icon }
 import locale
 import widgets/dialog
 import ../../share/layers { layer_name }
+import ../../share/overview { Overview }
+import ../../share/rounds { shown_number }
 import ../../share/shares { percent }
 import ../../share/tower { Tower }
 import ../../src/closing
 import ../../src/market
-import ../../src/placements { Insurer, Overview }
+import ../../src/placements { Insurer }
 import ./caps { CapList }
 import ./draft_steps { DeadlineField }
 import ./panel { InviteForm, PanelLabel }
@@ -40,11 +42,11 @@ pub view OpenMarket(
 }
 
 view OfferedLayers(placement: Overview, filled: Tower) {
-  live round = placement.rounds[placement.rounds.size - 1]
+  live round = placement.latest()
   live currency = placement.risk.currency
 
   <section class="card stack">
-    <h2>"Round {placement.rounds.size}"</h2>
+    <h2>"Round {shown_number(placement.latest_number())}"</h2>
     <ul class="list lots">
       for position, one in filled key position {
         if not @round.offers(position) { continue }
@@ -108,7 +110,7 @@ pub view SealedTower(placement: Overview) {
   </TowerDrawing>
   <CapList
     layers={placement.layers}
-    round={placement.rounds[0]}
+    round={placement.first_round()}
     currency={placement.risk.currency}
   />
 }
@@ -158,20 +160,20 @@ view Closing(placement: Overview, deadline: Moment) {
   if @is_extending {
     <ExtendDialog
       id={placement.id}
-      round={placement.rounds.size - 1}
+      round_number={placement.latest_number()}
       deadline={deadline}
       on.close={@is_extending = false}
     />
   }
 }
 
-view ExtendDialog(id: Text, round: Int, deadline: Moment, on.close) {
+view ExtendDialog(id: Text, round_number: Int, deadline: Moment, on.close) {
   <dialog.Dialog aria-label="Give insurers more time" on.close={on.close()}>
     <h2>"Give insurers more time"</h2>
     // allow(unchecked-edit): the field only suggests a time, and the server refuses an earlier one
     <form
       on.submit={
-        await Server.market.extend(id, round, form)
+        await Server.market.extend(id, round_number, form)
         on.close()
       }
     >

@@ -3,9 +3,10 @@ import avatar { Avatar }
 import icons { Icon }
 import widgets/combobox { Option }
 import widgets/toasts
+import ../../share/overview { Overview }
 import ../../src/market
 import ../../src/people
-import ../../src/placements { Insurer, Overview }
+import ../../src/placements { Insurer }
 import ./insurer_search { InsurerSearch, address_and_name }
 
 pub view DraftPanel(id: Text, insurers: List<Insurer>) {
@@ -65,7 +66,7 @@ pub view InviteForm(placement: Overview) {
     on.submit={
       await Server.market.invite(
         placement.id,
-        placement.rounds.size - 1,
+        placement.latest_number(),
         @chosen.map(option => option.value),
       )
       @chosen = []

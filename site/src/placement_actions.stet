@@ -4,9 +4,10 @@ import icons { Icon }
 import router
 import widgets/dialog
 import widgets/toasts
+import ../../share/overview { Overview }
 import ../../share/tower { Tower }
 import ../../src/market
-import ../../src/placements { Overview }
+import ../../src/placements
 import ./risk_forms { EditRiskDialog }
 import ./round_form { RoundDialog }
 
@@ -19,8 +20,8 @@ pub view PlacementActions(placement: Overview, filled: Tower?) {
         if filled is not none { <CopyButton id={placement.id}/> }
         <CancelButton
           id={placement.id}
-          round={placement.rounds.size - 1}
-          key={placement.rounds.size}
+          round_number={placement.latest_number()}
+          key={placement.latest_number()}
         />
       }
       :closed(_) | :canceled(_) => {
@@ -64,8 +65,8 @@ view DraftActions(placement: Overview) {
   }
 }
 
-view CancelButton(id: Text, round: Int) {
-  live is_first = round == 0
+view CancelButton(id: Text, round_number: Int) {
+  live is_first = round_number == 0
 
   action cancel() {
     skip if running
@@ -83,7 +84,7 @@ view CancelButton(id: Text, round: Int) {
       decline: "Keep it open",
       is_destructive: true,
     )
-    if is_sure { await Server.market.cancel(id, round) }
+    if is_sure { await Server.market.cancel(id, round_number) }
   }
 
   <button class="ghost" on.click={cancel()}>

@@ -27,7 +27,7 @@ view PlacementScreen(id: Text) at "/placements/{id}" in Shell {
     match @placement.stage {
       :draft => <DraftSteps placement={@placement} insurers={@insurers}/>
       :open(deadline) => <OpenMarket
-        key={@placement.rounds.size}
+        key={@placement.latest_number()}
         placement={@placement}
         insurers={@insurers}
         filled={@filled}

@@ -4,7 +4,7 @@ import locale
 import extra/data_table
 import ../../share/layers { layer_name }
 import ../../share/money { Money }
-import ../../share/rounds { Cap }
+import ../../share/rounds { Cap, shown_number }
 import ../../share/shares { Percent, percent }
 import ../../share/tower { FilledLayer, layers_of, total_signed }
 import ./caps { CapList }
@@ -44,7 +44,7 @@ pub view RoundQuotes(result: Result, number: Int) {
   live round = result.rounds[number]
 
   <div class="round">
-    <h3>"Round {number + 1}"</h3>
+    <h3>"Round {shown_number(number)}"</h3>
     if @round.stage is :canceled(at) {
       <p class="muted">
         "You canceled this round on {locale.date_time(at)}. Its quotes were never opened."
@@ -82,7 +82,11 @@ view LayerQuotes(result: Result, number: Int, position: Int, filled: FilledLayer
     if @rows.is_empty() {
       <p class="muted">"Nobody quoted on this layer."</p>
     } else {
-      <QuoteTable result={result} rows={@rows} label="Quotes for {@name} in round {number + 1}"/>
+      <QuoteTable
+        result={result}
+        rows={@rows}
+        label="Quotes for {@name} in round {shown_number(number)}"
+      />
     }
   </div>
 }

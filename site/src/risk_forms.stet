@@ -4,8 +4,9 @@ import editing { Draft }
 import router
 import widgets/dialog
 import ../../share/money { Currency }
+import ../../share/overview { Overview }
 import ../../share/placement { Risk }
-import ../../src/placements { Overview }
+import ../../src/placements
 import ./layout { Field }
 
 pub view NewPlacementDialog(on.close) {

@@ -5,12 +5,12 @@ import editing { Draft }
 import widgets/dialog
 import ../../share/layers { layer_name }
 import ../../share/money { Currency }
-import ../../share/rounds { Lot }
+import ../../share/overview { Overview }
+import ../../share/rounds { Lot, shown_number }
 import ../../share/shares { percent }
 import ../../share/tower { FilledLayer, Tower }
 import ../../src/market
 import ../../src/people
-import ../../src/placements { Overview }
 import ./caps { CapHint }
 import ./draft_steps { five_pm_next_week }
 import ./insurer_search { InsurerSearch, option_for }
@@ -18,7 +18,8 @@ import ./insurer_search { InsurerSearch, option_for }
 data Plan { lots: List<Lot?>, insurer_ids: List<Text>, deadline: Moment }
 
 pub view RoundDialog(placement: Overview, filled: Tower, on.close) {
-  live title = "Open round {placement.rounds.size + 1}"
+  live name = "round {shown_number(placement.next_number())}"
+  live title = "Open {@name}"
   live decision = calls.deciding_on(placement)
   var suggested = five_pm_next_week()
   var draft = Draft<Plan>.blank().preset((edit new) => {
@@ -34,7 +35,7 @@ pub view RoundDialog(placement: Overview, filled: Tower, on.close) {
     <h2>{@title}</h2>
     <form
       edits={edit @draft}
-      key={placement.rounds.size}
+      key={placement.next_number()}
       on.submit={
         await open(form)
         form.reset()
@@ -63,7 +64,7 @@ pub view RoundDialog(placement: Overview, filled: Tower, on.close) {
           <small>"In your time zone. Once the round is open, its layers and caps are fixed."</small>
         </label>
       </div>
-      <drafts.Autosave name="round {placement.rounds.size + 1}"/>
+      <drafts.Autosave name={@name}/>
       <footer>
         <button
           type="button"

@@ -6,6 +6,7 @@ import icons { Icon }
 import ../../share/cover { cover_of }
 import ../../share/layers { layer_name }
 import ../../share/money { Money }
+import ../../share/rounds { shown_number }
 import ./result { Result }
 
 pub view DownloadButton(result: Result) {
@@ -32,7 +33,7 @@ fn schedule_of(result: Result) -> Text {
     for line in filled.lines.filter(it => it.signed > 0) {
       insurer = result.label_of(line.quote.insurer_id)
       sheet.write_row(
-        band + [insurer, line.signed.text(), plain(line.premium()), "{line.round + 1}"]
+        band + [insurer, line.signed.text(), plain(line.premium()), "{shown_number(line.round)}"]
       )
     }
   }

@@ -3,11 +3,12 @@ import calls { Edit, Seen }
 import server/scenarios { TestClient }
 import ../../share/layers { Layer }
 import ../../share/money { Currency }
+import ../../share/overview { Overview }
 import ../../share/placement { Risk }
 import ../../share/quotes { Terms }
 import ../../share/rounds { Cap, Lot, Round, with_caps }
 import ../market
-import ../placements { Overview }
+import ../placements
 import ../quoting { OwnLayer }
 import ./values { today_at }
 
@@ -27,7 +28,7 @@ pub fn set_currency(broker: TestClient, id: Str, currency: Currency) {
 pub fn save_layers(broker: TestClient, id: Str, layers: List<Layer>, caps: [Cap?] = []) {
   shown = broker.send(Server.placements.get(id))
   typed = with_caps(layers, Round { lots: caps.map(cap => some(Lot { cap })) })
-  change = Edit.of(with_caps(shown.layers, shown.rounds[0]), typed)
+  change = Edit.of(with_caps(shown.layers, shown.first_round()), typed)
   _ = broker.send(Server.placements.set_layers(id, change))
 }
 
