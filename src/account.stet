@@ -1,5 +1,4 @@
 // Joining, signing in, and a user's own account.
-import calls
 import server/backend { Password, Session, User }
 import ../share/names { UserName }
 import ./account_mail

@@ -2,42 +2,17 @@
 import calls { Edit, Seen }
 import server/backend { Tx, User }
 import server/private_rows { Private }
-import ../share/layers { Layer, Layers }
-import ../share/placement { Risk, Stage, overall_stage }
+import ../share/invitation { Invitation, OwnLayer, OwnRound }
+import ../share/layers { Layer }
+import ../share/placement { overall_stage }
 import ../share/quotes { Quote, Terms }
-import ../share/shares { Share, percent }
+import ../share/shares { percent }
 import ./access { Offer, offered_positions, open_share, signed_share }
 import ./account
 import ./refusals { check_taking_quotes }
 import ./saved_placement { invited_rounds }
 import ./state { QuoteKey, State }
 import ./validity { is_valid, quote_at }
-
-// A placement as one insurer sees it. It has just the rounds that they were invited to, in order.
-pub data Invitation {
-  key id: Text,
-  broker: Text,
-  risk: Risk,
-  stage: Stage,
-  layers: Layers,
-  rounds: List<OwnRound>,
-}
-
-// It has just the layers that the round offers.
-pub data OwnRound { stage: Stage, layers: List<OwnLayer> }
-
-// One layer in one round, with the insurer's own quote for it if they've sent one. It has the share
-// that's `open` until the round ends, and after closing the share that their quote was signed for.
-// `own_round` is the round's place in their invitation, which needn't be its number.
-pub data OwnLayer {
-  placement_id: Text,
-  own_round: Int,
-  key position: Int,
-  layer: Layer,
-  open: Share?,
-  terms: Terms?,
-  signed: Share?,
-}
 
 export query list(user: User, db: State) -> List<Invitation> {
   access.offers(db, user).map(offer => invitation_to(db, user, offer))

@@ -1,5 +1,6 @@
 import test_tabs { css }
 import server/scenarios { kill, start, wait }
+import ../share/placement { Stage }
 import ../share/rounds { Lot, Round }
 import ../share/sample_towers { millions }
 import ../share/shares { Share }

@@ -3,13 +3,14 @@
 import calls { Edit, Seen }
 import server/backend { Tx, User }
 import server/members { Members }
+import ../share/invitation { OwnLayer }
 import ../share/quotes { Terms }
 import ../share/rounds { Round }
 import ./access {
   Offer, find_offer, is_offer_of, offered_positions, open_share, own_placements, signed_share,
 }
 import ./placements { overview_of, summary_of }
-import ./quoting { OwnLayer, invitation_to, number_of, own_layer, round_of }
+import ./quoting { invitation_to, number_of, own_layer, round_of }
 import ./roles { Role }
 import ./saved_placement { Placement, invited_rounds, lists }
 import ./state { State }

@@ -1,5 +1,4 @@
 // Whether an amount can be read whole and in one piece, as measured in a real browser.
-import calls
 import test_tabs { BrowserTab, css, open_blank_tab }
 import server/scenarios { TestClient }
 import ../share/layers { Layer, max_layers }

@@ -1,8 +1,9 @@
 // The first screen, which lists a person's placements.
 import icons { Icon }
+import ../../share/invitation { Invitation }
 import ../../src/account
 import ../../src/placements
-import ../../src/quoting { Invitation }
+import ../../src/quoting
 import ./invitation_list { InvitationList }
 import ./layout { Shell }
 import ./placement_list { PlacementList }

@@ -1,8 +1,8 @@
 // An insurer's list of the placements that they've been invited to.
 import fields
 import extra/data_table
+import ../../share/invitation { Invitation, OwnLayer }
 import ../../share/placement { Status }
-import ../../src/quoting { Invitation, OwnLayer }
 import ./stages { StatusBadge, status_column }
 
 data Row {
@@ -23,12 +23,12 @@ fn row_of(invitation: Invitation) -> Row {
   counted = if stage is :closed(_) {
     rounds.filter(it => it.stage is :closed(_))
   } else {
-    rounds[rounds.size - 1..].list()
+    [invitation.latest()]
   }
 
   layers = counted.flat_map(round => round.layers)
   quoted = count_layers(layers.filter(own => own.terms is not none))
-  signed = count_layers(layers.filter(own => (own.signed else 0) > 0))
+  signed = count_layers(layers.filter(own => own.is_signed()))
   progress = if stage is :closed(_) { "Signed on {signed}" } else { "Quoted on {quoted}" }
   Row {
     id,

@@ -2,12 +2,13 @@
 import editing { Draft }
 import widgets/dialog
 import widgets/toasts
+import ../../share/invitation { OwnLayer }
 import ../../share/layers { Layer, layer_name }
 import ../../share/loss { most_for_share }
 import ../../share/money { Currency }
 import ../../share/quotes { Terms }
 import ../../share/shares { percent, share_of }
-import ../../src/quoting { OwnLayer }
+import ../../src/quoting
 
 pub view QuoteDialog(own: OwnLayer, currency: Currency, on.close) {
   live title = "{layer_name(own.position)}, {own.layer.label(currency)}"

@@ -1,6 +1,7 @@
 // What a broker or an insurer sends the server, as their page would.
 import calls { Edit, Seen }
 import server/scenarios { TestClient }
+import ../../share/invitation { OwnLayer }
 import ../../share/layers { Layer }
 import ../../share/money { Currency }
 import ../../share/overview { Overview }
@@ -9,7 +10,7 @@ import ../../share/quotes { Terms }
 import ../../share/rounds { Cap, Lot, Round, with_caps }
 import ../market
 import ../placements
-import ../quoting { OwnLayer }
+import ../quoting
 import ./values { today_at }
 
 // ## Brokers
