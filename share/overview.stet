@@ -1,4 +1,5 @@
 // What the server sends a broker of one placement.
+import json { Json }
 import ./layers { Layers }
 import ./placement { Risk, Stage }
 import ./rounds { Round }
@@ -9,10 +10,13 @@ pub data Overview {
   key id: Text,
   risk: Risk,
   layers: Layers,
-  rounds: List<Round>,   // in order, and never empty
-  panel: List<Invitee>,  // the latest round's
+  rounds: List<Round>,  // in order, and never empty
+  latest_invitees: List<Invitee>,
   stage: Stage,
 }
+
+// A page that was open before a deploy knows the field by this name.
+pub Overview is Json { latest_invitees as "panel" }
 
 // `quoted` has the positions of the layers that they've quoted on. The page names them by
 // `Insurer.label`, and `name` is here so that a decision is refused if it has changed.

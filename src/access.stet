@@ -222,7 +222,7 @@ pub fn offered_share(db: State, user: User, id: Str, number: Int, position: Int)
 
   placement = try db.placements.get(id)
   round = try placement.round(number)
-  if round.stage is not :open(_) or not round.panel.has(user.id) or not round.offers(position) {
+  if round.stage is not :open(_) or not round.panel_ids.has(user.id) or not round.offers(position) {
     return none
   }
 
@@ -235,7 +235,7 @@ pub spec fn is_on_offer(db: State, id: Str, number: Int, position: Int, insurer_
   db.placements.row(id) is some(placement)
     and placement.round(number) is some(round)
     and round.stage is :open(_)
-    and round.panel.has(insurer_id)
+    and round.panel_ids.has(insurer_id)
     and round.offers(position)
 }
 

@@ -116,7 +116,7 @@ test "every call about a placement is refused to its insurers and to other broke
     }
 
     (shown, deadline) = (seen(bea, id), today_at("18:00"))
-    insurer_id = shown.value.panel[0].id
+    insurer_id = shown.value.latest_invitees[0].id
     no_layers = calls.Edit.of(with_caps(shown.value.layers, shown.value.first_round()), [])
     for (caller, status) in [(ace, 403), (new_broker("bob"), 404), (signed_in("admin"), 404)] {
       replies = [

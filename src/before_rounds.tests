@@ -77,6 +77,6 @@ test "of the placements from before rounds, only a closed one can have further r
 
 fn reopen(scene: Scene, lots: List<Lot?>) {
   shown = seen(scene.bea, scene.id)
-  insurer_ids = shown.value.panel.map(it => it.id)
+  insurer_ids = shown.value.latest_invitees.map(it => it.id)
   scene.bea.send(Server.market.open_round(shown, lots, insurer_ids, Clock.now() + 1h))
 }

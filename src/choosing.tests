@@ -30,7 +30,9 @@ fn search_in(place: Place, bea: TestClient) -> (BrowserTab, Text) {
   (tab, id)
 }
 
-fn panel_of(bea: TestClient, id: Str) -> List<Text> { seen(bea, id).value.panel.map(it => it.name) }
+fn panel_of(bea: TestClient, id: Str) -> List<Text> {
+  seen(bea, id).value.latest_invitees.map(it => it.name)
+}
 
 // ## Whose account is whose
 

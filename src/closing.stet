@@ -27,7 +27,7 @@ export mutation close_now(user: User, edit db: State, edit tx: Tx, seen: Seen<Ov
   if placement.latest.stage is not :open(_) { fail calls.invalid("This placement isn't open.") }
   seen.check_unchanged(placements.overview_of(db, id, placement))
   close(edit db, id, placement, tx.now)
-  notices.tell(edit tx, placement.latest.panel, id, placement.latest_number(), :closed)
+  notices.tell(edit tx, placement.latest.panel_ids, id, placement.latest_number(), :closed)
 }
 
 // Runs until the server stops. A deadline that passed while it was down is caught up with.
@@ -47,7 +47,7 @@ fn close_if_due(edit db: State, edit tx: Tx, id: Str) {
     close(edit db, id, placement, deadline)
     notices.tell(
       edit tx,
-      placement.latest.panel + [placement.broker_id],
+      placement.latest.panel_ids + [placement.broker_id],
       id,
       placement.latest_number(),
       :closed,
@@ -143,7 +143,7 @@ fn fill_layer(
   }
 
   (number, cap) = (placement.latest_number(), placement.latest.cap_on(position))
-  quotes = standing_quotes(db, id, number, position, placement.latest.panel)
+  quotes = standing_quotes(db, id, number, position, placement.latest.panel_ids)
   filled = fill(so_far, number, quotes, cap)
   spec added = filled.lines[so_far.lines.size..]
   proof permutation_distinct(added.map(line => line.quote), quotes, quote => quote.insurer_id)
@@ -202,12 +202,18 @@ proof fn closes_layer(
 }
 
 // They're in the order that their insurers were invited, which settles an exact tie.
-fn standing_quotes(db: State, id: Str, number: Int, position: Int, panel: [Text]) -> List<Quote> {
-  spec rows_agree = is_valid(db) and panel.all_distinct(it => it)
-  claim if rows_agree { are_quotes_of(db, id, number, position, panel, result) }
+fn standing_quotes(
+  db: State,
+  id: Str,
+  number: Int,
+  position: Int,
+  panel_ids: [Text],
+) -> List<Quote> {
+  spec rows_agree = is_valid(db) and panel_ids.all_distinct(it => it)
+  claim if rows_agree { are_quotes_of(db, id, number, position, panel_ids, result) }
 
   var quotes = List<Quote>()
-  for insurer_id in panel {
+  for insurer_id in panel_ids {
     row = db.quotes.get((id, number, position, insurer_id)) else continue
     if row.read(private_rows.read_as(row.owner)) is some(quote) { quotes.push(quote) }
   }

@@ -90,9 +90,9 @@ test "only its broker closes a placement or reads its tower, and it closes once"
 test "the quotes of an insurer who is disabled or made a broker still stand" {
   play(() => {
     scene = quoted()
-    (admin, panel) = (signed_in("admin"), seen(scene.bea, scene.id).value.panel)
-    admin.send(Server.people.set_disabled(panel[0].id, true))
-    admin.send(Server.people.set_role(panel[1].id, :broker))
+    (admin, invitees) = (signed_in("admin"), seen(scene.bea, scene.id).value.latest_invitees)
+    admin.send(Server.people.set_disabled(invitees[0].id, true))
+    admin.send(Server.people.set_role(invitees[1].id, :broker))
     close_early(scene)
     expect signed_lines(scene) == expected_lines
     expect layer_seen_by(scene.bolt, scene.id, 0).signed == 60
@@ -119,16 +119,16 @@ test "a changed quote loses its place in a tie, but one that's saved unchanged d
 }
 
 test "two quotes that tie to the millisecond go in the order that their insurers were invited" {
-  panel = each<List<Text>>(["ace", "bolt"], ["bolt", "ace"])
+  panel_ids = each<List<Text>>(["ace", "bolt"], ["bolt", "ace"])
   var db = State {}
-  for insurer_id in panel {
+  for insurer_id in panel_ids {
     db.quotes.put(("mill", 0, 0, insurer_id), Private(insurer_id, quote(insurer_id, 100, 60)))
   }
 
-  latest = Round { lots: [Lot {}], panel }
+  latest = Round { lots: [Lot {}], panel_ids }
   mill = Placement { broker_id: "bea", risk: risk_of("Mill"), layers: [millions(0, 10)], latest }
   lines = fill_layer(db, "mill", mill, 0, tower_so_far(db, "mill", mill)[0]).lines
-  expect lines.map(line => line.quote.insurer_id) == panel and lines[0].signed == 60
+  expect lines.map(line => line.quote.insurer_id) == panel_ids and lines[0].signed == 60
 }
 
 test "a quote that races the deadline is in the tower just if it was accepted" {

@@ -255,7 +255,8 @@ test "a canceled placement's quotes are never opened, and its copy has none" wit
       and e.message == "This placement has been canceled."
     expect close_early(scene) fails e and e.message == "This placement isn't open."
 
-    signed_in("admin").send(Server.people.set_disabled(seen(bea, id).value.panel[1].id, true))
+    signed_in("admin")
+      .send(Server.people.set_disabled(seen(bea, id).value.latest_invitees[1].id, true))
     tab.click("Copy to a new draft")
     expect tab.is_visible("Draft") and tab.is_visible("3 layers, from $1m up to $50m.")
     expect tab.texts(css(".panel li > div")) == ["ace", "cove"]

@@ -64,7 +64,7 @@ test "a further round needs a layer with a gap, a working insurer, a cap above 0
     expect bea.post(request.path, request.body.replace("700,000", "0")).status() == 400
 
     bea.send(in_order)
-    expect seen(bea, scene.id).value.panel.size == 1
+    expect seen(bea, scene.id).value.latest_invitees.size == 1
     expect bea.send(further_round(scene, excess, ["cove"])) fails e
       and e.message == "A round is already open."
   })
@@ -104,7 +104,7 @@ test "a further round is for its own insurers, and nothing changes for anyone el
 
     quote_in_second(scene, dune)
     bea.send(Server.market.extend(id, 1, today_at("14:00")))
-    expect seen(bea, id).value.panel.map(it => it.quoted) == [[0], [0], [0]]
+    expect seen(bea, id).value.latest_invitees.map(it => it.quoted) == [[0], [0], [0]]
     expect signed_lines(scene) == first_lines and all_sent_to(bolt, id) == as_it_was
 
     close_early(scene)
@@ -137,7 +137,7 @@ test "a canceled round plays no part, and the next closes once the server is bac
     copied = seen(bea, bea.send(Server.placements.copy_to_draft(id))).value
     expect copied.stage is :draft and copied.layers == seen(bea, id).value.layers
     expect copied.rounds.map(round => round.lots) == [[Lot { cap: 600_000 }, Lot {}, Lot {}]]
-    expect copied.panel.map(it => it.name) == ["ace", "bolt", "cove"]
+    expect copied.latest_invitees.map(it => it.name) == ["ace", "bolt", "cove"]
   })
 }
 

@@ -5,30 +5,30 @@ import ../share/names { plain_name }
 
 pub data Named { name: Text, address: Text }
 
-pub fn labels_of(panel: [Named]) -> List<Text> {
-  claim result.size == panel.size
-  claim every i, it in panel {
+pub fn labels_of(insurers: [Named]) -> List<Text> {
+  claim result.size == insurers.size
+  claim every i, it in insurers {
     result[i] == it.name or result[i].ends_with(" ({it.address})")
   }
 
   // A label never gives just someone else's address, whether or not they're on the panel.
-  claim every i, it in panel {
+  claim every i, it in insurers {
     if result[i].has('@') { result[i].ends_with(" ({it.address})") }
   }
 
   // Sign-in gives no two accounts one address, and allows no space in one.
-  claim if panel.all_distinct(it => it.address) and panel.all(it => not it.address.has(' ')) {
+  claim if insurers.all_distinct(it => it.address) and insurers.all(it => not it.address.has(' ')) {
     result.all_distinct(it => it)
   }
 
   // A name that has an "@" may be someone else's address.
-  var labels = panel.map(it => if it.name.has('@') { with_address(it) } else { Text(it.name) })
+  var labels = insurers.map(it => if it.name.has('@') { with_address(it) } else { Text(it.name) })
 
   // Those who share a label get their addresses, until no two do.
   loop {
     is_shared = shared_among(labels.map(key_of))
-    next = List.filled_by(panel.size, i => {
-      if is_shared[i] { with_address(panel[i]) } else { copy labels[i] }
+    next = List.filled_by(insurers.size, i => {
+      if is_shared[i] { with_address(insurers[i]) } else { copy labels[i] }
     })
 
     if next == labels { return labels }

@@ -36,9 +36,9 @@ export mutation add_to_draft(
 
   var placement = access.own_placement(db, user, id)
   if placement.latest.stage is :draft {
-    placement.latest.panel = panel_with(tx, placement.latest.panel, insurer_ids)
+    placement.latest.panel_ids = panel_with(tx, placement.latest.panel_ids, insurer_ids)
     db.placements.put(id, placement)
-  } else if not insurer_ids.all(it => placement.panels().has(it)) {
+  } else if not insurer_ids.all(it => placement.all_panel_ids().has(it)) {
     fail calls.invalid("The placement has opened without them.")
   }
 }
@@ -55,26 +55,26 @@ export mutation invite(
 ) {
   var placement = at_round(access.own_placement(db, user, id), round)
   check_taking_quotes(placement.latest.stage, :to_broker(round), tx.now)
-  already = placement.latest.panel.size
-  placement.latest.panel = panel_with(tx, placement.latest.panel, insurer_ids)
+  already = placement.latest.panel_ids.size
+  placement.latest.panel_ids = panel_with(tx, placement.latest.panel_ids, insurer_ids)
   db.placements.put(id, placement)
-  notices.tell(edit tx, placement.latest.panel[already..], id, round, :invited)
+  notices.tell(edit tx, placement.latest.panel_ids[already..], id, round, :invited)
 }
 
 // Returns the panel, followed by those of these insurers who weren't on it.
-fn panel_with(tx: Tx, panel: [Text], insurer_ids: [Text]) -> List<Text> {
+fn panel_with(tx: Tx, panel_ids: [Text], insurer_ids: [Text]) -> List<Text> {
   claim if succeeds {
-    (every it in panel { result.has(it) })
-      and (every it in result { panel.has(it) or access.may_be_invited(tx, it) })
-      and if panel.all_distinct(it => it) { result.all_distinct(it => it) }
+    (every it in panel_ids { result.has(it) })
+      and (every it in result { panel_ids.has(it) or access.may_be_invited(tx, it) })
+      and if panel_ids.all_distinct(it => it) { result.all_distinct(it => it) }
   }
 
   if insurer_ids.is_empty() { fail calls.invalid("Choose an insurer to invite.") }
-  var all: List<Text> = panel
+  var all: List<Text> = panel_ids
   for insurer_id in insurer_ids {
-    invariant every it in panel { all.has(it) }
-    invariant every it in all { panel.has(it) or access.may_be_invited(tx, it) }
-    invariant if panel.all_distinct(it => it) { all.all_distinct(it => it) }
+    invariant every it in panel_ids { all.has(it) }
+    invariant every it in all { panel_ids.has(it) or access.may_be_invited(tx, it) }
+    invariant if panel_ids.all_distinct(it => it) { all.all_distinct(it => it) }
 
     if not access.may_be_invited(tx, insurer_id) {
       fail calls.invalid("Only an insurer can be invited.")
@@ -88,7 +88,7 @@ fn panel_with(tx: Tx, panel: [Text], insurer_ids: [Text]) -> List<Text> {
 
 export mutation uninvite(user: User, edit db: State, id: Text, insurer_id: Text) {
   var placement = access.own_draft(db, user, id)
-  placement.latest.panel.retain(invited => invited != insurer_id)
+  placement.latest.panel_ids.retain(invited => invited != insurer_id)
   db.placements.put(id, placement)
 }
 
@@ -103,18 +103,20 @@ export mutation open(
   var placement = access.own_draft(db, user, id)
   seen.check_unchanged(placements.overview_of(db, id, placement))
   if placement.layers.is_empty() { fail calls.invalid("Set out at least one layer first.") }
-  if placement.latest.panel.is_empty() { fail calls.invalid("Invite at least one insurer first.") }
+  if placement.latest.panel_ids.is_empty() {
+    fail calls.invalid("Invite at least one insurer first.")
+  }
 
   // An account may have changed since it was put on the draft, and this is when they're invited.
-  if placement.latest.panel.find_where(it => not access.may_be_invited(tx, it)) is some(at) {
-    former = placements.insurers_on(db, tx.members, placement.latest.panel)[at]
+  if placement.latest.panel_ids.find_where(it => not access.may_be_invited(tx, it)) is some(at) {
+    former = placements.insurers_on(db, tx.members, placement.latest.panel_ids)[at]
     fail calls.invalid("{former.label} can no longer be invited. Remove them first.")
   }
 
   check_deadline(deadline, tx.now)
   placement.latest.stage = :open(deadline)
   db.placements.put(id, placement)
-  notices.tell(edit tx, placement.latest.panel, id, 0, :invited)
+  notices.tell(edit tx, placement.latest.panel_ids, id, 0, :invited)
 }
 
 // Offers what's left of some layers again. `lots` has none for each layer that's left out.
@@ -145,12 +147,12 @@ export mutation open_round(
   filled = access.own_tower(db, user, id) else panic("a closed placement has a tower")
   if lots.size != placement.layers.size { fail calls.invalid("Those aren't this tower's layers.") }
   check_lots(lots, filled)
-  panel = panel_with(tx, [], insurer_ids)
+  panel_ids = panel_with(tx, [], insurer_ids)
   check_deadline(deadline, tx.now)
 
-  latest = Round { lots, panel, stage: :open(deadline) }
+  latest = Round { lots, panel_ids, stage: :open(deadline) }
   db.placements.put(id, Placement { ..placement, earlier: placement.rounds(), latest })
-  notices.tell(edit tx, panel, id, placement.latest_number() + 1, :invited)
+  notices.tell(edit tx, panel_ids, id, placement.latest_number() + 1, :invited)
 }
 
 fn check_lots(lots: [Lot?], filled: Tower) {
@@ -179,7 +181,7 @@ export mutation extend(
 
   placement.latest.stage = :open(deadline)
   db.placements.put(id, placement)
-  notices.tell(edit tx, placement.latest.panel, id, round, :extended)
+  notices.tell(edit tx, placement.latest.panel_ids, id, round, :extended)
 }
 
 // The round's quotes stay sealed for good, and any tower stays as it was.
@@ -188,7 +190,7 @@ export mutation cancel(user: User, edit db: State, edit tx: Tx, id: Text, round:
   check_taking_quotes(placement.latest.stage, :to_broker(round), tx.now)
   placement.latest.stage = :canceled(tx.now)
   db.placements.put(id, placement)
-  notices.tell(edit tx, placement.latest.panel, id, round, :canceled)
+  notices.tell(edit tx, placement.latest.panel_ids, id, round, :canceled)
 }
 
 // A call that was meant for one round mustn't change the next.

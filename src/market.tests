@@ -61,7 +61,8 @@ test "everyone who is chosen for a draft stays on it, whatever the broker does n
     wait(45s)
     tab.click(each("Set out the layers", "Placements", "Open for quotes"))
     wait(45s)
-    expect seen(bea, id).value.panel.map(it => it.name) == ["ace", "bolt", "cove", "dune", "echo"]
+    expect seen(bea, id).value.latest_invitees.map(it => it.name)
+      == ["ace", "bolt", "cove", "dune", "echo"]
   })
 }
 
@@ -72,7 +73,7 @@ test "however a draft's Remove is pressed, it takes its own row and no other" wi
     Scene { id, bea, .. } = drafted()
     (is_layer, row) = (each(true, false), each(0..3))
     var expected = seen(bea, id).value
-    name = if is_layer { layer_name(row) } else { copy expected.panel[row].name }
+    name = if is_layer { layer_name(row) } else { copy expected.latest_invitees[row].name }
     tab = bea.open_tab(if is_layer { "/placements/{id}/layers" } else { "/placements/{id}" })
     match each(Press.all) {
       :click => tab.click("Remove {name}")
@@ -85,7 +86,7 @@ test "however a draft's Remove is pressed, it takes its own row and no other" wi
     if is_layer {
       _ = (expected.layers.remove(row), expected.rounds[0].lots.remove(row))
     } else {
-      _ = (expected.panel.remove(row), expected.rounds[0].panel.remove(row))
+      _ = (expected.latest_invitees.remove(row), expected.rounds[0].panel_ids.remove(row))
     }
 
     expect seen(bea, id).value == expected
@@ -101,7 +102,7 @@ test "a placement can't open without a layer, an insurer and a sensible deadline
     save_layers(bea, id, [millions(0, 10)])
     expect refusal_to_open(bea, id, noon) == "Invite at least one insurer first."
     bea.send(Server.market.add_to_draft(id, [ace_id, ace_id]))
-    expect seen(bea, id).value.panel.size == 1
+    expect seen(bea, id).value.latest_invitees.size == 1
     expect refusal_to_open(bea, id, today_at("08:00")) == "That time has already passed."
     expect refusal_to_open(bea, id, noon + 24h * 400) == "Choose a time within the next year."
     expect refusal_to_open(bea, id, noon) is none
@@ -158,7 +159,7 @@ test "what insurers are quoting on is fixed once it's open" {
     fixed = "That can't be changed once a placement has been opened."
     expect bea.send(renaming) fails e and e.message == fixed
     expect save_layers(bea, id, [millions(0, 5)]) fails e and e.message == fixed
-    expect bea.send(Server.market.uninvite(id, shown.value.panel[0].id)) fails e
+    expect bea.send(Server.market.uninvite(id, shown.value.latest_invitees[0].id)) fails e
       and e.message == fixed
     expect bea.send(Server.placements.delete(shown)) fails e and e.message == fixed
     expect refusal_to_open(bea, id, today_at("13:00")) == fixed
@@ -196,7 +197,7 @@ test "someone who hasn't accepted their account can't be deleted while a placeme
 test "a draft isn't opened to someone who has since been made a broker, or been disabled" {
   play(() => {
     Scene { id, bea, bolt, .. } = drafted()
-    (admin, bolt_id) = (signed_in("admin"), copy seen(bea, id).value.panel[1].id)
+    (admin, bolt_id) = (signed_in("admin"), copy seen(bea, id).value.latest_invitees[1].id)
     if each(true, false) {
       admin.send(Server.people.set_role(bolt_id, :broker))
     } else {

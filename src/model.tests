@@ -260,7 +260,7 @@ fn Market.expect_to_show(self, model: Model) {
   expect overview.stage.status() == status_after(model.rounds)
   expect overview.rounds.map(it => (it.stage.status(), it.lots))
     == model.rounds.map(it => (it.status, it.asks.map(ask => ask.lot)))
-  expect overview.panel.map(invitee => (invitee.id, invitee.quoted))
+  expect overview.latest_invitees.map(invitee => (invitee.id, invitee.quoted))
     == latest.panel.map(insurer => {
       (@insurer_ids[Int(insurer)], [0, 1].filter(it => latest.bid_of(insurer, it) is not none))
     })
@@ -319,7 +319,7 @@ fn played(is_capped: Bool, steps: [Step]) -> (Market, Model) {
   shown = seen(scene.bea, scene.id).value
   first: Ask = if is_capped { :up_to_2 } else { :uncapped }
   save_layers(scene.bea, scene.id, shown.layers, caps: [first.lot?.cap])
-  market = Market { scene, insurer_ids: shown.panel.map(invitee => invitee.id) }
+  market = Market { scene, insurer_ids: shown.latest_invitees.map(invitee => invitee.id) }
   var model = Model { rounds: [Round { asks: [first, :uncapped, :uncapped] }] }
   for step in steps {
     expect market.accepts(step, model) == model.allows(step)

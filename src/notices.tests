@@ -39,7 +39,7 @@ test "a late invitation is mailed only to the newcomer" {
     dune_id = invited("dune").id
     wait(1m)
     since = checkpoint()
-    bea.send(Server.market.invite(id, 0, [seen(bea, id).value.panel[0].id, dune_id]))
+    bea.send(Server.market.invite(id, 0, [seen(bea, id).value.latest_invitees[0].id, dune_id]))
     expect mail_to("dune", since).size == 1 and mail_to("ace", since).is_empty()
   })
 }
@@ -60,7 +60,8 @@ test "insurers are told of a new deadline and of a cancellation" {
 test "at the deadline, the broker and each insurer who can still sign in are sent their link" {
   play(() => {
     Scene { id, bea, .. } = opened()
-    signed_in("admin").send(Server.people.set_disabled(seen(bea, id).value.panel[1].id, true))
+    signed_in("admin")
+      .send(Server.people.set_disabled(seen(bea, id).value.latest_invitees[1].id, true))
     wait(1m)
     since = checkpoint()
     kill()

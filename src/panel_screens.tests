@@ -88,7 +88,7 @@ test "a draft says which of two insurers of one name has to be removed" with tes
     expect tab.is_visible("Ace (al@example.com) can no longer be invited. Remove them first.")
     tab.click("Remove Ace (al@example.com)")
     expect tab.texts(css(".panel li > div")) == ["Ace"]
-    expect seen(bea, id).value.panel.map(it => it.id) == [ann.id]
+    expect seen(bea, id).value.latest_invitees.map(it => it.id) == [ann.id]
   })
 }
 
@@ -163,12 +163,12 @@ test "on a draft or an open placement, just those who are disabled now are marke
   set_time_limit(5m)
   play(() => {
     Scene { id, bea, .. } = if is_open { opened() } else { drafted() }
-    (admin, panel) = (signed_in("admin"), seen(bea, id).value.panel)
+    (admin, invitees) = (signed_in("admin"), seen(bea, id).value.latest_invitees)
     tab = bea.open_tab("/placements/{id}")
     var is_disabled: List<Bool> = [false, false, false]
     for at in toggles {
       is_disabled[at] = not is_disabled[at]
-      admin.send(Server.people.set_disabled(panel[at].id, is_disabled[at]))
+      admin.send(Server.people.set_disabled(invitees[at].id, is_disabled[at]))
       wait(3s)
       expect tab.texts(css(".panel li")).map(row => row.contains("Account disabled")) == is_disabled
     }

@@ -61,7 +61,7 @@ test "trying to delete an insurer who has accepted doesn't tell anyone whether t
     Scene { id, bea, .. } = if each(false, true) { opened() } else { drafted() }
     (bob, dune_id) = (new_broker("bob"), invited("dune").id)
     for (caller, status) in [(bob, 403), (signed_in("admin"), 409)] {
-      listed = caller.post_call(Server.people.withdraw(seen(bea, id).value.panel[0].id))
+      listed = caller.post_call(Server.people.withdraw(seen(bea, id).value.latest_invitees[0].id))
       unlisted = caller.post_call(Server.people.withdraw(dune_id))
       expect listed.status() == status and listed.body == unlisted.body
     }

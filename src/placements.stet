@@ -50,7 +50,7 @@ pub fn summary_of(db: State, user: User, id: Str, placement: Placement) -> Summa
   claim succeeds
     == (user.role >= Role.broker.rank() and db.placements.row(id)?.broker_id == user.id)
 
-  Overview { risk, layers, panel, stage, .. } = overview_of(db, id, placement)
+  Overview { risk, layers, latest_invitees, stage, .. } = overview_of(db, id, placement)
   filled = access.own_tower(db, user, id)
   Summary {
     id,
@@ -60,8 +60,8 @@ pub fn summary_of(db: State, user: User, id: Str, placement: Placement) -> Summa
     top: top_of(layers),
     status: stage.status(),
     closing: stage.closing(),
-    invited: panel.size,
-    quoted: panel.count(insurer => not insurer.quoted.is_empty()),
+    invited: latest_invitees.size,
+    quoted: latest_invitees.count(invitee => not invitee.quoted.is_empty()),
     placed: filled.map(it => cover_of(it).share_placed()),
   }
 }
@@ -72,7 +72,7 @@ export query get(user: User, db: State, id: Text) -> Overview {
 
 pub fn overview_of(db: State, id: Str, placement: Placement) -> Overview {
   Placement { risk, layers, latest, .. } = placement
-  invitees = latest.panel.map(insurer_id => Invitee {
+  latest_invitees = latest.panel_ids.map(insurer_id => Invitee {
     id: insurer_id,
     name: account.name_of(db, insurer_id),
     quoted: access.layers_quoted(db, id, placement, insurer_id),
@@ -84,7 +84,7 @@ pub fn overview_of(db: State, id: Str, placement: Placement) -> Overview {
     risk,
     layers,
     rounds,
-    panel: invitees,
+    latest_invitees,
     stage: overall_stage(rounds.map(it => it.stage)),
   }
 }
@@ -100,7 +100,7 @@ export query insurers(user: User, id: Text) -> List<Insurer> {
 }
 
 pub fn own_insurers(db: State, accounts: Members, user: User, id: Str) -> List<Insurer> {
-  insurers_on(db, accounts, each_once(access.own_placement(db, user, id).panels()))
+  insurers_on(db, accounts, each_once(access.own_placement(db, user, id).all_panel_ids()))
 }
 
 // Each stays where it first comes.
@@ -111,18 +111,18 @@ pub fn each_once(ids: [Text]) -> List<Text> {
   Map.of(ids, id => (id, true)).keys()
 }
 
-pub fn insurers_on(db: State, accounts: Members, panel: [Text]) -> List<Insurer> {
-  named = panel.map(id => Named {
+pub fn insurers_on(db: State, accounts: Members, panel_ids: [Text]) -> List<Insurer> {
+  named = panel_ids.map(id => Named {
     name: account.name_of(db, id),
     address: accounts.get(id)?.name else "",  // They may just have been taken off, and deleted.
   })
 
   labels = labels_of(named)
-  List.filled_by(panel.size, i => Insurer {
-    id: panel[i],
+  List.filled_by(panel_ids.size, i => Insurer {
+    id: panel_ids[i],
     name: named[i].name,
     label: labels[i],
-    is_disabled: accounts.get(panel[i])?.disabled == true,
+    is_disabled: accounts.get(panel_ids[i])?.disabled == true,
   })
 }
 
@@ -151,12 +151,12 @@ export mutation add(user: User, edit db: State, edit tx: Tx, risk: Risk) -> Text
 export mutation copy_to_draft(user: User, edit db: State, edit tx: Tx, id: Text) -> Text {
   original = access.own_placement(db, user, id)
   first = original.first_round()
-  panel = first.panel.filter(insurer_id => access.may_be_invited(tx, insurer_id))
+  panel_ids = first.panel_ids.filter(insurer_id => access.may_be_invited(tx, insurer_id))
   copy_id = tx.new_id()
   db.placements.insert(copy_id, Placement {
     ..original,
     earlier: [],
-    latest: Round { lots: first.lots, panel },
+    latest: Round { lots: first.lots, panel_ids },
   })
 
   copy_id

@@ -205,7 +205,7 @@ spec fn open_layer(
   placement = try db.placements.row(id)
   round = try placement.round(number)
   is_open = round.stage is :open(deadline) and now < deadline
-  if is_open and round.panel.has(insurer_id) and round.offers(position) {
+  if is_open and round.panel_ids.has(insurer_id) and round.offers(position) {
     placement.layers.get(position)
   } else {
     none

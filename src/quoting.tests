@@ -25,7 +25,7 @@ test "each insurer sees their own quote, and the broker sees only who has quoted
     start([])
     expect layer_seen_by(ace, id, 1).terms == terms_of(500_000, 60, 20)
     expect layer_seen_by(ace, id, 0).terms is none and layer_seen_by(bolt, id, 1).terms is none
-    expect seen(bea, id).value.panel.map(insurer => insurer.quoted) == [[1], [], []]
+    expect seen(bea, id).value.latest_invitees.map(insurer => insurer.quoted) == [[1], [], []]
     expect bea.send(Server.quoting.get(id)) fails e and e.kind is :not_found
   })
 }
@@ -90,8 +90,8 @@ test "an invitation has just the insurer's own rounds, and what's open of the la
     broker_id: "bea",
     risk: risk_of("Mill"),
     layers: [primary, excess],
-    earlier: [Round { lots: [Lot {}, Lot {}], panel: ["ace", "bolt"], stage: over }],
-    latest: Round { lots: [none, Lot { cap: 5 }], panel: ["ace", "dune"], stage: due },
+    earlier: [Round { lots: [Lot {}, Lot {}], panel_ids: ["ace", "bolt"], stage: over }],
+    latest: Round { lots: [none, Lot { cap: 5 }], panel_ids: ["ace", "dune"], stage: due },
   })
 
   filled: Tower = [first_fill(primary, []), first_fill(excess, [quote("ace", 1, 70)])]
@@ -199,6 +199,6 @@ test "an insurer who is made a broker goes on quoting, and sees no more of the p
     tab.visit("/placements/{id}")
     expect tab.texts(css("main > *")) == ["You have no such placement.", "Go to your placements"]
     copy_id = bea.send(Server.placements.copy_to_draft(id))
-    expect seen(bea, copy_id).value.panel.map(it => it.name) == ["bolt", "cove"]
+    expect seen(bea, copy_id).value.latest_invitees.map(it => it.name) == ["bolt", "cove"]
   })
 }

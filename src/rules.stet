@@ -69,7 +69,7 @@ fn adds_round(was: Placement, row: Placement) -> Bool {
 
 fn keeps_round(was: Round, round: Round, now: Moment) -> Bool {
   round.lots == was.lots
-    and was.panel.all(id => round.panel.has(id))
+    and was.panel_ids.all(id => round.panel_ids.has(id))
     and match (was.stage, round.stage) {
       (:open(deadline), :open(extended)) => now < deadline <= extended
       (:open(_), :closed(_)) => true
@@ -90,7 +90,7 @@ pub fn only_to_insurers(before: State, after: State, tx: Tx) -> Bool {
 
 // Those of the latest round. Nobody is invited to a draft, whoever is on its panel.
 fn invited_ids(row: Placement?) -> List<Text> {
-  if row?.latest is some(round) and round.stage is not :draft { round.panel } else { [] }
+  if row?.latest is some(round) and round.stage is not :draft { round.panel_ids } else { [] }
 }
 
 fn is_working_insurer(tx: Tx, id: Str) -> Bool {
@@ -106,7 +106,7 @@ pub fn quoted_fairly(before: State, after: State, tx: Tx) -> Bool {
     round = placement.round(number) else return false
     insurer_id == tx.user_id
       and (row is none or row?.owner == insurer_id)
-      and round.panel.has(insurer_id)
+      and round.panel_ids.has(insurer_id)
       and round.offers(position)
       and round.stage is :open(deadline)
       and tx.now < deadline

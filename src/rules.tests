@@ -64,7 +64,7 @@ fn open_mill() -> Placement {
   Placement {
     ..mill(),
     layers: [millions(0, 10)],
-    latest: Round { lots: [Lot {}], panel: ["ace"], stage: :open(Moment.epoch() + 1h) },
+    latest: Round { lots: [Lot {}], panel_ids: ["ace"], stage: :open(Moment.epoch() + 1h) },
   }
 }
 
@@ -101,7 +101,7 @@ fn broken_by_inviting(
     members.disable(edit tx, id, members.allowed_by_app(), database)
   }
 
-  listed = with_panel(placement, placement.latest.panel + [id])
+  listed = with_panel(placement, placement.latest.panel_ids + [id])
   var before = State {}, after = State {}
   before.placements.insert("mill", if is_listed { listed } else { placement })
   after.placements.insert("mill", listed.with_stage(:open(Moment.epoch() + 2h)))
@@ -189,7 +189,7 @@ test "a placement only closes without its broker once its deadline has come" {
   // Closing on time is no excuse for any other change.
   expect broken_rule(overdue_mill(), "", db => {
     close_mill(edit db)
-    _ = db.placements.update("mill", placement => { placement.latest.panel.push("mal") })
+    _ = db.placements.update("mill", placement => { placement.latest.panel_ids.push("mal") })
   }) == "only its broker can change a placement"
 }
 
@@ -239,7 +239,7 @@ test "a line never changes, even as a further round closes" {
 test "a further round only follows a closing, and leaves the earlier ones as they were" {
   rule = "what insurers are quoting on doesn't change"
   closed_mill = open_mill().with_stage(:closed(Moment.epoch()))
-  further = Round { ..open_mill().latest, panel: [] }
+  further = Round { ..open_mill().latest, panel_ids: [] }
   for (was, earlier, latest, is_allowed) in [
     (closed_mill, closed_mill, further, true),
     (open_mill(), open_mill(), further, false),

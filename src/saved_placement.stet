@@ -18,7 +18,12 @@ pub Placement is store.Row {
   version = 2
 
   fn upgrade(take old: PlacementV1) -> Placement {
-    latest = Round { lots: old.layers.map(_ => some(Lot {})), panel: old.panel, stage: old.stage }
+    latest = Round {
+      lots: old.layers.map(_ => some(Lot {})),
+      panel_ids: old.panel,
+      stage: old.stage,
+    }
+
     Placement { broker_id: old.broker_id, risk: old.risk, layers: old.layers, latest }
   }
 }
@@ -68,13 +73,13 @@ pub fn Placement.with_stage(self, stage: Stage) -> Placement {
 pub fn Placement.has_closed(self) -> Bool { @first_round().stage is :closed(_) }
 
 // Everyone on each round's panel, so an insurer may come up more than once.
-pub fn Placement.panels(self) -> List<Text> {
+pub fn Placement.all_panel_ids(self) -> List<Text> {
   claim every id: Text { result.has(id) == lists(self, id) }
 
-  @earlier.flat_map(round => round.panel) + @latest.panel
+  @earlier.flat_map(round => round.panel_ids) + @latest.panel_ids
 }
 
 pub spec fn lists(placement: Placement, insurer_id: Str) -> Bool {
-  placement.latest.panel.has(insurer_id)
-    or any round in placement.earlier { round.panel.has(insurer_id) }
+  placement.latest.panel_ids.has(insurer_id)
+    or any round in placement.earlier { round.panel_ids.has(insurer_id) }
 }

@@ -181,8 +181,8 @@ spec fn same_offer(a: State, x: Offer, b: State, y: Offer, user: User) -> Bool {
     and every at in 0..x.rounds.size {
       identical(x.rounds[at].stage, y.rounds[at].stage)
         and identical(x.rounds[at].positions, y.rounds[at].positions)
-        and round_in(a, x.id, x.rounds[at].number)?.panel.has(user.id) == true
-        and round_in(b, x.id, y.rounds[at].number)?.panel.has(user.id) == true
+        and round_in(a, x.id, x.rounds[at].number)?.panel_ids.has(user.id) == true
+        and round_in(b, x.id, y.rounds[at].number)?.panel_ids.has(user.id) == true
         and same_round(a, x.rounds[at].number, b, y.rounds[at].number, user.id, x.id)
     }
 }
@@ -412,7 +412,7 @@ proof fn summaries_agree(a: State, b: State, user: User, id: Str, placement: Pla
 }
 
 proof fn overviews_agree(a: State, b: State, id: Str, placement: Placement) {
-  require every insurer_id in placement.latest.panel { same_invitee(a, b, id, insurer_id) }
+  require every insurer_id in placement.latest.panel_ids { same_invitee(a, b, id, insurer_id) }
   claim if overview_of(a, id, placement) returns in_a
       and overview_of(b, id, placement) returns in_b {
     identical(in_a, in_b)

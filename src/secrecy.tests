@@ -39,14 +39,14 @@ fn close_a_copy(broker: TestClient, id: Str) {
 }
 
 fn try_inviting(caller: TestClient, broker: TestClient, id: Str) {
-  insurer_ids: List<Text> = [seen(broker, id).value.panel[0].id]
+  insurer_ids: List<Text> = [seen(broker, id).value.latest_invitees[0].id]
   _ = caller.post_call(Server.market.add_to_draft(id, insurer_ids))
   _ = caller.post_call(Server.market.invite(id, 0, insurer_ids))
 }
 
 fn try_further_round(caller: TestClient, broker: TestClient, id: Str) {
   shown = seen(broker, id)
-  insurer_ids: List<Text> = [shown.value.panel[0].id]
+  insurer_ids: List<Text> = [shown.value.latest_invitees[0].id]
   _ = caller.post_call(Server.market.open_round(shown, excess, insurer_ids, today_at("12:00")))
 }
 

@@ -30,7 +30,7 @@ pub PlacementIndexes is store.Indexes<Text, Placement> {
     }
 
     @broker.add(placement.broker_id)
-    for insurer_id in placement.panels() { @insurer.add(insurer_id) }
+    for insurer_id in placement.all_panel_ids() { @insurer.add(insurer_id) }
     if placement.latest.stage is :open(deadline) { @deadline.add(deadline) }
   }
 }

@@ -39,7 +39,7 @@ spec fn has_valid_rounds(placement: Placement) -> Bool {
 }
 
 spec fn is_valid_round(round: Round, layer_count: Int) -> Bool {
-  round.lots.size == layer_count and round.panel.all_distinct(insurer_id => insurer_id)
+  round.lots.size == layer_count and round.panel_ids.all_distinct(insurer_id => insurer_id)
 }
 
 // Closing signs whoever is named inside a quote, so that has to be the insurer who sent it.
@@ -147,7 +147,7 @@ fn rounds_fit(placement: Placement) -> Bool {
 fn round_fits(round: Round, layer_count: Int) -> Bool {
   claim result == is_valid_round(round, layer_count)
 
-  round.lots.size == layer_count and are_distinct(round.panel)
+  round.lots.size == layer_count and are_distinct(round.panel_ids)
 }
 
 pub fn quotes_fit(db: State) -> Bool {
@@ -191,7 +191,7 @@ fn lines_fit(db: State, id: Str, placement: Placement, position: Int, lines: [Li
     })
     and placement.numbers().all(number => {
       round = placement.round(number) else return false
-      round.stage is not :closed(_) or round.panel.all(insurer_id => {
+      round.stage is not :closed(_) or round.panel_ids.all(insurer_id => {
         not db.quotes.has((id, number, position, insurer_id)) or senders.has((number, insurer_id))
       })
     })

@@ -11,7 +11,7 @@ import ./roles
 
 fn mill(stage: Stage) -> Placement {
   layers: layers.Layers = [millions(0, 10), millions(10, 20)]
-  latest = Round { lots: [Lot {}, Lot {}], panel: ["ace", "bolt"], stage }
+  latest = Round { lots: [Lot {}, Lot {}], panel_ids: ["ace", "bolt"], stage }
   Placement { broker_id: "bea", risk: risk_of("Mill"), layers, latest }
 }
 

@@ -34,8 +34,10 @@ view Steps(placement: Overview, insurers: List<Insurer>) {
     }
     <div><a class="button" href="/placements/{placement.id}/layers">"Set out the layers"</a></div>
   </Step>
-  <Step number={2} title="Insurers" is_done={not placement.panel.is_empty()}>
-    if not placement.panel.is_empty() { <DraftPanel id={placement.id} insurers={insurers}/> }
+  <Step number={2} title="Insurers" is_done={not placement.latest_invitees.is_empty()}>
+    if not placement.latest_invitees.is_empty() {
+      <DraftPanel id={placement.id} insurers={insurers}/>
+    }
     <DraftSearch placement={placement}/>
   </Step>
   <Step number={3} title="Deadline" is_done={false}><OpenForm placement={placement}/></Step>

@@ -20,7 +20,7 @@ import ./tower_drawing { TowerDrawing }
 // `filled` is the tower so far, which is none in the first round.
 pub view OpenMarket(
   placement: Overview,
-  insurers: List<Insurer>,
+  all_insurers: List<Insurer>,
   filled: Tower?,
   deadline: Moment,
 ) {
@@ -30,11 +30,11 @@ pub view OpenMarket(
         <OfferedLayers placement={placement} filled={tower}/>
         <Closing placement={placement} deadline={deadline}/>
       </div>
-      <Responses placement={placement} insurers={insurers}/>
+      <Responses placement={placement} all_insurers={all_insurers}/>
     } else {
       <div class="card drawing"><SealedTower placement={placement}/></div>
       <div class="stack">
-        <Responses placement={placement} insurers={insurers}/>
+        <Responses placement={placement} all_insurers={all_insurers}/>
         <Closing placement={placement} deadline={deadline}/>
       </div>
     }
@@ -69,14 +69,13 @@ view OfferedLayers(placement: Overview, filled: Tower) {
   </section>
 }
 
-// `insurers` has those of every round.
-view Responses(placement: Overview, insurers: List<Insurer>) {
-  live by_id = Map.of(insurers, insurer => (insurer.id, insurer))
+view Responses(placement: Overview, all_insurers: List<Insurer>) {
+  live by_id = Map.of(all_insurers, insurer => (insurer.id, insurer))
 
   <section class="card stack">
     <h2>{responses(placement)}</h2>
     <ul class="list panel">
-      for invitee in placement.panel {
+      for invitee in placement.latest_invitees {
         insurer = @by_id.get(invitee.id) else continue
         <Response insurer={insurer} quoted={invitee.quoted}/>
       }
@@ -86,12 +85,12 @@ view Responses(placement: Overview, insurers: List<Insurer>) {
 }
 
 fn quote_count(placement: Overview, position: Int) -> Int {
-  placement.panel.count(insurer => insurer.quoted.has(position))
+  placement.latest_invitees.count(invitee => invitee.quoted.has(position))
 }
 
 fn responses(placement: Overview) -> Text {
-  quoted = placement.panel.count(insurer => not insurer.quoted.is_empty())
-  "Quotes from {quoted} of {placement.panel.size.with_noun("insurer", "insurers")}"
+  quoted = placement.latest_invitees.count(invitee => not invitee.quoted.is_empty())
+  "Quotes from {quoted} of {placement.latest_invitees.size.with_noun("insurer", "insurers")}"
 }
 
 pub view SealedTower(placement: Overview) {

@@ -81,8 +81,9 @@ pub view InviteForm(placement: Overview) {
 // Offers those who aren't on the latest round's panel.
 view PanelSearch(placement: Overview, chosen: List<Option>, on.change: List<Option>) {
   live everyone = Server.people.list()
-  live others =
-    (@everyone else []).filter(person => not placement.panel.any(it => it.id == person.id))
+  live others = (@everyone else []).filter(
+    person => not placement.latest_invitees.any(it => it.id == person.id)
+  )
 
   <InsurerSearch
     people={@others}

@@ -10,7 +10,7 @@ import ./stages { StageLine }
 
 view PlacementScreen(id: Text) at "/placements/{id}" in Shell {
   live placement = await Server.placements.get(id)
-  live insurers = await Server.placements.insurers(id)
+  live all_insurers = await Server.placements.insurers(id)
   live filled = await Server.placements.filled_tower(id)
   live risk = @placement.risk
 
@@ -25,11 +25,11 @@ view PlacementScreen(id: Text) at "/placements/{id}" in Shell {
       <PlacementActions placement={@placement} filled={@filled}/>
     </header>
     match @placement.stage {
-      :draft => <DraftSteps placement={@placement} insurers={@insurers}/>
+      :draft => <DraftSteps placement={@placement} insurers={@all_insurers}/>
       :open(deadline) => <OpenMarket
         key={@placement.latest_number()}
         placement={@placement}
-        insurers={@insurers}
+        all_insurers={@all_insurers}
         filled={@filled}
         deadline={deadline}
       />
@@ -45,7 +45,7 @@ view PlacementScreen(id: Text) at "/placements/{id}" in Shell {
           id,
           currency: @risk.currency,
           rounds: @placement.rounds,
-          panel: @insurers,
+          all_insurers: @all_insurers,
           filled,
         }}
       />

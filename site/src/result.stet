@@ -9,21 +9,21 @@ pub data Result {
   id: Text,
   currency: Currency,
   rounds: List<Round>,
-  panel: List<Insurer>,
+  all_insurers: List<Insurer>,  // of every round, signed or not
   filled: Tower,
 }
 
 pub fn Result.label_of(self, insurer_id: Str) -> Text {
-  @panel.first_where(insurer => insurer.id == insurer_id)?.label else ""
+  @all_insurers.first_where(insurer => insurer.id == insurer_id)?.label else ""
 }
 
 pub fn Result.signed_insurers(self) -> List<Insurer> {
-  @panel.filter(insurer => @filled.any(layer => layer.held_by(insurer.id) > 0))
+  @all_insurers.filter(insurer => @filled.any(layer => layer.held_by(insurer.id) > 0))
 }
 
 // A round that's still open, or was canceled, has no part in the result.
 pub fn Result.invited_count(self) -> Int {
-  Set.of(@rounds.filter(round => round.stage is :closed(_)).flat_map(round => round.panel)).size
+  Set.of(@rounds.filter(round => round.stage is :closed(_)).flat_map(round => round.panel_ids)).size
 }
 
 pub fn Result.premium_of(self, insurer_id: Str) -> Money {
@@ -36,7 +36,7 @@ const tint_count = 10
 
 // An insurer has the same tint wherever they appear.
 pub fn Result.tint_of(self, insurer_id: Str) -> Int {
-  (@panel.find_where(insurer => insurer.id == insurer_id) else 0) % tint_count
+  (@all_insurers.find_where(insurer => insurer.id == insurer_id) else 0) % tint_count
 }
 
 pub view InsurerName(result: Result, id: Text) {

@@ -130,15 +130,15 @@ pub fn third_quoted() -> (Scene, TestClient) {
 // ## One layer, for insurers of a test's own
 
 // Returns the id of a draft that has one layer, from $1m to $11m.
-pub fn drafted_for(broker: TestClient, panel: [Account]) -> Text {
+pub fn drafted_for(broker: TestClient, insurers: [Account]) -> Text {
   id = broker.send(Server.placements.add(risk_of("Mill")))
   save_layers(broker, id, [millions(1, 11)])
-  broker.send(Server.market.add_to_draft(id, panel.map(it => it.id)))
+  broker.send(Server.market.add_to_draft(id, insurers.map(it => it.id)))
   id
 }
 
-pub fn opened_for(broker: TestClient, panel: [Account]) -> Text {
-  id = drafted_for(broker, panel)
+pub fn opened_for(broker: TestClient, insurers: [Account]) -> Text {
+  id = drafted_for(broker, insurers)
   open_draft(broker, id)
   id
 }

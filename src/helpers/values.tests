@@ -39,6 +39,6 @@ pub fn with_lots(placement: Placement, lots: List<Lot?>) -> Placement {
   Placement { ..placement, latest: Round { ..placement.latest, lots } }
 }
 
-pub fn with_panel(placement: Placement, panel: List<Text>) -> Placement {
-  Placement { ..placement, latest: Round { ..placement.latest, panel } }
+pub fn with_panel(placement: Placement, panel_ids: List<Text>) -> Placement {
+  Placement { ..placement, latest: Round { ..placement.latest, panel_ids } }
 }
