@@ -1,4 +1,5 @@
 // A tower once it has been filled.
+import bytes { Bytes }
 import json { Json }
 import ./layers { Layer, are_stacked }
 import ./money { Money }
@@ -6,10 +7,13 @@ import ./quotes { Quote }
 import ./rounds { Cap, is_above_cap }
 import ./shares { Percent, Share, percent, share_of }
 
-// A quote, the share that it was signed for, which is 0 if it got none, and the round that it's
-// from.
-pub data Line { quote: Quote, signed: Share, round: Int = 0 }
+// A quote, the share that it was signed for, which is 0 if it got none, and the number of the
+// round that it's from.
+pub data Line { quote: Quote, signed: Share, round_number: Int = 0 }
   where signed == 0 or quote.terms.minimum <= signed <= quote.terms.share
+
+// Saved towers have the field under this name, and so does a page that was open before a deploy.
+pub Line is Json, Bytes { round_number as "round" }
 
 // `lines` has every quote for the layer from the closed rounds, by round and then cheapest first.
 // Because of the `where`, a layer that's filled beyond 100% can't be built, saved or sent.
@@ -35,17 +39,19 @@ pub fn Line.premium(self) -> Money { share_of(@quote.terms.price, @signed) }
 
 pub fn FilledLayer.premium(self) -> Money { @lines.sum(line => line.premium()) }
 
-// Returns none if the insurer didn't quote in that round.
-pub fn FilledLayer.signed_for(self, round: Int, insurer_id: Str) -> Share? {
+// Returns none if the insurer didn't quote in the round that has this number.
+pub fn FilledLayer.signed_for(self, number: Int, insurer_id: Str) -> Share? {
   claim if result is some(share) {
     any line in @lines {
-      line.round == round and line.quote.insurer_id == insurer_id and line.signed == share
+      line.round_number == number and line.quote.insurer_id == insurer_id and line.signed == share
     }
   } else {
-    every line in @lines { line.round != round or line.quote.insurer_id != insurer_id }
+    every line in @lines {
+      line.round_number != number or line.quote.insurer_id != insurer_id
+    }
   }
 
-  @lines.first_where(line => line.round == round and line.quote.insurer_id == insurer_id)?.signed
+  @lines.first_where(it => it.round_number == number and it.quote.insurer_id == insurer_id)?.signed
 }
 
 // All that an insurer is signed for on this layer, over every round.

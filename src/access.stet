@@ -253,5 +253,7 @@ pub spec fn signed_share(
 ) -> Share? {
   filled = try contents(try db.towers.row(id))
   lines = (try filled.get(position)).lines
-  lines.first_where(line => line.round == number and line.quote.insurer_id == insurer_id)?.signed
+  lines.first_where(
+    line => line.round_number == number and line.quote.insurer_id == insurer_id
+  )?.signed
 }

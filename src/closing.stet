@@ -168,7 +168,7 @@ spec fn adds_latest_quotes(
   (number, added) = (placement.latest_number(), lines[earlier.size..])
   added.all_distinct(line => line.quote.insurer_id)
     and (every line in added {
-      line.round == number
+      line.round_number == number
         and quote_at(quotes, id, number, position, line.quote.insurer_id) == line.quote
         and keeps_to_cap(line, placement, position)
     })
@@ -197,7 +197,7 @@ proof fn closes_layer(
     keeps_to_cap(line, placement.with_stage(:closed(at)), position)
   }
 
-  prove every line in earlier { line.round != placement.latest_number() }
+  prove every line in earlier { line.round_number != placement.latest_number() }
   prove identical(lines, earlier + lines[earlier.size..])
 }
 

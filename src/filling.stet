@@ -5,13 +5,13 @@ import ../share/shares { Share }
 import ../share/tower { FilledLayer, Line, total_signed }
 
 // Adds a round's lines to those that the layer has so far.
-pub fn fill(so_far: FilledLayer, round: Int, quotes: [Quote], cap: Cap?) -> FilledLayer {
+pub fn fill(so_far: FilledLayer, round_number: Int, quotes: [Quote], cap: Cap?) -> FilledLayer {
   spec added = result.lines[so_far.lines.size..]
   claim result.layer == so_far.layer and is_filled_by_rule(so_far.lines, result.lines, cap)
   claim identical(result.lines[..so_far.lines.size], so_far.lines)
   claim is_permutation(added.map(line => line.quote), quotes)
   claim every line in added {
-    line.round == round and (line.signed == 0 or is_within(line, cap))
+    line.round_number == round_number and (line.signed == 0 or is_within(line, cap))
   }
 
   // So the result always meets the `where` of its type, and is never filled beyond 100%.
@@ -19,15 +19,15 @@ pub fn fill(so_far: FilledLayer, round: Int, quotes: [Quote], cap: Cap?) -> Fill
 
   FilledLayer {
     layer: so_far.layer,
-    lines: so_far.lines + lines_for(so_far.gap(), round, quotes, cap),
+    lines: so_far.lines + lines_for(so_far.gap(), round_number, quotes, cap),
   }
 }
 
 // Shares out what's `open` of a layer.
-fn lines_for(open: Share, round: Int, quotes: [Quote], cap: Cap?) -> List<Line> {
+fn lines_for(open: Share, round_number: Int, quotes: [Quote], cap: Cap?) -> List<Line> {
   // Every quote is considered once, cheapest first, and the earlier of two at the same price.
   claim is_permutation(result.map(line => line.quote), quotes) and is_ranked(result)
-  claim every line in result { line.round == round }
+  claim every line in result { line.round_number == round_number }
 
   // Each is trimmed to the room that's left, and gets nothing if that's below its minimum, or
   // if its price is above the cap.
@@ -55,7 +55,7 @@ fn lines_for(open: Share, round: Int, quotes: [Quote], cap: Cap?) -> List<Line> 
     invariant keeps_priority(lines, cap)
 
     signed = share_for(quote.terms, room, cap)
-    lines.push(Line { quote, signed, round })
+    lines.push(Line { quote, signed, round_number })
     room -= signed
   }
 

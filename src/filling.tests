@@ -55,7 +55,7 @@ test "a further round fills what's open, and a smallest share applies to the new
   first = first_fill(millions(0, 10), [quote("a", 500, 70)])
   quotes = [quote("a", 300, 25, minimum: 20), quote("b", 100, 15), quote("c", 400, 30)]
   filled = fill(first, 2, quotes, none)
-  expect filled.lines.map(line => (line.round, line.quote.insurer_id, line.signed))
+  expect filled.lines.map(line => (line.round_number, line.quote.insurer_id, line.signed))
     == [(0, "a", 70), (2, "b", 15), (2, "a", 0), (2, "c", 15)]
   expect filled.outcome_at(2, none) == "Passed over, only 15% left" and filled.premium() == 425
 }

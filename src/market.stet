@@ -1,5 +1,8 @@
 // Taking a placement to the market: inviting insurers, opening a round, and extending or canceling
 // it.
+//
+// An export's `round` is a round's number. A parameter is sent under its own name, so calling that
+// `round_number` would break any page that's open during the deploy.
 import calls { Seen }
 import server/backend { Tx, User }
 import ../share/layers { layer_name }
@@ -53,12 +56,12 @@ export mutation invite(
   round: Int,
   insurer_ids: List<Text>,
 ) {
-  var placement = at_round(access.own_placement(db, user, id), round)
-  check_taking_quotes(placement.latest.stage, :to_broker(round), tx.now)
+  var placement = taking_quotes(db, user, id, round, tx.now)
   already = placement.latest.panel_ids.size
   placement.latest.panel_ids = panel_with(tx, placement.latest.panel_ids, insurer_ids)
   db.placements.put(id, placement)
-  notices.tell(edit tx, placement.latest.panel_ids[already..], id, round, :invited)
+  newcomer_ids = placement.latest.panel_ids[already..]
+  notices.tell(edit tx, newcomer_ids, id, placement.latest_number(), :invited)
 }
 
 // Returns the panel, followed by those of these insurers who weren't on it.
@@ -172,8 +175,7 @@ export mutation extend(
   round: Int,
   deadline: Moment,
 ) {
-  var placement = at_round(access.own_placement(db, user, id), round)
-  check_taking_quotes(placement.latest.stage, :to_broker(round), tx.now)
+  var placement = taking_quotes(db, user, id, round, tx.now)
   check_deadline(deadline, tx.now)
   if placement.latest.stage is :open(current) and deadline <= current {
     fail calls.invalid("Choose a time after the current deadline.", field: "deadline")
@@ -181,21 +183,23 @@ export mutation extend(
 
   placement.latest.stage = :open(deadline)
   db.placements.put(id, placement)
-  notices.tell(edit tx, placement.latest.panel_ids, id, round, :extended)
+  notices.tell(edit tx, placement.latest.panel_ids, id, placement.latest_number(), :extended)
 }
 
 // The round's quotes stay sealed for good, and any tower stays as it was.
 export mutation cancel(user: User, edit db: State, edit tx: Tx, id: Text, round: Int) {
-  var placement = at_round(access.own_placement(db, user, id), round)
-  check_taking_quotes(placement.latest.stage, :to_broker(round), tx.now)
+  var placement = taking_quotes(db, user, id, round, tx.now)
   placement.latest.stage = :canceled(tx.now)
   db.placements.put(id, placement)
-  notices.tell(edit tx, placement.latest.panel_ids, id, round, :canceled)
+  notices.tell(edit tx, placement.latest.panel_ids, id, placement.latest_number(), :canceled)
 }
 
-// A call that was meant for one round mustn't change the next.
-fn at_round(take placement: Placement, round: Int) -> Placement {
-  if round != placement.latest_number() { fail calls.invalid("That round is over.") }
+// Returns the broker's placement if that round of it is taking quotes. A call that was meant for
+// one round mustn't change the next.
+fn taking_quotes(db: State, user: User, id: Str, round_number: Int, now: Moment) -> Placement {
+  placement = access.own_placement(db, user, id)
+  if round_number != placement.latest_number() { fail calls.invalid("That round is over.") }
+  check_taking_quotes(placement.latest.stage, :to_broker(round_number), now)
   placement
 }
 

@@ -268,7 +268,7 @@ fn Market.expect_to_show(self, model: Model) {
   filled = bea.send(Server.placements.filled_tower(id))
   expect (filled is not none) == (model.rounds[0].status is :closed)
   for position, layer in filled else [] {
-    expect layer.lines.map(line => (line.round, line.quote.insurer_id, Percent(line.signed)))
+    expect layer.lines.map(line => (line.round_number, line.quote.insurer_id, Percent(line.signed)))
       == model.lines(position)
         .map(((number, insurer, share)) => (number, @insurer_ids[Int(insurer)], Percent(share)))
   }

@@ -17,9 +17,12 @@ import ./state { database, State }
 
 pub type News = invited | extended | canceled | closed
 
-data Notice { placement_id: Text, recipient_id: Text, news: News, round: Int = 0 }
+data Notice { placement_id: Text, recipient_id: Text, news: News, round_number: Int = 0 }
 
-Notice is Json { is_saved = true }
+Notice is Json {
+  is_saved = true
+  round_number as "round"
+}
 
 data Notices {}
 
@@ -29,9 +32,9 @@ Notices is jobs.Queue {
 }
 
 // Call this in the change that the news is about, so that a crash can't lose it.
-pub fn tell(edit tx: Tx, recipient_ids: [Text], placement_id: Str, round: Int, news: News) {
+pub fn tell(edit tx: Tx, recipient_ids: [Text], placement_id: Str, round_number: Int, news: News) {
   for recipient_id in recipient_ids {
-    Notices {}.add(edit tx, placement_id, Notice { placement_id, recipient_id, news, round })
+    Notices {}.add(edit tx, placement_id, Notice { placement_id, recipient_id, news, round_number })
   }
 }
 
@@ -63,8 +66,8 @@ fn send(db: State, accounts: Members, notice: Notice) {
   }
 
   // A mail may go out late, and still mustn't tell of any round but its own.
-  round = placement.round(notice.round) else return
-  own_round = placement.rounds_of(member.id).count(number => number < notice.round)
+  round = placement.round(notice.round_number) else return
+  own_round = placement.rounds_of(member.id).count(number => number < notice.round_number)
   broker = account.name_of(db, placement.broker_id)
   message = smtp.Mail {
     sender: smtp.Mailbox { name: "Towerline", address: mailer.sender },

@@ -82,23 +82,25 @@ pub spec fn has_just_its_quotes(
   position: Int,
   lines: [Line],
 ) -> Bool {
-  lines.all_distinct(line => (line.round, line.quote.insurer_id))
+  lines.all_distinct(line => (line.round_number, line.quote.insurer_id))
     and (every line in lines {
-      is_closed(placement, line.round)
-        and quote_at(quotes, id, line.round, position, line.quote.insurer_id) == line.quote
+      is_closed(placement, line.round_number)
+        and quote_at(quotes, id, line.round_number, position, line.quote.insurer_id) == line.quote
     })
     and every number: Int {
       every insurer_id: Text {
         if is_closed(placement, number)
             and quotes.row((id, number, position, insurer_id)) is not none {
-          any line in lines { line.round == number and line.quote.insurer_id == insurer_id }
+          any line in lines {
+            line.round_number == number and line.quote.insurer_id == insurer_id
+          }
         }
       }
     }
 }
 
 pub fn keeps_to_cap(line: Line, placement: Placement, position: Int) -> Bool {
-  round = placement.round(line.round) else return false
+  round = placement.round(line.round_number) else return false
   line.signed == 0 or not is_above_cap(line.quote.terms.price, round.cap_on(position))
 }
 
@@ -183,11 +185,13 @@ fn lines_fit(db: State, id: Str, placement: Placement, position: Int, lines: [Li
     result == has_just_its_quotes(db.quotes, id, placement, position, lines)
   }
 
-  senders = lines.map(line => (line.round, line.quote.insurer_id))
+  senders = lines.map(line => (line.round_number, line.quote.insurer_id))
   are_distinct(senders)
     and lines.all(line => {
-      row = db.quotes.get((id, line.round, position, line.quote.insurer_id)) else return false
-      is_closed(placement, line.round) and row.read(private_rows.read_as(row.owner)) == line.quote
+      row = db.quotes.get((id, line.round_number, position, line.quote.insurer_id))
+        else return false
+      is_closed(placement, line.round_number)
+        and row.read(private_rows.read_as(row.owner)) == line.quote
     })
     and placement.numbers().all(number => {
       round = placement.round(number) else return false

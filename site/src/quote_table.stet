@@ -63,12 +63,12 @@ pub view RoundQuotes(result: Result, number: Int) {
 view LayerQuotes(result: Result, number: Int, position: Int, filled: FilledLayer) {
   live name = layer_name(position)
   live cap = result.rounds[number].cap_on(position)
-  live lines = filled.lines.filter(line => line.round == number)
-  live open = 100 - total_signed(filled.lines.filter(line => line.round < number))
+  live lines = filled.lines.filter(line => line.round_number == number)
+  live open = 100 - total_signed(filled.lines.filter(line => line.round_number < number))
   live of_open = if number > 0 { " of the {percent(@open)} that was open" } else { "" }
   live rows = List
     .filled_by(filled.lines.size, rank => rank)
-    .filter(rank => filled.lines[rank].round == number)
+    .filter(rank => filled.lines[rank].round_number == number)
     .map(rank => row_at(result, filled, rank, @cap))
 
   <div class="stack quotes">

@@ -33,7 +33,12 @@ fn schedule_of(result: Result) -> Text {
     for line in filled.lines.filter(it => it.signed > 0) {
       insurer = result.label_of(line.quote.insurer_id)
       sheet.write_row(
-        band + [insurer, line.signed.text(), plain(line.premium()), "{shown_number(line.round)}"]
+        band + [
+          insurer,
+          line.signed.text(),
+          plain(line.premium()),
+          "{shown_number(line.round_number)}",
+        ]
       )
     }
   }
