@@ -1,12 +1,11 @@
 // What a broker does to get a draft ready for quotes.
 import calls
-import locale
-import time
 import ../../share/layers { top_of }
 import ../../share/overview { Overview }
 import ../../src/market
 import ../../src/placements { Insurer }
 import ./caps { CapList }
+import ./deadline_field { DeadlineField, five_pm_next_week }
 import ./panel { DraftPanel, DraftSearch }
 import ./tower_drawing { TowerOutline }
 
@@ -55,25 +54,10 @@ view OpenForm(placement: Overview) {
   var suggested = five_pm_next_week()
 
   <form key={placement.id} on.submit={await Server.market.open(@decision.seen, form)}>
-    <DeadlineField label="Quotes close at" suggested={@suggested}/>
+    <DeadlineField label="Quotes close at" name="deadline" value={@suggested}/>
     <p class="muted">
       "Once it's open, the details, layers and caps are fixed. Quotes stay sealed until closing, even from you."
     </p>
     <div><button class="primary">"Open for quotes"</button></div>
   </form>
-}
-
-pub view DeadlineField(label: Str, suggested: Moment?) {
-  <div>
-    <label>
-      {label}
-      <input name="deadline" type="datetime-local" value={suggested} required/>
-      <small>"In your time zone. Each insurer sees it in their own."</small>
-    </label>
-  </div>
-}
-
-pub fn five_pm_next_week() -> Moment? {
-  day = try locale.local_date(Clock.now() + 24h * 7)
-  locale.moment_at(day, try time.TimeOfDay.read("17:00"))
 }

@@ -9,7 +9,7 @@ import ../../share/overview { Overview }
 import ../../share/rounds { CappedLayer, with_caps }
 import ../../src/placements
 import ./caps { CapHint }
-import ./layout { Shell }
+import ./layout { FormFooter, Shell }
 import ./tower_drawing { TowerOutline }
 
 view LayersScreen(id: Text) at "/placements/{id}/layers" in Shell {
@@ -68,18 +68,7 @@ view LayersEditor(placement: Overview) {
         </button>
       </div>
       <drafts.Autosave name="layers"/>
-      <footer>
-        <button
-          type="button"
-          on.click={
-            form.reset()
-            router.push("/placements/{placement.id}")
-          }
-        >
-          "Cancel"
-        </button>
-        <button class="primary">"Save layers"</button>
-      </footer>
+      <FormFooter submit="Save layers" on.cancel={router.push("/placements/{placement.id}")}/>
     </form>
   </div>
 }

@@ -69,6 +69,23 @@ pub view Lobby(children: view()) in Layout { <main class="flow narrow">children(
 // the div.
 pub view Field(label: Str, ...input) {<div><label>{label} <input .../></label></div>}
 
+// The buttons of a form that keeps its typing on the device. Cancel resets the form, or else that
+// would be back when it next opens.
+pub view FormFooter(submit: Str, on.cancel) {
+  <footer>
+    <button
+      type="button"
+      on.click={
+        form.reset()
+        on.cancel()
+      }
+    >
+      "Cancel"
+    </button>
+    <button class="primary">{submit}</button>
+  </footer>
+}
+
 pub view Description(text: Str) {
   if not text.is_blank() { <p class="description">{text}</p> }
 }

@@ -13,7 +13,7 @@ import ../../src/closing
 import ../../src/market
 import ../../src/placements { Insurer }
 import ./caps { CapList }
-import ./draft_steps { DeadlineField }
+import ./deadline_field { DeadlineField }
 import ./panel { InviteForm, PanelLabel }
 import ./tower_drawing { TowerDrawing }
 
@@ -176,7 +176,7 @@ view ExtendDialog(id: Text, round_number: Int, deadline: Moment, on.close) {
         on.close()
       }
     >
-      <DeadlineField label="New deadline" suggested={deadline + 24h}/>
+      <DeadlineField label="New deadline" name="deadline" value={deadline + 24h}/>
       <footer>
         <button type="button" on.click={on.close()}>"Cancel"</button>
         <button class="primary">"Extend"</button>

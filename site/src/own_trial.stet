@@ -5,7 +5,7 @@ import ../../share/layers { layer_name }
 import ../../share/money { Amount, Currency, Money }
 import ../../share/own_loss { Holding, OwnLoss, own_loss }
 import ../../share/shares { percent }
-import ./loss_trial { LossControls }
+import ./loss_controls { LossControls }
 
 // There's a holding for each of the tower's layers. `loss` is none while what's typed isn't an
 // amount.

@@ -7,7 +7,7 @@ import ../../share/money { Currency }
 import ../../share/overview { Overview }
 import ../../share/placement { Risk }
 import ../../src/placements
-import ./layout { Field }
+import ./layout { Field, FormFooter }
 
 pub view NewPlacementDialog(on.close) {
   var draft = Draft<Risk>.blank().preset((edit new) => new.currency.set(:usd))
@@ -24,18 +24,7 @@ pub view NewPlacementDialog(on.close) {
     >
       <RiskFields risk={edit @draft}/>
       <drafts.Autosave name="new placement"/>
-      <footer>
-        <button
-          type="button"
-          on.click={
-            form.reset()
-            on.close()
-          }
-        >
-          "Cancel"
-        </button>
-        <button class="primary">"Create draft"</button>
-      </footer>
+      <FormFooter submit="Create draft" on.cancel={on.close()}/>
     </form>
   </dialog.Dialog>
 }
@@ -55,18 +44,7 @@ pub view EditRiskDialog(placement: Overview, on.close) {
     >
       <RiskFields risk={edit @draft}/>
       <drafts.Autosave name="details"/>
-      <footer>
-        <button
-          type="button"
-          on.click={
-            form.reset()
-            on.close()
-          }
-        >
-          "Cancel"
-        </button>
-        <button class="primary">"Save"</button>
-      </footer>
+      <FormFooter submit="Save" on.cancel={on.close()}/>
     </form>
   </dialog.Dialog>
 }

@@ -12,8 +12,9 @@ import ../../share/tower { FilledLayer, Tower }
 import ../../src/market
 import ../../src/people
 import ./caps { CapHint }
-import ./draft_steps { five_pm_next_week }
+import ./deadline_field { DeadlineField, five_pm_next_week }
 import ./insurer_search { InsurerSearch, option_for }
+import ./layout { FormFooter }
 
 data Plan { lots: List<Lot?>, insurer_ids: List<Text>, deadline: Moment }
 
@@ -57,26 +58,13 @@ pub view RoundDialog(placement: Overview, filled: Tower, on.close) {
         ids={@draft.insurer_ids.value() else []}
         on.change={@draft.insurer_ids.set(value)}
       />
-      <div>
-        <label>
-          "Quotes close at"
-          <input type="datetime-local" value={edit @draft.deadline} required/>
-          <small>"In your time zone. Once the round is open, its layers and caps are fixed."</small>
-        </label>
-      </div>
+      <DeadlineField
+        label="Quotes close at"
+        hint="Once the round is open, its layers and caps are fixed."
+        value={edit @draft.deadline}
+      />
       <drafts.Autosave name={@name}/>
-      <footer>
-        <button
-          type="button"
-          on.click={
-            form.reset()
-            on.close()
-          }
-        >
-          "Cancel"
-        </button>
-        <button class="primary">"Open for quotes"</button>
-      </footer>
+      <FormFooter submit="Open for quotes" on.cancel={on.close()}/>
     </form>
   </dialog.Dialog>
 }
