@@ -1,13 +1,13 @@
 // The insurers who are invited to quote on a placement.
 import avatar { Avatar }
 import icons { Icon }
-import widgets/combobox { Option }
 import widgets/toasts
+import ../../share/names { plain_name }
 import ../../share/overview { Overview }
 import ../../src/market
-import ../../src/people
+import ../../src/people { Person }
 import ../../src/placements { Insurer }
-import ./insurer_search { InsurerSearch, address_and_name }
+import ./insurer_search { InsurerSearch }
 
 pub view DraftPanel(id: Text, insurers: List<Insurer>) {
   <ul class="list panel">
@@ -40,26 +40,26 @@ pub view DraftSearch(placement: Overview) {
     <PanelSearch
       placement={placement}
       chosen={[]}
-      on.change={for option in value { add_to_draft(placement.id, option) }}
+      on.change={for person in value { add_to_draft(placement.id, person) }}
     />
     <MissingHint/>
   </div>
 }
 
 // The draft's screen may have gone by the time that this fails, so it says whom it was for.
-action add_to_draft(id: Text, option: Option) {
+action add_to_draft(id: Text, person: Person) {
   queue if running
 
-  await Server.market.add_to_draft(id, [option.value]) catch e {
+  await Server.market.add_to_draft(id, [person.id]) catch e {
     if e.kind is :uncertain { fail e }
-    (address, name) = address_and_name(option)
-    toasts.show("{address} ({name}) wasn't invited. {e.message}", kind: :error, duration: 0s)
+    who = "{person.email} ({plain_name(person.name)})"
+    toasts.show("{who} wasn't invited. {e.message}", kind: :error, duration: 0s)
   }
 }
 
 // An invitation to an open round can't be taken back, so it waits for the button.
 pub view InviteForm(placement: Overview) {
-  var chosen: List<Option> = []
+  var chosen: List<Person> = []
 
   <form
     class="invite"
@@ -67,7 +67,7 @@ pub view InviteForm(placement: Overview) {
       await Server.market.invite(
         placement.id,
         placement.latest_number(),
-        @chosen.map(option => option.value),
+        @chosen.map(person => person.id),
       )
       @chosen = []
     }
@@ -79,7 +79,7 @@ pub view InviteForm(placement: Overview) {
 }
 
 // Offers those who aren't on the latest round's panel.
-view PanelSearch(placement: Overview, chosen: List<Option>, on.change: List<Option>) {
+view PanelSearch(placement: Overview, chosen: List<Person>, on.change: List<Person>) {
   live everyone = Server.people.list()
   live others = (@everyone else []).filter(
     person => not placement.latest_invitees.any(it => it.id == person.id)

@@ -13,7 +13,7 @@ import ../../src/market
 import ../../src/people
 import ./caps { CapHint }
 import ./deadline_field { DeadlineField, five_pm_next_week }
-import ./insurer_search { InsurerSearch, option_for }
+import ./insurer_search { InsurerSearch }
 import ./layout { FormFooter }
 
 data Plan { lots: List<Lot?>, insurer_ids: List<Text>, deadline: Moment }
@@ -93,8 +93,7 @@ view LotFields(position: Int, filled: FilledLayer, currency: Currency, edit lot:
 
 view InsurersField(ids: List<Text>, on.change: List<Text>) {
   live everyone = Server.people.list()
-  live chosen =
-    ids.filter_map(id => (@everyone else []).first_where(it => it.id == id).map(option_for))
+  live chosen = ids.filter_map(id => (@everyone else []).first_where(it => it.id == id))
 
   <label>
     "Insurers to invite"
@@ -102,7 +101,7 @@ view InsurersField(ids: List<Text>, on.change: List<Text>) {
       people={@everyone else []}
       chosen={@chosen}
       no_options="No insurer matches."
-      on.change={on.change(value.map(option => option.value))}
+      on.change={on.change(value.map(person => person.id))}
     />
   </label>
 }
