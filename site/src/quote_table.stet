@@ -106,7 +106,8 @@ view QuoteTable(result: Result, rows: List<Row>, label: Str) {
   ]
   live table = data_table.table(rows, row => row.insurer_id, @columns, is_paged: false)
 
-  <data_table.Table table={@table} label={label}>
+  // A column's `width` is in pixels, so the style sheet is handed the one that's a percentage.
+  <data_table.Table table={@table} label={label} style.--outcome-width="22%">
     view cell(row, field) {
       match field {
         "insurer" => <InsurerName result={result} id={row.insurer_id}/>
