@@ -68,7 +68,7 @@ None.
 - The spreadsheet has the signed lines and the gaps, and no losing quote or minimum. Its lines go by layer, then round, then as they were filled, and a gap has no round.
 
 ### Accounts
-- Any broker can see everyone's name and address. Inviting again an insurer who hasn't accepted mails a new link, and only changes their name if an admin does it. Only an account that hasn't been accepted, and that no placement lists, can be deleted.
+- Any broker can see everyone's name and address, and can add an insurer. Inviting again one who hasn't accepted mails a new link, and only changes their name if an admin does it. Only an account that hasn't been accepted, and that no placement lists, can be deleted.
 - An admin can demote or disable any other admin.
 - An insurer who is disabled or made a broker keeps their quotes, and one who is made a broker can go on quoting where they were invited. On a draft or in an open round, the broker sees "Account disabled" beside a disabled one.
 - A broker who is made an insurer loses sight of their placements, and nobody takes those over. Open ones still close at their deadlines, and insurers still see their own results.
